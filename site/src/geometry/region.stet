@@ -1,0 +1,153 @@
+// Land of any shape, held as convex parts that don't overlap.
+import ./point { Bounds, Point, point }
+import ./polygon { HalfPlane, Polygon }
+import ./segment { Segment, ring, segment }
+
+// Edges that are within two millimetres of each other are taken to touch.
+const touching = 0.002
+
+pub data Region { parts: List<Polygon> = [] }
+
+// The land inside a ring of corners that doesn't cross itself.
+pub fn Region.inside(corners: [Point]) -> Region {
+  bounds = Bounds.around(corners)
+  var parts: List<Polygon> = [
+    Polygon.rectangle(bounds.middle(), point(1, 0), bounds.size().x, bounds.size().y),
+  ]
+
+  // Once no side runs through a part, each part is all in or all out.
+  for side in ring(corners) { parts = parts.flat_map(part => cut_along(part, side)) }
+  Region { parts: parts.filter(part => encloses(corners, part.middle())) }
+}
+
+fn cut_along(part: Polygon, side: Segment) -> List<Polygon> {
+  fence = HalfPlane.left_of(side)
+  ends = [HalfPlane.up_to(side.to, side.direction()), HalfPlane.up_to(side.from, -side.direction())]
+  if part.within(ends)?.position(fence) != :across { return [part] }
+  [part.trimmed(fence), part.trimmed(fence.opposite())]
+}
+
+// Whether a spot is inside a ring of corners, which it is if a walk east leaves the ring last.
+pub fn encloses(corners: [Point], spot: Point) -> Bool {
+  crossings = ring(corners).count(side => {
+    goes_north = side.to.y > spot.y
+    goes_north != (side.from.y > spot.y) and goes_north == (side.leftward(spot) > 0.0)
+  })
+
+  crossings % 2 == 1
+}
+
+pub fn Region.area(self) -> F64 { @parts.sum(part => part.area()) }
+pub fn Region.contains(self, spot: Point) -> Bool { @parts.any(part => part.contains(spot)) }
+pub fn Region.corners(self) -> List<Point> { @parts.flat_map(part => part.corners) }
+
+// A spot that's well inside, unless the region is empty.
+pub fn Region.middle(self) -> Point? { @parts.max_by(part => part.area())?.middle() }
+
+pub fn Region.within(self, fences: [HalfPlane]) -> Region {
+  Region { parts: @parts.filter_map(part => part.within(fences)) }
+}
+
+pub fn Region.without(self, fences: [HalfPlane]) -> Region {
+  Region { parts: @parts.flat_map(part => part.without(fences)) }
+}
+
+// Cutting can leave a part that's too thin to have an inside and an outside edge.
+fn Region.solid_parts(self) -> List<Polygon> {
+  @parts.filter(part => part.area() > part.bounds.size().length() * touching / 4.0)
+}
+
+// The separate pieces of land. Parts that only meet at a corner are separate.
+pub fn Region.patches(self) -> List<Region> {
+  var waiting = @solid_parts(), patches = List<Region>()
+  while waiting.pop() is some(first) {
+    var patch: List<Polygon> = [first], next = 0
+    while next < patch.size {
+      for i in reverse 0..waiting.size {
+        if are_joined(patch[next], waiting[i]) { patch.push(waiting.remove(i)) }
+      }
+
+      next += 1
+    }
+
+    patches.push(Region { parts: patch })
+  }
+
+  patches
+}
+
+fn are_joined(a: Polygon, b: Polygon) -> Bool {
+  if not a.bounds.is_within(touching, b.bounds) { return false }
+  others = b.edges()
+  a.edges().any(edge => others.any(other => shared_span(edge, other) is not none))
+}
+
+// The straight sides of the outline, each with the land on its left, in no particular order.
+pub fn Region.sides(self) -> List<Segment> {
+  parts = @solid_parts()
+  var sides = List<Segment>()
+  for part in parts {
+    nearby = parts
+      .filter(other => other.bounds.is_within(touching, part.bounds))
+      .flat_map(other => other.edges())
+    for edge in part.edges() {
+      for bare in bare_stretches(edge, nearby) { add_side(edit sides, bare) }
+    }
+  }
+
+  sides
+}
+
+// Adds a side, joined up with any that run on from it in a straight line.
+fn add_side(edit sides: List<Segment>, side: Segment) {
+  var whole = side
+  if sides.find_where(other => runs_into(other, side)) is some(i) {
+    whole.from = sides.swap_remove(i).from
+  }
+
+  if sides.find_where(other => runs_into(side, other)) is some(i) {
+    whole.to = sides.swap_remove(i).to
+  }
+
+  sides.push(whole)
+}
+
+fn runs_into(first: Segment, second: Segment) -> Bool {
+  first.to.distance_to(second.from) < 2.0 * touching
+    and segment(first.from, second.to).distance_to(first.to) < touching
+}
+
+// The length of boundary that two regions have in common.
+pub fn Region.contact_with(self, other: Region) -> F64 {
+  theirs = other.parts
+    .filter(part => @parts.any(mine => mine.bounds.is_within(touching, part.bounds)))
+    .flat_map(part => part.edges())
+  if theirs.is_empty() { return 0.0 }
+  @sides().sum(side => side.length() - bare_stretches(side, theirs).sum(bare => bare.length()))
+}
+
+// The stretches of an edge that none of the others lies against.
+fn bare_stretches(edge: Segment, others: [Segment]) -> List<Segment> {
+  var bare = List<Segment>(), reached = 0.0
+  for (start, end) in others
+      .filter_map(other => shared_span(edge, other))
+      .sorted_by(span => span.0) {
+    if start > reached + touching {
+      bare.push(segment(edge.point_at(reached), edge.point_at(start)))
+    }
+
+    reached = max(reached, end)
+  }
+
+  if edge.length() > reached + touching { bare.push(segment(edge.point_at(reached), edge.to)) }
+  bare
+}
+
+// Where another edge lies against this one and runs the other way, in metres along this one.
+fn shared_span(edge: Segment, other: Segment) -> (F64, F64)? {
+  if (edge.to - edge.from).dot(other.to - other.from) >= 0.0 { return none }
+  (start, end) = (max(edge.along(other.to), 0.0), min(edge.along(other.from), edge.length()))
+  if end - start < touching { return none }
+  if [start, end].any(at => other.distance_to(edge.point_at(at)) > touching) { return none }
+  (start, end)
+}

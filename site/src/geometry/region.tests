@@ -1,0 +1,40 @@
+// A U that's 30 m wide and 20 m tall, with a notch of 10 m by 15 m in its top.
+const u_corners = [
+  point(0, 0), point(30, 0), point(30, 20), point(20, 20),
+  point(20, 5), point(10, 5), point(10, 20), point(0, 20),
+]
+
+fn block(west: F64, south: F64, east: F64, north: F64) -> Region {
+  Region.inside([point(west, south), point(east, south), point(east, north), point(west, north)])
+}
+
+test "a ring with a notch is filled, whichever way round it goes" (is_clockwise: Bool) {
+  land = Region.inside(if is_clockwise { u_corners.reversed() } else { u_corners.list() })
+  expect land.area() == 450.0
+  expect land.contains(point(5, 15)) and not land.contains(point(15, 15))
+}
+
+test "the outline has no seams, and a straight side is in one piece" {
+  lengths = Region.inside(u_corners).sides().map(side => side.length()).sorted()
+  expect lengths == [10.0, 10.0, 10.0, 15.0, 15.0, 20.0, 20.0, 30.0]
+}
+
+test "cutting off the bottom of a U leaves two patches" {
+  land = Region.inside(u_corners)
+  arms = land.without([HalfPlane.up_to(point(0, 8), point(0, 1))])
+  expect land.patches().size == 1
+  expect arms.patches().map(patch => patch.area()) == [120.0, 120.0]
+}
+
+test "land that only meets at a corner isn't joined" {
+  both = Region { parts: block(0, 0, 5, 5).parts + block(5, 5, 9, 9).parts }
+  expect both.patches().size == 2
+}
+
+test "contact is the length of shared boundary" {
+  land = Region.inside(u_corners)
+  expect land.contact_with(block(5, 20, 22, 25)) == 7.0
+  expect land.contact_with(block(10, 5, 20, 9)) == 18.0
+  expect land.contact_with(block(5, 20.1, 22, 25)) == 0.0
+  expect land.contact_with(block(30, 20, 40, 30)) == 0.0
+}
