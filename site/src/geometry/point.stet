@@ -1,5 +1,7 @@
+import json { Json }
+
 // A place or a direction on flat ground, in metres. x runs east and y runs north.
-pub data Point { x: F64, y: F64 }
+pub data Point is Json { x: F64, y: F64 }
 pub Point is vector
 
 pub fn point(x: F64, y: F64) -> Point { Point { x, y } }

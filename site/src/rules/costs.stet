@@ -1,9 +1,10 @@
 // What the subdivision costs, and how that's shared among the plots. All sums are whole shillings.
+import json { Json }
 
 pub type Price = Int
   where 0 <= it <= 100_000_000_000, "Enter whole shillings, from 0 to 100 billion."
 
-pub data Prices {
+pub data Prices is Json {
   land: Price = 0,
   road_per_metre: Price = 0,
   per_culvert: Price = 0,

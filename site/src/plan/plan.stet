@@ -1,0 +1,60 @@
+// Everything that the committee decides. The plots aren't here, since they follow from it.
+import json { Json }
+import ../geometry/point { Point }
+import ../geometry/segment { Segment, segment }
+import ../rules/costs { Prices }
+import ./field { Corners, Place }
+
+// These limits keep the page quick enough to follow a drag.
+pub const max_roads = 52
+pub const max_stream_points = 40
+
+pub type Metres = Decimal(1)
+
+pub fn to_float(length: Metres) -> F64 { F64(length.units) / 10.0 }
+
+pub type RoadWidth = Metres where 3 <= it <= 30, "Enter 3 to 30 metres."
+pub type Length = Metres where 1 <= it <= 300, "Enter 1 to 300 metres."
+pub type Setback = Metres where 0 <= it <= 30, "Enter 0 to 30 metres."
+pub type PlotArea = Int where 100 <= it <= 50_000, "Enter 100 to 50,000 square metres."
+pub type Members = Int where 1 <= it <= 1000, "Enter 1 to 1,000 members."
+
+// A road is straight. One that bends is two roads that meet.
+pub data Road is Json { from: Place, to: Place, width: RoadWidth = 9 }
+
+pub fn Road.centre_line(self) -> Segment { segment(@from, @to) }
+
+// Roads are A to Z, and then AA to ZZ.
+pub fn road_letter(index: Size) -> Text {
+  "ABCDEFGHIJKLMNOPQRSTUVWXYZ"[index % 26..index % 26 + 1].repeat(index / 26 + 1)
+}
+
+// What a plot has to be. The defaults are for the usual 50 by 100 feet.
+pub data Standards is Json {
+  plot_area: PlotArea = 450,
+  min_frontage: Length = 10,
+  max_depth: Length = 38,
+  house_width: Length = 8,
+  house_depth: Length = 10,
+  setback: Setback = 1.5,  // The clear ground between the house and each boundary.
+}
+
+pub type Roads = List<Road> where it.size <= max_roads
+pub type Stream = List<Place> where it.size != 1 and it.size <= max_stream_points
+
+pub data Plan is Json {
+  name: Text = "",
+  members: Members = 1,
+  corners: Corners,
+  entrance: Place,
+  roads: Roads = [],
+  stream: Stream = [],
+  bank_width: Length = 10,  // This is on each side of the stream.
+  water_point: Place? = none,
+  water_point_size: Length = 12,
+  standards: Standards = Standards {},
+  prices: Prices = Prices {},
+}
+
+// The entrance stays on the boundary, however the corners have moved since it was placed.
+pub fn Plan.gate(self) -> Point { field.nearest_on_boundary(@corners, @entrance) }
