@@ -151,3 +151,10 @@ fn shared_span(edge: Segment, other: Segment) -> (F64, F64)? {
   if [start, end].any(at => other.distance_to(edge.point_at(at)) > touching) { return none }
   (start, end)
 }
+
+// Whether any of a segment is on this land or its edge.
+pub fn Region.meets(self, line: Segment) -> Bool {
+  @parts.any(part => {
+    part.contains(line.from) or part.edges().any(edge => edge.gap_to(line).length() < touching)
+  })
+}

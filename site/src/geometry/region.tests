@@ -1,12 +1,10 @@
+import ../helpers { block }
+
 // A U that's 30 m wide and 20 m tall, with a notch of 10 m by 15 m in its top.
 const u_corners = [
   point(0, 0), point(30, 0), point(30, 20), point(20, 20),
   point(20, 5), point(10, 5), point(10, 20), point(0, 20),
 ]
-
-fn block(west: F64, south: F64, east: F64, north: F64) -> Region {
-  Region.inside([point(west, south), point(east, south), point(east, north), point(west, north)])
-}
 
 test "a ring with a notch is filled, whichever way round it goes" (is_clockwise: Bool) {
   land = Region.inside(if is_clockwise { u_corners.reversed() } else { u_corners.list() })

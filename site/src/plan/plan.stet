@@ -40,7 +40,9 @@ pub data Standards is Json {
 }
 
 pub type Roads = List<Road> where it.size <= max_roads
-pub type Stream = List<Place> where it.size != 1 and it.size <= max_stream_points
+
+pub type Stream = List<Point>
+  where it.size != 1 and it.size <= max_stream_points and it.all(spot => Place.of(spot) is not none)
 
 pub data Plan is Json {
   name: Text = "",

@@ -1,6 +1,4 @@
-fn block(west: F64, south: F64, east: F64, north: F64) -> Region {
-  Region.inside([point(west, south), point(east, south), point(east, north), point(west, north)])
-}
+import ../helpers { block }
 
 fn triangle() -> Ground {
   Ground(Region.inside([point(0, 0), point(40, 0), point(0, 40)]))

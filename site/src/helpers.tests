@@ -1,0 +1,19 @@
+// Plans that are simple enough to work out by hand.
+import ./geometry/point { Point, point }
+import ./geometry/region { Region }
+import ./plan/plan { Plan, Road, RoadWidth }
+
+pub fn points(pairs: [(F64, F64)]) -> List<Point> { pairs.map(((x, y)) => point(x, y)) }
+
+pub fn block(west: F64, south: F64, east: F64, north: F64) -> Region {
+  Region.inside(points([(west, south), (east, south), (east, north), (west, north)]))
+}
+
+pub fn road(from: (F64, F64), to: (F64, F64), width: RoadWidth = 10) -> Road {
+  Road { from: point(from.0, from.1), to: point(to.0, to.1), width }
+}
+
+// A field of 100 m by 70 m, with its entrance in the middle of the west side.
+pub fn oblong(roads: List<Road>) -> Plan {
+  Plan { corners: points([(0, 0), (100, 0), (100, 70), (0, 70)]), entrance: point(0, 35), roads }
+}

@@ -1,0 +1,49 @@
+import ../geometry/point { point }
+import ../helpers { oblong, points, road }
+
+fn stretches_of(plan: Plan) -> List<Stretch> { find_stretches(plan, Region.inside(plan.corners)) }
+
+fn reached_in(plan: Plan) -> List<Bool> {
+  connect(stretches_of(plan), plan.gate()).routes.map(route => route is not none)
+}
+
+const main_road = road((0, 35), (60, 35))
+
+test "a road is cut off at the boundary" {
+  [stretch] = stretches_of(oblong([road((-20, 35), (150, 35))])) else panic("there's one")
+  expect stretch.line.length().is_near(100, 1e-6) and stretch.surface.area().is_near(1000, 1e-6)
+}
+
+test "a road that's outside the field, or has no length, is no road" {
+  expect stretches_of(oblong([road((0, -2), (90, -2)), road((9, 9), (9, 9))])).is_empty()
+}
+
+test "the first road has to reach the entrance" {
+  expect reached_in(oblong([main_road])) == [true]
+  expect reached_in(oblong([road((3, 35), (60, 35))])) == [false]
+  expect reached_in(oblong([road((0, 41), (60, 41))])) == [false]
+}
+
+test "a side road has to reach the surface of the road that it leaves" {
+  expect reached_in(oblong([main_road, road((30, 0), (30, 70))])) == [true, true]
+  expect reached_in(oblong([main_road, road((30, 40), (30, 70))])) == [true, true]
+  expect reached_in(oblong([main_road, road((30, 40.1), (30, 70))])) == [true, false]
+  expect reached_in(oblong([main_road, road((62, 35), (90, 35))])) == [true, false]
+}
+
+test "roads that only graze each other aren't joined" {
+  expect reached_in(oblong([main_road, road((59, 44), (90, 44))])) == [true, false]
+}
+
+test "a road that crosses a neighbour's land gives no way in to the far side" {
+  corners = points([(0, 0), (100, 0), (100, 70), (52, 70), (52, 20), (50, 20), (50, 70), (0, 70)])
+  plan = Plan { ..oblong([road((0, 35), (100, 35))]), corners }
+  expect reached_in(plan) == [true, false]
+  expect not stretches_of(plan)[0].surface.contains(point(53, 35))
+}
+
+test "the outside of a bend is filled" {
+  stretches = stretches_of(oblong([main_road, road((60, 35), (60, 60))]))
+  expect stretches[0].surface.contains(point(64.9, 30.1))
+  expect not stretches[0].surface.contains(point(65.1, 35))
+}
