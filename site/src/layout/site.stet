@@ -1,0 +1,42 @@
+// Measuring a piece of land, to see whether it would make a plot.
+import ../geometry/point { point }
+import ../geometry/region { Region }
+import ../plan/plan { Metres, Standards }
+import ../rules/allotment { Frontage, Parcel, judge }
+import ../rules/ground { square_metre }
+import ../rules/network { Network }
+import ./house { find_room }
+import ./stretches { Stretch }
+
+// The roads that land is measured against, and what it has to measure up to.
+pub data Site { stretches: List<Stretch>, network: Network, standards: Standards }
+
+pub fn Site.frontages(self, land: Region) -> List<Frontage> {
+  var frontages = List<Frontage>()
+  for index, stretch in @stretches {
+    // This rounds down to a tenth of a metre, after allowing a millimetre for the arithmetic.
+    tenths = ((land.contact_with(stretch.surface) + 0.001) * 10.0).floor().to_int_clamped()
+    if tenths > 0 {
+      frontages.push(Frontage { stretch: index, length: Metres.units(tenths) })
+    }
+  }
+
+  frontages
+}
+
+pub fn Site.measure(self, id: Int, land: Region, area: Size) -> Parcel {
+  frontages = @frontages(land)
+  heading = if frontages.max_by(frontage => frontage.length) is some(longest) {
+    @stretches[longest.stretch].line.direction()
+  } else {
+    point(1, 0)
+  }
+
+  Parcel { id, land, area, frontages, house: find_room(land, heading, @standards) }
+}
+
+// Whether some land would count, given that it has the right area.
+pub fn Site.would_count(self, land: Region) -> Bool {
+  parcel = @measure(0, land, @standards.plot_area * square_metre)
+  judge(parcel, @network, @standards) is :counts(_, _)
+}

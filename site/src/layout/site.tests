@@ -1,0 +1,19 @@
+import ../helpers { block, oblong, road }
+import ./stretches { connect, find_stretches }
+
+fn crossroads() -> Site {
+  plan = oblong([road((0, 35), (100, 35)), road((50, 0), (50, 70))])
+  stretches = find_stretches(plan, Region.inside(plan.corners))
+  Site { stretches, network: connect(stretches, plan.gate()), standards: plan.standards }
+}
+
+fn lengths_of(land: Region) -> List<Metres> {
+  crossroads().frontages(land).map(frontage => frontage.length)
+}
+
+expect lengths_of(block(30, 40, 45, 70)) == [15, 30]
+expect lengths_of(block(0, 40, 9.99, 70)) == [9.9]
+expect lengths_of(block(0, 40.1, 15, 70)) == []
+
+expect crossroads().would_count(block(0, 40, 15, 70))
+expect not crossroads().would_count(block(0, 40, 10, 70))
