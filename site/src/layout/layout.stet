@@ -1,0 +1,66 @@
+// Dividing the field, from a plan to its numbered plots.
+import ../geometry/region { Region }
+import ../plan/plan { Plan }
+import ../rules/allotment { Allotment }
+import ../rules/ground { Ground }
+import ./reserves { stream_bands, water_point_square }
+import ./rows { Row, rows_of }
+import ./site { Site }
+import ./slicing { slice_row }
+import ./stretches { connect, find_stretches }
+
+// Slicing stops here, so that a vast field of tiny plots can't hold up the page.
+pub const max_parcels = 1000
+
+pub data Layout { site: Site, ground: Ground, allotment: Allotment }
+
+pub fn lay_out(plan: Plan) -> Layout {
+  field_land = Region.inside(plan.corners)
+  stretches = find_stretches(plan, field_land)
+  site = Site { stretches, network: connect(stretches, plan.gate()), standards: plan.standards }
+
+  // Roads come first, since they may have to cross the stream.
+  var ground = Ground(field_land)
+  for stretch in stretches { ground.give(stretch.surface, :road) }
+  ground.give(Region { parts: stream_bands(plan) }, :stream_bank)
+  if water_point_square(plan) is some(square) {
+    ground.give(Region { parts: [square] }, :water_point)
+  }
+
+  parcels = cut_parcels(edit ground, site).map(id => {
+    site.measure(id, ground.land_of(:plot(id)), ground.area_of(:plot(id)))
+  })
+
+  Layout { site, ground, allotment: Allotment(parcels, site.network, plan.standards) }
+}
+
+// Where a parcel was cut, which decides its number.
+data Address { row: Int, metres_along: F64 }
+
+// Returns the parcels' ids, in the order that someone walking each road would pass them.
+fn cut_parcels(edit ground: Ground, site: Site) -> List<Int> {
+  rows = rows_of(site)
+  longest_first = rows.sorted_indexes((a, b) => a.kerb.length().round() > b.kerb.length().round())
+  reached = longest_first.filter(index => site.network.reaches(rows[index].stretch))
+  var addresses = List<Address>()
+
+  // Every plot that counts is cut first. What's left beside a road is then cut regardless, so that
+  // the committee can see what's wrong with it.
+  for (order, is_choosy) in [(reached, true), (longest_first, false)] {
+    for turn, index in order {
+      row = rows[index]
+      waiting = order[turn + 1..].map(later => rows[later])
+      strip = row.strip(ground.land_of(:leftover), waiting)
+      slices = slice_row(site, row, strip, max_parcels - addresses.size, land => {
+        if is_choosy { site.would_count(land) } else { not site.frontages(land).is_empty() }
+      })
+
+      for land in slices {
+        ground.give(land, :plot(addresses.size))
+        addresses.push(Address { row: index, metres_along: row.kerb.along(land.parts[0].middle()) })
+      }
+    }
+  }
+
+  addresses.sorted_indexes((a, b) => (a.row, a.metres_along) < (b.row, b.metres_along))
+}

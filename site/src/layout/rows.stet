@@ -1,0 +1,59 @@
+// A row is the land along one side of a stretch of road.
+import ../geometry/point { Point }
+import ../geometry/polygon { HalfPlane }
+import ../geometry/region { Region }
+import ../geometry/segment { Segment, segment }
+import ../plan/plan { to_float }
+import ./site { Site }
+
+// The row's land is to the left of its kerb.
+pub data Row { stretch: Size, kerb: Segment, depth: F64 }
+
+// The two rows of each stretch, in the order of the roads.
+pub fn rows_of(site: Site) -> List<Row> {
+  var rows = List<Row>()
+  for index, stretch in site.stretches {
+    for line in [stretch.line, stretch.line.reversed()] {
+      shift = line.direction().turned_left() * (stretch.width / 2.0)
+      kerb = segment(line.from + shift, line.to + shift)
+      rows.push(Row { stretch: index, kerb, depth: to_float(site.standards.max_depth) })
+    }
+  }
+
+  rows
+}
+
+fn Row.inland(self) -> Point { @kerb.direction().turned_left() }
+
+// All the ground up to a line that's square to the road, so many metres along it.
+pub fn Row.up_to(self, metres: F64) -> HalfPlane {
+  HalfPlane.up_to(@kerb.point_at(metres), @kerb.direction())
+}
+
+fn Row.fences(self, overrun: F64) -> List<HalfPlane> {
+  [
+    HalfPlane.left_of(@kerb),
+    HalfPlane.up_to(@kerb.from + @inland() * @depth, @inland()),
+    @up_to(-overrun).opposite(),
+    @up_to(@kerb.length() + overrun),
+  ]
+}
+
+// The free land that a row may use. It runs a little past the road's ends, to fill the outside of
+// a bend. Where a row that's still waiting faces this one across a block, they meet half way.
+pub fn Row.strip(self, free: Region, waiting: [Row]) -> Region {
+  var strip = free.within(@fences(@depth / 2.0))
+  for other in waiting {
+    if @inland().dot(other.inland()) > -0.7 { continue }
+    strip = strip.without(other.fences(0) + [other.nearer_than(self)])
+  }
+
+  strip
+}
+
+// The ground that's nearer to this row's kerb than to another's, which faces it.
+fn Row.nearer_than(self, other: Row) -> HalfPlane {
+  difference = @inland() - other.inland()
+  limit = @inland().dot(@kerb.from) - other.inland().dot(other.kerb.from)
+  HalfPlane { outward: difference.unit(), limit: limit / difference.length() }
+}
