@@ -3,8 +3,10 @@ import ./point { Bounds, Point, point }
 import ./polygon { HalfPlane, Polygon }
 import ./segment { Segment, ring, segment }
 
-// Edges that are within two millimetres of each other are taken to touch.
+// Two parts are taken to touch across a gap of two millimetres. They may overlap by much less, or
+// a thin part's own two sides would seem to touch each other.
 const touching = 0.002
+const overlapping = 0.0001
 
 pub data Region { parts: List<Polygon> = [] }
 
@@ -53,7 +55,7 @@ pub fn Region.without(self, fences: [HalfPlane]) -> Region {
 }
 
 // Cutting can leave a part that's too thin to have an inside and an outside edge.
-fn Region.solid_parts(self) -> List<Polygon> {
+pub fn Region.solid_parts(self) -> List<Polygon> {
   @parts.filter(part => part.area() > part.bounds.size().length() * touching / 4.0)
 }
 
@@ -82,19 +84,21 @@ fn are_joined(a: Polygon, b: Polygon) -> Bool {
   a.edges().any(edge => others.any(other => shared_span(edge, other) is not none))
 }
 
-// The straight sides of the outline, each with the land on its left, in no particular order.
-pub fn Region.sides(self) -> List<Segment> {
+// The parts' edges that are on the outline, each with the land on its left.
+fn Region.outer_edges(self) -> List<Segment> {
   parts = @solid_parts()
-  var sides = List<Segment>()
-  for part in parts {
+  parts.flat_map(part => {
     nearby = parts
       .filter(other => other.bounds.is_within(touching, part.bounds))
       .flat_map(other => other.edges())
-    for edge in part.edges() {
-      for bare in bare_stretches(edge, nearby) { add_side(edit sides, bare) }
-    }
-  }
+    part.edges().flat_map(edge => bare_stretches(edge, nearby))
+  })
+}
 
+// The straight sides of the outline, in no particular order.
+pub fn Region.sides(self) -> List<Segment> {
+  var sides = List<Segment>()
+  for edge in @outer_edges() { add_side(edit sides, edge) }
   sides
 }
 
@@ -123,7 +127,8 @@ pub fn Region.contact_with(self, other: Region) -> F64 {
     .filter(part => @parts.any(mine => mine.bounds.is_within(touching, part.bounds)))
     .flat_map(part => part.edges())
   if theirs.is_empty() { return 0.0 }
-  @sides().sum(side => side.length() - bare_stretches(side, theirs).sum(bare => bare.length()))
+  @outer_edges()
+    .sum(edge => edge.length() - bare_stretches(edge, theirs).sum(bare => bare.length()))
 }
 
 // The stretches of an edge that none of the others lies against.
@@ -148,7 +153,10 @@ fn shared_span(edge: Segment, other: Segment) -> (F64, F64)? {
   if (edge.to - edge.from).dot(other.to - other.from) >= 0.0 { return none }
   (start, end) = (max(edge.along(other.to), 0.0), min(edge.along(other.from), edge.length()))
   if end - start < touching { return none }
-  if [start, end].any(at => other.distance_to(edge.point_at(at)) > touching) { return none }
+  if not [start, end].all(at => -touching < other.leftward(edge.point_at(at)) < overlapping) {
+    return none
+  }
+
   (start, end)
 }
 

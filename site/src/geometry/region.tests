@@ -36,3 +36,8 @@ test "contact is the length of shared boundary" {
   expect land.contact_with(block(5, 20.1, 22, 25)) == 0.0
   expect land.contact_with(block(30, 20, 40, 30)) == 0.0
 }
+
+test "a thin part along the edge doesn't hide that side" {
+  land = Region { parts: block(0, 0, 10, 10).parts + block(10, 0, 10.0015, 10).parts }
+  expect land.sides().sum(side => side.length()).is_near(40, 0.01)
+}

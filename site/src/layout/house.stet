@@ -17,7 +17,7 @@ pub fn find_room(land: Region, road_heading: Point, standards: Standards) -> Pol
   for direction in [road_heading] + sides.first_items(2).map(side => side.direction()) {
     for heading in [direction, direction.turned_left()] {
       yard = Yard { heading, width: width + margin, depth: depth + margin }
-      var clear = land
+      var clear = Region { parts: land.solid_parts() }
       for side in sides { clear = clear.without(yard.too_near(side)) }
       if clear.middle() is some(middle) { return Polygon.rectangle(middle, heading, width, depth) }
     }

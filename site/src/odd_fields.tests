@@ -1,0 +1,114 @@
+// The rules, checked on the shapes that are drawn, for fields and roads of every kind.
+import math { pi }
+import random
+import ./geometry/point { Point, point }
+import ./geometry/polygon { signed_area }
+import ./geometry/region { encloses }
+import ./layout/layout { Layout, lay_out }
+import ./plan/field
+import ./plan/plan { Plan, Road, Standards, to_float }
+import ./rules/allotment { Plot }
+import ./rules/ground { square_metre }
+
+// A star of up to 11 corners. On a coarse grid, roads often meet, overlap or lie along a side.
+fn odd_plan(seed: u32, is_on_grid: Bool) -> Plan? {
+  var rng = random.new(seed)
+  step = if is_on_grid { 15.0 } else { 0.01 }
+  count = 3 + rng.below(9)
+  corners = List.filled_by(count, i => {
+    angle = (F64(i) + rng.float() * 0.8) * 2.0 * pi / F64(count)
+    rounded(point(angle.cos(), angle.sin()) * (30.0 + rng.float() * 90.0), step)
+  })
+
+  spots =
+    List.filled_by(14, _ => rounded(point(rng.float() - 0.5, rng.float() - 0.5) * 200.0, step))
+  entrance = (corners[0] + corners[1]) / 2.0
+  var roads: List<Road> = [Road { from: entrance, to: spots[0] }]
+  for i in 0..rng.below(5) {
+    roads.push(Road { from: spots[rng.below(i + 2)], to: spots[4 + i], width: 6 })
+  }
+
+  Plan {
+    corners: try field.Corners.of(corners),
+    entrance,
+    roads,
+    stream: spots[9..13].list(),
+    bank_width: 4,
+    water_point: spots[13],
+    standards: Standards { plot_area: 300 + rng.below(400) },
+  }
+}
+
+fn rounded(spot: Point, step: F64) -> Point {
+  point((spot.x / step).round(), (spot.y / step).round()) * step
+}
+
+fn check_areas(plan: Plan, layout: Layout) {
+  pieces = layout.ground.pieces.filter(piece => piece.owner != :outside)
+  expected = signed_area(plan.corners).abs()
+  expect pieces.sum(piece => piece.shape.area()).is_near(expected, 0.01)
+  expect (F64(layout.ground.field_area) / F64(square_metre)).is_near(expected, 0.01)
+  for piece in pieces {
+    expect piece.shape.area().is_near(F64(piece.area) / F64(square_metre), 0.01)
+  }
+}
+
+// The odd steps keep these spots off the boundaries, though one may be within a hair of them.
+fn check_each_spot_is_drawn_once(plan: Plan, layout: Layout) {
+  for i in 0..60 {
+    spot = point(F64(i % 8) * 29.3137 - 103.7713, F64(i / 8) * 27.1931 - 98.1357)
+    holders = layout.ground.pieces.count(
+      piece => piece.owner != :outside
+        and piece.shape.fences().all(fence => fence.excess(spot) < 0.0)
+    )
+    expect holders == if encloses(plan.corners, spot) { 1 } else { 0 }
+  }
+}
+
+// This goes by the land that the roads were given, and knows nothing of stretches or routes.
+fn check_way_in(plan: Plan, layout: Layout) {
+  from_gate = layout.ground.land_of(:road).patches().filter(patch => patch.contains(plan.gate()))
+  for plot in layout.allotment.plots {
+    frontage = from_gate.sum(patch => plot.parcel.land.contact_with(patch))
+    expect frontage > 9.99 and frontage > to_float(plot.frontage.length) - 0.01
+  }
+}
+
+fn check_plot(plan: Plan, plot: Plot) {
+  land = plot.parcel.land
+  expect land.patches().size == 1
+  expect land.area().is_near(F64(plan.standards.plot_area), 0.05)
+  house = plot.parcel.house else panic("a plot has room for a house")
+  expect land.within(house.fences()).area().is_near(80, 0.05)
+  for side in land.sides() {
+    expect house.edges().all(wall => wall.gap_to(side).length() > 1.49)
+  }
+}
+
+fn check_layout(plan: Plan) {
+  layout = lay_out(plan)
+  check_areas(plan, layout)
+  check_each_spot_is_drawn_once(plan, layout)
+  check_way_in(plan, layout)
+  for plot in layout.allotment.plots { check_plot(plan, plot) }
+}
+
+test "any field is divided by the rules" (seed: u32, is_on_grid: Bool) {
+  set_time_limit(120s)
+  check_layout(odd_plan(seed, is_on_grid) else return)
+}
+
+test "a slice that had scraps to leave out still keeps its house inside" {
+  check_layout(odd_plan(8, false) else panic("that's a field"))
+}
+
+test "frontage is measured in full where two roads' edges are all but in line" {
+  check_layout(odd_plan(15925, false) else panic("that's a field"))
+}
+
+test "the odd fields have plenty of plots to check" {
+  plots = List
+    .filled_by(20, seed => odd_plan(u32(seed), false))
+    .sum(plan => plan.map(it => lay_out(it).allotment.plots.size) else 0)
+  expect plots > 100
+}
