@@ -43,7 +43,7 @@ fn Piece.area_in_field(self) -> Int {
   if @owner == :outside { 0 } else { @area }
 }
 
-spec fn total_area(pieces: [Piece]) -> Int { pieces.sum(piece => piece.area_in_field()) }
+pub spec fn total_area(pieces: [Piece]) -> Int { pieces.sum(piece => piece.area_in_field()) }
 
 pub type Ground { pub readonly pieces: List<Piece>, pub readonly field_area: Int }
   // There are no gaps and no overlaps.
