@@ -33,7 +33,7 @@ pub fn road_letter(index: Size) -> Text {
 pub data Standards is Json {
   plot_area: PlotArea = 450,
   min_frontage: Length = 10,
-  max_depth: Length = 38,
+  max_depth: Length = 35,
   house_width: Length = 8,
   house_depth: Length = 10,
   setback: Setback = 1.5,  // The clear ground between the house and each boundary.

@@ -1,0 +1,42 @@
+// All that follows from a plan: its plots, where its land went, and what each plot pays.
+import ../geometry/segment { chain }
+import ../plan/plan { Plan }
+import ../rules/account { Account, nearest_square_metre }
+import ../rules/allotment { Plot, Reject }
+import ../rules/costs { Bill, Quantities }
+import ./layout { Layout, lay_out }
+import ./stretches { Stretch }
+
+pub type Draft {
+  pub readonly plan: Plan,
+  pub readonly layout: Layout,
+  pub readonly account: Account,
+  pub readonly quantities: Quantities,
+  pub readonly bill: Bill,
+}
+  // The plots are held to the committee's own standards, and only those that count pay.
+  claim @layout.allotment.standards == @plan.standards
+  claim @bill.shares.size == @layout.allotment.plots.size
+  claim @account.field_area == nearest_square_metre(@layout.ground.field_area)
+
+pub fn Draft.new(plan: Plan) -> Draft {
+  layout = lay_out(plan)
+  (plots, stretches) = (layout.allotment.plots, layout.site.stretches)
+  account = Account(layout.ground, plots.map(plot => plot.parcel.id))
+  quantities = Quantities {
+    road_metres: stretches.sum(stretch => stretch.line.length()).round().to_int_clamped(0, 1 << 32),
+    culverts: stretches.sum(stretch => culverts_under(stretch, plan)),
+    plots: plots.size,
+  }
+
+  Draft { plan, layout, account, quantities, bill: Bill(plan.prices, quantities) }
+}
+
+pub fn Draft.plots(self) -> [Plot] { @layout.allotment.plots }
+pub fn Draft.rejects(self) -> [Reject] { @layout.allotment.rejects }
+
+// A road that crosses right at a bend meets two reaches of the stream, but needs only one culvert.
+fn culverts_under(stretch: Stretch, plan: Plan) -> Size {
+  crossings = chain(plan.stream).filter_map(reach => stretch.line.crossing(reach))
+  Set.of(crossings.map(spot => (stretch.line.along(spot) * 10.0).round().to_int_clamped())).size
+}
