@@ -57,3 +57,9 @@ pub fn nearest_side(corners: Corners, spot: Point) -> Segment {
 pub fn nearest_on_boundary(corners: Corners, spot: Point) -> Point {
   nearest_side(corners, spot).nearest_to(spot)
 }
+
+// The direction that leads straight out of the field through one of its sides.
+pub fn outward(corners: Corners, side: Segment) -> Point {
+  left = side.direction().turned_left()
+  if signed_area(corners) > 0.0 { -left } else { left }
+}

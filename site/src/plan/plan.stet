@@ -60,3 +60,7 @@ pub data Plan is Json {
 
 // The entrance stays on the boundary, however the corners have moved since it was placed.
 pub fn Plan.gate(self) -> Point { field.nearest_on_boundary(@corners, @entrance) }
+
+pub fn Plan.way_out(self) -> Point {
+  field.outward(@corners, field.nearest_side(@corners, @entrance))
+}

@@ -1,0 +1,145 @@
+// The picture of a draft, for the screen and for paper. `pixel` is the size of a pixel in metres.
+import ../geometry/region { Region }
+import ../geometry/segment { ring }
+import ../layout/draft { Draft }
+import ../plan/field
+import ../plan/plan { Plan, road_letter }
+import ../rules/allotment { Parcel }
+import ./svg { bearing, fill_path, line_path, mark_at, reading_angle, ring_path, sides_path }
+
+// How many pixels outside the boundary the entrance's arrow is.
+pub const gate_offset = 20.0
+
+pub view Drawing(draft: Draft, pixel: F64) {
+  <g class="drawing">
+    <path class="field-land" d={ring_path(draft.plan.corners)}/>
+    <path class="leftover" d={ring_path(draft.plan.corners)}/>
+    <Land kind="stream-bank" land={draft.layout.ground.land_of(:stream_bank)}/>
+    <path class="stream" d={line_path(draft.plan.stream)}/>
+    for index, reject in draft.rejects() key index {
+      <Reject parcel={reject.parcel} pixel={pixel}/>
+    }
+    for index, plot in draft.plots() key index {
+      <Plot parcel={plot.parcel} number={index + 1} pixel={pixel}/>
+    }
+    <Roads draft={draft} pixel={pixel}/>
+    <Land kind="water-point" land={draft.layout.ground.land_of(:water_point)}/>
+    if draft.plan.water_point is some(spot) {
+      <path
+        class="drop"
+        transform={mark_at(spot, min(pixel, 0.5))}
+        d="M0-8C3-4 5.5-1 5.5 2a5.5 5.5 0 0 1-11 0C-5.5-1-3-4 0-8Z"
+      />
+    }
+    <Boundary plan={draft.plan} pixel={pixel}/>
+    <Gate plan={draft.plan} pixel={pixel}/>
+  </g>
+}
+
+// The hatching, which the page draws once for every picture to share.
+pub view Patterns() {
+  <svg class="patterns" aria-hidden="true">
+    <pattern
+      id="scrub"
+      width="4"
+      height="4"
+      patternUnits="userSpaceOnUse"
+      patternTransform="rotate(30)"
+    >
+      <circle cx="2" cy="2" r="0.35"/>
+    </pattern>
+    <pattern
+      id="hatch"
+      width="2.4"
+      height="2.4"
+      patternUnits="userSpaceOnUse"
+      patternTransform="rotate(45)"
+    >
+      <rect width="2.4" height="2.4"/>
+      <path d="M1.2 0V2.4"/>
+    </pattern>
+  </svg>
+}
+
+pub view Land(kind: Literal, land: Region) {
+  <g class={kind}>
+    <path class="fill" d={fill_path(land)}/>
+    <path class="edge" d={sides_path(land.sides())}/>
+  </g>
+}
+
+// The number goes on the house's roof, which is sure to be inside the plot whatever its shape.
+view Plot(parcel: Parcel, number: Int, pixel: F64) {
+  <g class="plot shade-{number % 3}">
+    <Land kind="garden" land={parcel.land}/>
+    if parcel.house is some(house) {
+      <path class="house" d={ring_path(house.corners)}/>
+      <text transform={mark_at(house.middle(), min(pixel, F64(parcel.area).sqrt() / 4800.0))}>
+        "{number}"
+      </text>
+    }
+  </g>
+}
+
+view Reject(parcel: Parcel, pixel: F64) {
+  <Land kind="reject" land={parcel.land}/>
+  if parcel.land.middle() is some(spot) {
+    <g class="cross" transform={mark_at(spot, min(pixel, 0.5))}>
+      <circle r="8"/>
+      <path d="M-3-3 3 3M3-3-3 3"/>
+    </g>
+  }
+}
+
+view Roads(draft: Draft, pixel: F64) {
+  site = draft.layout.site
+
+  <Land kind="roads" land={draft.layout.ground.land_of(:road)}/>
+  for index, stretch in site.stretches key index {
+    if not site.network.reaches(index) { <path class="cut-off" d={fill_path(stretch.surface)}/> }
+  }
+  for index, stretch in site.stretches key index {
+    if stretch.line.length() < 110.0 * pixel { continue }
+    spot = stretch.line.point_at(stretch.line.length() * 0.68)
+    <text class="road-name" transform={mark_at(spot, pixel, reading_angle(stretch.line))}>
+      "Road {road_letter(stretch.road)}"
+      if not site.network.reaches(index) { " is cut off" }
+    </text>
+  }
+}
+
+view Boundary(plan: Plan, pixel: F64) {
+  sides = ring(plan.corners)
+
+  <path class="boundary" d={ring_path(plan.corners)}/>
+  for index, side in sides key index {
+    outward = field.outward(plan.corners, side)
+    is_by_gate = side.middle().distance_to(plan.gate()) < 45.0 * pixel
+    if side.length() > 70.0 * pixel and not is_by_gate {
+      spot = side.middle() + outward * (14.0 * pixel)
+      <text class="side-length" transform={mark_at(spot, pixel, reading_angle(side))}>
+        "{side.length().to_fixed(1)} m"
+      </text>
+    }
+    before = field.outward(plan.corners, sides[(index + sides.size - 1) % sides.size])
+    <circle class="beacon" transform={mark_at(side.from, pixel)} r="3"/>
+    <text
+      class="beacon-name"
+      transform={mark_at(side.from + (outward + before).unit() * (18.0 * pixel), pixel)}
+    >
+      "C{index + 1}"
+    </text>
+  }
+}
+
+view Gate(plan: Plan, pixel: F64) {
+  spot = plan.gate() + plan.way_out() * (gate_offset * pixel)
+
+  <g class="gate" transform={mark_at(spot, pixel)}>
+    <circle r="11"/>
+    <path transform="rotate({bearing(-plan.way_out())})" d="M-5 0H5M1-4 5 0 1 4"/>
+    <text y={if plan.way_out().y > 0.0 { -21 } else { 22 }}>
+      "Entrance"
+    </text>
+  </g>
+}
