@@ -44,7 +44,11 @@ pub fn Region.contains(self, spot: Point) -> Bool { @parts.any(part => part.cont
 pub fn Region.corners(self) -> List<Point> { @parts.flat_map(part => part.corners) }
 
 // A spot that's well inside, unless the region is empty.
-pub fn Region.middle(self) -> Point? { @parts.max_by(part => part.area())?.middle() }
+pub fn Region.middle(self) -> Point? {
+  largest = try @parts.max_by(part => part.area())
+  centre = Bounds.around(@corners()).middle()
+  if @contains(centre) { centre } else { largest.middle() }
+}
 
 pub fn Region.within(self, fences: [HalfPlane]) -> Region {
   Region { parts: @parts.filter_map(part => part.within(fences)) }

@@ -47,10 +47,10 @@ fn cut_parcels(edit ground: Ground, site: Site) -> List<Int> {
   // Every plot that counts is cut first. What's left beside a road is then cut regardless, so that
   // the committee can see what's wrong with it.
   for (order, is_choosy) in [(reached, true), (longest_first, false)] {
-    for turn, index in order {
+    rivals = order.map(index => rows[index])
+    for index in order {
       row = rows[index]
-      waiting = order[turn + 1..].map(later => rows[later])
-      strip = row.strip(ground.land_of(:leftover), waiting)
+      strip = row.strip(ground.land_of(:leftover), rivals)
       slices = slice_row(site, row, strip, max_parcels - addresses.size, land => {
         if is_choosy { site.would_count(land) } else { not site.frontages(land).is_empty() }
       })

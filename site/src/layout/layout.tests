@@ -73,3 +73,8 @@ test "the stream's banks and the water point are kept out of the plots" {
 test "a field with no roads is all left over" {
   expect lay_out(oblong([])).ground.area_of(:leftover) == 7000 * square_metre
 }
+
+test "plots in facing rows of different lengths have no notches" {
+  roads = [road((5, 0), (5, 70)), road((0, 5), (100, 5)), road((0, 65), (90, 65))]
+  expect lay_out(oblong(roads)).allotment.plots.all(plot => plot.parcel.land.sides().size == 4)
+}

@@ -40,12 +40,12 @@ fn Row.fences(self, overrun: F64) -> List<HalfPlane> {
 }
 
 // The free land that a row may use. It runs a little past the road's ends, to fill the outside of
-// a bend. Where a row that's still waiting faces this one across a block, they meet half way.
-pub fn Row.strip(self, free: Region, waiting: [Row]) -> Region {
+// a bend. Where one of the other rows faces this one across a block, they meet half way.
+pub fn Row.strip(self, free: Region, others: [Row]) -> Region {
   var strip = free.within(@fences(@depth / 2.0))
-  for other in waiting {
+  for other in others {
     if @inland().dot(other.inland()) > -0.7 { continue }
-    strip = strip.without(other.fences(0) + [other.nearer_than(self)])
+    strip = strip.without(other.fences(@depth) + [other.nearer_than(self)])
   }
 
   strip

@@ -12,7 +12,7 @@
 .boundary { stroke: var(--ink); stroke-width: 2 }
 .beacon { fill: var(--ink) }
 .drawing .beacon-name { font-weight: 700 }
-.drawing .side-length { fill: var(--faint-ink); font-style: italic }
+.drawing .side-length { fill: var(--faint-ink); font-style: italic; stroke: var(--paper); stroke-width: 4; paint-order: stroke }
 
 .stream-bank .fill { fill: var(--bank) }
 .stream { fill: none; stroke: var(--water); stroke-width: 2.6 }
@@ -31,7 +31,7 @@
 .cross circle { fill: var(--alarm) }
 .cross path { stroke: var(--paper); stroke-width: 1.8 }
 
-.roads .fill { fill: var(--murram) }
+.roads .fill { fill: var(--murram); stroke: var(--murram); stroke-width: 0.1 }
 .roads .edge { stroke: var(--murram-edge) }
 .cut-off { fill: var(--dead-road) }
 .drawing .road-name { fill: white; font-weight: 700; letter-spacing: 0.08em }
