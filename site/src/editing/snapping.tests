@@ -1,0 +1,23 @@
+import ../helpers { oblong, road }
+
+// Road A runs east from the entrance. Anything within 4 m is caught.
+fn magnets() -> Magnets { Magnets(oblong([road((0, 35), (60, 35))]), none, 4) }
+
+expect magnets().catch_spot(point(2, 37)) == point(0, 35)
+expect magnets().catch_spot(point(58, 36)) == point(60, 35)
+expect magnets().catch_spot(point(30, 38)) == point(30, 35)
+expect magnets().catch_spot(point(30, 67)) == point(30, 70)
+expect magnets().catch_spot(point(30, 40)) is none
+
+test "a road isn't caught by itself" {
+  expect Magnets(oblong([road((0, 35), (60, 35))]), 0, 4).catch_spot(point(30, 38)) is none
+}
+
+test "a road that's nearly square is squared, and still meets the line it's near" {
+  expect magnets().catch_end(point(30, 10), point(31, 22)) == point(30, 22)
+  expect magnets().catch_end(point(30, 10), point(31, 33)) == point(30, 35)
+  expect magnets().catch_end(point(30, 10), point(40, 22)) == point(40, 22)
+}
+
+expect magnets().pull_on(segment(point(30, 37), point(30, 60))) == point(0, -2)
+expect magnets().pull_on(segment(point(30, 45), point(30, 60))) == point(0, 0)
