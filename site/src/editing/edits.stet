@@ -1,0 +1,87 @@
+// The changes that can be made to a plan's map. One that's refused fails, and says why.
+import ../geometry/point { Point }
+import ../geometry/segment { Segment }
+import ../plan/field { Corners, Place, flaw_in, nearest_place }
+import ../plan/plan { Plan, Road, Stream, max_roads, max_stream_points }
+
+pub data Refusal { reason: Text }
+
+const min_road_length = 5.0
+
+// Something on the map that can be chosen, moved or removed.
+pub type Part = corner(Size) | gate | road(Size) | stream_point(Size) | water_point
+
+pub fn set_corners(edit plan: Plan, corners: List<Point>) {
+  if flaw_in(corners) is some(flaw) { fail Refusal { reason: flaw.message } }
+  old_gate = plan.gate()
+  plan.corners = corners
+  carry_gate(edit plan, old_gate, old_gate)
+}
+
+pub fn move_corner(edit plan: Plan, index: Size, spot: Point) {
+  var corners: List<Point> = copy plan.corners
+  corners[index] = spot.to_centimetre()
+  set_corners(edit plan, corners)
+}
+
+pub fn insert_corner(edit plan: Plan, index: Size, spot: Point) {
+  var corners: List<Point> = copy plan.corners
+  corners.insert(index, spot.to_centimetre())
+  set_corners(edit plan, corners)
+}
+
+pub fn move_gate(edit plan: Plan, spot: Point) { carry_gate(edit plan, plan.gate(), spot) }
+
+// A road that ends at the entrance is tied to it, and goes where it goes.
+pub fn is_tied(end: Point, gate: Point) -> Bool { end.distance_to(gate) < 0.1 }
+
+fn carry_gate(edit plan: Plan, old_gate: Point, spot: Point) {
+  gate = nearest_place(field.nearest_on_boundary(plan.corners, spot))
+  plan.entrance = gate
+  plan.roads = plan.roads.map(road => Road {
+    ..road,
+    from: if is_tied(road.from, old_gate) { gate } else { road.from },
+    to: if is_tied(road.to, old_gate) { gate } else { road.to },
+  })
+}
+
+pub fn add_road(edit plan: Plan, line: Segment) {
+  if plan.roads.size >= max_roads {
+    fail Refusal { reason: "A plan can have up to {max_roads} roads." }
+  }
+
+  (from, to) = road_ends(line)
+  plan.roads.push(Road { from, to })
+}
+
+pub fn move_road(edit plan: Plan, index: Size, line: Segment) {
+  (from, to) = road_ends(line)
+  plan.roads[index] = Road { ..plan.roads[index], from, to }
+}
+
+fn road_ends(line: Segment) -> (Place, Place) {
+  (from, to) = (nearest_place(line.from), nearest_place(line.to))
+  if from.distance_to(to) < min_road_length {
+    fail Refusal { reason: "A road has to be at least 5 m long." }
+  }
+
+  (from, to)
+}
+
+pub fn set_stream(edit plan: Plan, points: [Point]) {
+  plan.stream = Stream.of(points.map(spot => Point { ..nearest_place(spot) }))
+    else fail Refusal { reason: "A stream can have up to {max_stream_points} points." }
+}
+
+pub fn remove(edit plan: Plan, part: Part) {
+  match part {
+    :corner(index) => set_corners(edit plan, all_but(plan.corners, index))
+    :gate => fail Refusal { reason: "The field needs an entrance. Drag it to move it." }
+    :road(index) => _ = plan.roads.remove(index)
+    :stream_point(_) if plan.stream.size == 2 => plan.stream = []
+    :stream_point(index) => set_stream(edit plan, all_but(plan.stream, index))
+    :water_point => plan.water_point = none
+  }
+}
+
+fn all_but(points: [Point], index: Size) -> List<Point> { points[..index] + points[index + 1..] }
