@@ -1,4 +1,5 @@
 // The picture of a draft, for the screen and for paper. `pixel` is the size of a pixel in metres.
+import ../editing/grips { gate_mark }
 import ../geometry/region { Region }
 import ../geometry/segment { ring }
 import ../layout/draft { Draft }
@@ -6,9 +7,6 @@ import ../plan/field
 import ../plan/plan { Plan, road_letter }
 import ../rules/allotment { Parcel }
 import ./svg { bearing, fill_path, line_path, mark_at, reading_angle, ring_path, sides_path }
-
-// How many pixels outside the boundary the entrance's arrow is.
-pub const gate_offset = 20.0
 
 pub view Drawing(draft: Draft, pixel: F64) {
   <g class="drawing">
@@ -133,7 +131,7 @@ view Boundary(plan: Plan, pixel: F64) {
 }
 
 view Gate(plan: Plan, pixel: F64) {
-  spot = plan.gate() + plan.way_out() * (gate_offset * pixel)
+  spot = gate_mark(plan, pixel)
 
   <g class="gate" transform={mark_at(spot, pixel)}>
     <circle r="11"/>
