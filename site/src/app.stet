@@ -1,15 +1,13 @@
 // A planner that divides a savings cooperative's field among its members.
-import ./layout/draft { Draft }
-import ./map/drawing { Drawing, Patterns }
-import ./plan/sample { sample_plan }
-
-live draft = Draft(sample_plan())
+import widgets/toasts
+import ./map/drawing { Patterns }
+import ./ui/map { Map }
+import ./ui/pointing
 
 view Page() {
-  <main>
+  <div class="app" on.keydown.escape={pointing.escape()}>
     <Patterns/>
-    <svg viewBox="-30 -215 350 245" role="img" aria-label="Plan of the field">
-      <Drawing draft={@draft} pixel={0.3}/>
-    </svg>
-  </main>
+    <main class="workspace"><Map/></main>
+    <toasts.ToastList/>
+  </div>
 }

@@ -1,4 +1,5 @@
 // All that follows from a plan: its plots, where its land went, and what each plot pays.
+import ../geometry/point { Point }
 import ../geometry/segment { chain }
 import ../plan/plan { Plan }
 import ../rules/account { Account, nearest_square_metre }
@@ -39,4 +40,10 @@ pub fn Draft.rejects(self) -> [Reject] { @layout.allotment.rejects }
 fn culverts_under(stretch: Stretch, plan: Plan) -> Size {
   crossings = chain(plan.stream).filter_map(reach => stretch.line.crossing(reach))
   Set.of(crossings.map(spot => (stretch.line.along(spot) * 10.0).round().to_int_clamped())).size
+}
+
+// The id of the plot or the reject that a spot is on.
+pub fn Draft.parcel_at(self, spot: Point) -> Int? {
+  piece = try @layout.ground.pieces.first_where(piece => piece.shape.contains(spot))
+  if piece.owner is :plot(id) { id } else { none }
 }

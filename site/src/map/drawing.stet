@@ -68,7 +68,7 @@ pub view Land(kind: Literal, land: Region) {
 
 // The number goes on the house's roof, which is sure to be inside the plot whatever its shape.
 view Plot(parcel: Parcel, number: Int, pixel: F64) {
-  <g class="plot shade-{number % 3}">
+  <g class="plot shade-{number % 3}" data-number={number}>
     <Land kind="garden" land={parcel.land}/>
     if parcel.house is some(house) {
       <path class="house" d={ring_path(house.corners)}/>

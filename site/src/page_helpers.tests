@@ -1,0 +1,65 @@
+// Steps that the page's tests share. Places on the map are in metres east and north.
+import json
+import test_tabs { BrowserTab, css, open_blank_tab }
+import ./geometry/point { Bounds, point }
+import ./helpers { oblong, road }
+import ./plan/plan { Plan }
+import ./rules/costs { Prices }
+
+// One road, 10 m wide, runs through the middle of 100 m by 70 m. It has six plots on each side,
+// each 15 m by 30 m.
+pub fn simple_plan() -> Plan {
+  Plan {
+    ..oblong([road((0, 35), (100, 35))]),
+    name: "Tumaini",
+    members: 14,
+    prices: Prices {
+      land: 1_000_000,
+      road_per_metre: 50,
+      per_culvert: 700,
+      fees_per_plot: 100,
+      other: 5,
+    },
+  }
+}
+
+pub fn open_plan(plan: Plan) -> BrowserTab {
+  tab = open_blank_tab()
+  tab.visit("/")
+  tab.store(:local, "plan", json.encode(plan))
+  tab
+}
+
+pub fn saved_plan(tab: BrowserTab) -> Plan {
+  json.try_decode<Plan>(tab.stored(:local, "plan") else "") else panic("no plan is saved")
+}
+
+pub fn point_at(tab: BrowserTab, spot: (F64, F64)) { tab.point_at(css("#map"), spot.0, -spot.1) }
+
+pub fn start_drag(tab: BrowserTab, from: (F64, F64), to: (F64, F64)) {
+  point_at(tab, from)
+  tab.pointer_down()
+  point_at(tab, to)
+}
+
+pub fn drag(tab: BrowserTab, from: (F64, F64), to: (F64, F64)) {
+  start_drag(tab, from, to)
+  tab.pointer_up()
+}
+
+pub fn click_at(tab: BrowserTab, spot: (F64, F64)) { drag(tab, spot, spot) }
+
+pub fn plots_drawn(tab: BrowserTab) -> Int { tab.count(css("#map .plot")) }
+pub fn rejects_drawn(tab: BrowserTab) -> Int { tab.count(css("#map .reject")) }
+
+// The west, south, east and north edges of a path that's drawn, to a tenth of a metre.
+pub fn edges_of(tab: BrowserTab, selector: Str) -> Text {
+  path = tab.attribute(css(selector), "d") else panic("that's not a path")
+  corners = path.replace("M", " ").replace("Z", " ").words().list().map(pair => {
+    (east, south) = pair.cut(',')
+    point(east.to_float() else 0.0, 0.0 - (south?.to_float() else 0.0))
+  })
+
+  box = Bounds.around(corners)
+  [box.low.x, box.low.y, box.high.x, box.high.y].map(edge => "{edge.round_to(1) + 0.0}").join(" ")
+}

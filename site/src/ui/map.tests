@@ -1,0 +1,108 @@
+import json
+import test_tabs { css }
+import ../geometry/point { point }
+import ../page_helpers {
+  click_at, drag, edges_of, open_plan, plots_drawn, point_at, rejects_drawn, saved_plan,
+  simple_plan, start_drag,
+}
+import ../plan/plan { Plan }
+
+with test_tabs
+
+test "plots, houses and roads are drawn where they are" {
+  tab = open_plan(simple_plan())
+  expect tab.texts(css("#map .plot text")) == List.filled_by(12, i => "{i + 1}")
+  expect edges_of(tab, "#map [data-number='2'] .fill") == "15 40 30 70"
+  expect edges_of(tab, "#map [data-number='2'] .house") == "18.5 50 26.5 60"
+  expect edges_of(tab, "#map [data-number='7'] .edge") == "85 0 100 30"
+  expect edges_of(tab, "#map .roads .fill") == "0 30 100 40"
+  expect tab.texts(css("#map .side-length")) == ["100.0 m", "70.0 m", "100.0 m"]
+}
+
+test "the plots follow a drag, which is saved only when it ends" {
+  tab = open_plan(simple_plan())
+  start_drag(tab, (100, 35), (46, 35))
+  expect plots_drawn(tab) == 6 and saved_plan(tab) == simple_plan()
+  tab.pointer_up()
+  tab.reload()
+  expect plots_drawn(tab) == 6
+}
+
+test "no plot counts once the road is pulled away from the entrance" {
+  tab = open_plan(simple_plan())
+  drag(tab, (0, 35), (8, 35))
+  expect plots_drawn(tab) == 0 and rejects_drawn(tab) == 12
+  expect tab.texts(css("#map .road-name")) == ["Road A is cut off"]
+}
+
+test "Escape gives up a drag, however the pointer moves afterwards" {
+  tab = open_plan(simple_plan())
+  start_drag(tab, (100, 35), (46, 35))
+  tab.press("escape")
+  point_at(tab, (30, 35))
+  tab.pointer_up()
+  expect plots_drawn(tab) == 12 and saved_plan(tab) == simple_plan()
+}
+
+test "a drag is dropped if another tab changes the plan meanwhile" {
+  tab = open_plan(simple_plan())
+  theirs = Plan { ..simple_plan(), roads: [] }
+  start_drag(tab, (100, 35), (46, 35))
+  tab.store(:local, "plan", json.encode(theirs))
+  point_at(tab, (30, 35))
+  tab.pointer_up()
+  expect saved_plan(tab) == theirs
+}
+
+test "a second finger or a cancelled touch leaves the plan alone" {
+  tab = open_plan(simple_plan())
+  tab.finger_down(css("#map"), 100, -35)
+  tab.finger_move(css("#map"), 46, -35)
+  expect plots_drawn(tab) == 6
+  tab.cancel_touch()
+  expect plots_drawn(tab) == 12
+  tab.finger_down(css("#map"), 100, -35)
+  tab.finger_move(css("#map"), 46, -35)
+  tab.finger_down(css("#map"), 20, -10, finger: 2)
+  tab.finger_up(finger: 2)
+  tab.finger_up()
+  expect plots_drawn(tab) == 12 and saved_plan(tab) == simple_plan()
+}
+
+test "a corner can't be dragged across the far side" {
+  tab = open_plan(simple_plan())
+  start_drag(tab, (100, 0), (50, 75))
+  expect tab.texts(css(".hint")) == ["The field's sides can't cross or touch each other."]
+  tab.pointer_up()
+  expect saved_plan(tab).corners.size == 4 and tab.count(css(".hint.problem")) == 0
+}
+
+test "the tools add a road, a stream and a water point" {
+  tab = open_plan(simple_plan())
+  tab.click("Road")
+  drag(tab, (50, 35.5), (50.2, 69.5))
+  expect edges_of(tab, "#map .roads .fill") == "0 30 100 70"
+  tab.click("Stream")
+  drag(tab, (85, -3), (85, 20))
+  expect saved_plan(tab).stream.size == 2
+  tab.click("Water point")
+  click_at(tab, (20, 20))
+  plan = saved_plan(tab)
+  expect plan.roads.size == 2 and plan.roads[1].from.y == 35.0 and plan.roads[1].to.y == 70.0
+  expect plan.water_point is some(spot) and spot.distance_to(point(20, 20)) < 0.3
+  expect tab.attribute("Move", "aria-pressed") == "true"
+}
+
+test "a click with the road tool draws nothing" {
+  tab = open_plan(simple_plan())
+  tab.click("Road")
+  click_at(tab, (50, 10))
+  expect saved_plan(tab) == simple_plan() and tab.attribute("Road", "aria-pressed") == "true"
+}
+
+test "dragging bare ground moves the view and not the plan" {
+  tab = open_plan(simple_plan())
+  fitted = tab.attribute(css("#map"), "viewBox")
+  drag(tab, (20, 15), (40, 15))
+  expect tab.attribute(css("#map"), "viewBox") != fitted and saved_plan(tab) == simple_plan()
+}

@@ -1,0 +1,83 @@
+// The plan that's being worked on. It's saved in the browser after each change.
+import storage
+import extra/undo
+import widgets/toasts
+import ../editing/edits { Part, Refusal }
+import ../layout/draft { Draft }
+import ../plan/plan { Plan }
+import ../plan/sample { sample_plan }
+
+pub type Choice = part(Part) | parcel(id: Int)
+
+live saved = storage.slot("plan", sample_plan(), on.outside_change: start_afresh())
+var history = undo.History<Plan>.new(max_steps: 200)
+
+// The plan as it would be, if the drag that's under way ended now.
+var preview: Plan? = none
+
+pub var chosen: Choice? = none
+
+// This goes up whenever the saved plan changes, which ends any drag that began from the old one.
+pub var version = 0
+
+pub live settled = @saved.value
+pub live plan = @preview else @settled
+pub live draft = Draft(@plan)
+pub live is_previewing = @preview is not none
+pub live can_undo = @history.can_undo()
+pub live can_redo = @history.can_redo()
+
+pub fn choose(choice: Choice?) { @chosen = choice }
+pub fn show_preview(plan: Plan?) { @preview = plan }
+
+// Makes a change that can be undone, or says why it's refused.
+pub fn change(make_change: fn(edit Plan) fails Refusal) -> ignorable Bool {
+  var changed = copy @settled
+  make_change(edit changed) catch refusal {
+    toasts.show(refusal.reason, kind: :warning)
+    return false
+  }
+
+  commit(changed)
+  true
+}
+
+pub fn commit(plan: Plan) {
+  @preview = none
+  if plan == @settled { return }
+  @history.record(copy @settled)
+  save(plan)
+}
+
+pub fn remove(part: Part) {
+  if change((edit plan) => edits.remove(edit plan, part)) { @chosen = none }
+}
+
+pub fn undo() {
+  var earlier = copy @settled
+  if @history.undo(edit earlier) { restore(earlier) }
+}
+
+pub fn redo() {
+  var later = copy @settled
+  if @history.redo(edit later) { restore(later) }
+}
+
+// Parts are known by their positions, so what was chosen may not be there in another plan.
+fn restore(plan: Plan) {
+  @chosen = none
+  save(plan)
+}
+
+fn save(plan: Plan) {
+  @saved.set(plan)
+  @preview = none
+  @version += 1
+}
+
+// Another tab has changed the plan, and Undo mustn't wipe out its work.
+fn start_afresh() {
+  @history.clear()
+  (@chosen, @preview) = (none, none)
+  @version += 1
+}
