@@ -23,3 +23,12 @@
   --alarm: light-dark(#c0352b, #f08a7e);
   --marker: light-dark(#ffcf33, #ffd84d);
 }
+
+/* A column of figures with their total. */
+.sums { display: grid; gap: 0.1rem; margin: 0; font-size: 0.875rem; font-variant-numeric: tabular-nums }
+.sums > div { display: flex; gap: 0.75rem; align-items: baseline }
+.sums dt { flex: 1; margin: 0; color: inherit; font-size: inherit; font-weight: inherit }
+.sums dd { margin: 0; text-align: right; white-space: nowrap }
+.sums dd:last-child { min-width: 5.2rem }
+.sums .total { margin-top: 0.2rem; padding-top: 0.3rem; border-top: 1px solid var(--border); font-weight: 700 }
+.sums .muted { font-weight: 400 }

@@ -63,3 +63,5 @@ pub fn edges_of(tab: BrowserTab, selector: Str) -> Text {
   box = Bounds.around(corners)
   [box.low.x, box.low.y, box.high.x, box.high.y].map(edge => "{edge.round_to(1) + 0.0}").join(" ")
 }
+
+pub fn text_of(tab: BrowserTab, selector: Str) -> Text { tab.texts(css(selector)).join(" | ") }

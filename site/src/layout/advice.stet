@@ -1,0 +1,85 @@
+// What the committee should know about a draft, in plain sentences.
+import ../plan/plan { road_letter, to_float }
+import ../rules/allotment { Fault }
+import ../rules/ground { square_metre }
+import ./draft { Draft }
+import ./layout { max_parcels }
+
+pub fn warnings(draft: Draft) -> List<Text> {
+  road_warnings(draft) + plot_warnings(draft) + water_warnings(draft)
+}
+
+fn road_warnings(draft: Draft) -> List<Text> {
+  site = draft.layout.site
+  if site.stretches.is_empty() {
+    return ["There are no roads in the field yet. Draw one from the entrance."]
+  }
+
+  if site.network.routes.all(route => route is none) { return ["No road reaches the entrance."] }
+  var found = List<Text>()
+  for road in 0..draft.plan.roads.size {
+    match reach_of(draft, road) {
+      :whole => {}
+      :part => found.push("Part of Road {road_letter(road)} isn't connected to the entrance.")
+      :cut_off => found.push("Road {road_letter(road)} isn't connected to the entrance.")
+      :outside => found.push("Road {road_letter(road)} is outside the field.")
+    }
+  }
+
+  found
+}
+
+// How much of a road can be reached from the entrance.
+pub table Reach | label: Str {
+  whole         | "Connected"
+  part          | "Partly cut off"
+  cut_off       | "Cut off"
+  outside       | "Outside the field"
+}
+
+pub fn reach_of(draft: Draft, road: Int) -> Reach {
+  site = draft.layout.site
+  var stretches = 0, reached = 0
+  for index, stretch in site.stretches {
+    if stretch.road != road { continue }
+    stretches += 1
+    if site.network.reaches(index) { reached += 1 }
+  }
+
+  if stretches == 0 { return :outside }
+  if reached == stretches { :whole } else if reached == 0 { :cut_off } else { :part }
+}
+
+fn plot_warnings(draft: Draft) -> List<Text> {
+  var found = List<Text>()
+  for fault in Fault.all {
+    count = draft.rejects().count(reject => reject.fault == fault)
+    if count == 0 { continue }
+    found.push(
+      "{count.with_noun("plot doesn't", "plots don't")} count: {fault.label.lower_ascii()}."
+    )
+  }
+
+  if draft.plots().size + draft.rejects().size == max_parcels {
+    found.push(
+      "Slicing stopped at {max_parcels.with_commas()} plots, which is the most this page can do."
+    )
+  }
+
+  found
+}
+
+fn water_warnings(draft: Draft) -> List<Text> {
+  if draft.plan.water_point is none { return [] }
+  (ground, site) = (draft.layout.ground, draft.layout.site)
+  size = to_float(draft.plan.water_point_size)
+  if F64(ground.area_of(:water_point)) < 0.95 * size * size * F64(square_metre) {
+    return [
+      "The water point overlaps a road, the stream bank or the boundary, so it's short of land.",
+    ]
+  }
+
+  frontages = site.frontages(ground.land_of(:water_point))
+  if frontages.any(frontage => site.network.reaches(frontage.stretch)) { return [] }
+  ["The water point has no way in. Move it beside a connected road."]
+}

@@ -1,0 +1,44 @@
+import ../geometry/point { point }
+import ../helpers { oblong, points, road }
+import ../plan/plan { Plan }
+
+const through_road = road((0, 35), (100, 35))
+
+fn warnings_for(plan: Plan) -> List<Text> { warnings(Draft(plan)) }
+
+fn with_water_at(x: F64, y: F64) -> List<Text> {
+  warnings_for(Plan { ..oblong([through_road]), water_point: point(x, y) })
+}
+
+expect warnings_for(oblong([through_road])) == []
+
+expect warnings_for(oblong([]))
+  == ["There are no roads in the field yet. Draw one from the entrance."]
+
+expect warnings_for(oblong([road((6, 35), (100, 35))]))
+  == ["No road reaches the entrance.", "12 plots don't count: no way in."]
+
+expect warnings_for(oblong([through_road, road((95, 50), (95, 70)), road((0, -9), (50, -9))]))
+  == ["Road B isn't connected to the entrance.", "Road C is outside the field."]
+
+expect with_water_at(94, 46) == []
+expect with_water_at(94, 60) == ["The water point has no way in. Move it beside a connected road."]
+expect with_water_at(94, 42)[0].starts_with("The water point overlaps")
+
+test "a road with a stretch beyond a neighbour's land is partly cut off" {
+  corners = points([(0, 0), (100, 0), (100, 70), (52, 70), (52, 20), (50, 20), (50, 70), (0, 70)])
+  expect warnings_for(Plan { ..oblong([through_road]), corners })[0]
+    == "Part of Road A isn't connected to the entrance."
+}
+
+test "slicing stops at its limit, and says so" {
+  set_time_limit(120s)
+  draft = Draft(Plan {
+    corners: points([(0, 0), (5000, 0), (5000, 200), (0, 200)]),
+    entrance: point(0, 40),
+    roads: [road((0, 40), (5000, 40)), road((9, 40), (9, 140)), road((0, 140), (5000, 140))],
+  })
+
+  expect draft.plots().size == 1000
+  expect warnings(draft) == ["Slicing stopped at 1,000 plots, which is the most this page can do."]
+}
