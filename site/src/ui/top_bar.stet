@@ -1,0 +1,59 @@
+// The page's title, and the buttons that act on the whole plan.
+import icons { Icon }
+import widgets/dialog
+import widgets/shortcuts
+import ./commands
+import ./planner
+
+pub view TopBar() {
+  var shows_help = false
+
+  <header>
+    <Icon name={icons.land_plot}/>
+    <h1>"Dividing the Members’ Land"</h1>
+    <button
+      class="ghost icon"
+      aria-label="Undo"
+      data-tip="Undo"
+      disabled={not planner.can_undo}
+      on.click={planner.undo()}
+    >
+      <Icon name={icons.undo_2}/>
+    </button>
+    <button
+      class="ghost icon"
+      aria-label="Redo"
+      data-tip="Redo"
+      disabled={not planner.can_redo}
+      on.click={planner.redo()}
+    >
+      <Icon name={icons.redo_2}/>
+    </button>
+    <button class="ghost icon" aria-label="Help" data-tip="Help" on.click={@shows_help = true}>
+      <Icon name={icons.circle_question_mark}/>
+    </button>
+  </header>
+  if @shows_help { <Help on.close={@shows_help = false}/> }
+}
+
+view Help(on.close) {
+  <dialog.Dialog aria-label="How it works" on.close={on.close()}>
+    <div class="stack">
+      <h2>"How it works"</h2>
+      <ol>
+        <li>"Start a new field from its corners, and drag the entrance to where it really is."</li>
+        <li>"Set aside the stream's banks and a water point."</li>
+        <li>
+          "Draw roads from the entrance. Two rows of plots fit between roads about 70 m apart."
+        </li>
+        <li>"When everyone has a plot, print the draft and take it to a licensed surveyor."</li>
+      </ol>
+      <p>
+        "Pull a small + to add a corner or a bend. Hold Alt to drag without snapping. Once you've "
+        "picked something, the arrow keys move it by a metre and Delete removes it."
+      </p>
+      <shortcuts.Sheet commands={commands.general}/>
+      <button autofocus on.click={on.close()}>"Close"</button>
+    </div>
+  </dialog.Dialog>
+}
