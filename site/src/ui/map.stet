@@ -6,6 +6,8 @@ import extra/zoomable/buttons
 import ../editing/grips { handles }
 import ../map/drawing { Drawing }
 import ../map/svg { mark_at }
+import ./highlight { Highlight }
+import ./inspector { Inspector }
 import ./planner
 import ./pointing { Tool }
 
@@ -31,12 +33,19 @@ pub view Map() {
       on.wheel.prevent={pointing.pan_and_zoom(gestures.wheel(event, always_zooms: true))}
     >
       <Drawing draft={planner.draft} pixel={pointing.camera.pixel}/>
+      if planner.chosen is some(choice) {
+        <Highlight draft={planner.draft} choice={choice} pixel={pointing.camera.pixel}/>
+      }
       <Handles pixel={pointing.camera.pixel}/>
     </svg>
     <Tools/>
-    <p class="hint" class.problem={pointing.problem is not none}>
-      {pointing.problem else pointing.tool.hint}
-    </p>
+    if planner.chosen is some(choice) and pointing.tool == :move and pointing.problem is none {
+      <Inspector key={choice} draft={planner.draft} choice={choice}/>
+    } else {
+      <p class="hint" class.problem={pointing.problem is not none}>
+        {pointing.problem else pointing.tool.hint}
+      </p>
+    }
     <buttons.Buttons can_zoom_in={true} can_zoom_out={true} on.zoom={pointing.zoom(value)}/>
   </section>
 }

@@ -1,0 +1,54 @@
+import test_tabs { css }
+import ../helpers { road }
+import ../page_helpers { click_at, edges_of, open_plan, saved_plan, simple_plan, text_of }
+import ../plan/plan { Standards }
+
+with test_tabs
+
+test "a plot shows its measurements, its share and its way in" {
+  roads = [road((5, 0), (5, 70)), road((0, 5), (100, 5)), road((0, 65), (100, 65))]
+  tab = open_plan(Plan { ..simple_plan(), roads })
+  click_at(tab, (19, 22))
+  expect text_of(tab, ".inspector h2") == "Plot 1"
+  expect text_of(tab, ".inspector dd")
+    == "450 m² | 25.0 m on Road A | Entrance → Road A | KSh 101,451"
+  click_at(tab, (37, 22))
+  expect text_of(tab, ".inspector dd")
+    == "450 m² | 18.0 m on Road B | Entrance → Road A → Road B | KSh 101,451"
+  expect tab.attribute(css(".way-in"), "d") == "M0,-35 5,-35 5,-5 5,-5 37,-5 37,-10"
+  expect tab.texts(css(".measure")).sorted() == ["18.0 m", "18.0 m", "25.0 m", "25.0 m"]
+  tab.click("Done")
+  expect tab.count(css(".inspector, .way-in")) == 0
+}
+
+test "a plot that fails says by how much" {
+  tab = open_plan(Plan { ..simple_plan(), standards: Standards { min_frontage: 16 } })
+  click_at(tab, (20, 50))
+  expect text_of(tab, ".inspector p")
+    == "This plot has 15.0 m of frontage, and needs 16.0 m to count."
+}
+
+test "a road's width and ends can be typed, within their limits" {
+  tab = open_plan(simple_plan())
+  click_at(tab, (50, 35))
+  for (field, typed) in [
+    ("Width (m)", "6"), ("End east", "80"), ("End east", "2"), ("Width (m)", "0"),
+  ] {
+    tab.type(field, typed)
+    tab.press("enter")
+  }
+
+  expect edges_of(tab, "#map .roads .fill") == "0 32 80 38"
+  expect tab.is_visible("A road has to be at least 5 m long.") and tab.value("End east") == "80"
+  tab.click("Remove")
+  expect saved_plan(tab).roads.is_empty()
+}
+
+test "what was typed for one corner doesn't go to the next one that's picked" {
+  tab = open_plan(simple_plan())
+  click_at(tab, (100, 70))
+  tab.type("Metres north", "69")
+  click_at(tab, (0, 70))
+  expect saved_plan(tab).corners[2..] == [point(100, 69), point(0, 70)]
+  expect text_of(tab, ".inspector h2") == "Corner C4" and tab.value("Metres north") == "70"
+}
