@@ -1,6 +1,6 @@
 import test_tabs { css }
 import ../helpers { road }
-import ../page_helpers { click_at, edges_of, open_plan, saved_plan, simple_plan, text_of }
+import ../page_helpers { click_at, edges_of, enter, open_plan, saved_plan, simple_plan, text_of }
 import ../plan/plan { Standards }
 
 with test_tabs
@@ -31,13 +31,10 @@ test "a plot that fails says by how much" {
 test "a road's width and ends can be typed, within their limits" {
   tab = open_plan(simple_plan())
   click_at(tab, (50, 35))
-  for (field, typed) in [
-    ("Width (m)", "6"), ("End east", "80"), ("End east", "2"), ("Width (m)", "0"),
-  ] {
-    tab.type(field, typed)
-    tab.press("enter")
-  }
-
+  enter(tab, "Width (m)", "6")
+  enter(tab, "End east", "80")
+  enter(tab, "End east", "2")
+  enter(tab, "Width (m)", "0")
   expect edges_of(tab, "#map .roads .fill") == "0 32 80 38"
   expect tab.is_visible("A road has to be at least 5 m long.") and tab.value("End east") == "80"
   tab.click("Remove")

@@ -1,13 +1,38 @@
 // The figures and the forms, beside the map.
+import widgets/tabs
+import ./cost_settings { CostSettings }
 import ./planner
+import ./plot_settings { PlotSettings }
 import ./summary { Headline, LandUse, Warnings }
 
+table Topic | label: Str {
+  plots     | "Plots"
+  costs     | "Costs"
+}
+
 pub view Sidebar() {
+  var topic = Topic.plots
+
   <aside aria-label="Figures and settings">
     <section class="summary">
       <Headline draft={planner.draft}/>
       <LandUse account={planner.draft.account}/>
       <Warnings draft={planner.draft}/>
     </section>
+    <tabs.Tabs
+      id="topics"
+      aria-label="Settings"
+      items={Topic.all}
+      selected={@topic}
+      on.select={@topic = value}
+    >
+      view label(each) { {each.label} }
+    </tabs.Tabs>
+    <tabs.Panel id="topics" class="settings">
+      match @topic {
+        :plots => <PlotSettings/>
+        :costs => <CostSettings/>
+      }
+    </tabs.Panel>
   </aside>
 }

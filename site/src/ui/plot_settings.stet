@@ -1,0 +1,71 @@
+// How many members there are, and what each one's plot has to be.
+import ./planner { change }
+
+pub view PlotSettings() {
+  standards = planner.settled.standards
+
+  <div class="field-pairs">
+    <label>
+      "Members"
+      <input
+        inputmode="numeric"
+        value={planner.settled.members}
+        on.change={change((edit plan) => plan.members = value)}
+      />
+    </label>
+    <label>
+      "Plot area (m²)"
+      <input
+        inputmode="numeric"
+        value={standards.plot_area}
+        on.change={change((edit plan) => plan.standards.plot_area = value)}
+      />
+    </label>
+    <label>
+      "Least frontage (m)"
+      <input
+        inputmode="decimal"
+        value={standards.min_frontage}
+        on.change={change((edit plan) => plan.standards.min_frontage = value)}
+      />
+    </label>
+    <label>
+      "Greatest depth (m)"
+      <input
+        inputmode="decimal"
+        value={standards.max_depth}
+        on.change={change((edit plan) => plan.standards.max_depth = value)}
+      />
+    </label>
+  </div>
+  <h3>"Room for a house"</h3>
+  <div class="field-triples">
+    <label>
+      "House width (m)"
+      <input
+        inputmode="decimal"
+        value={standards.house_width}
+        on.change={change((edit plan) => plan.standards.house_width = value)}
+      />
+    </label>
+    <label>
+      "House depth (m)"
+      <input
+        inputmode="decimal"
+        value={standards.house_depth}
+        on.change={change((edit plan) => plan.standards.house_depth = value)}
+      />
+    </label>
+    <label>
+      "Setback (m)"
+      <input
+        inputmode="decimal"
+        value={standards.setback}
+        on.change={change((edit plan) => plan.standards.setback = value)}
+      />
+    </label>
+  </div>
+  <p class="muted">
+    "A “50 by 100” is usually 450 m², and a quarter acre is 1,012 m². Ask your county what it requires."
+  </p>
+}
