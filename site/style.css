@@ -32,3 +32,8 @@
 .sums dd:last-child { min-width: 5.2rem }
 .sums .total { margin-top: 0.2rem; padding-top: 0.3rem; border-top: 1px solid var(--border); font-weight: 700 }
 .sums .muted { font-weight: 400 }
+
+/* Tables with many short rows. */
+.compact table { font-size: 0.85rem }
+.compact th, .compact td { height: auto; padding: 0.2rem 0.5rem }
+.compact input { height: 1.7rem; min-height: 0; padding-block: 0; text-align: right }

@@ -1,12 +1,16 @@
 // The figures and the forms, beside the map.
 import widgets/tabs
 import ./cost_settings { CostSettings }
+import ./field_settings { FieldSettings }
+import ./road_list { RoadList }
 import ./planner
 import ./plot_settings { PlotSettings }
 import ./summary { Headline, LandUse, Warnings }
 
 table Topic | label: Str {
   plots     | "Plots"
+  field     | "Field"
+  roads     | "Roads"
   costs     | "Costs"
 }
 
@@ -31,6 +35,8 @@ pub view Sidebar() {
     <tabs.Panel id="topics" class="settings">
       match @topic {
         :plots => <PlotSettings/>
+        :field => <FieldSettings/>
+        :roads => <RoadList/>
         :costs => <CostSettings/>
       }
     </tabs.Panel>

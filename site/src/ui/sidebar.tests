@@ -1,5 +1,5 @@
 import test_tabs { role }
-import ../helpers { points }
+import ../helpers { points, road }
 import ../page_helpers { edges_of, enter, open_plan, plots_drawn, saved_plan, simple_plan, text_of }
 import ../plan/plan { Plan, Standards }
 
@@ -45,4 +45,52 @@ test "the bill shows its working, and who pays the odd shillings" {
     == "2,000,000 | 100 m × 30 | 3,000 | 1 × 900 | 900 | 8 × 1,000 | 8,000 | 7 | KSh 2,011,907"
   expect text_of(tab, "aside .sharing")
     == "Plots 1 to 3 pay KSh 251,489 each. Plots 4 to 8 pay KSh 251,488 each."
+}
+
+test "corners can be typed, unless that would cross the field's sides" {
+  tab = open_plan(simple_plan())
+  tab.click(role(:tab, "Field"))
+  enter(tab, "C3 east", "124")
+  expect text_of(tab, "aside td:last-child") == "100.0 m | 74.0 m | 124.0 m | 70.0 m"
+  expect text_of(tab, "aside .land-use .total dd:last-child") == "7,840 m²"
+  enter(tab, "C2 north", "90")
+  expect tab.is_visible("The field's sides can't cross or touch each other.")
+  expect tab.value("C2 north") == "0" and saved_plan(tab).corners[1].y == 0.0
+}
+
+test "the reserves take the sizes that are typed" {
+  tab = open_plan(Plan {
+    ..simple_plan(),
+    stream: points([(50, 0), (50, 70)]),
+    water_point: points([(90, 55)])[0],
+  })
+
+  tab.click(role(:tab, "Field"))
+  enter(tab, "Stream bank, each side (m)", "6")
+  enter(tab, "Water point’s side (m)", "10")
+  expect text_of(tab, "aside .land-use dd:last-child").contains("| 720 m² | 100 m² |")
+}
+
+test "the roads are listed with their lengths in the field" {
+  tab = open_plan(Plan {
+    ..simple_plan(),
+    roads: [road((-20, 35), (100, 35)), road((9, 50), (9, 62), width: 6)],
+  })
+
+  tab.click(role(:tab, "Roads"))
+  expect text_of(tab, "aside td")
+    == "Road A | 100.0 m | 10.0 m | Connected | Road B | 12.0 m | 6.0 m | Cut off"
+}
+
+test "roads can be added, picked and moved with no pointer" {
+  tab = open_plan(Plan { ..simple_plan(), roads: [] })
+  tab.click(role(:tab, "Roads"))
+  expect tab.is_visible("There are no roads yet.")
+  tab.click("Add a road")
+  tab.click("Add a road")
+  tab.press("right")
+  expect saved_plan(tab).roads
+    == [road((0, 35), (60, 35), width: 9), road((31, 35), (31, 95), width: 9)]
+  tab.click(role(:button, "Road A"))
+  expect text_of(tab, ".inspector h2").starts_with("Road A")
 }
