@@ -1,12 +1,19 @@
 // The page's title, and the buttons that act on the whole plan.
 import icons { Icon }
+import uploads
 import widgets/dialog
+import widgets/menus
 import widgets/shortcuts
+import ../plan/sample { sample_plan }
 import ./commands
+import ./files
+import ./new_field { NewField }
 import ./planner
+import ./pointing
 
 pub view TopBar() {
   var shows_help = false
+  var shows_new_field = false
 
   <header>
     <Icon name={icons.land_plot}/>
@@ -32,8 +39,54 @@ pub view TopBar() {
     <button class="ghost icon" aria-label="Help" data-tip="Help" on.click={@shows_help = true}>
       <Icon name={icons.circle_question_mark}/>
     </button>
+    <PlanMenu/>
+    <button on.click={@shows_new_field = true}>"New field"</button>
   </header>
+  if @shows_new_field {
+    <NewField
+      on.create={
+        files.switch_to(value)
+        pointing.pick_tool(:road)
+        @shows_new_field = false
+      }
+      on.close={@shows_new_field = false}
+    />
+  }
   if @shows_help { <Help on.close={@shows_help = false}/> }
+}
+
+view PlanMenu() {
+  <menus.Popover class="ghost" popup_label="File">
+    view label() { "File" }
+    <div class="stack">
+      <button
+        on.click={
+          menus.close_popover()
+          files.save_plan()
+        }
+      >
+        "Save the plan to a file"
+      </button>
+      <uploads.FileButton
+        accept=".json"
+        multiple={false}
+        on.files={
+          menus.close_popover()
+          for file in value { files.open_plan(file) }
+        }
+      >
+        "Open a saved plan"
+      </uploads.FileButton>
+      <button
+        on.click={
+          menus.close_popover()
+          files.switch_to(sample_plan())
+        }
+      >
+        "Go back to the example"
+      </button>
+    </div>
+  </menus.Popover>
 }
 
 view Help(on.close) {

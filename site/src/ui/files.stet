@@ -1,0 +1,29 @@
+// Keeping a plan in a file, to pass round the committee or to compare with another.
+import browser
+import json
+import widgets/toasts
+import ../plan/plan { Plan }
+import ./planner
+import ./pointing
+
+pub fn save_plan() {
+  Files.download(File([json.encode(planner.settled)], "land-plan.json"))
+}
+
+pub action open_plan(file: File) {
+  queue if running
+
+  text = await Files.read_text(file) else ""
+  if json.try_decode<Plan>(text) is some(plan) {
+    switch_to(plan)
+  } else {
+    toasts.show("That file isn't a plan that was saved from this page.", kind: :error)
+  }
+}
+
+// Puts another plan in the current one's place, as a step that can be undone.
+pub fn switch_to(plan: Plan) {
+  pointing.escape()
+  pointing.zoom(0)
+  planner.commit(plan)
+}
