@@ -34,6 +34,7 @@
 .sums .muted { font-weight: 400 }
 
 /* Tables with many short rows. */
-.compact table { font-size: 0.85rem }
+.compact { --row-background: transparent; background: none }
+.compact table { width: 100% !important; min-width: 0 !important; font-size: 0.85rem }
 .compact th, .compact td { height: auto; padding: 0.2rem 0.5rem }
 .compact input { height: 1.7rem; min-height: 0; padding-block: 0; text-align: right }

@@ -1,24 +1,54 @@
 // A planner that divides a savings cooperative's field among its members.
+import icons { Icon }
 import widgets/shortcuts
 import widgets/toasts
 import widgets/tooltips
 import ./map/drawing { Patterns }
 import ./ui/commands
+import ./ui/files
 import ./ui/map { Map }
+import ./ui/planner
+import ./ui/sheet { Sheet }
 import ./ui/sidebar { Sidebar }
 import ./ui/top_bar { TopBar }
+
+var shows_draft = false
 
 view Page() {
   var listener = shortcuts.Listener()
 
-  <div
-    class="app"
-    on.keydown={if @listener.press(event, commands.available) is some(id) { commands.run(id) }}
-  >
+  fn run_shortcut(key: KeyEvent) {
+    if not @shows_draft and @listener.press(key, commands.available) is some(id) {
+      commands.run(id)
+    }
+  }
+
+  <div class="app" on.keydown={run_shortcut(event)}>
     <Patterns/>
-    <TopBar/>
-    <main class="workspace"><Map/><Sidebar/></main>
+    if @shows_draft {
+      <DraftBar/>
+    } else {
+      <div class="planner">
+        <TopBar on.show_draft={@shows_draft = true}/>
+        <main class="workspace"><Map/><Sidebar/></main>
+      </div>
+    }
+
+    // The draft is there even while it's hidden, so that the browser's own Print gives it too.
+    if not planner.is_previewing {
+      <div class="desk" class.shown={@shows_draft}><Sheet draft={planner.draft}/></div>
+    }
     <toasts.ToastList/>
     <tooltips.Tooltips/>
   </div>
+}
+
+view DraftBar() {
+  <nav class="draft-bar" aria-label="Draft">
+    <button class="ghost" autofocus on.click={@shows_draft = false}>
+      <Icon name={icons.arrow_left}/>"Back to the map"
+    </button>
+    <button on.click={files.save_schedule()}><Icon name={icons.download}/>"Plot list"</button>
+    <button class="primary" on.click={Window.print()}><Icon name={icons.printer}/>"Print"</button>
+  </nav>
 }

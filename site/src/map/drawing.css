@@ -42,3 +42,6 @@
 .gate circle { fill: var(--ink) }
 .gate path { fill: none; stroke: var(--paper); stroke-width: 2 }
 .gate text { font-weight: 700 }
+
+.needle { fill: var(--ink) }
+.scale-bar { fill: none; stroke: var(--ink); stroke-width: 1.5 }

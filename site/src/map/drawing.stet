@@ -6,6 +6,7 @@ import ../layout/draft { Draft }
 import ../plan/field
 import ../plan/plan { Plan, road_letter }
 import ../rules/allotment { Parcel }
+import ./camera { Camera }
 import ./svg { bearing, fill_path, line_path, mark_at, reading_angle, ring_path, sides_path }
 
 pub view Drawing(draft: Draft, pixel: F64) {
@@ -139,5 +140,21 @@ view Gate(plan: Plan, pixel: F64) {
     <text y={if plan.way_out().y > 0.0 { -21 } else { 22 }}>
       "Entrance"
     </text>
+  </g>
+}
+
+// A scale bar and a north arrow, in the frame's top right corner.
+pub view Compass(camera: Camera) {
+  metres = camera.scale_bar_metres()
+  length = F64(metres) / camera.pixel
+
+  <g
+    class="drawing compass"
+    transform={mark_at(camera.spot_at(camera.size.x - 24.0, 30), camera.pixel)}
+  >
+    <path class="needle" d="M0-6 6 12 0 8-6 12Z"/>
+    <text y="-14">"N"</text>
+    <path class="scale-bar" d="M-22 4v6h{-length}v-6"/>
+    <text x={-22.0 - length / 2.0}>"{metres} m"</text>
   </g>
 }

@@ -2,12 +2,17 @@
 import browser
 import json
 import widgets/toasts
+import ../layout/schedule { schedule_csv }
 import ../plan/plan { Plan }
 import ./planner
 import ./pointing
 
 pub fn save_plan() {
   Files.download(File([json.encode(planner.settled)], "land-plan.json"))
+}
+
+pub fn save_schedule() {
+  Files.download(File([schedule_csv(planner.draft)], "plots.csv"))
 }
 
 pub action open_plan(file: File) {

@@ -4,7 +4,7 @@ import page
 import extra/gestures
 import extra/zoomable/buttons
 import ../editing/grips { handles }
-import ../map/drawing { Drawing }
+import ../map/drawing { Compass, Drawing }
 import ../map/svg { mark_at }
 import ./highlight { Highlight }
 import ./inspector { Inspector }
@@ -37,6 +37,7 @@ pub view Map() {
         <Highlight draft={planner.draft} choice={choice} pixel={pointing.camera.pixel}/>
       }
       <Handles pixel={pointing.camera.pixel}/>
+      <Compass camera={pointing.camera}/>
     </svg>
     <Tools/>
     if planner.chosen is some(choice) and pointing.tool == :move and pointing.problem is none {

@@ -28,7 +28,7 @@ pub view NewField(on.create: Plan, on.close) {
   var text = ""
   live reading = read(@text, @notation)
 
-  <dialog.AlertDialog aria-label="New field" on.close={on.close()}>
+  <dialog.AlertDialog class="new-field" aria-label="New field" on.close={on.close()}>
     <form
       class="stack"
       on.submit={

@@ -66,6 +66,6 @@ pub view PlotSettings() {
     </label>
   </div>
   <p class="muted">
-    "A “50 by 100” is usually 450 m², and a quarter acre is 1,012 m². Ask your county what it requires."
+    "A “50 by 100” is usually 450\u{a0}m², and a quarter acre is 1,012\u{a0}m². Ask your county what it requires."
   </p>
 }

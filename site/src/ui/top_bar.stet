@@ -11,7 +11,7 @@ import ./new_field { NewField }
 import ./planner
 import ./pointing
 
-pub view TopBar() {
+pub view TopBar(on.show_draft) {
   var shows_help = false
   var shows_new_field = false
 
@@ -41,6 +41,9 @@ pub view TopBar() {
     </button>
     <PlanMenu/>
     <button on.click={@shows_new_field = true}>"New field"</button>
+    <button class="primary" on.click={on.show_draft()}>
+      <Icon name={icons.printer}/>"See the draft"
+    </button>
   </header>
   if @shows_new_field {
     <NewField

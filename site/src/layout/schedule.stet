@@ -1,0 +1,44 @@
+// The numbered list of plots, for the printed draft and for a spreadsheet.
+import csv
+import fields
+import ../plan/plan { Metres }
+import ../rules/account { nearest_square_metre }
+import ./draft { Draft }
+import ./way_in { road_name }
+
+pub data Listing { number: Int, area: Int, frontage: Metres, road: Text, share: Int }
+pub Listing is fields.Fields
+
+pub fn schedule(draft: Draft) -> List<Listing> {
+  claim result.size == draft.plots().size
+  claim result.is_empty() or result.sum(listing => listing.share) == draft.bill.total
+  claim every i, listing in result {
+    listing.number == i + 1
+      and listing.area == draft.plan.standards.plot_area
+      and listing.frontage >= draft.plan.standards.min_frontage
+  }
+
+  var listings = List<Listing>()
+  for i, plot in draft.plots() {
+    listings.push(Listing {
+      number: i + 1,
+      area: nearest_square_metre(plot.parcel.area),
+      frontage: plot.frontage.length,
+      road: road_name(draft, plot.frontage.stretch),
+      share: draft.bill.shares[i],
+    })
+  }
+
+  listings
+}
+
+// Excel needs the byte-order mark to read the text as UTF-8.
+pub fn schedule_csv(draft: Draft) -> Text {
+  var sheet = csv.Writer.for_people(',')
+  sheet.write_row(["Plot", "Area in m²", "Frontage in m", "Road", "Share in KSh"])
+  for row in schedule(draft) {
+    sheet.write_row(["{row.number}", "{row.area}", "{row.frontage}", row.road, "{row.share}"])
+  }
+
+  "\u{feff}{sheet.take_text()}"
+}

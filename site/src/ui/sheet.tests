@@ -1,0 +1,67 @@
+import test_tabs { css }
+import ../helpers { road }
+import ../page_helpers { drag, edges_of, open_plan, saved_plan, simple_plan, text_of }
+import ../plan/plan { Plan }
+
+with test_tabs
+
+test "the draft has the numbered plan, and each plot's share of the total" {
+  tab = open_plan(simple_plan())
+  tab.click("See the draft")
+  expect text_of(tab, ".sheet h2 small") == "Tumaini"
+  expect edges_of(tab, ".sheet [data-number='12'] .fill") == "10 0 25 30"
+  expect text_of(tab, ".sheet .bill .total dd") == "KSh 1,006,205"
+  expect tab.texts(css(".plots td:nth-child(1)")) == List.filled_by(12, i => "{i + 1}")
+  expect tab.texts(css(".plots td:nth-child(5)"))
+    == List<Text>.filled(5, "83,851") + List<Text>.filled(7, "83,850")
+  expect tab.texts(css(".plots td")).first_items(5) == ["1", "450", "15.0", "Road A", "83,851"]
+  expect text_of(tab, ".shares-total") == "The shares add up to KSh 1,006,205."
+  expect tab.texts(css(".sheet .halves td"))[8..12] == ["C3", "100", "70", "100.0 m"]
+  expect tab.texts(css(".assumptions li")) == [
+    "A plot needs 10.0 m of frontage on a road that's connected to the entrance.",
+    "It needs room for a house of 8.0 m by 10.0 m, 1.5 m clear of its boundaries.",
+    "Road A is 10.0 m wide.",
+  ]
+}
+
+test "the scale bar is as long as it says" {
+  tab = open_plan(simple_plan())
+  tab.click("See the draft")
+  field_width = tab.bounding_box(css(".sheet .field-land")).width
+  expect text_of(tab, ".sheet .compass text") == "N | 10 m"
+  expect tab.bounding_box(css(".sheet .scale-bar")).width.is_near(field_width / 10.0, 2)
+}
+
+test "printing from the map gives the draft as it now stands" {
+  tab = open_plan(simple_plan())
+  drag(tab, (100, 35), (46, 35))
+  expect tab.is_visible(css("#map")) and not tab.is_visible(css(".sheet"))
+  tab.set_printing(true)
+  expect tab.is_visible(css(".sheet")) and not tab.is_visible(css("#map"))
+  expect tab.count(css(".plots td:nth-child(5)")) == 6
+}
+
+test "the plot list downloads for a spreadsheet" {
+  tab = open_plan(simple_plan())
+  tab.click("See the draft")
+  tab.click("Plot list")
+  lines = tab.downloads()[0].text().lines().map(line => line.trim().replace("\"", ""))
+  expect lines.size == 13
+    and lines[1] == "1,450,15.0,Road A,83851"
+    and lines[12] == "12,450,15.0,Road A,83850"
+}
+
+test "a draft with no plots says why" {
+  tab = open_plan(Plan { ..simple_plan(), roads: [road((6, 35), (100, 35))] })
+  tab.click("See the draft")
+  expect tab.is_visible("No plot counts yet.") and tab.is_visible("No road reaches the entrance.")
+}
+
+test "the keys can't change the plan while the draft hides the map" {
+  tab = open_plan(simple_plan())
+  drag(tab, (100, 35), (46, 35))
+  tab.click("See the draft")
+  tab.press("delete")
+  tab.click("Back to the map")
+  expect saved_plan(tab).roads.size == 1 and tab.count(css("#map .plot")) == 6
+}
