@@ -6,7 +6,7 @@ import ./plan { Plan, Road }
 pub fn sample_plan() -> Plan {
   Plan {
     name: "Umoja Savings Cooperative",
-    members: 54,
+    members: 58,
     corners: [
       point(14, 6), point(112, 0), point(232, 22), point(286, 84), point(262, 186),
       point(172, 180), point(128, 160), point(22, 152), point(0, 84),

@@ -1,5 +1,31 @@
 // How many members there are, and what each one's plot has to be.
+import widgets/toasts
+import ../layout/fitting { Search }
+import ./figures { square_metres }
 import ./planner { change }
+
+// This pauses between tries to keep the page alive, and gives up if the plan is changed meanwhile.
+action fit_to_members() {
+  skip if running
+
+  version = planner.version
+  var search = Search(planner.settled)
+  while search.next is not none {
+    await sleep(1ms)
+    if planner.version != version { return }
+    search.step(planner.settled)
+  }
+
+  if search.best is some(area) {
+    change((edit plan) => plan.standards.plot_area = area)
+    toasts.show("With plots of {square_metres(area)}, every member has one.", kind: :success)
+  } else {
+    toasts.show(
+      "No plot area was found that gives every member one. Try more road, or a smaller house.",
+      kind: :warning,
+    )
+  }
+}
 
 pub view PlotSettings() {
   standards = planner.settled.standards
@@ -38,6 +64,9 @@ pub view PlotSettings() {
       />
     </label>
   </div>
+  <button aria-busy={fit_to_members.running} on.click={fit_to_members()}>
+    "Fit the plot area to the members"
+  </button>
   <h3>"Room for a house"</h3>
   <div class="field-triples">
     <label>

@@ -1,4 +1,4 @@
-import test_tabs { role }
+import test_tabs { role, wait }
 import ../helpers { points, road }
 import ../page_helpers { edges_of, enter, open_plan, plots_drawn, saved_plan, simple_plan, text_of }
 import ../plan/plan { Plan, Standards }
@@ -23,7 +23,7 @@ test "each standard is saved as itself, and the plots are cut to it" {
     setback: 2,
   }
 
-  expect text_of(tab, "#plot-count") == "10 for 9 members"
+  expect text_of(tab, "aside .plot-count") == "10 for 9 members"
   expect edges_of(tab, "#map [data-number='1'] .fill") == "0 40 20 65"
 }
 
@@ -93,4 +93,29 @@ test "roads can be added, picked and moved with no pointer" {
     == [road((0, 35), (60, 35), width: 9), road((31, 35), (31, 95), width: 9)]
   tab.click(role(:button, "Road A"))
   expect text_of(tab, ".inspector h2").starts_with("Road A")
+}
+
+const fit = "Fit the plot area to the members"
+
+test "the plot area can be fitted to the members" {
+  tab = open_plan(simple_plan())
+  tab.click(fit)
+  wait(1s)
+  expect tab.value("Plot area (m²)") == "425"
+    and text_of(tab, "aside .headline .status") == "Everyone has a plot"
+}
+
+test "if no plot area would do, the plan is left as it was" {
+  tab = open_plan(Plan { ..simple_plan(), members: 19 })
+  tab.click(fit)
+  wait(1s)
+  expect text_of(tab, ".toast").contains("No plot area was found") and plots_drawn(tab) == 12
+}
+
+test "a search for a plot area is dropped if the plan changes under it" {
+  tab = open_plan(simple_plan())
+  tab.click(fit)
+  enter(tab, "Members", "3")
+  wait(1s)
+  expect saved_plan(tab) == Plan { ..simple_plan(), members: 3 }
 }

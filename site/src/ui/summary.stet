@@ -11,18 +11,16 @@ pub view Headline(draft: Draft) {
   <dl class="headline">
     <div>
       <dt>"Plots that count"</dt>
-      <dd class="figure" id="plot-count">
+      <dd class="figure plot-count">
         "{plots}" <small>" for {members.with_noun("member", "members")}"</small>
       </dd>
-      <dd id="verdict" class={if plots < members { "status danger" } else { "status success" }}>
+      <dd class={if plots < members { "status danger" } else { "status success" }}>
         {verdict(plots, members)}
       </dd>
     </div>
     <div>
       <dt>"Cost per plot"</dt>
-      <dd class="figure" id="plot-cost">
-        {draft.bill.shares.max().map(share => shillings(share)) else "—"}
-      </dd>
+      <dd class="figure">{draft.bill.shares.max().map(share => shillings(share)) else "—"}</dd>
       <dd class="muted">"for {square_metres(draft.plan.standards.plot_area)}"</dd>
     </div>
   </dl>
