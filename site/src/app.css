@@ -22,3 +22,9 @@
   .planner, .draft-bar { display: none }
 }
 @page { margin: 12mm }
+
+/* On a phone the map comes first, and the page scrolls on to the figures. */
+@media screen and (max-width: 52rem) {
+  .planner { height: auto }
+  .workspace { display: block }
+}

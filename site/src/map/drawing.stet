@@ -100,7 +100,10 @@ view Roads(draft: Draft, pixel: F64) {
   for index, stretch in site.stretches key index {
     if stretch.line.length() < 110.0 * pixel { continue }
     spot = stretch.line.point_at(stretch.line.length() * 0.68)
-    <text class="road-name" transform={mark_at(spot, pixel, reading_angle(stretch.line))}>
+    <text
+      class="road-name"
+      transform={mark_at(spot, min(pixel, stretch.width / 13.0), reading_angle(stretch.line))}
+    >
       "Road {road_letter(stretch.road)}"
       if not site.network.reaches(index) { " is cut off" }
     </text>

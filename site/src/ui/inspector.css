@@ -21,3 +21,7 @@ dl { display: contents }
 dt, label { gap: 0; color: var(--muted-foreground); font-size: 0.75rem; font-weight: 400 }
 dd { font-weight: 600 }
 input { width: 4.8rem; min-height: 1.8rem; height: 1.8rem; padding-block: 0 }
+
+@media (max-width: 52rem) {
+  .inspector { position: static; max-width: none; border-radius: 0 }
+}

@@ -1,4 +1,5 @@
 .map { position: relative; min-width: 0; min-height: 0; background: var(--paper) }
+.frame { position: relative; height: 100% }
 
 #map {
   position: absolute;
@@ -33,3 +34,12 @@
   pointer-events: none;
 }
 .hint.problem { color: var(--alarm); font-weight: 600 }
+
+@media (max-width: 52rem) {
+  .frame { height: min(62dvh, 100vw) }
+  .hint { position: static; max-width: none; min-height: 3rem; padding: 0.25rem 0.75rem 0.5rem }
+  .tools { top: 0.5rem; left: 0.5rem }
+}
+@media (max-width: 34rem) {
+  .tools :global(svg), #map :global(.compass) { display: none }
+}

@@ -19,27 +19,30 @@ pub view Map() {
   }
 
   <section class="map" aria-label="Map">
-    <svg
-      id="map"
-      role="img"
-      aria-label="Plan of the field"
-      viewBox={pointing.camera.view_box()}
-      class.drawing-new={pointing.tool != :move}
-      class.over-grip={pointing.is_over_grip}
-      on.pointerdown={pointing.press(event)}
-      on.pointermove={pointing.move(event)}
-      on.pointerup={pointing.lift(event)}
-      on.pointercancel={pointing.cancel(event)}
-      on.wheel.prevent={pointing.pan_and_zoom(gestures.wheel(event, always_zooms: true))}
-    >
-      <Drawing draft={planner.draft} pixel={pointing.camera.pixel}/>
-      if planner.chosen is some(choice) {
-        <Highlight draft={planner.draft} choice={choice} pixel={pointing.camera.pixel}/>
-      }
-      <Handles pixel={pointing.camera.pixel}/>
-      <Compass camera={pointing.camera}/>
-    </svg>
-    <Tools/>
+    <div class="frame">
+      <svg
+        id="map"
+        role="img"
+        aria-label="Plan of the field"
+        viewBox={pointing.camera.view_box()}
+        class.drawing-new={pointing.tool != :move}
+        class.over-grip={pointing.is_over_grip}
+        on.pointerdown={pointing.press(event)}
+        on.pointermove={pointing.move(event)}
+        on.pointerup={pointing.lift(event)}
+        on.pointercancel={pointing.cancel(event)}
+        on.wheel.prevent={pointing.pan_and_zoom(gestures.wheel(event, always_zooms: true))}
+      >
+        <Drawing draft={planner.draft} pixel={pointing.camera.pixel}/>
+        if planner.chosen is some(choice) {
+          <Highlight draft={planner.draft} choice={choice} pixel={pointing.camera.pixel}/>
+        }
+        <Handles pixel={pointing.camera.pixel}/>
+        <Compass camera={pointing.camera}/>
+      </svg>
+      <Tools/>
+      <buttons.Buttons can_zoom_in={true} can_zoom_out={true} on.zoom={pointing.zoom(value)}/>
+    </div>
     if planner.chosen is some(choice) and pointing.tool == :move and pointing.problem is none {
       <Inspector key={choice} draft={planner.draft} choice={choice}/>
     } else {
@@ -47,7 +50,6 @@ pub view Map() {
         {pointing.problem else pointing.tool.hint}
       </p>
     }
-    <buttons.Buttons can_zoom_in={true} can_zoom_out={true} on.zoom={pointing.zoom(value)}/>
   </section>
 }
 

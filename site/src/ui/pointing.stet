@@ -24,10 +24,13 @@ var frame_size = point(900, 600)
 // Until someone pans or zooms, the map fits the whole field.
 var own_camera: Camera? = none
 
+// This leaves room round the field for its labels, the tools and the inspector.
+live margin = point(min(60.0, @frame_size.x / 12.0), min(116.0, @frame_size.y / 6.5))
+
 pub live camera = if @own_camera is some(own) {
   Camera { ..own, size: @frame_size }
 } else {
-  Camera.fitting(planner.settled.corners, @frame_size, point(min(60.0, @frame_size.x / 12.0), 76))
+  Camera.fitting(planner.settled.corners, @frame_size, @margin)
 }
 
 pub live is_fitted = @own_camera is none

@@ -8,3 +8,10 @@ header {
 }
 header > :global(svg) { flex: none; width: 1.5rem; height: 1.5rem; color: var(--murram) }
 h1 { flex: 1; margin: 0 0.4rem; font-size: 1.2rem; line-height: 1.1 }
+
+@media (max-width: 44rem) {
+  header { flex-wrap: wrap; justify-content: space-between; gap: 0.4rem 0; padding: 0.5rem }
+  h1 { flex-basis: calc(100% - 2.5rem); font-size: 1.1rem }
+  .primary :global(svg) { display: none }
+  header :global(button:not(.icon)) { padding-inline: 0.55rem }
+}
