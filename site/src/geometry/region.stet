@@ -50,6 +50,12 @@ pub fn Region.middle(self) -> Point? {
   if @contains(centre) { centre } else { largest.middle() }
 }
 
+// How far away a spot that's outside the region is.
+pub fn Region.distance_to(self, spot: Point) -> F64 {
+  @parts.flat_map(part => part.edges()).map(edge => edge.distance_to(spot)).min()
+    else F64.infinity()
+}
+
 pub fn Region.within(self, fences: [HalfPlane]) -> Region {
   Region { parts: @parts.filter_map(part => part.within(fences)) }
 }

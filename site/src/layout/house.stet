@@ -4,33 +4,58 @@ import ../geometry/polygon { HalfPlane, Polygon }
 import ../geometry/region { Region }
 import ../geometry/segment { Segment }
 import ../plan/plan { Standards, to_float }
+import ./stretches { Stretch }
 
 // A house that fits exactly would have nowhere to stand, without a millimetre to spare.
 const give = 0.001
 
-// Finds a place that keeps the setback on every side. The house is tried square to the road, and
-// then square to the land's two longest sides.
-pub fn find_room(land: Region, road_heading: Point, standards: Standards) -> Polygon? {
+// A thin tail of land can give a plot its frontage, but it's no way in unless it's this wide.
+pub const drive_width = 3
+
+// Finds a place that keeps the setback on every side, and that can be driven to from a road. The
+// house is tried square to the road, and then square to the land's two longest sides.
+pub fn find_room(land: Region, road: Stretch, standards: Standards) -> Polygon? {
   (width, depth) = (to_float(standards.house_width), to_float(standards.house_depth))
   margin = 2.0 * to_float(standards.setback) - give
   sides = land.sides().sorted_by(side => -side.length())
-  for direction in [road_heading] + sides.first_items(2).map(side => side.direction()) {
+  reachable = drivable(land, sides, road)
+  for direction in [road.line.direction()] + sides.first_items(2).map(side => side.direction()) {
     for heading in [direction, direction.turned_left()] {
-      yard = Yard { heading, width: width + margin, depth: depth + margin }
-      var clear = Region { parts: land.solid_parts() }
-      for side in sides { clear = clear.without(yard.too_near(side)) }
-      if clear.middle() is some(middle) { return Polygon.rectangle(middle, heading, width, depth) }
+      yard = Footprint { heading, width: width + margin, depth: depth + margin }
+      if yard.places(reachable, sides).middle() is some(middle) {
+        return Polygon.rectangle(middle, heading, width, depth)
+      }
     }
   }
 
   none
 }
 
-// A house together with its setback.
-data Yard { heading: Point, width: F64, depth: F64 }
+// Everywhere that the middle of a cart can get to from the road, without leaving the land.
+fn drivable(land: Region, sides: [Segment], road: Stretch) -> Region {
+  // The cart is a centimetre narrower, so that a drive of just the right width leaves it a track.
+  size = F64(drive_width) - 0.01
+  cart = Footprint { heading: road.line.direction(), width: size, depth: size }
+  patches = cart.places(Region { parts: land.solid_parts() }, sides).patches()
+  from_road = patches.filter(patch => {
+    patch.corners().any(corner => road.surface.distance_to(corner) < size / 2.0 + 0.01)
+  })
 
-// Fences in all the places for the yard's middle from which the yard would cross a side.
-fn Yard.too_near(self, side: Segment) -> List<HalfPlane> {
+  Region { parts: from_road.flat_map(patch => patch.parts) }
+}
+
+// A rectangle that has to stay inside a plot.
+data Footprint { heading: Point, width: F64, depth: F64 }
+
+// The places in some land where its middle can be, without it crossing any of the sides.
+fn Footprint.places(self, land: Region, sides: [Segment]) -> Region {
+  var clear = land
+  for side in sides { clear = clear.without(@too_near(side)) }
+  clear
+}
+
+// Fences in all the places for its middle from which it would cross a side.
+fn Footprint.too_near(self, side: Segment) -> List<HalfPlane> {
   var fences = List<HalfPlane>()
   for axis in [side.direction().turned_left(), @heading, @heading.turned_left()] {
     for outward in [axis, -axis] {

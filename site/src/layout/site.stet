@@ -1,5 +1,4 @@
 // Measuring a piece of land, to see whether it would make a plot.
-import ../geometry/point { point }
 import ../geometry/region { Region }
 import ../plan/plan { Metres, Standards }
 import ../rules/allotment { Frontage, Parcel, judge }
@@ -26,13 +25,14 @@ pub fn Site.frontages(self, land: Region) -> List<Frontage> {
 
 pub fn Site.measure(self, id: Int, land: Region, area: Size) -> Parcel {
   frontages = @frontages(land)
-  heading = if frontages.max_by(frontage => frontage.length) is some(longest) {
-    @stretches[longest.stretch].line.direction()
+  front = frontages.max_by(frontage => (@network.reaches(frontage.stretch), frontage.length))
+  house = if front is some(found) {
+    find_room(land, @stretches[found.stretch], @standards)
   } else {
-    point(1, 0)
+    none
   }
 
-  Parcel { id, land, area, frontages, house: find_room(land, heading, @standards) }
+  Parcel { id, land, area, frontages, house }
 }
 
 // Whether some land would count, given that it has the right area.

@@ -3,6 +3,7 @@ import locale
 import extra/data_table { column }
 import ../geometry/point { point }
 import ../layout/draft { Draft }
+import ../layout/house { drive_width }
 import ../layout/schedule { schedule }
 import ../map/camera { Camera }
 import ../map/drawing { Compass, Drawing }
@@ -96,7 +97,7 @@ view Assumptions(plan: Plan) {
     </li>
     <li>
       "It needs room for a house of {standards.house_width} m by {standards.house_depth} m, "
-      "{standards.setback} m clear of its boundaries."
+      "{standards.setback} m clear of its boundaries, with a {drive_width} m drive to the road."
     </li>
     if not plan.stream.is_empty() {
       <li>"{plan.bank_width} m is kept on each side of the stream’s centre line."</li>

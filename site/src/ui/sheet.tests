@@ -19,7 +19,7 @@ test "the draft has the numbered plan, and each plot's share of the total" {
   expect tab.texts(css(".sheet .halves td"))[8..12] == ["C3", "100", "70", "100.0 m"]
   expect tab.texts(css(".assumptions li")) == [
     "A plot needs 10.0 m of frontage on a road that's connected to the entrance.",
-    "It needs room for a house of 8.0 m by 10.0 m, 1.5 m clear of its boundaries.",
+    "It needs room for a house of 8.0 m by 10.0 m, 1.5 m clear of its boundaries, with a 3 m drive to the road.",
     "Road A is 10.0 m wide.",
   ]
 }
