@@ -78,3 +78,8 @@ test "plots in facing rows of different lengths have no notches" {
   roads = [road((5, 0), (5, 70)), road((0, 5), (100, 5)), road((0, 65), (90, 65))]
   expect lay_out(oblong(roads)).allotment.plots.all(plot => plot.parcel.land.sides().size == 4)
 }
+
+test "the two sides of a bend don't take land from each other" {
+  layout = lay_out(oblong([road((0, 35), (70, 35)), road((70, 35), (100, 47))]))
+  expect layout.allotment.plots.first_items(4).all(plot => plot.parcel.land.sides().size == 4)
+}

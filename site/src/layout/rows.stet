@@ -44,11 +44,19 @@ fn Row.fences(self, overrun: F64) -> List<HalfPlane> {
 pub fn Row.strip(self, free: Region, others: [Row]) -> Region {
   var strip = free.within(@fences(@depth / 2.0))
   for other in others {
-    if @inland().dot(other.inland()) > -0.7 { continue }
-    strip = strip.without(other.fences(@depth) + [other.nearer_than(self)])
+    if @faces(other) {
+      strip = strip.without(other.fences(@depth) + [other.nearer_than(self)])
+    }
   }
 
   strip
+}
+
+// Rows face each other if they're within about 25° of parallel, and each is in front of the other.
+fn Row.faces(self, other: Row) -> Bool {
+  @inland().dot(other.inland()) < -0.9
+    and @kerb.leftward(other.kerb.middle()) > 0.0
+    and other.kerb.leftward(@kerb.middle()) > 0.0
 }
 
 // The ground that's nearer to this row's kerb than to another's, which faces it.
