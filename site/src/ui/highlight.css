@@ -16,6 +16,6 @@ path { fill: none; stroke-linecap: round; stroke-linejoin: round; vector-effect:
 }
 
 @media (prefers-reduced-motion: no-preference) {
-  .way-in { animation: walk 0.6s linear infinite }
+  .way-in { animation: walk 0.6s linear 6 }
 }
 @keyframes walk { to { stroke-dashoffset: -9 } }

@@ -1,4 +1,4 @@
-.sheet { display: block; color: var(--ink); font-size: 0.9rem; print-color-adjust: exact; --paper: white }
+.sheet { display: block; background: white; color: var(--ink); font-size: 0.9rem; print-color-adjust: exact; --paper: white }
 header { display: flex; gap: 1rem; align-items: center; justify-content: space-between }
 h2 { margin: 0; font: 700 1.5rem var(--font-heading); overflow-wrap: anywhere }
 h3 { margin: 0; font-size: 1rem; break-after: avoid }
@@ -8,7 +8,7 @@ small { display: block; color: var(--faint-ink); font: 0.95rem var(--font-sans) 
 
 .stamp {
   flex: none;
-  margin: 0;
+  margin: 0.3rem 0.3rem 0 0;
   padding: 0.2rem 0.8rem;
   border: 2px solid;
   border-radius: 4px;
@@ -33,5 +33,5 @@ small { display: block; color: var(--faint-ink); font: 0.95rem var(--font-sans) 
 .assumptions { margin: 0; padding-left: 1.1rem }
 
 @media screen {
-  .sheet { max-width: 52rem; margin: 0 auto; padding: clamp(1rem, 4vw, 2.5rem); background: white; box-shadow: 0 2px 14px #0003 }
+  .sheet { max-width: 52rem; margin: 0 auto; padding: clamp(1rem, 4vw, 2.5rem); box-shadow: 0 2px 14px #0003 }
 }

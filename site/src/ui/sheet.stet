@@ -1,4 +1,5 @@
 // The draft as it's printed, for the members and the surveyor.
+import fields
 import locale
 import extra/data_table { column }
 import ../geometry/point { point }
@@ -61,22 +62,18 @@ view PlotTable(draft: Draft) {
   ]
   live table = data_table.table(schedule(draft), row => "{row.number}", @columns, is_paged: false)
 
-  <data_table.Table
-    table={@table}
-    label="Plots"
-    empty="No plot counts yet."
-    cards={false}
-    class="compact"
-  >
-    view cell(row, field) {
-      match field {
-        "share" => "{row.share.with_commas()}"
-        "member" => ""
-        else => "{@table.cell_text(row, field)}"
+  if draft.plots().is_empty() {
+    <p>"No plot counts yet."</p>
+  } else {
+    <WholeTable table={@table} label="Plots">
+      view cell(row, field) {
+        match field {
+          "share" => "{row.share.with_commas()}"
+          "member" => ""
+          else => "{@table.cell_text(row, field)}"
+        }
       }
-    }
-  </data_table.Table>
-  if not draft.plots().is_empty() {
+    </WholeTable>
     <p class="shares-total">"The shares add up to {shillings(draft.bill.shares.sum())}."</p>
   }
 }
@@ -85,7 +82,25 @@ view CornerTable(plan: Plan) {
   live table =
     data_table.table(corner_rows(plan), row => row.name, corner_columns(), is_paged: false)
 
-  <data_table.Table table={@table} label="Corners" cards={false} class="compact"/>
+  <WholeTable table={@table} label="Corners">
+    view cell(row, field) { "{@table.cell_text(row, field)}" }
+  </WholeTable>
+}
+
+// A long table would draw only the rows in view, and print blank pages while the draft is hidden.
+view WholeTable<T: fields.Fields + Owned + Copy>(
+  table: data_table.table<T>,
+  label: Str,
+  cell: view(T, Text),
+) {
+  <data_table.Table table={table} label={label} cards={false} class="compact">
+    view body() {
+      for index, position in table.positions key index {
+        row = table.row_at(position) else continue
+        <data_table.TableRow table={table} index={index} row={row} cell={cell}/>
+      }
+    }
+  </data_table.Table>
 }
 
 view Assumptions(plan: Plan) {

@@ -1,5 +1,5 @@
 import test_tabs { css }
-import ../helpers { road }
+import ../helpers { points, road }
 import ../page_helpers { drag, edges_of, open_plan, saved_plan, simple_plan, text_of }
 import ../plan/plan { Plan }
 
@@ -64,4 +64,11 @@ test "the keys can't change the plan while the draft hides the map" {
   tab.press("delete")
   tab.click("Back to the map")
   expect saved_plan(tab).roads.size == 1 and tab.count(css("#map .plot")) == 6
+}
+
+test "every row of a long list is printed" {
+  corners = points([(0, 0), (1500, 0), (1500, 70), (0, 70)])
+  tab = open_plan(Plan { ..simple_plan(), corners, roads: [road((0, 35), (1500, 35))] })
+  tab.set_printing(true)
+  expect tab.texts(css(".plots td:nth-child(1)")) == List.filled_by(200, i => "{i + 1}")
 }
