@@ -8,11 +8,17 @@ import ./ui/commands
 import ./ui/files
 import ./ui/map { Map }
 import ./ui/planner
+import ./ui/pointing
 import ./ui/sheet { Sheet }
 import ./ui/sidebar { Sidebar }
 import ./ui/top_bar { TopBar }
 
 var shows_draft = false
+
+fn show_draft() {
+  pointing.escape()
+  @shows_draft = true
+}
 
 view Page() {
   var listener = shortcuts.Listener()
@@ -29,7 +35,7 @@ view Page() {
       <DraftBar/>
     } else {
       <div class="planner">
-        <TopBar on.show_draft={@shows_draft = true}/>
+        <TopBar on.show_draft={show_draft()}/>
         <main class="workspace"><Map/><Sidebar/></main>
       </div>
     }

@@ -1,4 +1,5 @@
 import test_tabs { css, open_tab, role }
+import ./page_helpers { drag, open_plan, plots_drawn, simple_plan, text_of }
 
 test "the page opens on a field that's already divided" with test_tabs {
   tab = open_tab("/")
@@ -16,4 +17,33 @@ test "the map and the draft fit a phone" with test_tabs {
 
   tab.click("See the draft")
   expect not tab.overflows_horizontally(css("html"))
+}
+
+test "the example is two plots short, and lengthening two roads mends it" with test_tabs {
+  tab = open_tab("/")
+  expect text_of(tab, "aside .plot-count") == "56 for 58 members"
+  drag(tab, (236, 57.6), (250, 59))
+  drag(tab, (16, 109.1), (8, 108.3))
+  expect text_of(tab, "aside .headline .status") == "Enough, with 1 spare"
+}
+
+test "a saved plan that's damaged is reported" with test_tabs {
+  tab = open_tab("/")
+  tab.store(:local, "plan", `{"corners": []}`)
+  tab.reload()
+  expect tab.has_text(role(:alert), "couldn't be read") and plots_drawn(tab) == 56
+}
+
+test "the page still works when the browser can't save" with test_tabs {
+  tab = open_plan(simple_plan())
+  tab.set_storage_full(true)
+  drag(tab, (100, 35), (46, 35))
+  expect plots_drawn(tab) == 6
+  tab.click("Undo")
+  expect plots_drawn(tab) == 12
+}
+
+test "clicking and typing at random does no harm" with test_tabs {
+  set_time_limit(120s)
+  open_plan(simple_plan()).run_random_steps(60)
 }

@@ -21,6 +21,14 @@ test "a plot shows its measurements, its share and its way in" {
   expect tab.count(css(".inspector, .way-in")) == 0
 }
 
+test "a plot is no longer picked once the plots have been cut afresh" {
+  tab = open_plan(simple_plan())
+  click_at(tab, (20, 50))
+  expect text_of(tab, ".inspector h2") == "Plot 2"
+  enter(tab, "Plot area (m²)", "600")
+  expect tab.count(css(".inspector")) == 0
+}
+
 test "a plot that fails says by how much" {
   tab = open_plan(Plan { ..simple_plan(), standards: Standards { min_frontage: 16 } })
   click_at(tab, (20, 50))

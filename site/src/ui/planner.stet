@@ -21,6 +21,7 @@ pub var chosen: Choice? = none
 pub var version = 0
 
 pub live settled = @saved.value
+pub live is_saved_plan_damaged = @saved.is_unreadable
 pub live plan = @preview else @settled
 pub live draft = Draft(@plan)
 pub live is_previewing = @preview is not none
@@ -73,6 +74,9 @@ fn save(plan: Plan) {
   @saved.set(plan)
   @preview = none
   @version += 1
+
+  // The plots are cut afresh, so the one that was picked is gone.
+  if @chosen is some(:parcel(_)) { @chosen = none }
 }
 
 // Another tab has changed the plan, and Undo mustn't wipe out its work.

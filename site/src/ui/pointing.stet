@@ -9,7 +9,7 @@ import ./planner
 pub table Tool | label: Str    | grip: Grip?      | hint: Str {
   move         | "Move"        | none             | "Drag a road, a corner or the stream, and the plots follow. Pick a plot to see its way in."
   road         | "Road"        | :new_road        | "Drag to draw a road. Start or end it on another road, so that it has a way in."
-  stream       | "Stream"      | :new_stream      | "Drag along the stream. You can bend it afterwards."
+  stream       | "Stream"      | :new_stream      | "Drag along the stream, and bend it afterwards. It replaces any that's there."
   water        | "Water point" | :new_water_point | "Click where the water point goes."
 }
 

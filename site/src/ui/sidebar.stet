@@ -19,6 +19,11 @@ pub view Sidebar() {
 
   <aside aria-label="Figures and settings">
     <section class="summary">
+      if planner.is_saved_plan_damaged {
+        <p class="alert warning" role="alert">
+          "The plan that this browser had saved couldn't be read, so this is the example."
+        </p>
+      }
       <Headline draft={planner.draft}/>
       <LandUse account={planner.draft.account}/>
       <Warnings draft={planner.draft}/>
