@@ -4,6 +4,8 @@ import random
 import ./geometry/point { Point, point }
 import ./geometry/polygon { signed_area }
 import ./geometry/region { encloses }
+import ./editing/grips
+import ./layout/draft { Draft }
 import ./layout/layout { Layout, lay_out }
 import ./plan/field
 import ./plan/plan { Plan, Road, Standards, to_float }
@@ -53,6 +55,12 @@ fn check_areas(plan: Plan, layout: Layout) {
   }
 }
 
+// No plot is listed twice, or the plots' line in the account would fall short of their number.
+fn check_account(draft: Draft) {
+  expect draft.account.entries[0].area == draft.plots().size * draft.plan.standards.plot_area
+  expect draft.rejects().all(reject => reject.fault != :wrong_size)
+}
+
 // The odd steps keep these spots off the boundaries, though one may be within a hair of them.
 fn check_each_spot_is_drawn_once(plan: Plan, layout: Layout) {
   for i in 0..60 {
@@ -86,7 +94,9 @@ fn check_plot(plan: Plan, plot: Plot) {
 }
 
 fn check_layout(plan: Plan) {
-  layout = lay_out(plan)
+  draft = Draft(plan)
+  layout = draft.layout
+  check_account(draft)
   check_areas(plan, layout)
   check_each_spot_is_drawn_once(plan, layout)
   check_way_in(plan, layout)
@@ -96,6 +106,21 @@ fn check_layout(plan: Plan) {
 test "any field is divided by the rules" (seed: u32, is_on_grid: Bool) {
   set_time_limit(120s)
   check_layout(odd_plan(seed, is_on_grid) else return)
+}
+
+test "any drags leave a plan that's divided by the rules" (drags: [(u8, i8, i8); 4]) {
+  set_time_limit(120s)
+  var plan = odd_plan(3, false) else panic("that's a field")
+  for (which, east, north) in drags {
+    handles = grips.handles(plan, 0.3)
+    handle = handles[Int(which) % handles.size]
+    var moved = copy plan
+    to = handle.spot + point(F64(east), F64(north))
+    grips.drag(edit moved, handle.grip, handle.spot, to, 0.3) catch _ { continue }
+    plan = moved
+  }
+
+  check_layout(plan)
 }
 
 test "a slice that had scraps to leave out still keeps its house inside" {

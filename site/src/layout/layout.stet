@@ -1,7 +1,7 @@
 // Dividing the field, from a plan to its numbered plots.
 import ../geometry/region { Region }
 import ../plan/plan { Plan }
-import ../rules/allotment { Allotment }
+import ../rules/allotment { Allotment, Parcel }
 import ../rules/ground { Ground }
 import ./reserves { stream_bands, water_point_square }
 import ./rows { Row, rows_of }
@@ -15,6 +15,10 @@ pub const max_parcels = 1000
 pub data Layout { site: Site, ground: Ground, allotment: Allotment }
 
 pub fn lay_out(plan: Plan) -> Layout {
+  claim result.allotment.standards == plan.standards
+  // Each plot is measured from the land that the ground has under its id.
+  claim every plot in result.allotment.plots { is_on_ground(plot.parcel, result.ground) }
+
   field_land = Region.inside(plan.corners)
   stretches = find_stretches(plan, field_land)
   site = Site { stretches, network: connect(stretches, plan.gate()), standards: plan.standards }
@@ -32,6 +36,11 @@ pub fn lay_out(plan: Plan) -> Layout {
   })
 
   Layout { site, ground, allotment: Allotment(parcels, site.network, plan.standards) }
+}
+
+spec fn is_on_ground(parcel: Parcel, ground: Ground) -> Bool {
+  identical(parcel.land, ground.land_of(:plot(parcel.id)))
+    and parcel.area == ground.area_of(:plot(parcel.id))
 }
 
 // Where a parcel was cut, which decides its number.
