@@ -16,6 +16,7 @@ pub data Layout { site: Site, ground: Ground, allotment: Allotment }
 
 pub fn lay_out(plan: Plan) -> Layout {
   claim result.allotment.standards == plan.standards
+
   // Each plot is measured from the land that the ground has under its id.
   claim every plot in result.allotment.plots { is_on_ground(plot.parcel, result.ground) }
 

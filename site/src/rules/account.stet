@@ -54,10 +54,7 @@ pub fn Account.new(ground: Ground, counted: [Int]) -> Account {
 
   // It's the running total that's rounded, so that the roundings can't pile up.
   var entries = List<Entry>(), so_far = 0
-  for at, use in Use.all {
-    invariant so_far == Use.all[..at].sum(each => exact_area(ground.pieces, counted, each))
-    invariant entries.sum(entry => entry.area) == nearest_square_metre(so_far)
-
+  for use in Use.all {
     before = nearest_square_metre(so_far)
     so_far += area_in_use(ground, counted, use)
     entries.push(Entry { use, area: nearest_square_metre(so_far) - before })

@@ -56,7 +56,10 @@ pub type Allotment {
 
 pub fn Allotment.new(parcels: [Parcel], network: Network, standards: Standards) -> Allotment {
   claim result.network == network and result.standards == standards
-  claim every plot in result.plots { any parcel in parcels { identical(plot.parcel, parcel) } }
+  claim every plot in result.plots {
+    any parcel in parcels { identical(plot.parcel, parcel) }
+  }
+
   claim result.plots.size + result.rejects.size == parcels.size
   claim result.plots.map(plot => plot.parcel.id)
     == parcels

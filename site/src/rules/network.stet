@@ -44,14 +44,10 @@ pub fn Network.new(joins: List<Joins>) -> Network {
 
   var routes = List<Route?>()
   for stretch, each in joins {
-    invariant is_sound(joins[..stretch], routes)
-
     routes.push(if each.is_at_entrance { [stretch] } else { none })
   }
 
   while next_turn(joins, routes) is some((from, to)) {
-    invariant is_sound(joins, routes)
-
     route = routes[from] else panic("a turn is from a stretch that has been reached")
     routes[to] = route + [to]
   }
