@@ -1,6 +1,7 @@
 // What can be taken hold of on the map, and what dragging it does to the plan.
 import ../geometry/point { Point }
 import ../geometry/segment { chain, ring, segment }
+import ../layout/reserves { water_point_square }
 import ../plan/field { nearest_place }
 import ../plan/plan { Plan, to_float }
 import ./edits { Part, is_tied }
@@ -56,10 +57,7 @@ pub fn grip_at(plan: Plan, spot: Point, pixel: F64, reach: F64) -> Grip? {
   marks = handles(plan, pixel) + [Handle { grip: :whole(:gate), spot: gate_mark(plan, pixel) }]
   nearest = try marks.min_by(handle => handle.spot.distance_to(spot))
   if nearest.spot.distance_to(spot) <= reach * pixel { return nearest.grip }
-  if plan.water_point is some(middle)
-      and middle.distance_to(spot) <= to_float(plan.water_point_size) / 2.0 {
-    return :whole(:water_point)
-  }
+  if water_point_square(plan)?.contains(spot) == true { return :whole(:water_point) }
 
   index = try plan.roads.find_last_where(road => {
     road.centre_line().distance_to(spot) <= max(to_float(road.width) / 2.0, reach * pixel / 2.0)

@@ -21,9 +21,9 @@ expect warnings_for(oblong([road((6, 35), (100, 35))]))
 expect warnings_for(oblong([through_road, road((95, 50), (95, 70)), road((0, -9), (50, -9))]))
   == ["Road B isn't connected to the entrance.", "Road C is outside the field."]
 
-expect with_water_at(94, 46) == []
+expect with_water_at(94, 46) == [] and with_water_at(94, 42) == []
 expect with_water_at(94, 60) == ["The water point has no way in. Move it beside a connected road."]
-expect with_water_at(94, 42)[0].starts_with("The water point overlaps")
+expect with_water_at(98, 46)[0].starts_with("The water point overlaps")
 
 test "a road with a stretch beyond a neighbour's land is partly cut off" {
   corners = points([(0, 0), (100, 0), (100, 70), (52, 70), (52, 20), (50, 20), (50, 70), (0, 70)])

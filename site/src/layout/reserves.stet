@@ -1,9 +1,9 @@
 // The land that's set aside for everyone.
 import ../geometry/band { band, lengthened, mitre }
-import ../geometry/point { point }
+import ../geometry/point { Point, point }
 import ../geometry/polygon { Polygon }
 import ../geometry/segment { chain }
-import ../plan/plan { Plan, to_float }
+import ../plan/plan { Plan, Road, to_float }
 
 // One band for each reach of the stream. They overlap at the bends.
 pub fn stream_bands(plan: Plan) -> List<Polygon> {
@@ -21,11 +21,22 @@ pub fn stream_bands(plan: Plan) -> List<Polygon> {
   })
 }
 
+// A water point that's put on a road, or this many metres from it, is meant to be beside it.
+const roadside = 3.0
+
 // The square is turned to face the nearest road, so that the plots beside it have straight sides.
 pub fn water_point_square(plan: Plan) -> Polygon? {
-  middle = try plan.water_point
-  nearest = plan.roads.min_by(road => road.centre_line().distance_to(middle))
-  heading = nearest?.centre_line().direction() else point(1, 0)
+  spot = try plan.water_point
   size = to_float(plan.water_point_size)
-  Polygon.rectangle(middle, heading, size, size)
+  road = plan.roads.min_by(each => each.centre_line().distance_to(spot))
+    else return Polygon.rectangle(spot, point(1, 0), size, size)
+  Polygon.rectangle(settled_by(road, spot, size), road.centre_line().direction(), size, size)
+}
+
+fn settled_by(road: Road, spot: Point, size: F64) -> Point {
+  line = road.centre_line()
+  (along, leftward) = (line.along(spot), line.leftward(spot))
+  flush = (to_float(road.width) + size) / 2.0
+  if along < 0.0 or along > line.length() or leftward.abs() > flush + roadside { return spot }
+  line.point_at(along) + line.direction().turned_left() * flush.copysign(leftward)
 }

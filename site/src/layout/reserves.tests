@@ -18,3 +18,10 @@ test "the water point is square to the nearest road" {
   expect square.area().is_near(144, 1e-6)
   expect square.edges()[0].direction().distance_to(point(0.8, 0.6)) < 1e-9
 }
+
+test "a water point that's on a road, or nearly beside it, settles against the kerb" {
+  for (north, settled) in [(36.0, 46.0), (48.9, 46.0), (49.1, 49.1), (22.0, 24.0)] {
+    plan = Plan { ..oblong([road((0, 35), (100, 35))]), water_point: point(50, north) }
+    expect (water_point_square(plan)?.middle().y else 0.0).is_near(settled, 1e-9)
+  }
+}

@@ -23,7 +23,7 @@ pub view Drawing(draft: Draft, pixel: F64) {
     }
     <Roads draft={draft} pixel={pixel}/>
     <Land kind="water-point" land={draft.layout.ground.land_of(:water_point)}/>
-    if draft.plan.water_point is some(spot) {
+    if draft.layout.ground.land_of(:water_point).middle() is some(spot) {
       <path
         class="drop"
         transform={mark_at(spot, min(pixel, 0.5))}
