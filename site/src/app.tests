@@ -22,6 +22,7 @@ test "the map and the draft fit a phone" with test_tabs {
 test "the example is two plots short, and lengthening two roads mends it" with test_tabs {
   tab = open_tab("/")
   expect text_of(tab, "aside .plot-count") == "56 for 58 members"
+  expect text_of(tab, ".hint").starts_with("This example is two plots short.")
   drag(tab, (236, 57.6), (250, 59))
   drag(tab, (16, 109.1), (8, 108.3))
   expect text_of(tab, "aside .headline .status") == "Enough, with 1 spare"

@@ -46,11 +46,18 @@ pub view Map() {
     if planner.chosen is some(choice) and pointing.tool == :move and pointing.problem is none {
       <Inspector key={choice} draft={planner.draft} choice={choice}/>
     } else {
-      <p class="hint" class.problem={pointing.problem is not none}>
-        {pointing.problem else pointing.tool.hint}
-      </p>
+      <p class="hint" class.problem={pointing.problem is not none}>{hint()}</p>
     }
   </section>
+}
+
+fn hint() -> Text {
+  if pointing.problem is some(reason) { return reason }
+  if planner.is_example and pointing.tool == :move {
+    return "This example is two plots short. Drag a road or its ends until everyone has one, or press New field to enter your own."
+  }
+
+  pointing.tool.hint
 }
 
 view Tools() {

@@ -22,6 +22,7 @@ pub var version = 0
 
 pub live settled = @saved.value
 pub live is_saved_plan_damaged = @saved.is_unreadable
+pub live is_example = @settled == sample_plan()
 pub live plan = @preview else @settled
 pub live draft = Draft(@plan)
 pub live is_previewing = @preview is not none

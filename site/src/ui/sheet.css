@@ -35,3 +35,10 @@ small { display: block; color: var(--faint-ink); font: 0.95rem var(--font-sans) 
 @media screen {
   .sheet { max-width: 52rem; margin: 0 auto; padding: clamp(1rem, 4vw, 2.5rem); box-shadow: 0 2px 14px #0003 }
 }
+
+/* A phone has no room for the column that's filled in by hand. */
+@media screen and (max-width: 44rem) {
+  .plots :global(table) { table-layout: auto !important; font-size: 0.75rem }
+  .plots :global(:is(th, td):nth-child(n)) { max-width: none; padding-inline: 0.25rem }
+  .plots :global(:is(col, th, td):nth-child(6)) { display: none }
+}

@@ -1,9 +1,9 @@
-.headline { display: grid; grid-template-columns: 1fr auto; gap: 1rem; margin: 0 }
+.headline { display: flex; flex-wrap: wrap; gap: 0.5rem 0.75rem; justify-content: space-between; margin: 0 }
 .headline div { display: grid; gap: 0.1rem }
 .headline dt, .headline dd { margin: 0; font-size: 0.85rem }
 .headline dt { color: var(--muted-foreground) }
 .headline .figure {
-  font-size: 1.6rem;
+  font-size: 1.5rem;
   font-weight: 700;
   line-height: 1.2;
   font-variant-numeric: tabular-nums;

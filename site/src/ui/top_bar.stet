@@ -61,7 +61,7 @@ pub view TopBar(on.show_draft) {
 view PlanMenu() {
   <menus.Popover class="ghost" popup_label="File">
     view label() { "File" }
-    <div class="stack">
+    <div class="choices">
       <button
         on.click={
           menus.close_popover()
