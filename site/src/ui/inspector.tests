@@ -57,3 +57,11 @@ test "what was typed for one corner doesn't go to the next one that's picked" {
   expect saved_plan(tab).corners[2..] == [point(100, 69), point(0, 70)]
   expect text_of(tab, ".inspector h2") == "Corner C4" and tab.value("Metres north") == "70"
 }
+
+test "each plot shows its own share, to the shilling" {
+  tab = open_plan(simple_plan())
+  click_at(tab, (67, 50))
+  expect text_of(tab, ".inspector h2, .inspector dl div:last-child dd") == "Plot 5 | KSh 83,851"
+  click_at(tab, (82, 50))
+  expect text_of(tab, ".inspector h2, .inspector dl div:last-child dd") == "Plot 6 | KSh 83,850"
+}

@@ -1,6 +1,7 @@
 import json
 import test_tabs { css }
 import ../geometry/point { point }
+import ../helpers { points }
 import ../page_helpers {
   click_at, drag, edges_of, open_plan, plots_drawn, point_at, rejects_drawn, saved_plan,
   simple_plan, start_drag,
@@ -105,4 +106,27 @@ test "dragging bare ground moves the view and not the plan" {
   fitted = tab.attribute(css("#map"), "viewBox")
   drag(tab, (20, 15), (40, 15))
   expect tab.attribute(css("#map"), "viewBox") != fitted and saved_plan(tab) == simple_plan()
+}
+
+test "the stream, its banks and the water point are drawn where they are" {
+  tab = open_plan(Plan {
+    ..simple_plan(),
+    stream: points([(50, -5), (50, 75)]),
+    water_point: point(90, 47),
+  })
+
+  expect edges_of(tab, "#map .stream") == "50 -5 50 75"
+  expect edges_of(tab, "#map .stream-bank .fill") == "40 0 60 70"
+  expect edges_of(tab, "#map .water-point .fill") == "84 40 96 52"
+  expect edges_of(tab, "#map .boundary") == "0 0 100 70"
+}
+
+test "holding Alt stops a road from snapping" {
+  tab = open_plan(simple_plan())
+  tab.key_down("alt")
+  drag(tab, (100, 35), (46, 35.4))
+  tab.key_up("alt")
+  expect saved_plan(tab).roads[0].to.y > 35.2
+  drag(tab, (46, 35.4), (60, 35.4))
+  expect saved_plan(tab).roads[0].to.y == 35.0
 }

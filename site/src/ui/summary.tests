@@ -1,4 +1,4 @@
-import test_tabs
+import test_tabs { css }
 import ../geometry/point { point }
 import ../helpers { points }
 import ../page_helpers { drag, open_plan, simple_plan, text_of }
@@ -32,4 +32,12 @@ test "the land's uses add up to the field" {
     == "3,600 m² | 1,000 m² | 1,200 m² | 144 m² | 0 m² | 1,056 m² | 7,000 m²"
   expect text_of(tab, "aside .land-use .muted")
     == "51.4% | 14.3% | 17.1% | 2.1% | 0.0% | 15.1% | 1.73 acres"
+}
+
+test "the bar is divided as the field is" {
+  tab = open_plan(simple_plan())
+  whole = tab.bounding_box(css("aside .bar")).width
+  expect tab.bounding_box(css("aside .bar [data-use=plots]")).width
+    .is_near(whole * 5400.0 / 7000.0, 1)
+  expect tab.bounding_box(css("aside .bar [data-use=roads]")).width.is_near(whole / 7.0, 1)
 }
