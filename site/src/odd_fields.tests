@@ -1,9 +1,11 @@
 // The rules, checked on the shapes that are drawn, for fields and roads of every kind.
 import math { pi }
 import random
+import ./geometry/band { lengthened }
 import ./geometry/point { Point, point }
 import ./geometry/polygon { signed_area }
 import ./geometry/region { encloses }
+import ./geometry/segment { Segment, chain, ring, segment }
 import ./editing/grips
 import ./layout/draft { Draft }
 import ./layout/layout { Layout, lay_out }
@@ -82,6 +84,48 @@ fn check_way_in(plan: Plan, layout: Layout) {
   }
 }
 
+// Whether a spot is beyond a side that a road meets at 30° or more, close to where it meets it.
+fn is_cut_off_at_a_slant(plan: Plan, road: Road, spot: Point) -> Bool {
+  line = lengthened(road.centre_line(), 1, 1)
+  ring(plan.corners).any(side => {
+    meeting = side.gap_to(line)
+    meeting.length() < 0.05
+      and side.direction().cross(line.direction()).abs() > 0.499
+      and meeting.from.distance_to(spot) < to_float(road.width) + 1.0
+      and field.outward(plan.corners, side).dot(spot - side.from) > -0.05
+  })
+}
+
+// The parts of a line that are over a neighbour's land.
+fn trespasses(plan: Plan, line: Segment) -> List<Segment> {
+  crossings = ring(plan.corners).filter_map(side => line.crossing(side))
+  chain([line.from] + crossings.sorted_by(spot => line.along(spot)) + [line.to])
+    .filter(part => not encloses(plan.corners, part.middle()))
+}
+
+// Lays a tape across a road every half metre along a line, and gives the least that's ours.
+fn taped_width(plan: Plan, road: Road, line: Segment) -> F64 {
+  width = to_float(road.width)
+  half = line.direction().turned_left() * (width / 2.0)
+  var least = width
+  for step in 0..(line.length() * 2.0).floor().to_int_clamped() {
+    spot = line.point_at(F64(step) / 2.0 + 0.2371)
+    lost = trespasses(plan, segment(spot - half, spot + half))
+      .filter(part => not is_cut_off_at_a_slant(plan, road, part.middle()))
+    least = min(least, width - lost.sum(part => part.length()))
+  }
+
+  least
+}
+
+fn check_width_of_ways_in(plan: Plan, layout: Layout) {
+  for index in Set.of(layout.allotment.plots.flat_map(plot => plot.way_in)) {
+    stretch = layout.site.stretches[index]
+    road = plan.roads[stretch.road]
+    expect taped_width(plan, road, stretch.line) > to_float(road.width) - 0.11
+  }
+}
+
 fn check_plot(plan: Plan, plot: Plot) {
   land = plot.parcel.land
   expect land.patches().size == 1
@@ -100,6 +144,7 @@ fn check_layout(plan: Plan) {
   check_areas(plan, layout)
   check_each_spot_is_drawn_once(plan, layout)
   check_way_in(plan, layout)
+  check_width_of_ways_in(plan, layout)
   for plot in layout.allotment.plots { check_plot(plan, plot) }
 }
 
