@@ -43,6 +43,16 @@ are experimental, and it has only been tried in Chromium.
 - Only tested: the measuring. That's how long a frontage is, which roads join each other or the
   entrance, and whether a house fits.
 
+**Every plot that counts can be reached on roads that have their stated width in the field.**
+
+- A road is *narrow* wherever more than 0.1 m of its width is outside the field. The exception is
+  where its centre line ends at, or leaves by, a side that it meets at 30° or more. That side may
+  cut it off at a slant.
+- A narrow part keeps its land and its cost, but gives no frontage and no way through, to a plot or
+  to the water point. The road between the entrance and the narrow part still serves its plots.
+- Only tested: all of this. On generated fields, each way in is measured every half metre against
+  the field's corners. The proofs above take the full-width parts of the roads as given.
+
 **The plots' cost shares add up to the total to the shilling.**
 
 - Proved (`rules/costs`, `layout/schedule`): if any plot counts, the shares in the plot list add up
@@ -60,8 +70,8 @@ or printed are only tested.
 - Frontage is on one straight stretch of road, rounded down to 0.1 m. Two short ones aren't added up.
 - Room for a house includes the setback all round, and a drive 3 m wide from the road. The house is
   only tried square to the road and to the plot's two longest sides.
-- A road is in the field where its centre line is, so one along the boundary may be narrower than
-  its width says. A road that crosses a neighbour's land gives no way in to the far side.
+- A road is in the field where its centre line is. One that crosses a neighbour's land gives no way
+  in to the far side.
 - Two roads join if the centre line of one runs onto the other. A road that ends at the entrance
   moves with it.
 - Roads take their land first, then the stream's banks, then the water point. Each crossing of the
@@ -71,6 +81,20 @@ or printed are only tested.
 - The standards and prices that it starts with are examples, and not any county's requirements.
 - A plan can have 100 corners, 52 roads and 1,000 plots. With several hundred plots, dragging is
   jerky.
+
+## The limits of the rule on narrow roads
+
+- Width is measured square to the centre line, and is the widest unbroken lane that's in the field.
+  It isn't measured round the outside of a bend.
+- A road that stops within 1 m of a side is paved up to it, and counts as ending at it.
+- Only the side that a road meets is excused. If the next side takes more than that one would have,
+  the road is narrow there, so keep the entrance half a road's width from a corner.
+- Where a road leaves beside an inner corner, a strip is paved past it for up to the road's width.
+  That's narrow if the road is drawn on that far, or if the road's width is as much as the least
+  frontage, so that a plot could front the strip alone. A scrap that tapers off sooner isn't.
+- Less than 1 m of full width, beside a narrow part, serves nothing. A side road that starts in a
+  narrow part has no way in from it.
+- A gap in the field that's under 10 cm wide, and exactly square across a road, isn't noticed.
 
 ## The code
 

@@ -11,7 +11,7 @@ import ./layout/draft { Draft }
 import ./layout/layout { Layout, lay_out }
 import ./plan/field
 import ./plan/plan { Plan, Road, Standards, to_float }
-import ./rules/allotment { Plot }
+import ./rules/allotment { Parcel }
 import ./rules/ground { square_metre }
 
 // A star of up to 11 corners. On a coarse grid, roads often meet, overlap or lie along a side.
@@ -126,11 +126,11 @@ fn check_width_of_ways_in(plan: Plan, layout: Layout) {
   }
 }
 
-fn check_plot(plan: Plan, plot: Plot) {
-  land = plot.parcel.land
+fn check_plot(plan: Plan, parcel: Parcel) {
+  land = parcel.land
   expect land.patches().size == 1
   expect land.area().is_near(F64(plan.standards.plot_area), 0.05)
-  house = plot.parcel.house else panic("a plot has room for a house")
+  house = parcel.house else panic("a plot has room for a house")
   expect land.within(house.fences()).area().is_near(80, 0.05)
   for side in land.sides() {
     expect house.edges().all(wall => wall.gap_to(side).length() > 1.49)
@@ -145,7 +145,10 @@ fn check_layout(plan: Plan) {
   check_each_spot_is_drawn_once(plan, layout)
   check_way_in(plan, layout)
   check_width_of_ways_in(plan, layout)
-  for plot in layout.allotment.plots { check_plot(plan, plot) }
+  for plot in layout.allotment.plots { check_plot(plan, plot.parcel) }
+  for reject in layout.allotment.rejects {
+    if reject.parcel.house is not none { check_plot(plan, reject.parcel) }
+  }
 }
 
 test "any field is divided by the rules" (seed: u32, is_on_grid: Bool) {
@@ -153,9 +156,12 @@ test "any field is divided by the rules" (seed: u32, is_on_grid: Bool) {
   check_layout(odd_plan(seed, is_on_grid) else return)
 }
 
-test "any drags leave a plan that's divided by the rules" (drags: [(u8, i8, i8); 4]) {
+test "any drags leave a plan that's divided by the rules" (
+  drags: [(u8, i8, i8); 4],
+  is_narrow: Bool,
+) {
   set_time_limit(120s)
-  var plan = odd_plan(3, false) else panic("that's a field")
+  var plan = odd_plan(if is_narrow { 3 } else { 1 }, false) else panic("that's a field")
   for (which, east, north) in drags {
     handles = grips.handles(plan, 0.3)
     handle = handles[Int(which) % handles.size]
@@ -178,7 +184,7 @@ test "frontage is measured in full where two roads' edges are all but in line" {
 
 test "the odd fields have plenty of plots to check" {
   plots = List
-    .filled_by(20, seed => odd_plan(u32(seed), false))
+    .filled_by(25, seed => odd_plan(u32(seed), false))
     .sum(plan => plan.map(it => lay_out(it).allotment.plots.size) else 0)
   expect plots > 100
 }

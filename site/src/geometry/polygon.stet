@@ -24,6 +24,20 @@ pub fn HalfPlane.opposite(self) -> HalfPlane { HalfPlane { outward: -@outward, l
 // How far outside it a spot is, which is negative for one that's inside.
 pub fn HalfPlane.excess(self, spot: Point) -> F64 { @outward.dot(spot) - @limit }
 
+// The part of a line that's inside all the fences, if there's any.
+pub fn trimmed_line(line: Segment, fences: [HalfPlane]) -> Segment? {
+  var part = line
+  for fence in fences {
+    (here, there) = (fence.excess(part.from), fence.excess(part.to))
+    if min(here, there) >= 0.0 { return none }
+    if max(here, there) <= 0.0 { continue }
+    crossing = part.from + (part.to - part.from) * (here / (here - there))
+    if here > 0.0 { part.from = crossing } else { part.to = crossing }
+  }
+
+  part
+}
+
 pub type Position = inside | outside | across
 
 // The corners go anticlockwise.

@@ -11,7 +11,7 @@ pub fn warnings(draft: Draft) -> List<Text> {
 
 fn road_warnings(draft: Draft) -> List<Text> {
   site = draft.layout.site
-  if site.stretches.is_empty() {
+  if draft.layout.pavings.is_empty() {
     return ["There are no roads in the field yet. Draw one from the entrance."]
   }
 
@@ -46,8 +46,8 @@ pub fn reach_of(draft: Draft, road: Int) -> Reach {
     if site.network.reaches(index) { reached += 1 }
   }
 
-  if stretches == 0 { return :outside }
-  if reached == stretches { :whole } else if reached == 0 { :cut_off } else { :part }
+  if not draft.layout.pavings.any(paving => paving.road == road) { return :outside }
+  if reached == 0 { :cut_off } else if reached == stretches { :whole } else { :part }
 }
 
 fn plot_warnings(draft: Draft) -> List<Text> {

@@ -6,7 +6,7 @@ import ../rules/account { Account, nearest_square_metre }
 import ../rules/allotment { Plot, Reject }
 import ../rules/costs { Bill, Quantities }
 import ./layout { Layout, lay_out }
-import ./stretches { Stretch }
+import ./stretches { Paving }
 
 pub type Draft {
   pub readonly plan: Plan,
@@ -22,11 +22,11 @@ pub type Draft {
 
 pub fn Draft.new(plan: Plan) -> Draft {
   layout = lay_out(plan)
-  (plots, stretches) = (layout.allotment.plots, layout.site.stretches)
+  (plots, pavings) = (layout.allotment.plots, layout.pavings)
   account = Account(layout.ground, plots.map(plot => plot.parcel.id))
   quantities = Quantities {
-    road_metres: stretches.sum(stretch => stretch.line.length()).round().to_int_clamped(0, 1 << 32),
-    culverts: stretches.sum(stretch => culverts_under(stretch, plan)),
+    road_metres: pavings.sum(paving => paving.line.length()).round().to_int_clamped(0, 1 << 32),
+    culverts: pavings.sum(paving => culverts_under(paving, plan)),
     plots: plots.size,
   }
 
@@ -37,9 +37,9 @@ pub fn Draft.plots(self) -> [Plot] { @layout.allotment.plots }
 pub fn Draft.rejects(self) -> [Reject] { @layout.allotment.rejects }
 
 // A road that crosses right at a bend meets two reaches of the stream, but needs only one culvert.
-fn culverts_under(stretch: Stretch, plan: Plan) -> Size {
-  crossings = chain(plan.stream).filter_map(reach => stretch.line.crossing(reach))
-  Set.of(crossings.map(spot => (stretch.line.along(spot) * 10.0).round().to_int_clamped())).size
+fn culverts_under(paving: Paving, plan: Plan) -> Size {
+  crossings = chain(plan.stream).filter_map(reach => paving.line.crossing(reach))
+  Set.of(crossings.map(spot => (paving.line.along(spot) * 10.0).round().to_int_clamped())).size
 }
 
 // The id of the plot or the reject that a spot is on.

@@ -7,12 +7,12 @@ import ./reserves { stream_bands, water_point_square }
 import ./rows { Row, rows_of }
 import ./site { Site }
 import ./slicing { slice_row }
-import ./stretches { connect, find_stretches }
+import ./stretches { Paving, connect, pave }
 
 // Slicing stops here, so that a vast field of tiny plots can't hold up the page.
 pub const max_parcels = 1000
 
-pub data Layout { site: Site, ground: Ground, allotment: Allotment }
+pub data Layout { pavings: List<Paving>, site: Site, ground: Ground, allotment: Allotment }
 
 pub fn lay_out(plan: Plan) -> Layout {
   claim result.allotment.standards == plan.standards
@@ -21,12 +21,13 @@ pub fn lay_out(plan: Plan) -> Layout {
   claim every plot in result.allotment.plots { is_on_ground(plot.parcel, result.ground) }
 
   field_land = Region.inside(plan.corners)
-  stretches = find_stretches(plan, field_land)
+  pavings = pave(plan, field_land)
+  stretches = pavings.flat_map(paving => paving.stretches())
   site = Site { stretches, network: connect(stretches, plan.gate()), standards: plan.standards }
 
   // Roads come first, since they may have to cross the stream.
   var ground = Ground(field_land)
-  for stretch in stretches { ground.give(stretch.surface, :road) }
+  for paving in pavings { ground.give(paving.surface, :road) }
   ground.give(Region { parts: stream_bands(plan) }, :stream_bank)
   if water_point_square(plan) is some(square) {
     ground.give(Region { parts: [square] }, :water_point)
@@ -36,7 +37,7 @@ pub fn lay_out(plan: Plan) -> Layout {
     site.measure(id, ground.land_of(:plot(id)), ground.area_of(:plot(id)))
   })
 
-  Layout { site, ground, allotment: Allotment(parcels, site.network, plan.standards) }
+  Layout { pavings, site, ground, allotment: Allotment(parcels, site.network, plan.standards) }
 }
 
 spec fn is_on_ground(parcel: Parcel, ground: Ground) -> Bool {

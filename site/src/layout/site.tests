@@ -1,9 +1,9 @@
 import ../helpers { block, oblong, road }
-import ./stretches { connect, find_stretches }
+import ./stretches { connect, pave }
 
 fn crossroads() -> Site {
   plan = oblong([road((0, 35), (100, 35)), road((50, 0), (50, 70))])
-  stretches = find_stretches(plan, Region.inside(plan.corners))
+  stretches = pave(plan, Region.inside(plan.corners)).flat_map(paving => paving.stretches())
   Site { stretches, network: connect(stretches, plan.gate()), standards: plan.standards }
 }
 

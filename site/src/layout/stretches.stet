@@ -1,30 +1,96 @@
 // Where the roads really run. Nobody may drive over a neighbour's land, so a road that leaves the
-// field and comes back is two stretches, and each needs its own way in.
+// field and comes back is two stretches, and each needs its own way in. So is one that's narrow in
+// the middle.
 import ../geometry/band { band, lengthened, mitre }
 import ../geometry/point { Point }
+import ../geometry/polygon { HalfPlane }
 import ../geometry/region { Region, encloses }
-import ../geometry/segment { Segment, chain, ring }
-import ../plan/field { Corners }
+import ../geometry/segment { Segment, chain, ring, segment }
+import ../plan/field { Corners, slack }
 import ../plan/plan { Plan, to_float }
 import ../rules/network { Joins, Network }
+import ./narrows { Narrow, allowance, find_narrows }
 
-// Places are kept to the centimetre, so two that are meant to meet may be a little apart.
-const slack = 0.05
+const min_length = 1.0
 
-pub data Stretch { road: Size, line: Segment, width: F64, surface: Region }
+// No paving goes further past the end of its line than the widest road is wide.
+const longest_run_on = 30.0
 
-pub fn find_stretches(plan: Plan, field_land: Region) -> List<Stretch> {
-  var stretches = List<Stretch>()
+// A part of a road that's in the field. It takes land and is paid for, however narrow it is.
+pub data Paving { road: Size, line: Segment, width: F64, surface: Region, narrows: List<Narrow> }
+
+// A part of a paving that has its full width. Only these give frontage or a way through.
+pub data Stretch {
+  road: Size,
+  line: Segment,
+  width: F64,
+  surface: Region,
+  narrow_ends: List<Point> = [],  // The ends of the line at which the road turns narrow.
+}
+
+pub fn pave(plan: Plan, field_land: Region) -> List<Paving> {
+  var pavings = List<Paving>()
   for index, road in plan.roads {
     width = to_float(road.width)
-    for line in parts_in_field(plan.corners, road.centre_line()) {
+    lines = parts_in_field(plan.corners, road.centre_line())
+    for i, line in lines {
       paved = lengthened(line, run_on(plan, line.reversed(), width), run_on(plan, line, width))
 
       // A band can overhang another arm of the field, which isn't part of this road.
       patches = field_land.within(band(paved, width).fences()).patches()
       surface = patches.max_by(patch => (patch.meets(line), patch.area())) else continue
-      stretches.push(Stretch { road: index, line, width, surface })
+      extent = lengthened(
+        line,
+        measured_past(
+          plan,
+          line.reversed(),
+          width,
+          if i > 0 { lines[i - 1].to } else { road.from },
+        ),
+        measured_past(plan, line, width, lines.get(i + 1)?.from else road.to),
+      )
+
+      narrows = find_narrows(plan, line, extent, width, surface)
+      pavings.push(Paving { road: index, line, width, surface, narrows })
     }
+  }
+
+  pavings
+}
+
+// A paving can run on beside an inner corner of the field, after its centre line has left. That
+// strip is measured as far as the road goes on outside, or all the way if a plot could front it.
+fn measured_past(plan: Plan, line: Segment, width: F64, outside_until: Point) -> F64 {
+  if not ends_at_boundary(plan.corners, line) { return 0.0 }
+  if width >= to_float(plan.standards.min_frontage) { return width }
+  min(width, line.to.distance_to(outside_until))
+}
+
+// The surface between two places, which are in metres along the line.
+pub fn Paving.surface_between(self, start: F64, end: F64) -> Region {
+  @surface.within([
+    HalfPlane.up_to(@line.point_at(start), -@line.direction()),
+    HalfPlane.up_to(@line.point_at(end), @line.direction()),
+  ])
+}
+
+pub fn Paving.stretches(self) -> List<Stretch> {
+  whole = Stretch { road: @road, line: @line, width: @width, surface: @surface }
+  if @narrows.is_empty() { return [whole] }
+  var stretches = List<Stretch>()
+  for i in 0..=@narrows.size {
+    (before, after) = (if i > 0 { @narrows[i - 1].end } else { none }, @narrows.get(i)?.start)
+
+    // An end that isn't at a narrow keeps all that runs on past the line.
+    (start, end) = (before else -longest_run_on, after else @line.length() + longest_run_on)
+    (from, to) = (max(start, 0.0), min(end, @line.length()))
+    if to - from < min_length { continue }
+    stretches.push(Stretch {
+      ..whole,
+      line: segment(@line.point_at(from), @line.point_at(to)),
+      surface: @surface_between(start, end),
+      narrow_ends: [before, after].filter_map(at => at.map(metres => @line.point_at(metres))),
+    })
   }
 
   stretches
@@ -36,11 +102,21 @@ pub fn connect(stretches: [Stretch], gate: Point) -> Network {
     var leads_to = List<Size>()
     for index, to in stretches {
       if from.line.gap_to(to.line).length() > from.width + to.width { continue }
-      if from.surface.meets(to.line) or to.surface.meets(from.line) { leads_to.push(index) }
+      if from.runs_onto(to) or to.runs_onto(from) { leads_to.push(index) }
     }
 
     Joins { is_at_entrance: from.surface.contains(gate), leads_to }
   }))
+}
+
+// Where a road turns narrow, all its width has to be on the other road. Otherwise a side road would
+// bridge the narrow part.
+fn Stretch.runs_onto(self, other: Stretch) -> Bool {
+  if not other.surface.meets(@line) { return false }
+  nearest = @line.gap_to(other.line).from
+  end = @narrow_ends.first_where(end => end.distance_to(nearest) < slack) else return true
+  half = @line.direction().turned_left() * (@width / 2.0 - allowance - slack)
+  [end - half, end + half].all(kerb => band(other.line, other.width).contains(kerb))
 }
 
 fn parts_in_field(corners: Corners, line: Segment) -> List<Segment> {
@@ -56,16 +132,20 @@ fn parts_in_field(corners: Corners, line: Segment) -> List<Segment> {
     }
   }
 
-  parts.filter(part => part.length() >= 1.0)
+  parts.filter(part => part.length() >= min_length)
 }
 
 fn is_in_field(corners: Corners, spot: Point) -> Bool {
   encloses(corners, spot) or field.nearest_side(corners, spot).distance_to(spot) < slack
 }
 
+fn ends_at_boundary(corners: Corners, line: Segment) -> Bool {
+  not is_in_field(corners, line.point_at(line.length() + 1.0))
+}
+
 // How far the surface goes past the end of a line, to meet a slanting boundary or to fill a bend.
 fn run_on(plan: Plan, line: Segment, width: F64) -> F64 {
-  if not is_in_field(plan.corners, line.point_at(line.length() + 1.0)) { return width }
+  if ends_at_boundary(plan.corners, line) { return width }
   var mitres = List<F64>()
   for road in plan.roads {
     for next in [road.centre_line(), road.centre_line().reversed()] {

@@ -1,7 +1,10 @@
 import ../geometry/point { point }
 import ../helpers { oblong, points, road }
+import ../plan/plan { Road }
 
-fn stretches_of(plan: Plan) -> List<Stretch> { find_stretches(plan, Region.inside(plan.corners)) }
+fn stretches_of(plan: Plan) -> List<Stretch> {
+  pave(plan, Region.inside(plan.corners)).flat_map(paving => paving.stretches())
+}
 
 fn reached_in(plan: Plan) -> List<Bool> {
   connect(stretches_of(plan), plan.gate()).routes.map(route => route is not none)
@@ -46,4 +49,29 @@ test "the outside of a bend is filled" {
   stretches = stretches_of(oblong([main_road, road((60, 35), (60, 60))]))
   expect stretches[0].surface.contains(point(64.9, 30.1))
   expect not stretches[0].surface.contains(point(65.1, 35))
+}
+
+// A neighbour's land comes up to `north` from the south, between 49 m and 51 m east.
+fn notched(north: F64, roads: List<Road>) -> Plan {
+  notch = points([(49, 0), (49, north), (51, north), (51, 0)])
+  Plan { ..oblong(roads), corners: notch + points([(100, 0), (100, 70), (0, 70), (0, 0)]) }
+}
+
+const through_road = road((0, 35), (100, 35))
+
+test "a narrow part is no way through, whether or not the centre line stays in the field" {
+  expect reached_in(notched(30, [through_road])) == [true]
+  expect reached_in(notched(32, [through_road])) == [true, false]
+  expect reached_in(notched(36, [through_road])) == [true, false]
+}
+
+test "a side road doesn't bridge a narrow part, but a road that goes round it does" {
+  expect reached_in(notched(32, [through_road, road((50, 35), (50, 70))])) == [true, false, false]
+  expect reached_in(notched(32, [through_road, road((30, 39), (70, 39))])) == [true, true, true]
+  expect reached_in(notched(32, [through_road, road((20, 35), (80, 35), width: 6)]))
+    == [true, true, true]
+}
+
+test "a road is reached if it's narrow only where it lies on another" {
+  expect reached_in(oblong([main_road, road((4.5, 35), (14.5, 70))])) == [true, true]
 }

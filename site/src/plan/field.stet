@@ -9,6 +9,9 @@ const min_area = 100.0
 // Nothing on a plan is further than this from its origin, east or north.
 const reach = 5000.0
 
+// Places are kept to the centimetre, so two that are meant to meet may be a little apart.
+pub const slack = 0.05
+
 pub type Place = Point where it.x.abs() <= reach and it.y.abs() <= reach
 
 pub fn nearest_place(spot: Point) -> Place {
@@ -56,6 +59,11 @@ pub fn nearest_side(corners: Corners, spot: Point) -> Segment {
 
 pub fn nearest_on_boundary(corners: Corners, spot: Point) -> Point {
   nearest_side(corners, spot).nearest_to(spot)
+}
+
+// The sides, each with the field on its left.
+pub fn sides_anticlockwise(corners: Corners) -> List<Segment> {
+  if signed_area(corners) > 0.0 { ring(corners) } else { ring(corners.reversed()) }
 }
 
 // The direction that leads straight out of the field through one of its sides.

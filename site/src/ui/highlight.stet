@@ -13,9 +13,9 @@ pub view Highlight(draft: Draft, choice: Choice, pixel: F64) {
       }
       <Measured land={draft.layout.ground.land_of(:plot(id))} pixel={pixel}/>
     }
-    :part(:road(road)) => for index, stretch in draft.layout.site.stretches key index {
-      if stretch.road == road {
-        <path class="outline" d={sides_path(stretch.surface.sides())}/>
+    :part(:road(road)) => for index, paving in draft.layout.pavings key index {
+      if paving.road == road {
+        <path class="outline" d={sides_path(paving.surface.sides())}/>
       }
     }
     :part(:water_point) => <path

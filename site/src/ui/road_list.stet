@@ -14,11 +14,11 @@ RoadRow is fields.Fields
 
 fn road_rows(draft: Draft) -> List<RoadRow> {
   List.filled_by(draft.plan.roads.size, index => {
-    stretches = draft.layout.site.stretches.filter(stretch => stretch.road == index)
+    pavings = draft.layout.pavings.filter(paving => paving.road == index)
     RoadRow {
       index,
       name: "Road {road_letter(index)}",
-      length: "{stretches.sum(stretch => stretch.line.length()).to_fixed(1)} m",
+      length: "{pavings.sum(paving => paving.line.length()).to_fixed(1)} m",
       width: "{draft.plan.roads[index].width} m",
       state: reach_of(draft, index).label,
     }

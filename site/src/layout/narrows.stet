@@ -1,0 +1,153 @@
+// Where the boundary leaves a road short of its width.
+import ../geometry/band { band, lengthened }
+import ../geometry/point { point }
+import ../geometry/polygon { HalfPlane, trimmed_line }
+import ../geometry/region { Region }
+import ../geometry/segment { Segment, segment }
+import ../plan/field { slack }
+import ../plan/plan { Plan, to_float }
+
+// A road may have this many metres of its width outside the field.
+pub const allowance = 0.1
+
+// The sine of 30°, less a twentieth of a degree since places are rounded.
+pub const steep = 0.4993
+
+// A millimetre, for the arithmetic.
+const give = 0.001
+
+// `start` and `end` are in metres along a road, and `width` is the least that it has between them.
+pub data Narrow { start: F64, end: F64, width: F64 }
+
+// A piece of the boundary that runs through a road, with the field on its left. Its x is along the
+// road, and its y is to the left of the centre line.
+data Bite { edge: Segment, is_excused: Bool }
+
+// `line` is a part of a centre line that's in the field, and `surface` is the land paved for it.
+// That's measured along `extent`, which may go on past the line's ends.
+pub fn find_narrows(
+  plan: Plan,
+  line: Segment,
+  extent: Segment,
+  width: F64,
+  surface: Region,
+) -> List<Narrow> {
+  bites = find_bites(plan, line, extent, width, surface)
+  marks = bites.flat_map(bite => [bite.edge.from.x, bite.edge.to.x]).sorted()
+  least = width - allowance - give
+  var narrows = List<Narrow>()
+
+  // From one mark to the next, the width changes evenly.
+  for i in 1..marks.size {
+    (start, end) = (marks[i - 1], marks[i])
+    if end - start < 1e-6 { continue }
+    (first, last) = widths_between(bites, width, start, end)
+    if min(first, last) >= least { continue }
+    turning = start + (end - start) * (least - first) / (last - first)
+    add_narrow(edit narrows, Narrow {
+      start: if first < least { start } else { turning },
+      end: if last < least { end } else { turning },
+      width: max(min(first, last), 0.0),
+    })
+  }
+
+  narrows
+}
+
+fn add_narrow(edit narrows: List<Narrow>, narrow: Narrow) {
+  if edit narrows.last() is some(last) and narrow.start - last.end < give {
+    (last.end, last.width) = (narrow.end, min(last.width, narrow.width))
+  } else {
+    narrows.push(narrow)
+  }
+}
+
+fn find_bites(
+  plan: Plan,
+  line: Segment,
+  extent: Segment,
+  width: F64,
+  surface: Region,
+) -> List<Bite> {
+  sides = field.sides_anticlockwise(plan.corners)
+  ends = [Ending(sides, line), Ending(sides, line.reversed())]
+
+  // A side that a road stops against may be up to a centimetre into it.
+  fences = band(lengthened(extent, -0.01, -0.01), width).fences()
+  sides.filter_map(side => {
+    var part = try trimmed_line(side, fences)
+    if surface.distance_to(part.middle()) > 0.01 { return none }
+
+    // Past a side that it slips out by, a road is outside the field, and not just narrow.
+    for end in ends {
+      if end.exits.has(side) and not end.is_steep(side) {
+        part = try trimmed_line(part, [HalfPlane.up_to(end.line.to, end.line.direction())])
+      }
+    }
+
+    from = point(line.along(part.from), line.leftward(part.from))
+    to = point(line.along(part.to), line.leftward(part.to))
+    is_scrap = max(from.y.abs(), to.y.abs()) > width / 2.0 - give
+      and part.length() < to_float(plan.standards.min_frontage)
+    Bite { edge: segment(from, to), is_excused: ends.any(end => end.excuses(part, is_scrap)) }
+  })
+}
+
+// The far end of a line, and the sides that it leaves the field by. At a corner there are two.
+data Ending { line: Segment, exits: List<Segment> }
+
+fn Ending.new(sides: [Segment], line: Segment) -> Ending {
+  ahead = segment(line.to, line.point_at(line.length() + 1.0))
+  exits = sides.filter(side => {
+    line.direction().cross(side.direction()) > 0.0 and side.gap_to(ahead).length() < slack
+  })
+
+  Ending { line, exits }
+}
+
+// The sine of the angle at which the line heads out through a side, or in if it's negative.
+fn Ending.slant(self, side: Segment) -> F64 { @line.direction().cross(side.direction()) }
+
+fn Ending.is_steep(self, side: Segment) -> Bool { @slant(side) >= steep }
+
+// A side that's met steeply may cut the road off. So may the boundary on or beyond that side's
+// line, if it's steep too, or if it only closes off a scrap by the kerb that's too short to front a
+// plot.
+fn Ending.excuses(self, part: Segment, is_scrap: Bool) -> Bool {
+  is_beyond_exit = @exits.any(exit => {
+    @is_steep(exit) and max(exit.leftward(part.from), exit.leftward(part.to)) < slack
+  })
+
+  is_beyond_exit and (@is_steep(part) or is_scrap and @slant(part) > 0.0)
+}
+
+// The road's width at two neighbouring marks. It's the widest unbroken lane of the field, and one
+// that's cut off at a slant is taken to be whole on that side.
+fn widths_between(bites: [Bite], width: F64, start: F64, end: F64) -> (F64, F64) {
+  middle = (start + end) / 2.0
+  here = bites
+    .filter(bite => (bite.edge.from.x < middle) != (bite.edge.to.x < middle))
+    .sorted_by(bite => offset_at(bite.edge, middle))
+  right_kerb = segment(point(start, -width / 2.0), point(end, -width / 2.0))
+  left_kerb = segment(point(end, width / 2.0), point(start, width / 2.0))
+  var lanes = List<(F64, F64)>()
+  for counted in [here, here.filter(bite => not bite.is_excused)] {
+    edges = [right_kerb] + counted.map(bite => bite.edge) + [left_kerb]
+    for i in 1..edges.size {
+      (right, left) = (edges[i - 1], edges[i])
+      if right.from.x > right.to.x or left.from.x < left.to.x { continue }
+      lanes.push(
+        (
+          offset_at(left, start) - offset_at(right, start),
+          offset_at(left, end) - offset_at(right, end),
+        )
+      )
+    }
+  }
+
+  lanes.max_by(lane => lane.0 + lane.1) else panic("the field is on the inside of both kerbs")
+}
+
+fn offset_at(edge: Segment, along: F64) -> F64 {
+  edge.from.y + (edge.to.y - edge.from.y) * (along - edge.from.x) / (edge.to.x - edge.from.x)
+}
