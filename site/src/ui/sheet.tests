@@ -1,5 +1,5 @@
 import test_tabs { css }
-import ../helpers { points, road }
+import ../helpers { points, road, strip }
 import ../page_helpers { drag, edges_of, open_plan, saved_plan, simple_plan, text_of }
 import ../plan/plan { Plan }
 
@@ -71,4 +71,33 @@ test "every row of a long list is printed" {
   tab = open_plan(Plan { ..simple_plan(), corners, roads: [road((0, 35), (1500, 35))] })
   tab.set_printing(true)
   expect tab.texts(css(".plots td:nth-child(1)")) == List.filled_by(200, i => "{i + 1}")
+}
+
+const half_width = "Road A has 4.5 m of its 9.0 m width in the field, at its narrowest."
+
+test "a saved road along the boundary stays there, and the page and the draft call it narrow" {
+  tab = open_plan(strip(road_north: 0))
+  tab.reload()
+  expect saved_plan(tab) == strip(road_north: 0)
+    and edges_of(tab, "#map .roads .fill") == "0 0 200 4.5"
+  expect tab.texts(css("aside .warnings li")) == [
+    "{half_width} A narrow part gives no frontage and no way through.",
+    "No road reaches the entrance at its full width.",
+  ]
+
+  tab.click("See the draft")
+  expect text_of(tab, ".sheet .warnings li").starts_with(half_width)
+  expect tab.texts(css(".assumptions li"))[2..] == [half_width]
+  expect text_of(tab, ".sheet .road-name") == "Road A is narrow"
+}
+
+test "the draft gives a plain width only for a road that has it" {
+  roads = [road((0, 35), (100, 35)), road((98, 35), (98, 70)), road((0, -2), (100, -2))]
+  tab = open_plan(Plan { ..simple_plan(), roads })
+  tab.click("See the draft")
+  expect tab.texts(css(".assumptions li"))[2..] == [
+    "Road A is 10.0 m wide.",
+    "Road B has 7.0 m of its 10.0 m width in the field, at its narrowest.",
+    "Road C is outside the field.",
+  ]
 }
