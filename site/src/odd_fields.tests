@@ -7,10 +7,11 @@ import ./geometry/polygon { signed_area }
 import ./geometry/region { encloses }
 import ./geometry/segment { Segment, chain, ring, segment }
 import ./editing/grips
+import ./layout/advice { warnings }
 import ./layout/draft { Draft }
 import ./layout/layout { Layout, lay_out }
 import ./plan/field
-import ./plan/plan { Plan, Road, Standards, to_float }
+import ./plan/plan { Plan, Road, Standards, road_letter, to_float }
 import ./rules/allotment { Parcel }
 import ./rules/ground { square_metre }
 
@@ -126,6 +127,21 @@ fn check_width_of_ways_in(plan: Plan, layout: Layout) {
   }
 }
 
+// The least width that a road is said to have, which is its full width unless there's a warning.
+fn stated_width(draft: Draft, road: Size) -> F64 {
+  warning = warnings(draft).first_where(it => it.starts_with("Road {road_letter(road)} has "))
+    else return to_float(draft.plan.roads[road].width)
+  warning.words().list()[3].to_float() else panic("that's the width")
+}
+
+fn check_stated_widths(draft: Draft) {
+  for paving in draft.layout.pavings {
+    taped = taped_width(draft.plan, draft.plan.roads[paving.road], paving.line)
+    stated = stated_width(draft, paving.road)
+    expect stated < taped + 0.002 or stated == paving.width and taped > paving.width - 0.102
+  }
+}
+
 fn check_plot(plan: Plan, parcel: Parcel) {
   land = parcel.land
   expect land.patches().size == 1
@@ -145,6 +161,7 @@ fn check_layout(plan: Plan) {
   check_each_spot_is_drawn_once(plan, layout)
   check_way_in(plan, layout)
   check_width_of_ways_in(plan, layout)
+  check_stated_widths(draft)
   for plot in layout.allotment.plots { check_plot(plan, plot.parcel) }
   for reject in layout.allotment.rejects {
     if reject.parcel.house is not none { check_plot(plan, reject.parcel) }
