@@ -50,8 +50,10 @@ are experimental, and it has only been tried in Chromium.
   cut it off at a slant.
 - A narrow part keeps its land and its cost, but gives no frontage and no way through, to a plot or
   to the water point. The road between the entrance and the narrow part still serves its plots.
-- Only tested: all of this. On generated fields, each way in is measured every half metre against
-  the field's corners. The proofs above take the full-width parts of the roads as given.
+- The page and the draft warn of each narrow road, with its least width rounded down to 0.1 m. The
+  draft gives a plain width only for a road that's in the field and isn't narrow.
+- Only tested: all of this. On generated fields, each way in and each stated width is measured every
+  half metre against the field's corners. The proofs above take the roads' full-width parts as given.
 
 **The plots' cost shares add up to the total to the shilling.**
 

@@ -1,12 +1,38 @@
 // What the committee should know about a draft, in plain sentences.
-import ../plan/plan { road_letter, to_float }
+import ../plan/plan { Metres, road_letter, rounded_down, to_float }
 import ../rules/allotment { Fault }
 import ../rules/ground { square_metre }
 import ./draft { Draft }
 import ./layout { max_parcels }
 
 pub fn warnings(draft: Draft) -> List<Text> {
-  road_warnings(draft) + plot_warnings(draft) + water_warnings(draft)
+  width_warnings(draft) + road_warnings(draft) + plot_warnings(draft) + water_warnings(draft)
+}
+
+// The least width that a road has, if it's narrow anywhere.
+pub fn narrowest(draft: Draft, road: Int) -> Metres? {
+  draft.layout.pavings
+    .filter(paving => paving.road == road)
+    .flat_map(paving => paving.narrows.map(narrow => rounded_down(narrow.width)))
+    .min()
+}
+
+// What the surveyor is told of a road's width.
+pub fn width_words(draft: Draft, road: Size) -> Text {
+  (name, width) = ("Road {road_letter(road)}", draft.plan.roads[road].width)
+  if reach_of(draft, road) == :outside { return "{name} is outside the field." }
+  least = narrowest(draft, road) else return "{name} is {width} m wide."
+  "{name} has {least} m of its {width} m width in the field, at its narrowest."
+}
+
+fn width_warnings(draft: Draft) -> List<Text> {
+  var found = List<Text>()
+  for road in 0..draft.plan.roads.size {
+    if narrowest(draft, road) is none { continue }
+    found.push("{width_words(draft, road)} A narrow part gives no frontage and no way through.")
+  }
+
+  found
 }
 
 fn road_warnings(draft: Draft) -> List<Text> {
@@ -15,11 +41,15 @@ fn road_warnings(draft: Draft) -> List<Text> {
     return ["There are no roads in the field yet. Draw one from the entrance."]
   }
 
-  if site.network.routes.all(route => route is none) { return ["No road reaches the entrance."] }
+  if site.network.routes.all(route => route is none) {
+    is_paved = draft.layout.pavings.any(paving => paving.surface.contains(draft.plan.gate()))
+    return ["No road reaches the entrance{if is_paved { " at its full width" } else { "" }}."]
+  }
+
   var found = List<Text>()
   for road in 0..draft.plan.roads.size {
     match reach_of(draft, road) {
-      :whole => {}
+      :whole | :narrow => {}
       :part => found.push("Part of Road {road_letter(road)} isn't connected to the entrance.")
       :cut_off => found.push("Road {road_letter(road)} isn't connected to the entrance.")
       :outside => found.push("Road {road_letter(road)} is outside the field.")
@@ -32,6 +62,7 @@ fn road_warnings(draft: Draft) -> List<Text> {
 // How much of a road can be reached from the entrance.
 pub table Reach | label: Str {
   whole         | "Connected"
+  narrow        | "Narrow"  // All that has its full width is connected.
   part          | "Partly cut off"
   cut_off       | "Cut off"
   outside       | "Outside the field"
@@ -47,7 +78,11 @@ pub fn reach_of(draft: Draft, road: Int) -> Reach {
   }
 
   if not draft.layout.pavings.any(paving => paving.road == road) { return :outside }
-  if reached == 0 { :cut_off } else if reached == stretches { :whole } else { :part }
+  if reached < stretches {
+    return if reached == 0 { :cut_off } else { :part }
+  }
+
+  if narrowest(draft, road) is none { :whole } else { :narrow }
 }
 
 fn plot_warnings(draft: Draft) -> List<Text> {

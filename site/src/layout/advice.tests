@@ -1,6 +1,7 @@
 import ../geometry/point { point }
-import ../helpers { oblong, points, road }
+import ../helpers { necked, oblong, points, road, strip }
 import ../plan/plan { Plan }
+import ../plan/sample { sample_plan }
 
 const through_road = road((0, 35), (100, 35))
 
@@ -29,6 +30,36 @@ test "a road with a stretch beyond a neighbour's land is partly cut off" {
   corners = points([(0, 0), (100, 0), (100, 70), (52, 70), (52, 20), (50, 20), (50, 70), (0, 70)])
   expect warnings_for(Plan { ..oblong([through_road]), corners })[0]
     == "Part of Road A isn't connected to the entrance."
+}
+
+fn narrow_warning(letter: Str, least: Str) -> Text {
+  "Road {letter} has {least} m of its 9.0 m width in the field, at its narrowest. "
+    + "A narrow part gives no frontage and no way through."
+}
+
+expect warnings_for(strip(road_north: 2))[0] == narrow_warning("A", "6.5")
+expect warnings_for(strip(road_north: 4.39))[0] == narrow_warning("A", "8.8")
+expect warnings_for(strip(road_north: 4.5)) == [] and warnings_for(strip(road_north: 4.4)) == []
+expect warnings_for(sample_plan()).all(warning => not warning.contains("Road"))
+
+test "beyond a neck, neither the plots nor the water point have a way in" {
+  expect warnings_for(Plan { ..necked(), water_point: point(144, 60.5) }) == [
+    narrow_warning("A", "1.0"),
+    "Part of Road A isn't connected to the entrance.",
+    "10 plots don't count: no way in.",
+    "The water point has no way in. Move it beside a connected road.",
+  ]
+}
+
+test "a water point has no way in from a narrow part, though the road is connected" {
+  roads = [road((0, 20), (200, 0), width: 9)]
+  plan = Plan { ..strip(road_north: 20), roads }
+  expect warnings_for(Plan { ..plan, water_point: point(100, 20) }) == [narrow_warning("A", "4.5")]
+  expect warnings_for(Plan { ..plan, water_point: point(185, 12) }) == [
+    narrow_warning("A", "4.5"),
+    "1 plot doesn't count: too little frontage.",
+    "The water point has no way in. Move it beside a connected road.",
+  ]
 }
 
 test "slicing stops at its limit, and says so" {

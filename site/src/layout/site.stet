@@ -1,6 +1,6 @@
 // Measuring a piece of land, to see whether it would make a plot.
 import ../geometry/region { Region }
-import ../plan/plan { Metres, Standards }
+import ../plan/plan { Standards, rounded_down }
 import ../rules/allotment { Frontage, Parcel, judge }
 import ../rules/ground { square_metre }
 import ../rules/network { Network }
@@ -13,11 +13,8 @@ pub data Site { stretches: List<Stretch>, network: Network, standards: Standards
 pub fn Site.frontages(self, land: Region) -> List<Frontage> {
   var frontages = List<Frontage>()
   for index, stretch in @stretches {
-    // This rounds down to a tenth of a metre, after allowing a millimetre for the arithmetic.
-    tenths = ((land.contact_with(stretch.surface) + 0.001) * 10.0).floor().to_int_clamped()
-    if tenths > 0 {
-      frontages.push(Frontage { stretch: index, length: Metres.units(tenths) })
-    }
+    length = rounded_down(land.contact_with(stretch.surface))
+    if length > 0 { frontages.push(Frontage { stretch: index, length }) }
   }
 
   frontages

@@ -1,4 +1,5 @@
 import ../helpers { block, oblong, road }
+import ../plan/plan { Metres }
 import ./stretches { connect, pave }
 
 fn crossroads() -> Site {

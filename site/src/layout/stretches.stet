@@ -67,7 +67,7 @@ fn measured_past(plan: Plan, line: Segment, width: F64, outside_until: Point) ->
 }
 
 // The surface between two places, which are in metres along the line.
-pub fn Paving.surface_between(self, start: F64, end: F64) -> Region {
+fn Paving.surface_between(self, start: F64, end: F64) -> Region {
   @surface.within([
     HalfPlane.up_to(@line.point_at(start), -@line.direction()),
     HalfPlane.up_to(@line.point_at(end), @line.direction()),

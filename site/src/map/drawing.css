@@ -36,8 +36,9 @@
 
 .roads .fill { color: var(--murram) }
 .roads .edge { stroke: var(--murram-edge) }
-.cut-off { fill: var(--dead-road) }
+.cut-off, .narrow { fill: var(--dead-road) }
 .drawing .road-name { fill: white; font-weight: 700; letter-spacing: 0.08em }
+.drawing .road-name.warning { fill: var(--alarm); stroke: var(--paper); stroke-width: 4; paint-order: stroke }
 
 .gate circle { fill: var(--ink) }
 .gate path { fill: none; stroke: var(--paper); stroke-width: 2 }

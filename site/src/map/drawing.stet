@@ -97,15 +97,23 @@ view Roads(draft: Draft, pixel: F64) {
   for index, stretch in site.stretches key index {
     if not site.network.reaches(index) { <path class="cut-off" d={fill_path(stretch.surface)}/> }
   }
-  for index, stretch in site.stretches key index {
-    if stretch.line.length() < 110.0 * pixel { continue }
-    spot = stretch.line.point_at(stretch.line.length() * 0.68)
+  <path class="narrow" d={fill_path(draft.layout.narrow_land())}/>
+  for index, paving in draft.layout.pavings key index {
+    if paving.line.length() < 110.0 * pixel { continue }
+    spot = paving.line.point_at(paving.line.length() * 0.68)
+    is_narrow = not paving.narrows.is_empty()
+    stretch = site.stretches.find_where(it => it.road == paving.road and it.line == paving.line)
     <text
       class="road-name"
-      transform={mark_at(spot, min(pixel, stretch.width / 13.0), reading_angle(stretch.line))}
+      class.warning={is_narrow}
+      transform={mark_at(spot, min(pixel, paving.width / 13.0), reading_angle(paving.line))}
     >
-      "Road {road_letter(stretch.road)}"
-      if not site.network.reaches(index) { " is cut off" }
+      "Road {road_letter(paving.road)}"
+      if is_narrow {
+        " is narrow"
+      } else if stretch is some(found) and not site.network.reaches(found) {
+        " is cut off"
+      }
     </text>
   }
 }

@@ -13,6 +13,11 @@ pub type Metres = Decimal(1)
 
 pub fn to_float(length: Metres) -> F64 { F64(length.units) / 10.0 }
 
+// This rounds down to a tenth of a metre, after allowing a millimetre for the arithmetic.
+pub fn rounded_down(length: F64) -> Metres {
+  Metres.units(((length + 0.001) * 10.0).floor().to_int_clamped())
+}
+
 pub type RoadWidth = Metres where 3 <= it <= 30, "Enter 3 to 30 metres."
 pub type Length = Metres where 1 <= it <= 300, "Enter 1 to 300 metres."
 pub type Setback = Metres where 0 <= it <= 30, "Enter 0 to 30 metres."

@@ -3,7 +3,7 @@ import fields
 import extra/data_table { column }
 import ../editing/edits
 import ../geometry/segment { segment }
-import ../layout/advice { reach_of }
+import ../layout/advice { narrowest, reach_of }
 import ../layout/draft { Draft }
 import ../plan/plan { road_letter }
 import ./planner
@@ -15,11 +15,16 @@ RoadRow is fields.Fields
 fn road_rows(draft: Draft) -> List<RoadRow> {
   List.filled_by(draft.plan.roads.size, index => {
     pavings = draft.layout.pavings.filter(paving => paving.road == index)
+    width = draft.plan.roads[index].width
     RoadRow {
       index,
       name: "Road {road_letter(index)}",
       length: "{pavings.sum(paving => paving.line.length()).to_fixed(1)} m",
-      width: "{draft.plan.roads[index].width} m",
+      width: if narrowest(draft, index) is some(least) {
+        "{least} of {width} m"
+      } else {
+        "{width} m"
+      },
       state: reach_of(draft, index).label,
     }
   })

@@ -3,12 +3,13 @@ import fields
 import locale
 import extra/data_table { column }
 import ../geometry/point { point }
+import ../layout/advice { width_words }
 import ../layout/draft { Draft }
 import ../layout/house { drive_width }
 import ../layout/schedule { schedule }
 import ../map/camera { Camera }
 import ../map/drawing { Compass, Drawing }
-import ../plan/plan { Plan, road_letter }
+import ../plan/plan { Plan }
 import ./cost_settings { CostSums }
 import ./field_settings { corner_columns, corner_rows }
 import ./figures { shillings }
@@ -45,7 +46,7 @@ pub view Sheet(draft: Draft) {
     <section class="plots"><h3>"Plots"</h3><PlotTable draft={draft}/></section>
     <div class="halves">
       <section><h3>"Corners"</h3><CornerTable plan={draft.plan}/></section>
-      <section><h3>"What was assumed"</h3><Assumptions plan={draft.plan}/></section>
+      <section><h3>"What was assumed"</h3><Assumptions draft={draft}/></section>
     </div>
   </article>
 }
@@ -103,8 +104,8 @@ view WholeTable<T: fields.Fields + Owned + Copy>(
   </data_table.Table>
 }
 
-view Assumptions(plan: Plan) {
-  standards = plan.standards
+view Assumptions(draft: Draft) {
+  (plan, standards) = (draft.plan, draft.plan.standards)
 
   <ul class="assumptions">
     <li>
@@ -117,8 +118,8 @@ view Assumptions(plan: Plan) {
     if not plan.stream.is_empty() {
       <li>"{plan.bank_width} m is kept on each side of the stream’s centre line."</li>
     }
-    for index, road in plan.roads key index {
-      <li>"Road {road_letter(index)} is {road.width} m wide."</li>
+    for road in 0..plan.roads.size {
+      <li>{width_words(draft, road)}</li>
     }
   </ul>
 }

@@ -82,6 +82,17 @@ test "the roads are listed with their lengths in the field" {
     == "Road A | 100.0 m | 10.0 m | Connected | Road B | 12.0 m | 6.0 m | Cut off"
 }
 
+test "a narrow road is listed and drawn with the width that it has" {
+  tab = open_plan(Plan {
+    ..simple_plan(),
+    roads: [road((0, 35), (100, 35)), road((98, 35), (98, 70))],
+  })
+
+  tab.click(role(:tab, "Roads"))
+  expect text_of(tab, "aside td").ends_with("Road B | 35.0 m | 7.0 of 10.0 m | Narrow")
+  expect edges_of(tab, "#map .narrow") == "93 40 100 70"
+}
+
 test "roads can be added, picked and moved with no pointer" {
   tab = open_plan(Plan { ..simple_plan(), roads: [] })
   tab.click(role(:tab, "Roads"))
