@@ -75,3 +75,16 @@ test "a side road doesn't bridge a narrow part, but a road that goes round it do
 test "a road is reached if it's narrow only where it lies on another" {
   expect reached_in(oblong([main_road, road((4.5, 35), (14.5, 70))])) == [true, true]
 }
+
+test "two roads that end on either side of a neighbour's land aren't joined round it" {
+  roads = [road((0, 35), (49, 35), width: 9), road((51, 35), (100, 35), width: 9)]
+  expect reached_in(notched(36, roads)) == [true, false]
+  expect reached_in(notched(35, roads)) == [true, false]
+}
+
+test "an entrance on a strip that's paved past a road's end doesn't lead onto the road" {
+  corners = points([(0, 0), (50, 0), (50, 38), (100, 38), (100, 70), (0, 70)])
+  plan = Plan { ..oblong([road((0, 35), (50, 35), width: 9)]), corners }
+  expect reached_in(Plan { ..plan, entrance: point(50, 37) }) == [true]
+  expect reached_in(Plan { ..plan, entrance: point(57, 38) }) == [false]
+}
