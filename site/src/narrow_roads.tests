@@ -1,8 +1,12 @@
 // Roads that the boundary leaves short of their width. All of them are meant to be 9 m wide.
+import random
 import ./geometry/point { point }
+import ./geometry/region { Region }
 import ./helpers { necked, points, road, strip }
 import ./layout/draft { Draft }
-import ./plan/plan { Plan }
+import ./layout/stretches { connect, pave }
+import ./plan/field
+import ./plan/plan { Plan, Road }
 import ./plan/sample { sample_plan }
 
 // The plots that count, the square metres of road, and the metres of it that are paid for.
@@ -40,4 +44,41 @@ test "a side that a road meets at 45° may cut it off at a slant" {
 test "the example keeps its plots and its costs" {
   draft = Draft(sample_plan())
   expect draft.plots().size == 56 and draft.bill.shares[0] == 314_986
+}
+
+// A neighbour's land comes in from the south and from the north, and leaves a gap of 1 m to 5 m at
+// about 60 m east. Roads run up to it, through it and across it.
+fn pinched_plan(seed: u32) -> Plan {
+  var rng = random.new(seed)
+  south = 28.0 + rng.float() * 10.0
+  north = south + 1.0 + rng.float() * 4.0
+  (east, lean) = (61.0 + rng.float() * 6.0, F64(rng.below(3) - 1) * 9.0)
+  corners = points([
+    (0, 0), (60.0 + lean, 0), (60, south), (east, south), (east + lean, 0), (130, 0),
+    (130, 70), (east, 70), (east, north), (60, north), (60, 70), (0, 70),
+  ])
+
+  spots = List
+    .filled_by(4, _ => point(52.0 + rng.float() * 22.0, 26.0 + rng.float() * 18.0))
+    .map(spot => if rng.below(2) == 0 { field.nearest_on_boundary(corners, spot) } else { spot })
+  roads = [
+    Road { from: point(0, 35), to: if rng.below(3) == 0 { point(130, 35) } else { spots[0] } },
+    Road { from: spots[1], to: point(130, 35) },
+    Road { from: spots[2], to: spots[rng.below(4)] },
+  ]
+
+  Plan { corners, entrance: point(0, 35), roads }
+}
+
+test "no roads lead through a gap that's narrower than they are" (seeds: [u32; 20]) {
+  set_time_limit(120s)
+  for seed in seeds {
+    plan = pinched_plan(seed)
+    stretches = pave(plan, Region.inside(plan.corners)).flat_map(paving => paving.stretches())
+    network = connect(stretches, plan.gate())
+    expect network.reaches(0)
+    for index, stretch in stretches {
+      expect not (network.reaches(index) and max(stretch.line.from.x, stretch.line.to.x) > 100.0)
+    }
+  }
 }
