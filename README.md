@@ -96,6 +96,11 @@ or printed are only tested.
   frontage, so that a plot could front the strip alone. A scrap that tapers off sooner isn't.
 - Less than 1 m of full width, beside a narrow part, serves nothing. A side road that starts in a
   narrow part has no way in from it.
+- Roads don't join by way of such a strip, or by the outside of a bend that the boundary cuts. Nor
+  does a stub lead on to other roads, unless it's at the entrance. That's a piece which is cut off,
+  and is whole for less than its width.
+- The room to turn from one road into another isn't measured. So two roads that meet right on the
+  boundary are joined, as are two that are linked sideways by a very short one.
 - A gap in the field that's under 10 cm wide, and exactly square across a road, isn't noticed.
 
 ## The code

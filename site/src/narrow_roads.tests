@@ -70,15 +70,24 @@ fn pinched_plan(seed: u32) -> Plan {
   Plan { corners, entrance: point(0, 35), roads }
 }
 
+fn check_far_side_is_cut_off(plan: Plan) {
+  stretches = pave(plan, Region.inside(plan.corners)).flat_map(paving => paving.stretches())
+  network = connect(stretches, plan.gate())
+  expect network.reaches(0)
+  for index, stretch in stretches {
+    expect not (network.reaches(index) and max(stretch.line.from.x, stretch.line.to.x) > 100.0)
+  }
+}
+
 test "no roads lead through a gap that's narrower than they are" (seeds: [u32; 20]) {
   set_time_limit(120s)
-  for seed in seeds {
-    plan = pinched_plan(seed)
-    stretches = pave(plan, Region.inside(plan.corners)).flat_map(paving => paving.stretches())
-    network = connect(stretches, plan.gate())
-    expect network.reaches(0)
-    for index, stretch in stretches {
-      expect not (network.reaches(index) and max(stretch.line.from.x, stretch.line.to.x) > 100.0)
-    }
-  }
+  for seed in seeds { check_far_side_is_cut_off(pinched_plan(seed)) }
+}
+
+test "the outside of a bend doesn't lead through a gap" {
+  check_far_side_is_cut_off(pinched_plan(3926))
+}
+
+test "a stub that's laid across a gap doesn't lead through it" {
+  check_far_side_is_cut_off(pinched_plan(each(2619, 2672, 45_246, 63_568, 256_957)))
 }

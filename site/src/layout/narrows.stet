@@ -93,6 +93,14 @@ fn find_bites(
   })
 }
 
+// The ground on the field's side of each side that may cut a line's road off.
+pub fn mouths_of(plan: Plan, line: Segment) -> List<HalfPlane> {
+  sides = field.sides_anticlockwise(plan.corners)
+  [Ending(sides, line), Ending(sides, line.reversed())].flat_map(
+    end => end.exits.filter(exit => end.is_steep(exit)).map(HalfPlane.left_of)
+  )
+}
+
 // The far end of a line, and the sides that it leaves the field by. At a corner there are two.
 data Ending { line: Segment, exits: List<Segment> }
 

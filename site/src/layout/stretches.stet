@@ -3,21 +3,35 @@
 // the middle.
 import ../geometry/band { band, lengthened, mitre }
 import ../geometry/point { Point }
-import ../geometry/polygon { HalfPlane }
+import ../geometry/polygon { HalfPlane, trimmed_line }
 import ../geometry/region { Region, encloses }
 import ../geometry/segment { Segment, chain, ring, segment }
 import ../plan/field { Corners, slack }
 import ../plan/plan { Plan, to_float }
 import ../rules/network { Joins, Network }
-import ./narrows { Narrow, allowance, find_narrows }
+import ./narrows { Narrow, allowance, find_narrows, mouths_of }
 
 const min_length = 1.0
 
 // No paving goes further past the end of its line than the widest road is wide.
 const longest_run_on = 30.0
 
+// A road's surface runs on past the ends of its line. Beyond these fences it isn't whole, and so
+// it's no way onto another road.
+data Ends {
+  mouths: List<HalfPlane> = [],     // The sides that may cut it off.
+  cut_bends: List<HalfPlane> = [],  // The start of each bend whose outer corner is off our land.
+}
+
 // A part of a road that's in the field. It takes land and is paid for, however narrow it is.
-pub data Paving { road: Size, line: Segment, width: F64, surface: Region, narrows: List<Narrow> }
+pub data Paving {
+  road: Size,
+  line: Segment,
+  width: F64,
+  surface: Region,
+  ends: Ends,
+  narrows: List<Narrow>,
+}
 
 // A part of a paving that has its full width. Only these give frontage or a way through.
 pub data Stretch {
@@ -25,6 +39,7 @@ pub data Stretch {
   line: Segment,
   width: F64,
   surface: Region,
+  ends: Ends = Ends {},
   narrow_ends: List<Point> = [],  // The ends of the line at which the road turns narrow.
 }
 
@@ -39,19 +54,16 @@ pub fn pave(plan: Plan, field_land: Region) -> List<Paving> {
       // A band can overhang another arm of the field, which isn't part of this road.
       patches = field_land.within(band(paved, width).fences()).patches()
       surface = patches.max_by(patch => (patch.meets(line), patch.area())) else continue
-      extent = lengthened(
-        line,
-        measured_past(
-          plan,
-          line.reversed(),
-          width,
-          if i > 0 { lines[i - 1].to } else { road.from },
-        ),
-        measured_past(plan, line, width, lines.get(i + 1)?.from else road.to),
-      )
+      previous = if i > 0 { lines[i - 1].to } else { road.from }
+      before = measured_past(plan, line.reversed(), width, previous)
+      after = measured_past(plan, line, width, lines.get(i + 1)?.from else road.to)
+      narrows = find_narrows(plan, line, lengthened(line, before, after), width, surface)
+      ends = Ends {
+        mouths: mouths_of(plan, line),
+        cut_bends: [line, line.reversed()].filter_map(way => cut_bend(plan, way, width)),
+      }
 
-      narrows = find_narrows(plan, line, extent, width, surface)
-      pavings.push(Paving { road: index, line, width, surface, narrows })
+      pavings.push(Paving { road: index, line, width, surface, ends, narrows })
     }
   }
 
@@ -66,6 +78,15 @@ fn measured_past(plan: Plan, line: Segment, width: F64, outside_until: Point) ->
   min(width, line.to.distance_to(outside_until))
 }
 
+fn cut_bend(plan: Plan, line: Segment, width: F64) -> HalfPlane? {
+  length = run_on(plan, line, width)
+  if ends_at_boundary(plan.corners, line) or length < slack { return none }
+  corner = segment(line.to, line.point_at(line.length() + length))
+  fences = band(lengthened(corner, 0, -slack / 2.0), width - allowance).fences()
+  if ring(plan.corners).all(side => trimmed_line(side, fences) is none) { return none }
+  HalfPlane.up_to(line.to, line.direction())
+}
+
 // The surface between two places, which are in metres along the line.
 fn Paving.surface_between(self, start: F64, end: F64) -> Region {
   @surface.within([
@@ -75,7 +96,7 @@ fn Paving.surface_between(self, start: F64, end: F64) -> Region {
 }
 
 pub fn Paving.stretches(self) -> List<Stretch> {
-  whole = Stretch { road: @road, line: @line, width: @width, surface: @surface }
+  whole = Stretch { road: @road, line: @line, width: @width, surface: @surface, ends: @ends }
   if @narrows.is_empty() { return [whole] }
   var stretches = List<Stretch>()
   for i in 0..=@narrows.size {
@@ -99,20 +120,47 @@ pub fn Paving.stretches(self) -> List<Stretch> {
 // Two stretches are joined if the middle of one runs onto the other. It isn't enough to graze it.
 pub fn connect(stretches: [Stretch], gate: Point) -> Network {
   Network(stretches.map(from => {
+    is_at_entrance = from.opens_onto(gate)
+    if from.is_stub() and not is_at_entrance { return Joins { is_at_entrance, leads_to: [] } }
     var leads_to = List<Size>()
     for index, to in stretches {
       if from.line.gap_to(to.line).length() > from.width + to.width { continue }
       if from.runs_onto(to) or to.runs_onto(from) { leads_to.push(index) }
     }
 
-    Joins { is_at_entrance: from.surface.contains(gate), leads_to }
+    Joins { is_at_entrance, leads_to }
   }))
+}
+
+// A stub is cut off, and is whole for less than its width. One that's laid across a neck may not be
+// narrow, but it's no way along the neck.
+fn Stretch.is_stub(self) -> Bool {
+  if @ends.mouths.is_empty() and @narrow_ends.is_empty() { return false }
+  var start = 0.0, end = @line.length()
+  for side in [-0.5, 0.5] {
+    shift = @line.direction().turned_left() * (side * @width)
+    kerb =
+      trimmed_line(segment(@line.from + shift, @line.to + shift), @ends.mouths) else return true
+    (start, end) = (max(start, @line.along(kerb.from)), min(end, @line.along(kerb.to)))
+  }
+
+  end - start < @width - allowance
+}
+
+// An entrance may be just round a slight bend in the boundary, but not out along a strip.
+fn Stretch.opens_onto(self, gate: Point) -> Bool {
+  @surface.contains(gate) and @ends.mouths.all(mouth => mouth.excess(gate) < 1.0)
 }
 
 // Where a road turns narrow, all its width has to be on the other road. Otherwise a side road would
 // bridge the narrow part.
 fn Stretch.runs_onto(self, other: Stretch) -> Bool {
-  if not other.surface.meets(@line) { return false }
+  fences = (other.ends.mouths + other.ends.cut_bends).map(it => HalfPlane {
+    ..it,
+    limit: it.limit + slack,
+  })
+
+  if not other.surface.meets(trimmed_line(@line, fences) else return false) { return false }
   nearest = @line.gap_to(other.line).from
   end = @narrow_ends.first_where(end => end.distance_to(nearest) < slack) else return true
   half = @line.direction().turned_left() * (@width / 2.0 - allowance - slack)
