@@ -18,6 +18,7 @@ are experimental, and it has only been tried in Chromium.
 1. Try the example, or press **New field** and paste your corners, in metres or from a GPS.
 2. Drag the entrance into place. Draw the **Stream**, and place the **Water point**.
 3. Draw each **Road**. Pick a plot to see its measurements and its way in, or why it doesn't count.
+   A road that's drawn or dragged along a side settles just inside the field, unless you hold Alt.
 4. Enter the members, the plot area and the prices beside the map. **Fit the plot area to the
    members** looks for a size that gives everyone a plot.
 5. Press **See the draft** to print it, or to download the plot list. **File** saves the plan.
@@ -74,6 +75,11 @@ or printed are only tested.
   only tried square to the road and to the plot's two longest sides.
 - A road is in the field where its centre line is. One that crosses a neighbour's land gives no way
   in to the far side.
+- A road settles with its outer edge on a side if it's under 30° to it, both its ends are over the
+  side's line or within snapping distance, and it runs beside it for its own width or half its
+  length. It settles against one straight side, and only where there's room. Its ends slide along
+  whatever they meet, and are rounded toward the side, so that an entrance on that edge connects.
+  Typed positions, the arrow keys and saved plans never settle.
 - Two roads join if the centre line of one runs onto the other. A road that ends at the entrance
   moves with it.
 - Roads take their land first, then the stream's banks, then the water point. Each crossing of the
@@ -108,7 +114,7 @@ or printed are only tested.
 It's all in site/src. `geometry` has the shapes, `plan` what the committee enters, and `rules` the
 proved rules. `layout` proposes plots and measures them, `editing` turns drags into changes, `map`
 draws, and `ui` has the page's state and views. `odd_fields.tests` checks the rules on generated
-fields.
+fields, and `narrow_roads.tests` tries to lead roads through gaps that are too narrow for them.
 
 The page uses Stet's look, data_table, gestures, undo, uploads, icons and widgets. It leaves these:
 

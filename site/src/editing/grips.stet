@@ -1,10 +1,11 @@
 // What can be taken hold of on the map, and what dragging it does to the plan.
 import ../geometry/point { Point }
-import ../geometry/segment { chain, ring, segment }
+import ../geometry/segment { Segment, chain, ring, segment }
 import ../layout/reserves { water_point_square }
 import ../plan/field { nearest_place }
-import ../plan/plan { Plan, to_float }
+import ../plan/plan { Plan, to_float, usual_road_width }
 import ./edits { Part, is_tied }
+import ./settling { settled }
 import ./snapping { Magnets }
 
 // Distances on the screen, in pixels.
@@ -87,19 +88,20 @@ pub fn drag(edit plan: Plan, grip: Grip, from: Point, to: Point, pixel: F64) {
     :road_start(i) => {
       road = plan.roads[i]
       start = Magnets(plan, i, reach).catch_end(road.to, road.from + shift)
-      edits.move_road(edit plan, i, segment(start, road.to))
+      drop_road(edit plan, i, segment(start, road.to), reach)
     }
     :road_end(i) => {
       road = plan.roads[i]
       end = Magnets(plan, i, reach).catch_end(road.from, road.to + shift)
-      edits.move_road(edit plan, i, segment(road.from, end))
+      drop_road(edit plan, i, segment(road.from, end), reach)
     }
     :new_corner(i) => edits.insert_corner(edit plan, i, to)
     :new_stream_point(i) => edits.set_stream(edit plan, plan.stream[..i] + [to] + plan.stream[i..])
     :new_road => {
       magnets = Magnets(plan, none, reach)
       start = magnets.catch_spot(from) else from
-      edits.add_road(edit plan, segment(start, magnets.catch_end(start, to)))
+      line = segment(start, magnets.catch_end(start, to))
+      edits.add_road(edit plan, settled(plan.corners, magnets, line, to_float(usual_road_width)))
     }
     :new_stream => edits.set_stream(edit plan, [from, to])
     :new_water_point => plan.water_point = nearest_place(to)
@@ -129,5 +131,10 @@ fn shift_road(edit plan: Plan, index: Size, shift: Point, reach: F64) {
     segment(from + pull, to + pull)
   }
 
-  edits.move_road(edit plan, index, line)
+  drop_road(edit plan, index, line, reach)
+}
+
+fn drop_road(edit plan: Plan, index: Size, line: Segment, reach: F64) {
+  width = to_float(plan.roads[index].width)
+  edits.move_road(edit plan, index, settled(plan.corners, Magnets(plan, index, reach), line, width))
 }

@@ -24,8 +24,10 @@ pub type Setback = Metres where 0 <= it <= 30, "Enter 0 to 30 metres."
 pub type PlotArea = Int where 100 <= it <= 50_000, "Enter 100 to 50,000 square metres."
 pub type Members = Int where 1 <= it <= 1000, "Enter 1 to 1,000 members."
 
+pub const usual_road_width: RoadWidth = 9
+
 // A road is straight. One that bends is two roads that meet.
-pub data Road is Json { from: Place, to: Place, width: RoadWidth = 9 }
+pub data Road is Json { from: Place, to: Place, width: RoadWidth = usual_road_width }
 
 pub fn Road.centre_line(self) -> Segment { segment(@from, @to) }
 

@@ -1,10 +1,10 @@
 import json
 import test_tabs { css }
 import ../geometry/point { point }
-import ../helpers { points }
+import ../helpers { points, road, strip }
 import ../page_helpers {
-  click_at, drag, edges_of, open_plan, plots_drawn, point_at, rejects_drawn, saved_plan,
-  simple_plan, start_drag,
+  click_at, drag, edges_of, open_plan, plots_drawn, point_at, rejects_drawn, saved_plan, enter,
+  simple_plan, start_drag, text_of,
 }
 import ../plan/plan { Plan }
 
@@ -129,4 +129,36 @@ test "holding Alt stops a road from snapping" {
   expect saved_plan(tab).roads[0].to.y > 35.2
   drag(tab, (46, 35.4), (60, 35.4))
   expect saved_plan(tab).roads[0].to.y == 35.0
+}
+
+test "a road that's drawn along a new field's side settles inside it" {
+  tab = open_plan(simple_plan())
+  tab.click("New field")
+  tab.type("Corners, in order round the field", "0 0\n200 0\n200 40\n0 40")
+  tab.click("Use these corners")
+  tab.click("Road")
+  drag(tab, (0, 0), (200, 0))
+  expect saved_plan(tab).entrance == point(100, 0)
+  expect saved_plan(tab).roads == [road((0, 4.5), (200, 4.5), width: 9)]
+  expect plots_drawn(tab) == 13 and text_of(tab, "aside .land-use dd").contains("1,800 m²")
+  expect text_of(tab, "#map .road-name") == "Road A" and text_of(tab, "aside .warnings li") == ""
+}
+
+test "a road doesn't settle if Alt is held, or if it's typed or nudged into place" {
+  tab = open_plan(Plan { ..strip(road_north: 20), entrance: point(0, 2) })
+  tab.key_down("alt")
+  drag(tab, (60, 20), (60, 1))
+  tab.key_up("alt")
+  expect saved_plan(tab).roads[0].from.y.is_near(1, 0.3)
+  for (field, typed) in [
+    ("Start east", "0"), ("End east", "200"), ("Start north", "2"), ("End north", "2"),
+  ] {
+    enter(tab, field, typed)
+  }
+
+  expect saved_plan(tab) == strip(road_north: 2) and plots_drawn(tab) == 0
+  expect text_of(tab, "aside .warnings li").starts_with("Road A has 6.5 m of its 9.0 m")
+  click_at(tab, (60, 2))
+  tab.press("up")
+  expect saved_plan(tab).roads == [road((0, 2), (200, 3), width: 9)]
 }

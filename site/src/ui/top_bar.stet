@@ -105,8 +105,9 @@ view Help(on.close) {
         <li>"When everyone has a plot, print the draft and take it to a licensed surveyor."</li>
       </ol>
       <p>
-        "Pull a small + to add a corner or a bend. Hold Alt to drag without snapping. Once you've "
-        "picked something, the arrow keys move it by a metre and Delete removes it."
+        "Pull a small + to add a corner or a bend. A road along a side settles just inside it. "
+        "Hold Alt to drag without snapping or settling. Once you've picked something, the arrow "
+        "keys move it by a metre and Delete removes it."
       </p>
       <shortcuts.Sheet commands={commands.general}/>
       <button autofocus on.click={on.close()}>"Close"</button>
