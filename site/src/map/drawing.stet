@@ -21,7 +21,7 @@ pub view Drawing(draft: Draft, pixel: F64) {
     for index, plot in draft.plots() key index {
       <Plot parcel={plot.parcel} number={index + 1} pixel={pixel}/>
     }
-    <Roads draft={draft} pixel={pixel}/>
+    <Roads draft={draft}/>
     <Land kind="water-point" land={draft.layout.ground.land_of(:water_point)}/>
     if draft.layout.ground.land_of(:water_point).middle() is some(spot) {
       <path
@@ -31,6 +31,7 @@ pub view Drawing(draft: Draft, pixel: F64) {
       />
     }
     <Boundary plan={draft.plan} pixel={pixel}/>
+    <RoadNames draft={draft} pixel={pixel}/>
     <Gate plan={draft.plan} pixel={pixel}/>
   </g>
 }
@@ -90,7 +91,7 @@ view Reject(parcel: Parcel, pixel: F64) {
   }
 }
 
-view Roads(draft: Draft, pixel: F64) {
+view Roads(draft: Draft) {
   site = draft.layout.site
 
   <Land kind="roads" land={draft.layout.ground.land_of(:road)}/>
@@ -98,6 +99,11 @@ view Roads(draft: Draft, pixel: F64) {
     if not site.network.reaches(index) { <path class="cut-off" d={fill_path(stretch.surface)}/> }
   }
   <path class="narrow" d={fill_path(draft.layout.narrow_land())}/>
+}
+
+view RoadNames(draft: Draft, pixel: F64) {
+  site = draft.layout.site
+
   for index, paving in draft.layout.pavings key index {
     if paving.line.length() < 110.0 * pixel { continue }
     spot = paving.line.point_at(paving.line.length() * 0.68)
