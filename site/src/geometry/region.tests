@@ -1,4 +1,4 @@
-import ../helpers { block }
+import ../helpers { block, points }
 
 // A U that's 30 m wide and 20 m tall, with a notch of 10 m by 15 m in its top.
 const u_corners = [
@@ -39,5 +39,11 @@ test "contact is the length of shared boundary" {
 
 test "a thin part along the edge doesn't hide that side" {
   land = Region { parts: block(0, 0, 10, 10).parts + block(10, 0, 10.0015, 10).parts }
+  expect land.sides().sum(side => side.length()).is_near(40, 0.01)
+}
+
+test "a tiny edge at a corner doesn't make one side of the two that meet there" {
+  corners = points([(10, 0), (10, 10), (0, 10), (0, 0.0018), (0.0018, 0)])
+  land = Region { parts: [Polygon(corners[4..] + corners[..4])] }
   expect land.sides().sum(side => side.length()).is_near(40, 0.01)
 }
