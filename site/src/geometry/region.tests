@@ -47,3 +47,19 @@ test "a tiny edge at a corner doesn't make one side of the two that meet there" 
   land = Region { parts: [Polygon(corners[4..] + corners[..4])] }
   expect land.sides().sum(side => side.length()).is_near(40, 0.01)
 }
+
+test "the sides go all round, whatever is shaved off the corners" (
+  tenths_of_mm: [u8; 4],
+  first: u8,
+) {
+  var corners = List<Point>()
+  for i, side in ring(points([(0, 0), (10, 0), (10, 10), (0, 10)])) {
+    (before, after) = (tenths_of_mm[i], tenths_of_mm[(i + 1) % 4])
+    corners.push(side.point_at(F64(before % 50) / 1e4 + 1e-4))
+    corners.push(side.point_at(10.0 - F64(after % 50) / 1e4 - 1e-4))
+  }
+
+  start = Int(first) % 8
+  land = Region { parts: [Polygon(corners[start..] + corners[..start])] }
+  expect land.sides().sum(side => side.length()).is_near(40, 0.05)
+}
