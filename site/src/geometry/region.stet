@@ -119,7 +119,7 @@ fn add_side(edit sides: List<Segment>, side: Segment) {
     whole.from = sides.swap_remove(i).from
   }
 
-  if sides.find_where(other => runs_into(side, other)) is some(i) {
+  if sides.find_where(other => runs_into(whole, other)) is some(i) {
     whole.to = sides.swap_remove(i).to
   }
 
