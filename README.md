@@ -54,7 +54,7 @@ are experimental, and it has only been tried in Chromium.
 - The page and the draft warn of each narrow road, with its least width rounded down to 0.1 m. The
   draft gives a plain width only for a road that's in the field and isn't narrow.
 - Only tested: all of this. On generated fields, each way in and each stated width is measured every
-  half metre against the field's corners. The proofs above take the roads' full-width parts as given.
+  half metre against the boundary. The proofs above take the roads' full-width parts as given.
 
 **The plots' cost shares add up to the total to the shilling.**
 
@@ -75,11 +75,12 @@ or printed are only tested.
   only tried square to the road and to the plot's two longest sides.
 - A road is in the field where its centre line is. One that crosses a neighbour's land gives no way
   in to the far side.
-- A road settles with its outer edge on a side if it's under 30° to it, both its ends are over the
-  side's line or within snapping distance, and it runs beside it for its own width or half its
-  length. It settles against one straight side, and only where there's room. Its ends slide along
-  whatever they meet, and are rounded toward the side, so that an entrance on that edge connects.
-  Typed positions, the arrow keys and saved plans never settle.
+- A road settles with its outer edge on a side if three things hold. It's at under 30° to that side.
+  At both ends, its edge is over the side's line or within snapping distance of it. And it runs
+  beside that side for its own width, or for half its length.
+- It settles against one straight side, and only where there's room. Its ends slide along whatever
+  they meet, and are rounded toward the side, so that an entrance on that edge connects. Typed
+  positions, the arrow keys and saved plans never settle.
 - Two roads join if the centre line of one runs onto the other. A road that ends at the entrance
   moves with it.
 - Roads take their land first, then the stream's banks, then the water point. Each crossing of the
