@@ -38,3 +38,8 @@ pub fn necked() -> Plan {
     roads: [road((0, 50), (150, 50), width: 9)],
   }
 }
+
+// A field of 150 m by 100 m.
+pub fn rectangle(entrance: Point, roads: List<Road>) -> Plan {
+  Plan { corners: points([(0, 0), (150, 0), (150, 100), (0, 100)]), entrance, roads }
+}
