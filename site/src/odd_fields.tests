@@ -7,6 +7,7 @@ import ./geometry/polygon { signed_area }
 import ./geometry/region { encloses }
 import ./geometry/segment { Segment, chain, ring, segment }
 import ./editing/grips
+import ./helpers { taped_tail }
 import ./layout/advice { warnings }
 import ./layout/draft { Draft }
 import ./layout/layout { Layout, lay_out }
@@ -146,6 +147,7 @@ fn check_plot(plan: Plan, parcel: Parcel) {
   land = parcel.land
   expect land.patches().size == 1
   expect land.area().is_near(F64(plan.standards.plot_area), 0.05)
+  expect taped_tail(land) <= 5.0
   house = parcel.house else panic("a plot has room for a house")
   expect land.within(house.fences()).area().is_near(80, 0.05)
   for side in land.sides() {
