@@ -1,6 +1,6 @@
 // Whether there's room for a house on a piece of land.
-import ../geometry/point { Point }
-import ../geometry/polygon { HalfPlane, Polygon }
+import ../geometry/footprint { Footprint }
+import ../geometry/polygon { Polygon }
 import ../geometry/region { Region }
 import ../geometry/segment { Segment }
 import ../plan/plan { Standards, to_float }
@@ -42,29 +42,4 @@ fn drivable(land: Region, sides: [Segment], road: Stretch) -> Region {
   })
 
   Region { parts: from_road.flat_map(patch => patch.parts) }
-}
-
-// A rectangle that has to stay inside a plot.
-data Footprint { heading: Point, width: F64, depth: F64 }
-
-// The places in some land where its middle can be, without it crossing any of the sides.
-fn Footprint.places(self, land: Region, sides: [Segment]) -> Region {
-  var clear = land
-  for side in sides { clear = clear.without(@too_near(side)) }
-  clear
-}
-
-// Fences in all the places for its middle from which it would cross a side.
-fn Footprint.too_near(self, side: Segment) -> List<HalfPlane> {
-  var fences = List<HalfPlane>()
-  for axis in [side.direction().turned_left(), @heading, @heading.turned_left()] {
-    for outward in [axis, -axis] {
-      overhang =
-        (@width * outward.dot(@heading).abs() + @depth * outward.cross(@heading).abs()) / 2.0
-      limit = max(outward.dot(side.from), outward.dot(side.to)) + overhang
-      fences.push(HalfPlane { outward, limit })
-    }
-  }
-
-  fences
 }

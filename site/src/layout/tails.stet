@@ -1,0 +1,62 @@
+// A tail is a part of a plot that's under 2 m wide for more than 5 m of its length.
+//
+// Land is wide enough wherever a 2 m square can be laid on it. A piece that no square covers is
+// taken for a tail if it's over 10 m round, which any that's over 5 m long is, however it bends.
+import ../geometry/footprint { Footprint }
+import ../geometry/point { Point }
+import ../geometry/region { Region }
+import ../geometry/segment { Segment }
+
+pub const tail_width = 2
+pub const tail_length = 5
+
+// The square is this much smaller, so that an arm of just the right width leaves it a track.
+const give = 0.0001
+
+// A side may be this far out of true, since edges that are all but in line are joined into one.
+const waver = 0.005
+
+// The square is tried along each side that a thin piece lies against, starting with the longest.
+pub fn find_tails(land: Region) -> List<Region> {
+  sides = land.sides().sorted_by(side => -side.length())
+  if not sides.any(side => sides.any(other => may_pinch(side, other))) { return [] }
+  solid = Region { parts: land.solid_parts() }
+  var tails: List<Region> = [solid], tried = List<Point>()
+  for side in sides {
+    heading = side.direction()
+    if tried.any(other => (other.dot(heading) * other.cross(heading)).abs() < 1e-9) { continue }
+    if not tails.any(tail => tail.meets(side)) { continue }
+    tried.push(heading)
+    square = Footprint { heading, width: F64(tail_width) - give, depth: F64(tail_width) - give }
+    places = square.places(solid, sides)
+    tails = tails.flat_map(tail => uncovered(tail, square, places).patches()).filter(is_long)
+  }
+
+  tails
+}
+
+// Whether two sides could keep a square out of more than a blunt corner. In most plots none could.
+fn may_pinch(side: Segment, other: Segment) -> Bool {
+  facing = -side.direction().dot(other.direction())
+  is_corner = min(side.to.distance_to(other.from), other.to.distance_to(side.from)) < waver
+  facing > (if is_corner { 0.7 } else { 0.0 })
+    and side.gap_to(other).length() < 1.5 * F64(tail_width)
+}
+
+// What a square doesn't cover from any of its places, apart from slivers along a wavering side.
+fn uncovered(land: Region, square: Footprint, places: Region) -> Region {
+  var bare = land
+  for place in places.parts {
+    fences = square.swept_over(place.corners)
+    bare = bare.without(fences)
+    bare.parts.retain(part => {
+      part.corners.any(corner => fences.any(fence => fence.excess(corner) > waver))
+    })
+  }
+
+  bare
+}
+
+fn is_long(piece: Region) -> Bool {
+  piece.sides().sum(side => side.length()) > 2.0 * F64(tail_length)
+}

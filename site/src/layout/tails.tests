@@ -1,0 +1,83 @@
+import math { pi }
+import ../geometry/point { point }
+import ../helpers { points }
+
+// The area of each tail, to a tenth of a square metre, once the land has been turned some degrees.
+fn tails_of(corners: [(F64, F64)], degrees: F64 = 0) -> List<F64> {
+  east = point((degrees * pi / 180.0).cos(), (degrees * pi / 180.0).sin())
+  turned = points(corners).map(spot => east * spot.x + east.turned_left() * spot.y)
+  find_tails(Region.inside(turned)).map(tail => tail.area().round_to(1)).sorted()
+}
+
+// A plot of 15 m by 30 m, and some more land that leaves its east side at the south end.
+fn with_arm(arm: [(F64, F64)]) -> List<(F64, F64)> { [(15.0, 30.0), (0.0, 30.0), (0.0, 0.0)] + arm }
+
+fn straight(width: F64, length: F64) -> List<(F64, F64)> {
+  with_arm([(15.0 + length, 0), (15.0 + length, width), (15, width)])
+}
+
+// The lengths of these two are along their middles.
+fn bent(width: F64, length: F64) -> List<(F64, F64)> {
+  (east, north) = (15.0 + (length + width) / 2.0, (length + width) / 2.0)
+  with_arm([(east, 0), (east, north), (east - width, north), (east - width, width), (15, width)])
+}
+
+fn bridged(width: F64, length: F64) -> List<(F64, F64)> {
+  far = 15.0 + length
+  with_arm([(far + 9.0, 0), (far + 9.0, 9), (far, 9), (far, width), (15, width)])
+}
+
+fn wedge(degrees: F64) -> List<(F64, F64)> {
+  [(0, 0), (60, 0), (60, 60.0 * (degrees * pi / 180.0).tan())]
+}
+
+test "a strip under 2 m wide and over 5 m long is a tail, whatever its shape" (
+  thinness: u8,
+  extra: u8,
+  degrees: u8,
+) {
+  (width, length) = (1.99 - F64(thinness % 199) / 100.0, 5.01 + F64(extra) / 10.0)
+  for shape in [straight(width, length), bent(width, length), bridged(width, length)] {
+    [area] = tails_of(shape, degrees: F64(degrees)) else panic("there's one tail")
+    expect area.is_near(width * length, 0.06)
+  }
+}
+
+test "an arm that's 2 m wide, or no more than 3 m long, is no tail" (size: u8, degrees: u8) {
+  for (width, length) in [(2.0 + F64(size) / 100.0, 20.0), (1.99 - F64(size % 199) / 100.0, 3.0)] {
+    for shape in [straight(width, length), bent(width, length), bridged(width, length)] {
+      expect tails_of(shape, degrees: F64(degrees)) == []
+    }
+  }
+}
+
+test "a taper is a tail up to where it's 2 m wide, but an ordinary sharp corner isn't" (
+  degrees: u8,
+) {
+  for angle in [27.0, 30.0, 45.0, 60.0] {
+    expect tails_of(wedge(angle), degrees: F64(degrees)) == []
+  }
+
+  expect tails_of(wedge(22.5), degrees: F64(degrees)) == [4.6]
+  expect tails_of(wedge(5), degrees: F64(degrees)) == [22.8]
+}
+
+test "a slanting arm is measured square to itself" {
+  for (rise, count) in [(2.83, 0), (2.8, 1)] {
+    expect tails_of(with_arm([(15, 0), (35, 20), (35, 20.0 + rise), (15, rise)])).size == count
+  }
+}
+
+test "a strip that goes in steps is a tail, though no two of its sides are opposite" {
+  lower = List.filled_by(9, i => (15.0 + F64((i + 1) / 2), F64(i / 2)))
+  upper = lower.reversed().map(((east, north)) => (east, north + 2.0))
+  expect tails_of(with_arm(lower + upper[1..])).size == 1
+}
+
+test "each tail is found, and the land between them is kept" {
+  both = with_arm([(25, 0), (25, 1), (15, 1), (15, 20), (35, 20), (35, 21.5), (15, 21.5)])
+  expect tails_of(both) == [10.0, 30.0]
+}
+
+expect tails_of([(0, 0), (300, 0), (300, 1.5), (0, 1.5)]) == [450.0]
+expect find_tails(Region {}).is_empty()
