@@ -38,11 +38,28 @@ are experimental, and it has only been tried in Chromium.
 **A plot counts only if it has enough frontage on a road connected to the entrance.**
 
 - Proved (`rules/allotment`, `rules/network`): going by its measurements, a parcel counts exactly
-  when it has the frontage on a connected road, room for a house, and the agreed area to the nearest
-  square metre. Each plot's way in is an unbroken chain of joined roads from the entrance, and no
-  road that has such a chain is called cut off.
+  when it has the frontage on a connected road, room for a house, no tail, and the agreed area to
+  the nearest square metre. Each plot's way in is an unbroken chain of joined roads from the
+  entrance, and no road that has such a chain is called cut off.
 - Only tested: the measuring. That's how long a frontage is, which roads join each other or the
   entrance, and whether a house fits.
+
+**No plot that counts owes any of its area or frontage to a tail.**
+
+- A *tail* is a part of a plot that's under 2 m wide for more than 5 m of its length. It may be
+  straight, bent or tapering, or a strip between two wider parts. An L with wide enough arms is fine.
+- The ribbon is left out, and the boundary slides on to make up the area, if the row has the land.
+  The ribbon is left over, unless another plot can take it without having a tail.
+- The check errs on the careful side. Land is wide enough where a 2 m square can be laid on it, and
+  a piece that no square covers is a tail if it's 10 m round or more. So:
+  - A strip can be a tail once its length and width add up to 5 m. That's from just over 3 m long.
+  - A corner that's sharper than 26.3° is cut off where it's 2 m wide. By the rule alone, that would
+    be 22.6°.
+  - The square is tried in up to four directions, along the longest sides that a thin piece lies
+    against. An arm that runs in none of them may need to be 2.9 m wide, where 2 m would have done.
+- Proved (`rules/allotment`): a parcel in which a tail was found never counts.
+- Only tested: finding the tails, and sliding on. On generated fields and streets, each plot's width
+  is measured every 10 cm round its outline.
 
 **Every plot that counts can be reached on roads that have their stated width in the field.**
 
@@ -87,6 +104,8 @@ or printed are only tested.
   stream costs a culvert. A road is charged for its whole length in the field, junctions included.
 - The slicer is greedy, and takes the longest roads first. It may not find the most plots, and
   fitting may not find the largest area.
+- A plot doesn't reach over a ribbon for more land. If the ribbon is against the sliding boundary,
+  and leaving it out would cut off wider land too, the plot starts a little further along instead.
 - The standards and prices that it starts with are examples, and not any county's requirements.
 - A plan can have 100 corners, 52 roads and 1,000 plots. With several hundred plots, dragging is
   jerky.
@@ -115,7 +134,8 @@ or printed are only tested.
 It's all in site/src. `geometry` has the shapes, `plan` what the committee enters, and `rules` the
 proved rules. `layout` proposes plots and measures them, `editing` turns drags into changes, `map`
 draws, and `ui` has the page's state and views. `odd_fields.tests` checks the rules on generated
-fields, and `narrow_roads.tests` tries to lead roads through gaps that are too narrow for them.
+fields, `ribbons.tests` tries to give plots tails, and `narrow_roads.tests` tries to lead roads
+through gaps that are too narrow for them.
 
 The page uses Stet's look, data_table, gestures, undo, uploads, icons and widgets. It leaves these:
 

@@ -62,7 +62,7 @@ fn check_areas(plan: Plan, layout: Layout) {
 // No plot is listed twice, or the plots' line in the account would fall short of their number.
 fn check_account(draft: Draft) {
   expect draft.account.entries[0].area == draft.plots().size * draft.plan.standards.plot_area
-  expect draft.rejects().all(reject => reject.fault != :wrong_size)
+  expect draft.rejects().all(reject => reject.fault != :wrong_size and not reject.parcel.has_tail)
 }
 
 // The odd steps keep these spots off the boundaries, though one may be within a hair of them.
@@ -199,6 +199,10 @@ test "a slice that had scraps to leave out still keeps its house inside" {
 
 test "frontage is measured in full where two roads' edges are all but in line" {
   check_layout(odd_plan(15925, false) else panic("that's a field"))
+}
+
+test "a sliver along a side that's not quite straight doesn't make a tail of a corner" {
+  check_layout(odd_plan(2800, false) else panic("that's a field"))
 }
 
 test "the odd fields have plenty of plots to check" {

@@ -1,9 +1,10 @@
 // Plots that would have had a ribbon for a tail.
 import random
-import ./geometry/point { point }
+import ./geometry/point { Bounds, point }
 import ./helpers { points, rectangle, road, taped_tail }
 import ./layout/draft { Draft }
 import ./plan/plan { Plan }
+import ./rules/allotment { Plot }
 
 fn crossroads() -> Plan {
   rectangle(point(0, 40), [road((0, 40), (150, 40), width: 9), road((70, 0), (70, 100), width: 9)])
@@ -21,10 +22,18 @@ fn check_no_tails(draft: Draft) {
   for plot in draft.plots() { expect taped_tail(plot.parcel.land) <= 5.0 }
 }
 
+// A plot's west, south, east and north edges, and how many sides it has.
+fn shape_of(plot: Plot) -> Text {
+  bounds = Bounds.around(plot.parcel.land.corners())
+  edges = [bounds.low.x, bounds.low.y, bounds.high.x, bounds.high.y].map(x => x.abs().to_fixed(1))
+  "{edges.join(" ")}, {plot.parcel.land.sides().size} sides"
+}
+
 test "the ribbon between a plot and a crossing road is left over" {
   draft = Draft(crossroads())
   expect draft.parcel_at(point(65, 60)) is none
   expect draft.plots().size >= 22 and draft.account.entries[1].area == 2169
+  expect shape_of(draft.plots()[20]) == "30.5 79.5 65.5 92.4, 4 sides"
   expect draft.plots().all(plot => plot.parcel.land.area().is_near(450, 0.05))
   check_no_tails(draft)
 }
@@ -33,6 +42,62 @@ test "no ribbon runs behind the neighbours' plots" {
   draft = Draft(horseshoe())
   expect draft.parcel_at(point(40, 55.8)) is none
   expect draft.plots().size >= 21
+  expect shape_of(draft.plots()[10]) == "9.0 54.8 21.4 91.0, 4 sides"
+  check_no_tails(draft)
+}
+
+// One row of plots, north of a road along the field's south side. `back` goes from west to east.
+fn row_with_back(back: [(F64, F64)]) -> Draft {
+  east = back[back.size - 1].0
+  Draft(Plan {
+    corners: points([(0, -9), (east, -9)]) + points(back).reversed(),
+    entrance: point(0, -4.5),
+    roads: [road((0, -4.5), (east, -4.5), width: 9)],
+  })
+}
+
+fn shapes_in(back: [(F64, F64)]) -> List<Text> {
+  draft = row_with_back(back)
+  expect draft.rejects().is_empty()
+  draft.plots().map(shape_of)
+}
+
+test "the next plot takes a ribbon that lies against it" {
+  expect shapes_in([(0, 20), (21.5, 20), (21.5, 35), (40, 35)])
+    == ["0.0 0.0 22.5 20.0, 4 sides", "21.5 0.0 34.9 35.0, 6 sides"]
+}
+
+test "a plot keeps an arm that's wide enough" {
+  expect shapes_in([(0, 2), (15, 2), (15, 35), (30, 35)]) == ["0.0 0.0 27.0 35.0, 6 sides"]
+  expect shapes_in([(0, 1.9), (15, 1.9), (15, 35), (30, 35)]) == ["15.0 0.0 27.9 35.0, 4 sides"]
+}
+
+// That's at 15 m measured square to the road, and at 14.9 m measured square to the back.
+test "a taper is cut off where it's 2 m wide" {
+  expect shapes_in([(0, 0.5), (30, 3.5), (30, 35), (45, 35)]) == ["14.9 0.0 41.7 35.0, 7 sides"]
+}
+
+test "a plot doesn't reach over a thin strip for more land" {
+  expect shapes_in([(0, 20), (5, 20), (5, 1), (12, 1), (12, 35), (26, 35)])
+    == ["12.0 0.0 24.9 35.0, 4 sides"]
+}
+
+test "there's no plot where only a ribbon would make up its area, or its frontage" {
+  expect shapes_in([(0, 1.5), (30, 1.5), (30, 35), (42, 35)]) == []
+  flared = row_with_back([(0, 1), (20, 1), (20, 9), (8, 9), (8, 35), (28, 35)])
+  expect flared.plots().is_empty()
+}
+
+// A step back leaves its ribbon to the next plot. A step forward can waste one, of under 2 m by 10
+// m.
+test "no plot is lost to a step in the back of a row" (step: u8, length: u8, is_deeper: Bool) {
+  (at, east) = (20.0 + F64(step) / 7.0, 60.0 + F64(length) / 7.0)
+  (before, after) = if is_deeper { (25.0, 35.0) } else { (35.0, 25.0) }
+  draft = row_with_back([(0, before), (at, before), (at, after), (east, after)])
+  usable = before * at + after * (east - at) - (if is_deeper { 0.01 } else { 20.0 })
+  expect F64(draft.plots().size) >= (usable / 450.0).floor()
+  ends = draft.plots().map(plot => Bounds.around(plot.parcel.land.corners()).high.x)
+  expect ends == ends.sorted()
   check_no_tails(draft)
 }
 

@@ -64,6 +64,12 @@ pub fn Region.without(self, fences: [HalfPlane]) -> Region {
   Region { parts: @parts.flat_map(part => part.without(fences)) }
 }
 
+pub fn Region.minus(take self, parts: [Polygon]) -> Region {
+  var rest = self
+  for part in parts { rest = rest.without(part.fences()) }
+  rest
+}
+
 // Cutting can leave a part that's too thin to have an inside and an outside edge.
 pub fn Region.solid_parts(self) -> List<Polygon> {
   @parts.filter(part => part.area() > part.bounds.size().length() * touching / 4.0)

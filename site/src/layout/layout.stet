@@ -17,12 +17,8 @@ pub data Layout { pavings: List<Paving>, site: Site, ground: Ground, allotment: 
 // The land that's paved, and yet is part of no road that has its full width.
 pub fn Layout.narrow_land(self) -> Region {
   narrow = @pavings.filter(paving => not paving.narrows.is_empty())
-  var land = Region { parts: narrow.flat_map(paving => paving.surface.parts) }
-  for stretch in @site.stretches {
-    for part in stretch.surface.parts { land = land.without(part.fences()) }
-  }
-
-  land
+  land = Region { parts: narrow.flat_map(paving => paving.surface.parts) }
+  land.minus(@site.stretches.flat_map(stretch => stretch.surface.parts))
 }
 
 pub fn lay_out(plan: Plan) -> Layout {

@@ -6,6 +6,7 @@ import ../rules/ground { square_metre }
 import ../rules/network { Network }
 import ./house { find_room }
 import ./stretches { Stretch }
+import ./tails { find_tails }
 
 // The roads that land is measured against, and what it has to measure up to.
 pub data Site { stretches: List<Stretch>, network: Network, standards: Standards }
@@ -21,6 +22,16 @@ pub fn Site.frontages(self, land: Region) -> List<Frontage> {
 }
 
 pub fn Site.measure(self, id: Int, land: Region, area: Size) -> Parcel {
+  @parcel(id, land, area, not find_tails(land).is_empty())
+}
+
+// Whether some land would count, given that it has the right area and no tail.
+pub fn Site.would_count(self, land: Region) -> Bool {
+  parcel = @parcel(0, land, @standards.plot_area * square_metre, false)
+  judge(parcel, @network, @standards) is :counts(_, _)
+}
+
+fn Site.parcel(self, id: Int, land: Region, area: Size, has_tail: Bool) -> Parcel {
   frontages = @frontages(land)
   front = frontages.max_by(frontage => (@network.reaches(frontage.stretch), frontage.length))
   house = if front is some(found) {
@@ -29,11 +40,5 @@ pub fn Site.measure(self, id: Int, land: Region, area: Size) -> Parcel {
     none
   }
 
-  Parcel { id, land, area, frontages, house }
-}
-
-// Whether some land would count, given that it has the right area.
-pub fn Site.would_count(self, land: Region) -> Bool {
-  parcel = @measure(0, land, @standards.plot_area * square_metre)
-  judge(parcel, @network, @standards) is :counts(_, _)
+  Parcel { id, land, area, frontages, house, has_tail }
 }

@@ -18,3 +18,10 @@ expect lengths_of(block(0, 40.1, 15, 70)) == []
 
 expect crossroads().would_count(block(0, 40, 15, 70))
 expect not crossroads().would_count(block(0, 40, 10, 70))
+
+test "a tail is measured, however the land was cut" {
+  body = block(0, 40, 14, 70)
+  expect not crossroads().measure(0, body, 0).has_tail
+  expect crossroads()
+    .measure(0, Region { parts: body.parts + block(14, 40, 44, 41).parts }, 0).has_tail
+}

@@ -1,13 +1,18 @@
 // Sliding boundaries along a row until each slice has the agreed area.
+import ../geometry/polygon { HalfPlane, Polygon }
 import ../geometry/region { Region }
 import ./rows { Row }
 import ./site { Site }
+import ./tails { find_tails }
 
 // How far a boundary is slid on, in metres, when the slice that starts there wouldn't count.
 const nudge = 1.0
 
 // A slice is within this many square metres of the agreed area.
 const precision = 0.001
+
+// Sliding on to make up for a ribbon can bring in another, but seldom more than once.
+const most_slides = 5
 
 // Cuts up to `most` slices from a strip. One that's turned down is tried again further along.
 pub fn slice_row(
@@ -21,20 +26,70 @@ pub fn slice_row(
   area = F64(site.standards.plot_area)
   var slices = List<Region>()
   for patch in strip.patches() {
-    var rest = patch
+    var rest = copy patch
     while slices.size < most and rest.area() >= area - precision and rest.contact_with(road) > 0.0 {
-      boundary = [row.up_to(slide_to_area(row, rest, road, area))]
-      slice = on_road(rest.within(boundary), road)
-      if slice.area().is_near(area, 20.0 * precision) and accepts(slice) {
-        slices.push(slice)
-        rest = rest.without(boundary)
-      } else {
-        rest = rest.without([row.up_to(extent(row, rest).0 + nudge)])
-      }
+      if cut_slice(row, edit rest, road, area, accepts) is some(slice) { slices.push(slice) }
     }
   }
 
   slices
+}
+
+// Takes a slice from the start of a strip, or else moves the start on. A ribbon that would be a
+// tail is left out, and the boundary slides on to make up the area.
+fn cut_slice(
+  row: Row,
+  edit strip: Region,
+  road: Region,
+  area: F64,
+  accepts: fn(Region) -> Bool,
+) -> Region? {
+  // A ribbon against the boundary would only grow as that slid on. So it's spared for the next
+  // slice, with the lane of land that's ahead of it.
+  var spare = Region {}, body = Region {}
+  for _ in 0..most_slides {
+    usable = (copy strip).minus(spare.parts)
+    boundary = row.up_to(slide_to_area(row, usable, road, area))
+    slice = on_road(usable.within([boundary]), road)
+    if not slice.area().is_near(area, 20.0 * precision) or not accepts(slice) { break }
+
+    // If sparing a ribbon has cut off wide land too, it's better to start further along.
+    if not body.solid_parts().all(part => slice.contains(part.middle())) { break }
+    tails = find_tails(slice)
+    if tails.is_empty() {
+      // The spare land is put first, so that it doesn't decide the next slice's number.
+      strip.parts = spare.within([boundary]).parts + strip.without([boundary]).parts
+      return slice
+    }
+
+    for tail in tails {
+      lane = lane_ahead(usable, tail, boundary)
+      if lane.is_empty() {
+        strip = without_scraps(strip.minus(tail.parts), area)
+      } else {
+        spare.parts.extend(tail.parts + lane)
+        body = (copy slice).minus(tails.flat_map(each => each.parts))
+      }
+    }
+  }
+
+  strip = strip.without([row.up_to(extent(row, strip).0 + nudge)])
+  none
+}
+
+// The land that a tail would sweep over, if the boundary drew it on.
+fn lane_ahead(strip: Region, tail: Region, boundary: HalfPlane) -> List<Polygon> {
+  inland = boundary.outward.turned_left()
+  tail.sides().filter(side => boundary.excess(side.middle()) > -0.001).flat_map(side => {
+    edges = [HalfPlane.up_to(side.to, inland), HalfPlane.up_to(side.from, -inland)]
+    strip.within(edges).without([boundary]).parts
+  })
+}
+
+// Leaving out a ribbon can part a strip. This drops the pieces that are too small for a slice.
+fn without_scraps(take strip: Region, area: F64) -> Region {
+  scraps = strip.patches().filter(patch => patch.area() < area - precision)
+  strip.minus(scraps.flat_map(scrap => scrap.parts))
 }
 
 // A plot has to be in one piece, so this leaves out any scraps that a cut has parted from it.

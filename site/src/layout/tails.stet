@@ -1,9 +1,10 @@
 // A tail is a part of a plot that's under 2 m wide for more than 5 m of its length.
 //
 // Land is wide enough wherever a 2 m square can be laid on it. A piece that no square covers is
-// taken for a tail if it's over 10 m round, which any that's over 5 m long is, however it bends.
+// taken for a tail if it's 10 m round or more, as any that's over 5 m long is, however it bends.
 import ../geometry/footprint { Footprint }
 import ../geometry/point { Point }
+import ../geometry/polygon { HalfPlane, Polygon }
 import ../geometry/region { Region }
 import ../geometry/segment { Segment }
 
@@ -16,13 +17,17 @@ const give = 0.0001
 // A side may be this far out of true, since edges that are all but in line are joined into one.
 const waver = 0.005
 
-// The square is tried along each side that a thin piece lies against, starting with the longest.
+// A ribbon along a winding boundary has dozens of sides, and trying them all would hold up a drag.
+const most_headings = 4
+
+// The square is tried along the sides that a thin piece lies against, starting with the longest.
 pub fn find_tails(land: Region) -> List<Region> {
   sides = land.sides().sorted_by(side => -side.length())
   if not sides.any(side => sides.any(other => may_pinch(side, other))) { return [] }
   solid = Region { parts: land.solid_parts() }
   var tails: List<Region> = [solid], tried = List<Point>()
   for side in sides {
+    if tried.size == most_headings { break }
     heading = side.direction()
     if tried.any(other => (other.dot(heading) * other.cross(heading)).abs() < 1e-9) { continue }
     if not tails.any(tail => tail.meets(side)) { continue }
@@ -48,15 +53,17 @@ fn uncovered(land: Region, square: Footprint, places: Region) -> Region {
   var bare = land
   for place in places.parts {
     fences = square.swept_over(place.corners)
-    bare = bare.without(fences)
-    bare.parts.retain(part => {
-      part.corners.any(corner => fences.any(fence => fence.excess(corner) > waver))
+    loose = fences.map(fence => HalfPlane { ..fence, limit: fence.limit + waver })
+    bare.parts = bare.without(fences).parts.flat_map(part => {
+      if is_sliver(part) { part.without(loose) } else { [part] }
     })
   }
 
   bare
 }
 
+fn is_sliver(part: Polygon) -> Bool { part.area() < waver * part.bounds.size().length() }
+
 fn is_long(piece: Region) -> Bool {
-  piece.sides().sum(side => side.length()) > 2.0 * F64(tail_length)
+  piece.sides().sum(side => side.length()) > 2.0 * F64(tail_length) - waver
 }

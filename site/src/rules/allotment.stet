@@ -15,12 +15,14 @@ pub data Parcel {
   area: Size,  // In square centimetres.
   frontages: List<Frontage>,
   house: Polygon?,  // Where a house could stand.
+  has_tail: Bool,
 }
 
 pub table Fault  | label: Str {
   no_way_in      | "No way in"
   short_frontage | "Too little frontage"
   no_room        | "No room for a house"
+  tail           | "Too thin in part"
   wrong_size     | "Not the agreed size"
 }
 
@@ -34,6 +36,7 @@ spec fn deserves_to_count(parcel: Parcel, network: Network, standards: Standards
 
   has_access
     and parcel.house is not none
+    and not parcel.has_tail
     and (parcel.area - standards.plot_area * square_metre).abs() < square_metre / 2
 }
 
@@ -88,6 +91,7 @@ pub fn judge(parcel: Parcel, network: Network, standards: Standards) -> Verdict 
   frontage = best_frontage(parcel, network) else return :rejected(:no_way_in)
   if frontage.length < standards.min_frontage { return :rejected(:short_frontage) }
   if parcel.house is none { return :rejected(:no_room) }
+  if parcel.has_tail { return :rejected(:tail) }
   difference: Int = parcel.area - standards.plot_area * square_metre
   if difference.abs() >= square_metre / 2 { return :rejected(:wrong_size) }
   :counts(frontage, network.routes[frontage.stretch] else panic("that stretch is reached"))

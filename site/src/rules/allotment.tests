@@ -17,6 +17,7 @@ fn parcel_on(frontages: [(Size, Metres)]) -> Parcel {
     area: 450 * square_metre,
     frontages: frontages.map(((stretch, length)) => Frontage { stretch, length }),
     house: Polygon.rectangle(point(0, 0), point(1, 0), 8, 10),
+    has_tail: false,
   }
 }
 
@@ -27,6 +28,7 @@ expect verdict_on(parcel_on([(1, 9.9)])) == :rejected(:short_frontage)
 expect verdict_on(parcel_on([])) == :rejected(:no_way_in)
 expect verdict_on(parcel_on([(2, 30)])) == :rejected(:no_way_in)
 expect verdict_on(Parcel { ..parcel_on([(0, 15)]), house: none }) == :rejected(:no_room)
+expect verdict_on(Parcel { ..parcel_on([(0, 15)]), has_tail: true }) == :rejected(:tail)
 expect verdict_on(Parcel { ..parcel_on([(0, 15)]), area: 4_490_000 }) == :rejected(:wrong_size)
 
 test "short frontages aren't added together, nor helped by a road that's cut off" {

@@ -7,6 +7,7 @@ import ../geometry/segment { segment }
 import ../layout/advice { reach_of }
 import ../layout/draft { Draft }
 import ../layout/house { drive_width }
+import ../layout/tails { tail_length, tail_width }
 import ../layout/way_in { road_name, way_in_words }
 import ../plan/plan { Plan, road_letter }
 import ../rules/account { nearest_square_metre }
@@ -56,6 +57,8 @@ fn explain(draft: Draft, reject: Reject) -> Text {
       "This plot has {length} m of frontage, and needs {standards.min_frontage} m to count."
     }
     :no_room => "A house of {standards.house_width} m by {standards.house_depth} m doesn't fit {standards.setback} m clear of every boundary, with a {drive_width} m drive to the road."
+    :tail =>
+      "A plot can't be under {tail_width} m wide for more than {tail_length} m of its length."
     :wrong_size => "This plot couldn't be cut to {square_metres(standards.plot_area)}."
   }
 }

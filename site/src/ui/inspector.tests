@@ -1,5 +1,5 @@
 import test_tabs { css }
-import ../helpers { road }
+import ../helpers { rectangle, road }
 import ../page_helpers { click_at, edges_of, enter, open_plan, saved_plan, simple_plan, text_of }
 import ../plan/plan { Standards }
 
@@ -34,6 +34,21 @@ test "a plot that fails says by how much" {
   click_at(tab, (20, 50))
   expect text_of(tab, ".inspector p")
     == "This plot has 15.0 m of frontage, and needs 16.0 m to count."
+}
+
+test "a plot shows the frontage and the sides that it has without its ribbon" {
+  roads = [road((0, 40), (150, 40), width: 9), road((70, 0), (70, 100), width: 9)]
+  tab = open_plan(rectangle(point(0, 40), roads))
+  click_at(tab, (45, 86))
+  expect text_of(tab, ".inspector h2") == "Plot 21"
+  expect text_of(tab, ".inspector dd").starts_with("450 m² | 12.8 m on Road B")
+  expect tab.texts(css(".measure")).sorted() == ["12.9 m", "12.9 m", "35.0 m", "35.0 m"]
+}
+
+test "a plot that was left with a tail would say so" {
+  draft = Draft(simple_plan())
+  expect explain(draft, Reject { parcel: draft.plots()[0].parcel, fault: :tail })
+    == "A plot can't be under 2 m wide for more than 5 m of its length."
 }
 
 test "a road's width and ends can be typed, within their limits" {
