@@ -1,9 +1,14 @@
 // Roads that meet the boundary near a corner. All of them are meant to be 9 m wide.
-import ./geometry/point { point }
+import math { pi }
+import random
+import ./geometry/point { Point, point }
+import ./geometry/region { Region }
+import ./geometry/segment { chain, segment }
 import ./helpers { points, road }
 import ./layout/advice { warnings, width_words }
 import ./layout/draft { Draft }
-import ./plan/plan { Plan }
+import ./layout/stretches { connect, pave }
+import ./plan/plan { Plan, Road }
 
 const plain_width = "Road A is 9.0 m wide."
 
@@ -44,4 +49,70 @@ test "a lane that's narrower than the road is still no way in" {
   corners = [(0.0, 10.0), (73, 10), (73, 0), (77, 0), (77, 10), (150, 10), (150, 110), (0, 110)]
   expect outcome(one_road(corners, (75, 0), (75, 110)))
     == (0, "Road A has 4.0 m of its 9.0 m width in the field, at its narrowest.")
+}
+
+// A field's front, from (0, 0) to the east if `hand` is 1, or to the west if it's -1. Every side is
+// at 30° or more to north, and the last ends `reach` metres out.
+fn jagged_front(edit rng: random.Rng, hand: F64, reach: F64) -> List<Point> {
+  var corners = List<Point>(), last = point(0, 0)
+  while last.x.abs() < reach - 1e-9 {
+    left = reach - last.x.abs()
+    stride = 0.2 + rng.float() * 3.0
+    angle = (rng.float() - 0.5) * 2.0 * pi / 3.0
+    last += point(hand, angle.tan()) * (if stride > left - 0.2 { left } else { stride })
+    corners.push(last)
+  }
+
+  corners
+}
+
+// A road runs north from the front, which it ends at, stops just short of or leaves by. The plan
+// may then be turned, and drawn the other way round.
+fn fronted_plan(edit rng: random.Rng, front: [Point], entrance: Point) -> Plan {
+  angle = rng.float() * 2.0 * pi
+  east = point(angle.cos(), angle.sin())
+  places = (front + points([(20, 70), (-20, 70)]) + [entrance]).map(
+    spot => east * spot.x + east.turned_left() * spot.y
+  )
+  corners = places[..places.size - 1]
+  (near, far) =
+    (east.turned_left() * [0.0, 0.8, -2.0, -15.0][rng.below(4)], east.turned_left() * 60.0)
+  Plan {
+    corners: if rng.below(2) == 0 { corners.list() } else { corners.reversed() },
+    entrance: places[places.size - 1],
+    roads: [
+      if rng.below(2) == 0 { Road { from: near, to: far } } else { Road { from: far, to: near } },
+    ],
+  }
+}
+
+// The road's least width, and whether the most of it can be reached from the entrance.
+fn survey(plan: Plan) -> (F64, Bool) {
+  [paving] = pave(plan, Region.inside(plan.corners)) else panic("there's one road")
+  stretches = paving.stretches()
+  main = stretches.find_where(it => it.line.length() > 25.0) else panic("that's in the open")
+  (paving.narrows.map(it => it.width).min() else 9.0, connect(stretches, plan.gate()).reaches(main))
+}
+
+test "a road that's only cut off has its width, and an entrance anywhere across its end" (
+  seed: u32,
+) {
+  var rng = random.new(seed)
+  (west, east) = (jagged_front(edit rng, -1, 8), jagged_front(edit rng, 1, 8))
+  front = west.reversed() + [point(0, 0)] + east
+  across = (rng.float() - 0.5) * 8.8
+  entrance = chain(front)
+    .filter_map(side => side.crossing(segment(point(across, -20), point(across, 20))))[0]
+  expect survey(fronted_plan(edit rng, front, entrance)) == (9.0, true)
+}
+
+test "a side along a road makes it narrow, whatever cuts it off on the way there" (seed: u32) {
+  var rng = random.new(seed)
+  offset = 0.3 + rng.float() * 4.0
+  (west, east) = (jagged_front(edit rng, -1, 8), jagged_front(edit rng, 1, offset))
+  front = west.reversed() + [point(0, 0)] + east + points([(offset, 25), (20, 25)])
+  mirrored = front.map(spot => point(-spot.x, spot.y)).reversed()
+  (width, is_reached) =
+    survey(fronted_plan(edit rng, if seed % 2 == 0 { front } else { mirrored }, point(0, 0)))
+  expect width.is_near(4.5 + offset, 0.001) and not is_reached
 }
