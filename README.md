@@ -65,13 +65,16 @@ are experimental, and it has only been tried in Chromium.
 
 - A road is *narrow* wherever more than 0.1 m of its width is outside the field. The exception is
   where its centre line ends at, or leaves by, a side that it meets at 30° or more. That side may
-  cut it off at a slant.
+  cut it off at a slant. So may each further side, going from there toward either edge of the road,
+  so long as it's at 30° or more to the road and keeps heading for that edge.
+- A road that's only cut off in that way isn't narrow, and connects to an entrance there.
 - A narrow part keeps its land and its cost, but gives no frontage and no way through, to a plot or
   to the water point. The road between the entrance and the narrow part still serves its plots.
 - The page and the draft warn of each narrow road, with its least width rounded down to 0.1 m. The
   draft gives a plain width only for a road that's in the field and isn't narrow.
 - Only tested: all of this. On generated fields, each way in and each stated width is measured every
-  half metre against the boundary. The proofs above take the roads' full-width parts as given.
+  half metre against the boundary. Roads are also ended at generated jagged fronts, where the right
+  width is known. The proofs above take the roads' full-width parts as given.
 
 **The plots' cost shares add up to the total to the shilling.**
 
@@ -115,8 +118,10 @@ or printed are only tested.
 - Width is measured square to the centre line, and is the widest unbroken lane that's in the field.
   It isn't measured round the outside of a bend.
 - A road that stops within 1 m of a side is paved up to it, and counts as ending at it.
-- Only the side that a road meets is excused. If the next side takes more than that one would have,
-  the road is narrow there, so keep the entrance half a road's width from a corner.
+- A further side that runs along the road, or turns back, ends the exception, however short it is.
+  From there on, the road is narrow if the boundary takes more than the side that it met would have.
+- An entrance on a further side doesn't connect if it's up a spike of the field, with a neighbour's
+  land between it and the road's end.
 - Where a road leaves beside an inner corner, a strip is paved past it for up to the road's width.
   That's narrow if the road is drawn on that far, or if the road's width is as much as the least
   frontage, so that a plot could front the strip alone. A scrap that tapers off sooner isn't.
@@ -134,8 +139,8 @@ or printed are only tested.
 It's all in site/src. `geometry` has the shapes, `plan` what the committee enters, and `rules` the
 proved rules. `layout` proposes plots and measures them, `editing` turns drags into changes, `map`
 draws, and `ui` has the page's state and views. `odd_fields.tests` checks the rules on generated
-fields, `ribbons.tests` tries to give plots tails, and `narrow_roads.tests` tries to lead roads
-through gaps that are too narrow for them.
+fields, `ribbons.tests` tries to give plots tails, `narrow_roads.tests` tries to lead roads through
+gaps that are too narrow for them, and `road_ends.tests` ends them near corners.
 
 The page uses Stet's look, data_table, gestures, undo, uploads, icons and widgets. It leaves these:
 

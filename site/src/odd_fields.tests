@@ -98,6 +98,35 @@ fn is_cut_off_at_a_slant(plan: Plan, road: Road, spot: Point) -> Bool {
   })
 }
 
+// Follows the boundary from each side that a road meets at 30° or more, toward each of its edges.
+// This gives the further sides that are at 30° or more too, and that keep heading the same way.
+fn further_sides(plan: Plan, road: Road) -> List<Segment> {
+  line = lengthened(road.centre_line(), 1, 1)
+  var found = List<Segment>()
+  for sides in [ring(plan.corners), ring(plan.corners).reversed()] {
+    for i, met in sides {
+      sine = line.direction().cross(met.direction())
+      if met.gap_to(line).length() >= 0.05 or sine.abs() < 0.499 { continue }
+      for step in 1..sides.size {
+        next = sides[(i + step) % sides.size]
+        if line.direction().cross(next.direction()) * sine / sine.abs() < 0.499 { break }
+        found.push(next)
+      }
+    }
+  }
+
+  found
+}
+
+// Whether a spot is straight out beyond one of those, and close to it.
+fn is_cut_off_further_on(plan: Plan, road: Road, spot: Point) -> Bool {
+  reach = road.centre_line().direction() * (2.0 * to_float(road.width))
+  further_sides(plan, road).any(side => {
+    side.crossing(segment(spot - reach, spot + reach)) is not none
+      and field.outward(plan.corners, side).dot(spot - side.from) > -0.05
+  })
+}
+
 // The parts of a line that are over a neighbour's land.
 fn trespasses(plan: Plan, line: Segment) -> List<Segment> {
   crossings = ring(plan.corners).filter_map(side => line.crossing(side))
@@ -114,6 +143,7 @@ fn taped_width(plan: Plan, road: Road, line: Segment) -> F64 {
     spot = line.point_at(F64(step) / 2.0 + 0.2371)
     lost = trespasses(plan, segment(spot - half, spot + half))
       .filter(part => not is_cut_off_at_a_slant(plan, road, part.middle()))
+      .filter(part => not is_cut_off_further_on(plan, road, part.middle()))
     least = min(least, width - lost.sum(part => part.length()))
   }
 

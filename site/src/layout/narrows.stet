@@ -89,11 +89,12 @@ fn find_bites(
     to = point(line.along(part.to), line.leftward(part.to))
     is_scrap = max(from.y.abs(), to.y.abs()) > width / 2.0 - give
       and part.length() < to_float(plan.standards.min_frontage)
-    Bite { edge: segment(from, to), is_excused: ends.any(end => end.excuses(part, is_scrap)) }
+    is_excused = ends.any(end => end.cuts.has(side) or end.excuses(part, is_scrap))
+    Bite { edge: segment(from, to), is_excused }
   })
 }
 
-// The ground on the field's side of each side that may cut a line's road off.
+// The ground on the field's side of each side that a line meets steeply at its ends.
 pub fn mouths_of(plan: Plan, line: Segment) -> List<HalfPlane> {
   sides = field.sides_anticlockwise(plan.corners)
   [Ending(sides, line), Ending(sides, line.reversed())].flat_map(
@@ -101,16 +102,42 @@ pub fn mouths_of(plan: Plan, line: Segment) -> List<HalfPlane> {
   )
 }
 
+// The parts of the boundary that cut across the ends of a line's road.
+pub fn cuts_of(plan: Plan, line: Segment, width: F64) -> List<Segment> {
+  sides = field.sides_anticlockwise(plan.corners)
+  road = band(lengthened(line, width, width), width).fences()
+  [Ending(sides, line), Ending(sides, line.reversed())].flat_map(
+    end => end.cuts.filter_map(side => trimmed_line(side, road))
+  )
+}
+
 // The far end of a line, and the sides that it leaves the field by. At a corner there are two.
-data Ending { line: Segment, exits: List<Segment> }
+data Ending {
+  line: Segment,
+  exits: List<Segment> = [],
+  cuts: List<Segment> = [],  // Each steep exit, and the steep sides that follow on from it.
+}
 
 fn Ending.new(sides: [Segment], line: Segment) -> Ending {
   ahead = segment(line.to, line.point_at(line.length() + 1.0))
-  exits = sides.filter(side => {
-    line.direction().cross(side.direction()) > 0.0 and side.gap_to(ahead).length() < slack
-  })
+  var ending = Ending { line }
+  for i, side in sides {
+    if ending.slant(side) <= 0.0 or side.gap_to(ahead).length() >= slack { continue }
+    ending.exits.push(side)
+    if not ending.is_steep(side) { continue }
+    ending.cuts.push(side)
 
-  Ending { line, exits }
+    // A side that turns back from the road's edge has a negative slant, so it isn't steep.
+    others = sides[i + 1..] + sides[..i]
+    for way_round in [others, others.reversed()] {
+      for next in way_round {
+        if not ending.is_steep(next) { break }
+        ending.cuts.push(next)
+      }
+    }
+  }
+
+  ending
 }
 
 // The sine of the angle at which the line heads out through a side, or in if it's negative.
@@ -118,9 +145,8 @@ fn Ending.slant(self, side: Segment) -> F64 { @line.direction().cross(side.direc
 
 fn Ending.is_steep(self, side: Segment) -> Bool { @slant(side) >= steep }
 
-// A side that's met steeply may cut the road off. So may the boundary on or beyond that side's
-// line, if it's steep too, or if it only closes off a scrap by the kerb that's too short to front a
-// plot.
+// Besides its cuts, a road may be cut off by the boundary on or beyond the line of a steep exit.
+// That has to be steep too, or only close off a scrap by the kerb that's too short to front a plot.
 fn Ending.excuses(self, part: Segment, is_scrap: Bool) -> Bool {
   is_beyond_exit = @exits.any(exit => {
     @is_steep(exit) and max(exit.leftward(part.from), exit.leftward(part.to)) < slack

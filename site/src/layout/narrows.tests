@@ -42,13 +42,25 @@ test "a road that stops short of a slanting side is narrow, unless it's paved up
   expect on(yard, (22, 2), (70, 50)) == ["0.0 1.6 7.3"]
 }
 
-test "the side that a road ends at excuses no other side" {
+test "the side that a road ends at excuses no side that runs along it" {
   expect on(yard, (0, 0), (50, 50)) == []
-  expect on(yard, (2, 0), (52, 50)) == ["0.0 1.6 7.3"]
+  expect on(yard, (2, 0), (52, 50)) == []
   for west in [-60.0, 30.0] {
     expect on(points([(0, 0), (200, 0), (200, 40), (west, 40)]), (0, 0), (200, 0))
       == ["0.0 200.0 4.5"]
   }
+}
+
+test "a further side may cut a road off at 30°, but not at 29°" {
+  expect on(yard, (2, 0), (52, 86.6)) == []
+  expect on(yard, (2, 0), (52, 90.2)) == ["0.0 3.8 6.8"]
+}
+
+test "no side is excused after one that runs along the road, or turns back" {
+  along = points([(0, 0), (52, 0), (52, 1), (62, 11), (62, 70), (0, 70)])
+  back = points([(0, 0), (52, 0), (51, 1), (61, 11), (62, 70), (0, 70)])
+  expect on(along, (50, 0), (50, 70)) == ["0.0 3.4 6.5"]
+  expect on(back, (50, 0), (50, 70)) == ["0.0 4.4 5.5"]
 }
 
 test "a corner in the middle of a straight side changes nothing" {

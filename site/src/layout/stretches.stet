@@ -9,7 +9,7 @@ import ../geometry/segment { Segment, chain, ring, segment }
 import ../plan/field { Corners, slack }
 import ../plan/plan { Plan, to_float }
 import ../rules/network { Joins, Network }
-import ./narrows { Narrow, allowance, find_narrows, mouths_of }
+import ./narrows { Narrow, allowance, cuts_of, find_narrows, mouths_of }
 
 const min_length = 1.0
 
@@ -19,8 +19,9 @@ const longest_run_on = 30.0
 // A road's surface runs on past the ends of its line. Beyond these fences it isn't whole, and so
 // it's no way onto another road.
 data Ends {
-  mouths: List<HalfPlane> = [],     // The sides that may cut it off.
+  mouths: List<HalfPlane> = [],     // The sides that its line meets steeply.
   cut_bends: List<HalfPlane> = [],  // The start of each bend whose outer corner is off our land.
+  cuts: List<Segment> = [],         // The boundary that cuts it off, at a mouth and on from there.
 }
 
 // A part of a road that's in the field. It takes land and is paid for, however narrow it is.
@@ -61,6 +62,7 @@ pub fn pave(plan: Plan, field_land: Region) -> List<Paving> {
       ends = Ends {
         mouths: mouths_of(plan, line),
         cut_bends: [line, line.reversed()].filter_map(way => cut_bend(plan, way, width)),
+        cuts: cuts_of(plan, line, width),
       }
 
       pavings.push(Paving { road: index, line, width, surface, ends, narrows })
@@ -144,12 +146,35 @@ fn Stretch.is_stub(self) -> Bool {
     (start, end) = (max(start, @line.along(kerb.from)), min(end, @line.along(kerb.to)))
   }
 
+  for cut in @ends.cuts {
+    (from, to) = (@line.along(cut.from), @line.along(cut.to))
+    if @line.direction().cross(cut.direction()) > 0.0 {
+      end = min(end, min(from, to))
+    } else {
+      start = max(start, max(from, to))
+    }
+  }
+
   end - start < @width - allowance
 }
 
-// An entrance may be just round a slight bend in the boundary, but not out along a strip.
+// An entrance may be just round a slight bend in the boundary, or where the boundary cuts the road
+// off, but not out along a strip.
 fn Stretch.opens_onto(self, gate: Point) -> Bool {
-  @surface.contains(gate) and @ends.mouths.all(mouth => mouth.excess(gate) < 1.0)
+  if not @surface.contains(gate) { return false }
+  @ends.mouths.all(mouth => mouth.excess(gate) < 1.0)
+    or @ends.cuts.any(cut => cut.distance_to(gate) < slack) and @leads_straight_in_from(gate)
+}
+
+// It doesn't if the gate is up a spike of the field, with a neighbour's land in between.
+fn Stretch.leads_straight_in_from(self, gate: Point) -> Bool {
+  way = segment(
+    gate,
+    gate + @line.direction() * (@line.along(@line.nearest_to(gate)) - @line.along(gate)),
+  )
+  @surface.sides()
+    .filter_map(side => side.crossing(way))
+    .all(spot => spot.distance_to(gate) < slack)
 }
 
 // Where a road turns narrow, all its width has to be on the other road. Otherwise a side road would

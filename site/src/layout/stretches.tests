@@ -88,3 +88,19 @@ test "an entrance on a strip that's paved past a road's end doesn't lead onto th
   expect reached_in(Plan { ..plan, entrance: point(50, 37) }) == [true]
   expect reached_in(Plan { ..plan, entrance: point(57, 38) }) == [false]
 }
+
+test "an entrance on a further side that cuts a road off leads onto it, unless it's up a spike" {
+  for (next, is_open) in [((54.0, 41.0), true), ((50.0, 36.5), false)] {
+    corners = points([(0, 0), (50, 0), (50, 36), (54, 39), next, (50, 70), (0, 70)])
+    plan = Plan { ..oblong([road((0, 35), (50, 35), width: 9)]), corners }
+    expect reached_in(Plan { ..plan, entrance: point(53.2, 38.4) }) == [is_open]
+  }
+}
+
+test "a stub is measured up to every side that cuts it off" {
+  corners = points([(0, 6), (6, 0), (70, 0), (70, 70), (0, 70)])
+  for (north, leads_on) in [(12.5, false), (13.0, true)] {
+    stretches = stretches_of(Plan { ..oblong([road((6.5, 0), (6.5, north), width: 9)]), corners })
+    expect stretches[0].is_stub() == not leads_on
+  }
+}

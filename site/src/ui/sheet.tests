@@ -1,5 +1,6 @@
 import test_tabs { css }
-import ../helpers { points, road, strip }
+import ../geometry/point { point }
+import ../helpers { points, rectangle, road, strip }
 import ../page_helpers { drag, edges_of, open_plan, saved_plan, simple_plan, text_of }
 import ../plan/plan { Plan }
 
@@ -100,4 +101,12 @@ test "the draft gives a plain width only for a road that has it" {
     "Road B has 7.0 m of its 10.0 m width in the field, at its narrowest.",
     "Road C is outside the field.",
   ]
+}
+
+test "a road that's only cut off beside a corner has no warning, and its plain width" {
+  tab = open_plan(rectangle(point(48, 0), [road((48, 0), (158, 110), width: 9)]))
+  expect tab.count(css("#map .plot")) == 16 and tab.count(css("aside .warnings li")) == 0
+  tab.click("See the draft")
+  expect tab.texts(css(".assumptions li"))[2..] == ["Road A is 9.0 m wide."]
+  expect text_of(tab, ".sheet .road-name") == "Road A"
 }
