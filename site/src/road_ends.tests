@@ -94,9 +94,7 @@ fn survey(plan: Plan) -> (F64, Bool) {
   (paving.narrows.map(it => it.width).min() else 9.0, connect(stretches, plan.gate()).reaches(main))
 }
 
-test "a road that's only cut off has its width, and an entrance anywhere across its end" (
-  seed: u32,
-) {
+fn check_cut_off_road(seed: u32) {
   var rng = random.new(seed)
   (west, east) = (jagged_front(edit rng, -1, 8), jagged_front(edit rng, 1, 8))
   front = west.reversed() + [point(0, 0)] + east
@@ -104,6 +102,16 @@ test "a road that's only cut off has its width, and an entrance anywhere across 
   entrance = chain(front)
     .filter_map(side => side.crossing(segment(point(across, -20), point(across, 20))))[0]
   expect survey(fronted_plan(edit rng, front, entrance)) == (9.0, true)
+}
+
+test "a road that's only cut off has its width, and an entrance anywhere across its end" (
+  seed: u32,
+) {
+  check_cut_off_road(seed)
+}
+
+test "an entrance connects where two sides are within a hair of being in line" {
+  check_cut_off_road(15_638_022)
 }
 
 test "a side along a road makes it narrow, whatever cuts it off on the way there" (seed: u32) {
