@@ -158,23 +158,20 @@ fn Stretch.is_stub(self) -> Bool {
   end - start < @width - allowance
 }
 
-// An entrance may be just round a slight bend in the boundary, or where the boundary cuts the road
-// off, but not out along a strip.
+// An entrance may be just round a slight bend in the boundary, but not out along a strip.
 fn Stretch.opens_onto(self, gate: Point) -> Bool {
-  if not @surface.contains(gate) { return false }
-  @ends.mouths.all(mouth => mouth.excess(gate) < 1.0)
-    or @ends.cuts.any(cut => cut.distance_to(gate) < slack) and @leads_straight_in_from(gate)
+  @surface.contains(gate) and @ends.mouths.all(mouth => mouth.excess(gate) < 1.0)
+    or @is_cut_off_at(gate)
 }
 
-// It doesn't if the gate is up a spike of the field, with a neighbour's land in between.
-fn Stretch.leads_straight_in_from(self, gate: Point) -> Bool {
-  way = segment(
-    gate,
-    gate + @line.direction() * (@line.along(@line.nearest_to(gate)) - @line.along(gate)),
-  )
-  @surface.sides()
-    .filter_map(side => side.crossing(way))
-    .all(spot => spot.distance_to(gate) < slack)
+// Whether a spot is where the boundary cuts across the road's end. One that's up a spike of the
+// field isn't, since a neighbour's land is between it and the rest of the road.
+fn Stretch.is_cut_off_at(self, spot: Point) -> Bool {
+  if not @ends.cuts.any(cut => cut.distance_to(spot) < slack) { return false }
+  if not @surface.meets(segment(spot, spot)) { return false }
+  abreast = @line.nearest_to(spot) + @line.direction().turned_left() * @line.leftward(spot)
+  crossings = @surface.sides().filter_map(side => side.crossing(segment(spot, abreast)))
+  crossings.all(crossing => crossing.distance_to(spot) < slack)
 }
 
 // Where a road turns narrow, all its width has to be on the other road. Otherwise a side road would
