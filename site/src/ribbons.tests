@@ -19,7 +19,9 @@ fn horseshoe() -> Plan {
 }
 
 fn check_no_tails(draft: Draft) {
-  for plot in draft.plots() { expect taped_tail(plot.parcel.land) <= 5.0 }
+  for plot in draft.plots() {
+    expect taped_tail(plot.parcel.land) <= 5.0 and plot.parcel.land.patches().size == 1
+  }
 }
 
 // A plot's west, south, east and north edges, and how many sides it has.
@@ -126,4 +128,8 @@ fn street_plan(seed: u32, is_square: Bool) -> Plan {
 test "no plot has a tail, however the streets are laid" (seed: u32, is_square: Bool) {
   set_time_limit(120s)
   check_no_tails(Draft(street_plan(seed, is_square)))
+}
+
+test "no crumb of a ribbon stays in the plot that it was cut from" {
+  check_no_tails(Draft(street_plan(each(11_535, 21_278, 25_762), false)))
 }
