@@ -101,7 +101,7 @@ fn are_joined(a: Polygon, b: Polygon) -> Bool {
 }
 
 // The parts' edges that are on the outline, each with the land on its left.
-fn Region.outer_edges(self) -> List<Segment> {
+pub fn Region.outer_edges(self) -> List<Segment> {
   parts = @solid_parts()
   parts.flat_map(part => {
     nearby = parts

@@ -4,7 +4,6 @@
 // taken for a tail if it's 10 m round or more, as any that's over 5 m long is, however it bends.
 import ../geometry/footprint { Footprint }
 import ../geometry/point { Point }
-import ../geometry/polygon { HalfPlane, Polygon }
 import ../geometry/region { Region }
 import ../geometry/segment { Segment }
 
@@ -14,7 +13,7 @@ pub const tail_length = 5
 // The square is this much smaller, so that an arm of just the right width leaves it a track.
 const give = 0.0001
 
-// A side may be this far out of true, since edges that are all but in line are joined into one.
+// Lengths round an outline may be out by this much, since its tiniest edges are dropped.
 const waver = 0.005
 
 // A ribbon along a winding boundary has dozens of sides, and trying them all would hold up a drag.
@@ -25,6 +24,9 @@ pub fn find_tails(land: Region) -> List<Region> {
   sides = land.sides().sorted_by(side => -side.length())
   if not sides.any(side => sides.any(other => may_pinch(side, other))) { return [] }
   solid = Region { parts: land.solid_parts() }
+
+  // The sides can be a millimetre inside these, which would leave slivers that no square covers.
+  edges = land.outer_edges()
   var tails: List<Region> = [solid], tried = List<Point>()
   for side in sides {
     if tried.size == most_headings { break }
@@ -33,7 +35,7 @@ pub fn find_tails(land: Region) -> List<Region> {
     if not tails.any(tail => tail.meets(side)) { continue }
     tried.push(heading)
     square = Footprint { heading, width: F64(tail_width) - give, depth: F64(tail_width) - give }
-    places = square.places(solid, sides)
+    places = square.places(solid, edges)
     tails = tails.flat_map(tail => uncovered(tail, square, places).patches()).filter(is_long)
   }
 
@@ -48,21 +50,12 @@ fn may_pinch(side: Segment, other: Segment) -> Bool {
     and side.gap_to(other).length() < 1.5 * F64(tail_width)
 }
 
-// What a square doesn't cover from any of its places, apart from slivers along a wavering side.
+// The land that a square doesn't cover from any of its places.
 fn uncovered(land: Region, square: Footprint, places: Region) -> Region {
   var bare = land
-  for place in places.parts {
-    fences = square.swept_over(place.corners)
-    loose = fences.map(fence => HalfPlane { ..fence, limit: fence.limit + waver })
-    bare.parts = bare.without(fences).parts.flat_map(part => {
-      if is_sliver(part) { part.without(loose) } else { [part] }
-    })
-  }
-
+  for place in places.parts { bare = bare.without(square.swept_over(place.corners)) }
   bare
 }
-
-fn is_sliver(part: Polygon) -> Bool { part.area() < waver * part.bounds.size().length() }
 
 fn is_long(piece: Region) -> Bool {
   piece.sides().sum(side => side.length()) > 2.0 * F64(tail_length) - waver
