@@ -47,9 +47,10 @@ are experimental, and it has only been tried in Chromium.
 **No plot that counts owes any of its area or frontage to a tail.**
 
 - A *tail* is a part of a plot that's under 2 m wide for more than 5 m of its length. It may be
-  straight, bent or tapering, or a strip between two wider parts. An L with wide enough arms is fine.
+  straight, bent or tapering, or a strip between two wider parts. An L with wide arms is fine.
 - The ribbon is left out, and the boundary slides on to make up the area, if the row has the land.
-  The ribbon is left over, unless another plot can take it without having a tail.
+  The ribbon is left over, unless another plot can take it without having a tail. A row that needed
+  the ribbon to make up its last plot has one plot fewer.
 - The check errs on the careful side. Land is wide enough where a 2 m square can be laid on it, and
   a piece that no square covers is a tail if it's 10 m round or more. So:
   - A strip can be a tail once its length and width add up to 5 m. That's from just over 3 m long.
@@ -131,7 +132,8 @@ or printed are only tested.
   does a stub lead on to other roads, unless it's at the entrance. That's a piece which is cut off,
   and is whole for less than its width.
 - The room to turn from one road into another isn't measured. So two roads that meet right on the
-  boundary are joined, as are two that are linked sideways by a very short one.
+  boundary are joined, even at a corner that pinches the field. So are two that are linked sideways
+  by a very short one.
 - A gap in the field that's under 10 cm wide, and exactly square across a road, isn't noticed.
 
 ## The code
