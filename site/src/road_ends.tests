@@ -4,7 +4,7 @@ import random
 import ./geometry/point { Point, point }
 import ./geometry/region { Region }
 import ./geometry/segment { chain, segment }
-import ./helpers { points, road }
+import ./helpers { points, rectangle, road }
 import ./layout/advice { warnings, width_words }
 import ./layout/draft { Draft }
 import ./layout/stretches { connect, pave }
@@ -51,6 +51,12 @@ test "a lane that's narrower than the road is still no way in" {
     == (0, "Road A has 4.0 m of its 9.0 m width in the field, at its narrowest.")
 }
 
+test "a road that starts a few centimetres outside the field is only cut off" {
+  start = each(-0.04, -0.05, -0.06, -0.09, -0.1)
+  draft = Draft(rectangle(point(75, 0), [road((75, start), (95, 90), width: 9)]))
+  expect outcome(draft) == (13, plain_width) and warnings(draft) == []
+}
+
 // A field's front, from (0, 0) to the east if `hand` is 1, or to the west if it's -1. Every side is
 // at 30° or more to north, and the last ends `reach` metres out.
 fn jagged_front(edit rng: random.Rng, hand: F64, reach: F64) -> List<Point> {
@@ -92,6 +98,20 @@ fn survey(plan: Plan) -> (F64, Bool) {
   stretches = paving.stretches()
   main = stretches.find_where(it => it.line.length() > 25.0) else panic("that's in the open")
   (paving.narrows.map(it => it.width).min() else 9.0, connect(stretches, plan.gate()).reaches(main))
+}
+
+test "a road ends at a side from every centimetre, between 1 m short of it and 1 m past it" {
+  angle = each(30.0, 45.0, 77.0, 90.0, 150.0) * pi / 180.0
+  (gate, inward) = (point(75, 0), point(angle.cos(), angle.sin()))
+  var missed = List<Int>()
+  for centimetres in -100..=100 {
+    (near, far) = (gate + inward * (F64(centimetres) / 100.0), gate + inward * 60.0)
+    for way in [Road { from: near, to: far }, Road { from: far, to: near }] {
+      if survey(rectangle(gate, [way])) != (9.0, true) { missed.push(centimetres) }
+    }
+  }
+
+  expect missed == []
 }
 
 fn check_cut_off_road(seed: u32) {

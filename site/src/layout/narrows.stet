@@ -122,7 +122,7 @@ fn Ending.new(sides: [Segment], line: Segment) -> Ending {
   ahead = segment(line.to, line.point_at(line.length() + 1.0))
   var ending = Ending { line }
   for i, side in sides {
-    if ending.slant(side) <= 0.0 or side.gap_to(ahead).length() >= slack { continue }
+    if ending.slant(side) <= 0.0 or side.gap_to(ahead).length() >= slack + give { continue }
     ending.exits.push(side)
     if not ending.is_steep(side) { continue }
     ending.cuts.push(side)

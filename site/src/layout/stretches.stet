@@ -9,7 +9,7 @@ import ../geometry/segment { Segment, chain, ring, segment }
 import ../plan/field { Corners, slack }
 import ../plan/plan { Plan, to_float }
 import ../rules/network { Joins, Network }
-import ./narrows { Narrow, allowance, cuts_of, find_narrows, mouths_of }
+import ./narrows { Narrow, allowance, cuts_of, find_narrows, mouths_of, steep }
 
 const min_length = 1.0
 
@@ -194,7 +194,8 @@ fn parts_in_field(corners: Corners, line: Segment) -> List<Segment> {
     ring(corners).filter_map(side => line.crossing(side)).sorted_by(spot => line.along(spot))
   var parts = List<Segment>()
   for part in chain([line.from] + crossings + [line.to]) {
-    if not is_in_field(corners, part.middle()) { continue }
+    // A tip that pokes out of the field can have its middle on the boundary, and its end beyond.
+    if not [part.middle(), part.from, part.to].all(spot => is_in_field(corners, spot)) { continue }
     if edit parts.last() is some(last) and last.to == part.from {
       last.to = part.to
     } else {
@@ -209,8 +210,9 @@ fn is_in_field(corners: Corners, spot: Point) -> Bool {
   encloses(corners, spot) or field.nearest_side(corners, spot).distance_to(spot) < slack
 }
 
+// This looks far enough ahead to be clear of a steep side that's a metre on.
 fn ends_at_boundary(corners: Corners, line: Segment) -> Bool {
-  not is_in_field(corners, line.point_at(line.length() + 1.0))
+  not is_in_field(corners, line.point_at(line.length() + 1.0 + slack / steep))
 }
 
 // How far the surface goes past the end of a line, to meet a slanting boundary or to fill a bend.
