@@ -3,7 +3,7 @@ import math { pi }
 import random
 import ./geometry/point { Point, point }
 import ./plan/field
-import ./plan/plan { Plan, Road, Standards }
+import ./plan/plan { Metres, Plan, Road, Standards }
 
 // A star of up to 11 corners. On a coarse grid, roads often meet, overlap or lie along a side.
 pub fn odd_plan(seed: u32, is_on_grid: Bool) -> Plan? {
@@ -36,4 +36,43 @@ pub fn odd_plan(seed: u32, is_on_grid: Bool) -> Plan? {
 
 fn rounded(spot: Point, step: F64) -> Point {
   point((spot.x / step).round(), (spot.y / step).round()) * step
+}
+
+// An odd plan whose widths and standards vary too. Some of its roads end within a metre of the
+// boundary, and most of those within a few centimetres, on either side of it.
+pub fn varied_plan(seed: u32, is_on_grid: Bool) -> Plan? {
+  plan = try odd_plan(seed, is_on_grid)
+  var rng = random.new(Int(seed) + 1)
+  var roads = List<Road>()
+  for i, road in plan.roads {
+    from = if i == 0 { off_by_a_little(edit rng, road.from) } else { road.from }
+    edge = off_by_a_little(edit rng, field.nearest_on_boundary(plan.corners, road.to))
+    to = if rng.below(3) == 0 { edge } else { road.to }
+    roads.push(Road { from, to, width: metres_between(edit rng, 3, 14) })
+  }
+
+  Plan {
+    ..plan,
+    corners: if rng.below(2) == 0 { plan.corners } else { plan.corners.reversed() },
+    roads,
+    bank_width: metres_between(edit rng, 1, 10),
+    water_point_size: metres_between(edit rng, 1, 30),
+    standards: Standards {
+      plot_area: plan.standards.plot_area,
+      min_frontage: metres_between(edit rng, 4, 16),
+      max_depth: metres_between(edit rng, 20, 45),
+      house_width: metres_between(edit rng, 4, 10),
+      house_depth: metres_between(edit rng, 4, 14),
+      setback: metres_between(edit rng, 0, 3),
+    },
+  }
+}
+
+fn off_by_a_little(edit rng: random.Rng, spot: Point) -> Point {
+  spread = if rng.below(4) == 0 { 2.0 } else { 0.25 }
+  (spot + point(rng.float() - 0.5, rng.float() - 0.5) * spread).to_centimetre()
+}
+
+fn metres_between(edit rng: random.Rng, least: Int, most: Int) -> Metres {
+  Metres.units(10 * least + rng.below(10 * (most - least) + 1))
 }

@@ -6,6 +6,7 @@ import ./geometry/segment { Segment, chain, ring, segment }
 import ./layout/advice { warnings }
 import ./layout/draft { Draft }
 import ./layout/layout { Layout }
+import ./odd_plans { varied_plan }
 import ./plan/field
 import ./plan/plan { Plan, Road, road_letter, to_float }
 
@@ -99,4 +100,12 @@ fn check_stated_widths(draft: Draft) {
 pub fn check_road_widths(draft: Draft) {
   check_width_of_ways_in(draft.plan, draft.layout)
   check_stated_widths(draft)
+}
+
+test "roads of any width have what's said of them, wherever they end" (
+  seed: u32,
+  is_on_grid: Bool,
+) {
+  set_time_limit(120s)
+  check_road_widths(Draft(varied_plan(seed, is_on_grid) else return))
 }

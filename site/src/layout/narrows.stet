@@ -33,7 +33,7 @@ pub fn find_narrows(
   surface: Region,
 ) -> List<Narrow> {
   bites = find_bites(plan, line, extent, width, surface)
-  marks = bites.flat_map(bite => [bite.edge.from.x, bite.edge.to.x]).sorted()
+  marks = find_marks(bites, width)
   least = width - allowance - give
   var narrows = List<Narrow>()
 
@@ -41,7 +41,8 @@ pub fn find_narrows(
   for i in 1..marks.size {
     (start, end) = (marks[i - 1], marks[i])
     if end - start < 1e-6 { continue }
-    (first, last) = widths_between(bites, width, start, end)
+    (first, last) = lanes_between(bites, width, start, end).max_by(lane => lane.0 + lane.1)
+      else panic("the field is on the inside of both kerbs")
     if min(first, last) >= least { continue }
     turning = start + (end - start) * (least - first) / (last - first)
     add_narrow(edit narrows, Narrow {
@@ -52,6 +53,25 @@ pub fn find_narrows(
   }
 
   narrows
+}
+
+// The places where a bite starts or ends, or where one lane becomes wider than another.
+fn find_marks(bites: [Bite], width: F64) -> List<F64> {
+  ends = bites.flat_map(bite => [bite.edge.from.x, bite.edge.to.x]).sorted()
+  var swaps = List<F64>()
+  for i in 1..ends.size {
+    (start, end) = (ends[i - 1], ends[i])
+    if end - start < 1e-6 { continue }
+    lanes = lanes_between(bites, width, start, end)
+    for lane in lanes {
+      for other in lanes {
+        (lead, lag) = (lane.0 - other.0, other.1 - lane.1)
+        if lead > give and lag > give { swaps.push(start + (end - start) * lead / (lead + lag)) }
+      }
+    }
+  }
+
+  (ends + swaps).sorted()
 }
 
 fn add_narrow(edit narrows: List<Narrow>, narrow: Narrow) {
@@ -80,7 +100,7 @@ fn find_bites(
 
     // Past a side that it slips out by, a road is outside the field, and not just narrow.
     for end in ends {
-      if end.exits.has(side) and not end.is_steep(side) {
+      if end.slips_out() {
         part = try trimmed_line(part, [HalfPlane.up_to(end.line.to, end.line.direction())])
       }
     }
@@ -122,7 +142,7 @@ fn Ending.new(sides: [Segment], line: Segment) -> Ending {
   ahead = segment(line.to, line.point_at(line.length() + 1.0))
   var ending = Ending { line }
   for i, side in sides {
-    if ending.slant(side) <= 0.0 or side.gap_to(ahead).length() >= slack + give { continue }
+    if ending.slant(side) <= 0.0 or side.gap_to(ahead).length() >= slack { continue }
     ending.exits.push(side)
     if not ending.is_steep(side) { continue }
     ending.cuts.push(side)
@@ -145,6 +165,14 @@ fn Ending.slant(self, side: Segment) -> F64 { @line.direction().cross(side.direc
 
 fn Ending.is_steep(self, side: Segment) -> Bool { @slant(side) >= steep }
 
+// Whether it leaves by a side that it has been running beside, and so is narrow by then.
+fn Ending.slips_out(self) -> Bool {
+  @exits.any(exit => {
+    not @is_steep(exit)
+      and min(@line.along(exit.from), @line.along(exit.to)) < @line.length() - slack
+  })
+}
+
 // Besides its cuts, a road may be cut off by the boundary on or beyond the line of a steep exit.
 // That has to be steep too, or only close off a scrap by the kerb that's too short to front a plot.
 fn Ending.excuses(self, part: Segment, is_scrap: Bool) -> Bool {
@@ -155,9 +183,9 @@ fn Ending.excuses(self, part: Segment, is_scrap: Bool) -> Bool {
   is_beyond_exit and (@is_steep(part) or is_scrap and @slant(part) > 0.0)
 }
 
-// The road's width at two neighbouring marks. It's the widest unbroken lane of the field, and one
-// that's cut off at a slant is taken to be whole on that side.
-fn widths_between(bites: [Bite], width: F64, start: F64, end: F64) -> (F64, F64) {
+// The width of each unbroken lane of the field, at two neighbouring marks. One that's cut off at a
+// slant is taken to be whole on that side.
+fn lanes_between(bites: [Bite], width: F64, start: F64, end: F64) -> List<(F64, F64)> {
   middle = (start + end) / 2.0
   here = bites
     .filter(bite => (bite.edge.from.x < middle) != (bite.edge.to.x < middle))
@@ -179,7 +207,7 @@ fn widths_between(bites: [Bite], width: F64, start: F64, end: F64) -> (F64, F64)
     }
   }
 
-  lanes.max_by(lane => lane.0 + lane.1) else panic("the field is on the inside of both kerbs")
+  lanes
 }
 
 fn offset_at(edge: Segment, along: F64) -> F64 {

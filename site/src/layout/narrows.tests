@@ -94,3 +94,19 @@ test "a strip past a road's end is narrow if it's long enough to front a plot" {
   plan = Plan { ..oblong([road((0, 35), (50, 35), width: 12)]), corners: ell }
   expect narrows_in(plan) == ["50.0 62.0 5.0"]
 }
+
+// A wedge of a neighbour's land comes in from the south-east, with its tip at 50 m east.
+fn wedged(tip_north: F64, east_north: F64) -> List<Point> {
+  points([(0, 0), (87, 0), (50, tip_north), (100, east_north), (100, 70), (0, 70)])
+}
+
+test "a strip that could front a plot is narrow, however near the corner its road ends" {
+  (tip, least) = each((34.9, "3.7"), (35.0, "3.6"), (35.1, "3.5"))
+  plan = Plan { ..oblong([road((0, 35), (50, 35), width: 12)]), corners: wedged(tip, 45) }
+  expect narrows_in(plan) == ["50.0 62.0 {least}"]
+}
+
+test "the least width is that of the wider lane, and not of one that tapers to nothing" {
+  expect on(wedged(37, 37), (0, 35), (100, 35)) == ["50.0 61.0 2.5"]
+  expect on(wedged(37, 27), (0, 35), (100, 35))[0] == "50.0 60.0 3.2"
+}

@@ -190,12 +190,16 @@ fn Stretch.runs_onto(self, other: Stretch) -> Bool {
 }
 
 fn parts_in_field(corners: Corners, line: Segment) -> List<Segment> {
-  crossings =
-    ring(corners).filter_map(side => line.crossing(side)).sorted_by(spot => line.along(spot))
+  // The line is parted at each corner that it touches too, or that could pass for a part's middle.
+  touches = corners.filter(it => line.distance_to(it) < slack).map(it => line.nearest_to(it))
+  marks = touches + ring(corners).filter_map(side => line.crossing(side))
   var parts = List<Segment>()
-  for part in chain([line.from] + crossings + [line.to]) {
-    // A tip that pokes out of the field can have its middle on the boundary, and its end beyond.
+  for part in chain([line.from] + marks.sorted_by(spot => line.along(spot)) + [line.to]) {
     if not [part.middle(), part.from, part.to].all(spot => is_in_field(corners, spot)) { continue }
+
+    // A tip that pokes out is left off, so that the road ends at the side which it leaves by.
+    is_tip = min(line.from.distance_to(part.to), part.from.distance_to(line.to)) < min_length
+    if is_tip and not encloses(corners, part.middle()) { continue }
     if edit parts.last() is some(last) and last.to == part.from {
       last.to = part.to
     } else {

@@ -45,6 +45,13 @@ test "a road that crosses a neighbour's land gives no way in to the far side" {
   expect not stretches_of(plan)[0].surface.contains(point(53, 35))
 }
 
+test "a spike of the field that touches a road half way over a neighbour's land doesn't carry it" {
+  gap = points([(60, 70), (60, 20), (50, 34.98), (40, 20), (40, 70)])
+  corners = points([(0, 70), (0, 0), (100, 0), (100, 70)]) + gap
+  plan = Plan { ..oblong([road((0, 35), (100, 35))]), corners }
+  expect pave(plan, Region.inside(plan.corners)).map(it => it.line.length().round()) == [40, 40]
+}
+
 test "the outside of a bend is filled" {
   stretches = stretches_of(oblong([main_road, road((60, 35), (60, 60))]))
   expect stretches[0].surface.contains(point(64.9, 30.1))
