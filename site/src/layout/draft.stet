@@ -4,7 +4,7 @@ import ../geometry/segment { chain }
 import ../plan/plan { Plan }
 import ../rules/account { Account, nearest_square_metre }
 import ../rules/allotment { Plot, Reject }
-import ../rules/costs { Bill, Quantities }
+import ../rules/costs { Bill, Quantities, is_bill_for }
 import ./layout { Layout, lay_out }
 import ./stretches { Paving }
 
@@ -19,13 +19,20 @@ pub type Draft {
   claim @layout.allotment.standards == @plan.standards
   claim @bill.shares.size == @layout.allotment.plots.size
   claim @account.field_area == nearest_square_metre(@layout.ground.field_area)
+  // The bill is at the committee's own prices, for these roads and these plots.
+  claim is_bill_for(@bill, @plan.prices, @quantities)
+  claim @quantities.plots == @layout.allotment.plots.size
+  claim @quantities.road_metres == metres_of(@layout.pavings)
+  claim @quantities.culverts == @layout.pavings.sum(paving => culverts_under(paving, @plan))
 
 pub fn Draft.new(plan: Plan) -> Draft {
+  claim identical(result.plan, plan)
+
   layout = lay_out(plan)
   (plots, pavings) = (layout.allotment.plots, layout.pavings)
   account = Account(layout.ground, plots.map(plot => plot.parcel.id))
   quantities = Quantities {
-    road_metres: pavings.sum(paving => paving.line.length()).round().to_int_clamped(0, 1 << 32),
+    road_metres: metres_of(pavings),
     culverts: pavings.sum(paving => culverts_under(paving, plan)),
     plots: plots.size,
   }
@@ -35,6 +42,10 @@ pub fn Draft.new(plan: Plan) -> Draft {
 
 pub fn Draft.plots(self) -> [Plot] { @layout.allotment.plots }
 pub fn Draft.rejects(self) -> [Reject] { @layout.allotment.rejects }
+
+fn metres_of(pavings: [Paving]) -> Size {
+  pavings.sum(paving => paving.line.length()).round().to_int_clamped(0, 1 << 32)
+}
 
 // A road that crosses right at a bend meets two reaches of the stream, but needs only one culvert.
 fn culverts_under(paving: Paving, plan: Plan) -> Size {

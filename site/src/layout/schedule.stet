@@ -9,13 +9,26 @@ import ./way_in { road_name }
 pub data Listing { number: Int, area: Int, frontage: Metres, road: Text, share: Int }
 pub Listing is fields.Fields
 
+// What the members have to raise, from the prices that they entered.
+spec fn total_cost(draft: Draft) -> Int {
+  prices = draft.plan.prices
+  prices.land
+    + prices.road_per_metre * draft.quantities.road_metres
+    + prices.per_culvert * draft.quantities.culverts
+    + prices.fees_per_plot * draft.plots().size
+    + prices.other
+}
+
 pub fn schedule(draft: Draft) -> List<Listing> {
   claim result.size == draft.plots().size
   claim result.is_empty() or result.sum(listing => listing.share) == draft.bill.total
+  claim result.is_empty() or result.sum(listing => listing.share) == total_cost(draft)
   claim every i, listing in result {
     listing.number == i + 1
       and listing.area == draft.plan.standards.plot_area
       and listing.frontage >= draft.plan.standards.min_frontage
+      and listing.frontage == draft.plots()[i].frontage.length
+      and listing.share == draft.bill.shares[i]
   }
 
   var listings = List<Listing>()

@@ -31,13 +31,21 @@ pub type Bill {
   claim every mine in @shares {
     every theirs in @shares { mine <= theirs + 1 }
   }
+  // The odd shillings go to the lowest numbers.
+  claim every i in 1..@shares.size { @shares[i - 1] >= @shares[i] }
+
+// Each line is its price times its quantity, and there's a share for each plot.
+pub spec fn is_bill_for(bill: Bill, prices: Prices, quantities: Quantities) -> Bool {
+  bill.shares.size == quantities.plots
+    and bill.land == prices.land
+    and bill.roads == prices.road_per_metre * quantities.road_metres
+    and bill.culverts == prices.per_culvert * quantities.culverts
+    and bill.fees == prices.fees_per_plot * quantities.plots
+    and bill.other == prices.other
+}
 
 pub fn Bill.new(prices: Prices, quantities: Quantities) -> Bill {
-  claim result.shares.size == quantities.plots
-  claim result.land == prices.land and result.other == prices.other
-  claim result.roads == prices.road_per_metre * quantities.road_metres
-  claim result.culverts == prices.per_culvert * quantities.culverts
-  claim result.fees == prices.fees_per_plot * quantities.plots
+  claim is_bill_for(result, prices, quantities)
 
   roads: Int = prices.road_per_metre * quantities.road_metres
   culverts: Int = prices.per_culvert * quantities.culverts
@@ -53,6 +61,7 @@ fn share_out(total: Int, count: Size) -> List<Int> {
   claim result.size == count
   claim count == 0 or result.sum() == total
   claim every share in result { total / count <= share <= total / count + 1 }
+  claim every i in 1..result.size { result[i - 1] >= result[i] }
 
   if count == 0 { return [] }
   (even_share, odd_shillings) = (total / count, total % count)
