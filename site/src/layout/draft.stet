@@ -5,7 +5,7 @@ import ../plan/plan { Plan }
 import ../rules/account { Account, nearest_square_metre }
 import ../rules/allotment { Plot, Reject }
 import ../rules/costs { Bill, Quantities, is_bill_for }
-import ./layout { Layout, lay_out }
+import ./layout { Layout, is_layout_of, lay_out }
 import ./stretches { Paving }
 
 pub type Draft {
@@ -15,8 +15,8 @@ pub type Draft {
   pub readonly quantities: Quantities,
   pub readonly bill: Bill,
 }
-  // The plots are held to the committee's own standards, and only those that count pay.
-  claim @layout.allotment.standards == @plan.standards
+  // The plots are held to the committee's own plan, and only those that count pay.
+  claim is_layout_of(@layout, @plan)
   claim @bill.shares.size == @layout.allotment.plots.size
   claim @account.field_area == nearest_square_metre(@layout.ground.field_area)
   // The bill is at the committee's own prices, for these roads and these plots.

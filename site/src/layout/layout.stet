@@ -5,14 +5,29 @@ import ../rules/allotment { Allotment, Parcel }
 import ../rules/ground { Ground }
 import ./reserves { stream_bands, water_point_square }
 import ./rows { Row, rows_of }
-import ./site { Site }
+import ./site { Site, is_measured }
 import ./slicing { slice_row }
-import ./stretches { Paving, connect, pave }
+import ./stretches { Paving, connect, is_network_of, is_planned, pave }
 
 // Slicing stops here, so that a vast field of tiny plots can't hold up the page.
 pub const max_parcels = 1000
 
-pub data Layout { pavings: List<Paving>, site: Site, ground: Ground, allotment: Allotment }
+pub type Layout {
+  pub readonly pavings: List<Paving>,
+  pub readonly site: Site,
+  pub readonly ground: Ground,
+  pub readonly allotment: Allotment,
+}
+  // Parcels are judged by the roads that are paved, and by what they were measured against.
+  claim identical(@site.stretches, @pavings.flat_map(paving => paving.stretches()))
+  claim @allotment.network == @site.network and @allotment.standards == @site.standards
+  // Each is measured from the land that the ground has under its id, whether or not it counts.
+  claim every plot in @allotment.plots {
+    is_on_ground(plot.parcel, @ground) and is_measured(plot.parcel, @site)
+  }
+  claim every reject in @allotment.rejects {
+    is_on_ground(reject.parcel, @ground) and is_measured(reject.parcel, @site)
+  }
 
 // The land that's paved, and yet is part of no road that has its full width.
 pub fn Layout.narrow_land(self) -> Region {
@@ -21,11 +36,16 @@ pub fn Layout.narrow_land(self) -> Region {
   land.minus(@site.stretches.flat_map(stretch => stretch.surface.parts))
 }
 
-pub fn lay_out(plan: Plan) -> Layout {
-  claim result.allotment.standards == plan.standards
+// Its standards, its roads and its entrance are the plan's.
+pub spec fn is_layout_of(layout: Layout, plan: Plan) -> Bool {
+  layout.allotment.standards == plan.standards
+    and identical(layout.pavings, pave(plan, Region.inside(plan.corners)))
+    and (every paving in layout.pavings { is_planned(paving, plan) })
+    and is_network_of(layout.allotment.network, layout.site.stretches, plan.gate())
+}
 
-  // Each plot is measured from the land that the ground has under its id.
-  claim every plot in result.allotment.plots { is_on_ground(plot.parcel, result.ground) }
+pub fn lay_out(plan: Plan) -> Layout {
+  claim is_layout_of(result, plan)
 
   field_land = Region.inside(plan.corners)
   pavings = pave(plan, field_land)

@@ -11,7 +11,47 @@ import ./tails { find_tails }
 // The roads that land is measured against, and what it has to measure up to.
 pub data Site { stretches: List<Stretch>, network: Network, standards: Standards }
 
+// Each frontage is the boundary that the land shares with its stretch, and none is left out.
+spec fn are_frontages_of(frontages: [Frontage], land: Region, stretches: [Stretch]) -> Bool {
+  are_true = every frontage in frontages {
+    frontage.stretch < stretches.size
+      and frontage.length == rounded_down(land.contact_with(stretches[frontage.stretch].surface))
+  }
+
+  are_true and every index, stretch in stretches {
+    if rounded_down(land.contact_with(stretch.surface)) > 0 {
+      any frontage in frontages { frontage.stretch == index }
+    }
+  }
+}
+
+// If it has a way in, its house was looked for from a connected road that it has most frontage on.
+spec fn has_own_house(parcel: Parcel, site: Site) -> Bool {
+  every other in parcel.frontages {
+    if site.network.reaches(other.stretch) {
+      any front in parcel.frontages {
+        site.network.reaches(front.stretch)
+          and front.length >= other.length
+          and front.stretch < site.stretches.size
+          and identical(
+            parcel.house,
+            find_room(parcel.land, site.stretches[front.stretch], site.standards),
+          )
+      }
+    }
+  }
+}
+
+// Its frontages, its house and its tail were all measured on its own land.
+pub spec fn is_measured(parcel: Parcel, site: Site) -> Bool {
+  are_frontages_of(parcel.frontages, parcel.land, site.stretches)
+    and has_own_house(parcel, site)
+    and parcel.has_tail == not find_tails(parcel.land).is_empty()
+}
+
 pub fn Site.frontages(self, land: Region) -> List<Frontage> {
+  claim are_frontages_of(result, land, @stretches)
+
   var frontages = List<Frontage>()
   for index, stretch in @stretches {
     length = rounded_down(land.contact_with(stretch.surface))
@@ -22,6 +62,9 @@ pub fn Site.frontages(self, land: Region) -> List<Frontage> {
 }
 
 pub fn Site.measure(self, id: Int, land: Region, area: Size) -> Parcel {
+  claim result.id == id and identical(result.land, land) and result.area == area
+  claim is_measured(result, self)
+
   @parcel(id, land, area, not find_tails(land).is_empty())
 }
 

@@ -44,7 +44,18 @@ pub data Stretch {
   narrow_ends: List<Point> = [],  // The ends of the line at which the road turns narrow.
 }
 
+// It's along a part of one of the plan's roads that's in the field, and has that road's width.
+pub spec fn is_planned(paving: Paving, plan: Plan) -> Bool {
+  road = plan.roads.get(paving.road) else return false
+  identical(paving.width, to_float(road.width))
+    and any line in parts_in_field(plan.corners, road.centre_line()) {
+      identical(paving.line, line)
+    }
+}
+
 pub fn pave(plan: Plan, field_land: Region) -> List<Paving> {
+  claim every paving in result { is_planned(paving, plan) }
+
   var pavings = List<Paving>()
   for index, road in plan.roads {
     width = to_float(road.width)
@@ -98,6 +109,8 @@ fn Paving.surface_between(self, start: F64, end: F64) -> Region {
 }
 
 pub fn Paving.stretches(self) -> List<Stretch> {
+  claim every stretch in result { stretch.road == @road and identical(stretch.width, @width) }
+
   whole = Stretch { road: @road, line: @line, width: @width, surface: @surface, ends: @ends }
   if @narrows.is_empty() { return [whole] }
   var stretches = List<Stretch>()
@@ -120,18 +133,41 @@ pub fn Paving.stretches(self) -> List<Stretch> {
 }
 
 // Two stretches are joined if the middle of one runs onto the other. It isn't enough to graze it.
-pub fn connect(stretches: [Stretch], gate: Point) -> Network {
-  Network(stretches.map(from => {
-    is_at_entrance = from.opens_onto(gate)
-    if from.is_stub() and not is_at_entrance { return Joins { is_at_entrance, leads_to: [] } }
-    var leads_to = List<Size>()
-    for index, to in stretches {
-      if from.line.gap_to(to.line).length() > from.width + to.width { continue }
-      if from.runs_onto(to) or to.runs_onto(from) { leads_to.push(index) }
-    }
+spec fn leads_onto(from: Stretch, to: Stretch, gate: Point) -> Bool {
+  (from.opens_onto(gate) or not from.is_stub())
+    and not (from.line.gap_to(to.line).length() > from.width + to.width)
+    and (from.runs_onto(to) or to.runs_onto(from))
+}
 
-    Joins { is_at_entrance, leads_to }
-  }))
+spec fn are_joins_of(joins: Joins, from: Stretch, stretches: [Stretch], gate: Point) -> Bool {
+  joins.is_at_entrance == from.opens_onto(gate)
+    and every index, to in stretches { joins.leads_to.has(index) == leads_onto(from, to, gate) }
+}
+
+// The network has just these stretches, just their joins, and no way in but the gate.
+pub spec fn is_network_of(network: Network, stretches: [Stretch], gate: Point) -> Bool {
+  network.joins.size == stretches.size
+    and every index, from in stretches { are_joins_of(network.joins[index], from, stretches, gate) }
+}
+
+pub fn connect(stretches: [Stretch], gate: Point) -> Network {
+  claim is_network_of(result, stretches, gate)
+
+  Network(stretches.map(from => from.joins(stretches, gate)))
+}
+
+fn Stretch.joins(self, stretches: [Stretch], gate: Point) -> Joins {
+  claim are_joins_of(result, self, stretches, gate)
+
+  is_at_entrance = @opens_onto(gate)
+  if @is_stub() and not is_at_entrance { return Joins { is_at_entrance, leads_to: [] } }
+  var leads_to = List<Size>()
+  for index, to in stretches {
+    if @line.gap_to(to.line).length() > @width + to.width { continue }
+    if @runs_onto(to) or to.runs_onto(self) { leads_to.push(index) }
+  }
+
+  Joins { is_at_entrance, leads_to }
 }
 
 // A stub is cut off, and is whole for less than its width. One that's laid across a neck may not be

@@ -63,6 +63,10 @@ pub fn Allotment.new(parcels: [Parcel], network: Network, standards: Standards) 
     any parcel in parcels { identical(plot.parcel, parcel) }
   }
 
+  claim every reject in result.rejects {
+    any parcel in parcels { identical(reject.parcel, parcel) }
+  }
+
   claim result.plots.size + result.rejects.size == parcels.size
   claim result.plots.map(plot => plot.parcel.id)
     == parcels
