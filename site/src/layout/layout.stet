@@ -1,8 +1,8 @@
 // Dividing the field, from a plan to its numbered plots.
 import ../geometry/region { Region }
 import ../plan/plan { Plan }
-import ../rules/allotment { Allotment, Parcel }
-import ../rules/ground { Ground }
+import ../rules/allotment { Allotment, Parcel, times_listed }
+import ../rules/ground { Ground, keeps_all_but }
 import ./reserves { stream_bands, water_point_square }
 import ./rows { Row, rows_of }
 import ./site { Site, is_measured }
@@ -28,6 +28,11 @@ pub type Layout {
   claim every reject in @allotment.rejects {
     is_on_ground(reject.parcel, @ground) and is_measured(reject.parcel, @site)
   }
+  // No parcel is listed twice, and none that has land is left off both lists.
+  claim every id: Int { times_listed(@allotment, id) <= 1 }
+  claim every piece in @ground.pieces {
+    if piece.owner is :plot(id) { times_listed(@allotment, id) == 1 }
+  }
 
 // The land that's paved, and yet is part of no road that has its full width.
 pub fn Layout.narrow_land(self) -> Region {
@@ -36,12 +41,19 @@ pub fn Layout.narrow_land(self) -> Region {
   land.minus(@site.stretches.flat_map(stretch => stretch.surface.parts))
 }
 
-// Its standards, its roads and its entrance are the plan's.
+// Its standards, roads, entrance and field are the plan's, and all that was set aside still is.
 pub spec fn is_layout_of(layout: Layout, plan: Plan) -> Bool {
+  field_land = Region.inside(plan.corners)
   layout.allotment.standards == plan.standards
-    and identical(layout.pavings, pave(plan, Region.inside(plan.corners)))
+    and identical(layout.pavings, pave(plan, field_land))
     and (every paving in layout.pavings { is_planned(paving, plan) })
     and is_network_of(layout.allotment.network, layout.site.stretches, plan.gate())
+    and layout.ground.field_area == Ground(field_land).field_area
+    and keeps_all_but(
+      :leftover,
+      set_aside(plan, field_land, layout.pavings).pieces,
+      layout.ground.pieces,
+    )
 }
 
 pub fn lay_out(plan: Plan) -> Layout {
@@ -52,7 +64,22 @@ pub fn lay_out(plan: Plan) -> Layout {
   stretches = pavings.flat_map(paving => paving.stretches())
   site = Site { stretches, network: connect(stretches, plan.gate()), standards: plan.standards }
 
-  // Roads come first, since they may have to cross the stream.
+  var ground = set_aside(plan, field_land, pavings)
+  ids = cut_parcels(edit ground, site)
+  parcels = ids.map(id => site.measure(id, ground.land_of(:plot(id)), ground.area_of(:plot(id))))
+  prove parcels.map(parcel => parcel.id) == ids
+  prove every id: Int {
+    parcels.count(parcel => parcel.id == id) == ids.count(each => each == id)
+  }
+
+  Layout { pavings, site, ground, allotment: Allotment(parcels, site.network, plan.standards) }
+}
+
+// The ground before any plot is cut. Roads come first, since they may have to cross the stream.
+fn set_aside(plan: Plan, field_land: Region, pavings: [Paving]) -> Ground {
+  claim has_ids_below(0, result)
+  claim result.field_area == Ground(field_land).field_area
+
   var ground = Ground(field_land)
   for paving in pavings { ground.give(paving.surface, :road) }
   ground.give(Region { parts: stream_bands(plan) }, :stream_bank)
@@ -60,11 +87,13 @@ pub fn lay_out(plan: Plan) -> Layout {
     ground.give(Region { parts: [square] }, :water_point)
   }
 
-  parcels = cut_parcels(edit ground, site).map(id => {
-    site.measure(id, ground.land_of(:plot(id)), ground.area_of(:plot(id)))
-  })
+  ground
+}
 
-  Layout { pavings, site, ground, allotment: Allotment(parcels, site.network, plan.standards) }
+spec fn has_ids_below(count: Int, ground: Ground) -> Bool {
+  every piece in ground.pieces {
+    if piece.owner is :plot(id) { 0 <= id < count }
+  }
 }
 
 spec fn is_on_ground(parcel: Parcel, ground: Ground) -> Bool {
@@ -77,6 +106,15 @@ data Address { row: Int, metres_along: F64 }
 
 // Returns the parcels' ids, in the order that someone walking each road would pass them.
 fn cut_parcels(edit ground: Ground, site: Site) -> List<Int> {
+  proved require has_ids_below(0, ground)
+  claim has_ids_below(result.size, ground)
+  claim every id: Int {
+    result.count(each => each == id) == if 0 <= id < result.size { 1 } else { 0 }
+  }
+
+  claim ground.field_area == old ground.field_area
+  claim keeps_all_but(:leftover, old ground.pieces, ground.pieces)
+
   rows = rows_of(site)
   longest_first = rows.sorted_indexes((a, b) => a.kerb.length().round() > b.kerb.length().round())
   reached = longest_first.filter(index => site.network.reaches(rows[index].stretch))
@@ -85,8 +123,12 @@ fn cut_parcels(edit ground: Ground, site: Site) -> List<Int> {
   // Every plot that counts is cut first. What's left beside a road is then cut regardless, so that
   // the committee can see what's wrong with it.
   for (order, is_choosy) in [(reached, true), (longest_first, false)] {
+    invariant has_ids_below(addresses.size, ground)
+
     rivals = order.map(index => rows[index])
     for index in order {
+      invariant has_ids_below(addresses.size, ground)
+
       row = rows[index]
       strip = row.strip(ground.land_of(:leftover), rivals)
       slices = slice_row(site, row, strip, max_parcels - addresses.size, land => {
@@ -94,6 +136,8 @@ fn cut_parcels(edit ground: Ground, site: Site) -> List<Int> {
       })
 
       for land in slices {
+        invariant has_ids_below(addresses.size, ground)
+
         ground.give(land, :plot(addresses.size))
         addresses.push(Address { row: index, metres_along: row.kerb.along(land.parts[0].middle()) })
       }

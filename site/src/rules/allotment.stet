@@ -57,6 +57,12 @@ pub type Allotment {
   claim every plot in @plots { deserves_to_count(plot.parcel, @network, @standards) }
   claim every reject in @rejects { not deserves_to_count(reject.parcel, @network, @standards) }
 
+// How many of its plots and rejects have an id.
+pub spec fn times_listed(allotment: Allotment, id: Int) -> Int {
+  allotment.plots.count(plot => plot.parcel.id == id)
+    + allotment.rejects.count(reject => reject.parcel.id == id)
+}
+
 pub fn Allotment.new(parcels: [Parcel], network: Network, standards: Standards) -> Allotment {
   claim result.network == network and result.standards == standards
   claim every plot in result.plots {
@@ -68,6 +74,10 @@ pub fn Allotment.new(parcels: [Parcel], network: Network, standards: Standards) 
   }
 
   claim result.plots.size + result.rejects.size == parcels.size
+  claim every id: Int {
+    times_listed(result, id) == parcels.count(parcel => parcel.id == id)
+  }
+
   claim result.plots.map(plot => plot.parcel.id)
     == parcels
       .filter(parcel => deserves_to_count(parcel, network, standards))

@@ -53,6 +53,8 @@ pub type Ground { pub readonly pieces: List<Piece>, pub readonly field_area: Int
 
 // A field in which all the land is still left over.
 pub fn Ground.new(field: Region) -> Ground {
+  claim every piece in result.pieces { piece.owner == :outside or piece.owner == :leftover }
+
   bounds = Bounds.around(field.corners())
   shape = Polygon.rectangle(bounds.middle(), point(1, 0), bounds.size().x, bounds.size().y)
   whole = Piece {
@@ -76,6 +78,7 @@ pub fn Ground.give(edit self, land: Region, owner: Owner) {
 
   // Land that somebody already has is never cut or taken from them.
   claim keeps_all_but(:leftover, old @pieces, @pieces)
+  claim passes_only_to(owner, :leftover, old @pieces, @pieces)
 
   for part in land.parts { transfer(edit @pieces, part, :leftover, owner) }
 }
@@ -93,9 +96,16 @@ pub fn Ground.area_of(self, owner: Owner) -> Int {
   @pieces.sum(piece => if piece.owner == owner { Int(piece.area) } else { 0 })
 }
 
-spec fn keeps_all_but(owner: Owner, before: [Piece], after: [Piece]) -> Bool {
+pub spec fn keeps_all_but(owner: Owner, before: [Piece], after: [Piece]) -> Bool {
   before.size <= after.size
     and every i, piece in before { piece.owner == owner or identical(after[i], piece) }
+}
+
+// No third owner comes by a piece.
+spec fn passes_only_to(to: Owner, from: Owner, before: [Piece], after: [Piece]) -> Bool {
+  every i, piece in after {
+    piece.owner == to or piece.owner == from or i < before.size and piece.owner == before[i].owner
+  }
 }
 
 // Moves the land inside a shape from one owner to another.
@@ -103,6 +113,7 @@ fn transfer(edit pieces: List<Piece>, shape: Polygon, from: Owner, to: Owner) {
   claim every spot: Point { times_held(pieces, spot) == times_held(old pieces, spot) }
   claim if from != :outside and to != :outside { total_area(pieces) == total_area(old pieces) }
   claim keeps_all_but(from, old pieces, pieces)
+  claim passes_only_to(to, from, old pieces, pieces)
 
   fences = shape.fences()
   for i in 0..pieces.size {
