@@ -2,9 +2,10 @@
 import ../geometry/point { Point }
 import ../geometry/segment { chain }
 import ../plan/plan { Plan }
-import ../rules/account { Account, nearest_square_metre }
+import ../rules/account { Account, nearest_square_metre, parcels_make_their_lines, shows }
 import ../rules/allotment { Plot, Reject }
 import ../rules/costs { Bill, Quantities, is_bill_for }
+import ../rules/ground { area_held }
 import ./layout { Layout, is_layout_of, lay_out }
 import ./stretches { Paving }
 
@@ -18,7 +19,7 @@ pub type Draft {
   // The plots are held to the committee's own plan, and only those that count pay.
   claim is_layout_of(@layout, @plan)
   claim @bill.shares.size == @layout.allotment.plots.size
-  claim @account.field_area == nearest_square_metre(@layout.ground.field_area)
+  claim is_account_of(@account, @layout)
   // The bill is at the committee's own prices, for these roads and these plots.
   claim is_bill_for(@bill, @plan.prices, @quantities)
   claim @quantities.plots == @layout.allotment.plots.size
@@ -30,7 +31,7 @@ pub fn Draft.new(plan: Plan) -> Draft {
 
   layout = lay_out(plan)
   (plots, pavings) = (layout.allotment.plots, layout.pavings)
-  account = Account(layout.ground, plots.map(plot => plot.parcel.id))
+  account = account_for(layout)
   quantities = Quantities {
     road_metres: metres_of(pavings),
     culverts: pavings.sum(paving => culverts_under(paving, plan)),
@@ -38,6 +39,42 @@ pub fn Draft.new(plan: Plan) -> Draft {
   }
 
   Draft { plan, layout, account, quantities, bill: Bill(plan.prices, quantities) }
+}
+
+// Each line has its own land, and only the plots that count are on the plots' line.
+spec fn is_account_of(account: Account, layout: Layout) -> Bool {
+  opaque
+
+  (ground, allotment) = (layout.ground, layout.allotment)
+  account.field_area == nearest_square_metre(ground.field_area)
+    and shows(account, :plots, allotment.plots.sum(plot => Int(plot.parcel.area)))
+    and shows(account, :rejects, allotment.rejects.sum(reject => Int(reject.parcel.area)))
+    and shows(account, :roads, area_held(ground, :road))
+    and shows(account, :stream_bank, area_held(ground, :stream_bank))
+    and shows(account, :water_point, area_held(ground, :water_point))
+    and shows(account, :leftover, area_held(ground, :leftover))
+}
+
+fn account_for(layout: Layout) -> Account {
+  claim is_account_of(result, layout)
+
+  counted = layout.allotment.plots.map(plot => plot.parcel.id)
+  spec rejected = layout.allotment.rejects.map(reject => reject.parcel.id)
+  prove every id: Int {
+    counted.count(each => each == id) == layout.allotment.plots.count(plot => plot.parcel.id == id)
+  }
+
+  prove every id: Int {
+    rejected.count(each => each == id)
+      == layout.allotment.rejects.count(reject => reject.parcel.id == id)
+  }
+
+  proof parcels_make_their_lines(layout.ground, counted, rejected)
+  prove counted.sum(id => area_held(layout.ground, :plot(id)))
+    == layout.allotment.plots.sum(plot => Int(plot.parcel.area))
+  prove rejected.sum(id => area_held(layout.ground, :plot(id)))
+    == layout.allotment.rejects.sum(reject => Int(reject.parcel.area))
+  Account(layout.ground, counted)
 }
 
 pub fn Draft.plots(self) -> [Plot] { @layout.allotment.plots }

@@ -2,7 +2,7 @@
 import ../geometry/region { Region }
 import ../plan/plan { Plan }
 import ../rules/allotment { Allotment, Parcel, times_listed }
-import ../rules/ground { Ground, keeps_all_but }
+import ../rules/ground { Ground, area_held, keeps_all_but }
 import ./reserves { stream_bands, water_point_square }
 import ./rows { Row, rows_of }
 import ./site { Site, is_measured }
@@ -98,7 +98,7 @@ spec fn has_ids_below(count: Int, ground: Ground) -> Bool {
 
 spec fn is_on_ground(parcel: Parcel, ground: Ground) -> Bool {
   identical(parcel.land, ground.land_of(:plot(parcel.id)))
-    and parcel.area == ground.area_of(:plot(parcel.id))
+    and parcel.area == area_held(ground, :plot(parcel.id))
 }
 
 // Where a parcel was cut, which decides its number.

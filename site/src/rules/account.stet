@@ -1,5 +1,5 @@
 // What the field's land is used for, in whole square metres that add up to the field.
-import ./ground { Ground, Owner, Piece, square_metre, total_area }
+import ./ground { Ground, Owner, Piece, area_held, square_metre, total_area }
 
 pub table Use | label: Str {
   plots       | "Plots"
@@ -38,19 +38,84 @@ fn area_in_use(ground: Ground, counted: [Int], use: Use) -> Int {
   ground.pieces.sum(piece => if use_of(piece.owner, counted) == use { Int(piece.area) } else { 0 })
 }
 
+// The land that the ground has under any of some ids.
+spec fn area_under(ground: Ground, ids: [Int]) -> Int {
+  ground.pieces.sum(piece => if piece.owner is :plot(id) and ids.has(id) {
+    Int(piece.area)
+  } else {
+    0
+  })
+}
+
+proof fn areas_add_up(ground: Ground, ids: [Int]) {
+  require every id: Int { ids.count(each => each == id) <= 1 }
+  claim ids.sum(id => area_held(ground, :plot(id))) == area_under(ground, ids)
+
+  if ids.last() is some(last) {
+    rest = ids[..ids.size - 1]
+    areas_add_up(ground, rest)
+    prove ids == rest + [last]
+    prove ids.count(each => each == last) <= 1
+    prove rest.count(each => each == last) == 0
+    prove not rest.has(last)
+    prove ids.sum(id => area_held(ground, :plot(id)))
+      == rest.sum(id => area_held(ground, :plot(id))) + area_held(ground, :plot(last))
+    prove area_under(ground, ids) == area_under(ground, rest) + area_held(ground, :plot(last))
+  }
+}
+
+// If each parcel is on just one of two lists, each list's line has the sum of its parcels' areas.
+pub proof fn parcels_make_their_lines(ground: Ground, counted: [Int], rejected: [Int]) {
+  require every id: Int {
+    counted.count(each => each == id) + rejected.count(each => each == id) <= 1
+  }
+
+  require every piece in ground.pieces {
+    if piece.owner is :plot(id) { counted.has(id) or rejected.has(id) }
+  }
+
+  claim exact_area(ground.pieces, counted, :plots)
+    == counted.sum(id => area_held(ground, :plot(id)))
+  claim exact_area(ground.pieces, counted, :rejects)
+    == rejected.sum(id => area_held(ground, :plot(id)))
+
+  areas_add_up(ground, counted)
+  areas_add_up(ground, rejected)
+  prove exact_area(ground.pieces, counted, :plots) == area_under(ground, counted)
+  prove every id in rejected { not counted.has(id) } by {
+    prove rejected.count(each => each == id) >= 1
+    prove counted.count(each => each == id) == 0
+  }
+
+  prove exact_area(ground.pieces, counted, :rejects) == area_under(ground, rejected)
+}
+
 pub data Entry { key use: Use, area: Int }
 
 pub type Account { pub readonly field_area: Int, pub readonly entries: List<Entry> }
   claim @entries.sum(entry => entry.area) == @field_area
+  claim @entries.map(entry => entry.use) == Use.all
+
+// The line for a use is within a square metre of an area, which is in square centimetres.
+pub spec fn shows(account: Account, use: Use, area: Int) -> Bool {
+  every entry in account.entries {
+    if entry.use == use { (entry.area * square_metre - area).abs() < square_metre }
+  }
+}
 
 pub fn Account.new(ground: Ground, counted: [Int]) -> Account {
   claim result.field_area == nearest_square_metre(ground.field_area)
-  claim result.entries.map(entry => entry.use) == Use.all
 
   // No entry is fudged to make the sum come out.
   claim every entry in result.entries {
     (entry.area * square_metre - exact_area(ground.pieces, counted, entry.use)).abs() < square_metre
   }
+
+  // No land is put on another use's line.
+  claim shows(result, :roads, area_held(ground, :road))
+  claim shows(result, :stream_bank, area_held(ground, :stream_bank))
+  claim shows(result, :water_point, area_held(ground, :water_point))
+  claim shows(result, :leftover, area_held(ground, :leftover))
 
   // It's the running total that's rounded, so that the roundings can't pile up.
   var entries = List<Entry>(), so_far = 0

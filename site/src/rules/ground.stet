@@ -84,6 +84,11 @@ pub fn Ground.give(edit self, land: Region, owner: Owner) {
 }
 
 pub fn Ground.land_of(self, owner: Owner) -> Region {
+  claim identical(
+    result.parts,
+    @pieces.filter(piece => piece.owner == owner).map(piece => piece.shape),
+  )
+
   var land = Region {}
   for piece in @pieces {
     if piece.owner == owner { land.parts.push(piece.shape) }
@@ -92,7 +97,13 @@ pub fn Ground.land_of(self, owner: Owner) -> Region {
   land
 }
 
+pub spec fn area_held(ground: Ground, owner: Owner) -> Int {
+  ground.pieces.sum(piece => if piece.owner == owner { Int(piece.area) } else { 0 })
+}
+
 pub fn Ground.area_of(self, owner: Owner) -> Int {
+  claim result == area_held(self, owner)
+
   @pieces.sum(piece => if piece.owner == owner { Int(piece.area) } else { 0 })
 }
 
