@@ -58,17 +58,21 @@ fn trespasses(plan: Plan, line: Segment) -> List<Segment> {
     .filter(part => not encloses(plan.corners, part.middle()))
 }
 
-// Lays a tape across a road every half metre along a line, and gives the least that's ours.
-fn taped_width(plan: Plan, road: Road, line: Segment) -> F64 {
+// Lays a tape across a road at a spot on its centre line, and gives how much of it is ours.
+pub fn width_at(plan: Plan, road: Road, spot: Point) -> F64 {
   width = to_float(road.width)
-  half = line.direction().turned_left() * (width / 2.0)
-  var least = width
+  half = road.centre_line().direction().turned_left() * (width / 2.0)
+  lost = trespasses(plan, segment(spot - half, spot + half))
+    .filter(part => not is_cut_off_at_a_slant(plan, road, part.middle()))
+    .filter(part => not is_cut_off_further_on(plan, road, part.middle()))
+  width - lost.sum(part => part.length())
+}
+
+// The least width that a road has, going every half metre along a line.
+fn taped_width(plan: Plan, road: Road, line: Segment) -> F64 {
+  var least = to_float(road.width)
   for step in 0..(line.length() * 2.0).floor().to_int_clamped() {
-    spot = line.point_at(F64(step) / 2.0 + 0.2371)
-    lost = trespasses(plan, segment(spot - half, spot + half))
-      .filter(part => not is_cut_off_at_a_slant(plan, road, part.middle()))
-      .filter(part => not is_cut_off_further_on(plan, road, part.middle()))
-    least = min(least, width - lost.sum(part => part.length()))
+    least = min(least, width_at(plan, road, line.point_at(F64(step) / 2.0 + 0.2371)))
   }
 
   least

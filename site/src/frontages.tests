@@ -1,0 +1,182 @@
+// Each plot's frontage and way in, paced out from the plan. This shares none of the page's own
+// measuring: it knows nothing of pavings, stretches, joins, patches or contact.
+import ./geometry/band { lengthened }
+import ./geometry/point { Point }
+import ./geometry/region { encloses }
+import ./geometry/segment { Segment, ring, segment }
+import ./helpers { road }
+import ./layout/draft { Draft }
+import ./layout/schedule { schedule }
+import ./odd_plans { varied_plan }
+import ./plan/plan { Plan, road_letter, to_float }
+import ./plan/sample { sample_plan }
+import ./road_widths { width_at }
+import ./rules/allotment { Parcel }
+
+const pace = 0.25
+
+// A part of a road that can be walked from end to end. Its `surface` may run on past its `line`.
+data Run { road: Size, width: F64, line: Segment, surface: Segment }
+
+fn spots_along(line: Segment, stride: F64) -> List<Point> {
+  count = (line.length() / stride).ceil().to_int_clamped(1, 100_000)
+  List.filled_by(count, i => line.from + (line.to - line.from) * ((F64(i) + 0.5) / F64(count)))
+}
+
+fn to_boundary(plan: Plan, spot: Point) -> F64 {
+  ring(plan.corners).map(side => side.distance_to(spot)).min() else panic("a field has sides")
+}
+
+// The parts of a line on which every pace passes a test.
+fn paced(line: Segment, passes: fn(Point) -> Bool) -> List<Segment> {
+  var parts = List<Segment>(), is_unbroken = false
+  for spot in spots_along(line, pace) {
+    is_good = passes(spot)
+    if is_good and not is_unbroken { parts.push(segment(spot, spot)) }
+    if is_good { parts[parts.size - 1].to = spot }
+    is_unbroken = is_good
+  }
+
+  parts.filter(part => part.length() > 0.0)
+}
+
+// All that could give a way in, with the benefit of every doubt.
+fn possible_runs(plan: Plan) -> List<Run> {
+  var runs = List<Run>()
+  for index, each in plan.roads {
+    width = to_float(each.width)
+    parts = paced(each.centre_line(), spot => {
+      (encloses(plan.corners, spot) or to_boundary(plan, spot) < 0.05)
+        and width_at(plan, each, spot) > width - 0.11
+    })
+
+    for line in parts.map(part => lengthened(part, pace, pace)) {
+      surface = lengthened(line, run_on(plan, index, line.from), run_on(plan, index, line.to))
+      runs.push(Run { road: index, width, line, surface })
+    }
+  }
+
+  runs
+}
+
+// The most that may be paved past an end, to meet the boundary or to fill a bend.
+fn run_on(plan: Plan, index: Size, end: Point) -> F64 {
+  var most = if to_boundary(plan, end) < 1.1 + pace {
+    to_float(plan.roads[index].width)
+  } else {
+    0.0
+  }
+
+  for i, other in plan.roads {
+    is_bend = i != index and [other.from, other.to].any(it => it.distance_to(end) < pace)
+    if is_bend { most = max(most, to_float(other.width) / 2.0) }
+  }
+
+  most
+}
+
+fn Run.covers(self, spot: Point, margin: F64) -> Bool {
+  @surface.leftward(spot).abs() <= @width / 2.0 + margin
+    and -margin <= @surface.along(spot) <= @surface.length() + margin
+}
+
+fn Run.runs_onto(self, other: Run) -> Bool {
+  spots_along(@line, pace).any(spot => other.covers(spot, pace / 2.0))
+}
+
+// The runs that can be got to from some that are known to be reached.
+fn spread(runs: [Run], take reached: List<Run>, joins: fn(Run, Run) -> Bool) -> List<Run> {
+  var next = 0
+  while next < reached.size {
+    reached += runs.filter(run => not reached.has(run) and joins(reached[next], run))
+    next += 1
+  }
+
+  reached
+}
+
+// The length of a parcel's edges that has a run just outside it, to a centimetre on each edge.
+fn taped_frontage(parcel: Parcel, run: Run, gap: F64) -> F64 {
+  edges = parcel.land.parts.flat_map(part => ring(part.corners))
+  edges.filter(edge => edge.gap_to(run.surface).length() < run.width / 2.0 + 0.01).sum(edge => {
+    (spots, outward) = (spots_along(edge, 0.01), edge.direction().turned_left() * -gap)
+    edge.length() * F64(spots.count(spot => run.covers(spot + outward, 0))) / F64(spots.size)
+  })
+}
+
+fn check_plots_have_their_frontage(draft: Draft) {
+  runs = possible_runs(draft.plan)
+  at_gate = runs.filter(run => run.covers(draft.plan.gate(), 0.002))
+  reached = spread(runs, at_gate, (a, b) => a.runs_onto(b) or b.runs_onto(a))
+  for i, listing in schedule(draft) {
+    taped = reached
+      .filter(run => listing.road == "Road {road_letter(run.road)}")
+      .map(run => taped_frontage(draft.plots()[i].parcel, run, 0.002))
+    expect (taped.max() else 0.0) > to_float(listing.frontage) - 0.02
+  }
+}
+
+// The roads where they're so far inside the field that the boundary has no bearing on them.
+fn open_runs(plan: Plan) -> List<Run> {
+  var runs = List<Run>()
+  for index, each in plan.roads {
+    width = to_float(each.width)
+    parts = paced(each.centre_line(), spot => {
+      encloses(plan.corners, spot) and to_boundary(plan, spot) > 2.0 * width
+    })
+
+    runs += parts.map(line => Run { road: index, width, line, surface: line })
+  }
+
+  runs
+}
+
+// A plot that counts shows that its road is reached, and so are any that cross that in the open.
+fn check_no_frontage_is_missed(draft: Draft) {
+  (runs, listings) = (open_runs(draft.plan), schedule(draft))
+  serving = runs.filter(run => listings.any(listing => {
+    listing.road == "Road {road_letter(run.road)}"
+      and taped_frontage(draft.plots()[listing.number - 1].parcel, run, 1e-6) > 1.0
+  }))
+
+  for run in spread(runs, serving, (a, b) => a.line.gap_to(b.line).length() < pace) {
+    for i, plot in draft.plots() {
+      expect taped_frontage(plot.parcel, run, 1e-6) < to_float(listings[i].frontage) + 0.12
+    }
+
+    for reject in draft.rejects() {
+      most = match reject.fault {
+        :no_way_in => 0.1
+        :short_frontage => to_float(draft.plan.standards.min_frontage)
+        else => continue
+      }
+
+      expect taped_frontage(reject.parcel, run, 1e-6) < most + 0.02
+    }
+  }
+}
+
+fn check_frontages(plan: Plan) {
+  draft = Draft(plan)
+  check_plots_have_their_frontage(draft)
+  check_no_frontage_is_missed(draft)
+}
+
+test "each plot has the frontage that's listed, on a road that can be walked to" (
+  seed: u32,
+  is_on_grid: Bool,
+) {
+  set_time_limit(120s)
+  check_frontages(varied_plan(seed, is_on_grid) else return)
+}
+
+test "the example's plots have the frontage that's listed" { check_frontages(sample_plan()) }
+
+test "the varied plans have plenty of plots to check, on side roads too, and of rejects" {
+  drafts = List
+    .filled_by(40, seed => varied_plan(u32(seed), false))
+    .filter_map(plan => plan.map(it => Draft(it)))
+  expect drafts.sum(draft => draft.plots().count(plot => plot.way_in.size == 1)) > 50
+  expect drafts.sum(draft => draft.plots().count(plot => plot.way_in.size > 1)) > 20
+  expect drafts.sum(draft => draft.rejects().count(reject => reject.fault == :no_way_in)) > 20
+}
