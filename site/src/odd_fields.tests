@@ -6,7 +6,7 @@ import ./editing/grips
 import ./helpers { taped_tail }
 import ./layout/draft { Draft }
 import ./layout/layout { Layout, lay_out }
-import ./odd_plans { odd_plan }
+import ./odd_plans { odd_plan, varied_plan }
 import ./plan/plan { Plan, to_float }
 import ./road_widths { check_road_widths }
 import ./rules/allotment { Parcel }
@@ -45,7 +45,8 @@ fn check_way_in(plan: Plan, layout: Layout) {
   from_gate = layout.ground.land_of(:road).patches().filter(patch => patch.contains(plan.gate()))
   for plot in layout.allotment.plots {
     frontage = from_gate.sum(patch => plot.parcel.land.contact_with(patch))
-    expect frontage > 9.99 and frontage > to_float(plot.frontage.length) - 0.01
+    expect frontage > to_float(plan.standards.min_frontage) - 0.01
+    expect frontage > to_float(plot.frontage.length) - 0.01
   }
 }
 
@@ -55,9 +56,12 @@ fn check_plot(plan: Plan, parcel: Parcel) {
   expect land.area().is_near(F64(plan.standards.plot_area), 0.05)
   expect taped_tail(land) <= 5.0
   house = parcel.house else panic("a plot has room for a house")
-  expect land.within(house.fences()).area().is_near(80, 0.05)
+  (width, depth) = (to_float(plan.standards.house_width), to_float(plan.standards.house_depth))
+  expect land.within(house.fences()).area().is_near(width * depth, 0.05)
+  for i, wall in house.edges() { expect wall.length().is_near([width, depth][i % 2], 1e-6) }
   for side in land.sides() {
-    expect house.edges().all(wall => wall.gap_to(side).length() > 1.49)
+    expect house.edges()
+      .all(wall => wall.gap_to(side).length() > to_float(plan.standards.setback) - 0.01)
   }
 }
 
@@ -78,6 +82,11 @@ fn check_layout(plan: Plan) {
 test "any field is divided by the rules" (seed: u32, is_on_grid: Bool) {
   set_time_limit(120s)
   check_layout(odd_plan(seed, is_on_grid) else return)
+}
+
+test "any standards are kept, whatever the roads' widths" (seed: u32, is_on_grid: Bool) {
+  set_time_limit(120s)
+  check_layout(varied_plan(seed, is_on_grid) else return)
 }
 
 test "any drags leave a plan that's divided by the rules" (

@@ -85,9 +85,14 @@ fn metres_of(pavings: [Paving]) -> Size {
 }
 
 // A road that crosses right at a bend meets two reaches of the stream, but needs only one culvert.
+// A reach that runs right along the road needs none, though rounding may have the two cross.
 fn culverts_under(paving: Paving, plan: Plan) -> Size {
-  crossings = chain(plan.stream).filter_map(reach => paving.line.crossing(reach))
-  Set.of(crossings.map(spot => (paving.line.along(spot) * 10.0).round().to_int_clamped())).size
+  crossings = chain(plan.stream)
+    .filter(reach => reach.direction().cross(paving.line.direction()).abs() > 1e-9)
+    .filter_map(reach => paving.line.crossing(reach))
+  if crossings.is_empty() { return 0 }
+  gaps = chain(crossings.sorted_by(spot => paving.line.along(spot)))
+  1 + gaps.count(gap => gap.length() > 0.1)
 }
 
 // The id of the plot or the reject that a spot is on.

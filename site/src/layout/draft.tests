@@ -21,3 +21,13 @@ test "each place where a road crosses the stream has one culvert" {
   expect Draft(Plan { ..plan, stream: bend_on_road }).quantities.culverts == 1
   expect Draft(Plan { ..plan, stream: there_and_back }).quantities.culverts == 2
 }
+
+test "a bend of the stream that's under a road has one culvert, at every centimetre along it" {
+  plan = oblong([road((0, 35), (10, 35))])
+  miscounted = List.filled_by(999, i => F64(i + 1) / 100.0).filter(east => {
+    stream = points([(60, 0), (east, 35), (20, 70)])
+    Draft(Plan { ..plan, stream }).quantities.culverts != 1
+  })
+
+  expect miscounted == []
+}

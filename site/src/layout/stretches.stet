@@ -231,11 +231,12 @@ fn parts_in_field(corners: Corners, line: Segment) -> List<Segment> {
   marks = touches + ring(corners).filter_map(side => line.crossing(side))
   var parts = List<Segment>()
   for part in chain([line.from] + marks.sorted_by(spot => line.along(spot)) + [line.to]) {
-    if not [part.middle(), part.from, part.to].all(spot => is_in_field(corners, spot)) { continue }
+    if not encloses(corners, part.middle()) {
+      // A tip that pokes out is left off, so that the road ends at the side which it leaves by.
+      is_tip = min(line.from.distance_to(part.to), part.from.distance_to(line.to)) < min_length
+      if is_tip or not is_along_a_side(corners, part) { continue }
+    }
 
-    // A tip that pokes out is left off, so that the road ends at the side which it leaves by.
-    is_tip = min(line.from.distance_to(part.to), part.from.distance_to(line.to)) < min_length
-    if is_tip and not encloses(corners, part.middle()) { continue }
     if edit parts.last() is some(last) and last.to == part.from {
       last.to = part.to
     } else {
@@ -244,6 +245,11 @@ fn parts_in_field(corners: Corners, line: Segment) -> List<Segment> {
   }
 
   parts.filter(part => part.length() >= min_length)
+}
+
+fn is_along_a_side(corners: Corners, line: Segment) -> Bool {
+  ring(corners)
+    .any(side => side.distance_to(line.from) < slack and side.distance_to(line.to) < slack)
 }
 
 fn is_in_field(corners: Corners, spot: Point) -> Bool {

@@ -1,0 +1,99 @@
+// The metres of road and the culverts that are charged for, counted again from the plan.
+import ./geometry/point { Point }
+import ./geometry/region { encloses }
+import ./geometry/segment { chain, ring }
+import ./layout/draft { Draft }
+import ./odd_plans { varied_plan }
+import ./plan/plan { Plan, Road }
+
+const pace = 0.02
+
+// How far inside the field a spot is, which is negative for one that's outside.
+fn depth_in_field(plan: Plan, spot: Point) -> F64 {
+  gap = ring(plan.corners).map(side => side.distance_to(spot)).min() else panic("a field has sides")
+  if encloses(plan.corners, spot) { gap } else { -gap }
+}
+
+// Where a road's centre line is at least so deep in the field, in metres along it.
+fn spans_in_field(plan: Plan, road: Road, depth: F64) -> List<(F64, F64)> {
+  line = road.centre_line()
+  var spans = List<(F64, F64)>(), metres = 0.0
+  while metres < line.length() {
+    // Nothing can change sooner than this.
+    spare = depth_in_field(plan, line.point_at(metres)) - depth
+    next = min(metres + max(spare.abs(), pace), line.length())
+    if spare >= 0.0 {
+      if edit spans.last() is some(last) and last.1 == metres {
+        last.1 = next
+      } else {
+        spans.push((metres, next))
+      }
+    }
+
+    metres = next
+  }
+
+  spans
+}
+
+// Where the stream meets a road's centre line, in metres along it. A place where a bend of the
+// stream only touches the line may go either way, so `reach` says how near is enough.
+fn fords(plan: Plan, road: Road, reach: F64) -> List<F64> {
+  line = road.centre_line()
+  var found = List<F64>()
+  for water in chain(plan.stream) {
+    (here, there) = (line.leftward(water.from), line.leftward(water.to))
+    if min(here, there) > reach or max(here, there) < -reach { continue }
+    share = if here == there { 0.0 } else { (here / (here - there)).clamp(0, 1) }
+    found.push(line.along(water.from + (water.to - water.from) * share))
+  }
+
+  found.sorted()
+}
+
+// How many of some places are in a span, when those that are within a gap of each other are one.
+fn count_in(places: [F64], start: F64, end: F64, gap: F64) -> Int {
+  var count = 0, last = -F64.infinity()
+  for place in places.filter(it => start <= it <= end) {
+    if place - last > gap { count += 1 }
+    last = place
+  }
+
+  count
+}
+
+// A line within 5 cm of the boundary may go either way, and a scrap of under a metre isn't paved.
+fn check_charges(plan: Plan) {
+  var least_metres = 0.0, most_metres = 0.0, least_culverts = 0, most_culverts = 0
+  for road in plan.roads {
+    for (start, end) in spans_in_field(plan, road, pace).filter(it => it.1 - it.0 >= 1.0) {
+      least_metres += end - start
+      least_culverts += count_in(fords(plan, road, -1e-6), start + pace, end - pace, 0.1)
+    }
+
+    for (start, end) in spans_in_field(plan, road, -0.05 - pace).filter(it => it.1 - it.0 >= 1.0) {
+      most_metres += end - start
+      most_culverts += count_in(fords(plan, road, 1e-6), start - pace, end + pace, 1e-6)
+    }
+  }
+
+  charged = Draft(plan).quantities
+  expect least_metres.round() <= F64(charged.road_metres) <= most_metres.round()
+  expect least_culverts <= charged.culverts <= most_culverts
+}
+
+test "what's charged for is the road that's in the field, and its crossings of the stream" (
+  seed: u32,
+  is_on_grid: Bool,
+) {
+  set_time_limit(120s)
+  check_charges(varied_plan(seed, is_on_grid) else return)
+}
+
+test "a stream that runs right along a road doesn't cross it on the way" {
+  check_charges(varied_plan(4957, true) else panic("that's a field"))
+}
+
+test "a road that drifts off a side isn't charged for, just because it ends beside the next" {
+  check_charges(varied_plan(8269, true) else panic("that's a field"))
+}
