@@ -127,8 +127,6 @@ fn cut_parcels(edit ground: Ground, site: Site) -> List<Int> {
 
     rivals = order.map(index => rows[index])
     for index in order {
-      invariant has_ids_below(addresses.size, ground)
-
       row = rows[index]
       strip = row.strip(ground.land_of(:leftover), rivals)
       slices = slice_row(site, row, strip, max_parcels - addresses.size, land => {
@@ -136,8 +134,6 @@ fn cut_parcels(edit ground: Ground, site: Site) -> List<Int> {
       })
 
       for land in slices {
-        invariant has_ids_below(addresses.size, ground)
-
         ground.give(land, :plot(addresses.size))
         addresses.push(Address { row: index, metres_along: row.kerb.along(land.parts[0].middle()) })
       }

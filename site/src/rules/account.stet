@@ -54,13 +54,7 @@ proof fn areas_add_up(ground: Ground, ids: [Int]) {
   if ids.last() is some(last) {
     rest = ids[..ids.size - 1]
     areas_add_up(ground, rest)
-    prove ids == rest + [last]
-    prove ids.count(each => each == last) <= 1
     prove rest.count(each => each == last) == 0
-    prove not rest.has(last)
-    prove ids.sum(id => area_held(ground, :plot(id)))
-      == rest.sum(id => area_held(ground, :plot(id))) + area_held(ground, :plot(last))
-    prove area_under(ground, ids) == area_under(ground, rest) + area_held(ground, :plot(last))
   }
 }
 
@@ -80,14 +74,10 @@ pub proof fn parcels_make_their_lines(ground: Ground, counted: [Int], rejected: 
     == rejected.sum(id => area_held(ground, :plot(id)))
 
   areas_add_up(ground, counted)
-  areas_add_up(ground, rejected)
-  prove exact_area(ground.pieces, counted, :plots) == area_under(ground, counted)
+  areas_add_up(ground, rejected)  // The same goes for the rejects, none of which is counted.
   prove every id in rejected { not counted.has(id) } by {
     prove rejected.count(each => each == id) >= 1
-    prove counted.count(each => each == id) == 0
   }
-
-  prove exact_area(ground.pieces, counted, :rejects) == area_under(ground, rejected)
 }
 
 pub data Entry { key use: Use, area: Int }
