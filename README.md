@@ -27,13 +27,17 @@ are experimental, and it has only been tried in Chromium.
 
 **Plots, roads, reserved land and leftovers add up to the field without overlapping.**
 
-- Proved (`rules/ground`, `rules/account`): the ground is held as pieces that are only ever cut in
+- Proved (`rules/ground`, `layout/layout`): the ground is held as pieces that are only ever cut in
   two. Going by the cuts, every spot is in exactly one piece, and a piece that's been given out is
-  never taken back. The areas in the land account add up to the field's, and each is within a square
-  metre of its pieces' total.
-- Only tested: the floating-point geometry that turns a cut into an outline and an area, and that
-  the field's pieces cover just the field. On generated fields, the outlines add up to within
-  0.01 m² of the field, sampled spots are drawn once, and no plot is listed twice.
+  never taken back. So slicing takes nothing that was set aside for a road, the stream bank or the
+  water point. Each parcel that has land is listed just once, as a plot or as a failed plot.
+- Proved (`rules/account`, `layout/draft`): the lines of the land account add up to the field's
+  area, and each is within a square metre of its own land. For plots, that's the sum of the plots
+  that count, and for failed plots, the sum of the rest.
+- Only tested: the floating-point geometry that turns a cut into an outline and an area, that the
+  field's pieces cover just the field, and that the right land is set aside. On generated fields,
+  the outlines add up to within 0.01 m² of the field, and sampled spots are drawn once. Each plot
+  keeps off the plan's stream bank and water point, to the millimetre.
 
 **A plot counts only if it has enough frontage on a road connected to the entrance.**
 
@@ -41,8 +45,13 @@ are experimental, and it has only been tried in Chromium.
   when it has the frontage on a connected road, room for a house, no tail, and the agreed area to
   the nearest square metre. Each plot's way in is an unbroken chain of joined roads from the
   entrance, and no road that has such a chain is called cut off.
-- Only tested: the measuring. That's how long a frontage is, which roads join each other or the
-  entrance, and whether a house fits.
+- Proved (`layout/site`, `layout/stretches`, `layout/layout`): a parcel's area, frontages, house and
+  tail are measured on its own land, and judged by the plan's standards. The roads are the plan's,
+  at its widths, and every way in starts at the plan's entrance.
+- Only tested: the measuring itself, which the claims share with the code. That's how long a
+  frontage is, what's paved, which roads join each other or the entrance, and whether a house fits.
+  On generated plans, each frontage and way in is paced out again without that code, and each house
+  is measured against its plot. The drive to the house is only tried on examples.
 
 **No plot that counts owes any of its area or frontage to a tail.**
 
@@ -58,7 +67,8 @@ are experimental, and it has only been tried in Chromium.
     be 22.6°.
   - The square is tried in up to four directions, along the longest sides that a thin piece lies
     against. An arm that runs in none of them may need to be 2.9 m wide, where 2 m would have done.
-- Proved (`rules/allotment`): a parcel in which a tail was found never counts.
+- Proved (`rules/allotment`, `layout/layout`): each parcel's own land is searched for a tail, and
+  one in which a tail was found never counts.
 - Only tested: finding the tails, and sliding on. On generated fields and streets, each plot's width
   is measured every 10 cm round its outline.
 
@@ -74,18 +84,22 @@ are experimental, and it has only been tried in Chromium.
 - The page and the draft warn of each narrow road, with its least width rounded down to 0.1 m. The
   draft gives a plain width only for a road that's in the field and isn't narrow.
 - Only tested: all of this. On generated fields, each way in and each stated width is measured every
-  half metre against the boundary. Roads are also ended at generated jagged fronts, where the right
-  width is known. The proofs above take the roads' full-width parts as given.
+  half metre against the boundary. Each part that's called narrow is measured too, to see that it
+  is, and that its least width isn't understated. Roads are also ended at generated jagged fronts,
+  where the right width is known, and at every centimetre within a metre of a side. The proofs above
+  take the roads' full-width parts as given.
 
 **The plots' cost shares add up to the total to the shilling.**
 
-- Proved (`rules/costs`, `layout/schedule`): if any plot counts, the shares in the plot list add up
-  to the total. There's one for each plot that counts, none is negative, and no two differ by more
-  than a shilling. Each line of the bill is its price times its quantity.
-- Only tested: the metres of road and the culverts that are charged for.
+- Proved (`rules/costs`, `layout/draft`, `layout/schedule`): if any plot counts, the shares in the
+  plot list add up to the total. There's one for each plot that counts, none is negative, no two
+  differ by more than a shilling, and the larger come first. Each line of the bill is the plan's own
+  price times its quantity. Fees are for the plots that count, and the metres and the culverts are
+  measured on the draft's own roads.
+- Only tested: measuring those metres and culverts. On generated plans, both are counted again.
 
-The proofs are about calls that return. The slicing, the dragging, the saving, and all that's drawn
-or printed are only tested.
+The proofs are about calls that return, and don't say that any plot is found. The slicing, the
+dragging, the saving, and all that's drawn or printed are only tested.
 
 ## What was decided where the brief is silent
 
@@ -94,8 +108,8 @@ or printed are only tested.
 - Frontage is on one straight stretch of road, rounded down to 0.1 m. Two short ones aren't added up.
 - Room for a house includes the setback all round, and a drive 3 m wide from the road. The house is
   only tried square to the road and to the plot's two longest sides.
-- A road is in the field where its centre line is. One that crosses a neighbour's land gives no way
-  in to the far side.
+- A road is in the field where its centre line is, or runs within 5 cm of a side. A part of under
+  1 m isn't paved. A road that crosses a neighbour's land gives no way in to the far side.
 - A road settles with its outer edge on a side if three things hold. It's at under 30° to that side.
   At both ends, its edge is over the side's line or within snapping distance of it. And it runs
   beside that side for its own width, or for half its length.
@@ -106,6 +120,8 @@ or printed are only tested.
   moves with it.
 - Roads take their land first, then the stream's banks, then the water point. Each crossing of the
   stream costs a culvert. A road is charged for its whole length in the field, junctions included.
+- The stream crosses a road where it meets the centre line. Crossings within 10 cm of each other
+  share a culvert, and a reach that runs right along the line has none of its own.
 - The slicer is greedy, and takes the longest roads first. It may not find the most plots, and
   fitting may not find the largest area.
 - A plot doesn't reach over a ribbon for more land. If the ribbon is against the sliding boundary,
@@ -126,6 +142,7 @@ or printed are only tested.
 - Where a road leaves beside an inner corner, a strip is paved past it for up to the road's width.
   That's narrow if the road is drawn on that far, or if the road's width is as much as the least
   frontage, so that a plot could front the strip alone. A scrap that tapers off sooner isn't.
+- Past where a road slips out by a side at under 30°, it's outside the field, and isn't measured.
 - Less than 1 m of full width, beside a narrow part, serves nothing. A side road that starts in a
   narrow part has no way in from it.
 - Roads don't join by way of such a strip, or by the outside of a bend that the boundary cuts. Nor
@@ -140,9 +157,20 @@ or printed are only tested.
 
 It's all in site/src. `geometry` has the shapes, `plan` what the committee enters, and `rules` the
 proved rules. `layout` proposes plots and measures them, `editing` turns drags into changes, `map`
-draws, and `ui` has the page's state and views. `odd_fields.tests` checks the rules on generated
-fields, `ribbons.tests` tries to give plots tails, `narrow_roads.tests` tries to lead roads through
-gaps that are too narrow for them, and `road_ends.tests` ends them near corners.
+draws, and `ui` has the page's state and views. These tests check the rules on generated plans, most
+of which come from `odd_plans.tests`:
+
+| Tests | What they check |
+|-|-|
+| `odd_fields` | areas, overlaps, houses and tails |
+| `reserved_land` | that plots keep off the stream bank and the water point |
+| `frontages` | each plot's frontage and way in |
+| `charges` | the metres of road and the culverts |
+| `ribbons` | that no street plan gives a plot a tail |
+| `road_widths` | that a road has the width that's stated |
+| `false_alarms` | that a road which is called narrow is |
+| `narrow_roads` | that no road leads through a gap that's too narrow for it |
+| `road_ends` | roads that end near a side or a corner |
 
 The page uses Stet's look, data_table, gestures, undo, uploads, icons and widgets. It leaves these:
 
