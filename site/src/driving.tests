@@ -1,0 +1,166 @@
+// A cart is driven over the land that was given out, a pace at a time. This shares none of the
+// page's own measuring: it knows nothing of joins, patches or sides.
+import math { pi }
+import random
+import ./geometry/band { band }
+import ./geometry/point { Bounds, Point, point }
+import ./geometry/polygon { HalfPlane }
+import ./geometry/region { Region }
+import ./geometry/segment { Segment, ring, segment }
+import ./helpers { oblong, rectangle, road }
+import ./layout/advice { warnings }
+import ./layout/layout { Layout, lay_out }
+import ./layout/draft { Draft }
+import ./odd_plans { varied_plan }
+import ./plan/field
+import ./plan/plan { Metres, Plan, Road, Standards, to_float }
+
+const pace = 0.25
+
+// The cart is round. It leaves two paces to spare in a gap of 2.9 m, so it's sure to find a track.
+const cart_radius = 1.2
+
+data Slab { bounds: Bounds, fences: List<HalfPlane> }
+
+fn slabs_of(land: Region) -> List<Slab> {
+  land.parts.map(part => Slab { bounds: part.bounds, fences: part.fences() })
+}
+
+fn is_on(slabs: [Slab], spot: Point) -> Bool {
+  slabs.any(slab => {
+    slab.bounds.is_within(0.01, Bounds { low: spot, high: spot })
+      and slab.fences.all(fence => fence.excess(spot) < 0.01)
+  })
+}
+
+fn heading(turns: F64) -> Point { point((2.0 * pi * turns).cos(), (2.0 * pi * turns).sin()) }
+
+const wheels = List.filled_by(12, i => heading(F64(i) / 12.0) * cart_radius)
+
+// Whether the cart can get from a spot to within two paces of a line. It heads straight there
+// while it can.
+fn can_drive(land: Region, start: Point, goal: Segment) -> Bool {
+  slabs = slabs_of(land)
+  var waiting = Heap.of([(0.0, 0, 0)].list(), (a, b) => a.0 < b.0), seen = Set<(Int, Int)>()
+  while waiting.pop((a, b) => a.0 < b.0) is some((_, east, north)) {
+    spot = start + point(F64(east), F64(north)) * pace
+    if not wheels.all(wheel => is_on(slabs, spot + wheel)) { continue }
+    if goal.distance_to(spot) < 2.0 * pace { return true }
+    for i in 0..9 {
+      next = (east + i % 3 - 1, north + i / 3 - 1)
+      if seen.has(next) { continue }
+      seen.add(next)
+      left = goal.distance_to(start + point(F64(next.0), F64(next.1)) * pace)
+      waiting.push((left, next.0, next.1), (a, b) => a.0 < b.0)
+    }
+  }
+
+  false
+}
+
+// The metres of boundary that are paved, within 5 m of the entrance.
+fn paved_at_entrance(plan: Plan, layout: Layout) -> F64 {
+  (slabs, gate) = (slabs_of(layout.ground.land_of(:road)), plan.gate())
+  ring(plan.corners).sum(side => {
+    spots = List.filled_by(101, i => side.point_at(side.along(gate) + F64(i - 50) / 10.0))
+    inward = -field.outward(plan.corners, side) * 0.05
+    0.1 * F64(spots.count(it => side.distance_to(it) < 1e-6 and is_on(slabs, it + inward)))
+  })
+}
+
+// The first road has to be one that the cart can stand in the middle of.
+fn check_ways_in(plan: Plan) {
+  layout = lay_out(plan)
+  (site, roads) = (layout.site, layout.ground.land_of(:road))
+  for index, stretch in site.stretches {
+    route = site.network.routes[index] else continue
+    first = site.stretches[route[0]].line
+    expect paved_at_entrance(plan, layout) > 2.0 * cart_radius
+    if route.size > 1 and first.length() > 10.0 {
+      expect can_drive(roads, first.middle(), stretch.line)
+    }
+  }
+}
+
+fn any_width(edit rng: random.Rng) -> Metres {
+  Metres.units([30, 30, 35, 60, 90, 140, 300][rng.below(7)])
+}
+
+// A road of any length that starts on another's edge, or just inside it, and often at a corner.
+fn branch(edit rng: random.Rng, trunk: Road) -> Road {
+  edge = band(trunk.centre_line(), to_float(trunk.width)).edges()[rng.below(3)]
+  corner = if edge.from.distance_to(trunk.to) < edge.to.distance_to(trunk.to) {
+    edge
+  } else {
+    edge.reversed()
+  }
+
+  spot = corner.point_at(min([0.0, 0.3, 1.5, 9.0][rng.below(4)] * rng.float(), edge.length()))
+  from = spot + (trunk.to - spot).unit() * ([0.0, 0.1, 1.0][rng.below(3)] * rng.float())
+  length = [1.1, 2.0, 5.0, 25.0, 25.0][rng.below(5)]
+  Road { from, to: from + heading(rng.float()) * length, width: any_width(edit rng) }
+}
+
+// No plots are cut, since it's only the roads that matter here.
+fn open_plan(roads: List<Road>) -> Plan {
+  Plan { ..rectangle(point(0, 50), roads), standards: Standards { plot_area: 50_000 } }
+}
+
+test "a cart can drive to each road that's called connected, however loosely they meet" (
+  seed: u32,
+) {
+  set_time_limit(120s)
+  var rng = random.new(seed)
+  first = road((0, 50), (45, 50), width: any_width(edit rng))
+  second = branch(edit rng, first)
+  check_ways_in(open_plan([first, second, branch(edit rng, second)]))
+}
+
+test "a cart can drive to each road that's called connected, in any field" (
+  seed: u32,
+  is_on_grid: Bool,
+) {
+  set_time_limit(120s)
+  check_ways_in(varied_plan(seed, is_on_grid) else return)
+}
+
+// Just short of the end, the outside of the bend isn't paved, which leaves half the roads' width.
+test "a road that starts on another's centre line is joined, at any angle and width" (seed: u32) {
+  var rng = random.new(seed)
+  from = point([30.0, 44.9, 45.0][rng.below(3)], 50)
+  least: Metres = if from.x == 44.9 { 6 } else { 3 }
+  to = (from + heading(rng.float()) * 24.0).to_centimetre()
+  plan = open_plan([
+    road((0, 50), (45, 50), width: max(any_width(edit rng), least)),
+    Road { from, to, width: max(any_width(edit rng), least) },
+  ])
+
+  expect lay_out(plan).site.network.reaches(1)
+}
+
+test "a cart can get in at an entrance that's called connected" (seed: u32) {
+  var rng = random.new(seed)
+  (ahead, width) = (heading(rng.float() / 4.0), any_width(edit rng))
+  corner = point(40, -0.1 * rng.float())
+  from = corner + ahead.turned_left() * (to_float(width) / 2.0)
+  check_ways_in(Plan {
+    ..open_plan([Road { from, to: from + ahead * 60.0, width }]),
+    entrance: corner,
+  })
+}
+
+test "the water point has a way in if a cart can get to it, or if it's all beside the road" (
+  seed: u32,
+) {
+  var rng = random.new(seed)
+  size = 1 + rng.below(20)
+  beside_road = min(0.1 + 4.0 * rng.float(), F64(size))
+  plan = Plan {
+    ..oblong([road((0, 35), (50, 35))]),
+    water_point: point(50.0 - beside_road + F64(size) / 2.0, 40.0 + F64(size) / 2.0),
+    water_point_size: Metres.units(10 * size),
+  }
+
+  is_warned = warnings(Draft(plan)).any(it => it.starts_with("The water point has no way in"))
+  expect is_warned == (beside_road < F64(min(size, 3)) - 0.001)
+}
