@@ -116,8 +116,10 @@ dragging, the saving, and all that's drawn or printed are only tested.
 - It settles against one straight side, and only where there's room. Its ends slide along whatever
   they meet, and are rounded toward the side, so that an entrance on that edge connects. Typed
   positions, the arrow keys and saved plans never settle.
-- Two roads join if the centre line of one runs onto the other. A road that ends at the entrance
-  moves with it.
+- Two roads join if the centre line of one runs onto the other, and the paving between them is as
+  wide as a drive. That's 3 m, of which 0.1 m is let off. The entrance needs as much paved boundary
+  beside it. The water point needs 3 m of frontage, or all of its side if that's less.
+- A road that ends at the entrance moves with it.
 - Roads take their land first, then the stream's banks, then the water point. Each crossing of the
   stream costs a culvert. A road is charged for its whole length in the field, junctions included.
 - The stream crosses a road where it meets the centre line. Crossings within 10 cm of each other
@@ -148,9 +150,7 @@ dragging, the saving, and all that's drawn or printed are only tested.
 - Roads don't join by way of such a strip, or by the outside of a bend that the boundary cuts. Nor
   does a stub lead on to other roads, unless it's at the entrance. That's a piece which is cut off,
   and is whole for less than its width.
-- The room to turn from one road into another isn't measured. So two roads that meet right on the
-  boundary are joined, even at a corner that pinches the field. So are two that are linked sideways
-  by a very short one.
+- Two roads that meet right on the boundary may be joined at a corner that pinches the field.
 - A gap in the field that's under 10 cm wide, and exactly square across a road, isn't noticed.
 
 ## The code
@@ -165,6 +165,7 @@ of which come from `odd_plans.tests`:
 | `odd_fields` | areas, overlaps, houses and tails |
 | `reserved_land` | that plots keep off the stream bank and the water point |
 | `frontages` | each plot's frontage and way in |
+| `driving` | that a cart can get to each road that's called connected |
 | `charges` | the metres of road and the culverts |
 | `ribbons` | that no street plan gives a plot a tail |
 | `road_widths` | that a road has the width that's stated |

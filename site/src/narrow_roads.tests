@@ -72,7 +72,7 @@ fn pinched_plan(seed: u32) -> Plan {
 
 fn check_far_side_is_cut_off(plan: Plan) {
   stretches = pave(plan, Region.inside(plan.corners)).flat_map(paving => paving.stretches())
-  network = connect(stretches, plan.gate())
+  network = connect(stretches, plan)
   expect network.reaches(0)
   for index, stretch in stretches {
     expect not (network.reaches(index) and max(stretch.line.from.x, stretch.line.to.x) > 100.0)

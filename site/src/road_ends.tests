@@ -97,7 +97,7 @@ fn survey(plan: Plan) -> (F64, Bool) {
   [paving] = pave(plan, Region.inside(plan.corners)) else panic("there's one road")
   stretches = paving.stretches()
   main = stretches.find_where(it => it.line.length() > 25.0) else panic("that's in the open")
-  (paving.narrows.map(it => it.width).min() else 9.0, connect(stretches, plan.gate()).reaches(main))
+  (paving.narrows.map(it => it.width).min() else 9.0, connect(stretches, plan).reaches(main))
 }
 
 test "a road ends at a side from every centimetre, between 1 m short of it and 1 m past it" {

@@ -3,6 +3,7 @@ import ../plan/plan { Metres, road_letter, rounded_down, to_float }
 import ../rules/allotment { Fault }
 import ../rules/ground { square_metre }
 import ./draft { Draft }
+import ./house { drive_width }
 import ./layout { max_parcels }
 
 pub fn warnings(draft: Draft) -> List<Text> {
@@ -115,6 +116,7 @@ fn water_warnings(draft: Draft) -> List<Text> {
   }
 
   frontages = site.frontages(ground.land_of(:water_point))
+    .filter(frontage => to_float(frontage.length) >= min(size, F64(drive_width)))
   if frontages.any(frontage => site.network.reaches(frontage.stretch)) { return [] }
   ["The water point has no way in. Move it beside a connected road."]
 }

@@ -47,7 +47,7 @@ pub spec fn is_layout_of(layout: Layout, plan: Plan) -> Bool {
   layout.allotment.standards == plan.standards
     and identical(layout.pavings, pave(plan, field_land))
     and (every paving in layout.pavings { is_planned(paving, plan) })
-    and is_network_of(layout.allotment.network, layout.site.stretches, plan.gate())
+    and is_network_of(layout.allotment.network, layout.site.stretches, plan)
     and layout.ground.field_area == Ground(field_land).field_area
     and keeps_all_but(
       :leftover,
@@ -62,7 +62,7 @@ pub fn lay_out(plan: Plan) -> Layout {
   field_land = Region.inside(plan.corners)
   pavings = pave(plan, field_land)
   stretches = pavings.flat_map(paving => paving.stretches())
-  site = Site { stretches, network: connect(stretches, plan.gate()), standards: plan.standards }
+  site = Site { stretches, network: connect(stretches, plan), standards: plan.standards }
 
   var ground = set_aside(plan, field_land, pavings)
   ids = cut_parcels(edit ground, site)

@@ -5,7 +5,7 @@ import ./stretches { connect, pave }
 fn crossroads() -> Site {
   plan = oblong([road((0, 35), (100, 35)), road((50, 0), (50, 70))])
   stretches = pave(plan, Region.inside(plan.corners)).flat_map(paving => paving.stretches())
-  Site { stretches, network: connect(stretches, plan.gate()), standards: plan.standards }
+  Site { stretches, network: connect(stretches, plan), standards: plan.standards }
 }
 
 fn lengths_of(land: Region) -> List<Metres> {

@@ -10,6 +10,7 @@ import ../plan/field { Corners, slack }
 import ../plan/plan { Plan, to_float }
 import ../rules/network { Joins, Network }
 import ./narrows { Narrow, allowance, cuts_of, find_narrows, mouths_of, steep }
+import ./passages { can_pass, can_stand, has_gateway }
 
 const min_length = 1.0
 
@@ -132,39 +133,40 @@ pub fn Paving.stretches(self) -> List<Stretch> {
   stretches
 }
 
-// Two stretches are joined if the middle of one runs onto the other. It isn't enough to graze it.
-spec fn leads_onto(from: Stretch, to: Stretch, gate: Point) -> Bool {
-  (from.opens_onto(gate) or not from.is_stub())
+// Two stretches are joined if the middle of one runs onto the other, and there's room to turn.
+spec fn leads_onto(from: Stretch, to: Stretch, plan: Plan) -> Bool {
+  (from.opens_onto(plan) or not from.is_stub())
     and not (from.line.gap_to(to.line).length() > from.width + to.width)
     and (from.runs_onto(to) or to.runs_onto(from))
+    and from.has_room_to_turn(to)
 }
 
-spec fn are_joins_of(joins: Joins, from: Stretch, stretches: [Stretch], gate: Point) -> Bool {
-  joins.is_at_entrance == from.opens_onto(gate)
-    and every index, to in stretches { joins.leads_to.has(index) == leads_onto(from, to, gate) }
+spec fn are_joins_of(joins: Joins, from: Stretch, stretches: [Stretch], plan: Plan) -> Bool {
+  joins.is_at_entrance == from.opens_onto(plan)
+    and every index, to in stretches { joins.leads_to.has(index) == leads_onto(from, to, plan) }
 }
 
 // The network has just these stretches, just their joins, and no way in but the gate.
-pub spec fn is_network_of(network: Network, stretches: [Stretch], gate: Point) -> Bool {
+pub spec fn is_network_of(network: Network, stretches: [Stretch], plan: Plan) -> Bool {
   network.joins.size == stretches.size
-    and every index, from in stretches { are_joins_of(network.joins[index], from, stretches, gate) }
+    and every index, from in stretches { are_joins_of(network.joins[index], from, stretches, plan) }
 }
 
-pub fn connect(stretches: [Stretch], gate: Point) -> Network {
-  claim is_network_of(result, stretches, gate)
+pub fn connect(stretches: [Stretch], plan: Plan) -> Network {
+  claim is_network_of(result, stretches, plan)
 
-  Network(stretches.map(from => from.joins(stretches, gate)))
+  Network(stretches.map(from => from.joins(stretches, plan)))
 }
 
-fn Stretch.joins(self, stretches: [Stretch], gate: Point) -> Joins {
-  claim are_joins_of(result, self, stretches, gate)
+fn Stretch.joins(self, stretches: [Stretch], plan: Plan) -> Joins {
+  claim are_joins_of(result, self, stretches, plan)
 
-  is_at_entrance = @opens_onto(gate)
+  is_at_entrance = @opens_onto(plan)
   if @is_stub() and not is_at_entrance { return Joins { is_at_entrance, leads_to: [] } }
   var leads_to = List<Size>()
   for index, to in stretches {
     if @line.gap_to(to.line).length() > @width + to.width { continue }
-    if @runs_onto(to) or to.runs_onto(self) { leads_to.push(index) }
+    if (@runs_onto(to) or to.runs_onto(self)) and @has_room_to_turn(to) { leads_to.push(index) }
   }
 
   Joins { is_at_entrance, leads_to }
@@ -195,9 +197,10 @@ fn Stretch.is_stub(self) -> Bool {
 }
 
 // An entrance may be just round a slight bend in the boundary, but not out along a strip.
-fn Stretch.opens_onto(self, gate: Point) -> Bool {
-  @surface.contains(gate) and @ends.mouths.all(mouth => mouth.excess(gate) < 1.0)
-    or @is_cut_off_at(gate)
+fn Stretch.opens_onto(self, plan: Plan) -> Bool {
+  gate = plan.gate()
+  is_on_surface = @surface.contains(gate) and @ends.mouths.all(mouth => mouth.excess(gate) < 1.0)
+  (is_on_surface or @is_cut_off_at(gate)) and has_gateway(plan, @surface)
 }
 
 // Whether a spot is where the boundary cuts across the road's end. One that's up a spike of the
@@ -223,6 +226,15 @@ fn Stretch.runs_onto(self, other: Stretch) -> Bool {
   end = @narrow_ends.first_where(end => end.distance_to(nearest) < slack) else return true
   half = @line.direction().turned_left() * (@width / 2.0 - allowance - slack)
   [end - half, end + half].all(kerb => band(other.line, other.width).contains(kerb))
+}
+
+// Most roads run so far onto each other that a cart can stand on both, which is quick to see.
+fn Stretch.has_room_to_turn(self, other: Stretch) -> Bool {
+  meeting = @line.gap_to(other.line)
+  if can_stand(other.surface, meeting.from, other.line.direction()) { return true }
+  if can_stand(@surface, meeting.to, @line.direction()) { return true }
+  both = Region { parts: @surface.parts + (copy other.surface).minus(@surface.parts).parts }
+  can_pass(both, @line, other.line)
 }
 
 fn parts_in_field(corners: Corners, line: Segment) -> List<Segment> {

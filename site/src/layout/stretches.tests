@@ -7,7 +7,7 @@ fn stretches_of(plan: Plan) -> List<Stretch> {
 }
 
 fn reached_in(plan: Plan) -> List<Bool> {
-  connect(stretches_of(plan), plan.gate()).routes.map(route => route is not none)
+  connect(stretches_of(plan), plan).routes.map(route => route is not none)
 }
 
 const main_road = road((0, 35), (60, 35))
