@@ -91,3 +91,13 @@ test "the outside of a bend doesn't lead through a gap" {
 test "a stub that's laid across a gap doesn't lead through it" {
   check_far_side_is_cut_off(pinched_plan(each(2619, 2672, 45_246, 63_568, 256_957)))
 }
+
+test "two roads that meet at the tip of a corner don't lead through a gap of 6.7 m" {
+  corners = points([
+    (0, 0), (63, 0), (65, 50), (84, 0), (130, 0), (130, 100), (79, 100), (60, 54.5), (75, 100),
+    (0, 100),
+  ])
+
+  roads = [road((0, 50), (65, 50), width: 9), road((65, 50), (110, 80), width: 9)]
+  check_far_side_is_cut_off(Plan { corners, entrance: point(0, 50), roads })
+}
