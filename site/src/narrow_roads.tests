@@ -1,4 +1,5 @@
 // Roads that the boundary leaves short of their width. All of them are meant to be 9 m wide.
+import math { pi }
 import random
 import ./geometry/point { point }
 import ./geometry/region { Region }
@@ -100,4 +101,28 @@ test "two roads that meet at the tip of a corner don't lead through a gap of 6.7
 
   roads = [road((0, 50), (65, 50), width: 9), road((65, 50), (110, 80), width: 9)]
   check_far_side_is_cut_off(Plan { corners, entrance: point(0, 50), roads })
+}
+
+// Two wedges of a neighbour's land leave a gap of 1 m to 8.5 m between their tips, which lies in
+// any direction. Two roads meet at one tip, or within a metre of it..
+fn tipped_plan(seed: u32) -> Plan? {
+  var rng = random.new(seed)
+  (tip, angle) = (point(65, 50), pi * (0.1 + 0.8 * rng.float()))
+  other_tip = tip + point(angle.cos(), angle.sin()) * (1.0 + 7.5 * rng.float())
+  (south, north) = (45.0 + 30.0 * rng.float(), 45.0 + 30.0 * rng.float())
+  corners = points([(0, 0), (south, 0)])
+    + [tip]
+    + points([(south + 1.0 + 20.0 * rng.float(), 0), (130, 0), (130, 100)])
+    + [point(north + 1.0 + 20.0 * rng.float(), 100), other_tip]
+    + points([(north, 100), (0, 100)])
+  meeting = tip + point(rng.float() - 0.5, rng.float() - 0.5) * [0.0, 0.1, 2.0][rng.below(3)]
+  (west, east) = (point(20, 30.0 + 40.0 * rng.float()), point(110, 10.0 + 80.0 * rng.float()))
+  roads =
+    [(point(0, 50), west), (west, meeting), (meeting, east)].map(((from, to)) => Road { from, to })
+  Plan { corners: try field.Corners.of(corners), entrance: point(0, 50), roads }
+}
+
+test "no roads lead through a gap by meeting in it" (seeds: [u32; 20]) {
+  set_time_limit(120s)
+  for seed in seeds { check_far_side_is_cut_off(tipped_plan(seed) else continue) }
 }
