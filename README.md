@@ -150,7 +150,8 @@ dragging, the saving, and all that's drawn or printed are only tested.
 - Roads don't join by way of such a strip, or by the outside of a bend that the boundary cuts. Nor
   does a stub lead on to other roads, unless it's at the entrance. That's a piece which is cut off,
   and is whole for less than its width.
-- Two roads that meet right on the boundary may be joined at a corner that pinches the field.
+- Two roads don't join if the field is pinched, between their middles, to less than the narrower
+  one's width.
 - A gap in the field that's under 10 cm wide, and exactly square across a road, isn't noticed.
 
 ## The code

@@ -126,3 +126,14 @@ test "no roads lead through a gap by meeting in it" (seeds: [u32; 20]) {
   set_time_limit(120s)
   for seed in seeds { check_far_side_is_cut_off(tipped_plan(seed) else continue) }
 }
+
+test "a wide road may lead onto a lane that fits through a gap" {
+  corners = points([
+    (0, 0), (63, 0), (65, 47), (67, 0), (130, 0), (130, 100), (67, 100), (65, 53), (63, 100),
+    (0, 100),
+  ])
+
+  roads = [road((0, 50), (58, 50), width: 9), road((58, 50), (130, 50), width: 6)]
+  plan = Plan { corners, entrance: point(0, 50), roads }
+  expect Draft(plan).layout.site.network.routes.map(route => route is not none) == [true, true]
+}

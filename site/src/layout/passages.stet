@@ -3,10 +3,10 @@
 import math { pi }
 import ../geometry/point { Point, point }
 import ../geometry/polygon { HalfPlane, Polygon }
-import ../geometry/region { Region }
-import ../geometry/segment { Segment }
+import ../geometry/region { Region, encloses }
+import ../geometry/segment { Segment, ring }
 import ../plan/field { nearest_on_boundary, slack }
-import ../plan/plan { Plan }
+import ../plan/plan { Plan, to_float }
 import ./house { drive_width }
 import ./narrows { allowance }
 
@@ -48,4 +48,31 @@ pub fn has_gateway(plan: Plan, surface: Region) -> Bool {
   })
 
   paved.sum(edge => edge.length()) > cart_width - slack
+}
+
+// A place where two sides come close. The line across it parts the field in two, and `beyond` is
+// the outline of one part. If that line is over a neighbour's land, it parts nothing.
+pub data Neck { width: F64, beyond: List<Point> }
+
+// The necks that are too narrow for one of the plan's roads.
+pub fn find_necks(plan: Plan) -> List<Neck> {
+  sides = ring(plan.corners)
+  widest = plan.roads.map(road => to_float(road.width)).max() else return []
+  var necks = List<Neck>()
+  for later in 2..sides.size {
+    // The last side is a neighbour of the first.
+    for earlier in (if later == sides.size - 1 { 1 } else { 0 })..later - 1 {
+      gap = sides[earlier].gap_to(sides[later])
+      if gap.length() >= widest { continue }
+      beyond = plan.corners[earlier + 1..later + 1] + [gap.to, gap.from]
+      necks.push(Neck { width: gap.length(), beyond })
+    }
+  }
+
+  necks
+}
+
+// Whether a road of some width would have to be narrow, to get from one spot to another.
+pub fn Neck.bars(self, width: F64, from: Point, to: Point) -> Bool {
+  @width < width - allowance - 0.001 and encloses(@beyond, from) != encloses(@beyond, to)
 }

@@ -10,7 +10,7 @@ import ../plan/field { Corners, slack }
 import ../plan/plan { Plan, to_float }
 import ../rules/network { Joins, Network }
 import ./narrows { Narrow, allowance, cuts_of, find_narrows, mouths_of, steep }
-import ./passages { can_pass, can_stand, has_gateway }
+import ./passages { Neck, can_pass, can_stand, find_necks, has_gateway }
 
 const min_length = 1.0
 
@@ -134,39 +134,48 @@ pub fn Paving.stretches(self) -> List<Stretch> {
 }
 
 // Two stretches are joined if the middle of one runs onto the other, and there's room to turn.
-spec fn leads_onto(from: Stretch, to: Stretch, plan: Plan) -> Bool {
+spec fn leads_onto(from: Stretch, to: Stretch, plan: Plan, necks: [Neck]) -> Bool {
   (from.opens_onto(plan) or not from.is_stub())
     and not (from.line.gap_to(to.line).length() > from.width + to.width)
     and (from.runs_onto(to) or to.runs_onto(from))
-    and from.has_room_to_turn(to)
+    and from.has_room_to_turn(to, necks)
 }
 
-spec fn are_joins_of(joins: Joins, from: Stretch, stretches: [Stretch], plan: Plan) -> Bool {
-  joins.is_at_entrance == from.opens_onto(plan)
-    and every index, to in stretches { joins.leads_to.has(index) == leads_onto(from, to, plan) }
+spec fn are_joins_of(
+  joins: Joins,
+  from: Stretch,
+  stretches: [Stretch],
+  plan: Plan,
+  necks: [Neck],
+) -> Bool {
+  joins.is_at_entrance == from.opens_onto(plan) and every index, to in stretches {
+    joins.leads_to.has(index) == leads_onto(from, to, plan, necks)
+  }
 }
 
 // The network has just these stretches, just their joins, and no way in but the gate.
 pub spec fn is_network_of(network: Network, stretches: [Stretch], plan: Plan) -> Bool {
-  network.joins.size == stretches.size
-    and every index, from in stretches { are_joins_of(network.joins[index], from, stretches, plan) }
+  network.joins.size == stretches.size and every index, from in stretches {
+    are_joins_of(network.joins[index], from, stretches, plan, find_necks(plan))
+  }
 }
 
 pub fn connect(stretches: [Stretch], plan: Plan) -> Network {
   claim is_network_of(result, stretches, plan)
 
-  Network(stretches.map(from => from.joins(stretches, plan)))
+  necks = find_necks(plan)
+  Network(stretches.map(from => from.joins(stretches, plan, necks)))
 }
 
-fn Stretch.joins(self, stretches: [Stretch], plan: Plan) -> Joins {
-  claim are_joins_of(result, self, stretches, plan)
+fn Stretch.joins(self, stretches: [Stretch], plan: Plan, necks: [Neck]) -> Joins {
+  claim are_joins_of(result, self, stretches, plan, necks)
 
   is_at_entrance = @opens_onto(plan)
   if @is_stub() and not is_at_entrance { return Joins { is_at_entrance, leads_to: [] } }
   var leads_to = List<Size>()
   for index, to in stretches {
     if @line.gap_to(to.line).length() > @width + to.width { continue }
-    if (@runs_onto(to) or to.runs_onto(self)) and @has_room_to_turn(to) { leads_to.push(index) }
+    if (@runs_onto(to) or to.runs_onto(self)) and @has_room_to_turn(to, necks) { leads_to.push(index) }
   }
 
   Joins { is_at_entrance, leads_to }
@@ -228,8 +237,12 @@ fn Stretch.runs_onto(self, other: Stretch) -> Bool {
   [end - half, end + half].all(kerb => band(other.line, other.width).contains(kerb))
 }
 
-// Most roads run so far onto each other that a cart can stand on both, which is quick to see.
-fn Stretch.has_room_to_turn(self, other: Stretch) -> Bool {
+// Two roads can meet in a neck of the field, though neither of them goes through it.
+fn Stretch.has_room_to_turn(self, other: Stretch, necks: [Neck]) -> Bool {
+  (here, there) = (@line.middle(), other.line.middle())
+  if necks.any(neck => neck.bars(min(@width, other.width), here, there)) { return false }
+
+  // Most roads run so far onto each other that a cart can stand on both, which is quick to see.
   meeting = @line.gap_to(other.line)
   if can_stand(other.surface, meeting.from, other.line.direction()) { return true }
   if can_stand(@surface, meeting.to, @line.direction()) { return true }
