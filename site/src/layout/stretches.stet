@@ -175,7 +175,9 @@ fn Stretch.joins(self, stretches: [Stretch], plan: Plan, necks: [Neck]) -> Joins
   var leads_to = List<Size>()
   for index, to in stretches {
     if @line.gap_to(to.line).length() > @width + to.width { continue }
-    if (@runs_onto(to) or to.runs_onto(self)) and @has_room_to_turn(to, necks) { leads_to.push(index) }
+    if (@runs_onto(to) or to.runs_onto(self)) and @has_room_to_turn(to, necks) {
+      leads_to.push(index)
+    }
   }
 
   Joins { is_at_entrance, leads_to }

@@ -111,3 +111,10 @@ test "a stub is measured up to every side that cuts it off" {
     expect stretches[0].is_stub() == not leads_on
   }
 }
+
+test "a slit of a neighbour's land that's 4 cm wide, and square to a road, is no way through" {
+  corners = points([(0, 0), (100, 0), (100, 70), (60.11, 70), (60, 10), (60, 70), (0, 70)])
+  plan = Plan { ..oblong([through_road, road((80, 0), (80, 70))]), corners }
+  expect reached_in(plan) == [true, false, false]
+  expect stretches_of(plan)[1].surface.contains(point(70, 35))
+}
