@@ -5,9 +5,9 @@ import random
 import ./geometry/band { band }
 import ./geometry/point { Bounds, Point, point }
 import ./geometry/polygon { HalfPlane }
-import ./geometry/region { Region }
+import ./geometry/region { Region, encloses }
 import ./geometry/segment { Segment, ring, segment }
-import ./helpers { oblong, rectangle, road }
+import ./helpers { oblong, points, rectangle, road }
 import ./layout/advice { warnings }
 import ./layout/layout { Layout, lay_out }
 import ./layout/draft { Draft }
@@ -163,4 +163,26 @@ test "the water point has a way in if a cart can get to it, or if it's all besid
 
   is_warned = warnings(Draft(plan)).any(it => it.starts_with("The water point has no way in"))
   expect is_warned == (beside_road < F64(min(size, 3)) - 0.001)
+}
+
+// All of a centre line that's paid for is road, and there's no way across the neighbour's land.
+test "a road is on the ground on both sides of a slit, and doesn't lead across it" (seed: u32) {
+  set_time_limit(120s)
+  var rng = random.new(seed)
+  (west, mouth) = (30.0 + 90.0 * rng.float(), 0.101 + 0.3 * rng.float())
+  tip = point(west + [0.0, mouth, mouth * rng.float()][rng.below(3)], 2.0 + 28.0 * rng.float())
+  corners = points([(0, 0), (150, 0), (150, 100), (west + mouth, 100)])
+    + [tip]
+    + points([(west, 100), (0, 100)])
+  north = [50.0, 50.0, 45.0 + 10.0 * rng.float()][rng.below(3)]
+  through = road((0, 50), (150, north), width: any_width(edit rng))
+  layout = lay_out(Plan { ..open_plan([through, road((140, 20), (140, 80))]), corners })
+  slabs = slabs_of(layout.ground.land_of(:road))
+  for metres in 1..150 {
+    spot = through.centre_line().point_at(F64(metres))
+    expect is_on(slabs, spot) or not encloses(corners, spot)
+  }
+
+  expect layout.site.network.reaches(0)
+  expect layout.site.network.routes[1..].all(route => route is none)
 }
