@@ -152,7 +152,6 @@ dragging, the saving, and all that's drawn or printed are only tested.
   and is whole for less than its width.
 - Two roads don't join if the field is pinched, between their middles, to less than the narrower
   one's width.
-- A gap in the field that's under 10 cm wide, and exactly square across a road, isn't noticed.
 
 ## The code
 

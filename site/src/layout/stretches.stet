@@ -63,10 +63,7 @@ pub fn pave(plan: Plan, field_land: Region) -> List<Paving> {
     lines = parts_in_field(plan.corners, road.centre_line())
     for i, line in lines {
       paved = lengthened(line, run_on(plan, line.reversed(), width), run_on(plan, line, width))
-
-      // A band can overhang another arm of the field, which isn't part of this road.
-      patches = field_land.within(band(paved, width).fences()).patches()
-      surface = patches.max_by(patch => (patch.meets(line), patch.area())) else continue
+      surface = land_along(line, field_land.within(band(paved, width).fences())) else continue
       previous = if i > 0 { lines[i - 1].to } else { road.from }
       before = measured_past(plan, line.reversed(), width, previous)
       after = measured_past(plan, line, width, lines.get(i + 1)?.from else road.to)
@@ -82,6 +79,15 @@ pub fn pave(plan: Plan, field_land: Region) -> List<Paving> {
   }
 
   pavings
+}
+
+// A band can overhang another arm of the field, which isn't part of its road. But the line may
+// cross a slit that's too fine to part it, or run just outside a side.
+fn land_along(line: Segment, under_band: Region) -> Region? {
+  patches = under_band.patches()
+  met = patches.filter(patch => patch.meets(line))
+  if met.is_empty() { return patches.max_by(patch => patch.area()) }
+  Region { parts: met.flat_map(patch => patch.parts) }
 }
 
 // A paving can run on beside an inner corner of the field, after its centre line has left. That
