@@ -126,3 +126,10 @@ test "a road that's carried on round an inner corner joins the last" (bearing: u
   drag(edit plan, :new_road, last_end, corners[2], 0.25)
   expect road_warnings(plan) == []
 }
+
+test "a road that's drawn along a side ends where it was let go" {
+  corners = points([(0, 0), (69.28, 40), (162.82, 37.99), (108.57, 131.96), (-30, 51.96)])
+  var plan = Plan { corners, entrance: point(34.64, 20) }
+  drag(edit plan, :new_road, corners[0], corners[1], 0.25)
+  expect plan.roads[0].to.distance_to(corners[1]) < 5.3
+}
