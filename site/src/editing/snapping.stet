@@ -38,7 +38,11 @@ pub fn Magnets.catch_end(self, fixed: Point, spot: Point) -> Point {
   if @spot_near(spot) is some(found) { return found }
   aimed = @squared(fixed, spot) else spot
   line = @line_near(aimed) else return aimed
-  probe = (aimed - fixed).unit() * (3.0 * @reach)
+  heading = (aimed - fixed).unit()
+
+  // Where a road runs along the line, it's only rounding that decides where the two cross.
+  if heading.cross(line.direction()).abs() < 0.01 { return line.nearest_to(aimed) }
+  probe = heading * (3.0 * @reach)
   line.crossing(segment(aimed - probe, aimed + probe)) else line.nearest_to(aimed)
 }
 

@@ -31,7 +31,7 @@ pub fn Segment.nearest_to(self, spot: Point) -> Point {
 
 pub fn Segment.distance_to(self, spot: Point) -> F64 { @nearest_to(spot).distance_to(spot) }
 
-// Where two segments cross. Parallel ones never do.
+// Where two segments cross. Two that are in line may seem to, anywhere, because of rounding.
 pub fn Segment.crossing(self, other: Segment) -> Point? {
   (start, end) = (@leftward(other.from), @leftward(other.to))
   if start == end or start * end > 0.0 { return none }
