@@ -31,3 +31,8 @@ test "a bend of the stream that's under a road has one culvert, at every centime
 
   expect miscounted == []
 }
+
+test "two roads that meet over the stream share a culvert" {
+  plan = oblong([road((0, 35), (50, 35)), road((50, 35), (100, 45))])
+  expect Draft(Plan { ..plan, stream: points([(50, 0), (50, 70)]) }).quantities.culverts == 1
+}
