@@ -97,3 +97,24 @@ test "a stream that runs right along a road doesn't cross it on the way" {
 test "a road that drifts off a side isn't charged for, just because it ends beside the next" {
   check_charges(varied_plan(8269, true) else panic("that's a field"))
 }
+
+test "a road needs the same culverts if it's drawn in two parts, which meet or overlap" (
+  seed: u32,
+  overlap: u8,
+) {
+  set_time_limit(120s)
+  plan = varied_plan(seed, false) else return
+  (whole, line) = (plan.roads[0], plan.roads[0].centre_line())
+  ford = fords(plan, whole, 0).first_where(it => 0.0 < it < line.length()) else return
+  if depth_in_field(plan, line.point_at(ford)) < 2.0 or not 2.0 < ford < line.length() - 2.0 {
+    return
+  }
+
+  parts = [
+    Road { ..whole, to: line.point_at(min(ford + F64(overlap), line.length())) },
+    Road { ..whole, from: line.point_at(ford) },
+  ]
+
+  expect Draft(Plan { ..plan, roads: parts }).quantities.culverts
+    == Draft(Plan { ..plan, roads: [whole] }).quantities.culverts
+}
