@@ -123,7 +123,7 @@ dragging, the saving, and all that's drawn or printed are only tested.
 - Roads take their land first, then the stream's banks, then the water point. Each crossing of the
   stream costs a culvert. A road is charged for its whole length in the field, junctions included.
 - The stream crosses a road where it meets the centre line. Crossings within 10 cm of each other
-  share a culvert, and a reach that runs right along the line has none of its own.
+  share a culvert, even under different roads. A reach that runs right along the line has none.
 - The slicer is greedy, and takes the longest roads first. It may not find the most plots, and
   fitting may not find the largest area.
 - A plot doesn't reach over a ribbon for more land. If the ribbon is against the sliding boundary,

@@ -51,12 +51,16 @@ fn fords(plan: Plan, road: Road, reach: F64) -> List<F64> {
   found.sorted()
 }
 
-// How many of some places are in a span, when those that are within a gap of each other are one.
-fn count_in(places: [F64], start: F64, end: F64, gap: F64) -> Int {
-  var count = 0, last = -F64.infinity()
-  for place in places.filter(it => start <= it <= end) {
-    if place - last > gap { count += 1 }
-    last = place
+// The spots on a road's centre line at those of some places that are in a span.
+fn spots_in(road: Road, places: [F64], start: F64, end: F64) -> List<Point> {
+  places.filter(it => start <= it <= end).map(it => road.centre_line().point_at(it))
+}
+
+// How many spots there are, leaving out each that's within a gap of an earlier one.
+fn count_apart(spots: [Point], gap: F64) -> Int {
+  var count = 0
+  for i, spot in spots {
+    if spots[..i].all(earlier => earlier.distance_to(spot) > gap) { count += 1 }
   }
 
   count
@@ -64,22 +68,22 @@ fn count_in(places: [F64], start: F64, end: F64, gap: F64) -> Int {
 
 // A line within 5 cm of the boundary may go either way, and a scrap of under a metre isn't paved.
 fn check_charges(plan: Plan) {
-  var least_metres = 0.0, most_metres = 0.0, least_culverts = 0, most_culverts = 0
+  var least_metres = 0.0, most_metres = 0.0, sure = List<Point>(), possible = List<Point>()
   for road in plan.roads {
     for (start, end) in spans_in_field(plan, road, pace).filter(it => it.1 - it.0 >= 1.0) {
       least_metres += end - start
-      least_culverts += count_in(fords(plan, road, -1e-6), start + pace, end - pace, 0.1)
+      sure += spots_in(road, fords(plan, road, -1e-6), start + pace, end - pace)
     }
 
     for (start, end) in spans_in_field(plan, road, -0.05 - pace).filter(it => it.1 - it.0 >= 1.0) {
       most_metres += end - start
-      most_culverts += count_in(fords(plan, road, 1e-6), start - pace, end + pace, 1e-6)
+      possible += spots_in(road, fords(plan, road, 1e-6), start - pace, end + pace)
     }
   }
 
   charged = Draft(plan).quantities
   expect least_metres.round() <= F64(charged.road_metres) <= most_metres.round()
-  expect least_culverts <= charged.culverts <= most_culverts
+  expect count_apart(sure, 0.1) <= charged.culverts <= count_apart(possible, 1e-6)
 }
 
 test "what's charged for is the road that's in the field, and its crossings of the stream" (

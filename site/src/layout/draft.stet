@@ -24,7 +24,7 @@ pub type Draft {
   claim is_bill_for(@bill, @plan.prices, @quantities)
   claim @quantities.plots == @layout.allotment.plots.size
   claim @quantities.road_metres == metres_of(@layout.pavings)
-  claim @quantities.culverts == @layout.pavings.sum(paving => culverts_under(paving, @plan))
+  claim @quantities.culverts == culverts_under(@layout.pavings, @plan)
 
 pub fn Draft.new(plan: Plan) -> Draft {
   claim identical(result.plan, plan)
@@ -34,7 +34,7 @@ pub fn Draft.new(plan: Plan) -> Draft {
   account = account_for(layout)
   quantities = Quantities {
     road_metres: metres_of(pavings),
-    culverts: pavings.sum(paving => culverts_under(paving, plan)),
+    culverts: culverts_under(pavings, plan),
     plots: plots.size,
   }
 
@@ -84,15 +84,27 @@ fn metres_of(pavings: [Paving]) -> Size {
   pavings.sum(paving => paving.line.length()).round().to_int_clamped(0, 1 << 32)
 }
 
-// A road that crosses right at a bend meets two reaches of the stream, but needs only one culvert.
-// A reach that runs right along the road needs none, though rounding may have the two cross.
-fn culverts_under(paving: Paving, plan: Plan) -> Size {
-  crossings = chain(plan.stream)
+// Crossings within 10 cm of each other share a culvert, as where a road or the stream bends.
+fn culverts_under(pavings: [Paving], plan: Plan) -> Size {
+  var waiting = pavings.flat_map(paving => crossings_of(paving, plan)), culverts: Size = 0
+  while waiting.pop() is some(first) {
+    var sharing: List<Point> = [first]
+    while sharing.pop() is some(spot) {
+      sharing += waiting.filter(other => other.distance_to(spot) <= 0.1)
+      waiting.retain(other => other.distance_to(spot) > 0.1)
+    }
+
+    culverts += 1
+  }
+
+  culverts
+}
+
+// A reach that runs right along the road has none, though rounding may have the two cross.
+fn crossings_of(paving: Paving, plan: Plan) -> List<Point> {
+  chain(plan.stream)
     .filter(reach => reach.direction().cross(paving.line.direction()).abs() > 1e-9)
     .filter_map(reach => paving.line.crossing(reach))
-  if crossings.is_empty() { return 0 }
-  gaps = chain(crossings.sorted_by(spot => paving.line.along(spot)))
-  1 + gaps.count(gap => gap.length() > 0.1)
 }
 
 // The id of the plot or the reject that a spot is on.
