@@ -44,3 +44,12 @@ test "both ends of a new road snap" {
   drag(edit plan, :new_road, point(60, 34), point(60.5, 1), 0.2)
   expect plan.roads[2] == road((60, 35), (60, 0), width: 9)
 }
+
+test "the entrance can't be dragged to the far end of its own road" {
+  var plan = oblong([road((0, 35), (100, 35))])
+  expect drag(edit plan, :whole(:gate), point(0, 35), point(100, 35), 0.3) fails edits.Refusal {
+    reason: "A road has to be at least 5 m long.",
+  }
+
+  expect plan == oblong([road((0, 35), (100, 35))])
+}
