@@ -53,3 +53,16 @@ test "the entrance can't be dragged to the far end of its own road" {
 
   expect plan == oblong([road((0, 35), (100, 35))])
 }
+
+test "no drags leave a road that's under 5 m long" (drags: [(u8, u8, i8, i8); 12]) {
+  var plan = oblong([road((0, 35), (100, 35)), road((20, 0), (0, 35))])
+  for (which, target, east, north) in drags {
+    marks = handles(plan, 0.3) + [Handle { grip: :whole(:gate), spot: plan.gate() }]
+    held = marks[marks.size - 1 - Int(which) % marks.size]
+    to = marks[Int(target) % marks.size].spot + point(F64(east), F64(north)) / 30.0
+    var moved = copy plan
+    drag(edit moved, held.grip, held.spot, to, 0.3) catch _ { continue }
+    expect moved.roads.all(each => each.centre_line().length() >= 5.0)
+    plan = moved
+  }
+}
