@@ -1,6 +1,6 @@
 // The changes that can be made to a plan's map. One that's refused fails, and says why.
 import ../geometry/point { Point }
-import ../geometry/segment { Segment }
+import ../geometry/segment { Segment, segment }
 import ../plan/field { Corners, Place, flaw_in, nearest_place }
 import ../plan/plan { Plan, Road, Stream, max_roads, max_stream_points }
 
@@ -13,9 +13,9 @@ pub type Part = corner(Size) | gate | road(Size) | stream_point(Size) | water_po
 
 pub fn set_corners(edit plan: Plan, corners: List<Point>) {
   if flaw_in(corners) is some(flaw) { fail Refusal { reason: flaw.message } }
-  old_gate = plan.gate()
-  plan.corners = corners
-  carry_gate(edit plan, old_gate, old_gate)
+  checked: Corners = corners
+  carry_gate(edit plan, field.nearest_on_boundary(checked, plan.gate()))
+  plan.corners = checked
 }
 
 pub fn move_corner(edit plan: Plan, index: Size, spot: Point) {
@@ -30,19 +30,28 @@ pub fn insert_corner(edit plan: Plan, index: Size, spot: Point) {
   set_corners(edit plan, corners)
 }
 
-pub fn move_gate(edit plan: Plan, spot: Point) { carry_gate(edit plan, plan.gate(), spot) }
+pub fn move_gate(edit plan: Plan, spot: Point) {
+  carry_gate(edit plan, field.nearest_on_boundary(plan.corners, spot))
+}
 
 // A road that ends at the entrance is tied to it, and goes where it goes.
 pub fn is_tied(end: Point, gate: Point) -> Bool { end.distance_to(gate) < 0.1 }
 
-fn carry_gate(edit plan: Plan, old_gate: Point, spot: Point) {
-  gate = nearest_place(field.nearest_on_boundary(plan.corners, spot))
-  plan.entrance = gate
-  plan.roads = plan.roads.map(road => Road {
+fn carry_gate(edit plan: Plan, spot: Point) {
+  (old_gate, gate) = (plan.gate(), nearest_place(spot))
+  roads = plan.roads.map(road => Road {
     ..road,
     from: if is_tied(road.from, old_gate) { gate } else { road.from },
     to: if is_tied(road.to, old_gate) { gate } else { road.to },
   })
+
+  // A saved plan may have a road that's too short already, and that mustn't hold up other changes.
+  for i, road in roads {
+    if plan.roads[i].centre_line().length() >= min_road_length { check_length(road.centre_line()) }
+  }
+
+  plan.entrance = gate
+  plan.roads = roads
 }
 
 pub fn add_road(edit plan: Plan, line: Segment) {
@@ -61,11 +70,14 @@ pub fn move_road(edit plan: Plan, index: Size, line: Segment) {
 
 fn road_ends(line: Segment) -> (Place, Place) {
   (from, to) = (nearest_place(line.from), nearest_place(line.to))
-  if from.distance_to(to) < min_road_length {
+  check_length(segment(from, to))
+  (from, to)
+}
+
+fn check_length(line: Segment) {
+  if line.length() < min_road_length {
     fail Refusal { reason: "A road has to be at least 5 m long." }
   }
-
-  (from, to)
 }
 
 pub fn set_stream(edit plan: Plan, points: [Point]) {

@@ -41,3 +41,10 @@ test "a stream goes when it's down to one point" {
   remove(edit plan, :stream_point(0))
   expect plan.stream.is_empty()
 }
+
+test "a road that was saved too short doesn't stop a corner or the entrance from moving" {
+  var plan = oblong([road((0, 35), (0, 35))])
+  move_corner(edit plan, 2, point(110, 70))
+  move_gate(edit plan, point(0, 40))
+  expect plan.corners[2] == point(110, 70) and plan.gate() == point(0, 40)
+}
