@@ -23,3 +23,24 @@ test "fitting doesn't shrink plots that every member has already" {
   expect plan.standards.plot_area == 592 and lay_out(plan).allotment.plots.size == 10
   expect (best_for(plan) else 100) >= 592
 }
+
+// There are as many members as the field has plots, at the area that's entered.
+fn check_fit(field: Plan) {
+  plan = Plan { ..field, members: Members.of(lay_out(field).allotment.plots.size) else return }
+  area = best_for(plan) else panic("the plan's own area would do")
+  expect area >= plan.standards.plot_area
+  fitted = Plan { ..plan, standards: Standards { ..plan.standards, plot_area: area } }
+  expect lay_out(fitted).allotment.plots.size >= plan.members
+}
+
+test "a fitted area gives everyone a plot, and is no smaller than one that did already" (
+  seed: u32,
+  spare: u8,
+) {
+  set_time_limit(120s)
+  check_fit(varied_plan(seed, false) else return)
+
+  // This area all but fills each side of a plain road.
+  plot_area = 3000 / (1 + Int(seed) % 9) - Int(spare) % 8
+  check_fit(Plan { ..oblong([road((0, 35), (100, 35))]), standards: Standards { plot_area } })
+}
