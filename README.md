@@ -125,7 +125,7 @@ dragging, the saving, and all that's drawn or printed are only tested.
 - The stream crosses a road where it meets the centre line. Crossings within 10 cm of each other
   share a culvert, even under different roads. A reach that runs right along the line has none.
 - The slicer is greedy, and takes the longest roads first. It may not find the most plots, and
-  fitting may not find the largest area.
+  fitting may not find the largest area. It never shrinks plots that every member has already.
 - A plot doesn't reach over a ribbon for more land. If the ribbon is against the sliding boundary,
   and leaving it out would cut off wider land too, the plot starts a little further along instead.
 - The standards and prices that it starts with are examples, and not any county's requirements.

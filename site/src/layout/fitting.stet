@@ -14,7 +14,8 @@ pub data Search {
 
 pub fn Search.new(plan: Plan) -> Search {
   usable = lay_out(Plan { ..plan, roads: [] }).ground.area_of(:leftover) / square_metre
-  Search { next: in_fives(min(usable / plan.members, 50_000)) }
+  most = min(usable / plan.members, 50_000)
+  Search { next: stride_down(plan, most + 1, most) }
 }
 
 pub fn Search.step(edit self, plan: Plan) {
@@ -27,8 +28,14 @@ pub fn Search.step(edit self, plan: Plan) {
     @next = none
   } else {
     is_close = plots * 100 >= plan.members * 85
-    @next = in_fives(area * (if is_close { 99 } else { 95 }) / 100)
+    @next = stride_down(plan, area, area * (if is_close { 99 } else { 95 }) / 100)
   }
+}
+
+// A stride stops at the plan's own area, so that plots which do already are never made smaller.
+fn stride_down(plan: Plan, from: Int, to: Int) -> PlotArea? {
+  own = plan.standards.plot_area
+  if to / 5 * 5 < own < from { own } else { in_fives(to) }
 }
 
 // Areas go in fives, as a committee would choose them.
