@@ -1,8 +1,9 @@
 import json
-import test_tabs
+import test_tabs { wait }
 import ../geometry/point { point }
+import ../helpers { road }
 import ../page_helpers {
-  click_at, drag, open_plan, plots_drawn, point_at, saved_plan, simple_plan, start_drag,
+  click_at, drag, enter, open_plan, plots_drawn, point_at, saved_plan, simple_plan, start_drag,
 }
 import ../plan/plan { Plan }
 
@@ -64,4 +65,15 @@ test "help opens and closes" {
   expect tab.is_visible("Draw a road")
   tab.click("Close")
   expect not tab.is_visible("Draw a road")
+}
+
+test "a tab that was asleep doesn't wipe out what another tab did meanwhile" {
+  tab = open_plan(simple_plan())
+  theirs = Plan { ..simple_plan(), roads: [road((0, 35), (60, 35))] }
+  tab.hide()
+  tab.store(:local, "plan", json.encode(theirs), is_heard: false)
+  tab.show()
+  wait(1m)
+  enter(tab, "Members", "3")
+  expect saved_plan(tab).roads == theirs.roads
 }
