@@ -1,5 +1,5 @@
 import json
-import test_tabs { wait }
+import test_tabs { css, role, wait }
 import ../geometry/point { point }
 import ../helpers { road }
 import ../page_helpers {
@@ -76,4 +76,36 @@ test "a tab that was asleep doesn't wipe out what another tab did meanwhile" {
   wait(1m)
   enter(tab, "Members", "3")
   expect saved_plan(tab).roads == theirs.roads
+}
+
+test "no way of changing the plan saves over one that this tab hasn't seen" {
+  tab = open_plan(simple_plan())
+  enter(tab, "Members", "5")
+  enter(tab, "Members", "6")
+  tab.click("Undo")
+  click_at(tab, (50, 35))
+  theirs = Plan { ..simple_plan(), name: "Theirs", roads: [] }
+  tab.store(:local, "plan", json.encode(theirs), is_heard: false)
+  match each(0..9) {
+    0 => enter(tab, "Members", "3")
+    1 => drag(tab, (100, 35), (46, 35))
+    2 => tab.press("up")
+    3 => tab.press("delete")
+    4 => tab.click("Undo")
+    5 => tab.click("Redo")
+    6 => tab.click("Fit the plot area to the members")
+    7 => {
+      tab.click(role(:tab, "Roads"))
+      tab.click("Add a road")
+    }
+    else => {
+      tab.click("File")
+      tab.click("Go back to the example")
+    }
+  }
+
+  wait(1s)
+  expect saved_plan(tab) == theirs and plots_drawn(tab) == 0
+  expect tab.texts(css(".toast")).size == 1 and tab.has_text(css(".toast"), "another tab")
+  expect tab.is_disabled("Undo") and tab.count(css(".inspector")) == 0
 }
