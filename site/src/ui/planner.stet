@@ -41,14 +41,16 @@ pub fn change(make_change: fn(edit Plan) fails Refusal) -> ignorable Bool {
   }
 
   commit(changed)
-  true
 }
 
-pub fn commit(plan: Plan) {
+// Returns false if the plan isn't taken, since it was made from one that's out of date.
+pub fn commit(plan: Plan) -> ignorable Bool {
   @preview = none
-  if plan == @settled { return }
+  if plan == @settled { return true }
+  if catch_up() { return false }
   @history.record(copy @settled)
   save(plan)
+  true
 }
 
 pub fn remove(part: Part) {
@@ -56,11 +58,13 @@ pub fn remove(part: Part) {
 }
 
 pub fn undo() {
+  if catch_up() { return }
   var earlier = copy @settled
   if @history.undo(edit earlier) { restore(earlier) }
 }
 
 pub fn redo() {
+  if catch_up() { return }
   var later = copy @settled
   if @history.redo(edit later) { restore(later) }
 }
@@ -78,6 +82,18 @@ fn save(plan: Plan) {
 
   // The plots are cut afresh, so the one that was picked is gone.
   if @chosen is some(:parcel(_)) { @chosen = none }
+}
+
+// A tab that's frozen doesn't hear what the others save. This returns true if it had missed any.
+fn catch_up() -> Bool {
+  // If the last save failed, this tab's own plan is the newer.
+  if @saved.has_failed { return false }
+  seen = copy @settled
+  @saved.read_again()
+  if @settled == seen { return false }
+  start_afresh()
+  toasts.show("The plan was changed in another tab, and this is the latest. Try again.", kind: :warning)
+  true
 }
 
 // Another tab has changed the plan, and Undo mustn't wipe out its work.

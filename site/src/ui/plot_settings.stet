@@ -17,7 +17,7 @@ action fit_to_members() {
   }
 
   if search.best is some(area) {
-    change((edit plan) => plan.standards.plot_area = area)
+    if not change((edit plan) => plan.standards.plot_area = area) { return }
     toasts.show("With plots of {square_metres(area)}, every member has one.", kind: :success)
   } else {
     toasts.show(

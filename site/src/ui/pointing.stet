@@ -109,8 +109,7 @@ pub fn lift(event: PointerEvent) {
   if is_tap and @tool == :water { drag_to(event) }
   if @drag is some(held) and planner.is_previewing {
     plan = copy planner.plan
-    planner.commit(plan)
-    planner.choose(:part(held.grip.part(plan)))
+    if planner.commit(plan) { planner.choose(:part(held.grip.part(plan))) }
     @tool = :move
   } else if is_tap and @tool == :move {
     choose_under(event)
