@@ -1,4 +1,4 @@
-import test_tabs { css }
+import test_tabs { BrowserTab, css, open_blank_tab, wait }
 import ../geometry/point { point }
 import ../helpers { points, rectangle, road, strip }
 import ../page_helpers { drag, edges_of, open_plan, saved_plan, simple_plan, text_of }
@@ -109,4 +109,19 @@ test "a road that's only cut off beside a corner has no warning, and its plain w
   tab.click("See the draft")
   expect tab.texts(css(".assumptions li"))[2..] == ["Road A is 9.0 m wide."]
   expect text_of(tab, ".sheet .road-name") == "Road A"
+}
+
+// A test's clock starts at 11 at night in this zone, so the date changes after an hour.
+fn open_before_midnight() -> BrowserTab {
+  tab = open_blank_tab()
+  tab.set_time_zone("Pacific/Kiritimati")
+  tab.visit("/")
+  tab
+}
+
+test "a draft has today's date, though the page was opened yesterday" {
+  tab = open_before_midnight()
+  wait(62m)
+  tab.click("See the draft")
+  expect text_of(tab, ".stamp small") == "2027-03-02"
 }
