@@ -125,3 +125,14 @@ test "a draft has today's date, though the page was opened yesterday" {
   tab.click("See the draft")
   expect text_of(tab, ".stamp small") == "2027-03-02"
 }
+
+test "the date keeps up with the clock, whether or not the draft is showing" {
+  tab = open_before_midnight()
+  if each(false, true) { tab.click("See the draft") }
+  for date in ["2027-03-01", "2027-03-02"] {
+    wait(31m)
+    tab.set_printing(true)
+    expect text_of(tab, ".stamp small") == date
+    tab.set_printing(false)
+  }
+}
