@@ -18,6 +18,14 @@ import ./summary { Headline, LandUse, Warnings }
 pub view Sheet(draft: Draft) {
   var today = locale.local_date(Clock.now())
 
+  // The page may be left open for days, and the browser's own Print can come at any time.
+  task keep_date {
+    loop {
+      await sleep(1m)
+      @today = locale.local_date(Clock.now())
+    }
+  }
+
   camera = Camera.fitting(draft.plan.corners, point(760, 580), point(44, 76))
 
   <article class="sheet light" aria-label="Draft">

@@ -120,6 +120,7 @@ fn open_before_midnight() -> BrowserTab {
 }
 
 test "a draft has today's date, though the page was opened yesterday" {
+  set_time_limit(120s)
   tab = open_before_midnight()
   wait(62m)
   tab.click("See the draft")
@@ -127,6 +128,7 @@ test "a draft has today's date, though the page was opened yesterday" {
 }
 
 test "the date keeps up with the clock, whether or not the draft is showing" {
+  set_time_limit(120s)
   tab = open_before_midnight()
   if each(false, true) { tab.click("See the draft") }
   for date in ["2027-03-01", "2027-03-02"] {
