@@ -23,6 +23,9 @@ are experimental, and it has only been tried in Chromium.
    members** looks for a size that gives everyone a plot.
 5. Press **See the draft** to print it, or to download the plot list. **File** saves the plan.
 
+With no pointer, pick or add things from the **Plots**, **Field** and **Roads** tabs. The arrow keys
+move what's picked, or else pan a map that's zoomed in.
+
 ## The rules that it keeps
 
 **Plots, roads, reserved land and leftovers add up to the field without overlapping.**

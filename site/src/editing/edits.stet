@@ -2,7 +2,7 @@
 import ../geometry/point { Point }
 import ../geometry/segment { Segment, segment }
 import ../plan/field { Corners, Place, flaw_in, nearest_place }
-import ../plan/plan { Plan, Road, Stream, max_roads, max_stream_points }
+import ../plan/plan { Plan, Road, Stream, max_roads, max_stream_points, road_letter }
 
 pub data Refusal { reason: Text }
 
@@ -10,6 +10,16 @@ const min_road_length = 5.0
 
 // Something on the map that can be chosen, moved or removed.
 pub type Part = corner(Size) | gate | road(Size) | stream_point(Size) | water_point
+
+pub fn Part.title(self) -> Text {
+  match self {
+    :corner(index) => "Corner C{index + 1}"
+    :gate => "Entrance"
+    :road(index) => "Road {road_letter(index)}"
+    :stream_point(index) => "Stream point {index + 1}"
+    :water_point => "Water point"
+  }
+}
 
 pub fn set_corners(edit plan: Plan, corners: List<Point>) {
   if flaw_in(corners) is some(flaw) { fail Refusal { reason: flaw.message } }

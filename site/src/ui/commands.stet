@@ -1,4 +1,5 @@
 // The keyboard's shortcuts.
+import extra/gestures { Motion }
 import widgets/shortcuts { Command }
 import ../editing/grips
 import ../geometry/point { point }
@@ -12,12 +13,15 @@ pub type Action =
   | remove
   | pick(Tool)
   | nudge(east: F64, north: F64)
+  | pan(right: F64, down: F64)
   | zoom(F64)
 
 pub live available = if planner.chosen is some(:part(_)) {
   general + part_commands
-} else {
+} else if pointing.is_fitted {
   general
+} else {
+  general + pan_commands
 }
 
 pub const general: List<Command<Action>> = [
@@ -40,12 +44,21 @@ const part_commands: List<Command<Action>> = [
   Command { id: :nudge(-1, 0), label: "Move a metre west", keys: "left" },
 ]
 
+// These move the map under its frame by so many pixels.
+const pan_commands: List<Command<Action>> = [
+  Command { id: :pan(0, 60), label: "Look north", keys: "up" },
+  Command { id: :pan(0, -60), label: "Look south", keys: "down" },
+  Command { id: :pan(-60, 0), label: "Look east", keys: "right" },
+  Command { id: :pan(60, 0), label: "Look west", keys: "left" },
+]
+
 pub fn run(command: Action) {
   match command {
     :undo => planner.undo()
     :redo => planner.redo()
     :escape => pointing.escape()
     :pick(tool) => pointing.pick_tool(tool)
+    :pan(right, down) => pointing.pan_and_zoom(Motion { x: 0, y: 0, dx: right, dy: down })
     :zoom(scale) => pointing.zoom(scale)
     :remove => if planner.chosen is some(:part(part)) { planner.remove(part) }
     :nudge(east, north) => if planner.chosen is some(:part(part)) {

@@ -5,6 +5,7 @@ import ../editing/edits
 import ../geometry/point { point }
 import ../geometry/segment { ring }
 import ../plan/plan { Plan }
+import ./pickers { PartPicker }
 import ./planner { change }
 
 pub data CornerRow { index: Size, name: Text, east: F64, north: F64, next_side: Text }
@@ -56,6 +57,7 @@ pub view FieldSettings() {
       />
     </label>
   </div>
+  <PartPicker/>
   <CornerTable/>
 }
 

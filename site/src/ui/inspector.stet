@@ -3,7 +3,7 @@ import icons { Icon }
 import ../editing/edits { Part }
 import ../editing/grips
 import ../geometry/point { Point, point }
-import ../geometry/segment { segment }
+import ../geometry/segment { chain, ring, segment }
 import ../layout/advice { reach_of }
 import ../layout/draft { Draft }
 import ../layout/house { drive_width }
@@ -13,6 +13,7 @@ import ../plan/plan { Plan, road_letter }
 import ../rules/account { nearest_square_metre }
 import ../rules/allotment { Reject, best_frontage }
 import ./figures { shillings, square_metres }
+import ./pickers
 import ./planner { Choice }
 
 pub view Inspector(draft: Draft, choice: Choice) {
@@ -93,15 +94,15 @@ view RoadFields(draft: Draft, index: Size) {
 }
 
 view PartFields(plan: Plan, part: Part) {
-  (title, spot) = match part {
-    :corner(index) => ("Corner C{index + 1}", plan.corners.get(index) else return)
-    :stream_point(index) => ("Stream point {index + 1}", plan.stream.get(index) else return)
-    :water_point => ("Water point", plan.water_point else return)
-    :gate => ("Entrance", plan.gate())
+  spot: Point = match part {
+    :corner(index) => plan.corners.get(index) else return
+    :stream_point(index) => plan.stream.get(index) else return
+    :water_point => plan.water_point else return
+    :gate => plan.gate()
     :road(_) => return
   }
 
-  <h2>{title}</h2>
+  <h2>{part.title()}</h2>
   <PlaceFields
     name="Metres"
     spot={spot}
@@ -109,6 +110,17 @@ view PartFields(plan: Plan, part: Part) {
       (edit changed) => grips.drag(edit changed, :whole(part), spot, value, 0)
     )}
   />
+  if part is :corner(index) {
+    middle = ring(plan.corners)[index].middle()
+    <button class="small" on.click={pickers.add(:new_corner(index + 1), middle, middle)}>
+      "Add a corner"
+    </button>
+  } else if part is :stream_point(index) and chain(plan.stream).get(index) is some(reach) {
+    middle = reach.middle()
+    <button class="small" on.click={pickers.add(:new_stream_point(index + 1), middle, middle)}>
+      "Add a bend"
+    </button>
+  }
   if part != :gate {
     <button class="small" on.click={planner.remove(part)}>"Remove"</button>
   }

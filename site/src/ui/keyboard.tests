@@ -29,7 +29,7 @@ test "a stream and a water point can be set aside" {
   tab.press("left")
   push(tab, "Add a water point")
   tab.press("up")
-  expect saved_plan(tab).stream == points([(49, 0), (50, 70)])
+  expect saved_plan(tab).stream == points([(50, 70), (49, 0)])
   expect saved_plan(tab).water_point == point(50, 36)
 }
 

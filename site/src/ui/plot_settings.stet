@@ -2,6 +2,7 @@
 import widgets/toasts
 import ../layout/fitting { Search }
 import ./figures { square_metres }
+import ./pickers { PlotPicker }
 import ./planner { change }
 
 // This pauses between tries to keep the page alive, and gives up if the plan is changed meanwhile.
@@ -97,4 +98,5 @@ pub view PlotSettings() {
   <p class="muted">
     "A “50 by 100” is usually 450\u{a0}m², and a quarter acre is 1,012\u{a0}m². Ask your county what it requires."
   </p>
+  <PlotPicker/>
 }

@@ -6,8 +6,8 @@ import ../geometry/segment { segment }
 import ../layout/advice { narrowest, reach_of }
 import ../layout/draft { Draft }
 import ../plan/plan { road_letter }
+import ./pickers
 import ./planner
-import ./pointing
 
 data RoadRow { index: Size, name: Text, length: Text, width: Text, state: Text }
 RoadRow is fields.Fields
@@ -30,10 +30,7 @@ fn road_rows(draft: Draft) -> List<RoadRow> {
   })
 }
 
-fn pick(index: Size) {
-  pointing.pick_tool(:move)
-  planner.choose(:part(:road(index)))
-}
+fn pick(index: Size) { pickers.pick(:part(:road(index))) }
 
 // The first road leads in from the entrance, and each later one branches from the one before.
 fn add_road() {

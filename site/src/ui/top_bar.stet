@@ -107,7 +107,7 @@ view Help(on.close) {
       <p>
         "Pull a small + to add a corner or a bend. A road along a side settles just inside it. "
         "Hold Alt to drag without snapping or settling. Once you've picked something, the arrow "
-        "keys move it by a metre and Delete removes it."
+        "keys move it by a metre and Delete removes it. Otherwise they pan a map that's zoomed in."
       </p>
       <shortcuts.Sheet commands={commands.general}/>
       <button autofocus on.click={on.close()}>"Close"</button>
