@@ -186,3 +186,24 @@ test "a road is on the ground on both sides of a slit, and doesn't lead across i
   expect layout.site.network.reaches(0)
   expect layout.site.network.routes[1..].all(route => route is none)
 }
+
+// The cart starts where the house would stand, and the smallest house is 4 m square.
+fn check_drives(plan: Plan) {
+  layout = lay_out(plan)
+  for plot in layout.allotment.plots {
+    house = plot.parcel.house else panic("a plot has room for a house")
+    street = layout.site.stretches[plot.frontage.stretch]
+    land = Region { parts: plot.parcel.land.parts + street.surface.parts }
+    kerbs = street.surface.sides().sorted_by(kerb => kerb.distance_to(house.middle()))
+    expect kerbs.any(kerb => can_drive(land, house.middle(), kerb))
+  }
+}
+
+test "a cart can drive from each house to the kerb of its road" (seed: u32, is_on_grid: Bool) {
+  set_time_limit(120s)
+  check_drives(varied_plan(seed, is_on_grid) else return)
+}
+
+test "a plot that fronts the tip of a road, where the boundary cuts it off, has a drive to it" {
+  check_drives(varied_plan(2_191_411_231, false) else panic("that's a field"))
+}
