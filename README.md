@@ -13,6 +13,28 @@ are experimental, and it has only been tried in Chromium.
     stet prove          # proves the claims
     stet release        # writes the site to site/dist
 
+## Open questions for the owner
+
+The brief is silent on each of these. Each says what the page does today, and then the alternative.
+
+1. **May a plot be pinched in the middle?** A neck that's under 5 m long isn't a tail, however thin
+   it is. So a plot can count with 150 m² of it behind a gap of half a metre or less. About one
+   generated plan in 500 has one with over 100 m². It could need a 2 m way to all of its land.
+2. **Is 3 m enough where two roads meet?** Two 9 m roads that are only partly on each other join if
+   there's 3 m to drive through. They could need the full 9 m, which would cut off more loosely
+   drawn roads. If the least frontage is under 6 m, a plot on the tip of a road that the boundary
+   cuts off may have less than 3 m.
+3. **Who pays for spare plots?** Each has a share, so the members' own shares fall short of the
+   total until the spares are sold. The total could be shared among the members instead.
+4. **May a road run along the stream?** It takes the bank's land with no warning, and has no culvert
+   unless its centre line is crossed. It could be warned of, or refused.
+5. **Should overlapping roads be charged once?** A road that's drawn over another is paid for twice.
+6. **Must frontage be unbroken?** 4 m and 6 m on the same road, on either side of the water point,
+   make 10 m. Only the longer could count.
+7. **Should the page ask before it replaces a plan?** New field, Open and Go back to the example can
+   be undone only until the page is closed. A browser that's killed can also lose its last minute of
+   changes. Stet has storage that survives that, but the saved plans would have to be moved to it.
+
 ## Using it
 
 1. Try the example, or press **New field** and paste your corners, in metres or from a GPS.
@@ -47,14 +69,16 @@ move what's picked, or else pan a map that's zoomed in.
 - Proved (`rules/allotment`, `rules/network`): going by its measurements, a parcel counts exactly
   when it has the frontage on a connected road, room for a house, no tail, and the agreed area to
   the nearest square metre. Each plot's way in is an unbroken chain of joined roads from the
-  entrance, and no road that has such a chain is called cut off.
+  entrance, and each road that has such a chain counts as connected. Putting that into the page's
+  warnings and labels is only tested, as is the reason that's given for a failed plot.
 - Proved (`layout/site`, `layout/stretches`, `layout/layout`): a parcel's area, frontages, house and
-  tail are measured on its own land, and judged by the plan's standards. The roads are the plan's,
-  at its widths, and every way in starts at the plan's entrance.
+  tail are measured on its own land, and judged by the plan's standards. Each road that's paved
+  is one of the plan's, at its width, and every way in starts at the plan's entrance.
 - Only tested: the measuring itself, which the claims share with the code. That's how long a
-  frontage is, what's paved, which roads join each other or the entrance, and whether a house fits.
-  On generated plans, each frontage and way in is paced out again without that code, and each house
-  is measured against its plot. The drive to the house is only tried on examples.
+  frontage is, what's paved and that no road is left out, which roads join each other or the
+  entrance, and whether a house fits. On generated plans, each frontage and way in is paced out again
+  without that code, and each house is measured against its plot. A cart 2.4 m across is driven to
+  each connected road, and from each house to its kerb.
 
 **No plot that counts owes any of its area or frontage to a tail.**
 
@@ -108,7 +132,8 @@ dragging, the saving, and all that's drawn or printed are only tested.
 
 - Every plot has the same area, so they pay equally, and odd shillings go to the lowest numbers.
   Spare plots pay a share too. The end of a row that's too small for a plot is left over.
-- Frontage is on one straight stretch of road, rounded down to 0.1 m. Two short ones aren't added up.
+- Frontage is all the boundary that a plot shares with one straight stretch of road, rounded down to
+  0.1 m. Frontages on two stretches aren't added up.
 - Room for a house includes the setback all round, and a drive 3 m wide from the road. The house is
   only tried square to the road and to the plot's two longest sides.
 - A road is in the field where its centre line is, or runs within 5 cm of a side. A part of under
@@ -122,7 +147,7 @@ dragging, the saving, and all that's drawn or printed are only tested.
 - Two roads join if the centre line of one runs onto the other, and the paving between them is as
   wide as a drive. That's 3 m, of which 0.1 m is let off. The entrance needs as much paved boundary
   beside it. The water point needs 3 m of frontage, or all of its side if that's less.
-- A road that ends at the entrance moves with it.
+- A road that ends at the entrance moves with it, and a move that would leave it under 5 m is refused.
 - Roads take their land first, then the stream's banks, then the water point. Each crossing of the
   stream costs a culvert. A road is charged for its whole length in the field, junctions included.
 - The stream crosses a road where it meets the centre line. Crossings within 10 cm of each other
@@ -132,6 +157,7 @@ dragging, the saving, and all that's drawn or printed are only tested.
 - A plot doesn't reach over a ribbon for more land. If the ribbon is against the sliding boundary,
   and leaving it out would cut off wider land too, the plot starts a little further along instead.
 - The standards and prices that it starts with are examples, and not any county's requirements.
+- A change that's made in a tab which has missed another tab's save is dropped, with a notice.
 - A plan can have 100 corners, 52 roads and 1,000 plots. With several hundred plots, dragging is
   jerky.
 
@@ -168,7 +194,7 @@ of which come from `odd_plans.tests`:
 | `odd_fields` | areas, overlaps, houses and tails |
 | `reserved_land` | that plots keep off the stream bank and the water point |
 | `frontages` | each plot's frontage and way in |
-| `driving` | that a cart can get to each road that's called connected |
+| `driving` | that a cart can get to each connected road, and to each house |
 | `charges` | the metres of road and the culverts |
 | `ribbons` | that no street plan gives a plot a tail |
 | `road_widths` | that a road has the width that's stated |
@@ -180,6 +206,8 @@ The page uses Stet's look, data_table, gestures, undo, uploads, icons and widget
 
 - **zoomable**, apart from its buttons. It's for a picture with edges, and here a corner can be
   dragged anywhere, so the map uses gestures, as that guide advises.
+- **combobox**, for the lists to pick from. They're short or in numbered order, so a plain select,
+  which jumps to what's typed, is enough.
 - **panes**, since the sidebar has nothing that gains from being wider.
 - **data_table's grid**, since the corners need only two fields to a row. The land account and the
   bill are short lists of sums, and not tables.
