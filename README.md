@@ -76,9 +76,9 @@ move what's picked, or else pan a map that's zoomed in.
   is one of the plan's, at its width, and every way in starts at the plan's entrance.
 - Only tested: the measuring itself, which the claims share with the code. That's how long a
   frontage is, what's paved and that no road is left out, which roads join each other or the
-  entrance, and whether a house fits. On generated plans, each frontage and way in is paced out again
-  without that code, and each house is measured against its plot. A cart 2.4 m across is driven to
-  each connected road, and from each house to its kerb.
+  entrance, and whether a house fits. On generated plans, each frontage and way in is paced out
+  again without that code, and each house is measured against its plot. A cart 2.4 m across is
+  driven to each connected road, and from each house to its kerb.
 
 **No plot that counts owes any of its area or frontage to a tail.**
 
@@ -147,7 +147,7 @@ dragging, the saving, and all that's drawn or printed are only tested.
 - Two roads join if the centre line of one runs onto the other, and the paving between them is as
   wide as a drive. That's 3 m, of which 0.1 m is let off. The entrance needs as much paved boundary
   beside it. The water point needs 3 m of frontage, or all of its side if that's less.
-- A road that ends at the entrance moves with it, and a move that would leave it under 5 m is refused.
+- A road that ends at the entrance moves with it. A move that would leave it under 5 m is refused.
 - Roads take their land first, then the stream's banks, then the water point. Each crossing of the
   stream costs a culvert. A road is charged for its whole length in the field, junctions included.
 - The stream crosses a road where it meets the centre line. Crossings within 10 cm of each other

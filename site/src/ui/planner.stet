@@ -92,7 +92,10 @@ fn catch_up() -> Bool {
   @saved.read_again()
   if @settled == seen { return false }
   start_afresh()
-  toasts.show("The plan was changed in another tab, and this is the latest. Try again.", kind: :warning)
+  toasts.show(
+    "The plan was changed in another tab, and this is the latest. Try again.",
+    kind: :warning,
+  )
   true
 }
 
