@@ -3,7 +3,7 @@ import ./geometry/point { point }
 import ./geometry/polygon { signed_area }
 import ./geometry/region { encloses }
 import ./editing/grips
-import ./helpers { taped_tail }
+import ./helpers { can_get_round, taped_tail }
 import ./layout/draft { Draft }
 import ./layout/layout { Layout, lay_out }
 import ./odd_plans { odd_plan, varied_plan }
@@ -55,6 +55,7 @@ fn check_plot(plan: Plan, parcel: Parcel) {
   expect land.patches().size == 1
   expect land.area().is_near(F64(plan.standards.plot_area), 0.05)
   expect taped_tail(land) <= 5.0
+  expect can_get_round(land)
   house = parcel.house else panic("a plot has room for a house")
   (width, depth) = (to_float(plan.standards.house_width), to_float(plan.standards.house_depth))
   expect land.within(house.fences()).area().is_near(width * depth, 0.05)
