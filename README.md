@@ -17,9 +17,6 @@ are experimental, and it has only been tried in Chromium.
 
 The brief is silent on each of these. Each says what the page does today, and then the alternative.
 
-1. **May a plot be pinched in the middle?** A neck that's under 5 m long isn't a tail, however thin
-   it is. So a plot can count with 150 m² of it behind a gap of half a metre or less. About one
-   generated plan in 500 has one with over 100 m². It could need a 2 m way to all of its land.
 2. **Is 3 m enough where two roads meet?** Two 9 m roads that are only partly on each other join if
    there's 3 m to drive through. They could need the full 9 m, which would cut off more loosely
    drawn roads. If the least frontage is under 6 m, a plot on the tip of a road that the boundary
@@ -67,13 +64,13 @@ move what's picked, or else pan a map that's zoomed in.
 **A plot counts only if it has enough frontage on a road connected to the entrance.**
 
 - Proved (`rules/allotment`, `rules/network`): going by its measurements, a parcel counts exactly
-  when it has the frontage on a connected road, room for a house, no tail, and the agreed area to
-  the nearest square metre. Each plot's way in is an unbroken chain of joined roads from the
+  when it has the frontage on a connected road, room for a house, no tail, no pinch, and the agreed
+  area to the nearest square metre. Each plot's way in is an unbroken chain of joined roads from the
   entrance, and each road that has such a chain counts as connected. Putting that into the page's
   warnings and labels is only tested, as is the reason that's given for a failed plot.
-- Proved (`layout/site`, `layout/stretches`, `layout/layout`): a parcel's area, frontages, house and
-  tail are measured on its own land, and judged by the plan's standards. Each road that's paved
-  is one of the plan's, at its width, and every way in starts at the plan's entrance.
+- Proved (`layout/site`, `layout/stretches`, `layout/layout`): a parcel's area, frontages, house,
+  tail and pinch are measured on its own land, and judged by the plan's standards. Each road that's
+  paved is one of the plan's, at its width, and every way in starts at the plan's entrance.
 - Only tested: the measuring itself, which the claims share with the code. That's how long a
   frontage is, what's paved and that no road is left out, which roads join each other or the
   entrance, and whether a house fits. On generated plans, each frontage and way in is paced out
@@ -98,6 +95,22 @@ move what's picked, or else pan a map that's zoomed in.
   one in which a tail was found never counts.
 - Only tested: finding the tails, and sliding on. On generated fields and streets, each plot's width
   is measured every 10 cm round its outline.
+
+**Every plot that counts is one piece that its owner can get round.**
+
+- A round cart 2 m across has to get from any place in the plot where it can stand to every other,
+  without leaving the plot. A plot in which it can't is *pinched*, however short the gap is.
+- The land on the smaller side of the gap is left out, as a ribbon is, and the boundary slides on to
+  make up the area. If the boundary would widen the gap, that land is kept for the next plot. A row
+  that needed it to make up its last plot has one plot fewer.
+- The check errs on the careful side. Gaps are measured to a tenth of a millimetre, but the cart is
+  taken to stand up to 2 cm closer to a jutting corner than it could. So a nook behind a gap can be
+  left out though it only holds a cart 1.96 m across.
+- Proved (`rules/allotment`, `layout/layout`): each parcel's own land is searched for a pinch, and
+  one in which a pinch was found never counts.
+- Only tested: finding the pinches, and sliding on. On generated plans, a cart is pushed round each
+  plot on a 10 cm grid, which finds any gap under 1.85 m. Gaps of three shapes are tried at each
+  centimetre up to 2 m and beyond.
 
 **Every plot that counts can be reached on roads that have their stated width in the field.**
 
@@ -191,12 +204,13 @@ of which come from `odd_plans.tests`:
 
 | Tests | What they check |
 |-|-|
-| `odd_fields` | areas, overlaps, houses and tails |
+| `odd_fields` | areas, overlaps, houses, tails and pinches |
 | `reserved_land` | that plots keep off the stream bank and the water point |
 | `frontages` | each plot's frontage and way in |
 | `driving` | that a cart can get to each connected road, and to each house |
 | `charges` | the metres of road and the culverts |
 | `ribbons` | that no street plan gives a plot a tail |
+| `halves` | that no side road or water point leaves a plot pinched |
 | `road_widths` | that a road has the width that's stated |
 | `false_alarms` | that a road which is called narrow is |
 | `narrow_roads` | that no road leads through a gap that's too narrow for it |

@@ -2,7 +2,7 @@
 import math { pi }
 import random
 import ./geometry/point { point }
-import ./helpers { can_get_round, high_street, road }
+import ./helpers { can_get_round, high_street, points, road }
 import ./layout/draft { Draft }
 import ./plan/plan { Plan, Road }
 
@@ -39,4 +39,25 @@ fn slanting_plan(seed: u32) -> Plan {
 test "no plot is pinched, wherever a side road ends or the water point stands" (seed: u32) {
   set_time_limit(120s)
   check_none_is_pinched(Draft(slanting_plan(seed)))
+}
+
+// A row is 35 m deep, and a neighbour's wedge that's 2 m wide comes to within 2 m of its kerb.
+test "a row that's all but parted keeps each plot that either part has the land for" (
+  west: u8,
+  east: u8,
+  thinness: u8,
+) {
+  set_time_limit(120s)
+  (before, after) = (5.0 + F64(west) / 7.0, 5.0 + F64(east) / 7.0)
+  (gap, end) = (1.8 - F64(thinness % 18) / 10.0, before + after)
+  wedge = points([(before + 1.0, 35), (before, gap), (before - 1.0, 35)])
+  draft = Draft(Plan {
+    corners: points([(0, -9), (end, -9), (end, 35)]) + wedge + points([(0, 35)]),
+    entrance: point(0, -4.5),
+    roads: [road((0, -4.5), (end, -4.5), width: 9)],
+  })
+
+  check_none_is_pinched(draft)
+  expect F64(draft.plots().size)
+    >= [before, after].sum(length => ((length - 1.0) * 35.0 / 450.0).floor())
 }

@@ -59,8 +59,10 @@ pub fn can_get_round(land: Region) -> Bool {
   bounds = Bounds.around(corners)
   columns = (bounds.size().x * 10.0).to_int_clamped() + 2
   rows = (bounds.size().y * 10.0).to_int_clamped() + 2
-  spots =
-    List.filled_by(columns * rows, i => bounds.low + point(F64(i % columns), F64(i / columns)) * 0.1)
+  spots = List.filled_by(
+    columns * rows,
+    i => bounds.low + point(F64(i % columns), F64(i / columns)) * 0.1,
+  )
   var is_seen = List.filled(spots.size, false), yards = 0
   for first, spot in spots {
     if is_seen[first] or not (is_clear(spot, sides, 1) and land.contains(spot)) { continue }

@@ -26,6 +26,7 @@ fn check_areas(plan: Plan, layout: Layout) {
 fn check_account(draft: Draft) {
   expect draft.account.entries[0].area == draft.plots().size * draft.plan.standards.plot_area
   expect draft.rejects().all(reject => reject.fault != :wrong_size and not reject.parcel.has_tail)
+  expect draft.rejects().all(reject => not reject.parcel.is_pinched)
 }
 
 // The odd steps keep these spots off the boundaries, though one may be within a hair of them.

@@ -5,6 +5,7 @@ import ../rules/allotment { Frontage, Parcel, judge }
 import ../rules/ground { square_metre }
 import ../rules/network { Network }
 import ./house { find_room }
+import ./pinches { find_pockets }
 import ./stretches { Stretch }
 import ./tails { find_tails }
 
@@ -42,11 +43,12 @@ spec fn has_own_house(parcel: Parcel, site: Site) -> Bool {
   }
 }
 
-// Its frontages, its house and its tail were all measured on its own land.
+// Its frontages, its house, its tail and its pinch were all measured on its own land.
 pub spec fn is_measured(parcel: Parcel, site: Site) -> Bool {
   are_frontages_of(parcel.frontages, parcel.land, site.stretches)
     and has_own_house(parcel, site)
     and parcel.has_tail == not find_tails(parcel.land).is_empty()
+    and parcel.is_pinched == not find_pockets(parcel.land).is_empty()
 }
 
 pub fn Site.frontages(self, land: Region) -> List<Frontage> {
@@ -65,16 +67,21 @@ pub fn Site.measure(self, id: Int, land: Region, area: Size) -> Parcel {
   claim result.id == id and identical(result.land, land) and result.area == area
   claim is_measured(result, self)
 
-  @parcel(id, land, area, not find_tails(land).is_empty())
+  Parcel {
+    ..@parcel(id, land, area),
+    has_tail: not find_tails(land).is_empty(),
+    is_pinched: not find_pockets(land).is_empty(),
+  }
 }
 
-// Whether some land would count, given that it has the right area and no tail.
+// Whether some land would count, given that it has the right area, no tail and no pinch.
 pub fn Site.would_count(self, land: Region) -> Bool {
-  parcel = @parcel(0, land, @standards.plot_area * square_metre, false)
+  parcel = @parcel(0, land, @standards.plot_area * square_metre)
   judge(parcel, @network, @standards) is :counts(_, _)
 }
 
-fn Site.parcel(self, id: Int, land: Region, area: Size, has_tail: Bool) -> Parcel {
+// This doesn't look for a tail or a pinch.
+fn Site.parcel(self, id: Int, land: Region, area: Size) -> Parcel {
   frontages = @frontages(land)
   front = frontages.max_by(frontage => (@network.reaches(frontage.stretch), frontage.length))
   house = if front is some(found) {
@@ -83,5 +90,5 @@ fn Site.parcel(self, id: Int, land: Region, area: Size, has_tail: Bool) -> Parce
     none
   }
 
-  Parcel { id, land, area, frontages, house, has_tail }
+  Parcel { id, land, area, frontages, house, has_tail: false, is_pinched: false }
 }

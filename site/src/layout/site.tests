@@ -25,3 +25,10 @@ test "a tail is measured, however the land was cut" {
   expect crossroads()
     .measure(0, Region { parts: body.parts + block(14, 40, 44, 41).parts }, 0).has_tail
 }
+
+test "a pinch is measured, however the land was cut" {
+  body = block(0, 40, 14, 70)
+  both = Region { parts: body.parts + block(14, 69, 24, 79).parts }
+  expect not crossroads().measure(0, body, 0).is_pinched
+  expect crossroads().measure(0, both, 0).is_pinched
+}

@@ -1,6 +1,7 @@
 // Sliding boundaries along a row until each slice has the agreed area.
 import ../geometry/polygon { HalfPlane, Polygon }
 import ../geometry/region { Region }
+import ./pinches { find_pockets }
 import ./rows { Row }
 import ./site { Site }
 import ./tails { find_tails }
@@ -11,7 +12,7 @@ const nudge = 1.0
 // A slice is within this many square metres of the agreed area.
 const precision = 0.001
 
-// Sliding on to make up for a ribbon can bring in another, but seldom more than once.
+// Sliding on to make up for an offcut can bring in another, but seldom more than once.
 const most_slides = 5
 
 // Cuts up to `most` slices from a strip. One that's turned down is tried again further along.
@@ -35,8 +36,8 @@ pub fn slice_row(
   slices
 }
 
-// Takes a slice from the start of a strip, or else moves the start on. A ribbon that would be a
-// tail is left out, and the boundary slides on to make up the area.
+// Takes a slice from the start of a strip, or else moves the start on. Its offcuts are left out,
+// and the boundary slides on to make up the area.
 fn cut_slice(
   row: Row,
   edit strip: Region,
@@ -44,7 +45,7 @@ fn cut_slice(
   area: F64,
   accepts: fn(Region) -> Bool,
 ) -> Region? {
-  // A ribbon against the boundary would only grow as that slid on. So it's spared for the next
+  // An offcut against the boundary would only grow as that slid on. So it's spared for the next
   // slice, with the lane of land that's ahead of it.
   var spare = Region {}, body = Region {}
   for _ in 0..most_slides {
@@ -53,22 +54,22 @@ fn cut_slice(
     slice = on_road(usable.within([boundary]), road)
     if not slice.area().is_near(area, 20.0 * precision) or not accepts(slice) { break }
 
-    // If sparing a ribbon has cut off wide land too, it's better to start further along.
+    // If sparing an offcut has cut off good land too, it's better to start further along.
     if not body.solid_parts().all(part => slice.contains(part.middle())) { break }
-    tails = find_tails(slice)
-    if tails.is_empty() {
+    offcuts = find_offcuts(slice)
+    if offcuts.is_empty() {
       // The spare land is put first, so that it doesn't decide the next slice's number.
       strip.parts = spare.within([boundary]).parts + strip.without([boundary]).parts
       return slice
     }
 
-    for tail in tails {
-      lane = lane_ahead(usable, tail, boundary)
+    for offcut in offcuts {
+      lane = lane_ahead(usable, offcut, boundary)
       if lane.is_empty() {
-        strip = without_scraps(strip.minus(tail.parts), area)
+        strip = without_scraps(strip.minus(offcut.parts), area)
       } else {
-        spare.parts.extend(tail.parts + lane)
-        body = (copy slice).minus(tails.flat_map(each => each.parts))
+        spare.parts.extend(offcut.parts + lane)
+        body = (copy slice).minus(offcuts.flat_map(each => each.parts))
       }
     }
   }
@@ -77,16 +78,22 @@ fn cut_slice(
   none
 }
 
-// The land that a tail would sweep over, if the boundary drew it on.
-fn lane_ahead(strip: Region, tail: Region, boundary: HalfPlane) -> List<Polygon> {
+// The ribbons that would be tails, or else the pockets that a cart couldn't get to.
+fn find_offcuts(slice: Region) -> List<Region> {
+  tails = find_tails(slice)
+  if tails.is_empty() { find_pockets(slice) } else { tails }
+}
+
+// The land that an offcut would sweep over, if the boundary drew it on.
+fn lane_ahead(strip: Region, offcut: Region, boundary: HalfPlane) -> List<Polygon> {
   inland = boundary.outward.turned_left()
-  tail.sides().filter(side => boundary.excess(side.middle()) > -0.001).flat_map(side => {
+  offcut.sides().filter(side => boundary.excess(side.middle()) > -0.001).flat_map(side => {
     edges = [HalfPlane.up_to(side.to, inland), HalfPlane.up_to(side.from, -inland)]
     strip.within(edges).without([boundary]).parts
   })
 }
 
-// Leaving out a ribbon can part a strip. This drops the pieces that are too small for a slice.
+// Leaving out an offcut can part a strip. This drops the pieces that are too small for a slice.
 fn without_scraps(take strip: Region, area: F64) -> Region {
   scraps = strip.patches().filter(patch => patch.area() < area - precision)
   strip.minus(scraps.flat_map(scrap => scrap.parts))

@@ -16,6 +16,7 @@ pub data Parcel {
   frontages: List<Frontage>,
   house: Polygon?,  // Where a house could stand.
   has_tail: Bool,
+  is_pinched: Bool,  // A cart couldn't get from one part of it to another.
 }
 
 pub table Fault  | label: Str {
@@ -23,6 +24,7 @@ pub table Fault  | label: Str {
   short_frontage | "Too little frontage"
   no_room        | "No room for a house"
   tail           | "Too thin in part"
+  pinched        | "Pinched in two"
   wrong_size     | "Not the agreed size"
 }
 
@@ -37,6 +39,7 @@ spec fn deserves_to_count(parcel: Parcel, network: Network, standards: Standards
   has_access
     and parcel.house is not none
     and not parcel.has_tail
+    and not parcel.is_pinched
     and (parcel.area - standards.plot_area * square_metre).abs() < square_metre / 2
 }
 
@@ -106,6 +109,7 @@ pub fn judge(parcel: Parcel, network: Network, standards: Standards) -> Verdict 
   if frontage.length < standards.min_frontage { return :rejected(:short_frontage) }
   if parcel.house is none { return :rejected(:no_room) }
   if parcel.has_tail { return :rejected(:tail) }
+  if parcel.is_pinched { return :rejected(:pinched) }
   difference: Int = parcel.area - standards.plot_area * square_metre
   if difference.abs() >= square_metre / 2 { return :rejected(:wrong_size) }
   :counts(frontage, network.routes[frontage.stretch] else panic("that stretch is reached"))

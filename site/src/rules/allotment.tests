@@ -18,6 +18,7 @@ fn parcel_on(frontages: [(Size, Metres)]) -> Parcel {
     frontages: frontages.map(((stretch, length)) => Frontage { stretch, length }),
     house: Polygon.rectangle(point(0, 0), point(1, 0), 8, 10),
     has_tail: false,
+    is_pinched: false,
   }
 }
 
@@ -29,6 +30,7 @@ expect verdict_on(parcel_on([])) == :rejected(:no_way_in)
 expect verdict_on(parcel_on([(2, 30)])) == :rejected(:no_way_in)
 expect verdict_on(Parcel { ..parcel_on([(0, 15)]), house: none }) == :rejected(:no_room)
 expect verdict_on(Parcel { ..parcel_on([(0, 15)]), has_tail: true }) == :rejected(:tail)
+expect verdict_on(Parcel { ..parcel_on([(0, 15)]), is_pinched: true }) == :rejected(:pinched)
 expect verdict_on(Parcel { ..parcel_on([(0, 15)]), area: 4_490_000 }) == :rejected(:wrong_size)
 
 test "short frontages aren't added together, nor helped by a road that's cut off" {

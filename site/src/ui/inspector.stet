@@ -7,6 +7,7 @@ import ../geometry/segment { chain, ring, segment }
 import ../layout/advice { reach_of }
 import ../layout/draft { Draft }
 import ../layout/house { drive_width }
+import ../layout/pinches { cart_width }
 import ../layout/tails { tail_length, tail_width }
 import ../layout/way_in { road_name, way_in_words }
 import ../plan/plan { Plan, road_letter }
@@ -60,6 +61,7 @@ fn explain(draft: Draft, reject: Reject) -> Text {
     :no_room => "A house of {standards.house_width} m by {standards.house_depth} m doesn't fit {standards.setback} m clear of every boundary, with a {drive_width} m drive to the road."
     :tail =>
       "A plot can't be under {tail_width} m wide for more than {tail_length} m of its length."
+    :pinched => "A cart {cart_width} m across can't get from one part of this plot to another."
     :wrong_size => "This plot couldn't be cut to {square_metres(standards.plot_area)}."
   }
 }

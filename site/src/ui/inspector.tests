@@ -51,6 +51,12 @@ test "a plot that was left with a tail would say so" {
     == "A plot can't be under 2 m wide for more than 5 m of its length."
 }
 
+test "a plot that was left pinched would say so" {
+  draft = Draft(simple_plan())
+  expect explain(draft, Reject { parcel: draft.plots()[0].parcel, fault: :pinched })
+    == "A cart 2 m across can't get from one part of this plot to another."
+}
+
 test "a road's width and ends can be typed, within their limits" {
   tab = open_plan(simple_plan())
   click_at(tab, (50, 35))
