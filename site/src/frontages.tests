@@ -1,14 +1,15 @@
 // Each plot's frontage and way in, paced out from the plan. This shares none of the page's own
 // measuring: it knows nothing of pavings, stretches, joins, patches or contact.
+import random
 import ./geometry/band { lengthened }
 import ./geometry/point { Point, point }
 import ./geometry/region { encloses }
 import ./geometry/segment { Segment, ring, segment }
-import ./helpers { points, road }
+import ./helpers { high_street, points, road }
 import ./layout/draft { Draft }
 import ./layout/schedule { schedule }
 import ./odd_plans { varied_plan }
-import ./plan/plan { Length, Plan, Standards, road_letter, to_float }
+import ./plan/plan { Length, Metres, Plan, Standards, road_letter, to_float }
 import ./plan/sample { sample_plan }
 import ./road_widths { width_at }
 import ./rules/allotment { Parcel }
@@ -95,13 +96,34 @@ fn spread(runs: [Run], take reached: List<Run>, joins: fn(Run, Run) -> Bool) -> 
   reached
 }
 
-// The length of a parcel's edges that has a run just outside it, to a centimetre on each edge.
+// The longest unbroken length of a parcel's edges that has a run just outside it, to a centimetre
+// on each edge. A wider `gap` lets the run be further off, and lets off a wider break.
 fn taped_frontage(parcel: Parcel, run: Run, gap: F64) -> F64 {
-  edges = parcel.land.parts.flat_map(part => ring(part.corners))
-  edges.filter(edge => edge.gap_to(run.surface).length() < run.width / 2.0 + 0.01).sum(edge => {
-    (spots, outward) = (spots_along(edge, 0.01), edge.direction().turned_left() * -gap)
-    edge.length() * F64(spots.count(spot => run.covers(spot + outward, 0))) / F64(spots.size)
-  })
+  var waiting = parcel.land.parts
+    .flat_map(part => ring(part.corners))
+    .filter(edge => edge.gap_to(run.surface).length() < run.width / 2.0 + 0.01)
+    .filter_map(edge => taped_along(edge, run, gap))
+  var longest = 0.0
+  while waiting.pop() is some(first) {
+    var tapes: List<Segment> = [first]
+    while waiting.find_where(next => {
+      tapes.any(tape => tape.gap_to(next).length() < 0.001 + 10.0 * gap)
+    }) is some(i) {
+      tapes.push(waiting.swap_remove(i))
+    }
+
+    longest = max(longest, tapes.sum(tape => tape.length()))
+  }
+
+  longest
+}
+
+// The part of an edge that has a run just outside it.
+fn taped_along(edge: Segment, run: Run, gap: F64) -> Segment? {
+  (spots, outward) = (spots_along(edge, 0.01), edge.direction().turned_left() * -gap)
+  beside = spots.filter(spot => run.covers(spot + outward, 0))
+  half_stride = spots[0] - edge.from
+  segment((try beside.first()) - half_stride, (try beside.last()) + half_stride)
 }
 
 fn check_plots_have_their_frontage(draft: Draft) {
@@ -168,6 +190,19 @@ test "each plot has the frontage that's listed, on a road that can be walked to"
 ) {
   set_time_limit(120s)
   check_frontages(varied_plan(seed, is_on_grid) else return)
+}
+
+// Each of these is small enough for a plot to reach round it.
+test "a water point, a lane or a stream's end at the kerb breaks a frontage" (seed: u32) {
+  set_time_limit(120s)
+  var rng = random.new(seed)
+  (east, size) = (20.0 + 110.0 * rng.float(), Metres.units(30 + rng.below(40)))
+  plan = Plan { ..high_street(50), standards: Standards { plot_area: 450 + rng.below(400) } }
+  check_frontages(match rng.below(3) {
+    0 => Plan { ..plan, water_point: point(east, 55), water_point_size: size }
+    1 => Plan { ..plan, roads: plan.roads + [road((east, 50), (east, 60), width: size)] }
+    else => Plan { ..plan, stream: points([(east, -5), (east, 56)]), bank_width: 2 }
+  })
 }
 
 test "the example's plots have the frontage that's listed" { check_frontages(sample_plan()) }
