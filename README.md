@@ -26,8 +26,6 @@ The brief is silent on each of these. Each says what the page does today, and th
 4. **May a road run along the stream?** It takes the bank's land with no warning, and has no culvert
    unless its centre line is crossed. It could be warned of, or refused.
 5. **Should overlapping roads be charged once?** A road that's drawn over another is paid for twice.
-6. **Must frontage be unbroken?** 4 m and 6 m on the same road, on either side of the water point,
-   make 10 m. Only the longer could count.
 7. **Should the page ask before it replaces a plan?** New field, Open and Go back to the example can
    be undone only until the page is closed. A browser that's killed can also lose its last minute of
    changes. Stet has storage that survives that, but the saved plans would have to be moved to it.
@@ -63,6 +61,9 @@ move what's picked, or else pan a map that's zoomed in.
 
 **A plot counts only if it has enough frontage on a road connected to the entrance.**
 
+- Frontage is the longest unbroken length that a plot shares with one straight stretch of road,
+  rounded down to 0.1 m. Lengths on either side of the water point, or on two stretches, aren't
+  added up.
 - Proved (`rules/allotment`, `rules/network`): going by its measurements, a parcel counts exactly
   when it has the frontage on a connected road, room for a house, no tail, no pinch, and the agreed
   area to the nearest square metre. Each plot's way in is an unbroken chain of joined roads from the
@@ -145,8 +146,7 @@ dragging, the saving, and all that's drawn or printed are only tested.
 
 - Every plot has the same area, so they pay equally, and odd shillings go to the lowest numbers.
   Spare plots pay a share too. The end of a row that's too small for a plot is left over.
-- Frontage is all the boundary that a plot shares with one straight stretch of road, rounded down to
-  0.1 m. Frontages on two stretches aren't added up.
+- An unbroken frontage may go round the corner at a road's end. A break of under 1 cm is no break.
 - Room for a house includes the setback all round, and a drive 3 m wide from the road. The house is
   only tried square to the road and to the plot's two longest sides.
 - A road is in the field where its centre line is, or runs within 5 cm of a side. A part of under

@@ -5,11 +5,11 @@ import ./geometry/band { lengthened }
 import ./geometry/point { Point, point }
 import ./geometry/region { encloses }
 import ./geometry/segment { Segment, ring, segment }
-import ./helpers { high_street, points, road }
+import ./helpers { high_street, points, road, round_the_water_point }
 import ./layout/draft { Draft }
 import ./layout/schedule { schedule }
 import ./odd_plans { varied_plan }
-import ./plan/plan { Length, Metres, Plan, Standards, road_letter, to_float }
+import ./plan/plan { Metres, Plan, Standards, road_letter, to_float }
 import ./plan/sample { sample_plan }
 import ./road_widths { width_at }
 import ./rules/allotment { Parcel }
@@ -216,20 +216,8 @@ test "the varied plans have plenty of plots to check, on side roads too, and of 
   expect drafts.sum(draft => draft.rejects().count(reject => reject.fault == :no_way_in)) > 20
 }
 
-// The only land is one plot's worth, with 5 m of kerb on one side of the water point and 7 m on the
-// other.
-fn round_the_water_point(min_frontage: Length) -> Draft {
-  Draft(Plan {
-    corners: points([(0, 0), (24, 0), (24, 39), (0, 39)]),
-    entrance: point(0, 4.5),
-    roads: [road((0, 4.5), (24, 4.5), width: 9)],
-    water_point: point(11, 15),
-    standards: Standards { plot_area: 576, min_frontage },
-  })
-}
-
 test "frontage on either side of the water point isn't added up" {
-  expect round_the_water_point(10).plots().is_empty()
-  expect round_the_water_point(10).rejects().map(reject => reject.fault) == [:short_frontage]
-  expect schedule(round_the_water_point(6)).map(listing => listing.frontage) == [7.0]
+  expect Draft(round_the_water_point(10)).plots().is_empty()
+  expect Draft(round_the_water_point(10)).rejects().map(reject => reject.fault) == [:short_frontage]
+  expect schedule(Draft(round_the_water_point(6))).map(listing => listing.frontage) == [7.0]
 }

@@ -2,7 +2,7 @@
 import ./geometry/point { Bounds, Point, point }
 import ./geometry/region { Region }
 import ./geometry/segment { Segment, segment }
-import ./plan/plan { Plan, Road, RoadWidth }
+import ./plan/plan { Length, Plan, Road, RoadWidth, Standards }
 
 pub fn points(pairs: [(F64, F64)]) -> List<Point> { pairs.map(((x, y)) => point(x, y)) }
 
@@ -48,6 +48,18 @@ pub fn rectangle(entrance: Point, roads: List<Road>) -> Plan {
 // That field, with a 9 m road from its entrance in the west side straight across to its east side.
 pub fn high_street(north: F64, others: List<Road> = []) -> Plan {
   rectangle(point(0, north), [road((0, north), (150, north), width: 9)] + others)
+}
+
+// The only land is one plot's worth, with 5 m of kerb on one side of the water point and 7 m on the
+// other.
+pub fn round_the_water_point(min_frontage: Length) -> Plan {
+  Plan {
+    corners: points([(0, 0), (24, 0), (24, 39), (0, 39)]),
+    entrance: point(0, 4.5),
+    roads: [road((0, 4.5), (24, 4.5), width: 9)],
+    water_point: point(11, 15),
+    standards: Standards { plot_area: 576, min_frontage },
+  }
 }
 
 // Whether a round cart 2 m across can get from each place where it can stand to every other. It's

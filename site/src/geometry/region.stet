@@ -8,6 +8,9 @@ import ./segment { Segment, ring, segment }
 const touching = 0.002
 const overlapping = 0.0001
 
+// An outline's tiniest edges are dropped, so a break in it has to be longer than this.
+const least_break = 0.01
+
 pub data Region { parts: List<Polygon> = [] }
 
 // The land inside a ring of corners that doesn't cross itself.
@@ -139,12 +142,46 @@ fn runs_into(first: Segment, second: Segment) -> Bool {
 
 // The length of boundary that two regions have in common.
 pub fn Region.contact_with(self, other: Region) -> F64 {
+  @edges_against(other).sum(edge => edge.length())
+}
+
+// The longest unbroken length of that boundary, which may go round a corner.
+pub fn Region.unbroken_contact_with(self, other: Region) -> F64 {
+  var waiting = @edges_against(other), longest = 0.0
+  while waiting.pop() is some(first) {
+    var run: List<Segment> = [first]
+    while waiting.find_where(next => run.any(edge => are_end_to_end(edge, next))) is some(i) {
+      run.push(waiting.swap_remove(i))
+    }
+
+    longest = max(longest, run.sum(edge => edge.length()))
+  }
+
+  longest
+}
+
+fn are_end_to_end(a: Segment, b: Segment) -> Bool {
+  min(a.to.distance_to(b.from), b.to.distance_to(a.from)) < least_break
+}
+
+// The stretches of the outline that another region lies against.
+fn Region.edges_against(self, other: Region) -> List<Segment> {
   theirs = other.parts
     .filter(part => @parts.any(mine => mine.bounds.is_within(touching, part.bounds)))
     .flat_map(part => part.edges())
-  if theirs.is_empty() { return 0.0 }
-  @outer_edges()
-    .sum(edge => edge.length() - bare_stretches(edge, theirs).sum(bare => bare.length()))
+  if theirs.is_empty() { return [] }
+  var shared = List<Segment>()
+  for edge in @outer_edges() {
+    var from = edge.from
+    for bare in bare_stretches(edge, theirs) {
+      shared.push(segment(from, bare.from))
+      from = bare.to
+    }
+
+    shared.push(segment(from, edge.to))
+  }
+
+  shared.filter(edge => edge.length() > 0.0)
 }
 
 // The stretches of an edge that none of the others lies against.

@@ -37,6 +37,14 @@ test "contact is the length of shared boundary" {
   expect land.contact_with(block(30, 20, 40, 30)) == 0.0
 }
 
+test "unbroken contact goes over seams and round corners, but not over a break" {
+  land = Region.inside(u_corners)
+  expect land.unbroken_contact_with(block(5, 20, 22, 25)) == 5.0
+  expect land.unbroken_contact_with(block(10, 5, 20, 9)) == 18.0
+  expect land.unbroken_contact_with(block(-5, -5, 35, 0)) == 30.0
+  expect land.unbroken_contact_with(block(5, 20.1, 22, 25)) == 0.0
+}
+
 test "a thin part along the edge doesn't hide that side" {
   land = Region { parts: block(0, 0, 10, 10).parts + block(10, 0, 10.0015, 10).parts }
   expect land.sides().sum(side => side.length()).is_near(40, 0.01)

@@ -54,7 +54,8 @@ test "beyond a neck, neither the plots nor the water point have a way in" {
 test "a water point has no way in from a narrow part, though the road is connected" {
   roads = [road((0, 20), (200, 0), width: 9)]
   plan = Plan { ..strip(road_north: 20), roads }
-  expect warnings_for(Plan { ..plan, water_point: point(100, 20) }) == [narrow_warning("A", "4.5")]
+  expect warnings_for(Plan { ..plan, water_point: point(100, 20) })
+    == [narrow_warning("A", "4.5"), "1 plot doesn't count: too little frontage."]
   expect warnings_for(Plan { ..plan, water_point: point(185, 12) }) == [
     narrow_warning("A", "4.5"),
     "1 plot doesn't count: too little frontage.",

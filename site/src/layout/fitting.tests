@@ -18,10 +18,12 @@ expect search_for(18) == 330 and search_for(19) is none
 expect search_for(1000) is none
 
 test "fitting doesn't shrink plots that every member has already" {
-  field = varied_plan(1278, false) else panic("that's a field")
-  plan = Plan { ..field, members: 10 }
-  expect plan.standards.plot_area == 592 and lay_out(plan).allotment.plots.size == 10
-  expect (best_for(plan) else 100) >= 592
+  for (seed, members, area) in [(1278, 9, 592), (646, 7, 549)] {
+    field = varied_plan(u32(seed), false) else panic("that's a field")
+    plan = Plan { ..field, members }
+    expect plan.standards.plot_area == area and lay_out(plan).allotment.plots.size == members
+    expect (best_for(plan) else 100) >= area
+  }
 }
 
 // There are as many members as the field has plots, at the area that's entered.

@@ -12,15 +12,17 @@ import ./tails { find_tails }
 // The roads that land is measured against, and what it has to measure up to.
 pub data Site { stretches: List<Stretch>, network: Network, standards: Standards }
 
-// Each frontage is the boundary that the land shares with its stretch, and none is left out.
+// Each frontage is the longest unbroken length that the land shares with its stretch, and none is
+// left out.
 spec fn are_frontages_of(frontages: [Frontage], land: Region, stretches: [Stretch]) -> Bool {
   are_true = every frontage in frontages {
     frontage.stretch < stretches.size
-      and frontage.length == rounded_down(land.contact_with(stretches[frontage.stretch].surface))
+      and frontage.length
+        == rounded_down(land.unbroken_contact_with(stretches[frontage.stretch].surface))
   }
 
   are_true and every index, stretch in stretches {
-    if rounded_down(land.contact_with(stretch.surface)) > 0 {
+    if rounded_down(land.unbroken_contact_with(stretch.surface)) > 0 {
       any frontage in frontages { frontage.stretch == index }
     }
   }
@@ -56,7 +58,7 @@ pub fn Site.frontages(self, land: Region) -> List<Frontage> {
 
   var frontages = List<Frontage>()
   for index, stretch in @stretches {
-    length = rounded_down(land.contact_with(stretch.surface))
+    length = rounded_down(land.unbroken_contact_with(stretch.surface))
     if length > 0 { frontages.push(Frontage { stretch: index, length }) }
   }
 

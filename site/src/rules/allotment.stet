@@ -5,7 +5,7 @@ import ../plan/plan { Metres, Standards }
 import ./ground { square_metre }
 import ./network { Network, Route, is_way_in }
 
-// The length of boundary that a parcel shares with one stretch of road.
+// The longest unbroken length of boundary that a parcel shares with one stretch of road.
 pub data Frontage { stretch: Size, length: Metres }
 
 // A piece of land that's been cut out in the hope that it makes a plot.

@@ -1,7 +1,7 @@
 import test_tabs { BrowserTab, css, open_blank_tab, wait }
 import ../geometry/point { point }
-import ../helpers { points, rectangle, road, strip }
-import ../page_helpers { drag, edges_of, open_plan, saved_plan, simple_plan, text_of }
+import ../helpers { points, rectangle, road, round_the_water_point, strip }
+import ../page_helpers { click_at, drag, edges_of, open_plan, saved_plan, simple_plan, text_of }
 import ../plan/plan { Plan }
 
 with test_tabs
@@ -23,6 +23,16 @@ test "the draft has the numbered plan, and each plot's share of the total" {
     "It needs room for a house of 8.0 m by 10.0 m, 1.5 m clear of its boundaries, with a 3 m drive to the road.",
     "Road A is 10.0 m wide.",
   ]
+}
+
+test "a broken frontage is shown, printed and downloaded as its longest part" {
+  tab = open_plan(round_the_water_point(6))
+  click_at(tab, (12, 30))
+  expect text_of(tab, ".inspector dd").starts_with("576 m² | 7.0 m on Road A")
+  tab.click("See the draft")
+  expect tab.texts(css(".plots td")).first_items(4) == ["1", "576", "7.0", "Road A"]
+  tab.click("Plot list")
+  expect tab.downloads()[0].text().replace("\"", "").contains("1,576,7.0,Road A")
 }
 
 test "the scale bar is as long as it says" {
