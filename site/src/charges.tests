@@ -1,7 +1,8 @@
 // The metres of road and the culverts that are charged for, counted again from the plan.
-import ./geometry/point { Point }
+import ./geometry/point { Point, point }
 import ./geometry/region { encloses }
 import ./geometry/segment { chain, ring }
+import ./helpers { rectangle, road }
 import ./layout/draft { Draft }
 import ./odd_plans { varied_plan }
 import ./plan/plan { Plan, Road }
@@ -121,4 +122,15 @@ test "a road needs the same culverts if it's drawn in two parts, which meet or o
 
   expect Draft(Plan { ..plan, roads: parts }).quantities.culverts
     == Draft(Plan { ..plan, roads: [whole] }).quantities.culverts
+}
+
+// Road A runs 100 m east from the entrance, and Road B is another. Both are 9 m wide.
+fn metres_with(from: (F64, F64), to: (F64, F64)) -> Int {
+  roads = [road((0, 50), (100, 50), width: 9), road(from, to, width: 9)]
+  Draft(rectangle(point(0, 50), roads)).quantities.road_metres
+}
+
+test "a road that's drawn over another is paid for once" {
+  expect metres_with((60, 50), (150, 50)) == 150
+  expect metres_with((60, 53), (150, 53)) == 150
 }
