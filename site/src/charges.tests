@@ -1,11 +1,13 @@
 // The metres of road and the culverts that are charged for, counted again from the plan.
+import math { pi }
+import random
 import ./geometry/point { Point, point }
 import ./geometry/region { encloses }
-import ./geometry/segment { chain, ring }
+import ./geometry/segment { Segment, chain, ring, segment }
 import ./helpers { rectangle, road }
 import ./layout/draft { Draft }
 import ./odd_plans { varied_plan }
-import ./plan/plan { Plan, Road }
+import ./plan/plan { Metres, Plan, Road, to_float }
 
 const pace = 0.02
 
@@ -67,17 +69,59 @@ fn count_apart(spots: [Point], gap: F64) -> Int {
   count
 }
 
+// The earlier roads that run at under so many degrees to one of the plan's.
+fn forerunners(plan: Plan, index: Size, degrees: F64) -> List<Road> {
+  heading = plan.roads[index].centre_line().direction()
+  plan.roads[..index].filter(
+    it => it.centre_line().direction().dot(heading).abs() > (degrees * pi / 180.0).cos()
+  )
+}
+
+// Whether a spot is within a road's width and between its ends, give or take a margin.
+fn is_within(road: Road, spot: Point, margin: F64) -> Bool {
+  line = road.centre_line()
+  line.leftward(spot).abs() <= to_float(road.width) / 2.0 + margin
+    and -margin <= line.along(spot) <= line.length() + margin
+}
+
+// It's sure to be paved if the way from it to a metre of the centre line is all in the field.
+fn is_surely_paved(plan: Plan, road: Road, spot: Point) -> Bool {
+  if not is_within(road, spot, -pace) { return false }
+  foot = road.centre_line().nearest_to(spot)
+  depth_in_field(plan, foot) > 1.0
+    and ring(plan.corners).all(side => side.gap_to(segment(spot, foot)).length() > 0.001)
+}
+
+// The metres of a span on which the middle of each pace passes a test.
+fn metres_where(line: Segment, start: F64, end: F64, passes: fn(Point) -> Bool) -> F64 {
+  count = ((end - start) / pace).ceil().to_int_clamped()
+  stride = (end - start) / F64(count)
+  var metres = 0.0
+  for i in 0..count {
+    if passes(line.point_at(start + (F64(i) + 0.5) * stride)) { metres += stride }
+  }
+
+  metres
+}
+
 // A line within 5 cm of the boundary may go either way, and a scrap of under a metre isn't paved.
 fn check_charges(plan: Plan) {
   var least_metres = 0.0, most_metres = 0.0, sure = List<Point>(), possible = List<Point>()
-  for road in plan.roads {
+  for index, road in plan.roads {
+    (near, nearer) = (forerunners(plan, index, 30), forerunners(plan, index, 29.9))
     for (start, end) in spans_in_field(plan, road, pace).filter(it => it.1 - it.0 >= 1.0) {
-      least_metres += end - start
+      least_metres += end - start - metres_where(road.centre_line(), start, end, spot => {
+        near.any(earlier => is_within(earlier, spot, pace))
+      })
+
       sure += spots_in(road, fords(plan, road, -1e-6), start + pace, end - pace)
     }
 
     for (start, end) in spans_in_field(plan, road, -0.05 - pace).filter(it => it.1 - it.0 >= 1.0) {
-      most_metres += end - start
+      most_metres += end - start - metres_where(road.centre_line(), start, end, spot => {
+        nearer.any(earlier => is_surely_paved(plan, earlier, spot))
+      })
+
       possible += spots_in(road, fords(plan, road, 1e-6), start - pace, end + pace)
     }
   }
@@ -87,7 +131,7 @@ fn check_charges(plan: Plan) {
   expect count_apart(sure, 0.1) <= charged.culverts <= count_apart(possible, 1e-6)
 }
 
-test "what's charged for is the road that's in the field, and its crossings of the stream" (
+test "what's charged for is the new road that's in the field, and its crossings of the stream" (
   seed: u32,
   is_on_grid: Bool,
 ) {
@@ -133,4 +177,36 @@ fn metres_with(from: (F64, F64), to: (F64, F64)) -> Int {
 test "a road that's drawn over another is paid for once" {
   expect metres_with((60, 50), (150, 50)) == 150
   expect metres_with((60, 53), (150, 53)) == 150
+}
+
+test "roads that fan out from one another are charged for just their new metres" (seed: u32) {
+  set_time_limit(120s)
+  var rng = random.new(seed), roads: List<Road> = [road((0, 50), (100, 50))]
+  for i in 1..4 {
+    trunk = roads[rng.below(i)].centre_line()
+    (ahead, left) = (trunk.direction(), trunk.direction().turned_left())
+    from = trunk.point_at(trunk.length() * rng.float()) + left * (12.0 * rng.float() - 6.0)
+    angle = (rng.float() - 0.5) * [0.0, 0.2, 1.4][rng.below(3)] + pi * F64(rng.below(2))
+    to = from + (ahead * angle.cos() + left * angle.sin()) * (10.0 + 70.0 * rng.float())
+    roads.push(Road { from, to, width: Metres.units(30 + rng.below(100)) })
+  }
+
+  check_charges(rectangle(point(0, 50), roads))
+}
+
+test "drawing any road again, whole or in part and either way round, adds no metres" (
+  seed: u32,
+  is_on_grid: Bool,
+) {
+  set_time_limit(120s)
+  plan = varied_plan(seed, is_on_grid) else return
+  var rng = random.new(seed)
+  again = plan.roads.flat_map(first => {
+    line = first.centre_line()
+    (from, to) = (line.point_at(line.length() * rng.float()), line.middle())
+    [first, Road { from: first.to, to: first.from }, Road { from, to, width: 3 }]
+  })
+
+  expect Draft(Plan { ..plan, roads: plan.roads + again }).quantities.road_metres
+    == Draft(plan).quantities.road_metres
 }
