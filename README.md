@@ -25,7 +25,6 @@ The brief is silent on each of these. Each says what the page does today, and th
    total until the spares are sold. The total could be shared among the members instead.
 4. **May a road run along the stream?** It takes the bank's land with no warning, and has no culvert
    unless its centre line is crossed. It could be warned of, or refused.
-5. **Should overlapping roads be charged once?** A road that's drawn over another is paid for twice.
 7. **Should the page ask before it replaces a plan?** New field, Open and Go back to the example can
    be undone only until the page is closed. A browser that's killed can also lose its last minute of
    changes. Stet has storage that survives that, but the saved plans would have to be moved to it.
@@ -139,6 +138,15 @@ move what's picked, or else pan a map that's zoomed in.
   measured on the draft's own roads.
 - Only tested: measuring those metres and culverts. On generated plans, both are counted again.
 
+**Drawing a road again along one that's already there adds no metres to the bill.**
+
+- A road is charged for its length in the field, less the metres where its centre line runs on the
+  paving of a road with an earlier letter, between that road's ends and at under 30° to it. Steeper
+  junctions are charged in full. The **Roads** tab gives each road's whole length in the field.
+- A centre line that's right on the kerb is on the paving. An angle within a twentieth of a degree
+  of 30° counts as 30°, since places are rounded to the centimetre.
+- Only tested: all of this. On generated plans, each road is drawn again, whole and in part.
+
 The proofs are about calls that return, and don't say that any plot is found. The slicing, the
 dragging, the saving, and all that's drawn or printed are only tested.
 
@@ -162,7 +170,7 @@ dragging, the saving, and all that's drawn or printed are only tested.
   beside it. The water point needs 3 m of frontage, or all of its side if that's less.
 - A road that ends at the entrance moves with it. A move that would leave it under 5 m is refused.
 - Roads take their land first, then the stream's banks, then the water point. Each crossing of the
-  stream costs a culvert. A road is charged for its whole length in the field, junctions included.
+  stream costs a culvert.
 - The stream crosses a road where it meets the centre line. Crossings within 10 cm of each other
   share a culvert, even under different roads. A reach that runs right along the line has none.
 - The slicer is greedy, and takes the longest roads first. It may not find the most plots, and

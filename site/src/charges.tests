@@ -179,6 +179,36 @@ test "a road that's drawn over another is paid for once" {
   expect metres_with((60, 53), (150, 53)) == 150
 }
 
+test "a road is on another's paving up to its kerb, and between its ends" {
+  expect metres_with((60, 54.5), (150, 54.5)) == 150 and metres_with((60, 54.6), (150, 54.6)) == 190
+  expect metres_with((150, 50), (60, 50)) == 150 and metres_with((20, 50), (80, 50)) == 100
+
+  // The outside of this bend is paved for a metre past Road A's end.
+  expect metres_with((100, 50), (136, 65)) == 100 + 39
+}
+
+// Each of these is 60 m long. At 29°, the first 9.3 m are on Road A.
+test "a junction at 30° or more is charged in full" {
+  expect metres_with((20, 50), (72.48, 79.09)) == 151
+  expect metres_with((20, 50), (71.96, 80)) == 160
+  expect metres_with((20, 30), (20, 90)) == 160
+}
+
+test "metres that are on two earlier roads are let off once" {
+  roads = [road((0, 50), (80, 50)), road((40, 52), (120, 52)), road((20, 51), (150, 51))]
+  expect Draft(rectangle(point(0, 50), roads)).quantities.road_metres == 150
+}
+
+test "a road that's outside the field has no paving to run on" {
+  roads = [road((0, -2), (150, -2)), road((0, 2), (150, 2))]
+  expect Draft(rectangle(point(0, 2), roads)).quantities.road_metres == 150
+}
+
+test "a road that's just outside a side, and is drawn twice, is paid for once" {
+  along = road((0, -0.04), (150, -0.04))
+  expect Draft(rectangle(point(0, 2), [along, along])).quantities.road_metres == 150
+}
+
 test "roads that fan out from one another are charged for just their new metres" (seed: u32) {
   set_time_limit(120s)
   var rng = random.new(seed), roads: List<Road> = [road((0, 50), (100, 50))]
@@ -201,12 +231,20 @@ test "drawing any road again, whole or in part and either way round, adds no met
   set_time_limit(120s)
   plan = varied_plan(seed, is_on_grid) else return
   var rng = random.new(seed)
-  again = plan.roads.flat_map(first => {
-    line = first.centre_line()
-    (from, to) = (line.point_at(line.length() * rng.float()), line.middle())
-    [first, Road { from: first.to, to: first.from }, Road { from, to, width: 3 }]
+  draft = Draft(plan)
+  wholes = plan.roads.flat_map(first => [first, Road { from: first.to, to: first.from }])
+  parts = draft.layout.pavings.map(paving => paving.line).map(line => Road {
+    from: line.point_at(line.length() * rng.float()),
+    to: line.middle(),
+    width: 3,
   })
 
-  expect Draft(Plan { ..plan, roads: plan.roads + again }).quantities.road_metres
-    == Draft(plan).quantities.road_metres
+  expect Draft(Plan { ..plan, roads: plan.roads + parts + wholes }).quantities.road_metres
+    == draft.quantities.road_metres
+}
+
+// The first road drifts 9 cm off the side, so none of it is paved. The second keeps within 5 cm.
+test "a road is charged for if it's drawn along one that was never paved" {
+  roads = [road((0, 0), (150, -0.09)), road((0, 0), (50, -0.03))]
+  expect Draft(rectangle(point(0, 2), roads)).quantities.road_metres == 50
 }

@@ -186,10 +186,13 @@ fn Region.edges_against(self, other: Region) -> List<Segment> {
 
 // The stretches of an edge that none of the others lies against.
 fn bare_stretches(edge: Segment, others: [Segment]) -> List<Segment> {
+  outside_spans(edge, others.filter_map(other => shared_span(edge, other)))
+}
+
+// The stretches of an edge that are in none of some spans, which are in metres along it.
+pub fn outside_spans(edge: Segment, spans: [(F64, F64)]) -> List<Segment> {
   var bare = List<Segment>(), reached = 0.0
-  for (start, end) in others
-      .filter_map(other => shared_span(edge, other))
-      .sorted_by(span => span.0) {
+  for (start, end) in spans.sorted_by(span => span.0) {
     if start > reached + touching {
       bare.push(segment(edge.point_at(reached), edge.point_at(start)))
     }

@@ -7,6 +7,7 @@ import ../rules/allotment { Plot, Reject }
 import ../rules/costs { Bill, Quantities, is_bill_for }
 import ../rules/ground { area_held }
 import ./layout { Layout, is_layout_of, lay_out }
+import ./overlaps { new_metres }
 import ./stretches { Paving }
 
 pub type Draft {
@@ -23,7 +24,7 @@ pub type Draft {
   // The bill is at the committee's own prices, for these roads and these plots.
   claim is_bill_for(@bill, @plan.prices, @quantities)
   claim @quantities.plots == @layout.allotment.plots.size
-  claim @quantities.road_metres == metres_of(@layout.pavings)
+  claim @quantities.road_metres == metres_of(@layout.pavings, @plan)
   claim @quantities.culverts == culverts_under(@layout.pavings, @plan)
 
 pub fn Draft.new(plan: Plan) -> Draft {
@@ -33,7 +34,7 @@ pub fn Draft.new(plan: Plan) -> Draft {
   (plots, pavings) = (layout.allotment.plots, layout.pavings)
   account = account_for(layout)
   quantities = Quantities {
-    road_metres: metres_of(pavings),
+    road_metres: metres_of(pavings, plan),
     culverts: culverts_under(pavings, plan),
     plots: plots.size,
   }
@@ -80,8 +81,8 @@ fn account_for(layout: Layout) -> Account {
 pub fn Draft.plots(self) -> [Plot] { @layout.allotment.plots }
 pub fn Draft.rejects(self) -> [Reject] { @layout.allotment.rejects }
 
-fn metres_of(pavings: [Paving]) -> Size {
-  pavings.sum(paving => paving.line.length()).round().to_int_clamped(0, 1 << 32)
+fn metres_of(pavings: [Paving], plan: Plan) -> Size {
+  pavings.sum(paving => new_metres(paving, pavings, plan)).round().to_int_clamped(0, 1 << 32)
 }
 
 // Crossings within 10 cm of each other share a culvert, as where a road or the stream bends.
