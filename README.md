@@ -13,22 +13,6 @@ are experimental, and it has only been tried in Chromium.
     stet prove          # proves the claims
     stet release        # writes the site to site/dist
 
-## Open questions for the owner
-
-The brief is silent on each of these. Each says what the page does today, and then the alternative.
-
-2. **Is 3 m enough where two roads meet?** Two 9 m roads that are only partly on each other join if
-   there's 3 m to drive through. They could need the full 9 m, which would cut off more loosely
-   drawn roads. If the least frontage is under 6 m, a plot on the tip of a road that the boundary
-   cuts off may have less than 3 m.
-3. **Who pays for spare plots?** Each has a share, so the members' own shares fall short of the
-   total until the spares are sold. The total could be shared among the members instead.
-4. **May a road run along the stream?** It takes the bank's land with no warning, and has no culvert
-   unless its centre line is crossed. It could be warned of, or refused.
-7. **Should the page ask before it replaces a plan?** New field, Open and Go back to the example can
-   be undone only until the page is closed. A browser that's killed can also lose its last minute of
-   changes. Stet has storage that survives that, but the saved plans would have to be moved to it.
-
 ## Using it
 
 1. Try the example, or press **New field** and paste your corners, in metres or from a GPS.
@@ -150,10 +134,28 @@ move what's picked, or else pan a map that's zoomed in.
 The proofs are about calls that return, and don't say that any plot is found. The slicing, the
 dragging, the saving, and all that's drawn or printed are only tested.
 
+## What the owner decided
+
+- **A road may run along the stream, with a warning.** For each crossing of the stream, it's allowed
+  twice what a square crossing takes, which is 360 m² for a 9 m road and 10 m banks. Each road is
+  measured by itself: all its paving in the field that lies on the bank, to the nearest square
+  metre. If that's more than it's allowed, the page and the draft warn, with the whole area. It
+  keeps its land, its frontage and its cost.
+- **The page asks before it replaces a plan.** Before New field, Open or Go back to the example
+  replaces anything but the unchanged example, you can save it to a file and go on, go on without
+  saving, or cancel. A file that's refused asks nothing. Undo brings the plan back until the page is
+  closed. **A browser that's killed may lose its last minute of changes.**
+- **Spare plots keep their shares.** When more plots count than there are members, the Costs tab and
+  the draft give the sum of the spares' shares, which the cooperative carries until they're sold.
+  For this sum, the spares are the highest numbers.
+- **3 m is enough where two roads meet,** on the boundary too, however wide they are. There's one
+  limit to that. If the least frontage is under 6 m, a plot on the tip of a road that the boundary
+  cuts off may count with less than 3 m to drive through.
+
 ## What was decided where the brief is silent
 
 - Every plot has the same area, so they pay equally, and odd shillings go to the lowest numbers.
-  Spare plots pay a share too. The end of a row that's too small for a plot is left over.
+  The end of a row that's too small for a plot is left over.
 - An unbroken frontage may go round the corner at a road's end. A break of under 1 cm is no break.
 - Room for a house includes the setback all round, and a drive 3 m wide from the road. The house is
   only tried square to the road and to the plot's two longest sides.
@@ -201,7 +203,7 @@ dragging, the saving, and all that's drawn or printed are only tested.
   does a stub lead on to other roads, unless it's at the entrance. That's a piece which is cut off,
   and is whole for less than its width.
 - Two roads don't join if the field is pinched, between their middles, to less than the narrower
-  one's width.
+  one's width. That's a gap in the field, which 3 m at their meeting doesn't make up for.
 
 ## The code
 
