@@ -3,7 +3,7 @@ import ./geometry/point { point }
 import ./helpers { oblong, points, rectangle, road }
 import ./layout/advice { warnings }
 import ./layout/draft { Draft }
-import ./plan/plan { Plan, Road }
+import ./plan/plan { Metres, Plan, Road }
 
 fn reached_in(plan: Plan) -> List<Bool> {
   Draft(plan).layout.site.network.routes.map(route => route is not none)
@@ -23,6 +23,17 @@ test "two roads that touch at a single point aren't joined" {
 test "a lane that ends on the kerb is joined if it's square, but not if half its end is off" {
   expect reached_in(beyond_the_first([road((20, 40), (20, 90), width: 3)])) == [true, true]
   expect reached_in(beyond_the_first([road((20, 40), (40, 90), width: 3)])) == [true, false]
+}
+
+// Two roads meet on the south side, each at 45° to it. That leaves 0.71 of their width between
+// them.
+test "3 m is enough where two roads meet on the boundary" {
+  for (width, is_joined) in [(90, true), (43, true), (40, false)] {
+    roads = [((0.0, 50.0), (25.0, 50.0)), ((25, 50), (75, 0)), ((75, 0), (125, 50))].map(
+      ((from, to)) => road(from, to, width: Metres.units(width))
+    )
+    expect reached_in(rectangle(point(0, 50), roads)) == [true, true, is_joined]
+  }
 }
 
 test "a road that's a metre long is no link from one side to the other" {
