@@ -216,6 +216,7 @@ of which come from `odd_plans.tests`:
 |-|-|
 | `odd_fields` | areas, overlaps, houses, tails and pinches |
 | `reserved_land` | that plots keep off the stream bank and the water point |
+| `bank_roads` | the stream bank that each road takes |
 | `frontages` | each plot's frontage and way in |
 | `driving` | that a cart can get to each connected road, and to each house |
 | `charges` | the metres of road and the culverts |

@@ -2,12 +2,17 @@
 import ../plan/plan { Metres, road_letter, rounded_down, to_float }
 import ../rules/allotment { Fault }
 import ../rules/ground { square_metre }
-import ./draft { Draft }
+import ./draft { Draft, culverts_under }
 import ./house { drive_width }
 import ./layout { max_parcels }
+import ./reserves { bank_under }
 
 pub fn warnings(draft: Draft) -> List<Text> {
-  width_warnings(draft) + road_warnings(draft) + plot_warnings(draft) + water_warnings(draft)
+  width_warnings(draft)
+    + road_warnings(draft)
+    + bank_warnings(draft)
+    + plot_warnings(draft)
+    + water_warnings(draft)
 }
 
 // The least width that a road has, if it's narrow anywhere.
@@ -84,6 +89,22 @@ pub fn reach_of(draft: Draft, road: Int) -> Reach {
   }
 
   if narrowest(draft, road) is none { :whole } else { :narrow }
+}
+
+// For each crossing of the stream, a road is allowed twice the bank that a square crossing takes.
+fn bank_warnings(draft: Draft) -> List<Text> {
+  var found = List<Text>()
+  for index, road in draft.plan.roads {
+    pavings = draft.layout.pavings.filter(paving => paving.road == index)
+    taken = bank_under(pavings, draft.plan).round().to_int_clamped()
+
+    // This is in hundredths of a square metre, since the widths are in tenths of a metre.
+    square_crossing: Int = road.width.units * 2 * draft.plan.bank_width.units
+    if 100 * taken <= 2 * square_crossing * culverts_under(pavings, draft.plan) { continue }
+    found.push("Road {road_letter(index)} takes {taken.with_commas()} m² of the stream bank.")
+  }
+
+  found
 }
 
 fn plot_warnings(draft: Draft) -> List<Text> {

@@ -86,7 +86,7 @@ fn metres_of(pavings: [Paving], plan: Plan) -> Size {
 }
 
 // Crossings within 10 cm of each other share a culvert, as where a road or the stream bends.
-fn culverts_under(pavings: [Paving], plan: Plan) -> Size {
+pub fn culverts_under(pavings: [Paving], plan: Plan) -> Size {
   var waiting = pavings.flat_map(paving => crossings_of(paving, plan)), culverts: Size = 0
   while waiting.pop() is some(first) {
     var sharing: List<Point> = [first]

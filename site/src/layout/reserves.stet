@@ -2,8 +2,10 @@
 import ../geometry/band { band, lengthened, mitre }
 import ../geometry/point { Point, point }
 import ../geometry/polygon { Polygon }
+import ../geometry/region { Region }
 import ../geometry/segment { chain }
 import ../plan/plan { Plan, Road, to_float }
+import ./stretches { Paving }
 
 // One band for each reach of the stream. They overlap at the bends.
 pub fn stream_bands(plan: Plan) -> List<Polygon> {
@@ -19,6 +21,13 @@ pub fn stream_bands(plan: Plan) -> List<Polygon> {
 
     band(lengthened(reaches[i], before, after), width)
   })
+}
+
+// The square metres of the stream's banks that are under some pavings, which may overlap.
+pub fn bank_under(pavings: [Paving], plan: Plan) -> F64 {
+  var paved = Region {}
+  for paving in pavings { paved.parts += (copy paving.surface).minus(paved.parts).parts }
+  paved.area() - paved.minus(stream_bands(plan)).area()
 }
 
 // A water point that's put on a road, or this many metres from it, is meant to be beside it.

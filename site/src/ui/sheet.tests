@@ -1,6 +1,6 @@
 import test_tabs { BrowserTab, css, open_blank_tab, wait }
 import ../geometry/point { point }
-import ../helpers { points, rectangle, road, round_the_water_point, strip }
+import ../helpers { high_street, points, rectangle, road, round_the_water_point, strip }
 import ../page_helpers { click_at, drag, edges_of, open_plan, saved_plan, simple_plan, text_of }
 import ../plan/plan { Plan }
 
@@ -100,6 +100,13 @@ test "a saved road along the boundary stays there, and the page and the draft ca
   expect text_of(tab, ".sheet .warnings li").starts_with(half_width)
   expect tab.texts(css(".assumptions li"))[2..] == [half_width]
   expect text_of(tab, ".sheet .road-name") == "Road A is narrow"
+}
+
+test "the page and the draft warn of a road along the stream" {
+  tab = open_plan(Plan { ..high_street(50), stream: points([(-5, 60), (155, 60)]) })
+  expect text_of(tab, "aside .warnings li") == "Road A takes 675 m² of the stream bank."
+  tab.click("See the draft")
+  expect text_of(tab, ".sheet .warnings li") == "Road A takes 675 m² of the stream bank."
 }
 
 test "the draft gives a plain width only for a road that has it" {
