@@ -120,6 +120,8 @@ move what's picked, or else pan a map that's zoomed in.
   differ by more than a shilling, and the larger come first. Each line of the bill is the plan's own
   price times its quantity. Fees are for the plots that count, and the metres and the culverts are
   measured on the draft's own roads.
+- Proved (`layout/schedule`): there's a sum for the spares exactly when more plots count than there
+  are members, and it's what the members' own shares, on the lowest numbers, leave of the total.
 - Only tested: measuring those metres and culverts. On generated plans, both are counted again.
 
 **Drawing a road again along one that's already there adds no metres to the bill.**

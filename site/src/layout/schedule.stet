@@ -45,6 +45,24 @@ pub fn schedule(draft: Draft) -> List<Listing> {
   listings
 }
 
+// The plots that no member has, and the sum of their shares.
+pub data Spares { plots: Int, shares: Int }
+
+// The spares are the highest numbers.
+pub fn spares_of(draft: Draft) -> Spares? {
+  claim (result is none) == (draft.plots().size <= draft.plan.members)
+  claim if result is some(spares) { draft.plan.members + spares.plots == draft.plots().size }
+
+  // It's just what the members' own shares leave to be raised.
+  claim if result is some(spares) {
+    draft.bill.shares[..draft.plan.members].sum() + spares.shares == total_cost(draft)
+  }
+
+  (shares, members) = (draft.bill.shares, draft.plan.members)
+  if shares.size <= members { return none }
+  Spares { plots: shares.size - members, shares: shares[members..].sum() }
+}
+
 // Excel needs the byte-order mark to read the text as UTF-8.
 pub fn schedule_csv(draft: Draft) -> Text {
   var sheet = csv.Writer.for_people(',')

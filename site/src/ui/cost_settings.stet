@@ -1,7 +1,8 @@
 // The prices, and the bill that they come to.
 import ../layout/draft { Draft }
+import ../layout/schedule { spares_of }
 import ../rules/costs { Price }
-import ./figures { sharing, shillings }
+import ./figures { sharing, shillings, shortfall }
 import ./planner { change }
 
 pub view CostSettings() {
@@ -67,6 +68,7 @@ pub view CostSums(draft: Draft) {
     <div class="total"><dt>"Total"</dt><dd>{shillings(bill.total)}</dd></div>
   </dl>
   <p class="sharing">{sharing(bill)}</p>
+  if spares_of(draft) is some(spares) { <p class="spares">{shortfall(spares)}</p> }
 }
 
 view Line(name: Str, working: Str = "", amount: Int) {

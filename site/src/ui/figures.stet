@@ -1,4 +1,5 @@
 // Numbers as the page writes them.
+import ../layout/schedule { Spares }
 import ../rules/costs { Bill }
 
 const square_metres_per_acre = 4046.8564224
@@ -20,4 +21,15 @@ pub fn sharing(bill: Bill) -> Text {
 fn plots_pay(first: Int, last: Int, share: Int) -> Text {
   if first == last { return "Plot {first} pays {shillings(share)}" }
   "Plots {first} to {last} pay {shillings(share)} each"
+}
+
+// Says who carries what the members' own shares leave of the total.
+pub fn shortfall(spares: Spares) -> Text {
+  sum = shillings(spares.shares)
+  if spares.plots == 1 {
+    return "The spare plot's share comes to {sum}. The cooperative carries this until it's sold."
+  }
+
+  "The {spares.plots} spare plots' shares come to {sum}. "
+    + "The cooperative carries this until they're sold."
 }
