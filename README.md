@@ -147,6 +147,9 @@ dragging, the saving, and all that's drawn or printed are only tested.
   replaces anything but the unchanged example, you can save it to a file and go on, go on without
   saving, or cancel. A file that's refused asks nothing. Undo brings the plan back until the page is
   closed. **A browser that's killed may lose its last minute of changes.**
+  - A new field is asked about once its corners are entered, and cancelling goes back to them.
+  - Proved (`app`): the function that those three use to replace a plan is only called after the
+    one that asks has said yes. The question itself, and the saving, are only tested.
 - **Spare plots keep their shares.** When more plots count than there are members, the Costs tab and
   the draft give the sum of the spares' shares, which the cooperative carries until they're sold.
   For this sum, the spares are the highest numbers.

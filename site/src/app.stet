@@ -9,9 +9,13 @@ import ./ui/files
 import ./ui/map { Map }
 import ./ui/planner
 import ./ui/pointing
+import ./ui/replacing { Question }
 import ./ui/sheet { Sheet }
 import ./ui/sidebar { Sidebar }
 import ./ui/top_bar { TopBar }
+
+// Nothing switches to another plan without leave.
+claim before files.switch_to(_) { replacing.may_replace returned true }
 
 var shows_draft = false
 
@@ -24,9 +28,8 @@ view Page() {
   var listener = shortcuts.Listener()
 
   fn run_shortcut(key: KeyEvent) {
-    if not @shows_draft and @listener.press(key, commands.available) is some(id) {
-      commands.run(id)
-    }
+    if @shows_draft or replacing.is_asking { return }
+    if @listener.press(key, commands.available) is some(id) { commands.run(id) }
   }
 
   <div class="app" on.keydown={run_shortcut(event)}>
@@ -44,6 +47,7 @@ view Page() {
     if not planner.is_previewing {
       <div class="desk" class.shown={@shows_draft}><Sheet draft={planner.draft}/></div>
     }
+    <Question/>
     <toasts.ToastList/>
     <tooltips.Tooltips/>
   </div>

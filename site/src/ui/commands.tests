@@ -101,6 +101,7 @@ test "no way of changing the plan saves over one that this tab hasn't seen" {
     else => {
       tab.click("File")
       tab.click("Go back to the example")
+      tab.click("Go on without saving")
     }
   }
 

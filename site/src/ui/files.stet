@@ -4,8 +4,10 @@ import json
 import widgets/toasts
 import ../layout/schedule { schedule_csv }
 import ../plan/plan { Plan }
+import ../plan/sample { sample_plan }
 import ./planner
 import ./pointing
+import ./replacing { may_replace }
 
 pub fn save_plan() {
   Files.download(File([json.encode(planner.settled)], "land-plan.json"))
@@ -20,10 +22,16 @@ pub action open_plan(file: File) {
 
   text = await Files.read_text(file) else ""
   if json.try_decode<Plan>(text) is some(plan) {
-    switch_to(plan)
+    if await may_replace() { switch_to(plan) }
   } else {
     toasts.show("That file isn't a plan that was saved from this page.", kind: :error)
   }
+}
+
+pub action open_example() {
+  skip if running
+
+  if await may_replace() { switch_to(sample_plan()) }
 }
 
 // Puts another plan in the current one's place, as a step that can be undone.

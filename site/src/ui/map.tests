@@ -136,6 +136,7 @@ test "a road that's drawn along a new field's side settles inside it" {
   tab.click("New field")
   tab.type("Corners, in order round the field", "0 0\n200 0\n200 40\n0 40")
   tab.click("Use these corners")
+  tab.click("Go on without saving")
   tab.click("Road")
   drag(tab, (0, 0), (200, 0))
   expect saved_plan(tab).entrance == point(100, 0)

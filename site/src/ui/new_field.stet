@@ -8,7 +8,6 @@ import ../plan/corner_list { Notation, read_corners }
 import ../plan/field { Corners, nearest_place }
 import ../plan/plan { Plan }
 import ./figures { acres, square_metres }
-import ./planner
 
 type Reading = blank | readable(Corners) | unreadable(Text)
 
@@ -18,12 +17,12 @@ fn read(text: Str, notation: Notation) -> Reading {
 }
 
 // The members, standards and prices are kept, since they don't belong to any one field.
-fn on_new_field(plan: Plan, corners: Corners) -> Plan {
+pub fn on_new_field(plan: Plan, corners: Corners) -> Plan {
   entrance = nearest_place((corners[0] + corners[1]) / 2.0)
   Plan { ..plan, corners, entrance, roads: [], stream: [], water_point: none }
 }
 
-pub view NewField(on.create: Plan, on.close) {
+pub view NewField(on.create: Corners, on.close) {
   var notation = Notation.east_north
   var text = ""
   live reading = read(@text, @notation)
@@ -32,7 +31,7 @@ pub view NewField(on.create: Plan, on.close) {
     <form
       class="stack"
       on.submit={
-        if @reading is :readable(corners) { on.create(on_new_field(planner.settled, corners)) }
+        if @reading is :readable(corners) { on.create(corners) }
       }
     >
       <h2>"Enter your field’s corners"</h2>

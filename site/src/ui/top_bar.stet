@@ -4,12 +4,12 @@ import uploads
 import widgets/dialog
 import widgets/menus
 import widgets/shortcuts
-import ../plan/sample { sample_plan }
 import ./commands
 import ./files
-import ./new_field { NewField }
+import ./new_field { NewField, on_new_field }
 import ./planner
 import ./pointing
+import ./replacing { may_replace }
 
 pub view TopBar(on.show_draft) {
   var shows_help = false
@@ -48,9 +48,11 @@ pub view TopBar(on.show_draft) {
   if @shows_new_field {
     <NewField
       on.create={
-        files.switch_to(value)
-        pointing.pick_tool(:road)
-        @shows_new_field = false
+        if await may_replace() {
+          files.switch_to(on_new_field(planner.settled, value))
+          pointing.pick_tool(:road)
+          @shows_new_field = false
+        }
       }
       on.close={@shows_new_field = false}
     />
@@ -83,7 +85,7 @@ view PlanMenu() {
       <button
         on.click={
           menus.close_popover()
-          files.switch_to(sample_plan())
+          files.open_example()
         }
       >
         "Go back to the example"

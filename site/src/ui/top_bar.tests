@@ -14,6 +14,7 @@ test "a committee enters its own field, and draws the first road" {
   tab.type(corners_field, "0 0\n69 0\n69 90\n0 90")
   expect text_of(tab, ".preview p") == "6,210 m², or 1.53 acres"
   tab.click("Use these corners")
+  tab.click("Go on without saving")
   expect text_of(tab, "aside .warnings li").starts_with("There are no roads")
   drag(tab, (34, 1), (34.5, 89.5))
   expect plots_drawn(tab) == 12 and saved_plan(tab).prices == simple_plan().prices
@@ -37,6 +38,7 @@ test "a plan that's saved to a file opens again" {
   tab.add_file("plan.json", "application/json", tab.downloads()[0].body)
   tab.click("File")
   tab.click("Go back to the example")
+  tab.click("Go on without saving")
   expect plots_drawn(tab) > 50
   tab.click("File")
   tab.type(css("input[type=file]"), "plan.json")
@@ -49,5 +51,5 @@ test "a file that isn't a plan is refused" {
   tab.click("File")
   tab.type(css("input[type=file]"), "notes.json")
   expect tab.is_visible("That file isn't a plan that was saved from this page.")
-  expect saved_plan(tab) == simple_plan()
+  expect saved_plan(tab) == simple_plan() and not tab.is_visible("Replace this plan?")
 }
