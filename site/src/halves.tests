@@ -61,3 +61,7 @@ test "a row that's all but parted keeps each plot that either part has the land 
   expect F64(draft.plots().size)
     >= [before, after].sum(length => ((length - 1.0) * 35.0 / 450.0).floor())
 }
+
+test "leaving out a pocket leaves no crumb in a plot" {
+  check_none_is_pinched(Draft(slanting_plan(each(2792, 103_340, 302_358))))
+}

@@ -65,7 +65,8 @@ pub fn round_the_water_point(min_frontage: Length) -> Plan {
 // Whether a round cart 2 m across can get from each place where it can stand to every other. It's
 // pushed over a 10 cm grid, and is let off 7 cm a side as it moves, so it's sure to find any track.
 pub fn can_get_round(land: Region) -> Bool {
-  (sides, corners) = (land.sides(), land.corners())
+  solid = Region { parts: land.solid_parts() }
+  (sides, corners) = (land.sides(), solid.corners())
   is_convex = sides.all(side => corners.all(corner => side.leftward(corner) > -1e-6))
   if is_convex { return true }
   bounds = Bounds.around(corners)
@@ -77,7 +78,7 @@ pub fn can_get_round(land: Region) -> Bool {
   )
   var is_seen = List.filled(spots.size, false), yards = 0
   for first, spot in spots {
-    if is_seen[first] or not (is_clear(spot, sides, 1) and land.contains(spot)) { continue }
+    if is_seen[first] or not (is_clear(spot, sides, 1) and solid.contains(spot)) { continue }
     yards += 1
     var waiting: List<Int> = [first]
     while waiting.pop() is some(at) {

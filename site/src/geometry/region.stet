@@ -16,13 +16,18 @@ pub data Region { parts: List<Polygon> = [] }
 // The land inside a ring of corners that doesn't cross itself.
 pub fn Region.inside(corners: [Point]) -> Region {
   bounds = Bounds.around(corners)
-  var parts: List<Polygon> = [
-    Polygon.rectangle(bounds.middle(), point(1, 0), bounds.size().x, bounds.size().y),
-  ]
+  sheet = Polygon.rectangle(bounds.middle(), point(1, 0), bounds.size().x, bounds.size().y)
 
   // Once no side runs through a part, each part is all in or all out.
-  for side in ring(corners) { parts = parts.flat_map(part => cut_along(part, side)) }
+  parts = Region { parts: [sheet] }.parts_between(ring(corners))
   Region { parts: parts.filter(part => encloses(corners, part.middle())) }
+}
+
+// The same land, in parts that none of some lines runs through.
+pub fn Region.parts_between(take self, lines: [Segment]) -> List<Polygon> {
+  var parts = take @parts
+  for line in lines { parts = parts.flat_map(part => cut_along(part, line)) }
+  parts
 }
 
 fn cut_along(part: Polygon, side: Segment) -> List<Polygon> {

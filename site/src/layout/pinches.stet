@@ -26,13 +26,20 @@ pub fn find_pockets(land: Region) -> List<Region> {
   // A single part is convex.
   if solid.parts.size < 2 { return [] }
   edges = land.outer_edges()
-  cuts = gaps_between(edges).map(gap => band(lengthened(gap, kerf, kerf), kerf))
+  gaps = gaps_between(edges)
+  cuts = gaps.map(gap => band(lengthened(gap, kerf, kerf), kerf))
   pieces = (copy solid).minus(cuts).patches()
   if pieces.size < 2 { return [] }
   yards = pieces.filter(piece => holds_cart(piece, edges))
   if yards.size < 2 { return [] }
   main = yards.max_by(yard => yard.area()) else panic("there are yards")
-  solid.minus(main.parts).patches().filter(piece => holds_cart(piece, edges))
+
+  // A pocket ends right at its gap, since the cut would leave crumbs and notches in the plot.
+  rest = Region {
+    parts: solid.parts_between(gaps).filter(part => not main.contains(part.middle())),
+  }
+
+  rest.patches().filter(piece => holds_cart(piece, edges))
 }
 
 // Wherever land is at its narrowest, two of the edges there run more or less against each other.
