@@ -93,8 +93,8 @@ move what's picked, or else pan a map that's zoomed in.
 - Proved (`rules/allotment`, `layout/layout`): each parcel's own land is searched for a pinch, and
   one in which a pinch was found never counts.
 - Only tested: finding the pinches, and sliding on. On generated plans, a cart is pushed round each
-  plot on a 10 cm grid, which finds any gap under 1.85 m. Gaps of three shapes are tried at each
-  centimetre up to 2 m and beyond.
+  plot on a 10 cm grid, which finds any gap under 1.85 m. Gaps of known widths are tried too, in
+  three shapes, on both sides of 2 m.
 
 **Every plot that counts can be reached on roads that have their stated width in the field.**
 
@@ -142,7 +142,7 @@ dragging, the saving, and all that's drawn or printed are only tested.
   twice what a square crossing takes, which is 360 m² for a 9 m road and 10 m banks. Each road is
   measured by itself: all its paving in the field that lies on the bank, to the nearest square
   metre. If that's more than it's allowed, the page and the draft warn, with the whole area. It
-  keeps its land, its frontage and its cost.
+  keeps its land, its frontage and its cost. This is only tested.
 - **The page asks before it replaces a plan.** Before New field, Open or Go back to the example
   replaces anything but the unchanged example, you can save it to a file and go on, go on without
   saving, or cancel. A file that's refused asks nothing. Undo brings the plan back until the page is

@@ -26,7 +26,10 @@ pub fn stream_bands(plan: Plan) -> List<Polygon> {
 // The square metres of the stream's banks that are under some pavings, which may overlap.
 pub fn bank_under(pavings: [Paving], plan: Plan) -> F64 {
   var paved = Region {}
-  for paving in pavings { paved.parts += (copy paving.surface).minus(paved.parts).parts }
+  for paving in pavings {
+    paved.parts += (copy paving.surface).minus(paved.parts).parts
+  }
+
   paved.area() - paved.minus(stream_bands(plan)).area()
 }
 

@@ -28,12 +28,7 @@ pub view NewField(on.create: Corners, on.close) {
   live reading = read(@text, @notation)
 
   <dialog.AlertDialog class="new-field" aria-label="New field" on.close={on.close()}>
-    <form
-      class="stack"
-      on.submit={
-        if @reading is :readable(corners) { on.create(corners) }
-      }
-    >
+    <form class="stack" on.submit={if @reading is :readable(corners) { on.create(corners) }}>
       <h2>"Enter your field’s corners"</h2>
       <label>
         "The numbers are"
