@@ -21,7 +21,8 @@ are experimental, and it has only been tried in Chromium.
    A road that's drawn or dragged along a side settles just inside the field, unless you hold Alt.
 4. Enter the members, the plot area and the prices beside the map. **Fit the plot area to the
    members** looks for a size that gives everyone a plot.
-5. Press **See the draft** to print it, or to download the plot list. **File** saves the plan.
+5. Press **See the draft** to print it, or to download the plot list and the beacon list. Tick **Add
+   the surveyor's sheets** for the pages to peg out from. **File** saves the plan.
 
 With no pointer, pick or add things from the **Plots**, **Field** and **Roads** tabs. The arrow keys
 move what's picked, or else pan a map that's zoomed in.
@@ -133,6 +134,30 @@ move what's picked, or else pan a map that's zoomed in.
   of 30° counts as 30°, since places are rounded to the centimetre.
 - Only tested: all of this. On generated plans, each road is drawn again, whole and in part.
 
+**Every plot that counts can be pegged out from its listed beacons alone.** Joined in order, they
+follow its whole outline to within 5 cm.
+
+- A beacon stands at each corner of the field, of every plot that counts, and of the water point's
+  land. Corners within 2 cm of each other share one. A plot's corners are where its outline is over
+  2 cm off straight. Failed plots and leftovers get none.
+- A plot's corners go clockwise from the southernmost, and on a tie from the westernmost. A ring
+  round land that isn't its own follows in the same order, marked as left out.
+- Each side has its length to the centimetre, and its bearing from the map's north to the minute.
+  Both are worked from the beacons' places in metres, rounded to the centimetre.
+
+**Each beacon has one name and one position, everywhere it appears.**
+
+- The field's corners are C1, C2 and so on. The rest are B1, B2 and so on, as first met going
+  through the plots by number, and then the water point.
+
+**A field corner that hasn't been moved is printed within 2 cm of where it was entered.**
+
+- The plan remembers how its corners were entered. The draft and the beacon list give every position
+  that way and in that order, with two decimals for metres and seven for degrees. Editing one corner
+  doesn't shift the others.
+- The map and its typed positions are in the map's own metres. The example is printed in those, and
+  so is a plan that was saved before there were beacons.
+
 The proofs are about calls that return, and don't say that any plot is found. The slicing, the
 dragging, the saving, and all that's drawn or printed are only tested.
 
@@ -155,7 +180,8 @@ dragging, the saving, and all that's drawn or printed are only tested.
   For this sum, the spares are the highest numbers.
 - **3 m is enough where two roads meet,** on the boundary too, however wide they are. There's one
   limit to that. If the least frontage is under 6 m, a plot on the tip of a road that the boundary
-  cuts off may count with less than 3 m to drive through.
+  cuts off may count with less than 3 m to drive through. Two 9 m roads still can't lead through a
+  gap in the field that's under 9 m.
 
 ## What was decided where the brief is silent
 
