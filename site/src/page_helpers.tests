@@ -70,3 +70,17 @@ pub fn enter(tab: BrowserTab, field: Str, typed: Str) {
   tab.type(field, typed)
   tab.press("enter")
 }
+
+// This is for a plan that isn't the example, which would be replaced without asking.
+pub fn make_field(tab: BrowserTab, notation: Str, corners: Str) {
+  tab.click("New field")
+  tab.type("The numbers are", notation)
+  tab.type("Corners, in order round the field", corners)
+  tab.click("Use these corners")
+  tab.click("Go on without saving")
+}
+
+// The rows of the tables in an element, with their cells joined by spaces.
+pub fn rows_of(tab: BrowserTab, selector: Str, columns: Size) -> List<Text> {
+  tab.texts(css("{selector} td")).chunks(columns).map(cells => cells.join(" ").trim())
+}

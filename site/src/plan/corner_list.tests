@@ -5,14 +5,16 @@ fn problem_with(text: Str, notation: Notation = :east_north) -> Text {
   ""
 }
 
-expect read_corners("0, 0\n\n 80;0\n-20\t50\n0,0\n", :east_north)
+expect read_corners("0, 0\n\n 80;0\n-20\t50\n0,0\n", :east_north).corners
   == points([(20, 0), (100, 0), (0, 50)])
 
-expect read_corners("A 9837410 272100\nB 9837410 272180.5\nC4, 9837460, 272100", :north_east)
-  == points([(0, 0), (80.5, 0), (0, 50)])
+expect read_corners(
+  "A 9837410 272100\nB 9837410 272180.5\nC4, 9837460, 272100",
+  :north_east,
+).corners == points([(0, 0), (80.5, 0), (0, 50)])
 
 // At the equator, a degree is 111.32 km from west to east, and 110.574 km from south to north.
-expect read_corners("0, 37\n0, 37.001\n−0.001°, 37°", :gps)
+expect read_corners("0, 37\n0, 37.001\n−0.001°, 37°", :gps).corners
   == points([(0, 110.57), (111.32, 110.57), (0, 0)])
 
 test "each notation's example can be read" (notation: Notation) {

@@ -3,6 +3,7 @@ import json { Json }
 import ../geometry/point { Point }
 import ../geometry/segment { Segment, segment }
 import ../rules/costs { Prices }
+import ./datum { Datum }
 import ./field { Corners, Place }
 
 // These limits keep the page quick enough to follow a drag.
@@ -55,6 +56,7 @@ pub data Plan is Json {
   name: Text = "",
   members: Members = 1,
   corners: Corners,
+  datum: Datum = Datum {},
   entrance: Place,
   roads: Roads = [],
   stream: Stream = [],

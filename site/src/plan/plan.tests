@@ -17,3 +17,10 @@ test "a plan reads back from JSON, unless it has been damaged" {
   expect json.try_decode<Plan>(saved.replace("41.25", "1e9")) is none
   expect json.try_decode<Plan>(saved.replace("7.5", "0")) is none
 }
+
+test "a plan that was saved with no datum is in the map's metres" {
+  saved = `{"corners":[{"x":0,"y":0},{"x":90,"y":0},{"x":0,"y":70}],"entrance":{"x":30,"y":-4}}`
+  plan = json.decode<Plan>(saved)
+  expect plan == Plan { ..wedge, roads: [] }
+  expect plan.datum.position(point(90, 0.5)) == ("90.00", "0.50")
+}

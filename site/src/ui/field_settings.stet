@@ -8,10 +8,10 @@ import ../plan/plan { Plan }
 import ./pickers { PartPicker }
 import ./planner { change }
 
-pub data CornerRow { index: Size, name: Text, east: F64, north: F64, next_side: Text }
-pub CornerRow is fields.Fields
+data CornerRow { index: Size, name: Text, east: F64, north: F64, next_side: Text }
+CornerRow is fields.Fields
 
-pub fn corner_rows(plan: Plan) -> List<CornerRow> {
+fn corner_rows(plan: Plan) -> List<CornerRow> {
   sides = ring(plan.corners)
   List.filled_by(sides.size, index => CornerRow {
     index,
@@ -22,7 +22,7 @@ pub fn corner_rows(plan: Plan) -> List<CornerRow> {
   })
 }
 
-pub fn corner_columns() -> List<data_table.Column> {
+fn corner_columns() -> List<data_table.Column> {
   [
     column("name", "Corner", sortable: false),
     column("east", "East (m)", sortable: false, numeric: true),

@@ -4,12 +4,13 @@ import ../geometry/polygon { signed_area }
 import ../map/camera { Camera }
 import ../map/svg { ring_path }
 import ../geometry/point { point }
-import ../plan/corner_list { Notation, read_corners }
-import ../plan/field { Corners, nearest_place }
+import ../plan/corner_list { CornerList, read_corners }
+import ../plan/datum { Notation }
+import ../plan/field { nearest_place }
 import ../plan/plan { Plan }
 import ./figures { acres, square_metres }
 
-type Reading = blank | readable(Corners) | unreadable(Text)
+type Reading = blank | readable(CornerList) | unreadable(Text)
 
 fn read(text: Str, notation: Notation) -> Reading {
   if text.is_blank() { return :blank }
@@ -17,18 +18,19 @@ fn read(text: Str, notation: Notation) -> Reading {
 }
 
 // The members, standards and prices are kept, since they don't belong to any one field.
-pub fn on_new_field(plan: Plan, corners: Corners) -> Plan {
+pub fn on_new_field(plan: Plan, list: CornerList) -> Plan {
+  (corners, datum) = (list.corners, list.datum)
   entrance = nearest_place((corners[0] + corners[1]) / 2.0)
-  Plan { ..plan, corners, entrance, roads: [], stream: [], water_point: none }
+  Plan { ..plan, corners, datum, entrance, roads: [], stream: [], water_point: none }
 }
 
-pub view NewField(on.create: Corners, on.close) {
+pub view NewField(on.create: CornerList, on.close) {
   var notation = Notation.east_north
   var text = ""
   live reading = read(@text, @notation)
 
   <dialog.AlertDialog class="new-field" aria-label="New field" on.close={on.close()}>
-    <form class="stack" on.submit={if @reading is :readable(corners) { on.create(corners) }}>
+    <form class="stack" on.submit={if @reading is :readable(list) { on.create(list) }}>
       <h2>"Enter your field’s corners"</h2>
       <label>
         "The numbers are"
@@ -67,7 +69,8 @@ view Preview(reading: Reading) {
         "Put one corner on each line, and the field’s shape will show here."
       </p>
       :unreadable(reason) => <p class="danger">{reason}</p>
-      :readable(corners) => {
+      :readable(list) => {
+        corners = list.corners
         area = signed_area(corners).abs().round().to_int_clamped()
         <svg
           viewBox={Camera.fitting(corners, point(200, 150), point(8, 8)).view_box()}

@@ -3,6 +3,7 @@ import fields
 import locale
 import extra/data_table { column }
 import ../geometry/point { point }
+import ../geometry/segment { ring }
 import ../layout/advice { width_words }
 import ../layout/draft { Draft }
 import ../layout/house { drive_width }
@@ -11,9 +12,9 @@ import ../map/camera { Camera }
 import ../map/drawing { Compass, Drawing }
 import ../plan/plan { Plan }
 import ./cost_settings { CostSums }
-import ./field_settings { corner_columns, corner_rows }
 import ./figures { shillings }
 import ./summary { Headline, LandUse, Warnings }
+import ./whole_table { WholeTable }
 
 pub view Sheet(draft: Draft) {
   var today = locale.local_date(Clock.now())
@@ -87,29 +88,28 @@ view PlotTable(draft: Draft) {
   }
 }
 
-view CornerTable(plan: Plan) {
-  live table =
-    data_table.table(corner_rows(plan), row => row.name, corner_columns(), is_paged: false)
+data CornerRow { name: Text, first: Text, second: Text, next_side: Text }
+CornerRow is fields.Fields
 
-  <WholeTable table={@table} label="Corners">
-    view cell(row, field) { "{@table.cell_text(row, field)}" }
-  </WholeTable>
+fn corner_rows(plan: Plan) -> List<CornerRow> {
+  sides = ring(plan.corners)
+  List.filled_by(sides.size, index => {
+    (first, second) = plan.datum.position(sides[index].from)
+    next_side = "{sides[index].length().to_fixed(1)} m"
+    CornerRow { name: "C{index + 1}", first, second, next_side }
+  })
 }
 
-// A long table would draw only the rows in view, and print blank pages while the draft is hidden.
-view WholeTable<T: fields.Fields + Owned + Copy>(
-  table: data_table.table<T>,
-  label: Str,
-  cell: view(T, Text),
-) {
-  <data_table.Table table={table} label={label} cards={false} class="compact">
-    view body() {
-      for index, position in table.positions key index {
-        row = table.row_at(position) else continue
-        <data_table.TableRow table={table} index={index} row={row} cell={cell}/>
-      }
-    }
-  </data_table.Table>
+view CornerTable(plan: Plan) {
+  live columns = [
+    column("name", "Corner", sortable: false),
+    column("first", plan.datum.notation.headings.0, sortable: false, numeric: true),
+    column("second", plan.datum.notation.headings.1, sortable: false, numeric: true),
+    column("next_side", "To next", sortable: false, numeric: true),
+  ]
+  live table = data_table.table(corner_rows(plan), row => row.name, @columns, is_paged: false)
+
+  <WholeTable table={@table} label="Corners"/>
 }
 
 view Assumptions(draft: Draft) {

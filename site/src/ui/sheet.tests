@@ -17,7 +17,7 @@ test "the draft has the numbered plan, and each plot's share of the total" {
     == List<Text>.filled(5, "83,851") + List<Text>.filled(7, "83,850")
   expect tab.texts(css(".plots td")).first_items(5) == ["1", "450", "15.0", "Road A", "83,851"]
   expect text_of(tab, ".shares-total") == "The shares add up to KSh 1,006,205."
-  expect tab.texts(css(".sheet .halves td"))[8..12] == ["C3", "100", "70", "100.0 m"]
+  expect tab.texts(css(".sheet .halves td"))[8..12] == ["C3", "100.00", "70.00", "100.0 m"]
   expect tab.texts(css(".assumptions li")) == [
     "A plot needs 10.0 m of frontage on a road that's connected to the entrance.",
     "It needs room for a house of 8.0 m by 10.0 m, 1.5 m clear of its boundaries, with a 3 m drive to the road.",

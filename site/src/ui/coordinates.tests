@@ -1,0 +1,82 @@
+// The committee gets its positions back as it entered them.
+import test_tabs { BrowserTab, css, role }
+import ../helpers { high_street }
+import ../page_helpers { enter, make_field, open_plan, rows_of, text_of }
+
+with test_tabs
+
+fn by_northing() -> BrowserTab {
+  tab = open_plan(high_street(50))
+  make_field(
+    tab,
+    "Northing, then easting, in metres",
+    "9837400 272100\n9837400 272250\n9837500 272250\n9837500 272100",
+  )
+  tab
+}
+
+// The draft's table of corners, headings first.
+fn corners(tab: BrowserTab) -> List<Text> {
+  tab.click("See the draft")
+  lines = [text_of(tab, ".sheet .halves th")] + rows_of(tab, ".sheet .halves", 4)
+  tab.click("Back to the map")
+  lines
+}
+
+const northings: List<Text> = [
+  "Corner | Northing (m) | Easting (m) | To next",
+  "C1 9837400.00 272100.00 150.0 m",
+  "C2 9837400.00 272250.00 100.0 m",
+  "C3 9837500.00 272250.00 150.0 m",
+  "C4 9837500.00 272100.00 100.0 m",
+]
+
+test "northings and eastings last through a reload, and in a file" {
+  tab = by_northing()
+  expect corners(tab) == northings
+  tab.reload()
+  expect corners(tab) == northings
+  tab.click("File")
+  tab.click("Save the plan to a file")
+  tab.add_file("plan.json", "application/json", tab.downloads()[0].body)
+  tab.click("File")
+  tab.click("Go back to the example")
+  tab.click("Go on without saving")
+  expect corners(tab)[..2] == ["Corner | East (m) | North (m) | To next", "C1 14.00 6.00 98.2 m"]
+  tab.click("File")
+  tab.type(css("input[type=file]"), "plan.json")
+  expect corners(tab) == northings
+}
+
+test "a corner is typed in the map's metres, and doesn't shift the others" {
+  tab = by_northing()
+  tab.click(role(:tab, "Field"))
+  expect tab.value("C3 east") == "150"
+  enter(tab, "C1 east", "-10")
+  expect corners(tab)[1] == "C1 9837400.00 272090.00 160.0 m"
+  expect corners(tab)[2..4] == northings[2..4]
+}
+
+test "a new field replaces the coordinates, and Undo brings them back" {
+  tab = by_northing()
+  make_field(
+    tab,
+    "GPS latitude, then longitude",
+    "-1.47000, 36.95000\n-1.47000, 36.95135\n-1.46910, 36.95135\n-1.46910, 36.95000",
+  )
+  degrees = corners(tab)
+  expect degrees[0] == "Corner | Latitude (°) | Longitude (°) | To next"
+  expect degrees[3] == "C3 -1.4691000 36.9513500 150.2 m"
+  tab.click("Undo")
+  expect corners(tab) == northings
+  tab.click("Redo")
+  expect corners(tab) == degrees
+}
+
+test "metres east and north keep their own origin" {
+  tab = open_plan(high_street(50))
+  make_field(tab, "Metres east, then north", "0, 0\n180, 10\n205, 120\n90, 150\n-15, 95")
+  expect corners(tab)[5] == "C5 -15.00 95.00 96.2 m"
+  tab.click(role(:tab, "Field"))
+  expect tab.value("C5 east") == "0"
+}
