@@ -1,0 +1,65 @@
+// A region's outline, as rings of corners in order.
+import ./point { Point }
+import ./region { Region }
+import ./segment { Segment, segment }
+
+// Distances that differ by less than this differ only by rounding.
+pub const noise = 1e-6
+
+// Each ring has the land on its left, so one that goes round a hole is clockwise. A corner is where
+// the outline is over `tolerance` metres off straight, and no part of it is further from its ring.
+pub fn rings_of(land: Region, tolerance: F64) -> List<List<Point>> {
+  loops_of(land.outer_edges()).map(points => straightened(points, tolerance))
+}
+
+// The edges may be a few millimetres apart, so each is followed by whichever starts nearest its
+// end. A loop closes as soon as it can, which keeps apart two that only touch.
+fn loops_of(edges: [Segment]) -> List<List<Point>> {
+  var waiting = edges.list(), path = List<Segment>(), loops = List<List<Point>>()
+  while waiting.pop() is some(first) {
+    path.push(first)
+    while path.last()?.to is some(end) {
+      (back, back_gap) = nearest_start(path, end) else panic("the path has an edge")
+      if nearest_start(waiting, end) is some((next, gap)) and gap < back_gap - noise {
+        path.push(waiting.swap_remove(next))
+      } else {
+        loops.push(points_of(path[back..]))
+        path.truncate(back)
+      }
+    }
+  }
+
+  loops
+}
+
+// Which of the edges starts nearest a spot, and how far from it.
+fn nearest_start(edges: [Segment], spot: Point) -> (Size, F64)? {
+  gaps = edges.map(edge => edge.from.distance_to(spot))
+  least = try gaps.min()
+  (try gaps.find(least), least)
+}
+
+fn points_of(edges: [Segment]) -> List<Point> { edges.flat_map(edge => [edge.from, edge.to]) }
+
+// Leaves out the point that matters least, for as long as the ring stays close to all of them.
+fn straightened(points: [Point], tolerance: F64) -> List<Point> {
+  var kept = List.filled_by(points.size, i => i)
+  var strays = List.filled_by(points.size, i => stray_without(points, kept, i))
+  while kept.size > 2 and strays.min() is some(least) and least <= tolerance + noise {
+    at = strays.find(least) else panic("the least is one of them")
+    _ = (kept.remove(at), strays.remove(at))
+    for i in [(at + kept.size - 1) % kept.size, at % kept.size] {
+      strays[i] = stray_without(points, kept, i)
+    }
+  }
+
+  kept.map(i => points[i])
+}
+
+// How far the points would be from a side that cut out one of the corners that are still kept.
+fn stray_without(points: [Point], kept: [Int], at: Int) -> F64 {
+  (from, to) = (kept[(at + kept.size - 1) % kept.size], kept[(at + 1) % kept.size])
+  passed = if from < to { points[from..to].list() } else { points[from..] + points[..to] }
+  side = segment(points[from], points[to])
+  passed.map(spot => side.distance_to(spot)).max() else panic("it passes a corner")
+}
