@@ -134,3 +134,23 @@ fn short_tapes(side: Segment, sides: [Segment]) -> List<Segment> {
 
   tapes
 }
+
+// One plot goes right round the water point.
+pub fn with_an_island() -> Plan {
+  Plan {
+    corners: points([(0, 0), (60, 0), (60, 44), (0, 44)]),
+    entrance: point(0, 4.5),
+    roads: [road((0, 4.5), (60, 4.5), width: 9)],
+    water_point: point(30, 26),
+    standards: Standards { plot_area: 1956 },
+  }
+}
+
+// Four plots of 15 m by 30 m, on a road that runs north-east.
+pub fn slanting() -> Plan {
+  Plan {
+    corners: points([(23.4, 0), (71.4, 36), (48, 67.2), (0, 31.2)]),
+    entrance: point(20.7, 3.6),
+    roads: [road((20.7, 3.6), (68.7, 39.6), width: 9)],
+  }
+}

@@ -1,0 +1,61 @@
+// The beacons that a surveyor sets out, and their names.
+import ../geometry/region { Region }
+import ../layout/draft { Draft }
+import ./marks { Mark, Stakes }
+
+pub data Beacon { name: Text, mark: Mark }
+pub data Ring { corners: List<Beacon>, is_left_out: Bool }
+pub data Outline { rings: List<Ring> }
+pub data Side { from: Beacon, to: Beacon }
+
+pub fn Ring.sides(self) -> List<Side> {
+  List.filled_by(@corners.size, i => Side {
+    from: @corners[i],
+    to: @corners[(i + 1) % @corners.size],
+  })
+}
+
+pub fn Outline.has(self, beacon: Beacon) -> Bool { @rings.any(ring => ring.corners.has(beacon)) }
+
+pub type Beacons {
+  pub readonly all: List<Beacon>,     // The field's corners come first.
+  pub readonly plots: List<Outline>,  // From plot 1 on.
+  pub readonly water_point: Outline,
+}
+
+pub fn Beacons.new(draft: Draft) -> Beacons {
+  corners = draft.plan.corners
+  var stakes = Stakes(corners)
+  var register = Register { beacons: [], field_corners: corners.size }
+  for corner in corners { _ = register.beacon_at(Mark.at(corner)) }
+
+  var plots = List<Outline>()
+  for plot in draft.plots() { plots.push(register.outline(edit stakes, plot.parcel.land)) }
+  water_point = register.outline(edit stakes, draft.layout.ground.land_of(:water_point))
+  Beacons { all: register.beacons, plots, water_point }
+}
+
+// The beacons, in the order that they were first met.
+type Register { beacons: List<Beacon>, field_corners: Size }
+
+fn name_of(index: Size, field_corners: Size) -> Text {
+  if index < field_corners { "C{index + 1}" } else { "B{index - field_corners + 1}" }
+}
+
+fn Register.beacon_at(edit self, mark: Mark) -> Beacon {
+  if @beacons.first_where(beacon => beacon.mark == mark) is some(known) { return known }
+  beacon = Beacon { name: name_of(@beacons.size, @field_corners), mark }
+  @beacons.push(beacon)
+  beacon
+}
+
+fn Register.outline(edit self, edit stakes: Stakes, land: Region) -> Outline {
+  var rings = List<Ring>()
+  for ring in stakes.mark_out(land) {
+    var corners = List<Beacon>()
+    for mark in ring.marks { corners.push(@beacon_at(mark)) }
+    rings.push(Ring { corners, is_left_out: ring.is_left_out })
+  }
+
+  Outline { rings }
+}
