@@ -1,7 +1,8 @@
 // A region's outline, as rings of corners in order.
 import ./point { Point }
-import ./region { Region }
-import ./segment { Segment, segment }
+import ./polygon { signed_area }
+import ./region { Region, touching }
+import ./segment { Segment, ring, segment }
 
 // Distances that differ by less than this differ only by rounding.
 pub const noise = 1e-6
@@ -9,7 +10,14 @@ pub const noise = 1e-6
 // Each ring has the land on its left, so one that goes round a hole is clockwise. A corner is where
 // the outline is over `tolerance` metres off straight, and no part of it is further from its ring.
 pub fn rings_of(land: Region, tolerance: F64) -> List<List<Point>> {
-  loops_of(land.outer_edges()).map(points => straightened(points, tolerance))
+  loops_of(land.outer_edges())
+    .filter(points => not is_hairline(points))
+    .map(points => straightened(points, tolerance))
+}
+
+// A seam between two parts can come out as a loop, where they don't quite meet or just overlap.
+fn is_hairline(points: [Point]) -> Bool {
+  signed_area(points).abs() < ring(points).sum(side => side.length()) / 2.0 * touching / 2.0
 }
 
 // The edges may be a few millimetres apart, so each is followed by whichever starts nearest its
@@ -20,7 +28,7 @@ fn loops_of(edges: [Segment]) -> List<List<Point>> {
     path.push(first)
     while path.last()?.to is some(end) {
       (back, back_gap) = nearest_start(path, end) else panic("the path has an edge")
-      if nearest_start(waiting, end) is some((next, gap)) and gap < back_gap - noise {
+      if nearest_start(waiting, end) is some((next, gap)) and gap < back_gap - touching {
         path.push(waiting.swap_remove(next))
       } else {
         loops.push(points_of(path[back..]))

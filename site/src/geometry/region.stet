@@ -5,7 +5,7 @@ import ./segment { Segment, ring, segment }
 
 // Two parts are taken to touch across a gap of two millimetres. They may overlap by much less, or
 // a thin part's own two sides would seem to touch each other.
-const touching = 0.002
+pub const touching = 0.002
 const overlapping = 0.0001
 
 // An outline's tiniest edges are dropped, so a break in it has to be longer than this.
