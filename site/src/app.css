@@ -10,6 +10,7 @@
     top: 0;
     z-index: 5;
     display: flex;
+    flex-wrap: wrap;
     gap: 0.5rem;
     padding: 0.5rem 1rem;
     border-bottom: 1px solid var(--border);

@@ -59,6 +59,7 @@ view DraftBar() {
       <Icon name={icons.arrow_left}/>"Back to the map"
     </button>
     <button on.click={files.save_schedule()}><Icon name={icons.download}/>"Plot list"</button>
+    <button on.click={files.save_beacons()}><Icon name={icons.download}/>"Beacon list"</button>
     <button class="primary" on.click={Window.print()}><Icon name={icons.printer}/>"Print"</button>
   </nav>
 }

@@ -79,4 +79,8 @@ test "metres east and north keep their own origin" {
   expect corners(tab)[5] == "C5 -15.00 95.00 96.2 m"
   tab.click(role(:tab, "Field"))
   expect tab.value("C5 east") == "0"
+  tab.click("See the draft")
+  tab.click("Beacon list")
+  lines = tab.downloads()[0].text().lines().map(line => line.trim().replace("\"", ""))
+  expect lines.size == 6 and lines[5] == "C5,-15.00,95.00,"
 }

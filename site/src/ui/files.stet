@@ -5,6 +5,7 @@ import widgets/toasts
 import ../layout/schedule { schedule_csv }
 import ../plan/plan { Plan }
 import ../plan/sample { sample_plan }
+import ../survey/beacon_list { beacon_csv }
 import ./planner
 import ./pointing
 import ./replacing { may_replace }
@@ -15,6 +16,10 @@ pub fn save_plan() {
 
 pub fn save_schedule() {
   Files.download(File([schedule_csv(planner.draft)], "plots.csv"))
+}
+
+pub fn save_beacons() {
+  Files.download(File([beacon_csv(planner.beacons, planner.plan.datum)], "beacons.csv"))
 }
 
 pub action open_plan(file: File) {

@@ -6,6 +6,7 @@ import ../editing/edits { Part, Refusal }
 import ../layout/draft { Draft }
 import ../plan/plan { Plan }
 import ../plan/sample { sample_plan }
+import ../survey/beacons { Beacons }
 
 pub type Choice = part(Part) | parcel(id: Int)
 
@@ -25,6 +26,7 @@ pub live is_saved_plan_damaged = @saved.is_unreadable
 pub live is_example = @settled == sample_plan()
 pub live plan = @preview else @settled
 pub live draft = Draft(@plan)
+pub live beacons = Beacons(@draft)
 pub live is_previewing = @preview is not none
 pub live can_undo = @history.can_undo()
 pub live can_redo = @history.can_redo()
