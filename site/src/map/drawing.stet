@@ -1,5 +1,6 @@
 // The picture of a draft, for the screen and for paper. `pixel` is the size of a pixel in metres.
 import ../editing/grips { gate_mark }
+import ../geometry/point { Point }
 import ../geometry/region { Region }
 import ../geometry/segment { ring }
 import ../layout/draft { Draft }
@@ -124,8 +125,18 @@ view RoadNames(draft: Draft, pixel: F64) {
   }
 }
 
+// Where each of the field's corners has its name.
+pub fn corner_name_spots(plan: Plan, pixel: F64) -> List<Point> {
+  outward = ring(plan.corners).map(side => field.outward(plan.corners, side))
+  List.filled_by(outward.size, index => {
+    before = outward[(index + outward.size - 1) % outward.size]
+    plan.corners[index] + (outward[index] + before).unit() * (18.0 * pixel)
+  })
+}
+
 view Boundary(plan: Plan, pixel: F64) {
   sides = ring(plan.corners)
+  names = corner_name_spots(plan, pixel)
 
   <path class="boundary" d={ring_path(plan.corners)}/>
   for index, side in sides key index {
@@ -137,14 +148,8 @@ view Boundary(plan: Plan, pixel: F64) {
         "{side.length().to_fixed(1)} m"
       </text>
     }
-    before = field.outward(plan.corners, sides[(index + sides.size - 1) % sides.size])
     <circle class="beacon" transform={mark_at(side.from, pixel)} r="3"/>
-    <text
-      class="beacon-name"
-      transform={mark_at(side.from + (outward + before).unit() * (18.0 * pixel), pixel)}
-    >
-      "C{index + 1}"
-    </text>
+    <text class="beacon-name" transform={mark_at(names[index], pixel)}>"C{index + 1}"</text>
   }
 }
 

@@ -1,5 +1,6 @@
 // The beacons that a surveyor sets out, and their names.
 import ../geometry/region { Region }
+import ../geometry/segment { Segment, segment }
 import ../layout/draft { Draft }
 import ./marks { Mark, Stakes }
 
@@ -8,6 +9,8 @@ pub data Ring { corners: List<Beacon>, is_left_out: Bool }
 pub data Outline { rings: List<Ring> }
 pub data Side { from: Beacon, to: Beacon }
 
+pub fn Side.line(self) -> Segment { segment(@from.mark.place(), @to.mark.place()) }
+
 pub fn Ring.sides(self) -> List<Side> {
   List.filled_by(@corners.size, i => Side {
     from: @corners[i],
@@ -15,6 +18,7 @@ pub fn Ring.sides(self) -> List<Side> {
   })
 }
 
+pub fn Outline.sides(self) -> List<Side> { @rings.flat_map(ring => ring.sides()) }
 pub fn Outline.has(self, beacon: Beacon) -> Bool { @rings.any(ring => ring.corners.has(beacon)) }
 
 pub type Beacons {

@@ -2,16 +2,26 @@
 import ../geometry/region { Region }
 import ../layout/draft { Draft }
 import ../layout/way_in { way_in_points }
+import ../map/beacon_marks { Labels, Pegs, length_labels, name_labels, room_for }
+import ../map/drawing { corner_name_spots }
+import ../map/labels { box_for, place }
 import ../map/svg { fill_path, line_path, mark_at, reading_angle, sides_path }
+import ../plan/plan { Plan }
+import ../survey/beacons { Outline }
 import ./planner { Choice }
 
 pub view Highlight(draft: Draft, choice: Choice, pixel: F64) {
   match choice {
     :parcel(id) => {
-      if draft.plots().first_where(plot => plot.parcel.id == id) is some(plot) {
-        <path class="way-in" d={line_path(way_in_points(draft, plot))}/>
+      land = draft.layout.ground.land_of(:plot(id))
+      if draft.plots().find_where(plot => plot.parcel.id == id) is some(index) {
+        <path class="way-in" d={line_path(way_in_points(draft, draft.plots()[index]))}/>
+        <Washed land={land}/>
+        <Pegged plan={draft.plan} outline={planner.beacons.plots[index]} pixel={pixel}/>
+      } else {
+        <Washed land={land}/>
+        <Measured land={land} pixel={pixel}/>
       }
-      <Measured land={draft.layout.ground.land_of(:plot(id))} pixel={pixel}/>
     }
     :part(:road(road)) => for index, paving in draft.layout.pavings key index {
       if paving.road == road {
@@ -26,13 +36,24 @@ pub view Highlight(draft: Draft, choice: Choice, pixel: F64) {
   }
 }
 
-// A parcel's outline, with the length of each side that has room for it.
-view Measured(land: Region, pixel: F64) {
-  sides = land.sides()
-
+view Washed(land: Region) {
   <path class="wash" d={fill_path(land)}/>
-  <path class="outline" d={sides_path(sides)}/>
-  for index, side in sides key index {
+  <path class="outline" d={sides_path(land.sides())}/>
+}
+
+// A plot's beacons and the lengths between them. The map has named the field's corners already.
+view Pegged(plan: Plan, outline: Outline, pixel: F64) {
+  names = name_labels(outline).filter(label => not label.text.starts_with("C"))
+  named = corner_name_spots(plan, pixel).map(spot => box_for("C00", spot, pixel))
+  placed = place(names + length_labels(outline), room_for(outline, pixel) + named, pixel)
+
+  <Labels placed={placed} pixel={pixel}/>
+  <Pegs outline={outline} pixel={pixel}/>
+}
+
+// A failed plot has no beacons, and just the length of each side that has room for it.
+view Measured(land: Region, pixel: F64) {
+  for index, side in land.sides() key index {
     if side.length() < 24.0 * pixel { continue }
     spot = side.middle() + side.direction().turned_left() * (-9.0 * pixel)
     <text class="measure" transform={mark_at(spot, pixel, reading_angle(side))}>

@@ -1,5 +1,6 @@
+import json
 import test_tabs { css }
-import ../helpers { rectangle, road }
+import ../helpers { high_street, rectangle, road, slanting }
 import ../page_helpers { click_at, edges_of, enter, open_plan, saved_plan, simple_plan, text_of }
 import ../plan/plan { Standards }
 
@@ -16,7 +17,7 @@ test "a plot shows its measurements, its share and its way in" {
   expect text_of(tab, ".inspector dd")
     == "450 m² | 18.0 m on Road B | Entrance → Road A → Road B | KSh 101,451"
   expect tab.attribute(css(".way-in"), "d") == "M0,-35 5,-35 5,-5 5,-5 37,-5 37,-10"
-  expect tab.texts(css(".measure")).sorted() == ["18.0 m", "18.0 m", "25.0 m", "25.0 m"]
+  expect tab.texts(css("#map .label"))[4..] == ["25.00 m", "18.00 m", "25.00 m", "18.00 m"]
   tab.click("Done")
   expect tab.count(css(".inspector, .way-in")) == 0
 }
@@ -34,6 +35,8 @@ test "a plot that fails says by how much" {
   click_at(tab, (20, 50))
   expect text_of(tab, ".inspector p")
     == "This plot has 15.0 m of frontage, and needs 16.0 m to count."
+  expect tab.texts(css(".measure")).sorted() == ["15.0 m", "15.0 m", "30.0 m", "30.0 m"]
+  expect tab.count(css("#map .label, #map .peg")) == 0
 }
 
 test "a plot shows the frontage and the sides that it has without its ribbon" {
@@ -42,7 +45,7 @@ test "a plot shows the frontage and the sides that it has without its ribbon" {
   click_at(tab, (45, 86))
   expect text_of(tab, ".inspector h2") == "Plot 21"
   expect text_of(tab, ".inspector dd").starts_with("450 m² | 12.8 m on Road B")
-  expect tab.texts(css(".measure")).sorted() == ["12.9 m", "12.9 m", "35.0 m", "35.0 m"]
+  expect tab.texts(css("#map .label"))[4..] == ["12.86 m", "35.00 m", "12.86 m", "35.00 m"]
 }
 
 test "a plot that was left with a tail would say so" {
@@ -85,4 +88,22 @@ test "each plot shows its own share, to the shilling" {
   expect text_of(tab, ".inspector h2, .inspector dl div:last-child dd") == "Plot 5 | KSh 83,851"
   click_at(tab, (82, 50))
   expect text_of(tab, ".inspector h2, .inspector dl div:last-child dd") == "Plot 6 | KSh 83,850"
+}
+
+test "a plot shows its beacons and its sides, however short they are" {
+  tab = open_plan(high_street(50))
+  click_at(tab, (6, 80))
+  expect text_of(tab, "#map .label") == "B1 | B2 | B3 | B4 | 35.00 m | 12.86 m | 35.00 m | 12.86 m"
+  tab.store(:local, "plan", json.encode(Plan { ..high_street(50), water_point: point(20, 60.5) }))
+  click_at(tab, (30, 80))
+  expect tab.texts(css("#map .label"))[..6] == ["B5", "B6", "B7", "B8", "B9", "B10"]
+  expect tab.texts(css("#map .label"))[6..]
+    == ["12.00 m", "4.14 m", "23.00 m", "14.27 m", "35.00 m", "10.13 m"]
+}
+
+test "a plot's corner that's also the field's is named once" {
+  tab = open_plan(slanting())
+  click_at(tab, (15, 24))
+  expect text_of(tab, "#map .label") == "B1 | B2 | B3 | 30.00 m | 15.00 m | 30.00 m | 15.00 m"
+  expect text_of(tab, "#map .beacon-name") == "C1 | C2 | C3 | C4"
 }
