@@ -17,6 +17,8 @@ test "the map and the draft fit a phone" with test_tabs {
 
   tab.click("See the draft")
   expect not tab.overflows_horizontally(css("html"))
+  tab.click("Add the surveyor's sheets")
+  expect not tab.overflows_horizontally(css("html"))
 }
 
 test "the example is two plots short, and lengthening two roads mends it" with test_tabs {

@@ -14,9 +14,10 @@ import ../plan/plan { Plan }
 import ./cost_settings { CostSums }
 import ./figures { shillings }
 import ./summary { Headline, LandUse, Warnings }
-import ./whole_table { WholeTable }
+import ./whole_table { WholeTable, position_columns }
 
-pub view Sheet(draft: Draft) {
+// Its children are any further sheets.
+pub view Sheet(draft: Draft, children: view()) {
   var today = locale.local_date(Clock.now())
 
   // The page may be left open for days, and the browser's own Print can come at any time.
@@ -57,6 +58,7 @@ pub view Sheet(draft: Draft) {
       <section><h3>"Corners"</h3><CornerTable plan={draft.plan}/></section>
       <section><h3>"What was assumed"</h3><Assumptions draft={draft}/></section>
     </div>
+    children()
   </article>
 }
 
@@ -101,12 +103,9 @@ fn corner_rows(plan: Plan) -> List<CornerRow> {
 }
 
 view CornerTable(plan: Plan) {
-  live columns = [
-    column("name", "Corner", sortable: false),
-    column("first", plan.datum.notation.headings.0, sortable: false, numeric: true),
-    column("second", plan.datum.notation.headings.1, sortable: false, numeric: true),
-    column("next_side", "To next", sortable: false, numeric: true),
-  ]
+  live columns = [column("name", "Corner", sortable: false)]
+    + position_columns(plan.datum)
+    + [column("next_side", "To next", sortable: false, numeric: true)]
   live table = data_table.table(corner_rows(plan), row => row.name, @columns, is_paged: false)
 
   <WholeTable table={@table} label="Corners"/>

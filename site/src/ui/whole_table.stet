@@ -1,6 +1,15 @@
 // Tables for printing.
 import fields
-import extra/data_table
+import extra/data_table { column }
+import ../plan/datum { Datum }
+
+// The columns for a row's `first` and `second` coordinates, headed as they were entered.
+pub fn position_columns(datum: Datum) -> List<data_table.Column> {
+  [
+    column("first", datum.notation.headings.0, sortable: false, numeric: true),
+    column("second", datum.notation.headings.1, sortable: false, numeric: true),
+  ]
+}
 
 // A long table would draw only the rows in view, and print blank pages while the draft is hidden.
 pub view WholeTable<T: fields.Fields + Owned + Copy>(

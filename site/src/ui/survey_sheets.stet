@@ -1,0 +1,71 @@
+// The sheets that a surveyor pegs out the plots from.
+import fields
+import extra/data_table { column }
+import ../layout/advice { narrowest, reach_of }
+import ../layout/draft { Draft }
+import ../plan/datum { Datum }
+import ../plan/plan { road_letter }
+import ../survey/beacon_list { beacon_rows }
+import ../survey/beacons { Beacons }
+import ./whole_table { WholeTable, position_columns }
+
+pub view SurveySheets(draft: Draft, beacons: Beacons) {
+  <section class="survey" aria-label="Surveyor's sheets">
+    <h2>"For the surveyor"</h2>
+    <p class="note">
+      "These positions are proposed, and are only as good as the corners that were entered. "
+      "Bearings are clockwise from the map's north."
+    </p>
+    <section class="beacons">
+      <h3>"Beacons"</h3>
+      <BeaconTable beacons={beacons} datum={draft.plan.datum}/>
+    </section>
+    if not draft.plan.roads.is_empty() {
+      <section class="centre-lines">
+        <h3>"Roads’ centre lines"</h3><RoadTable draft={draft}/>
+      </section>
+    }
+  </section>
+}
+
+view BeaconTable(beacons: Beacons, datum: Datum) {
+  live columns = [column("name", "Beacon", sortable: false)]
+    + position_columns(datum)
+    + [column("plots", "Plots", sortable: false)]
+  live table =
+    data_table.table(beacon_rows(beacons, datum), row => row.name, @columns, is_paged: false)
+
+  <WholeTable table={@table} label="Beacons"/>
+}
+
+data RoadEnd { name: Text, first: Text, second: Text, width: Text }
+RoadEnd is fields.Fields
+
+fn road_ends(draft: Draft) -> List<RoadEnd> {
+  var rows = List<RoadEnd>()
+  for index, road in draft.plan.roads {
+    for (end, spot, width) in [("start", road.from, width_of(draft, index)), ("end", road.to, "")] {
+      (first, second) = draft.plan.datum.position(spot)
+      rows.push(RoadEnd { name: "Road {road_letter(index)} {end}", first, second, width })
+    }
+  }
+
+  rows
+}
+
+// A width is plain only for a road that has it in the field.
+fn width_of(draft: Draft, road: Size) -> Text {
+  width = "{draft.plan.roads[road].width} m"
+  if reach_of(draft, road) == :outside { return "{width}, outside the field" }
+  least = narrowest(draft, road) else return width
+  "{width}, with {least} m in the field at its narrowest"
+}
+
+view RoadTable(draft: Draft) {
+  live columns = [column("name", "Road", sortable: false)]
+    + position_columns(draft.plan.datum)
+    + [column("width", "Width", sortable: false)]
+  live table = data_table.table(road_ends(draft), row => row.name, @columns, is_paged: false)
+
+  <WholeTable table={@table} label="Roads"/>
+}
