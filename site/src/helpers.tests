@@ -154,3 +154,17 @@ pub fn slanting() -> Plan {
     roads: [road((20.7, 3.6), (68.7, 39.6), width: 9)],
   }
 }
+
+// It has the most plots that a plan can.
+pub fn vast() -> Plan {
+  streets = List.filled_by(10, i => {
+    north = 40.0 + 80.0 * F64(i)
+    road((5, north), (700, north), width: 9)
+  })
+
+  Plan {
+    corners: points([(0, 0), (700, 0), (700, 800), (0, 800)]),
+    entrance: point(5, 0),
+    roads: [road((5, 0), (5, 800), width: 9)] + streets,
+  }
+}

@@ -48,6 +48,8 @@ pub view Labels(placed: [Placed], pixel: F64) {
   <path class="leaders" d={sides_path(placed.filter_map(each => each.leader))}/>
   for index, each in placed key index {
     angle = reading_angle(segment(each.label.spot, each.label.spot + each.label.heading))
-    <text class="label" transform={mark_at(each.box.middle(), pixel, angle)}>{each.label.text}</text>
+    <text class="label" transform={mark_at(each.box.middle(), pixel, angle)}>
+      {each.label.text}
+    </text>
   }
 }

@@ -3,13 +3,17 @@ import fields
 import extra/data_table { column }
 import ../layout/advice { narrowest, reach_of }
 import ../layout/draft { Draft }
+import ../layout/stretches { Paving }
+import ../map/sketch { Sketch, road_beside }
 import ../plan/datum { Datum }
 import ../plan/plan { road_letter }
 import ../survey/beacon_list { beacon_rows }
-import ../survey/beacons { Beacons }
+import ../survey/beacons { Beacons, Outline, Ring }
 import ./whole_table { WholeTable, position_columns }
 
 pub view SurveySheets(draft: Draft, beacons: Beacons) {
+  pavings = draft.layout.pavings
+
   <section class="survey" aria-label="Surveyor's sheets">
     <h2>"For the surveyor"</h2>
     <p class="note">
@@ -25,7 +29,64 @@ pub view SurveySheets(draft: Draft, beacons: Beacons) {
         <h3>"Roads’ centre lines"</h3><RoadTable draft={draft}/>
       </section>
     }
+    for index, plot in draft.plots() key index {
+      road = draft.layout.site.stretches[plot.frontage.stretch].road
+      <SettingOut
+        title="Plot {index + 1}"
+        outline={beacons.plots[index]}
+        road={road_beside(plot.parcel.land, pavings.filter(paving => paving.road == road))}
+      />
+    }
+    if not beacons.water_point.rings.is_empty() {
+      <SettingOut
+        title="Water point"
+        outline={beacons.water_point}
+        road={road_beside(draft.layout.ground.land_of(:water_point), pavings)}
+      />
+    }
   </section>
+}
+
+// A sketch beside its sides.
+view SettingOut(title: Str, outline: Outline, road: Paving?) {
+  <section class="setting-out">
+    <h3>
+      {title} if road is none { <small>" has no road near it"</small> }
+    </h3>
+    <Sketch title={title} outline={outline} road={road}/>
+    <div class="rings">
+      for index, ring in outline.rings key index {
+        if ring.is_left_out {
+          <h4>"Left out"</h4>
+        } else if index > 0 {
+          <h4>"Another piece"</h4>
+        }
+        <SideTable title={title} ring={ring}/>
+      }
+    </div>
+  </section>
+}
+
+data SideRow { from: Text, to: Text, length: Text, bearing: Text }
+SideRow is fields.Fields
+
+view SideTable(title: Str, ring: Ring) {
+  live columns = [
+    column("from", "From", sortable: false),
+    column("to", "To", sortable: false),
+    column("length", "Length", sortable: false, numeric: true),
+    column("bearing", "Bearing", sortable: false, numeric: true),
+  ]
+  live rows = ring.sides().map(side => SideRow {
+    from: side.from.name,
+    to: side.to.name,
+    length: side.from.mark.length_to(side.to.mark),
+    bearing: side.from.mark.bearing_to(side.to.mark),
+  })
+
+  live table = data_table.table(@rows, row => "{row.from} {row.to}", @columns, is_paged: false)
+
+  <WholeTable table={@table} label="Sides of {title}"/>
 }
 
 view BeaconTable(beacons: Beacons, datum: Datum) {

@@ -1,7 +1,12 @@
+import json
 import test_tabs { BrowserTab, css, role }
-import ../helpers { high_street, road }
-import ../page_helpers { drag, enter, make_field, open_plan, rows_of, simple_plan, text_of }
-import ../plan/plan { Plan }
+import ../geometry/point { point }
+import ../helpers { high_street, road, vast, with_an_island }
+import ../page_helpers {
+  drag, edges_of, enter, make_field, open_plan, rows_of, simple_plan, text_of,
+}
+import ../plan/plan { Plan, Standards }
+import ../plan/sample { sample_plan }
 
 with test_tabs
 
@@ -83,4 +88,87 @@ test "behind the map, the sheets are drawn only to be printed, and are up to dat
 
   tab.click("See the draft")
   expect tab.is_checked(tick_box) and tab.is_visible(css(".survey"))
+}
+
+fn sketch_of(title: Str) -> Text { "[aria-label='Sketch of {title}']" }
+
+// The setting-out section that's so many from the last, where 1 is the last.
+fn from_last(count: Int) -> Text { ".setting-out:nth-last-child({count})" }
+
+test "each plot has a sketch and its sides, and then the water point has" {
+  tab = open_sheets(Plan { ..high_street(50), water_point: point(20, 60.5) })
+  expect tab.texts(css(".setting-out h3"))
+    == List.filled_by(21, i => "Plot {i + 1}") + ["Water point"]
+  expect text_of(tab, "{sketch_of("Plot 2")} .label") == "B5 | B6 | B7 | B8 | B9 | B10 | Road A"
+  expect tab.attribute(css("{sketch_of("Plot 2")} .sides"), "d")
+    == "M26,-54.5 26,-66.5 21.86,-66.5 21.86,-89.5 36.13,-89.5 36.13,-54.5Z"
+  expect edges_of(tab, "{sketch_of("Plot 2")} .paving").ends_with("54.5")
+  expect rows_of(tab, from_last(22), 4) == [
+    "B1 B2 35.00 m 0°00′",
+    "B2 B3 12.86 m 90°00′",
+    "B3 B4 35.00 m 180°00′",
+    "B4 B1 12.86 m 270°00′",
+  ]
+  expect text_of(tab, "{sketch_of("Water point")} .label") == "B51 | B52 | B6 | B5 | Road A"
+  expect rows_of(tab, from_last(1), 4)[1] == "B52 B6 12.00 m 90°00′"
+}
+
+test "land that a plot surrounds is marked as left out" {
+  tab = open_sheets(with_an_island())
+  expect text_of(tab, "{from_last(2)} :is(h4, td:first-child)")
+    == "B1 | C4 | C3 | B2 | Left out | B3 | B4 | B5 | B6"
+  expect text_of(tab, "{sketch_of("Plot 1")} .label").ends_with("B6 | Road A | Left out")
+  expect text_of(tab, "{from_last(1)} :is(h4, td:first-child)") == "B3 | B4 | B5 | B6"
+  expect text_of(tab, "{sketch_of("Water point")} .label").ends_with("Road A")
+}
+
+test "a water point's second piece isn't left out" {
+  roads = [road((75, 50), (75, 100), width: 3)]
+  plan = Plan { ..high_street(50, roads), water_point: point(85, 52), water_point_size: 30 }
+  expect text_of(open_sheets(plan), ".setting-out h4") == "Another piece"
+}
+
+test "with no road, there are the field's beacons, and only a water point has a sketch" {
+  plan = Plan { ..high_street(50), roads: [] }
+  tab = open_sheets(plan)
+  expect rows_of(tab, ".beacons", 4).size == 4 and tab.count(css(".sketch, .centre-lines")) == 0
+  tab.store(:local, "plan", json.encode(Plan { ..plan, water_point: point(20, 20) }))
+  expect text_of(tab, ".setting-out h3") == "Water point has no road near it"
+  expect text_of(tab, ".sketch .label") == "B1 | B2 | B3 | B4"
+}
+
+test "the example's failed plots get no sketch, and each plot is shown on its own road" {
+  tab = open_sheets(sample_plan())
+  expect tab.count(css(".sketch")) == 57
+  expect tab.texts(css(".sketch .label")).filter(label => label.starts_with("Road"))
+    == tab.texts(css(".plots td:nth-child(4)")) + ["Road C"]
+}
+
+test "names are printed apart and at full size, though their beacons are all but together" {
+  tab = open_sheets(Plan {
+    ..with_an_island(),
+    water_point_size: 1,
+    standards: Standards { plot_area: 2099 },
+  })
+
+  tab.resize(703, 1000)  // That's the width of A4, inside its margins.
+  tab.set_printing(true)
+  frame = tab.bounding_box(css(sketch_of("Plot 1")))
+  expect tab.bounding_box(css("{from_last(2)} .rings")).x >= frame.x + frame.width
+  names = ["B1", "C4", "C3", "B2", "B3", "B4", "B5", "B6", "Road A", "Left out"]
+  boxes = names.map(name => tab.bounding_box(css("{sketch_of("Plot 1")} .label", text: name)))
+  for i, box in boxes {
+    expect box.height >= 12.0 and not boxes[..i].any(other => other.overlaps(box))
+    expect frame.x <= box.x and box.x + box.width <= frame.x + frame.width
+    expect frame.y <= box.y and box.y + box.height <= frame.y + frame.height
+  }
+}
+
+test "a thousand plots all have their sheets" {
+  set_time_limit(5m)
+  tab = open_sheets(vast())
+  expect tab.count(css(".sketch")) == 1000 and text_of(tab, "{from_last(1)} h3") == "Plot 1000"
+  names = tab.texts(css(".beacons td:first-child"))
+  expect Set.of(tab.texts(css(".rings td:first-child")) + ["C1", "C2", "C3", "C4"]).size
+    == names.size
 }
