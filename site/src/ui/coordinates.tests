@@ -84,3 +84,15 @@ test "metres east and north keep their own origin" {
   lines = tab.downloads()[0].text().lines().map(line => line.trim().replace("\"", ""))
   expect lines.size == 6 and lines[5] == "C5,-15.00,95.00,"
 }
+
+test "a corner's degrees aren't cut short, even on a phone" {
+  tab = open_plan(high_street(50))
+  make_field(
+    tab,
+    "GPS latitude, then longitude",
+    "-31.47 -136.95\n-31.47 -136.949\n-31.469 -136.95",
+  )
+  tab.click("See the draft")
+  tab.resize(each(360, 703, 1280), 800)
+  expect not tab.overflows_horizontally(css(".corners tr:first-child td:nth-child(3)"))
+}

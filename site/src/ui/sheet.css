@@ -29,6 +29,8 @@ small { display: block; color: var(--faint-ink); font: 0.95rem var(--font-sans) 
 .plots { break-before: page }
 .plots :global(:is(th, td):is(:nth-child(4), :nth-child(6))) { padding-left: 2rem }
 .plots h3 { margin-bottom: 0.5rem }
+.corners :global(table) { table-layout: auto !important }
+.corners :global(:is(th, td):nth-child(n)) { max-width: none }
 .shares-total { margin-top: 0.5rem; font-weight: 700 }
 .assumptions { margin: 0; padding-left: 1.1rem }
 
@@ -38,7 +40,7 @@ small { display: block; color: var(--faint-ink); font: 0.95rem var(--font-sans) 
 
 /* A phone has no room for the column that's filled in by hand. */
 @media screen and (max-width: 44rem) {
-  .plots :global(table) { table-layout: auto !important; font-size: 0.75rem }
-  .plots :global(:is(th, td):nth-child(n)) { max-width: none; padding-inline: 0.25rem }
+  :is(.plots, .corners) :global(table) { table-layout: auto !important; font-size: 0.75rem }
+  :is(.plots, .corners) :global(:is(th, td):nth-child(n)) { max-width: none; padding-inline: 0.25rem }
   .plots :global(:is(col, th, td):nth-child(6)) { display: none }
 }

@@ -55,7 +55,7 @@ pub view Sheet(draft: Draft, children: view()) {
     </p>
     <section class="plots"><h3>"Plots"</h3><PlotTable draft={draft}/></section>
     <div class="halves">
-      <section><h3>"Corners"</h3><CornerTable plan={draft.plan}/></section>
+      <section class="corners"><h3>"Corners"</h3><CornerTable plan={draft.plan}/></section>
       <section><h3>"What was assumed"</h3><Assumptions draft={draft}/></section>
     </div>
     children()
