@@ -8,6 +8,12 @@ pub data BeaconRow { name: Text, first: Text, second: Text, plots: Text }
 pub BeaconRow is fields.Fields
 
 pub fn beacon_rows(beacons: Beacons, datum: Datum) -> List<BeaconRow> {
+  claim result.size == beacons.all.size
+  claim every i, row in result {
+    row.name == beacons.all[i].name
+      and (row.first, row.second) == datum.position(beacons.all[i].mark.place())
+  }
+
   beacons.all.map(beacon => {
     (first, second) = datum.position(beacon.mark.place())
     plots = plots_at(beacons, beacon).map(number => "{number}").join(" ")
@@ -17,6 +23,11 @@ pub fn beacon_rows(beacons: Beacons, datum: Datum) -> List<BeaconRow> {
 
 // The numbers of the plots that have a beacon as a corner.
 fn plots_at(beacons: Beacons, beacon: Beacon) -> List<Int> {
+  claim every number: Int {
+    result.has(number)
+      == (1 <= number <= beacons.plots.size and beacons.plots[number - 1].has(beacon))
+  }
+
   var numbers = List<Int>()
   for i, outline in beacons.plots {
     if outline.has(beacon) { numbers.push(i + 1) }

@@ -26,8 +26,25 @@ pub type Beacons {
   pub readonly plots: List<Outline>,  // From plot 1 on.
   pub readonly water_point: Outline,
 }
+  // No name has two places, and no place has two names.
+  claim every later in 0..@all.size {
+    every earlier in 0..later {
+      @all[earlier].name != @all[later].name and @all[earlier].mark != @all[later].mark
+    }
+  }
+  // Wherever a beacon is a corner, it has the name and the place that it's listed with.
+  claim every outline in @plots { is_among(outline, @all) }
+  claim is_among(@water_point, @all)
+
+spec fn is_among(outline: Outline, beacons: [Beacon]) -> Bool {
+  every ring in outline.rings {
+    every corner in ring.corners { beacons.has(corner) }
+  }
+}
 
 pub fn Beacons.new(draft: Draft) -> Beacons {
+  claim result.plots.size == draft.plots().size
+
   corners = draft.plan.corners
   var stakes = Stakes(corners)
   var register = Register { beacons: [], field_corners: corners.size }
@@ -41,12 +58,19 @@ pub fn Beacons.new(draft: Draft) -> Beacons {
 
 // The beacons, in the order that they were first met.
 type Register { beacons: List<Beacon>, field_corners: Size }
+  claim every i, beacon in @beacons { beacon.name == name_of(i, @field_corners) }
+  claim every later in 0..@beacons.size {
+    every earlier in 0..later { @beacons[earlier].mark != @beacons[later].mark }
+  }
 
 fn name_of(index: Size, field_corners: Size) -> Text {
   if index < field_corners { "C{index + 1}" } else { "B{index - field_corners + 1}" }
 }
 
 fn Register.beacon_at(edit self, mark: Mark) -> Beacon {
+  claim result.mark == mark and @beacons.has(result)
+  claim every known in old @beacons { @beacons.has(known) }
+
   if @beacons.first_where(beacon => beacon.mark == mark) is some(known) { return known }
   beacon = Beacon { name: name_of(@beacons.size, @field_corners), mark }
   @beacons.push(beacon)
@@ -54,6 +78,9 @@ fn Register.beacon_at(edit self, mark: Mark) -> Beacon {
 }
 
 fn Register.outline(edit self, edit stakes: Stakes, land: Region) -> Outline {
+  claim is_among(result, @beacons)
+  claim every known in old @beacons { @beacons.has(known) }
+
   var rings = List<Ring>()
   for ring in stakes.mark_out(land) {
     var corners = List<Beacon>()
