@@ -144,11 +144,18 @@ follow its whole outline to within 5 cm.
   round land that isn't its own follows in the same order, marked as left out.
 - Each side has its length to the centimetre, and its bearing from the map's north to the minute.
   Both are worked from the beacons' places in metres, rounded to the centimetre.
+- Only tested: all of this. On generated plans, some with everything a few centimetres out of true,
+  each plot is strung out from its beacons in the map's metres, and compared with its land.
 
 **Each beacon has one name and one position, everywhere it appears.**
 
 - The field's corners are C1, C2 and so on. The rest are B1, B2 and so on, as first met going
   through the plots by number, and then the water point.
+- Proved (`survey/beacons`, `survey/beacon_list`): no two beacons have the same name, or the same
+  place on the map. Each corner of a plot or of the water point is a listed beacon, with that name
+  and that place. The table of beacons has a row for each, with its name and its own place's
+  coordinates, and the plots that are found for it are just those that have it as a corner.
+- Only tested: the order of the names, turning a place into coordinates, and writing the rows out.
 
 **A field corner that hasn't been moved is printed within 2 cm of where it was entered.**
 
@@ -157,6 +164,7 @@ follow its whole outline to within 5 cm.
   doesn't shift the others.
 - The map and its typed positions are in the map's own metres. The example is printed in those, and
   so is a plan that was saved before there were beacons.
+- Only tested: all of this. Generated fields are entered in each of the three ways, and read back.
 
 The proofs are about calls that return, and don't say that any plot is found. The slicing, the
 dragging, the saving, and all that's drawn or printed are only tested.
@@ -215,6 +223,25 @@ dragging, the saving, and all that's drawn or printed are only tested.
 - A plan can have 100 corners, 52 roads and 1,000 plots. With several hundred plots, dragging is
   jerky.
 
+## What was decided about beacons
+
+- A shared beacon stands at the field's corner, or else at the first corner that was met. Sharing
+  isn't passed on: a third corner that's near the second, but over 2 cm from the first, has its own
+  beacon. Otherwise a chain of corners could pull an outline more than 5 cm out.
+- Two corners also share if rounding to the centimetre would list them under 2 cm apart.
+- A gentle curve keeps enough corners for its outline to be within 2 cm of straight between them.
+- A crack or a sliver that's under 2 mm wide isn't part of an outline. A speck of the water point
+  whose corners would all share one beacon gets none.
+- A water point that's cut in pieces has a ring for each. Pieces, and then rings that are left out,
+  go in order from the south.
+- A plot is listed for the corners of a ring that it leaves out. The water point is never listed.
+- A plot's sketch shows the road that gives it its frontage. The water point's shows the road that
+  it has most boundary on, or else the nearest within 50 m. A name with no room beside its beacon
+  is moved away, with a line back to it.
+- The surveyor's sheets say when a road is narrow or outside the field, beside its width.
+- The box stays ticked until the page is reloaded, and the browser's own Print from the map follows
+  it. With 1,000 plots, the sheets take a few seconds to draw, and come to over 300 pages.
+
 ## The limits of the rule on narrow roads
 
 - Width is measured square to the centre line, and is the widest unbroken lane that's in the field.
@@ -239,9 +266,9 @@ dragging, the saving, and all that's drawn or printed are only tested.
 ## The code
 
 It's all in site/src. `geometry` has the shapes, `plan` what the committee enters, and `rules` the
-proved rules. `layout` proposes plots and measures them, `editing` turns drags into changes, `map`
-draws, and `ui` has the page's state and views. These tests check the rules on generated plans, most
-of which come from `odd_plans.tests`:
+proved rules. `layout` proposes plots and measures them, `survey` gives them beacons, `editing`
+turns drags into changes, `map` draws, and `ui` has the page's state and views. These tests check
+the rules on generated plans, most of which come from `odd_plans.tests`:
 
 | Tests | What they check |
 |-|-|
@@ -257,6 +284,7 @@ of which come from `odd_plans.tests`:
 | `false_alarms` | that a road which is called narrow is |
 | `narrow_roads` | that no road leads through a gap that's too narrow for it |
 | `road_ends` | roads that end near a side or a corner |
+| `pegging` | that each plot's beacons follow its outline, and are named in order |
 
 The page uses Stet's look, data_table, gestures, undo, uploads, icons and widgets. It leaves these:
 
