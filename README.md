@@ -230,8 +230,9 @@ dragging, the saving, and all that's drawn or printed are only tested.
   beacon. Otherwise a chain of corners could pull an outline more than 5 cm out.
 - Two corners also share if rounding to the centimetre would list them under 2 cm apart.
 - A gentle curve keeps enough corners for its outline to be within 2 cm of straight between them.
-- A crack or a sliver that's under 2 mm wide isn't part of an outline. A speck of the water point
-  whose corners would all share one beacon gets none.
+- A sliver that sticks out of a plot is followed to its tip and back, so a ring can come to a beacon
+  twice. A crack that's under 2 mm wide isn't part of an outline. A separate piece of the water
+  point gets no beacons if it's as thin as that, or if its corners would all share one.
 - A water point that's cut in pieces has a ring for each. Pieces, and then rings that are left out,
   go in order from the south.
 - A plot is listed for the corners of a ring that it leaves out. The water point is never listed.

@@ -19,10 +19,10 @@ fn is_beside(spot: Point, lines: [Segment]) -> Bool {
   lines.any(line => line.distance_to(spot) <= 0.05)
 }
 
-// A crack or a sliver that's under 2 mm wide has the same on both sides of it.
-fn is_hairline(land: Region, side: Segment) -> Bool {
+// A crack that's under 2 mm wide has land on both sides of it.
+fn is_crack(land: Region, side: Segment) -> Bool {
   across = side.direction().turned_left() * 0.002
-  land.contains(side.middle() + across) == land.contains(side.middle() - across)
+  land.contains(side.middle() + across) and land.contains(side.middle() - across)
 }
 
 fn check_outline(outline: Outline, land: Region) {
@@ -30,7 +30,7 @@ fn check_outline(outline: Outline, land: Region) {
   sides = land.sides()
   expect strings.flat_map(steps_along).all(spot => is_beside(spot, sides))
   for side in sides {
-    expect steps_along(side).all(spot => is_beside(spot, strings)) or is_hairline(land, side)
+    expect steps_along(side).all(spot => is_beside(spot, strings)) or is_crack(land, side)
   }
 
   // These go by the land itself, and know nothing of its outline.
@@ -134,6 +134,10 @@ test "a seam inside a plot gets no beacons" {
     [pegged] = outline.rings else panic("a seam has a ring of its own")
     expect pegged.corners.all(beacon => pegged.corners.count(other => other == beacon) == 1)
   }
+}
+
+test "a sliver that's under a millimetre wide is followed to its tip" {
+  check_beacons(ragged_plan(each(13355, 2167317878)))
 }
 
 test "a speck of the water point gets no beacon" {

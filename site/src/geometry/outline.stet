@@ -1,7 +1,7 @@
 // A region's outline, as rings of corners in order.
 import ./point { Point }
 import ./polygon { signed_area }
-import ./region { Region, touching }
+import ./region { Region, least_break, touching }
 import ./segment { Segment, ring, segment }
 
 // Distances that differ by less than this differ only by rounding.
@@ -10,14 +10,35 @@ pub const noise = 1e-6
 // Each ring has the land on its left, so one that goes round a hole is clockwise. A corner is where
 // the outline is over `tolerance` metres off straight, and no part of it is further from its ring.
 pub fn rings_of(land: Region, tolerance: F64) -> List<List<Point>> {
-  loops_of(land.outer_edges())
-    .filter(points => not is_hairline(points))
-    .map(points => straightened(points, tolerance))
+  loops = loops_of(land.outer_edges())
+  var rings = loops.filter(points => not is_hairline(points))
+  for points in reverse loops {
+    if is_hairline(points) and not is_crack(points, land) { attach(edit rings, points) }
+  }
+
+  rings.map(points => straightened(points, tolerance))
 }
 
-// A seam between two parts can come out as a loop, where they don't quite meet or just overlap.
+// A sliver of land is a loop by itself. So is a crack, where two parts don't quite meet.
 fn is_hairline(points: [Point]) -> Bool {
   signed_area(points).abs() < ring(points).sum(side => side.length()) / 2.0 * touching / 2.0
+}
+
+fn is_crack(hairline: [Point], land: Region) -> Bool {
+  side = ring(hairline).max_by(each => each.length()) else panic("a loop has sides")
+  across = side.direction().turned_left() * touching
+  land.contains(side.middle() + across) and land.contains(side.middle() - across)
+}
+
+// Takes a ring out and back along a sliver that it touches.
+fn attach(edit rings: List<List<Point>>, sliver: [Point]) {
+  for edit points in rings {
+    for i, side in ring(points) {
+      root = sliver.find_where(spot => side.distance_to(spot) < least_break) else continue
+      points = points[..i + 1] + sliver[root..] + sliver[..root + 1] + points[i + 1..]
+      return
+    }
+  }
 }
 
 // The edges may be a few millimetres apart, so each is followed by whichever starts nearest its

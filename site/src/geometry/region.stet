@@ -9,7 +9,7 @@ pub const touching = 0.002
 const overlapping = 0.0001
 
 // An outline's tiniest edges are dropped, so a break in it has to be longer than this.
-const least_break = 0.01
+pub const least_break = 0.01
 
 pub data Region { parts: List<Polygon> = [] }
 
