@@ -129,7 +129,7 @@ test "any plot can be pegged out, where nothing is quite true" (seed: u32) {
 }
 
 test "a seam inside a plot gets no beacons" {
-  beacons = Beacons(Draft(ragged_plan(each(40, 143, 185, 251))))
+  beacons = Beacons(Draft(ragged_plan(each(40, 143, 185, 251, 490576170))))
   for outline in beacons.plots {
     [pegged] = outline.rings else panic("a seam has a ring of its own")
     expect pegged.corners.all(beacon => pegged.corners.count(other => other == beacon) == 1)

@@ -7,21 +7,27 @@ import ./segment { Segment, ring, segment }
 // Distances that differ by less than this differ only by rounding.
 pub const noise = 1e-6
 
-// Each ring has the land on its left, so one that goes round a hole is clockwise. A corner is where
-// the outline is over `tolerance` metres off straight, and no part of it is further from its ring.
-pub fn rings_of(land: Region, tolerance: F64) -> List<List<Point>> {
+// The land is on its left, so a hole goes clockwise. One that's thin may have just two corners.
+pub data Loop { corners: List<Point>, is_hole: Bool }
+
+// A corner is where the outline is over `tolerance` metres off straight, and no part of the outline
+// is further than that from its ring.
+pub fn rings_of(land: Region, tolerance: F64) -> List<Loop> {
   loops = loops_of(land.outer_edges())
   var rings = loops.filter(points => not is_hairline(points))
   for points in reverse loops {
     if is_hairline(points) and not is_crack(points, land) { attach(edit rings, points) }
   }
 
-  rings.map(points => straightened(points, tolerance))
+  rings.map(points => Loop {
+    corners: straightened(points, tolerance),
+    is_hole: signed_area(points) < 0.0,
+  })
 }
 
 // A sliver of land is a loop by itself. So is a crack, where two parts don't quite meet.
 fn is_hairline(points: [Point]) -> Bool {
-  signed_area(points).abs() < ring(points).sum(side => side.length()) / 2.0 * touching / 2.0
+  signed_area(points).abs() < ring(points).sum(side => side.length()) / 2.0 * touching
 }
 
 fn is_crack(hairline: [Point], land: Region) -> Bool {

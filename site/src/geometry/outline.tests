@@ -7,7 +7,7 @@ import ./segment { ring }
 // Each ring's number of corners, and its area, which is negative for a hole.
 fn shapes(land: Region) -> List<(Int, Int)> {
   rings_of(land, 0.02)
-    .map(corners => (Int(corners.size), signed_area(corners).round().to_int_clamped()))
+    .map(traced => (Int(traced.corners.size), signed_area(traced.corners).round().to_int_clamped()))
     .sorted()
 }
 
@@ -39,13 +39,14 @@ test "a curve keeps enough corners, though each of its bends is slight" {
     point(angle.cos(), angle.sin()) * 100.0
   })
 
-  [corners] = rings_of(Region.inside(curve + [point(0, 0)]), 0.02) else panic("it's in one piece")
+  [traced] = rings_of(Region.inside(curve + [point(0, 0)]), 0.02) else panic("it's in one piece")
+  corners = traced.corners
   expect corners.size < 40
   expect curve.all(spot => ring(corners).any(side => side.distance_to(spot) <= 0.02))
 }
 
 test "a spike is followed to its tip, however thin it is" {
-  [corners] = rings_of(joined([block(0, 0, 10, 10), block(10, 0, 13, 0.01)]), 0.02)
+  [traced] = rings_of(joined([block(0, 0, 10, 10), block(10, 0, 13, 0.01)]), 0.02)
     else panic("it's in one piece")
-  expect corners.size == 5 and corners.any(corner => corner.x.is_near(13, 1e-9))
+  expect traced.corners.size == 5 and traced.corners.any(corner => corner.x.is_near(13, 1e-9))
 }

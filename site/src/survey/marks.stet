@@ -1,7 +1,6 @@
 // Where the beacons stand, and the sides between them.
 import ../geometry/outline { noise, rings_of }
 import ../geometry/point { Point, point }
-import ../geometry/polygon { signed_area }
 import ../geometry/region { Region }
 
 // Corners share a beacon within this many metres, and a bend has to be further off straight.
@@ -49,14 +48,13 @@ pub fn Stakes.new(field_corners: [Point]) -> Stakes {
 // Marks some land's corners. The rings round it come first, and then any that it leaves out.
 pub fn Stakes.mark_out(edit self, land: Region) -> List<MarkedRing> {
   var rings = List<MarkedRing>()
-  for corners in rings_of(land, tolerance) {
-    is_left_out = signed_area(corners) < 0.0
-    clockwise = if is_left_out { corners } else { corners.reversed() }
+  for traced in rings_of(land, tolerance) {
+    clockwise = if traced.is_hole { traced.corners } else { traced.corners.reversed() }
     marks = without_repeats(clockwise.map(corner => @mark_for(corner)))
 
     // A speck whose corners all share one mark has no sides to peg out.
     if marks.min() is some(first) and marks.find(first) is some(start) {
-      rings.push(MarkedRing { marks: marks[start..] + marks[..start], is_left_out })
+      rings.push(MarkedRing { marks: marks[start..] + marks[..start], is_left_out: traced.is_hole })
     }
   }
 

@@ -56,6 +56,13 @@ test "pieces come before holes, and each goes clockwise from the south" {
   ]
 }
 
+test "a slit is left out, though it has only two corners, unless it's a mere crack" {
+  var stakes = Stakes([])
+  slit = stakes.mark_out(block(0, 0, 10, 10).minus(block(2, 5, 8, 5.004).parts))[1..]
+  expect slit.map(ring => (ring.is_left_out, places(ring))) == [(true, points([(2, 5), (8, 5)]))]
+  expect stakes.mark_out(block(0, 0, 10, 10).minus(block(2, 5, 8, 5.0015).parts)).size == 1
+}
+
 test "a speck has no ring" {
   var stakes = Stakes([])
   expect stakes.mark_out(block(0, 0, 0.01, 0.01)).is_empty()
