@@ -13,6 +13,13 @@ are experimental, and it has only been tried in Chromium.
     stet prove          # proves the claims
     stet release        # writes the site to site/dist
 
+## A question for the owner
+
+**Who pays the odd shillings, when the total isn't a whole number of steps?** Round shares can't
+then add up to the total, and the brief says that they must. So one plot's share isn't round. It's
+the first plot that doesn't pay the larger share. With KSh 1,000, the example's plots 1 to 55 pay
+315,000, and plot 56 pays 314,200. Rounding that up too would collect more than the cost.
+
 ## Using it
 
 1. Try the example, or press **New field** and paste your corners, in metres or from a GPS.
@@ -20,7 +27,8 @@ are experimental, and it has only been tried in Chromium.
 3. Draw each **Road**. Pick a plot to see its measurements and its way in, or why it doesn't count.
    A road that's drawn or dragged along a side settles just inside the field, unless you hold Alt.
 4. Enter the members, the plot area and the prices beside the map. **Fit the plot area to the
-   members** looks for a size that gives everyone a plot.
+   members** looks for a size that gives everyone a plot. For members who pay in cash, **Round the
+   shares to** is on the **Costs** tab.
 5. Press **See the draft** to print it, or to download the plot list and the beacon list. Tick **Add
    the surveyor's sheets** for the pages to peg out from. **File** saves the plan.
 
@@ -125,6 +133,16 @@ move what's picked, or else pan a map that's zoomed in.
   are members, and it's what the members' own shares, on the lowest numbers, leave of the total.
 - Only tested: measuring those metres and culverts. On generated plans, both are counted again.
 
+**No plot pays over one step more than another, and none pays more than a plot with a lower
+number. A plot's share is the same everywhere it appears.**
+
+- The step is KSh 1, KSh 100 or KSh 1,000. The total is shared out in whole steps, as evenly as it
+  will go, and the larger shares go to the lowest numbers. What's left, which is less than a step,
+  goes to the next plot. That's plot 1 if the whole steps divide evenly.
+- The step belongs to the plan, and New field keeps it. The example has KSh 1, and so does a plan
+  that was saved before there were steps. A file with any other step is refused.
+- The draft gives the step under "What was assumed", unless it's KSh 1.
+
 **Drawing a road again along one that's already there adds no metres to the bill.**
 
 - A road is charged for its length in the field, less the metres where its centre line runs on the
@@ -135,7 +153,7 @@ move what's picked, or else pan a map that's zoomed in.
 - Only tested: all of this. On generated plans, each road is drawn again, whole and in part.
 
 **Every plot that counts can be pegged out from its listed beacons alone.** Joined in order, they
-follow its whole outline to within 5 cm.
+follow its whole outline to within 5 cm, in the map's metres.
 
 - A beacon stands at each corner of the field, of every plot that counts, and of the water point's
   land. Corners within 2 cm of each other share one. A plot's corners are where its outline is over
@@ -183,6 +201,8 @@ dragging, the saving, and all that's drawn or printed are only tested.
   - A new field is asked about once its corners are entered, and cancelling goes back to them.
   - Proved (`app`): the function that those three use to replace a plan is only called after the
     one that asks has said yes. The question itself, and the saving, are only tested.
+- **A picked plot's labels keep off the plots' numbers,** where there's room. So do a failed plot's
+  lengths.
 - **Spare plots keep their shares.** When more plots count than there are members, the Costs tab and
   the draft give the sum of the spares' shares, which the cooperative carries until they're sold.
   For this sum, the spares are the highest numbers.
@@ -193,8 +213,8 @@ dragging, the saving, and all that's drawn or printed are only tested.
 
 ## What was decided where the brief is silent
 
-- Every plot has the same area, so they pay equally, and odd shillings go to the lowest numbers.
-  The end of a row that's too small for a plot is left over.
+- Every plot has the same area, so they pay equally, to within a step. The end of a row that's too
+  small for a plot is left over.
 - An unbroken frontage may go round the corner at a road's end. A break of under 1 cm is no break.
 - Room for a house includes the setback all round, and a drive 3 m wide from the road. The house is
   only tried square to the road and to the plot's two longest sides.
