@@ -21,8 +21,9 @@ pub type Draft {
   claim is_layout_of(@layout, @plan)
   claim @bill.shares.size == @layout.allotment.plots.size
   claim is_account_of(@account, @layout)
-  // The bill is at the committee's own prices, for these roads and these plots.
+  // The bill is at the committee's own prices and step, for these roads and these plots.
   claim is_bill_for(@bill, @plan.prices, @quantities)
+  claim @bill.step == @plan.share_step
   claim @quantities.plots == @layout.allotment.plots.size
   claim @quantities.road_metres == metres_of(@layout.pavings, @plan)
   claim @quantities.culverts == culverts_under(@layout.pavings, @plan)
@@ -39,7 +40,7 @@ pub fn Draft.new(plan: Plan) -> Draft {
     plots: plots.size,
   }
 
-  Draft { plan, layout, account, quantities, bill: Bill(plan.prices, quantities) }
+  Draft { plan, layout, account, quantities, bill: Bill(plan.prices, quantities, plan.share_step) }
 }
 
 // Each line has its own land, and only the plots that count are on the plots' line.

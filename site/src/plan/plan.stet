@@ -2,7 +2,7 @@
 import json { Json }
 import ../geometry/point { Point }
 import ../geometry/segment { Segment, segment }
-import ../rules/costs { Prices }
+import ../rules/costs { Prices, Step }
 import ./datum { Datum }
 import ./field { Corners, Place }
 
@@ -65,6 +65,7 @@ pub data Plan is Json {
   water_point_size: Length = 12,
   standards: Standards = Standards {},
   prices: Prices = Prices {},
+  share_step: Step = 1,
 }
 
 // The entrance stays on the boundary, however the corners have moved since it was placed.

@@ -24,3 +24,15 @@ test "a plan that was saved with no datum is in the map's metres" {
   expect plan == Plan { ..wedge, roads: [] }
   expect plan.datum.position(point(90, 0.5)) == ("90.00", "0.50")
 }
+
+test "a plan that was saved with no step is shared to the shilling" {
+  saved = json.encode(Plan { ..wedge, share_step: 1000 })
+  expect json.decode<Plan>(saved).share_step == 1000
+  expect json.decode<Plan>(saved.replace(`,"share_step":1000`, "")).share_step == 1
+}
+
+test "a plan with any other step is damaged" {
+  step = each("50", "0", "-100", "10", "10000", "100.5", "null", `"100"`)
+  saved = json.encode(wedge).replace(`"share_step":1`, "\"share_step\":{step}")
+  expect json.try_decode<Plan>(saved) is none
+}

@@ -12,6 +12,9 @@ pub data Prices is Json {
   other: Price = 0,
 }
 
+// The shillings that the shares are rounded to.
+pub type Step = Int where it is 1 | 100 | 1000
+
 pub data Quantities { road_metres: Size, culverts: Size, plots: Size }
 
 pub type Bill {
@@ -21,18 +24,21 @@ pub type Bill {
   pub readonly fees: Int,
   pub readonly other: Int,
   pub readonly total: Int,
+  pub readonly step: Step,
   pub readonly shares: List<Int>,  // What each plot pays, from plot 1 on.
 }
   claim @total == @land + @roads + @culverts + @fees + @other
   // The shares add up to the total, to the shilling.
   claim @shares.is_empty() or @shares.sum() == @total
-  // Nobody is paid to take a plot, and nobody pays over a shilling more than a neighbour.
+  // Nobody is paid to take a plot, and nobody pays over a step more than a neighbour.
   claim every share in @shares { share >= 0 }
   claim every mine in @shares {
-    every theirs in @shares { mine <= theirs + 1 }
+    every theirs in @shares { mine <= theirs + @step }
   }
-  // The odd shillings go to the lowest numbers.
+  // The larger shares go to the lowest numbers.
   claim every i in 1..@shares.size { @shares[i - 1] >= @shares[i] }
+  // Every share is round, but for one if the total itself isn't.
+  claim @shares.count(share => share % @step != 0) <= if @total % @step == 0 { 0 } else { 1 }
 
 // Each line is its price times its quantity, and there's a share for each plot.
 pub spec fn is_bill_for(bill: Bill, prices: Prices, quantities: Quantities) -> Bool {
@@ -44,26 +50,57 @@ pub spec fn is_bill_for(bill: Bill, prices: Prices, quantities: Quantities) -> B
     and bill.other == prices.other
 }
 
-pub fn Bill.new(prices: Prices, quantities: Quantities) -> Bill {
-  claim is_bill_for(result, prices, quantities)
+pub fn Bill.new(prices: Prices, quantities: Quantities, step: Step) -> Bill {
+  claim is_bill_for(result, prices, quantities) and result.step == step
 
   roads: Int = prices.road_per_metre * quantities.road_metres
   culverts: Int = prices.per_culvert * quantities.culverts
   fees: Int = prices.fees_per_plot * quantities.plots
   total = prices.land + roads + culverts + fees + prices.other
-  shares = share_out(total, quantities.plots)
-  Bill { land: prices.land, roads, culverts, fees, other: prices.other, total, shares }
+  shares = share_out(total, quantities.plots, step)
+  Bill { land: prices.land, roads, culverts, fees, other: prices.other, total, step, shares }
 }
 
-// The shillings that don't divide evenly go one each to the lowest numbers.
-fn share_out(total: Int, count: Size) -> List<Int> {
+// The steps that don't divide evenly go one each to the lowest numbers. Any shillings that are left
+// go to the next plot, so that the shares still add up to the total.
+fn share_out(total: Int, count: Size, step: Step) -> List<Int> {
   require total >= 0
   claim result.size == count
   claim count == 0 or result.sum() == total
-  claim every share in result { total / count <= share <= total / count + 1 }
+  spec least = total / step / count * step
+  claim every share in result { least <= share <= least + step }
   claim every i in 1..result.size { result[i - 1] >= result[i] }
+  claim result.count(share => share % step != 0) <= if total % step == 0 { 0 } else { 1 }
 
   if count == 0 { return [] }
-  (even_share, odd_shillings) = (total / count, total % count)
-  List.filled(odd_shillings, even_share + 1) + List.filled(count - odd_shillings, even_share)
+  (steps, odd_shillings) = (total / step, total % step)
+  (even_share, odd_steps) = (steps / count * step, steps % count)
+  List.filled(odd_steps, even_share + step)
+    + [even_share + odd_shillings]
+    + List.filled(count - odd_steps - 1, even_share)
+}
+
+// The plots with the numbers from `first` to `last`, which all pay the same.
+pub data Payers { first: Int, last: Int, share: Int }
+
+pub fn payers_of(shares: [Int]) -> List<Payers> {
+  // Read out in order, they give each plot its own share.
+  claim result.is_empty() == shares.is_empty()
+  claim result.is_empty() or (result[0].first == 1 and result[result.size - 1].last == shares.size)
+  claim every i in 1..result.size { result[i].first == result[i - 1].last + 1 }
+  claim every payers in result {
+    1 <= payers.first <= payers.last <= shares.size
+      and every number in payers.first..=payers.last { shares[number - 1] == payers.share }
+  }
+
+  var groups = List<Payers>()
+  for i, share in shares {
+    if i > 0 and shares[i - 1] == share {
+      groups[groups.size - 1].last = i + 1
+    } else {
+      groups.push(Payers { first: i + 1, last: i + 1, share })
+    }
+  }
+
+  groups
 }

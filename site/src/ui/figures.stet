@@ -1,6 +1,6 @@
 // Numbers as the page writes them.
 import ../layout/schedule { Spares }
-import ../rules/costs { Bill }
+import ../rules/costs { Bill, Payers, payers_of }
 
 const square_metres_per_acre = 4046.8564224
 
@@ -10,17 +10,19 @@ pub fn acres(area: Int) -> Text { "{(F64(area) / square_metres_per_acre).to_fixe
 
 pub fn percent(part: Int, whole: Int) -> Text { "{(100.0 * F64(part) / F64(whole)).to_fixed(1)}%" }
 
-// Says who pays the shillings that don't divide evenly.
+// Says who pays what.
 pub fn sharing(bill: Bill) -> Text {
-  most = bill.shares.max() else return "No plot counts yet, so there's nobody to share the cost."
-  (count, paying_most) = (bill.shares.size, bill.shares.count(share => share == most))
-  if paying_most == count { return "{plots_pay(1, count, most)}." }
-  "{plots_pay(1, paying_most, most)}. {plots_pay(paying_most + 1, count, most - 1)}."
+  if bill.shares.is_empty() {
+    return "No plot counts yet, so there's nobody to share the cost."
+  }
+
+  payers_of(bill.shares).map(plots_pay).join(" ")
 }
 
-fn plots_pay(first: Int, last: Int, share: Int) -> Text {
-  if first == last { return "Plot {first} pays {shillings(share)}" }
-  "Plots {first} to {last} pay {shillings(share)} each"
+fn plots_pay(payers: Payers) -> Text {
+  share = shillings(payers.share)
+  if payers.first == payers.last { return "Plot {payers.first} pays {share}." }
+  "Plots {payers.first} to {payers.last} pay {share} each."
 }
 
 // Says who carries what the members' own shares leave of the total.
