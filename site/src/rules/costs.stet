@@ -15,6 +15,8 @@ pub data Prices is Json {
 // The shillings that the shares are rounded to.
 pub type Step = Int where it is 1 | 100 | 1000
 
+pub const share_steps: List<Step> = [1, 100, 1000]
+
 pub data Quantities { road_metres: Size, culverts: Size, plots: Size }
 
 pub type Bill {

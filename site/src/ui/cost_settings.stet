@@ -1,7 +1,7 @@
-// The prices, and the bill that they come to.
+// The prices, the bill that they come to, and how it's shared.
 import ../layout/draft { Draft }
 import ../layout/schedule { spares_of }
-import ../rules/costs { Price }
+import ../rules/costs { Price, share_steps }
 import ./figures { sharing, shillings, shortfall }
 import ./planner { change }
 
@@ -37,6 +37,15 @@ pub view CostSettings() {
       on.set={change((edit plan) => plan.prices.fees_per_plot = value)}
     />
   </div>
+  <label>
+    "Round the shares to"
+    <select
+      value={planner.settled.share_step}
+      on.change={change((edit plan) => plan.share_step = value)}
+    >
+      for step in share_steps { <option value="{step}">{shillings(step)}</option> }
+    </select>
+  </label>
   <CostSums draft={planner.draft}/>
 }
 

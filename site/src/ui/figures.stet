@@ -25,6 +25,14 @@ fn plots_pay(payers: Payers) -> Text {
   "Plots {payers.first} to {payers.last} pay {share} each."
 }
 
+// Gives the step, and owns up to any share that isn't round.
+pub fn rounding(bill: Bill) -> Text {
+  rule = "The shares are rounded to {shillings(bill.step)}."
+  index = bill.shares.find_where(share => share % bill.step != 0) else return rule
+  odd_shillings = shillings(bill.shares[index] % bill.step)
+  "{rule} Plot {index + 1} also pays the {odd_shillings} that's left, to make up the total."
+}
+
 // Says who carries what the members' own shares leave of the total.
 pub fn shortfall(spares: Spares) -> Text {
   sum = shillings(spares.shares)

@@ -17,7 +17,7 @@ fn read(text: Str, notation: Notation) -> Reading {
   :readable(read_corners(text, notation) catch problem { return :unreadable(problem.reason) })
 }
 
-// The members, standards and prices are kept, since they don't belong to any one field.
+// The members, standards, prices and step are kept, since they don't belong to any one field.
 pub fn on_new_field(plan: Plan, list: CornerList) -> Plan {
   (corners, datum) = (list.corners, list.datum)
   entrance = nearest_place((corners[0] + corners[1]) / 2.0)

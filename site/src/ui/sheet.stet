@@ -12,7 +12,7 @@ import ../map/camera { Camera }
 import ../map/drawing { Compass, Drawing }
 import ../plan/plan { Plan }
 import ./cost_settings { CostSums }
-import ./figures { shillings }
+import ./figures { rounding, shillings }
 import ./summary { Headline, LandUse, Warnings }
 import ./whole_table { WholeTable, position_columns }
 
@@ -128,5 +128,6 @@ view Assumptions(draft: Draft) {
     for road in 0..plan.roads.size {
       <li>{width_words(draft, road)}</li>
     }
+    if plan.share_step != 1 { <li>{rounding(draft.bill)}</li> }
   </ul>
 }
