@@ -25,12 +25,8 @@ pub fn name_labels(outline: Outline) -> List<Label> {
 }
 
 pub fn length_labels(outline: Outline) -> List<Label> {
-  outline.sides().map(side => Label {
-    text: side.from.mark.length_to(side.to.mark),
-    spot: side.line().middle(),
-    toward: outward(side),
-    heading: side.line().direction(),
-  })
+  outline.sides()
+    .map(side => Label.along(side.line(), side.from.mark.length_to(side.to.mark), outward(side)))
 }
 
 // The room that an outline's sides take up.

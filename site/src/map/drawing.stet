@@ -1,6 +1,7 @@
 // The picture of a draft, for the screen and for paper. `pixel` is the size of a pixel in metres.
 import ../editing/grips { gate_mark }
 import ../geometry/point { Point }
+import ../geometry/polygon { Polygon }
 import ../geometry/region { Region }
 import ../geometry/segment { ring }
 import ../layout/draft { Draft }
@@ -8,6 +9,7 @@ import ../plan/field
 import ../plan/plan { Plan, road_letter }
 import ../rules/allotment { Parcel }
 import ./camera { Camera }
+import ./labels { letters_box }
 import ./svg { bearing, fill_path, line_path, mark_at, reading_angle, ring_path, sides_path }
 
 pub view Drawing(draft: Draft, pixel: F64) {
@@ -75,11 +77,23 @@ view Plot(parcel: Parcel, number: Int, pixel: F64) {
     <Land kind="garden" land={parcel.land}/>
     if parcel.house is some(house) {
       <path class="house" d={ring_path(house.corners)}/>
-      <text transform={mark_at(house.middle(), min(pixel, F64(parcel.area).sqrt() / 4800.0))}>
-        "{number}"
-      </text>
+      <text transform={mark_at(house.middle(), number_pixel(parcel, pixel))}>"{number}"</text>
     }
   </g>
+}
+
+// A number shrinks with its plot, once the map is too small for it.
+fn number_pixel(parcel: Parcel, pixel: F64) -> F64 { min(pixel, F64(parcel.area).sqrt() / 4800.0) }
+
+// The room that the plots' numbers take up.
+pub fn number_boxes(draft: Draft, pixel: F64) -> List<Polygon> {
+  var boxes = List<Polygon>()
+  for index, plot in draft.plots() {
+    house = plot.parcel.house else continue
+    boxes.push(letters_box("{index + 1}", house.middle(), number_pixel(plot.parcel, pixel)))
+  }
+
+  boxes
 }
 
 view Reject(parcel: Parcel, pixel: F64) {

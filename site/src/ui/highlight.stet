@@ -3,10 +3,9 @@ import ../geometry/region { Region }
 import ../layout/draft { Draft }
 import ../layout/way_in { way_in_points }
 import ../map/beacon_marks { Labels, Pegs, length_labels, name_labels, room_for }
-import ../map/drawing { corner_name_spots }
+import ../map/drawing { corner_name_spots, number_boxes }
 import ../map/labels { box_for, place }
 import ../map/svg { fill_path, line_path, mark_at, reading_angle, sides_path }
-import ../plan/plan { Plan }
 import ../survey/beacons { Outline }
 import ./planner { Choice }
 
@@ -17,7 +16,7 @@ pub view Highlight(draft: Draft, choice: Choice, pixel: F64) {
       if draft.plots().find_where(plot => plot.parcel.id == id) is some(index) {
         <path class="way-in" d={line_path(way_in_points(draft, draft.plots()[index]))}/>
         <Washed land={land}/>
-        <Pegged plan={draft.plan} outline={planner.beacons.plots[index]} pixel={pixel}/>
+        <Pegged draft={draft} outline={planner.beacons.plots[index]} pixel={pixel}/>
       } else {
         <Washed land={land}/>
         <Measured land={land} pixel={pixel}/>
@@ -42,10 +41,15 @@ view Washed(land: Region) {
 }
 
 // A plot's beacons and the lengths between them. The map has named the field's corners already.
-view Pegged(plan: Plan, outline: Outline, pixel: F64) {
+view Pegged(draft: Draft, outline: Outline, pixel: F64) {
   names = name_labels(outline).filter(label => not label.text.starts_with("C"))
-  named = corner_name_spots(plan, pixel).map(spot => box_for("C00", spot, pixel))
-  placed = place(names + length_labels(outline), room_for(outline, pixel) + named, pixel)
+  named = corner_name_spots(draft.plan, pixel).map(spot => box_for("C00", spot, pixel))
+  placed = place(
+    names + length_labels(outline),
+    room_for(outline, pixel) + named,
+    pixel,
+    spared: number_boxes(draft, pixel),
+  )
 
   <Labels placed={placed} pixel={pixel}/>
   <Pegs outline={outline} pixel={pixel}/>
