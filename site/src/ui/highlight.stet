@@ -1,13 +1,17 @@
 // Marks on the map for whatever has been picked.
+import ../geometry/polygon { Polygon }
 import ../geometry/region { Region }
 import ../layout/draft { Draft }
 import ../layout/way_in { way_in_points }
 import ../map/beacon_marks { Labels, Pegs, length_labels, name_labels, room_for }
 import ../map/drawing { corner_name_spots, number_boxes }
-import ../map/labels { box_for, place }
+import ../map/labels { Label, box_for, place, slid_clear }
 import ../map/svg { fill_path, line_path, mark_at, reading_angle, sides_path }
 import ../survey/beacons { Outline }
 import ./planner { Choice }
+
+// The pixels between a failed plot's side and the middle of its length.
+const measure_offset = 9.0
 
 pub view Highlight(draft: Draft, choice: Choice, pixel: F64) {
   match choice {
@@ -19,7 +23,7 @@ pub view Highlight(draft: Draft, choice: Choice, pixel: F64) {
         <Pegged draft={draft} outline={planner.beacons.plots[index]} pixel={pixel}/>
       } else {
         <Washed land={land}/>
-        <Measured land={land} pixel={pixel}/>
+        <Measured land={land} numbers={number_boxes(draft, pixel)} pixel={pixel}/>
       }
     }
     :part(:road(road)) => for index, paving in draft.layout.pavings key index {
@@ -56,12 +60,12 @@ view Pegged(draft: Draft, outline: Outline, pixel: F64) {
 }
 
 // A failed plot has no beacons, and just the length of each side that has room for it.
-view Measured(land: Region, pixel: F64) {
+view Measured(land: Region, numbers: [Polygon], pixel: F64) {
   for index, side in land.sides() key index {
     if side.length() < 24.0 * pixel { continue }
-    spot = side.middle() + side.direction().turned_left() * (-9.0 * pixel)
-    <text class="measure" transform={mark_at(spot, pixel, reading_angle(side))}>
-      "{side.length().to_fixed(1)} m"
-    </text>
+    label = Label.along(side, "{side.length().to_fixed(1)} m", -side.direction().turned_left())
+    spot = slid_clear(label, measure_offset, numbers, pixel)?.middle()
+      else (label.spot + label.toward * (measure_offset * pixel))
+    <text class="measure" transform={mark_at(spot, pixel, reading_angle(side))}>{label.text}</text>
   }
 }

@@ -59,3 +59,9 @@ test "no plot of the example has a label over a number" {
 
   expect spoilt == []
 }
+
+test "a failed plot's lengths keep off the numbers too" {
+  tab = open_example()
+  tab.type("Pick a plot", each("Failed plot 1", "Failed plot 2"))
+  expect drawn_labels(tab).size == 4 and covered(drawn_numbers(tab), drawn_labels(tab)) == []
+}
