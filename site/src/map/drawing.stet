@@ -9,7 +9,7 @@ import ../plan/field
 import ../plan/plan { Plan, road_letter }
 import ../rules/allotment { Parcel }
 import ./camera { Camera }
-import ./labels { letters_box }
+import ./labels { number_box }
 import ./svg { bearing, fill_path, line_path, mark_at, reading_angle, ring_path, sides_path }
 
 pub view Drawing(draft: Draft, pixel: F64) {
@@ -90,7 +90,7 @@ pub fn number_boxes(draft: Draft, pixel: F64) -> List<Polygon> {
   var boxes = List<Polygon>()
   for index, plot in draft.plots() {
     house = plot.parcel.house else continue
-    boxes.push(letters_box("{index + 1}", house.middle(), number_pixel(plot.parcel, pixel)))
+    boxes.push(number_box(index + 1, house.middle(), number_pixel(plot.parcel, pixel)))
   }
 
   boxes

@@ -7,6 +7,7 @@ import ../geometry/segment { Segment, segment }
 
 // These are in pixels. A letter's width is that of a bold digit in the widest of the usual fonts.
 const letter_width = 8.4
+const digit_width = 7.5  // This leaves out the space beside it.
 const line_height = 15.0
 const clearance = 4.0
 const step = 10.0
@@ -39,14 +40,17 @@ pub fn Label.along(side: Segment, text: Str, toward: Point) -> Label {
 // A label that had to be moved has a line to its spot.
 pub data Placed { label: Label, box: Polygon, leader: Segment? }
 
+// What labels keep off if there's room. One that's moved for that has to stay `within` some bounds.
+pub data Spared { numbers: List<Polygon> = [], handles: List<Polygon> = [], within: Bounds? = none }
+
 pub fn box_for(text: Str, middle: Point, pixel: F64, heading: Point = point(1, 0)) -> Polygon {
   width = (letter_width * F64(text.char_count()) + 4.0) * pixel
   Polygon.rectangle(middle, heading, width, line_height * pixel)
 }
 
-// The room for just the letters, with no margin at their ends.
-pub fn letters_box(text: Str, middle: Point, pixel: F64) -> Polygon {
-  width = letter_width * F64(text.char_count()) * pixel
+// The room for just a number's ink. A label's own box has margin enough for both.
+pub fn number_box(number: Int, middle: Point, pixel: F64) -> Polygon {
+  width = digit_width * F64("{number}".size) * pixel
   Polygon.rectangle(middle, point(1, 0), width, line_height * pixel)
 }
 
@@ -64,7 +68,7 @@ pub fn place(
   take taken: List<Polygon>,
   pixel: F64,
   frame: Bounds? = none,
-  spared: [Polygon] = [],
+  spared: Spared = Spared {},
 ) -> List<Placed> {
   var placed = List<Placed>()
   for label in labels {
@@ -76,15 +80,9 @@ pub fn place(
   placed
 }
 
-fn find_room(
-  label: Label,
-  taken: [Polygon],
-  pixel: F64,
-  frame: Bounds?,
-  spared: [Polygon],
-) -> Placed {
+fn find_room(label: Label, taken: [Polygon], pixel: F64, frame: Bounds?, spared: Spared) -> Placed {
   if label.side is some(side) {
-    others = taken.filter(other => other != stroke(side, pixel)) + spared
+    others = taken.filter(other => other != stroke(side, pixel)) + spared.numbers + spared.handles
     if slid_clear(label, line_height / 2.0 + clearance, others, pixel, frame) is some(box) {
       return Placed { label, box, leader: none }
     }
@@ -96,6 +94,7 @@ fn find_room(
     for turn in turns {
       tried = moved(label, steps, turn, pixel)
       if not is_free(tried.box, taken, frame) { continue }
+      if nearest is not none and not is_free(tried.box, [], spared.within) { continue }
       if spares(tried, spared) { return tried }
       if nearest is none { nearest = tried }
     }
@@ -135,11 +134,15 @@ fn moved(label: Label, steps: Int, turn: F64, pixel: F64) -> Placed {
 }
 
 // A line through a number would spoil it too.
-fn spares(placed: Placed, spared: [Polygon]) -> Bool {
-  if not is_free(placed.box, spared, none) { return false }
+fn spares(placed: Placed, spared: Spared) -> Bool {
+  if not is_free(placed.box, spared.numbers, none)
+      or not is_free(placed.box, spared.handles, none) {
+    return false
+  }
+
   line = placed.leader else return true
   bounds = Bounds.around([line.from, line.to])
-  not spared.any(
+  not spared.numbers.any(
     box => box.bounds.is_within(0, bounds) and trimmed_line(line, box.fences()) is not none
   )
 }

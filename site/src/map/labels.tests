@@ -27,21 +27,22 @@ test "crowded labels stay apart, and in their frame" (spots: [(i8, i8); 30], is_
 // A length for a side that runs north through the origin, with numbers so far to the east of it.
 fn length_among(easts: [F64]) -> Placed {
   side = segment(point(0, -50), point(0, 50))
-  numbers = easts.map(east => letters_box("19", point(east, 0), 1))
-  place([Label.along(side, "35.00 m", point(1, 0))], strokes([side], 1), 1, spared: numbers)[0]
+  spared = Spared { numbers: easts.map(east => number_box(19, point(east, 0), 1)) }
+  place([Label.along(side, "35.00 m", point(1, 0))], strokes([side], 1), 1, spared: spared)[0]
 }
 
 test "a length stays beside its side, unless it has to slide over it to spare a number" {
   expect length_among([]).box.middle() == point(11.5, 0)
   expect length_among([-17, 28]).box.middle() == point(11.5, 0)
   expect length_among([-17, 17]).box.middle() == point(0, 0)
-  expect length_among([14]).box.middle() == point(-2, 0)
+  expect length_among([13]).box.middle() == point(-2, 0)
   expect length_among([-17, 17]).leader is none
 }
 
 test "a name keeps off a number, and so does the line back to its beacon" {
-  number = letters_box("19", point(0, 12), 1)
-  [placed] = place([name_at(point(0, 0))], [], 1, spared: [number]) else panic("there's one label")
+  number = number_box(19, point(0, 12), 1)
+  [placed] = place([name_at(point(0, 0))], [], 1, spared: Spared { numbers: [number] })
+    else panic("there's one label")
   expect not placed.box.bounds.is_within(-0.001, number.bounds)
   expect placed.leader is some(line) and trimmed_line(line, number.fences()) is none
 }
@@ -49,5 +50,5 @@ test "a name keeps off a number, and so does the line back to its beacon" {
 test "labels that can't get clear of the numbers go where they would have without them" {
   everywhere = Polygon.rectangle(point(0, 0), point(1, 0), 400, 400)
   names = [name_at(point(0, 0)), name_at(point(1, 0))]
-  expect place(names, [], 1, spared: [everywhere]) == place(names, [], 1)
+  expect place(names, [], 1, spared: Spared { numbers: [everywhere] }) == place(names, [], 1)
 }

@@ -1,17 +1,20 @@
 // Marks on the map for whatever has been picked.
+import ../editing/grips { handles }
+import ../geometry/point { Bounds, point }
 import ../geometry/polygon { Polygon }
 import ../geometry/region { Region }
 import ../layout/draft { Draft }
 import ../layout/way_in { way_in_points }
 import ../map/beacon_marks { Labels, Pegs, length_labels, name_labels, room_for }
 import ../map/drawing { corner_name_spots, number_boxes }
-import ../map/labels { Label, box_for, place, slid_clear }
+import ../map/labels { Label, Spared, box_for, place, slid_clear }
 import ../map/svg { fill_path, line_path, mark_at, reading_angle, sides_path }
 import ../survey/beacons { Outline }
 import ./planner { Choice }
 
-// The pixels between a failed plot's side and the middle of its length.
-const measure_offset = 9.0
+// These are in pixels.
+const handle_size = 11.0
+const measure_offset = 9.0  // From a failed plot's side to the middle of its length.
 
 pub view Highlight(draft: Draft, choice: Choice, pixel: F64) {
   match choice {
@@ -52,11 +55,23 @@ view Pegged(draft: Draft, outline: Outline, pixel: F64) {
     names + length_labels(outline),
     room_for(outline, pixel) + named,
     pixel,
-    spared: number_boxes(draft, pixel),
+    spared: spared_on_map(draft, pixel),
   )
 
   <Labels placed={placed} pixel={pixel}/>
   <Pegs outline={outline} pixel={pixel}/>
+}
+
+// A label that leaves a number mustn't end up under a handle, or in the margin round the field,
+// where the inspector or the frame's edge may hide it.
+fn spared_on_map(draft: Draft, pixel: F64) -> Spared {
+  size = handle_size * pixel
+  knobs = handles(draft.plan, pixel).map(it => Polygon.rectangle(it.spot, point(1, 0), size, size))
+  Spared {
+    numbers: number_boxes(draft, pixel),
+    handles: knobs,
+    within: Bounds.around(draft.plan.corners),
+  }
 }
 
 // A failed plot has no beacons, and just the length of each side that has room for it.

@@ -4,9 +4,9 @@ import ../page_helpers { text_of }
 
 with test_tabs
 
-fn open_example() -> BrowserTab {
+fn open_example(width: Int = 1280, height: Int = 800) -> BrowserTab {
   tab = open_blank_tab()
-  tab.resize(1280, 800)
+  tab.resize(width, height)
   tab.visit("/")
   wait(1s)
   tab
@@ -64,4 +64,15 @@ test "a failed plot's lengths keep off the numbers too" {
   tab = open_example()
   tab.type("Pick a plot", each("Failed plot 1", "Failed plot 2"))
   expect drawn_labels(tab).size == 4 and covered(drawn_numbers(tab), drawn_labels(tab)) == []
+}
+
+test "in a small window, a label isn't moved under the inspector or a handle" {
+  tab = open_example(width: 1100, height: 680)
+  tab.type("Pick a plot", each("Plot 20", "Plot 31", "Plot 50"))
+  (labels, inspector) = (drawn_labels(tab), tab.bounding_box(css(".inspector")))
+  expect labels.size >= 8 and not labels.any(label => overlap(label, inspector))
+  for index in 1..=tab.count(css("#map .handle")) {
+    handle = tab.bounding_box(css("#map > :nth-child({index} of .handle)"))
+    expect not labels.any(label => overlap(label, handle))
+  }
 }
