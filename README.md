@@ -125,10 +125,9 @@ move what's picked, or else pan a map that's zoomed in.
 **The plots' cost shares add up to the total to the shilling.**
 
 - Proved (`rules/costs`, `layout/draft`, `layout/schedule`): if any plot counts, the shares in the
-  plot list add up to the total. There's one for each plot that counts, none is negative, no two
-  differ by more than a shilling, and the larger come first. Each line of the bill is the plan's own
-  price times its quantity. Fees are for the plots that count, and the metres and the culverts are
-  measured on the draft's own roads.
+  plot list add up to the total. That holds with every step. There's one for each plot that counts,
+  and none is negative. Each line of the bill is the plan's own price times its quantity. Fees are
+  for the plots that count, and the metres and the culverts are measured on the draft's own roads.
 - Proved (`layout/schedule`): there's a sum for the spares exactly when more plots count than there
   are members, and it's what the members' own shares, on the lowest numbers, leave of the total.
 - Only tested: measuring those metres and culverts. On generated plans, both are counted again.
@@ -141,7 +140,14 @@ number. A plot's share is the same everywhere it appears.**
   goes to the next plot. That's plot 1 if the whole steps divide evenly.
 - The step belongs to the plan, and New field keeps it. The example has KSh 1, and so does a plan
   that was saved before there were steps. A file with any other step is refused.
-- The draft gives the step under "What was assumed", unless it's KSh 1.
+- The draft gives the step under "What was assumed", unless it's KSh 1. It also says which plot pays
+  what's left, if any does.
+- Proved (`rules/costs`, `layout/draft`, `layout/schedule`): no two shares in the plot list differ
+  by more than the plan's step, and the larger come first. If the total is a whole number of steps,
+  so is every share, and otherwise all but one are. Grouping the shares, as for "Plots 1 to 18
+  pay…", leaves out no plot and gives each its own share.
+- Only tested: choosing and saving the step, and writing the shares on the page, in the draft and in
+  the spreadsheet.
 
 **Drawing a road again along one that's already there adds no metres to the bill.**
 
@@ -201,8 +207,11 @@ dragging, the saving, and all that's drawn or printed are only tested.
   - A new field is asked about once its corners are entered, and cancelling goes back to them.
   - Proved (`app`): the function that those three use to replace a plan is only called after the
     one that asks has said yes. The question itself, and the saving, are only tested.
-- **A picked plot's labels keep off the plots' numbers,** where there's room. So do a failed plot's
-  lengths.
+- **A picked plot's labels keep off the plots' numbers,** where there's room. This is only tested.
+  - A length is written over its own side if that clears the numbers. Otherwise a label moves up to
+    about 70 pixels, with a line back, but not under a handle or out into the map's margin. If
+    there's no such place, as on a phone until you zoom in, it covers the number.
+  - A failed plot's lengths only slide across their sides.
 - **Spare plots keep their shares.** When more plots count than there are members, the Costs tab and
   the draft give the sum of the spares' shares, which the cooperative carries until they're sold.
   For this sum, the spares are the highest numbers.
