@@ -37,6 +37,14 @@ move what's picked, or else pan a map that's zoomed in.
 
 ## The rules that it keeps
 
+The proofs cover what's decided from the page's measurements, and the sums. They don't show that a
+measurement is right, that any plot is found, or that the page never stops with an error. The
+measuring, the slicing, the dragging, the saving, and all that's drawn or printed are only tested.
+
+**One fault is known, which breaks the rules on frontage and on tails.** A plot can keep a tail
+that's a millimetre or two wide, and count on the frontage that it gives. It's likeliest where one
+road carries straight on from another. REVIEWS.md has the cases.
+
 **Plots, roads, reserved land and leftovers add up to the field without overlapping.**
 
 - Proved (`rules/ground`, `layout/layout`): the ground is held as pieces that are only ever cut in
@@ -62,13 +70,12 @@ move what's picked, or else pan a map that's zoomed in.
   entrance, and each road that has such a chain counts as connected. Putting that into the page's
   warnings and labels is only tested, as is the reason that's given for a failed plot.
 - Proved (`layout/site`, `layout/stretches`, `layout/layout`): a parcel's area, frontages, house,
-  tail and pinch are measured on its own land, and judged by the plan's standards. Each road that's
-  paved is one of the plan's, at its width, and every way in starts at the plan's entrance.
-- Only tested: the measuring itself, which the claims share with the code. That's how long a
-  frontage is, what's paved and that no road is left out, which roads join each other or the
-  entrance, and whether a house fits. On generated plans, each frontage and way in is paced out
-  again without that code, and each house is measured against its plot. A cart 2.4 m across is
-  driven to each connected road, and from each house to its kerb.
+  tail and pinch are measured on its own land, and judged by the plan's standards. Only the plan's
+  own roads give frontage, and every way in starts at the plan's entrance.
+- Only tested: how long a frontage is, that each road is paved where it's drawn and at its width,
+  which roads join each other or the entrance, and whether a house fits. On generated plans, each
+  frontage and way in is paced out again by separate code, and each house is measured against its
+  plot. A cart 2.4 m across is driven to each connected road, and from each house to its kerb.
 
 **No plot that counts owes any of its area or frontage to a tail.**
 
@@ -77,8 +84,8 @@ move what's picked, or else pan a map that's zoomed in.
 - The ribbon is left out, and the boundary slides on to make up the area, if the row has the land.
   The ribbon is left over, unless another plot can take it without having a tail. A row that needed
   the ribbon to make up its last plot has one plot fewer.
-- The check errs on the careful side. Land is wide enough where a 2 m square can be laid on it, and
-  a piece that no square covers is a tail if it's 10 m round or more. So:
+- Apart from the known fault, the check errs on the careful side. Land is wide enough where a 2 m
+  square can be laid on it. A piece that no square covers is a tail if it's 10 m round or more. So:
   - A strip can be a tail once its length and width add up to 5 m. That's from just over 3 m long.
   - A corner that's sharper than 26.3° is cut off where it's 2 m wide. By the rule alone, that would
     be 22.6°.
@@ -129,7 +136,7 @@ move what's picked, or else pan a map that's zoomed in.
   and none is negative. Each line of the bill is the plan's own price times its quantity. Fees are
   for the plots that count, and the metres and the culverts are measured on the draft's own roads.
 - Proved (`layout/schedule`): there's a sum for the spares exactly when more plots count than there
-  are members, and it's what the members' own shares, on the lowest numbers, leave of the total.
+  are members, and it's the total less the shares of the members' own plots.
 - Only tested: measuring those metres and culverts. On generated plans, both are counted again.
 
 **No plot pays over one step more than another, and none pays more than a plot with a lower
@@ -176,10 +183,10 @@ follow its whole outline to within 5 cm, in the map's metres.
 - The field's corners are C1, C2 and so on. The rest are B1, B2 and so on, as first met going
   through the plots by number, and then the water point.
 - Proved (`survey/beacons`, `survey/beacon_list`): no two beacons have the same name, or the same
-  place on the map. Each corner of a plot or of the water point is a listed beacon, with that name
-  and that place. The table of beacons has a row for each, with its name and its own place's
-  coordinates, and the plots that are found for it are just those that have it as a corner.
-- Only tested: the order of the names, turning a place into coordinates, and writing the rows out.
+  place on the map. Each beacon that's given for a plot or for the water point is in the table of
+  beacons, with the same name and place.
+- Only tested: that every corner gets a beacon, and in the right place. So are the order of the
+  names, turning a place into coordinates, and the plot numbers that are written beside each beacon.
 
 **A field corner that hasn't been moved is printed within 2 cm of where it was entered.**
 
@@ -189,9 +196,6 @@ follow its whole outline to within 5 cm, in the map's metres.
 - The map and its typed positions are in the map's own metres. The example is printed in those, and
   so is a plan that was saved before there were beacons.
 - Only tested: all of this. Generated fields are entered in each of the three ways, and read back.
-
-The proofs are about calls that return, and don't say that any plot is found. The slicing, the
-dragging, the saving, and all that's drawn or printed are only tested.
 
 ## What the owner decided
 
@@ -205,8 +209,8 @@ dragging, the saving, and all that's drawn or printed are only tested.
   saving, or cancel. A file that's refused asks nothing. Undo brings the plan back until the page is
   closed. **A browser that's killed may lose its last minute of changes.**
   - A new field is asked about once its corners are entered, and cancelling goes back to them.
-  - Proved (`app`): the function that those three use to replace a plan is only called after the
-    one that asks has said yes. The question itself, and the saving, are only tested.
+  - Proved (`app`): the step that replaces a plan always waits for a go-ahead. Only tested: that
+    those three use that step, that the question is shown, that Cancel stops it, and the saving.
 - **A picked plot's labels keep off the plots' numbers,** where there's room. This is only tested.
   - A length is written over its own side if that clears the numbers. Otherwise a label moves up to
     about 70 pixels, with a line back, but not under a handle or out into the map's margin. If
