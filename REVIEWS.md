@@ -73,3 +73,69 @@ README.md's own question, on who pays the odd shillings, is still open.
   Areas and shares added up. Plots kept in the field and off the bank, houses kept their setback,
   and beacons followed the land to 5 cm. Some 120,000 plans were searched for tails, and none
   caused a panic.
+
+## 2027-01-09, a second review, of 1a92c24
+
+Two more bugs were found. The code hasn't changed, so the bug above still stands. The field and the
+standards are as above, unless a case says otherwise. Each bug and question was seen on the built
+page. The generated plans were run through a native build of the same code.
+
+### Bug: a replaced plan is lost after 200 changes, though the page is still open
+
+**Input.** Have a plan of your own, with a road. Press **New field**, enter (0,0), (300,0),
+(300,200), (0,200), and choose **Go on without saving**. On the Field tab, press **Add a water
+point**. Move it with the arrow keys, 100 m east, 50 m north and 49 m west. Then Undo all the way.
+
+**The right answer.** The first plan comes back. README.md says, as the owner's decision, that "Undo
+brings the plan back until the page is closed". The dialog gives that same limit, and no other.
+
+**What it did.** Undo is greyed out after 200 steps, at the new, empty field. The first plan's
+corners and road are gone for good, and nothing warned of it. With one key press fewer, they come
+back. Each press is a step, as is each drag or typed value, so an ordinary sitting can get there.
+
+### Bug: roads that are drawn to the same corner settle apart, and one is cut off
+
+**Input.** Make a new field of (0,0), (75,3), (150,0), (150,100), (0,100), and leave the entrance
+where it's put. With the Road tool, drag from C1 to C2. With it again, drag from C2 to C3.
+
+**The right answer.** The roads join, and about 10 plots count. Both were drawn along a side to the
+same spot, and README.md says that a settling road's ends "slide along whatever they meet".
+
+**What it did.** Road A ends at (74.82,7.49), and Road B starts at (75.18,7.49). The page says "Road
+B isn't connected to the entrance", 5 plots count, and the cost per plot is about double. The map
+shows no gap, since it's under 2 pixels wide. Dragging B's start onto A's end joins them, and gives
+10 plots.
+
+It happened at all 220 inward bends that were tried, with C2 from 1 m to 20 m in, and at none of the
+231 that were straight or outward. In the example, roads from C8 to C7 and C7 to C6 end 1.6 m apart.
+
+### For the owner to decide
+
+1. **Should a price that's refused hold up the draft?** With the land at 9,000,000, type
+   "12,500,000/=" as its price, and go straight to **See the draft**. The draft has 9,000,000, and
+   every share from that, with no notice. Back on the Costs tab, what was typed is gone.
+2. **Should the corners keep the names that they're entered with?** Enter "C3 0,0", "C4 150,0",
+   "C1 150,100" and "C2 0,100". The draft calls them C1 to C4 in that order, so its C1 is the
+   committee's C3. A list that's numbered, as in "1 0 0", is refused.
+3. **May a spike that's too short to be a tail make up a plot's frontage?** Put the entrance at
+   (0,12), with Road A to (64,54) and Road B on to (85,61). Plot 12 counts with just 10.0 m, of
+   which about 1.5 m is a spike under 0.5 m wide. README.md's rule on tails allows it.
+4. **Is a minute too long for fitting to find nothing?** Take a field of 700 m by 800 m, a road up
+   its west side and four across it, 200 m apart. With 250 members, plots of 4,047 m², a least
+   frontage of 30 m and a greatest depth of 100 m, it took 37 s. A field with 100 corners and a
+   winding stream took 60 s. The button shows only that it's busy.
+
+### What was tried, and held
+
+- **Printing, to A4 PDFs:** the example from the draft and from the map, in dark mode and with the
+  surveyor's sheets, and a field with 100 corners. Nothing was cut off on the pages that were read.
+- **Entering things:** GPS corners through to the beacon list, a list pasted from a spreadsheet,
+  decimal commas, and a value that's typed and left without Enter. On a phone: taps, a drag, and a
+  second finger during a drag.
+- **Roads as the mouse leaves them,** with snapping and settling, on over 25,000 generated plans.
+  None caused a panic. Of 5,000 that were turned, shifted by up to 3 km and had their corners
+  reversed, none changed its count of plots, its connected roads, its metres or its culverts.
+- **Picking every plot and failed plot** of 250 plans on the page, 4,306 in all, and opening their
+  surveyor's sheets. There was no error, and the counts of plots matched a native build's.
+- **Fitting, against trying each area** from 300 to 695 m² in fives, on 300 plans. It once found
+  nothing where one area would do, which README.md allows. Otherwise it was within 5% of the best.
