@@ -43,6 +43,12 @@ test "a gap of 2 m or more isn't" (extra: u8, degrees: u8) {
   }
 }
 
+test "a hairline that's too short to be a tail is still no way round" (thinness: u8) {
+  hairline = block(0, -0.0001 * F64(1 + thinness % 30), 23, 0)
+  land = Region { parts: block(0, 0, 10, 10).parts + hairline.parts + block(13, 0, 23, 10).parts }
+  expect find_pockets(land).size == 1
+}
+
 test "land behind a gap is a pocket only if the cart could stand in it" (degrees: u8) {
   expect pockets_of(with_room(0.5, 2), degrees).size == 1
   expect pockets_of(with_room(0.5, 1.99), degrees) == []

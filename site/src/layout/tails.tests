@@ -1,5 +1,6 @@
 import math { pi }
 import ../geometry/point { point }
+import ../geometry/polygon { Polygon }
 import ../helpers { points }
 
 // The area of each tail, to a tenth of a square metre, once the land has been turned some degrees.
@@ -77,6 +78,55 @@ test "a strip that goes in steps is a tail, though no two of its sides are oppos
 test "each tail is found, and the land between them is kept" {
   both = with_arm([(25, 0), (25, 1), (15, 1), (15, 20), (35, 20), (35, 21.5), (15, 21.5)])
   expect tails_of(both) == [10.0, 30.0]
+}
+
+// The tails of a plot of 15 m by 30 m, with some more convex parts, once it's been turned.
+fn tails_with(parts: [List<(F64, F64)>], degrees: u8) -> List<Region> {
+  east = point(F64(degrees).to_radians().cos(), F64(degrees).to_radians().sin())
+  all = [box(0, 0, 15, 30)] + parts
+  turned = all.map(part => points(part).map(spot => east * spot.x + east.turned_left() * spot.y))
+  find_tails(Region { parts: turned.map(corners => Polygon(corners)) })
+}
+
+fn box(west: F64, south: F64, east: F64, north: F64) -> List<(F64, F64)> {
+  [(west, south), (east, south), (east, north), (west, north)]
+}
+
+// From 5 mm down to a fiftieth of a millimetre.
+fn hair_width(thinness: u8) -> F64 { 0.005 / (1.0 + F64(thinness % 16).pow(2.0)) }
+
+// Each sticks out of the plot by some length, and is cut into parts in a different way.
+fn hairlines(width: F64, length: F64) -> List<List<List<(F64, F64)>>> {
+  (middle, end) = (15.0 + length / 2.0, 15.0 + length)
+  [
+    [box(15, 0, end, width)],
+    [box(0, -width, end, 0)],
+    [box(15, 0, middle, width), box(middle, 0, end, width)],
+    [box(15, 0, end, width), box(15, width, end, 2.0 * width)],
+    [box(15, 0, middle, width), box(middle - width, width, middle, length / 2.0)],
+    [box(15, 0, middle, 0.01), box(middle, 0, end, width)],
+    [[(0, 0), (0, -4.0 * width), (end, 0)]],
+  ]
+}
+
+test "a hairline is a tail once it's 5 m long, however thin it is and however it's cut up" (
+  thinness: u8,
+  extra: u8,
+  degrees: u8,
+) {
+  for parts in hairlines(hair_width(thinness), 5.02 + F64(extra) / 10.0) {
+    expect tails_with(parts, degrees).size == 1
+  }
+
+  for parts in hairlines(hair_width(thinness), 4.95 - F64(extra) / 60.0) {
+    expect tails_with(parts, degrees).is_empty()
+  }
+}
+
+test "a hairline that lies along a side, or in a seam, is no tail" (thinness: u8, degrees: u8) {
+  edge = 15.0 + hair_width(thinness)
+  expect tails_with([box(15, 0, edge, 30)], degrees).is_empty()
+  expect tails_with([box(15, 0, edge, 30), box(edge, 0, 20, 30)], degrees).is_empty()
 }
 
 expect tails_of([(0, 0), (300, 0), (300, 1.5), (0, 1.5)]) == [450.0]
