@@ -41,10 +41,6 @@ The proofs cover what's decided from the page's measurements, and the sums. They
 measurement is right, that any plot is found, or that the page never stops with an error. The
 measuring, the slicing, the dragging, the saving, and all that's drawn or printed are only tested.
 
-**One fault is known, which breaks the rules on frontage and on tails.** A plot can keep a tail
-that's a millimetre or two wide, and count on the frontage that it gives. It's likeliest where one
-road carries straight on from another. REVIEWS.md has the cases.
-
 **Plots, roads, reserved land and leftovers add up to the field without overlapping.**
 
 - Proved (`rules/ground`, `layout/layout`): the ground is held as pieces that are only ever cut in
@@ -77,15 +73,15 @@ road carries straight on from another. REVIEWS.md has the cases.
   frontage and way in is paced out again by separate code, and each house is measured against its
   plot. A cart 2.4 m across is driven to each connected road, and from each house to its kerb.
 
-**No plot that counts owes any of its area or frontage to a tail.**
+**No plot that counts owes any area, frontage or beacon to a tail, however thin.**
 
 - A *tail* is a part of a plot that's under 2 m wide for more than 5 m of its length. It may be
   straight, bent or tapering, or a strip between two wider parts. An L with wide arms is fine.
 - The ribbon is left out, and the boundary slides on to make up the area, if the row has the land.
   The ribbon is left over, unless another plot can take it without having a tail. A row that needed
   the ribbon to make up its last plot has one plot fewer.
-- Apart from the known fault, the check errs on the careful side. Land is wide enough where a 2 m
-  square can be laid on it. A piece that no square covers is a tail if it's 10 m round or more. So:
+- The check errs on the careful side. Land is wide enough where a 2 m square can be laid on it. A
+  piece that no square covers is a tail if it's 10 m round or more. So:
   - A strip can be a tail once its length and width add up to 5 m. That's from just over 3 m long.
   - A corner that's sharper than 26.3° is cut off where it's 2 m wide. By the rule alone, that would
     be 22.6°.
@@ -94,7 +90,8 @@ road carries straight on from another. REVIEWS.md has the cases.
 - Proved (`rules/allotment`, `layout/layout`): each parcel's own land is searched for a tail, and
   one in which a tail was found never counts.
 - Only tested: finding the tails, and sliding on. On generated fields and streets, each plot's width
-  is measured every 10 cm round its outline.
+  is measured every 10 cm round its outline. Where roads are drawn in pieces, its land and its
+  beacons are searched for hairlines too. Hairlines of known sizes are tried, down to 0.02 mm wide.
 
 **Every plot that counts is one piece that its owner can get round.**
 
@@ -263,9 +260,9 @@ follow its whole outline to within 5 cm, in the map's metres.
   beacon. Otherwise a chain of corners could pull an outline more than 5 cm out.
 - Two corners also share if rounding to the centimetre would list them under 2 cm apart.
 - A gentle curve keeps enough corners for its outline to be within 2 cm of straight between them.
-- A sliver that sticks out of a plot is followed to its tip and back, so a ring can come to a beacon
-  twice. A crack that's under 2 mm wide isn't part of an outline. A separate piece of the water
-  point gets no beacons if it's as thin as that, or if its corners would all share one.
+- A sliver that's too short to be a tail is followed to its tip and back, so a ring can come to a
+  beacon twice. A crack that's under 2 mm wide isn't part of an outline. A separate piece of the
+  water point gets no beacons if it's as thin as that, or if its corners would all share one.
 - A water point that's cut in pieces has a ring for each. Pieces, and then rings that are left out,
   go in order from the south.
 - A plot is listed for the corners of a ring that it leaves out. The water point is never listed.
@@ -313,6 +310,7 @@ the rules on generated plans, most of which come from `odd_plans.tests`:
 | `driving` | that a cart can get to each connected road, and to each house |
 | `charges` | the metres of road and the culverts |
 | `ribbons` | that no street plan gives a plot a tail |
+| `hairline_tails` | that no road that's drawn in pieces does either, however thin the tail |
 | `halves` | that no side road or water point leaves a plot pinched |
 | `road_widths` | that a road has the width that's stated |
 | `false_alarms` | that a road which is called narrow is |

@@ -136,7 +136,7 @@ test "a seam inside a plot gets no beacons" {
   }
 }
 
-test "a sliver that's under a millimetre wide is followed to its tip" {
+test "a plot beside a sliver that's under a millimetre wide can be pegged out" {
   check_beacons(ragged_plan(each(13355, 2167317878)))
 }
 

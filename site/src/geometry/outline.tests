@@ -50,3 +50,9 @@ test "a spike is followed to its tip, however thin it is" {
     else panic("it's in one piece")
   expect traced.corners.size == 5 and traced.corners.any(corner => corner.x.is_near(13, 1e-9))
 }
+
+test "so is a sliver that's under a millimetre wide, and has a loop of its own" {
+  [traced] = rings_of(joined([block(0, 0, 10, 10), block(10, 5, 14, 5.0007)]), 0.02)
+    else panic("it's in one piece")
+  expect traced.corners.any(corner => corner.x.is_near(14, 1e-9))
+}

@@ -79,18 +79,26 @@ pub fn Region.minus(take self, parts: [Polygon]) -> Region {
 }
 
 // Cutting can leave a part that's too thin to have an inside and an outside edge.
-pub fn Region.solid_parts(self) -> List<Polygon> {
-  @parts.filter(part => part.area() > part.bounds.size().length() * touching / 4.0)
+pub fn is_solid(part: Polygon) -> Bool {
+  part.area() > part.bounds.size().length() * touching / 4.0
 }
 
+pub fn Region.solid_parts(self) -> List<Polygon> { @parts.filter(is_solid) }
+
 // The separate pieces of land. Parts that only meet at a corner are separate.
-pub fn Region.patches(self) -> List<Region> {
-  var waiting = @solid_parts(), patches = List<Region>()
+pub fn Region.patches(self) -> List<Region> { grouped(@solid_parts(), are_joined) }
+
+// Gathers parts into pieces, each of which is one chain of links.
+pub fn grouped(
+  take parts: List<Polygon>,
+  are_linked: fn(Polygon, Polygon) -> Bool,
+) -> List<Region> {
+  var waiting = parts, patches = List<Region>()
   while waiting.pop() is some(first) {
     var patch: List<Polygon> = [first], next = 0
     while next < patch.size {
       for i in reverse 0..waiting.size {
-        if are_joined(patch[next], waiting[i]) { patch.push(waiting.remove(i)) }
+        if are_linked(patch[next], waiting[i]) { patch.push(waiting.remove(i)) }
       }
 
       next += 1
@@ -102,7 +110,7 @@ pub fn Region.patches(self) -> List<Region> {
   patches
 }
 
-fn are_joined(a: Polygon, b: Polygon) -> Bool {
+pub fn are_joined(a: Polygon, b: Polygon) -> Bool {
   if not a.bounds.is_within(touching, b.bounds) { return false }
   others = b.edges()
   a.edges().any(edge => others.any(other => shared_span(edge, other) is not none))

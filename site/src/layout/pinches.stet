@@ -14,7 +14,7 @@ pub const cart_width = 2
 const give = 0.0001
 
 // Edges that are closer than this meet at a corner. No land is joined by so small a gap.
-const corner_gap = 0.001
+const corner_gap = 0.00002
 
 // Land is parted by a cut of this width, which is too wide for the pieces to seem to touch.
 const kerf = 0.01

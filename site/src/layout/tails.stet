@@ -3,8 +3,9 @@
 // Land is wide enough wherever a 2 m square can be laid on it. A piece that no square covers is
 // taken for a tail if it's 10 m round or more, as any that's over 5 m long is, however it bends.
 import ../geometry/footprint { Footprint }
+import ../geometry/hairlines { length_round, pieces_of }
 import ../geometry/point { Point }
-import ../geometry/region { Region }
+import ../geometry/region { Region, is_solid, touching }
 import ../geometry/segment { Segment }
 
 pub const tail_width = 2
@@ -22,12 +23,14 @@ const most_headings = 4
 // The square is tried along the sides that a thin piece lies against, starting with the longest.
 pub fn find_tails(land: Region) -> List<Region> {
   sides = land.sides().sorted_by(side => -side.length())
-  if not sides.any(side => sides.any(other => may_pinch(side, other))) { return [] }
+  is_plain =
+    land.parts.all(is_solid) and not sides.any(side => sides.any(other => may_pinch(side, other)))
+  if is_plain { return [] }
   solid = Region { parts: land.solid_parts() }
 
   // The sides can be a millimetre inside these, which would leave slivers that no square covers.
   edges = land.outer_edges()
-  var tails: List<Region> = [solid], tried = List<Point>()
+  var tails: List<Region> = [land], tried = List<Point>()
   for side in sides {
     if tried.size == most_headings { break }
     heading = side.direction()
@@ -36,7 +39,7 @@ pub fn find_tails(land: Region) -> List<Region> {
     tried.push(heading)
     square = Footprint { heading, width: F64(tail_width) - give, depth: F64(tail_width) - give }
     places = square.places(solid, edges)
-    tails = tails.flat_map(tail => uncovered(tail, square, places).patches()).filter(is_long)
+    tails = tails.flat_map(tail => pieces_of(uncovered(tail, square, places))).filter(is_long)
   }
 
   tails
@@ -50,13 +53,24 @@ fn may_pinch(side: Segment, other: Segment) -> Bool {
     and side.gap_to(other).length() < 1.5 * F64(tail_width)
 }
 
-// The land that a square doesn't cover from any of its places.
+// The land that a square doesn't cover from any of its places. A hairline along a side is outside
+// the edges that hold the square in, so it only has to be touched.
 fn uncovered(land: Region, square: Footprint, places: Region) -> Region {
+  bare = outside_sweep(land, square, places)
+  hairlines = Region { parts: bare.parts.filter(part => not is_solid(part)) }
+  larger = Footprint {
+    ..square,
+    width: square.width + 2.0 * touching,
+    depth: square.depth + 2.0 * touching,
+  }
+
+  Region { parts: bare.solid_parts() + outside_sweep(hairlines, larger, places).parts }
+}
+
+fn outside_sweep(land: Region, square: Footprint, places: Region) -> Region {
   var bare = land
   for place in places.parts { bare = bare.without(square.swept_over(place.corners)) }
   bare
 }
 
-fn is_long(piece: Region) -> Bool {
-  piece.sides().sum(side => side.length()) > 2.0 * F64(tail_length) - waver
-}
+fn is_long(piece: Region) -> Bool { length_round(piece) > 2.0 * F64(tail_length) - waver }
