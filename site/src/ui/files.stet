@@ -43,5 +43,5 @@ pub action open_example() {
 pub fn switch_to(plan: Plan) {
   pointing.escape()
   pointing.zoom(0)
-  planner.commit(plan)
+  planner.replace_with(plan)
 }

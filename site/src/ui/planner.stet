@@ -1,8 +1,8 @@
 // The plan that's being worked on. It's saved in the browser after each change.
 import storage
-import extra/undo
 import widgets/toasts
 import ../editing/edits { Part, Refusal }
+import ../editing/history { History }
 import ../layout/draft { Draft }
 import ../plan/plan { Plan }
 import ../plan/sample { sample_plan }
@@ -10,8 +10,10 @@ import ../survey/beacons { Beacons }
 
 pub type Choice = part(Part) | parcel(id: Int)
 
+const max_ordinary_steps = 200
+
 live saved = storage.slot("plan", sample_plan(), on.outside_change: start_afresh())
-var history = undo.History<Plan>.new(max_steps: 200)
+var history = History<Plan>.new(max_ordinary_steps)
 
 // The plan as it would be, if the drag that's under way ended now.
 var preview: Plan? = none
@@ -50,9 +52,15 @@ pub fn commit(plan: Plan) -> ignorable Bool {
   @preview = none
   if plan == @settled { return true }
   if catch_up() { return false }
-  @history.record(copy @settled)
+  @history.record(@settled)
   save(plan)
   true
+}
+
+// Undo keeps the plan that's replaced. It needn't keep the example, which the File menu has.
+pub fn replace_with(plan: Plan) {
+  if not @is_example { @history.keep_current() }
+  commit(plan)
 }
 
 pub fn remove(part: Part) {
@@ -103,7 +111,7 @@ fn catch_up() -> Bool {
 
 // Another tab has changed the plan, and Undo mustn't wipe out its work.
 fn start_afresh() {
-  @history.clear()
+  @history = History<Plan>.new(max_ordinary_steps)
   (@chosen, @preview) = (none, none)
   @version += 1
 }
