@@ -194,6 +194,17 @@ follow its whole outline to within 5 cm, in the map's metres.
   so is a plan that was saved before there were beacons.
 - Only tested: all of this. Generated fields are entered in each of the three ways, and read back.
 
+**Undo can bring back a replaced plan until the page is closed, or another tab changes the plan.**
+
+- It comes back as it was when it was replaced, however many changes follow. Of the ordinary
+  changes, the last 200 are remembered. The unchanged example counts as one of those, since **File**
+  can always bring it back.
+- A change gives up Redo. If that would lose a replaced plan, Undo takes the change back and then
+  passes through that plan, before it goes on to older changes.
+- Proved (`editing/history`): no change, Undo or Redo loses or alters a version that's marked to be
+  kept, and after a change they're all where Undo goes. Only tested: that each replaced plan is
+  marked, and that it's only another tab's change that clears the history.
+
 ## What the owner decided
 
 - **A road may run along the stream, with a warning.** For each crossing of the stream, it's allowed
@@ -203,8 +214,8 @@ follow its whole outline to within 5 cm, in the map's metres.
   keeps its land, its frontage and its cost. This is only tested.
 - **The page asks before it replaces a plan.** Before New field, Open or Go back to the example
   replaces anything but the unchanged example, you can save it to a file and go on, go on without
-  saving, or cancel. A file that's refused asks nothing. Undo brings the plan back until the page is
-  closed. **A browser that's killed may lose its last minute of changes.**
+  saving, or cancel. A file that's refused asks nothing. **A browser that's killed may lose its last
+  minute of changes.**
   - A new field is asked about once its corners are entered, and cancelling goes back to them.
   - Proved (`app`): the step that replaces a plan always waits for a go-ahead. Only tested: that
     those three use that step, that the question is shown, that Cancel stops it, and the saving.
@@ -318,12 +329,13 @@ the rules on generated plans, most of which come from `odd_plans.tests`:
 | `road_ends` | roads that end near a side or a corner |
 | `pegging` | that each plot's beacons follow its outline, and are named in order |
 
-The page uses Stet's look, data_table, gestures, undo, uploads, icons and widgets. It leaves these:
+The page uses Stet's look, data_table, gestures, uploads, icons and widgets. It leaves these:
 
 - **zoomable**, apart from its buttons. It's for a picture with edges, and here a corner can be
   dragged anywhere, so the map uses gestures, as that guide advises.
 - **combobox**, for the lists to pick from. They're short or in numbered order, so a plain select,
   which jumps to what's typed, is enough.
+- **undo**, which forgets its oldest step even if that's a replaced plan.
 - **panes**, since the sidebar has nothing that gains from being wider.
 - **data_table's grid**, since the corners need only two fields to a row. The land account and the
   bill are short lists of sums, and not tables.

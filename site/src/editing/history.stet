@@ -35,6 +35,10 @@ pub fn History.record<T: Copy>(edit self, take before: T) {
   claim identical(kept(@past), kept(timeline(old self, before)))
 
   @past.push(Version { value: before, is_kept: @is_current_kept })
+
+  // Redo is given up, so any kept versions that were ahead are put where Undo passes through them.
+  ahead = @future.filter(it => it.is_kept)
+  if not ahead.is_empty() { @past += ahead + [Version { value: before, is_kept: false }] }
   (@is_current_kept, @future) = (false, [])
   forget_oldest(edit @past, @max_ordinary)
 }
@@ -42,7 +46,9 @@ pub fn History.record<T: Copy>(edit self, take before: T) {
 fn forget_oldest<T>(edit past: List<Version<T>>, max_ordinary: Size) {
   claim identical(kept(past), kept(old past))
 
-  if past.size > max_ordinary { _ = past.remove(0) }
+  while past.count(it => not it.is_kept) > max_ordinary {
+    _ = past.remove(past.find_where(it => not it.is_kept) else panic("they've been counted"))
+  }
 }
 
 // Returns false if there's nothing to undo.

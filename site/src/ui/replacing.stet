@@ -29,7 +29,8 @@ pub view Question() {
     >
       <h2>"Replace this plan?"</h2>
       <p>
-        "Unless you save it to a file, only Undo can bring it back, and only until you close this page."
+        "Unless you save it to a file, only Undo can bring it back, and only until you close this "
+        "page, or change the plan in another tab."
       </p>
       <footer>
         <button autofocus on.click={@answer = :cancel}>"Cancel"</button>
