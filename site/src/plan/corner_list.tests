@@ -33,3 +33,23 @@ expect problem_with("") == "A field needs at least three corners."
 test "no list makes the reader panic" (pairs: List<(F64, F64)>, notation: Notation) {
   _ = problem_with(pairs.map(((a, b)) => "{a} {b}").join("\n"), notation)
 }
+
+// The first line is given, and the field's other three corners follow.
+fn southern_list(first_line: Str) -> Text {
+  "{first_line}\nS 1.47000 36.95135\nS 1.46950 36.95135\nS 1.46910 36.95000"
+}
+
+test "S is south, just as a minus sign is" {
+  first_line = each(
+    "S 1.47000 36.95000",
+    "1.47000° S, 36.95000° E",
+    "south 1.47000 east 36.95000",
+    "E -1.47000 36.95000",
+  )
+
+  list = read_corners(southern_list(first_line), :gps)
+  expect list == read_corners(southern_list("-1.47000 36.95000").replace("S ", "-"), :gps)
+  expect list.corners == points([(0, 0), (150.23, 0), (150.23, 55.29), (0, 99.52)])
+}
+
+expect problem_with(southern_list("N -1.47000 36.95000"), :gps).starts_with("Line 1 ")

@@ -96,3 +96,13 @@ test "a corner's degrees aren't cut short, even on a phone" {
   tab.resize(each(360, 703, 1280), 800)
   expect not tab.overflows_horizontally(css(".corners tr:first-child td:nth-child(3)"))
 }
+
+test "a field that's entered as south of the equator is printed there" {
+  tab = open_plan(high_street(50))
+  make_field(
+    tab,
+    "GPS latitude, then longitude",
+    "S 1.47000 36.95000\nS 1.47000 36.95135\nS 1.46950 36.95135\nS 1.46910 36.95000",
+  )
+  expect corners(tab)[1] == "C1 -1.4700000 36.9500000 150.2 m"
+}
