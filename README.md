@@ -192,7 +192,14 @@ follow its whole outline to within 5 cm, in the map's metres.
   doesn't shift the others.
 - The map and its typed positions are in the map's own metres. The example is printed in those, and
   so is a plan that was saved before there were beacons.
+- In a GPS list, N or S before or after the latitude gives its direction, and so does E or W before
+  or after the longitude. They may be in either case or spelled out, and need no space, so
+  "S 1.47 36.95" and "1.47°s, 36.95 east" are both "-1.47 36.95". A number that has both a direction
+  and a minus sign, or two directions, is refused with its line's number.
+- Any other word at the start of a line is a corner's name, as E is in "E -1.47 36.95". In a list in
+  metres, so are N and S.
 - Only tested: all of this. Generated fields are entered in each of the three ways, and read back.
+  GPS corners are written with every kind of direction, in each hemisphere.
 
 **Undo can bring back a replaced plan until the page is closed, or another tab changes the plan.**
 
