@@ -145,6 +145,20 @@ test "a road that's drawn along a new field's side settles inside it" {
   expect text_of(tab, "#map .road-name") == "Road A" and text_of(tab, "aside .warnings li") == ""
 }
 
+test "two roads that are drawn to an inward corner join, and one Undo takes back the second drag" {
+  corners = points([(0, 0), (75, 3), (150, 0), (150, 100), (0, 100)])
+  tab = open_plan(Plan { corners, entrance: point(37.5, 1.5) })
+  tab.click("Road")
+  drag(tab, (0, 0), (75, 3))
+  with_one_road = saved_plan(tab)
+  tab.click("Road")
+  drag(tab, (75, 3), (150, 0))
+  expect text_of(tab, "#map .road-name") == "Road A | Road B" and plots_drawn(tab) >= 10
+  expect text_of(tab, "aside .warnings li") == ""
+  tab.click("Undo")
+  expect saved_plan(tab) == with_one_road
+}
+
 test "a road doesn't settle if Alt is held, or if it's typed or nudged into place" {
   tab = open_plan(Plan { ..strip(road_north: 20), entrance: point(0, 2) })
   tab.key_down("alt")
