@@ -126,6 +126,20 @@ measuring, the slicing, the dragging, the saving, and all that's drawn or printe
   where the right width is known, and at every centimetre within a metre of a side. The proofs above
   take the roads' full-width parts as given.
 
+**Roads that are drawn along two sides to their shared corner join, wherever both have room to
+settle.**
+
+- If settling leaves them apart, either or both are lengthened along their own lines, as part of the
+  same drag. Their centre lines meet in a bend, or else one runs just onto the other. Neither is
+  made narrow or taken out of the field for this. If that leaves no way, as at the tip of a thin
+  notch that's close to the far side, they stay apart and the page warns that one is cut off.
+- A road is at the corner if it comes within half its width of being abreast of it, or within
+  snapping distance if that's more. One that stops further back is left as it is.
+- In a corner that's sharper than 30°, the roads join where they cross. Each is narrow from about
+  there to the tip, as it would be by itself.
+- Only tested: all of this. Roads are drawn to generated corners from 31° to 340°, in either order
+  and direction, with unequal widths and at many zooms.
+
 **The plots' cost shares add up to the total to the shilling.**
 
 - Proved (`rules/costs`, `layout/draft`, `layout/schedule`): if any plot counts, the shares in the
@@ -254,6 +268,8 @@ follow its whole outline to within 5 cm, in the map's metres.
 - It settles against one straight side, and only where there's room. Its ends slide along whatever
   they meet, and are rounded toward the side, so that an entrance on that edge connects. Typed
   positions, the arrow keys and saved plans never settle.
+- An end that's let go near a corner of its side stays near it. It doesn't go past an outward corner
+  if that would make it narrow.
 - Two roads join if the centre line of one runs onto the other, and the paving between them is as
   wide as a drive. That's 3 m, of which 0.1 m is let off. The entrance needs as much paved boundary
   beside it. The water point needs 3 m of frontage, or all of its side if that's less.
@@ -334,6 +350,7 @@ the rules on generated plans, most of which come from `odd_plans.tests`:
 | `false_alarms` | that a road which is called narrow is |
 | `narrow_roads` | that no road leads through a gap that's too narrow for it |
 | `road_ends` | roads that end near a side or a corner |
+| `corner_roads` | that roads which are drawn to the same corner join |
 | `pegging` | that each plot's beacons follow its outline, and are named in order |
 
 The page uses Stet's look, data_table, gestures, uploads, icons and widgets. It leaves these:

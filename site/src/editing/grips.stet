@@ -5,6 +5,7 @@ import ../layout/reserves { water_point_square }
 import ../plan/field { nearest_place }
 import ../plan/plan { Plan, to_float, usual_road_width }
 import ./edits { Part, is_tied }
+import ./joining { join_at_corners }
 import ./settling { settled }
 import ./snapping { Magnets }
 
@@ -102,6 +103,7 @@ pub fn drag(edit plan: Plan, grip: Grip, from: Point, to: Point, pixel: F64) {
       start = magnets.catch_spot(from) else from
       line = segment(start, magnets.catch_end(start, to))
       edits.add_road(edit plan, settled(plan.corners, magnets, line, to_float(usual_road_width)))
+      join_at_corners(edit plan, plan.roads.size - 1, reach)
     }
     :new_stream => edits.set_stream(edit plan, [from, to])
     :new_water_point => plan.water_point = nearest_place(to)
@@ -137,4 +139,5 @@ fn shift_road(edit plan: Plan, index: Size, shift: Point, reach: F64) {
 fn drop_road(edit plan: Plan, index: Size, line: Segment, reach: F64) {
   width = to_float(plan.roads[index].width)
   edits.move_road(edit plan, index, settled(plan.corners, Magnets(plan, index, reach), line, width))
+  join_at_corners(edit plan, index, reach)
 }

@@ -20,12 +20,17 @@ pub fn settled(corners: Corners, magnets: Magnets, line: Segment, width: F64) ->
       )
       .min_by(each => (-beside(line, each).length().round(), each.leftward(line.middle()).abs()))
     else return line
-  shift = side.direction().turned_left() * (width / 2.0)
-  course = segment(side.from + shift, side.to + shift)
+  course = course_along(side, width)
   segment(
-    settled_end(magnets, course, line.reversed(), width),
-    settled_end(magnets, course, line, width),
+    settled_end(corners, magnets, course, line.reversed(), width),
+    settled_end(corners, magnets, course, line, width),
   )
+}
+
+// The centre line of a road that has settled against a side.
+pub fn course_along(side: Segment, width: F64) -> Segment {
+  shift = side.direction().turned_left() * (width / 2.0)
+  segment(side.from + shift, side.to + shift)
 }
 
 // The part of a side that a line is abreast of.
@@ -48,11 +53,21 @@ fn has_room(corners: Corners, line: Segment, side: Segment, width: F64) -> Bool 
   encloses(corners, beside(line, side).middle() + inward * (width - allowance))
 }
 
-// Where a line's far end goes. It's rounded toward the side, since the slightest gap would part the
-// road from an entrance there.
-fn settled_end(magnets: Magnets, course: Segment, line: Segment, width: F64) -> Point {
+// Where a line's far end goes.
+fn settled_end(
+  corners: Corners,
+  magnets: Magnets,
+  course: Segment,
+  line: Segment,
+  width: F64,
+) -> Point {
   if is_on(course, line.to.to_centimetre()) { return line.to }
-  spot = slid_onto(course, magnets, line, width)
+  rounded_onto(course, slid_onto(corners, course, magnets, line, width))
+}
+
+// A spot on a course is rounded toward the side, since the slightest gap would part the road from
+// an entrance there.
+pub fn rounded_onto(course: Segment, spot: Point) -> Point {
   if is_on(course, spot.to_centimetre()) { return spot }
   spot - course.direction().turned_left() * rounding
 }
@@ -60,7 +75,13 @@ fn settled_end(magnets: Magnets, course: Segment, line: Segment, width: F64) -> 
 fn is_on(course: Segment, spot: Point) -> Bool { -2.0 * rounding < course.leftward(spot) < 1e-6 }
 
 // A line's far end slides along a road or a side that it meets, or else goes straight across.
-fn slid_onto(course: Segment, magnets: Magnets, line: Segment, width: F64) -> Point {
+fn slid_onto(
+  corners: Corners,
+  course: Segment,
+  magnets: Magnets,
+  line: Segment,
+  width: F64,
+) -> Point {
   spot = course.point_at(course.along(line.to))
   half = course.direction().turned_left() * (width / 2.0)
   met = magnets.lines
@@ -81,6 +102,11 @@ fn slid_onto(course: Segment, magnets: Magnets, line: Segment, width: F64) -> Po
     if other.direction().cross(ahead).abs() < steep { continue }
     if other.crossing(segment(spot - probe, spot + probe)) is some(crossing) { return crossing }
   }
+
+  // An end that's just past a slight outward corner stops abreast of it, or it would be narrow.
+  abreast = course.nearest_to(spot)
+  kerb = spot - half + half.unit() * (allowance - 2.0 * rounding)
+  if abreast.distance_to(spot) < magnets.reach and not encloses(corners, kerb) { return abreast }
 
   // An end that was at the entrance or another road's end goes a little past it, to be sure of it.
   is_held = magnets.spots.any(held => held.distance_to(line.to) < slack)

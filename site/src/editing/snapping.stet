@@ -2,6 +2,7 @@
 // jumps to anything that's within `reach` metres of it.
 import ../geometry/point { Point, point }
 import ../geometry/segment { Segment, ring, segment }
+import ../layout/narrows { steep }
 import ../plan/plan { Plan }
 
 pub data Magnets { spots: List<Point>, lines: List<Segment>, reach: F64 }
@@ -43,7 +44,17 @@ pub fn Magnets.catch_end(self, fixed: Point, spot: Point) -> Point {
   // Where a road runs along the line, it's only rounding that decides where the two cross.
   if heading.cross(line.direction()).abs() < 0.01 { return line.nearest_to(aimed) }
   probe = heading * (3.0 * @reach)
-  line.crossing(segment(aimed - probe, aimed + probe)) else line.nearest_to(aimed)
+  crossing = line.crossing(segment(aimed - probe, aimed + probe))
+  if crossing is some(end) and not @leaves_corner(heading, spot, end) { return end }
+  line.nearest_to(aimed)
+}
+
+// Whether a road that's drawn along a side to a corner would end out of that corner's reach.
+fn Magnets.leaves_corner(self, heading: Point, spot: Point, end: Point) -> Bool {
+  @lines
+    .filter(side => heading.cross(side.direction()).abs() < steep)
+    .flat_map(side => [side.from, side.to])
+    .any(corner => corner.distance_to(spot) < @reach <= corner.distance_to(end))
 }
 
 fn Magnets.squared(self, fixed: Point, spot: Point) -> Point? {

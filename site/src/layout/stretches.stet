@@ -285,7 +285,7 @@ fn is_along_a_side(corners: Corners, line: Segment) -> Bool {
     .any(side => side.distance_to(line.from) < slack and side.distance_to(line.to) < slack)
 }
 
-fn is_in_field(corners: Corners, spot: Point) -> Bool {
+pub fn is_in_field(corners: Corners, spot: Point) -> Bool {
   encloses(corners, spot) or field.nearest_side(corners, spot).distance_to(spot) < slack
 }
 
