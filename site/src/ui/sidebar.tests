@@ -1,5 +1,5 @@
 import test_tabs { role, wait }
-import ../helpers { points, road }
+import ../helpers { high_street, points, road }
 import ../page_helpers { edges_of, enter, open_plan, plots_drawn, saved_plan, simple_plan, text_of }
 import ../plan/plan { Plan, Standards }
 
@@ -25,6 +25,17 @@ test "each standard is saved as itself, and the plots are cut to it" {
 
   expect text_of(tab, "aside .plot-count") == "10 for 9 members"
   expect edges_of(tab, "#map [data-number='1'] .fill") == "0 40 20 65"
+}
+
+test "the Plots tab gives the rows' depth whenever that's less than the greatest" {
+  tab = open_plan(high_street(50))
+  expect text_of(tab, ".row-depth") == "" and plots_drawn(tab) == 22
+  enter(tab, "Least frontage (m)", "15")
+  expect plots_drawn(tab) == 20 and tab.value("Greatest depth (m)") == "35.0"
+  expect text_of(tab, ".row-depth") == "Rows are cut 30.0 m deep, so that each plot is wide enough."
+  expect saved_plan(tab).standards == Standards { min_frontage: 15 }
+  enter(tab, "Greatest depth (m)", "30")
+  expect text_of(tab, ".row-depth") == "" and plots_drawn(tab) == 20
 }
 
 test "a setting that's blank, mistyped or out of range changes nothing" {
