@@ -245,6 +245,15 @@ follow its whole outline to within 5 cm, in the map's metres.
     about 70 pixels, with a line back, but not under a handle or out into the map's margin. If
     there's no such place, as on a phone until you zoom in, it covers the number.
   - A failed plot's lengths only slide across their sides.
+- **The greatest depth is a limit, and rows may be shallower.** A plot's least width is the least
+  frontage, or the house's shorter side with both setbacks if that's more. No row is deeper than the
+  plot area divided by that width, rounded down to 0.1 m. The **Plots** tab gives that depth
+  whenever it's less than the greatest, which stays as it was entered.
+  - If that's too shallow for the house, rows have the greatest depth. The house may stand either
+    way round, so too shallow is less than its shorter side with both setbacks.
+  - Proved (`layout/rows`): the depth is never over the greatest. If any depth that's allowed gives
+    an oblong plot its frontage, and the house's shorter side both ways, it's the deepest that does.
+    Otherwise it's the greatest. Only tested: that rows are cut to it, and that their plots count.
 - **Spare plots keep their shares.** When more plots count than there are members, the Costs tab and
   the draft give the sum of the spares' shares, which the cooperative carries until they're sold.
   For this sum, the spares are the highest numbers.
@@ -351,6 +360,7 @@ the rules on generated plans, most of which come from `odd_plans.tests`:
 | `narrow_roads` | that no road leads through a gap that's too narrow for it |
 | `road_ends` | roads that end near a side or a corner |
 | `corner_roads` | that roads which are drawn to the same corner join |
+| `row_depths` | that a street is filled with plots, if its standards can be met |
 | `pegging` | that each plot's beacons follow its outline, and are named in order |
 
 The page uses Stet's look, data_table, gestures, uploads, icons and widgets. It leaves these:

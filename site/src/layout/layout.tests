@@ -46,7 +46,7 @@ test "no plot counts on a road that doesn't reach the entrance" {
 }
 
 test "plots that can't meet the standards are shown with their faults" {
-  wide = lay_out(Plan { ..oblong([through_road]), standards: Standards { min_frontage: 16 } })
+  wide = lay_out(Plan { ..oblong([through_road]), standards: Standards { min_frontage: 45 } })
   grand = lay_out(Plan {
     ..oblong([through_road]),
     standards: Standards { house_width: 28, house_depth: 28 },

@@ -3,11 +3,43 @@ import ../geometry/point { Point }
 import ../geometry/polygon { HalfPlane }
 import ../geometry/region { Region }
 import ../geometry/segment { Segment, segment }
-import ../plan/plan { to_float }
+import ../plan/plan { Length, Metres, Standards, to_float }
 import ./site { Site }
 
 // The row's land is to the left of its kerb.
 pub data Row { stretch: Size, kerb: Segment, depth: F64 }
+
+// The deeper a row is, the narrower its plots are. So it's no deeper than leaves them wide enough
+// for the frontage and the house, unless it would then be too shallow for the house.
+pub fn row_depth(standards: Standards) -> Metres {
+  claim 0 < result <= standards.max_depth
+
+  // If any depth that's allowed would do, this is the deepest that does. Otherwise it's the
+  // greatest.
+  claim every depth: Length {
+    if depth <= standards.max_depth and would_do(depth, standards) {
+      would_do(result, standards) and result >= depth
+    }
+  }
+
+  claim result == standards.max_depth or would_do(result, standards)
+
+  house = min(standards.house_width, standards.house_depth) + standards.setback * 2
+  least_width = max(standards.min_frontage, house)
+  deepest = Metres.units(100 * standards.plot_area / least_width.units)
+  if deepest < house { standards.max_depth } else { min(deepest, standards.max_depth) }
+}
+
+// An oblong plot of this depth has the frontage. It's also as deep and as wide as a side of the
+// house, with its setbacks.
+spec fn would_do(depth: Metres, standards: Standards) -> Bool {
+  area = 100 * standards.plot_area
+  depth.units * standards.min_frontage.units <= area
+    and any side in [standards.house_width, standards.house_depth] {
+      span = side.units + 2 * standards.setback.units
+      span <= depth.units and depth.units * span <= area
+    }
+}
 
 // The two rows of each stretch, in the order of the roads.
 pub fn rows_of(site: Site) -> List<Row> {
@@ -16,7 +48,7 @@ pub fn rows_of(site: Site) -> List<Row> {
     for line in [stretch.line, stretch.line.reversed()] {
       shift = line.direction().turned_left() * (stretch.width / 2.0)
       kerb = segment(line.from + shift, line.to + shift)
-      rows.push(Row { stretch: index, kerb, depth: to_float(site.standards.max_depth) })
+      rows.push(Row { stretch: index, kerb, depth: to_float(row_depth(site.standards)) })
     }
   }
 

@@ -31,10 +31,10 @@ test "a plot is no longer picked once the plots have been cut afresh" {
 }
 
 test "a plot that fails says by how much" {
-  tab = open_plan(Plan { ..simple_plan(), standards: Standards { min_frontage: 16 } })
+  tab = open_plan(Plan { ..simple_plan(), standards: Standards { min_frontage: 45 } })
   click_at(tab, (20, 50))
   expect text_of(tab, ".inspector p")
-    == "This plot has 15.0 m of frontage, and needs 16.0 m to count."
+    == "This plot has 15.0 m of frontage, and needs 45.0 m to count."
   expect tab.texts(css(".measure")).sorted() == ["15.0 m", "15.0 m", "30.0 m", "30.0 m"]
   expect tab.count(css("#map .label, #map .peg")) == 0
 }

@@ -34,10 +34,10 @@ test "a stream and a water point can be set aside" {
 }
 
 test "a plot that fails says why" {
-  tab = open_plan(Plan { ..simple_plan(), standards: Standards { min_frontage: 16 } })
+  tab = open_plan(Plan { ..simple_plan(), standards: Standards { min_frontage: 45 } })
   tab.type("Pick a plot", "Failed plot 2")
   expect text_of(tab, ".inspector p")
-    == "This plot has 15.0 m of frontage, and needs 16.0 m to count."
+    == "This plot has 15.0 m of frontage, and needs 45.0 m to count."
 }
 
 fn busy_plan() -> Plan {

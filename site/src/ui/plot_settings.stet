@@ -1,6 +1,7 @@
 // How many members there are, and what each one's plot has to be.
 import widgets/toasts
 import ../layout/fitting { Search }
+import ../layout/rows { row_depth }
 import ./figures { square_metres }
 import ./pickers { PlotPicker }
 import ./planner { change }
@@ -65,6 +66,11 @@ pub view PlotSettings() {
       />
     </label>
   </div>
+  if row_depth(standards) < standards.max_depth {
+    <p class="muted row-depth">
+      "Rows are cut {row_depth(standards)} m deep, so that each plot is wide enough."
+    </p>
+  }
   <button aria-busy={fit_to_members.running} on.click={fit_to_members()}>
     "Fit the plot area to the members"
   </button>
