@@ -13,13 +13,6 @@ are experimental, and it has only been tried in Chromium.
     stet prove          # proves the claims
     stet release        # writes the site to site/dist
 
-## A question for the owner
-
-**Who pays the odd shillings, when the total isn't a whole number of steps?** Round shares can't
-then add up to the total, and the brief says that they must. So one plot's share isn't round. It's
-the first plot that doesn't pay the larger share. With KSh 1,000, the example's plots 1 to 55 pay
-315,000, and plot 56 pays 314,200. Rounding that up too would collect more than the cost.
-
 ## Using it
 
 1. Try the example, or press **New field** and paste your corners, in metres or from a GPS.
@@ -295,6 +288,15 @@ follow its whole outline to within 5 cm, in the map's metres.
 - A change that's made in a tab which has missed another tab's save is dropped, with a notice.
 - A plan can have 100 corners, 52 roads and 1,000 plots. With several hundred plots, dragging is
   jerky.
+
+## Three limits to know of
+
+- **The names that corners are entered with aren't kept.** They become C1, C2 and so on, in the
+  order of the list, so the draft's C1 may be your C3.
+- **The water point's land may move to the kerb, and leave its stated position outside it.** That
+  position can then be in a member's plot, so check it if there's a borehole there already.
+- **A spike that's too short to be a tail gives frontage,** however thin it is. So up to 5 m of a
+  plot's frontage, at either end, may have next to no land behind it.
 
 ## What was decided about beacons
 
