@@ -152,3 +152,9 @@ test "one road runs onto the other where there's no room for a bend" {
   plan = with_drags(Plan { corners, entrance: point(100, 45.5) }, [(4, 5), (5, 6)])
   expect states(plan) == [:whole, :whole]
 }
+
+test "in a corner that's sharper than 30°, they join before they turn narrow" {
+  corners = points([(0, 0), (150, 0), (150, 55)])
+  drags = each([(2, 1), (1, 3)], [(3, 1), (2, 1)])
+  expect states(with_drags(Plan { corners, entrance: point(100, 0) }, drags)) == [:narrow, :narrow]
+}

@@ -29,8 +29,6 @@ pub fn History.keep_current(edit self) {
 
 // Adds a step for a change that's been made to `before`.
 pub fn History.record<T: Copy>(edit self, take before: T) {
-  from before
-
   // Undo can reach each version that was to be kept, wherever it was, and in the same order.
   claim identical(kept(@past), kept(timeline(old self, before)))
 

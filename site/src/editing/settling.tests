@@ -140,7 +140,7 @@ test "a road that's let go just past a slight outward corner isn't narrow there"
   expect plan.roads == [road((0, 4.5), (80, 4.5), width: 9)] and road_warnings(plan) == []
 }
 
-test "a road that's drawn to a corner at a slight slant isn't stopped short where it crosses the side" {
+test "a road that's drawn to a corner at a slant isn't stopped where it crosses the side" {
   corners = points([(0, 0), (80, 0), (160, -30), (160, 80), (0, 80)])
   expect drawn(Plan { corners, entrance: point(40, 0) }, (0, 2.4), (79.9, -0.2)).to.x > 79.0
 }
