@@ -289,7 +289,7 @@ follow its whole outline to within 5 cm, in the map's metres.
 - A plan can have 100 corners, 52 roads and 1,000 plots. With several hundred plots, dragging is
   jerky.
 
-## Three limits to know of
+## Five limits to know of
 
 - **The names that corners are entered with aren't kept.** They become C1, C2 and so on, in the
   order of the list, so the draft's C1 may be your C3.
@@ -297,6 +297,10 @@ follow its whole outline to within 5 cm, in the map's metres.
   position can then be in a member's plot, so check it if there's a borehole there already.
 - **A spike that's too short to be a tail gives frontage,** however thin it is. So up to 5 m of a
   plot's frontage, at either end, may have next to no land behind it.
+- **Roads that are drawn to one corner may stay apart, or be narrow,** if both are under 4 m wide or
+  the corner is under 20°. The page warns of either as usual.
+- **A GPS line is always read with its latitude first.** So in "E 36.95 S 1.47" the E is a name, and
+  the corner is at 36.95° south.
 
 ## What was decided about beacons
 

@@ -121,6 +121,11 @@ test "a direction is never passed over" {
   expect problem_with(southern_list(line), :gps).starts_with("Line 1 ")
 }
 
+test "the latitude is always first, so an E before it is a name" {
+  expect read_corners("E 36.95 S 1.47\nE 36.95 S 1.471\nE 36.951 S 1.47", :gps)
+    == read_corners("-36.95 1.47\n-36.95 1.471\n-36.951 1.47", :gps)
+}
+
 test "in metres, a compass point is only ever a corner's name" {
   notation = each(Notation.east_north, Notation.north_east)
   expect read_corners("S 10 0\nN -80 0\nsouth 0 50", notation)
