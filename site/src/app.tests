@@ -1,5 +1,5 @@
 import test_tabs { css, open_tab, role }
-import ./page_helpers { drag, open_plan, plots_drawn, simple_plan, text_of }
+import ./page_helpers { drag, enter, open_plan, plots_drawn, simple_plan, text_of }
 
 test "the page opens on a field that's already divided" with test_tabs {
   tab = open_tab("/")
@@ -28,6 +28,24 @@ test "the example is two plots short, and lengthening two roads mends it" with t
   drag(tab, (236, 57.6), (250, 59))
   drag(tab, (16, 109.1), (8, 108.3))
   expect text_of(tab, "aside .headline .status") == "Enough, with 1 spare"
+}
+
+test "the worked example in README.md runs as shown" with test_tabs {
+  tab = open_tab("/")
+  tab.click("New field")
+  tab.type("The numbers are", "Metres east, then north")
+  tab.type("Corners, in order round the field", "0 0\n150 0\n150 100\n0 100")
+  tab.click("Use these corners")
+  tab.click(role(:tab, "Roads"))
+  tab.click("Add a road")
+  expect text_of(tab, "aside td") == "Road A | 60.0 m | 9.0 m | Connected"
+  expect text_of(tab, "aside .headline .figure") == "8 for 58 members | KSh 1,932,750"
+  enter(tab, "End north", "100")
+  expect text_of(tab, "aside .plot-count") == "14 for 58 members"
+  tab.click("See the draft")
+  expect text_of(tab, ".shares-total") == "The shares add up to KSh 15,682,000."
+  expect text_of(tab, ".sheet .sharing")
+    == "Plots 1 to 12 pay KSh 1,120,143 each. Plots 13 to 14 pay KSh 1,120,142 each."
 }
 
 test "a saved plan that's damaged is reported" with test_tabs {

@@ -4,10 +4,11 @@ import random
 import ./geometry/point { Point, point }
 import ./geometry/region { encloses }
 import ./geometry/segment { Segment, chain, ring, segment }
-import ./helpers { rectangle, road }
+import ./helpers { points, priced_street, rectangle, road }
 import ./layout/draft { Draft }
 import ./odd_plans { varied_plan }
 import ./plan/plan { Metres, Plan, Road, to_float }
+import ./rules/costs { Quantities }
 
 const pace = 0.02
 
@@ -177,6 +178,15 @@ fn metres_with(from: (F64, F64), to: (F64, F64)) -> Int {
 test "a road that's drawn over another is paid for once" {
   expect metres_with((60, 50), (150, 50)) == 150
   expect metres_with((60, 53), (150, 53)) == 150
+}
+
+test "a road that's drawn half a metre off another adds no metres, but has its own culvert" {
+  stream = points([(75, -5), (75, 105)])
+  doubled = priced_street(others: [road((0, 50.5), (150, 50.5), width: 9)])
+  (two, one) = (Draft(Plan { ..doubled, stream }), Draft(Plan { ..priced_street(), stream }))
+  expect two.quantities == Quantities { road_metres: 150, culverts: 2, plots: 20 }
+  expect two.bill.total == 10_020_000
+  expect one.quantities.culverts == 1 and one.bill.total == 9_900_000
 }
 
 test "a road is on another's paving up to its kerb, and between its ends" {

@@ -5,7 +5,7 @@ import ./geometry/point { Point, point }
 import ./geometry/polygon { Polygon }
 import ./geometry/region { Region }
 import ./geometry/segment { ring }
-import ./helpers { rectangle, road, taped_tail }
+import ./helpers { priced_street, rectangle, road, taped_tail }
 import ./layout/draft { Draft }
 import ./plan/plan { Plan, Road }
 import ./survey/beacons { Beacons }
@@ -13,7 +13,7 @@ import ./survey/beacons { Beacons }
 // Road A runs from the entrance to a joint, and Road B on from there.
 fn two_roads(entrance_north: F64, joint: (F64, F64), end: (F64, F64)) -> Draft {
   roads = [road((0, entrance_north), joint, width: 9), road(joint, end, width: 9)]
-  Draft(rectangle(point(0, entrance_north), roads))
+  Draft(Plan { ..priced_street(), entrance: point(0, entrance_north), roads })
 }
 
 // No two sides that are pegged out run back along each other for more than 5 m.
@@ -51,6 +51,12 @@ test "a plot that's sound without its hairline still counts" {
 test "nor is there a hairline tail where other roads carry straight on" {
   check_no_beacon_is_on_a_tail(two_roads(43, (78, 10), (108.32, -2.83)))
   check_no_beacon_is_on_a_tail(two_roads(33, (102, 63), (135.46, 72.84)))
+}
+
+test "a spike that's too short to be a tail still gives frontage" {
+  draft = two_roads(12, (64, 54), (85, 61))
+  expect draft.plots().size == 13 and draft.bill.total == 9_511_200
+  expect draft.plots()[11].frontage.length == 10
 }
 
 // A slanting road that's drawn in four pieces. Most carry straight on, and some turn square.

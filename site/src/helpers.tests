@@ -3,6 +3,7 @@ import ./geometry/point { Bounds, Point, point }
 import ./geometry/region { Region }
 import ./geometry/segment { Segment, segment }
 import ./plan/plan { Length, Plan, Road, RoadWidth, Standards }
+import ./rules/costs { Prices }
 
 pub fn points(pairs: [(F64, F64)]) -> List<Point> { pairs.map(((x, y)) => point(x, y)) }
 
@@ -48,6 +49,14 @@ pub fn rectangle(entrance: Point, roads: List<Road>) -> Plan {
 // That field, with a 9 m road from its entrance in the west side straight across to its east side.
 pub fn high_street(north: F64, others: List<Road> = []) -> Plan {
   rectangle(point(0, north), [road((0, north), (150, north), width: 9)] + others)
+}
+
+// The street through the middle, with 20 members and prices. With no other roads, 22 plots count
+// and the total is KSh 9,816,000.
+pub fn priced_street(others: List<Road> = []) -> Plan {
+  prices =
+    Prices { land: 9_000_000, road_per_metre: 2800, per_culvert: 120_000, fees_per_plot: 18_000 }
+  Plan { ..high_street(50, others: others), members: 20, prices }
 }
 
 // The only land is one plot's worth, with 5 m of kerb on one side of the water point and 7 m on the

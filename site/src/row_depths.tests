@@ -1,16 +1,14 @@
 // The greatest depth is a limit, and rows are shallower where plots would otherwise be too narrow.
 import random
 import ./geometry/point { Bounds }
-import ./helpers { high_street }
+import ./helpers { high_street, priced_street }
 import ./layout/draft { Draft }
 import ./plan/plan { Length, Metres, Plan, Standards, to_float }
 import ./plan/sample { sample_plan }
-import ./rules/costs { Prices }
 import ./survey/beacons { Beacons }
 
 fn street_with(min_frontage: Length, max_depth: Length) -> Draft {
-  prices = Prices { land: 9_000_000, road_per_metre: 2800, fees_per_plot: 18_000 }
-  Draft(Plan { ..high_street(50), standards: Standards { min_frontage, max_depth }, prices })
+  Draft(Plan { ..priced_street(), standards: Standards { min_frontage, max_depth } })
 }
 
 // How deep each plot that counts is, on a street that runs east.

@@ -106,3 +106,16 @@ test "a field that's entered as south of the equator is printed there" {
   )
   expect corners(tab)[1] == "C1 -1.4700000 36.9500000 150.2 m"
 }
+
+test "corners are named in the order that they're entered, whatever names they came with" {
+  tab = open_plan(high_street(50))
+  make_field(tab, "Metres east, then north", "C3 0,0\nC4 150,0\nC1 150,100\nC2 0,100")
+  tab.click(role(:tab, "Field"))
+  expect text_of(tab, "aside td:first-child") == "C1 | C2 | C3 | C4"
+  expect tab.value("C1 east") == "0" and tab.value("C3 east") == "150"
+  places = ["C1 0.00 0.00", "C2 150.00 0.00", "C3 150.00 100.00", "C4 0.00 100.00"]
+  for i, row in corners(tab)[1..] { expect row.starts_with(places[i]) }
+  tab.click("See the draft")
+  tab.click("Add the surveyor's sheets")
+  expect rows_of(tab, ".beacons", 4) == places.map(place => "{place}")
+}

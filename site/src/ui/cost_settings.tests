@@ -1,15 +1,13 @@
 import test_tabs { BrowserTab, role }
-import ../helpers { high_street }
+import ../helpers { priced_street }
 import ../page_helpers { open_plan, text_of }
 import ../plan/plan { Members, Plan }
-import ../rules/costs { Prices }
 
 with test_tabs
 
 // 22 plots count. The first 18 pay KSh 446,182, and the last 4 pay a shilling less.
 fn costs_for(members: Members) -> BrowserTab {
-  prices = Prices { land: 9_000_000, road_per_metre: 2800, fees_per_plot: 18_000 }
-  tab = open_plan(Plan { ..high_street(50), members, prices })
+  tab = open_plan(Plan { ..priced_street(), members })
   tab.click(role(:tab, "Costs"))
   expect text_of(tab, "aside .bill .total dd") == "KSh 9,816,000"
   tab

@@ -2,22 +2,15 @@
 import json
 import test_tabs { BrowserTab, css, open_tab, role }
 import ../geometry/point { point }
-import ../helpers { high_street }
+import ../helpers { high_street, priced_street }
 import ../page_helpers {
   click_at, enter, make_field, open_plan, plots_drawn, saved_plan, start_drag, text_of,
 }
 import ../plan/plan { Plan }
-import ../rules/costs { Prices }
 
 with test_tabs
 
 const choice = "Round the shares to"
-
-// 22 plots count, and the total is KSh 9,816,000.
-fn priced_street() -> Plan {
-  prices = Prices { land: 9_000_000, road_per_metre: 2800, fees_per_plot: 18_000 }
-  Plan { ..high_street(50), members: 20, prices }
-}
 
 fn choose_step(tab: BrowserTab, step: Str) {
   tab.click(role(:tab, "Costs"))

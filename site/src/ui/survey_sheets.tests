@@ -1,7 +1,7 @@
 import json
 import test_tabs { BrowserTab, css, role }
 import ../geometry/point { point }
-import ../helpers { high_street, road, vast, with_an_island }
+import ../helpers { high_street, priced_street, road, vast, with_an_island }
 import ../page_helpers {
   drag, edges_of, enter, make_field, open_plan, rows_of, simple_plan, text_of,
 }
@@ -111,6 +111,18 @@ test "each plot has a sketch and its sides, and then the water point has" {
   ]
   expect text_of(tab, "{sketch_of("Water point")} .label") == "B51 | B52 | B6 | B5 | Road A"
   expect rows_of(tab, from_last(1), 4)[1] == "B52 B6 12.00 m 90°00′"
+}
+
+test "a water point's land moves to the kerb, though its position reads as it was entered" {
+  tab = open_plan(Plan { ..priced_street(), water_point: point(40, 59.4), water_point_size: 4 })
+  expect edges_of(tab, "#map .water-point .fill") == "38 54.5 42 58.5"
+  expect text_of(tab, "aside .plot-count") == "22 for 20 members"
+  expect tab.count(css("aside .warnings li")) == 0
+  tab.click(role(:tab, "Field"))
+  tab.type("Pick a part of the field", "Water point")
+  expect tab.value("Metres east") == "40" and tab.value("Metres north") == "59.4"
+  add_sheets(tab)
+  expect text_of(tab, "{from_last(1)} td:nth-child(3)") == "4.00 m | 4.00 m | 4.00 m | 4.00 m"
 }
 
 test "land that a plot surrounds is marked as left out" {
