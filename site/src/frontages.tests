@@ -9,7 +9,7 @@ import ./helpers { high_street, points, road, round_the_water_point }
 import ./layout/draft { Draft }
 import ./layout/schedule { schedule }
 import ./odd_plans { varied_plan }
-import ./plan/plan { Metres, Plan, Standards, road_letter, to_float }
+import ./plan/plan { Metres, Plan, Standards, road_name, to_float }
 import ./plan/sample { sample_plan }
 import ./road_widths { width_at }
 import ./rules/allotment { Parcel }
@@ -132,7 +132,7 @@ fn check_plots_have_their_frontage(draft: Draft) {
   reached = spread(runs, at_gate, (a, b) => a.runs_onto(b) or b.runs_onto(a))
   for i, listing in schedule(draft) {
     taped = reached
-      .filter(run => listing.road == "Road {road_letter(run.road)}")
+      .filter(run => listing.road == road_name(run.road))
       .map(run => taped_frontage(draft.plots()[i].parcel, run, 0.002))
     expect (taped.max() else 0.0) > to_float(listing.frontage) - 0.02
   }
@@ -157,7 +157,7 @@ fn open_runs(plan: Plan) -> List<Run> {
 fn check_no_frontage_is_missed(draft: Draft) {
   (runs, listings) = (open_runs(draft.plan), schedule(draft))
   serving = runs.filter(run => listings.any(listing => {
-    listing.road == "Road {road_letter(run.road)}"
+    listing.road == road_name(run.road)
       and taped_frontage(draft.plots()[listing.number - 1].parcel, run, 1e-6) > 1.0
   }))
 

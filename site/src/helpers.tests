@@ -54,8 +54,13 @@ pub fn high_street(north: F64, others: List<Road> = []) -> Plan {
 // The street through the middle, with 20 members and prices. With no other roads, 22 plots count
 // and the total is KSh 9,816,000.
 pub fn priced_street(others: List<Road> = []) -> Plan {
-  prices =
-    Prices { land: 9_000_000, road_per_metre: 2800, per_culvert: 120_000, fees_per_plot: 18_000 }
+  prices = Prices {
+    land: 9_000_000,
+    road_per_metre: 2800,
+    per_culvert: 120_000,
+    fees_per_plot: 18_000,
+  }
+
   Plan { ..high_street(50, others: others), members: 20, prices }
 }
 

@@ -53,7 +53,7 @@ fn check_outline(outline: Outline, land: Region) {
 
 fn check_names(beacons: Beacons, plan: Plan) {
   for i, corner in plan.corners {
-    expect beacons.all[i].name == "C{i + 1}"
+    expect beacons.all[i].name == "C{i + 1}" and beacons.all[i].is_field_corner
     expect beacons.all[i].mark.place().distance_to(corner) < 1e-6
   }
 
@@ -61,7 +61,7 @@ fn check_names(beacons: Beacons, plan: Plan) {
   for outline in beacons.plots + [beacons.water_point] {
     for beacon in outline.rings.flat_map(pegged => pegged.corners) {
       if met.has(beacon) { continue }
-      expect beacon.name == "B{met.size - plan.corners.size + 1}"
+      expect beacon.name == "B{met.size - plan.corners.size + 1}" and not beacon.is_field_corner
       expect met.all(other => other.mark.place().distance_to(beacon.mark.place()) > 0.0199)
       met.push(beacon)
     }

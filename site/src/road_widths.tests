@@ -8,7 +8,7 @@ import ./layout/draft { Draft }
 import ./layout/layout { Layout }
 import ./odd_plans { varied_plan }
 import ./plan/field
-import ./plan/plan { Plan, Road, road_letter, to_float }
+import ./plan/plan { Plan, Road, road_name, to_float }
 
 // Whether a spot is beyond a side that a road meets at 30° or more, close to where it meets it.
 fn is_cut_off_at_a_slant(plan: Plan, road: Road, spot: Point) -> Bool {
@@ -88,7 +88,7 @@ fn check_width_of_ways_in(plan: Plan, layout: Layout) {
 
 // The least width that a road is said to have, which is its full width unless there's a warning.
 fn stated_width(draft: Draft, road: Size) -> F64 {
-  warning = warnings(draft).first_where(it => it.starts_with("Road {road_letter(road)} has "))
+  warning = warnings(draft).first_where(it => it.starts_with("{road_name(road)} has "))
     else return to_float(draft.plan.roads[road].width)
   warning.words().list()[3].to_float() else panic("that's the width")
 }

@@ -1,8 +1,8 @@
 // The changes that can be made to a plan's map. One that's refused fails, and says why.
 import ../geometry/point { Point }
 import ../geometry/segment { Segment, segment }
-import ../plan/field { Corners, Place, flaw_in, nearest_place }
-import ../plan/plan { Plan, Road, Stream, max_roads, max_stream_points, road_letter }
+import ../plan/field { Corners, Place, corner_name, flaw_in, nearest_place }
+import ../plan/plan { Plan, Road, Stream, max_roads, max_stream_points, road_name }
 
 pub data Refusal { reason: Text }
 
@@ -13,9 +13,9 @@ pub type Part = corner(Size) | gate | road(Size) | stream_point(Size) | water_po
 
 pub fn Part.title(self) -> Text {
   match self {
-    :corner(index) => "Corner C{index + 1}"
+    :corner(index) => "Corner {corner_name(index)}"
     :gate => "Entrance"
-    :road(index) => "Road {road_letter(index)}"
+    :road(index) => road_name(index)
     :stream_point(index) => "Stream point {index + 1}"
     :water_point => "Water point"
   }

@@ -1,5 +1,5 @@
 // What the committee should know about a draft, in plain sentences.
-import ../plan/plan { Metres, road_letter, rounded_down, to_float }
+import ../plan/plan { Metres, road_name, rounded_down, to_float }
 import ../rules/allotment { Fault }
 import ../rules/ground { square_metre }
 import ./draft { Draft, culverts_under }
@@ -25,7 +25,7 @@ pub fn narrowest(draft: Draft, road: Int) -> Metres? {
 
 // What the surveyor is told of a road's width.
 pub fn width_words(draft: Draft, road: Size) -> Text {
-  (name, width) = ("Road {road_letter(road)}", draft.plan.roads[road].width)
+  (name, width) = (road_name(road), draft.plan.roads[road].width)
   if reach_of(draft, road) == :outside { return "{name} is outside the field." }
   least = narrowest(draft, road) else return "{name} is {width} m wide."
   "{name} has {least} m of its {width} m width in the field, at its narrowest."
@@ -56,9 +56,9 @@ fn road_warnings(draft: Draft) -> List<Text> {
   for road in 0..draft.plan.roads.size {
     match reach_of(draft, road) {
       :whole | :narrow => {}
-      :part => found.push("Part of Road {road_letter(road)} isn't connected to the entrance.")
-      :cut_off => found.push("Road {road_letter(road)} isn't connected to the entrance.")
-      :outside => found.push("Road {road_letter(road)} is outside the field.")
+      :part => found.push("Part of {road_name(road)} isn't connected to the entrance.")
+      :cut_off => found.push("{road_name(road)} isn't connected to the entrance.")
+      :outside => found.push("{road_name(road)} is outside the field.")
     }
   }
 
@@ -101,7 +101,7 @@ fn bank_warnings(draft: Draft) -> List<Text> {
     // This is in hundredths of a square metre, since the widths are in tenths of a metre.
     square_crossing: Int = road.width.units * 2 * draft.plan.bank_width.units
     if 100 * taken <= 2 * square_crossing * culverts_under(pavings, draft.plan) { continue }
-    found.push("Road {road_letter(index)} takes {taken.with_commas()} m² of the stream bank.")
+    found.push("{road_name(index)} takes {taken.with_commas()} m² of the stream bank.")
   }
 
   found

@@ -82,6 +82,9 @@ fn account_for(layout: Layout) -> Account {
 pub fn Draft.plots(self) -> [Plot] { @layout.allotment.plots }
 pub fn Draft.rejects(self) -> [Reject] { @layout.allotment.rejects }
 
+// Which of the plan's roads a stretch is a part of.
+pub fn Draft.road_of(self, stretch: Size) -> Size { @layout.site.stretches[stretch].road }
+
 fn metres_of(pavings: [Paving], plan: Plan) -> Size {
   pavings.sum(paving => new_metres(paving, pavings, plan)).round().to_int_clamped(0, 1 << 32)
 }

@@ -1,10 +1,9 @@
 // The numbered list of plots, for the printed draft and for a spreadsheet.
 import csv
 import fields
-import ../plan/plan { Metres }
+import ../plan/plan { Metres, road_name }
 import ../rules/account { nearest_square_metre }
 import ./draft { Draft }
-import ./way_in { road_name }
 
 pub data Listing { number: Int, area: Int, frontage: Metres, road: Text, share: Int }
 pub Listing is fields.Fields
@@ -37,7 +36,7 @@ pub fn schedule(draft: Draft) -> List<Listing> {
       number: i + 1,
       area: nearest_square_metre(plot.parcel.area),
       frontage: plot.frontage.length,
-      road: road_name(draft, plot.frontage.stretch),
+      road: road_name(draft.road_of(plot.frontage.stretch)),
       share: draft.bill.shares[i],
     })
   }

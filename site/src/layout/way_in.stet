@@ -1,6 +1,6 @@
 // A plot's way in, as a line to draw and as words.
 import ../geometry/point { Point }
-import ../plan/plan { road_letter }
+import ../plan/plan { road_name }
 import ../rules/allotment { Plot }
 import ./draft { Draft }
 
@@ -19,10 +19,6 @@ pub fn way_in_points(draft: Draft, plot: Plot) -> List<Point> {
   points + [street.nearest_to(front), front]
 }
 
-pub fn road_name(draft: Draft, stretch: Size) -> Text {
-  "Road {road_letter(draft.layout.site.stretches[stretch].road)}"
-}
-
 pub fn way_in_words(draft: Draft, plot: Plot) -> Text {
-  "Entrance → {plot.way_in.map(stretch => road_name(draft, stretch)).join(" → ")}"
+  "Entrance → {plot.way_in.map(stretch => road_name(draft.road_of(stretch))).join(" → ")}"
 }

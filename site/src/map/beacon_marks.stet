@@ -10,11 +10,12 @@ import ./svg { mark_at, reading_angle, sides_path }
 fn outward(side: Side) -> Point { side.line().direction().turned_left() }
 
 // A beacon that a ring comes to twice is named once.
-pub fn name_labels(outline: Outline) -> List<Label> {
+pub fn name_labels(outline: Outline, with_field_corners: Bool = true) -> List<Label> {
   var names = List<Label>()
   for ring in outline.rings {
     sides = ring.sides()
     for i, side in sides {
+      if side.from.is_field_corner and not with_field_corners { continue }
       if names.any(label => label.text == side.from.name) { continue }
       toward = (outward(side) + outward(sides[(i + sides.size - 1) % sides.size])).unit()
       names.push(Label { text: side.from.name, spot: side.line().from, toward })

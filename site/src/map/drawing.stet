@@ -5,8 +5,8 @@ import ../geometry/polygon { Polygon }
 import ../geometry/region { Region }
 import ../geometry/segment { ring }
 import ../layout/draft { Draft }
-import ../plan/field
-import ../plan/plan { Plan, road_letter }
+import ../plan/field { corner_name }
+import ../plan/plan { Plan, road_name }
 import ../rules/allotment { Parcel }
 import ./camera { Camera }
 import ./labels { number_box }
@@ -129,7 +129,7 @@ view RoadNames(draft: Draft, pixel: F64) {
       class.warning={is_narrow}
       transform={mark_at(spot, min(pixel, paving.width / 13.0), reading_angle(paving.line))}
     >
-      "Road {road_letter(paving.road)}"
+      {road_name(paving.road)}
       if is_narrow {
         " is narrow"
       } else if stretch is some(found) and not site.network.reaches(found) {
@@ -163,7 +163,7 @@ view Boundary(plan: Plan, pixel: F64) {
       </text>
     }
     <circle class="beacon" transform={mark_at(side.from, pixel)} r="3"/>
-    <text class="beacon-name" transform={mark_at(names[index], pixel)}>"C{index + 1}"</text>
+    <text class="beacon-name" transform={mark_at(names[index], pixel)}>{corner_name(index)}</text>
   }
 }
 

@@ -3,7 +3,7 @@ import ../geometry/point { Bounds, Point, point }
 import ../geometry/polygon { Polygon }
 import ../geometry/region { Region }
 import ../layout/stretches { Paving }
-import ../plan/plan { road_letter }
+import ../plan/plan { road_name }
 import ../survey/beacons { Outline, Ring }
 import ./beacon_marks { Labels, Pegs, name_labels, room_for }
 import ./camera { Camera }
@@ -33,7 +33,7 @@ fn road_label(paving: Paving, corners: [Point]) -> Label {
   middle = Bounds.around(corners).middle()
   (spot, heading) = (paving.line.nearest_to(middle), paving.line.direction())
   toward = heading.turned_left() * if paving.line.leftward(middle) > 0.0 { -1.0 } else { 1.0 }
-  Label { text: "Road {road_letter(paving.road)}", spot, toward, heading }
+  Label { text: road_name(paving.road), spot, toward, heading }
 }
 
 fn hole_label(ring: Ring) -> Label {

@@ -30,6 +30,9 @@ pub table Flaw     | message: Str {
 // The corners in order round the field, in either direction.
 pub type Corners = List<Point> where flaw_in(it) is none
 
+// Corners are C1, C2 and so on, in the order of the list.
+pub fn corner_name(index: Size) -> Text { "C{index + 1}" }
+
 pub fn flaw_in(corners: [Point]) -> Flaw? {
   if corners.size < 3 { return :too_few_corners }
   if corners.size > max_corners { return :too_many_corners }

@@ -33,8 +33,9 @@ pub data Road is Json { from: Place, to: Place, width: RoadWidth = usual_road_wi
 pub fn Road.centre_line(self) -> Segment { segment(@from, @to) }
 
 // Roads are A to Z, and then AA to ZZ.
-pub fn road_letter(index: Size) -> Text {
-  "ABCDEFGHIJKLMNOPQRSTUVWXYZ"[index % 26..index % 26 + 1].repeat(index / 26 + 1)
+pub fn road_name(index: Size) -> Text {
+  letter = "ABCDEFGHIJKLMNOPQRSTUVWXYZ"[index % 26..index % 26 + 1]
+  "Road {letter.repeat(index / 26 + 1)}"
 }
 
 // What a plot has to be. The defaults are for the usual 50 by 100 feet.

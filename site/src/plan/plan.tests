@@ -1,6 +1,6 @@
 import ../geometry/point { point }
 
-expect [0, 25, 26, 51].map(index => road_letter(index)) == ["A", "Z", "AA", "ZZ"]
+expect [0, 25, 26, 51].map(index => road_name(index)) == ["Road A", "Road Z", "Road AA", "Road ZZ"]
 
 const wedge = Plan {
   corners: [point(0, 0), point(90, 0), point(0, 70)],

@@ -2,9 +2,10 @@
 import ../geometry/region { Region }
 import ../geometry/segment { Segment, segment }
 import ../layout/draft { Draft }
+import ../plan/field { corner_name }
 import ./marks { Mark, Stakes }
 
-pub data Beacon { name: Text, mark: Mark }
+pub data Beacon { name: Text, mark: Mark, is_field_corner: Bool = false }
 pub data Ring { corners: List<Beacon>, is_left_out: Bool }
 pub data Outline { rings: List<Ring> }
 pub data Side { from: Beacon, to: Beacon }
@@ -64,7 +65,7 @@ type Register { beacons: List<Beacon>, field_corners: Size }
   }
 
 fn name_of(index: Size, field_corners: Size) -> Text {
-  if index < field_corners { "C{index + 1}" } else { "B{index - field_corners + 1}" }
+  if index < field_corners { corner_name(index) } else { "B{index - field_corners + 1}" }
 }
 
 fn Register.beacon_at(edit self, mark: Mark) -> Beacon {
@@ -72,7 +73,8 @@ fn Register.beacon_at(edit self, mark: Mark) -> Beacon {
   claim every known in old @beacons { @beacons.has(known) }
 
   if @beacons.first_where(beacon => beacon.mark == mark) is some(known) { return known }
-  beacon = Beacon { name: name_of(@beacons.size, @field_corners), mark }
+  name = name_of(@beacons.size, @field_corners)
+  beacon = Beacon { name, mark, is_field_corner: @beacons.size < @field_corners }
   @beacons.push(beacon)
   beacon
 }

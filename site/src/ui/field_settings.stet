@@ -1,26 +1,10 @@
 // The field's corners, and the land that's set aside.
-import fields
 import extra/data_table { column }
 import ../editing/edits
 import ../geometry/point { point }
-import ../geometry/segment { ring }
-import ../plan/plan { Plan }
+import ./corner_rows { corner_rows }
 import ./pickers { PartPicker }
 import ./planner { change }
-
-data CornerRow { index: Size, name: Text, east: F64, north: F64, next_side: Text }
-CornerRow is fields.Fields
-
-fn corner_rows(plan: Plan) -> List<CornerRow> {
-  sides = ring(plan.corners)
-  List.filled_by(sides.size, index => CornerRow {
-    index,
-    name: "C{index + 1}",
-    east: sides[index].from.x,
-    north: sides[index].from.y,
-    next_side: "{sides[index].length().to_fixed(1)} m",
-  })
-}
 
 fn corner_columns() -> List<data_table.Column> {
   [

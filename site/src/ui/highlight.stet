@@ -9,12 +9,16 @@ import ../map/beacon_marks { Labels, Pegs, length_labels, name_labels, room_for 
 import ../map/drawing { corner_name_spots, number_boxes }
 import ../map/labels { Label, Spared, box_for, place, slid_clear }
 import ../map/svg { fill_path, line_path, mark_at, reading_angle, sides_path }
+import ../plan/field { corner_name }
 import ../survey/beacons { Outline }
 import ./planner { Choice }
 
 // These are in pixels.
 const handle_size = 11.0
 const measure_offset = 9.0  // From a failed plot's side to the middle of its length.
+
+// The room for each corner's name is measured on this, which has two digits.
+const typical_corner_name = corner_name(9)
 
 pub view Highlight(draft: Draft, choice: Choice, pixel: F64) {
   match choice {
@@ -49,8 +53,9 @@ view Washed(land: Region) {
 
 // A plot's beacons and the lengths between them. The map has named the field's corners already.
 view Pegged(draft: Draft, outline: Outline, pixel: F64) {
-  names = name_labels(outline).filter(label => not label.text.starts_with("C"))
-  named = corner_name_spots(draft.plan, pixel).map(spot => box_for("C00", spot, pixel))
+  names = name_labels(outline, with_field_corners: false)
+  named =
+    corner_name_spots(draft.plan, pixel).map(spot => box_for(typical_corner_name, spot, pixel))
   placed = place(
     names + length_labels(outline),
     room_for(outline, pixel) + named,

@@ -9,8 +9,8 @@ import ../layout/draft { Draft }
 import ../layout/house { drive_width }
 import ../layout/pinches { cart_width }
 import ../layout/tails { tail_length, tail_width }
-import ../layout/way_in { road_name, way_in_words }
-import ../plan/plan { Plan, road_letter }
+import ../layout/way_in { way_in_words }
+import ../plan/plan { Plan, road_name }
 import ../rules/account { nearest_square_metre }
 import ../rules/allotment { Reject, best_frontage }
 import ./figures { shillings, square_metres }
@@ -38,7 +38,7 @@ view ParcelFacts(draft: Draft, id: Int) {
       <div><dt>"Area"</dt><dd>{square_metres(nearest_square_metre(plot.parcel.area))}</dd></div>
       <div>
         <dt>"Frontage"</dt>
-        <dd>"{plot.frontage.length} m on {road_name(draft, plot.frontage.stretch)}"</dd>
+        <dd>"{plot.frontage.length} m on {road_name(draft.road_of(plot.frontage.stretch))}"</dd>
       </div>
       <div><dt>"Way in"</dt><dd>{way_in_words(draft, plot)}</dd></div>
       <div><dt>"Pays"</dt><dd>{shillings(draft.bill.shares[index])}</dd></div>
@@ -69,7 +69,7 @@ fn explain(draft: Draft, reject: Reject) -> Text {
 view RoadFields(draft: Draft, index: Size) {
   road = draft.plan.roads.get(index) else return
 
-  <h2>"Road {road_letter(index)}" <small>{reach_of(draft, index).label}</small></h2>
+  <h2>{road_name(index)} <small>{reach_of(draft, index).label}</small></h2>
   <label>
     "Width (m)"
     <input

@@ -5,7 +5,7 @@ import ../editing/edits
 import ../geometry/segment { segment }
 import ../layout/advice { narrowest, reach_of }
 import ../layout/draft { Draft }
-import ../plan/plan { road_letter }
+import ../plan/plan { road_name }
 import ./pickers
 import ./planner
 
@@ -18,7 +18,7 @@ fn road_rows(draft: Draft) -> List<RoadRow> {
     width = draft.plan.roads[index].width
     RoadRow {
       index,
-      name: "Road {road_letter(index)}",
+      name: road_name(index),
       length: "{pavings.sum(paving => paving.line.length()).to_fixed(1)} m",
       width: if narrowest(draft, index) is some(least) {
         "{least} of {width} m"

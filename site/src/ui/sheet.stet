@@ -1,9 +1,7 @@
 // The draft as it's printed, for the members and the surveyor.
-import fields
 import locale
 import extra/data_table { column }
 import ../geometry/point { point }
-import ../geometry/segment { ring }
 import ../layout/advice { width_words }
 import ../layout/draft { Draft }
 import ../layout/house { drive_width }
@@ -11,6 +9,7 @@ import ../layout/schedule { schedule }
 import ../map/camera { Camera }
 import ../map/drawing { Compass, Drawing }
 import ../plan/plan { Plan }
+import ./corner_rows { corner_rows }
 import ./cost_settings { CostSums }
 import ./figures { rounding, shillings }
 import ./summary { Headline, LandUse, Warnings }
@@ -88,18 +87,6 @@ view PlotTable(draft: Draft) {
     </WholeTable>
     <p class="shares-total">"The shares add up to {shillings(draft.bill.shares.sum())}."</p>
   }
-}
-
-data CornerRow { name: Text, first: Text, second: Text, next_side: Text }
-CornerRow is fields.Fields
-
-fn corner_rows(plan: Plan) -> List<CornerRow> {
-  sides = ring(plan.corners)
-  List.filled_by(sides.size, index => {
-    (first, second) = plan.datum.position(sides[index].from)
-    next_side = "{sides[index].length().to_fixed(1)} m"
-    CornerRow { name: "C{index + 1}", first, second, next_side }
-  })
 }
 
 view CornerTable(plan: Plan) {

@@ -6,7 +6,7 @@ import ../layout/draft { Draft }
 import ../layout/stretches { Paving }
 import ../map/sketch { Sketch, road_beside }
 import ../plan/datum { Datum }
-import ../plan/plan { road_letter }
+import ../plan/plan { road_name }
 import ../survey/beacon_list { beacon_rows }
 import ../survey/beacons { Beacons, Outline, Ring }
 import ./whole_table { WholeTable, position_columns }
@@ -30,7 +30,7 @@ pub view SurveySheets(draft: Draft, beacons: Beacons) {
       </section>
     }
     for index, plot in draft.plots() key index {
-      road = draft.layout.site.stretches[plot.frontage.stretch].road
+      road = draft.road_of(plot.frontage.stretch)
       <SettingOut
         title="Plot {index + 1}"
         outline={beacons.plots[index]}
@@ -107,7 +107,7 @@ fn road_ends(draft: Draft) -> List<RoadEnd> {
   for index, road in draft.plan.roads {
     for (end, spot, width) in [("start", road.from, width_of(draft, index)), ("end", road.to, "")] {
       (first, second) = draft.plan.datum.position(spot)
-      rows.push(RoadEnd { name: "Road {road_letter(index)} {end}", first, second, width })
+      rows.push(RoadEnd { name: "{road_name(index)} {end}", first, second, width })
     }
   }
 
