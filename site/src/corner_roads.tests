@@ -4,8 +4,8 @@ import ./editing/grips { drag }
 import ./geometry/point { Point, point }
 import ./geometry/segment { segment }
 import ./helpers { points, road }
-import ./layout/advice { Reach, reach_of }
 import ./layout/draft { Draft }
+import ./layout/road_states { Reach, reach_of }
 import ./plan/plan { Metres, Plan, Road }
 import ./plan/sample { sample_plan }
 

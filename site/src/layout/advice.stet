@@ -1,11 +1,12 @@
 // What the committee should know about a draft, in plain sentences.
-import ../plan/plan { Metres, road_name, rounded_down, to_float }
+import ../plan/plan { road_name, to_float }
 import ../rules/allotment { Fault }
 import ../rules/ground { square_metre }
 import ./draft { Draft, culverts_under }
 import ./house { drive_width }
 import ./layout { max_parcels }
 import ./reserves { bank_under }
+import ./road_states { reach_of, width_of }
 
 pub fn warnings(draft: Draft) -> List<Text> {
   width_warnings(draft)
@@ -15,26 +16,20 @@ pub fn warnings(draft: Draft) -> List<Text> {
     + water_warnings(draft)
 }
 
-// The least width that a road has, if it's narrow anywhere.
-pub fn narrowest(draft: Draft, road: Int) -> Metres? {
-  draft.layout.pavings
-    .filter(paving => paving.road == road)
-    .flat_map(paving => paving.narrows.map(narrow => rounded_down(narrow.width)))
-    .min()
-}
-
 // What the surveyor is told of a road's width.
 pub fn width_words(draft: Draft, road: Size) -> Text {
   (name, width) = (road_name(road), draft.plan.roads[road].width)
-  if reach_of(draft, road) == :outside { return "{name} is outside the field." }
-  least = narrowest(draft, road) else return "{name} is {width} m wide."
-  "{name} has {least} m of its {width} m width in the field, at its narrowest."
+  match width_of(draft, road) {
+    :full => "{name} is {width} m wide."
+    :narrow(least) => "{name} has {least} m of its {width} m width in the field, at its narrowest."
+    :outside => "{name} is outside the field."
+  }
 }
 
 fn width_warnings(draft: Draft) -> List<Text> {
   var found = List<Text>()
   for road in 0..draft.plan.roads.size {
-    if narrowest(draft, road) is none { continue }
+    if width_of(draft, road) is not :narrow(_) { continue }
     found.push("{width_words(draft, road)} A narrow part gives no frontage and no way through.")
   }
 
@@ -65,37 +60,11 @@ fn road_warnings(draft: Draft) -> List<Text> {
   found
 }
 
-// How much of a road can be reached from the entrance.
-pub table Reach | label: Str {
-  whole         | "Connected"
-  narrow        | "Narrow"  // All that has its full width is connected.
-  part          | "Partly cut off"
-  cut_off       | "Cut off"
-  outside       | "Outside the field"
-}
-
-pub fn reach_of(draft: Draft, road: Int) -> Reach {
-  site = draft.layout.site
-  var stretches = 0, reached = 0
-  for index, stretch in site.stretches {
-    if stretch.road != road { continue }
-    stretches += 1
-    if site.network.reaches(index) { reached += 1 }
-  }
-
-  if not draft.layout.pavings.any(paving => paving.road == road) { return :outside }
-  if reached < stretches {
-    return if reached == 0 { :cut_off } else { :part }
-  }
-
-  if narrowest(draft, road) is none { :whole } else { :narrow }
-}
-
 // For each crossing of the stream, a road is allowed twice the bank that a square crossing takes.
 fn bank_warnings(draft: Draft) -> List<Text> {
   var found = List<Text>()
   for index, road in draft.plan.roads {
-    pavings = draft.layout.pavings.filter(paving => paving.road == index)
+    pavings = draft.pavings_of(index)
     taken = bank_under(pavings, draft.plan).round().to_int_clamped()
 
     // This is in hundredths of a square metre, since the widths are in tenths of a metre.

@@ -85,6 +85,10 @@ pub fn Draft.rejects(self) -> [Reject] { @layout.allotment.rejects }
 // Which of the plan's roads a stretch is a part of.
 pub fn Draft.road_of(self, stretch: Size) -> Size { @layout.site.stretches[stretch].road }
 
+pub fn Draft.pavings_of(self, road: Int) -> List<Paving> {
+  @layout.pavings.filter(paving => paving.road == road)
+}
+
 fn metres_of(pavings: [Paving], plan: Plan) -> Size {
   pavings.sum(paving => new_metres(paving, pavings, plan)).round().to_int_clamped(0, 1 << 32)
 }

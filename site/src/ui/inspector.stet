@@ -4,10 +4,10 @@ import ../editing/edits { Part }
 import ../editing/grips
 import ../geometry/point { Point, point }
 import ../geometry/segment { chain, ring, segment }
-import ../layout/advice { reach_of }
 import ../layout/draft { Draft }
 import ../layout/house { drive_width }
 import ../layout/pinches { cart_width }
+import ../layout/road_states { reach_of }
 import ../layout/tails { tail_length, tail_width }
 import ../layout/way_in { way_in_words }
 import ../plan/plan { Plan, road_name }

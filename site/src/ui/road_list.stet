@@ -3,8 +3,8 @@ import fields
 import extra/data_table { column }
 import ../editing/edits
 import ../geometry/segment { segment }
-import ../layout/advice { narrowest, reach_of }
 import ../layout/draft { Draft }
+import ../layout/road_states { reach_of, width_of }
 import ../plan/plan { road_name }
 import ./pickers
 import ./planner
@@ -14,16 +14,14 @@ RoadRow is fields.Fields
 
 fn road_rows(draft: Draft) -> List<RoadRow> {
   List.filled_by(draft.plan.roads.size, index => {
-    pavings = draft.layout.pavings.filter(paving => paving.road == index)
     width = draft.plan.roads[index].width
     RoadRow {
       index,
       name: road_name(index),
-      length: "{pavings.sum(paving => paving.line.length()).to_fixed(1)} m",
-      width: if narrowest(draft, index) is some(least) {
-        "{least} of {width} m"
-      } else {
-        "{width} m"
+      length: "{draft.pavings_of(index).sum(paving => paving.line.length()).to_fixed(1)} m",
+      width: match width_of(draft, index) {
+        :narrow(least) => "{least} of {width} m"
+        :full | :outside => "{width} m"
       },
       state: reach_of(draft, index).label,
     }

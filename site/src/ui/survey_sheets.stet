@@ -1,8 +1,8 @@
 // The sheets that a surveyor pegs out the plots from.
 import fields
 import extra/data_table { column }
-import ../layout/advice { narrowest, reach_of }
 import ../layout/draft { Draft }
+import ../layout/road_states { width_of }
 import ../layout/stretches { Paving }
 import ../map/sketch { Sketch, road_beside }
 import ../plan/datum { Datum }
@@ -12,8 +12,6 @@ import ../survey/beacons { Beacons, Outline, Ring }
 import ./whole_table { WholeTable, position_columns }
 
 pub view SurveySheets(draft: Draft, beacons: Beacons) {
-  pavings = draft.layout.pavings
-
   <section class="survey" aria-label="Surveyor's sheets">
     <h2>"For the surveyor"</h2>
     <p class="note">
@@ -34,14 +32,14 @@ pub view SurveySheets(draft: Draft, beacons: Beacons) {
       <SettingOut
         title="Plot {index + 1}"
         outline={beacons.plots[index]}
-        road={road_beside(plot.parcel.land, pavings.filter(paving => paving.road == road))}
+        road={road_beside(plot.parcel.land, draft.pavings_of(road))}
       />
     }
     if not beacons.water_point.rings.is_empty() {
       <SettingOut
         title="Water point"
         outline={beacons.water_point}
-        road={road_beside(draft.layout.ground.land_of(:water_point), pavings)}
+        road={road_beside(draft.layout.ground.land_of(:water_point), draft.layout.pavings)}
       />
     }
   </section>
@@ -105,7 +103,10 @@ RoadEnd is fields.Fields
 fn road_ends(draft: Draft) -> List<RoadEnd> {
   var rows = List<RoadEnd>()
   for index, road in draft.plan.roads {
-    for (end, spot, width) in [("start", road.from, width_of(draft, index)), ("end", road.to, "")] {
+    for (end, spot, width) in [
+      ("start", road.from, width_cell(draft, index)),
+      ("end", road.to, ""),
+    ] {
       (first, second) = draft.plan.datum.position(spot)
       rows.push(RoadEnd { name: "{road_name(index)} {end}", first, second, width })
     }
@@ -115,11 +116,13 @@ fn road_ends(draft: Draft) -> List<RoadEnd> {
 }
 
 // A width is plain only for a road that has it in the field.
-fn width_of(draft: Draft, road: Size) -> Text {
+fn width_cell(draft: Draft, road: Size) -> Text {
   width = "{draft.plan.roads[road].width} m"
-  if reach_of(draft, road) == :outside { return "{width}, outside the field" }
-  least = narrowest(draft, road) else return width
-  "{width}, with {least} m in the field at its narrowest"
+  match width_of(draft, road) {
+    :full => width
+    :narrow(least) => "{width}, with {least} m in the field at its narrowest"
+    :outside => "{width}, outside the field"
+  }
 }
 
 view RoadTable(draft: Draft) {
