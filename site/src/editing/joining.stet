@@ -3,8 +3,8 @@
 import ../geometry/point { Point }
 import ../geometry/segment { Segment }
 import ../geometry/region { Region }
-import ../layout/stretches { connect, is_in_field, pave }
-import ../plan/field { Corners, nearest_place, slack }
+import ../layout/stretches { connect, pave }
+import ../plan/field { Corners, is_in_field, nearest_place, slack }
 import ../plan/plan { Plan, Road, to_float, usual_road_width }
 import ./settling { course_along, rounded_onto }
 

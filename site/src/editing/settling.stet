@@ -3,8 +3,8 @@
 import ../geometry/point { Point }
 import ../geometry/region { encloses }
 import ../geometry/segment { Segment, segment }
-import ../layout/narrows { allowance, steep }
 import ../plan/field { Corners, slack }
+import ../plan/road_rules { allowance, steep }
 import ./snapping { Magnets }
 
 // Keeping a place to the centimetre moves it by less than this.

@@ -2,8 +2,8 @@
 // jumps to anything that's within `reach` metres of it.
 import ../geometry/point { Point, point }
 import ../geometry/segment { Segment, ring, segment }
-import ../layout/narrows { steep }
 import ../plan/plan { Plan }
+import ../plan/road_rules { steep }
 
 pub data Magnets { spots: List<Point>, lines: List<Segment>, reach: F64 }
 

@@ -1,9 +1,9 @@
 // What the committee should know about a draft, in plain sentences.
 import ../plan/plan { road_name, to_float }
+import ../plan/road_rules { drive_width }
 import ../rules/allotment { Fault }
 import ../rules/ground { square_metre }
 import ./draft { Draft, culverts_under }
-import ./house { drive_width }
 import ./layout { max_parcels }
 import ./reserves { bank_under }
 import ./road_states { reach_of, width_of }

@@ -4,13 +4,11 @@ import ../geometry/polygon { Polygon }
 import ../geometry/region { Region }
 import ../geometry/segment { Segment }
 import ../plan/plan { Standards, to_float }
+import ../plan/road_rules { drive_width }
 import ./stretches { Stretch }
 
 // A house that fits exactly would have nowhere to stand, without a millimetre to spare.
 const give = 0.001
-
-// A thin tail of land can give a plot its frontage, but it's no way in unless it's this wide.
-pub const drive_width = 3
 
 // Finds a place that keeps the setback on every side, and that can be driven to from a road. The
 // house is tried square to the road, and then square to the land's two longest sides.

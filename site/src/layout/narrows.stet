@@ -6,12 +6,7 @@ import ../geometry/region { Region }
 import ../geometry/segment { Segment, segment }
 import ../plan/field { slack }
 import ../plan/plan { Plan, to_float }
-
-// A road may have this many metres of its width outside the field.
-pub const allowance = 0.1
-
-// The sine of 30°, less a twentieth of a degree since places are rounded.
-pub const steep = 0.4993
+import ../plan/road_rules { allowance, end_reach, steep }
 
 // A millimetre, for the arithmetic.
 const give = 0.001
@@ -139,7 +134,7 @@ data Ending {
 }
 
 fn Ending.new(sides: [Segment], line: Segment) -> Ending {
-  ahead = segment(line.to, line.point_at(line.length() + 1.0))
+  ahead = segment(line.to, line.point_at(line.length() + end_reach))
   var ending = Ending { line }
   for i, side in sides {
     if ending.slant(side) <= 0.0 or side.gap_to(ahead).length() >= slack { continue }

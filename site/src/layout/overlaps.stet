@@ -6,7 +6,7 @@ import ../geometry/region { outside_spans }
 import ../geometry/segment { Segment }
 import ../plan/field { slack }
 import ../plan/plan { Plan }
-import ./narrows { steep }
+import ../plan/road_rules { steep }
 import ./stretches { Paving }
 
 // A centre line that's right on a kerb is on the paving, whichever way the arithmetic goes.

@@ -7,8 +7,7 @@ import ../geometry/region { Region, encloses }
 import ../geometry/segment { Segment, ring }
 import ../plan/field { nearest_on_boundary, slack }
 import ../plan/plan { Plan, to_float }
-import ./house { drive_width }
-import ./narrows { allowance }
+import ../plan/road_rules { allowance, drive_width }
 
 // A cart is round, and needs as much room as a drive has, less what a road is let off.
 const cart_width = F64(drive_width) - allowance

@@ -6,13 +6,12 @@ import ../geometry/point { Point }
 import ../geometry/polygon { HalfPlane, trimmed_line }
 import ../geometry/region { Region, encloses }
 import ../geometry/segment { Segment, chain, ring, segment }
-import ../plan/field { Corners, slack }
+import ../plan/field { Corners, is_in_field, slack }
 import ../plan/plan { Plan, to_float }
+import ../plan/road_rules { allowance, end_reach, least_part, steep }
 import ../rules/network { Joins, Network }
-import ./narrows { Narrow, allowance, cuts_of, find_narrows, mouths_of, steep }
+import ./narrows { Narrow, cuts_of, find_narrows, mouths_of }
 import ./passages { Neck, can_pass, can_stand, find_necks, has_gateway }
-
-const min_length = 1.0
 
 // No paving goes further past the end of its line than the widest road is wide.
 const longest_run_on = 30.0
@@ -127,7 +126,7 @@ pub fn Paving.stretches(self) -> List<Stretch> {
     // An end that isn't at a narrow keeps all that runs on past the line.
     (start, end) = (before else -longest_run_on, after else @line.length() + longest_run_on)
     (from, to) = (max(start, 0.0), min(end, @line.length()))
-    if to - from < min_length { continue }
+    if to - from < least_part { continue }
     stretches.push(Stretch {
       ..whole,
       line: segment(@line.point_at(from), @line.point_at(to)),
@@ -266,7 +265,7 @@ fn parts_in_field(corners: Corners, line: Segment) -> List<Segment> {
   for part in chain([line.from] + marks.sorted_by(spot => line.along(spot)) + [line.to]) {
     if not encloses(corners, part.middle()) {
       // A tip that pokes out is left off, so that the road ends at the side which it leaves by.
-      is_tip = min(line.from.distance_to(part.to), part.from.distance_to(line.to)) < min_length
+      is_tip = min(line.from.distance_to(part.to), part.from.distance_to(line.to)) < least_part
       if is_tip or not is_along_a_side(corners, part) { continue }
     }
 
@@ -277,7 +276,7 @@ fn parts_in_field(corners: Corners, line: Segment) -> List<Segment> {
     }
   }
 
-  parts.filter(part => part.length() >= min_length)
+  parts.filter(part => part.length() >= least_part)
 }
 
 fn is_along_a_side(corners: Corners, line: Segment) -> Bool {
@@ -285,13 +284,9 @@ fn is_along_a_side(corners: Corners, line: Segment) -> Bool {
     .any(side => side.distance_to(line.from) < slack and side.distance_to(line.to) < slack)
 }
 
-pub fn is_in_field(corners: Corners, spot: Point) -> Bool {
-  encloses(corners, spot) or field.nearest_side(corners, spot).distance_to(spot) < slack
-}
-
-// This looks far enough ahead to be clear of a steep side that's a metre on.
+// This looks far enough ahead to be clear of a steep side that's only just within reach.
 fn ends_at_boundary(corners: Corners, line: Segment) -> Bool {
-  not is_in_field(corners, line.point_at(line.length() + 1.0 + slack / steep))
+  not is_in_field(corners, line.point_at(line.length() + end_reach + slack / steep))
 }
 
 // How far the surface goes past the end of a line, to meet a slanting boundary or to fill a bend.

@@ -1,6 +1,7 @@
 // The field's boundary.
 import ../geometry/point { Point, point }
 import ../geometry/polygon { signed_area }
+import ../geometry/region { encloses }
 import ../geometry/segment { Segment, ring }
 
 const max_corners = 100
@@ -62,6 +63,11 @@ pub fn nearest_side(corners: Corners, spot: Point) -> Segment {
 
 pub fn nearest_on_boundary(corners: Corners, spot: Point) -> Point {
   nearest_side(corners, spot).nearest_to(spot)
+}
+
+// A spot on the boundary is in the field, and so is one that's only the slack outside it.
+pub fn is_in_field(corners: Corners, spot: Point) -> Bool {
+  encloses(corners, spot) or nearest_side(corners, spot).distance_to(spot) < slack
 }
 
 // The sides, each with the field on its left.

@@ -5,12 +5,12 @@ import ../editing/grips
 import ../geometry/point { Point, point }
 import ../geometry/segment { chain, ring, segment }
 import ../layout/draft { Draft }
-import ../layout/house { drive_width }
 import ../layout/pinches { cart_width }
 import ../layout/road_states { reach_of }
 import ../layout/tails { tail_length, tail_width }
 import ../layout/way_in { way_in_words }
 import ../plan/plan { Plan, road_name }
+import ../plan/road_rules { drive_width }
 import ../rules/account { nearest_square_metre }
 import ../rules/allotment { Reject, best_frontage }
 import ./figures { shillings, square_metres }

@@ -4,11 +4,11 @@ import extra/data_table { column }
 import ../geometry/point { point }
 import ../layout/advice { width_words }
 import ../layout/draft { Draft }
-import ../layout/house { drive_width }
 import ../layout/schedule { schedule }
 import ../map/camera { Camera }
 import ../map/drawing { Compass, Drawing }
 import ../plan/plan { Plan }
+import ../plan/road_rules { drive_width }
 import ./corner_rows { corner_rows }
 import ./cost_settings { CostSums }
 import ./figures { rounding, shillings }
