@@ -3,11 +3,11 @@
 import ./geometry/band { lengthened }
 import ./geometry/region { Region, encloses }
 import ./geometry/segment { Segment, chain, ring, segment }
-import ./layout/narrows { Narrow }
-import ./layout/stretches { Paving, pave }
 import ./odd_plans { varied_plan }
 import ./plan/field
 import ./plan/plan { Plan, to_float }
+import ./roads/narrows { Narrow }
+import ./roads/stretches { Paving, pave }
 
 // Whether a line heads out of the field by a side. It isn't enough to graze an inner corner.
 fn leads_out(plan: Plan, line: Segment, side: Segment) -> Bool {

@@ -5,10 +5,10 @@ import ./geometry/point { point }
 import ./geometry/region { Region }
 import ./helpers { necked, points, road, strip }
 import ./layout/draft { Draft }
-import ./layout/stretches { connect, pave }
 import ./plan/field
 import ./plan/plan { Plan, Road }
 import ./plan/sample { sample_plan }
+import ./roads/stretches { connect, pave }
 
 // The plots that count, the square metres of road, and the metres of it that are paid for.
 fn outcome(plan: Plan) -> (Int, Int, Int) {

@@ -7,8 +7,8 @@ import ./geometry/segment { chain, segment }
 import ./helpers { points, rectangle, road }
 import ./layout/advice { warnings, width_words }
 import ./layout/draft { Draft }
-import ./layout/stretches { connect, pave }
 import ./plan/plan { Plan, Road }
+import ./roads/stretches { connect, pave }
 
 const plain_width = "Road A is 9.0 m wide."
 

@@ -1,11 +1,11 @@
 // Two roads that settle along the sides of an inward corner stop abreast of it, and so short of
 // each other. Roads that are drawn to the same corner are lengthened until they join.
 import ../geometry/point { Point }
-import ../geometry/segment { Segment }
 import ../geometry/region { Region }
-import ../layout/stretches { connect, pave }
+import ../geometry/segment { Segment }
 import ../plan/field { Corners, is_in_field, nearest_place, slack }
 import ../plan/plan { Plan, Road, to_float, usual_road_width }
+import ../roads/stretches { connect, pave }
 import ./settling { course_along, rounded_onto }
 
 // A road that ends on another goes this many metres onto it, to be sure of it.

@@ -2,13 +2,13 @@
 import ../geometry/point { Point }
 import ../geometry/segment { chain }
 import ../plan/plan { Plan }
+import ../roads/overlaps { new_metres }
+import ../roads/stretches { Paving }
 import ../rules/account { Account, nearest_square_metre, parcels_make_their_lines, shows }
 import ../rules/allotment { Plot, Reject }
 import ../rules/costs { Bill, Quantities, is_bill_for }
 import ../rules/ground { area_held }
 import ./layout { Layout, is_layout_of, lay_out }
-import ./overlaps { new_metres }
-import ./stretches { Paving }
 
 pub type Draft {
   pub readonly plan: Plan,

@@ -5,7 +5,7 @@ import ../geometry/region { Region }
 import ../geometry/segment { Segment }
 import ../plan/plan { Standards, to_float }
 import ../plan/road_rules { drive_width }
-import ./stretches { Stretch }
+import ../roads/stretches { Stretch }
 
 // A house that fits exactly would have nowhere to stand, without a millimetre to spare.
 const give = 0.001

@@ -1,13 +1,13 @@
 // Dividing the field, from a plan to its numbered plots.
 import ../geometry/region { Region }
 import ../plan/plan { Plan }
+import ../roads/stretches { Paving, connect, is_network_of, is_planned, pave }
 import ../rules/allotment { Allotment, Parcel, times_listed }
 import ../rules/ground { Ground, area_held, keeps_all_but }
 import ./reserves { stream_bands, water_point_square }
 import ./rows { Row, rows_of }
 import ./site { Site, is_measured }
 import ./slicing { slice_row }
-import ./stretches { Paving, connect, is_network_of, is_planned, pave }
 
 // Slicing stops here, so that a vast field of tiny plots can't hold up the page.
 pub const max_parcels = 1000

@@ -1,12 +1,12 @@
 // Measuring a piece of land, to see whether it would make a plot.
 import ../geometry/region { Region }
 import ../plan/plan { Standards, rounded_down }
+import ../roads/stretches { Stretch }
 import ../rules/allotment { Frontage, Parcel, judge }
 import ../rules/ground { square_metre }
 import ../rules/network { Network }
 import ./house { find_room }
 import ./pinches { find_pockets }
-import ./stretches { Stretch }
 import ./tails { find_tails }
 
 // The roads that land is measured against, and what it has to measure up to.

@@ -1,6 +1,6 @@
 import ../helpers { block, oblong, road }
 import ../plan/plan { Metres }
-import ./stretches { connect, pave }
+import ../roads/stretches { connect, pave }
 
 fn crossroads() -> Site {
   plan = oblong([road((0, 35), (100, 35)), road((50, 0), (50, 70))])

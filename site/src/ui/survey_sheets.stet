@@ -3,10 +3,10 @@ import fields
 import extra/data_table { column }
 import ../layout/draft { Draft }
 import ../layout/road_states { width_of }
-import ../layout/stretches { Paving }
 import ../map/sketch { Sketch, road_beside }
 import ../plan/datum { Datum }
 import ../plan/plan { road_name }
+import ../roads/stretches { Paving }
 import ../survey/beacon_list { beacon_rows }
 import ../survey/beacons { Beacons, Outline, Ring }
 import ./whole_table { WholeTable, position_columns }
