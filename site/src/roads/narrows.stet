@@ -4,9 +4,10 @@ import ../geometry/point { point }
 import ../geometry/polygon { HalfPlane, trimmed_line }
 import ../geometry/region { Region }
 import ../geometry/segment { Segment, segment }
-import ../plan/field { slack }
+import ../plan/field
 import ../plan/plan { Plan, to_float }
-import ../plan/road_rules { allowance, end_reach, steep }
+import ../plan/road_rules { allowance }
+import ./ends { End }
 
 // A millimetre, for the arithmetic.
 const give = 0.001
@@ -23,11 +24,12 @@ data Bite { edge: Segment, is_excused: Bool }
 pub fn find_narrows(
   plan: Plan,
   line: Segment,
+  ends: [End],
   extent: Segment,
   width: F64,
   surface: Region,
 ) -> List<Narrow> {
-  bites = find_bites(plan, line, extent, width, surface)
+  bites = find_bites(plan, line, ends, extent, width, surface)
   marks = find_marks(bites, width)
   least = width - allowance - give
   var narrows = List<Narrow>()
@@ -52,10 +54,10 @@ pub fn find_narrows(
 
 // The places where a bite starts or ends, or where one lane becomes wider than another.
 fn find_marks(bites: [Bite], width: F64) -> List<F64> {
-  ends = bites.flat_map(bite => [bite.edge.from.x, bite.edge.to.x]).sorted()
+  tips = bites.flat_map(bite => [bite.edge.from.x, bite.edge.to.x]).sorted()
   var swaps = List<F64>()
-  for i in 1..ends.size {
-    (start, end) = (ends[i - 1], ends[i])
+  for i in 1..tips.size {
+    (start, end) = (tips[i - 1], tips[i])
     if end - start < 1e-6 { continue }
     lanes = lanes_between(bites, width, start, end)
     for lane in lanes {
@@ -66,7 +68,7 @@ fn find_marks(bites: [Bite], width: F64) -> List<F64> {
     }
   }
 
-  (ends + swaps).sorted()
+  (tips + swaps).sorted()
 }
 
 fn add_narrow(edit narrows: List<Narrow>, narrow: Narrow) {
@@ -80,16 +82,14 @@ fn add_narrow(edit narrows: List<Narrow>, narrow: Narrow) {
 fn find_bites(
   plan: Plan,
   line: Segment,
+  ends: [End],
   extent: Segment,
   width: F64,
   surface: Region,
 ) -> List<Bite> {
-  sides = field.sides_anticlockwise(plan.corners)
-  ends = [Ending(sides, line), Ending(sides, line.reversed())]
-
   // A side that a road stops against may be up to a centimetre into it.
   fences = band(lengthened(extent, -0.01, -0.01), width).fences()
-  sides.filter_map(side => {
+  field.sides_anticlockwise(plan.corners).filter_map(side => {
     var part = try trimmed_line(side, fences)
     if surface.distance_to(part.middle()) > 0.01 { return none }
 
@@ -104,78 +104,9 @@ fn find_bites(
     to = point(line.along(part.to), line.leftward(part.to))
     is_scrap = max(from.y.abs(), to.y.abs()) > width / 2.0 - give
       and part.length() < to_float(plan.standards.min_frontage)
-    is_excused = ends.any(end => end.cuts.has(side) or end.excuses(part, is_scrap))
+    is_excused = ends.any(end => end.cutting_sides.has(side) or end.excuses(part, is_scrap))
     Bite { edge: segment(from, to), is_excused }
   })
-}
-
-// The ground on the field's side of each side that a line meets steeply at its ends.
-pub fn mouths_of(plan: Plan, line: Segment) -> List<HalfPlane> {
-  sides = field.sides_anticlockwise(plan.corners)
-  [Ending(sides, line), Ending(sides, line.reversed())].flat_map(
-    end => end.exits.filter(exit => end.is_steep(exit)).map(HalfPlane.left_of)
-  )
-}
-
-// The parts of the boundary that cut across the ends of a line's road.
-pub fn cuts_of(plan: Plan, line: Segment, width: F64) -> List<Segment> {
-  sides = field.sides_anticlockwise(plan.corners)
-  road = band(lengthened(line, width, width), width).fences()
-  [Ending(sides, line), Ending(sides, line.reversed())].flat_map(
-    end => end.cuts.filter_map(side => trimmed_line(side, road))
-  )
-}
-
-// The far end of a line, and the sides that it leaves the field by. At a corner there are two.
-data Ending {
-  line: Segment,
-  exits: List<Segment> = [],
-  cuts: List<Segment> = [],  // Each steep exit, and the steep sides that follow on from it.
-}
-
-fn Ending.new(sides: [Segment], line: Segment) -> Ending {
-  ahead = segment(line.to, line.point_at(line.length() + end_reach))
-  var ending = Ending { line }
-  for i, side in sides {
-    if ending.slant(side) <= 0.0 or side.gap_to(ahead).length() >= slack { continue }
-    ending.exits.push(side)
-    if not ending.is_steep(side) { continue }
-    ending.cuts.push(side)
-
-    // A side that turns back from the road's edge has a negative slant, so it isn't steep.
-    others = sides[i + 1..] + sides[..i]
-    for way_round in [others, others.reversed()] {
-      for next in way_round {
-        if not ending.is_steep(next) { break }
-        ending.cuts.push(next)
-      }
-    }
-  }
-
-  ending
-}
-
-// The sine of the angle at which the line heads out through a side, or in if it's negative.
-fn Ending.slant(self, side: Segment) -> F64 { @line.direction().cross(side.direction()) }
-
-fn Ending.is_steep(self, side: Segment) -> Bool { @slant(side) >= steep }
-
-// Whether it leaves by a side that it has been running beside, and so is narrow by then.
-fn Ending.slips_out(self) -> Bool {
-  @exits.any(exit => {
-    not @is_steep(exit)
-      and min(@line.along(exit.from), @line.along(exit.to)) < @line.length() - slack
-  })
-}
-
-// Besides its cuts, a road may be cut off by the boundary on or beyond the line of a steep exit.
-// That has to be steep too, or only close off a scrap by the kerb that's too short to front a plot.
-fn Ending.excuses(self, part: Segment, is_scrap: Bool) -> Bool {
-  is_beyond_exit = @exits.any(exit => {
-    @is_steep(exit) and max(exit.leftward(part.from), exit.leftward(part.to)) < slack
-  })
-
-  is_beyond_exit and (@is_steep(part) or is_scrap and @slant(part) > 0.0)
 }
 
 // The width of each unbroken lane of the field, at two neighbouring marks. One that's cut off at a

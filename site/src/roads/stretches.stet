@@ -1,28 +1,21 @@
 // Where the roads really run. Nobody may drive over a neighbour's land, so a road that leaves the
 // field and comes back is two stretches, and each needs its own way in. So is one that's narrow in
 // the middle.
-import ../geometry/band { band, lengthened, mitre }
+import ../geometry/band { band, lengthened }
 import ../geometry/point { Point }
 import ../geometry/polygon { HalfPlane, trimmed_line }
 import ../geometry/region { Region, encloses }
 import ../geometry/segment { Segment, chain, ring, segment }
-import ../plan/field { Corners, is_in_field, slack }
+import ../plan/field { Corners, slack }
 import ../plan/plan { Plan, to_float }
-import ../plan/road_rules { allowance, end_reach, least_part, steep }
+import ../plan/road_rules { allowance, least_part }
 import ../rules/network { Joins, Network }
-import ./narrows { Narrow, cuts_of, find_narrows, mouths_of }
+import ./ends { End, ends_of }
+import ./narrows { Narrow, find_narrows }
 import ./passages { Neck, can_pass, can_stand, find_necks, has_gateway }
 
 // No paving goes further past the end of its line than the widest road is wide.
 const longest_run_on = 30.0
-
-// A road's surface runs on past the ends of its line. Beyond these fences it isn't whole, and so
-// it's no way onto another road.
-data Ends {
-  mouths: List<HalfPlane> = [],     // The sides that its line meets steeply.
-  cut_bends: List<HalfPlane> = [],  // The start of each bend whose outer corner is off our land.
-  cuts: List<Segment> = [],         // The boundary that cuts it off, at a mouth and on from there.
-}
 
 // A part of a road that's in the field. It takes land and is paid for, however narrow it is.
 pub data Paving {
@@ -30,7 +23,7 @@ pub data Paving {
   line: Segment,
   width: F64,
   surface: Region,
-  ends: Ends,
+  ends: List<End>,
   narrows: List<Narrow>,
 }
 
@@ -40,9 +33,13 @@ pub data Stretch {
   line: Segment,
   width: F64,
   surface: Region,
-  ends: Ends = Ends {},
+  ends: List<End> = [],           // Its paving's, though it may stop short of them.
   narrow_ends: List<Point> = [],  // The ends of the line at which the road turns narrow.
 }
+
+fn Stretch.mouths(self) -> List<HalfPlane> { @ends.flat_map(end => end.mouths) }
+fn Stretch.cuts(self) -> List<Segment> { @ends.flat_map(end => end.cuts) }
+fn Stretch.cut_bends(self) -> List<HalfPlane> { @ends.filter_map(end => end.cut_bend) }
 
 // It's along a part of one of the plan's roads that's in the field, and has that road's width.
 pub spec fn is_planned(paving: Paving, plan: Plan) -> Bool {
@@ -61,18 +58,13 @@ pub fn pave(plan: Plan, field_land: Region) -> List<Paving> {
     width = to_float(road.width)
     lines = parts_in_field(plan.corners, road.centre_line())
     for i, line in lines {
-      paved = lengthened(line, run_on(plan, line.reversed(), width), run_on(plan, line, width))
+      (ahead, behind) = ends_of(plan, line, width)
+      paved = lengthened(line, behind.run_on, ahead.run_on)
       surface = land_along(line, field_land.within(band(paved, width).fences())) else continue
-      previous = if i > 0 { lines[i - 1].to } else { road.from }
-      before = measured_past(plan, line.reversed(), width, previous)
-      after = measured_past(plan, line, width, lines.get(i + 1)?.from else road.to)
-      narrows = find_narrows(plan, line, lengthened(line, before, after), width, surface)
-      ends = Ends {
-        mouths: mouths_of(plan, line),
-        cut_bends: [line, line.reversed()].filter_map(way => cut_bend(plan, way, width)),
-        cuts: cuts_of(plan, line, width),
-      }
-
+      before = measured_past(plan, behind, width, if i > 0 { lines[i - 1].to } else { road.from })
+      after = measured_past(plan, ahead, width, lines.get(i + 1)?.from else road.to)
+      ends: List<End> = [ahead, behind]
+      narrows = find_narrows(plan, line, ends, lengthened(line, before, after), width, surface)
       pavings.push(Paving { road: index, line, width, surface, ends, narrows })
     }
   }
@@ -91,19 +83,10 @@ fn land_along(line: Segment, under_band: Region) -> Region? {
 
 // A paving can run on beside an inner corner of the field, after its centre line has left. That
 // strip is measured as far as the road goes on outside, or all the way if a plot could front it.
-fn measured_past(plan: Plan, line: Segment, width: F64, outside_until: Point) -> F64 {
-  if not ends_at_boundary(plan.corners, line) { return 0.0 }
+fn measured_past(plan: Plan, end: End, width: F64, outside_until: Point) -> F64 {
+  if not end.is_at_boundary { return 0.0 }
   if width >= to_float(plan.standards.min_frontage) { return width }
-  min(width, line.to.distance_to(outside_until))
-}
-
-fn cut_bend(plan: Plan, line: Segment, width: F64) -> HalfPlane? {
-  length = run_on(plan, line, width)
-  if ends_at_boundary(plan.corners, line) or length < slack { return none }
-  corner = segment(line.to, line.point_at(line.length() + length))
-  fences = band(lengthened(corner, 0, -slack / 2.0), width - allowance).fences()
-  if ring(plan.corners).all(side => trimmed_line(side, fences) is none) { return none }
-  HalfPlane.up_to(line.to, line.direction())
+  min(width, end.line.to.distance_to(outside_until))
 }
 
 // The surface between two places, which are in metres along the line.
@@ -191,16 +174,15 @@ fn Stretch.joins(self, stretches: [Stretch], plan: Plan, necks: [Neck]) -> Joins
 // A stub is cut off, and is whole for less than its width. One that's laid across a neck may not be
 // narrow, but it's no way along the neck.
 fn Stretch.is_stub(self) -> Bool {
-  if @ends.mouths.is_empty() and @narrow_ends.is_empty() { return false }
+  if @mouths().is_empty() and @narrow_ends.is_empty() { return false }
   var start = 0.0, end = @line.length()
   for side in [-0.5, 0.5] {
     shift = @line.direction().turned_left() * (side * @width)
-    kerb =
-      trimmed_line(segment(@line.from + shift, @line.to + shift), @ends.mouths) else return true
+    kerb = trimmed_line(segment(@line.from + shift, @line.to + shift), @mouths()) else return true
     (start, end) = (max(start, @line.along(kerb.from)), min(end, @line.along(kerb.to)))
   }
 
-  for cut in @ends.cuts {
+  for cut in @cuts() {
     (from, to) = (@line.along(cut.from), @line.along(cut.to))
     if @line.direction().cross(cut.direction()) > 0.0 {
       end = min(end, min(from, to))
@@ -215,14 +197,14 @@ fn Stretch.is_stub(self) -> Bool {
 // An entrance may be just round a slight bend in the boundary, but not out along a strip.
 fn Stretch.opens_onto(self, plan: Plan) -> Bool {
   gate = plan.gate()
-  is_on_surface = @surface.contains(gate) and @ends.mouths.all(mouth => mouth.excess(gate) < 1.0)
+  is_on_surface = @surface.contains(gate) and @mouths().all(mouth => mouth.excess(gate) < 1.0)
   (is_on_surface or @is_cut_off_at(gate)) and has_gateway(plan, @surface)
 }
 
 // Whether a spot is where the boundary cuts across the road's end. One that's up a spike of the
 // field isn't, since a neighbour's land is between it and the rest of the road.
 fn Stretch.is_cut_off_at(self, spot: Point) -> Bool {
-  if not @ends.cuts.any(cut => cut.distance_to(spot) < slack) { return false }
+  if not @cuts().any(cut => cut.distance_to(spot) < slack) { return false }
   if not @surface.meets(segment(spot, spot)) { return false }
   abreast = @line.nearest_to(spot) + @line.direction().turned_left() * @line.leftward(spot)
   crossings = @surface.sides().filter_map(side => side.crossing(segment(spot, abreast)))
@@ -232,10 +214,8 @@ fn Stretch.is_cut_off_at(self, spot: Point) -> Bool {
 // Where a road turns narrow, all its width has to be on the other road. Otherwise a side road would
 // bridge the narrow part.
 fn Stretch.runs_onto(self, other: Stretch) -> Bool {
-  fences = (other.ends.mouths + other.ends.cut_bends).map(it => HalfPlane {
-    ..it,
-    limit: it.limit + slack,
-  })
+  fences =
+    (other.mouths() + other.cut_bends()).map(it => HalfPlane { ..it, limit: it.limit + slack })
 
   if not other.surface.meets(trimmed_line(@line, fences) else return false) { return false }
   nearest = @line.gap_to(other.line).from
@@ -282,25 +262,4 @@ fn parts_in_field(corners: Corners, line: Segment) -> List<Segment> {
 fn is_along_a_side(corners: Corners, line: Segment) -> Bool {
   ring(corners)
     .any(side => side.distance_to(line.from) < slack and side.distance_to(line.to) < slack)
-}
-
-// This looks far enough ahead to be clear of a steep side that's only just within reach.
-fn ends_at_boundary(corners: Corners, line: Segment) -> Bool {
-  not is_in_field(corners, line.point_at(line.length() + end_reach + slack / steep))
-}
-
-// How far the surface goes past the end of a line, to meet a slanting boundary or to fill a bend.
-fn run_on(plan: Plan, line: Segment, width: F64) -> F64 {
-  if ends_at_boundary(plan.corners, line) { return width }
-  var mitres = List<F64>()
-  for road in plan.roads {
-    for next in [road.centre_line(), road.centre_line().reversed()] {
-      is_itself = next.direction().dot(line.direction()) < -0.999
-      if next.from.distance_to(line.to) < slack and not is_itself {
-        mitres.push(mitre(line, next, to_float(road.width)))
-      }
-    }
-  }
-
-  mitres.min() else 0.0
 }
