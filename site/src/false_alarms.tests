@@ -1,13 +1,14 @@
 // A road that's called narrow loses its plots, so it had better be. road_widths.tests gives a road
 // the benefit of any doubt. This tape lets off only what the rule plainly does.
 import ./geometry/band { lengthened }
-import ./geometry/region { Region, encloses }
+import ./geometry/region { encloses }
 import ./geometry/segment { Segment, chain, ring, segment }
 import ./odd_plans { varied_plan }
 import ./plan/field
 import ./plan/plan { Plan, to_float }
 import ./roads/narrows { Narrow }
-import ./roads/stretches { Paving, pave }
+import ./roads/paving { Paving }
+import ./testing/readings { pavings_in }
 
 // Whether a line heads out of the field by a side. It isn't enough to graze an inner corner.
 fn leads_out(plan: Plan, line: Segment, side: Segment) -> Bool {
@@ -83,7 +84,7 @@ fn check_narrow(plan: Plan, paving: Paving, narrow: Narrow) {
 }
 
 fn check_narrows(plan: Plan) {
-  for paving in pave(plan, Region.inside(plan.corners)) {
+  for paving in pavings_in(plan) {
     for narrow in paving.narrows { check_narrow(plan, paving, narrow) }
   }
 }

@@ -2,13 +2,13 @@
 import math { pi }
 import random
 import ./geometry/point { point }
-import ./geometry/region { Region }
 import ./helpers { necked, points, road, strip }
 import ./layout/draft { Draft }
 import ./plan/field
 import ./plan/plan { Plan, Road }
 import ./plan/sample { sample_plan }
-import ./roads/stretches { connect, pave }
+import ./roads/joins { connect }
+import ./testing/readings { reached_in, stretches_in }
 
 // The plots that count, the square metres of road, and the metres of it that are paid for.
 fn outcome(plan: Plan) -> (Int, Int, Int) {
@@ -72,7 +72,7 @@ fn pinched_plan(seed: u32) -> Plan {
 }
 
 fn check_far_side_is_cut_off(plan: Plan) {
-  stretches = pave(plan, Region.inside(plan.corners)).flat_map(paving => paving.stretches())
+  stretches = stretches_in(plan)
   network = connect(stretches, plan)
   expect network.reaches(0)
   for index, stretch in stretches {
@@ -135,5 +135,5 @@ test "a wide road may lead onto a lane that fits through a gap" {
 
   roads = [road((0, 50), (58, 50), width: 9), road((58, 50), (130, 50), width: 6)]
   plan = Plan { corners, entrance: point(0, 50), roads }
-  expect Draft(plan).layout.site.network.routes.map(route => route is not none) == [true, true]
+  expect reached_in(plan) == [true, true]
 }

@@ -2,13 +2,14 @@
 import math { pi }
 import random
 import ./geometry/point { Point, point }
-import ./geometry/region { Region }
 import ./geometry/segment { chain, segment }
 import ./helpers { points, rectangle, road }
 import ./layout/advice { warnings, width_words }
 import ./layout/draft { Draft }
 import ./plan/plan { Plan, Road }
-import ./roads/stretches { connect, pave }
+import ./roads/joins { connect }
+import ./roads/stretches { stretches_of }
+import ./testing/readings { pavings_in }
 
 const plain_width = "Road A is 9.0 m wide."
 
@@ -94,8 +95,8 @@ fn fronted_plan(edit rng: random.Rng, front: [Point], entrance: Point) -> Plan {
 
 // The road's least width, and whether the most of it can be reached from the entrance.
 fn survey(plan: Plan) -> (F64, Bool) {
-  [paving] = pave(plan, Region.inside(plan.corners)) else panic("there's one road")
-  stretches = paving.stretches()
+  [paving] = pavings_in(plan) else panic("there's one road")
+  stretches = stretches_of(paving)
   main = stretches.find_where(it => it.line.length() > 25.0) else panic("that's in the open")
   (paving.narrows.map(it => it.width).min() else 9.0, connect(stretches, plan).reaches(main))
 }

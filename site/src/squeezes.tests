@@ -4,10 +4,7 @@ import ./helpers { oblong, points, rectangle, road }
 import ./layout/advice { warnings }
 import ./layout/draft { Draft }
 import ./plan/plan { Metres, Plan, Road }
-
-fn reached_in(plan: Plan) -> List<Bool> {
-  Draft(plan).layout.site.network.routes.map(route => route is not none)
-}
+import ./testing/readings { reached_in }
 
 // The first road is 10 m wide, and runs from the entrance to (60, 35).
 fn beyond_the_first(roads: List<Road>) -> Plan {

@@ -5,7 +5,9 @@ import ../geometry/region { Region }
 import ../geometry/segment { Segment }
 import ../plan/field { Corners, is_in_field, nearest_place, slack }
 import ../plan/plan { Plan, Road, to_float, usual_road_width }
-import ../roads/stretches { connect, pave }
+import ../roads/joins { connect }
+import ../roads/paving { pave }
+import ../roads/stretches { stretches_of }
 import ./settling { course_along, rounded_onto }
 
 // A road that ends on another goes this many metres onto it, to be sure of it.
@@ -121,7 +123,7 @@ data Trial { are_joined: Bool, narrows: Int }
 fn Trial.new(plan: Plan, one: Road, another: Road) -> Trial {
   pair = Plan { ..plan, roads: [one, another] }
   pavings = pave(pair, Region.inside(plan.corners))
-  stretches = pavings.flat_map(paving => paving.stretches())
+  stretches = pavings.flat_map(stretches_of)
   var are_joined = false
   for from, joins in connect(stretches, pair).joins {
     if joins.leads_to.any(to => stretches[to].road != stretches[from].road) { are_joined = true }

@@ -3,7 +3,7 @@ import ../geometry/point { Point }
 import ../geometry/segment { chain }
 import ../plan/plan { Plan }
 import ../roads/overlaps { new_metres }
-import ../roads/stretches { Paving }
+import ../roads/paving { Paving }
 import ../rules/account { Account, nearest_square_metre, parcels_make_their_lines, shows }
 import ../rules/allotment { Plot, Reject }
 import ../rules/costs { Bill, Quantities, is_bill_for }

@@ -1,7 +1,9 @@
 // Dividing the field, from a plan to its numbered plots.
 import ../geometry/region { Region }
 import ../plan/plan { Plan }
-import ../roads/stretches { Paving, connect, is_network_of, is_planned, pave }
+import ../roads/joins { connect, is_network_of }
+import ../roads/paving { Paving, is_planned, pave }
+import ../roads/stretches { stretches_of }
 import ../rules/allotment { Allotment, Parcel, times_listed }
 import ../rules/ground { Ground, area_held, keeps_all_but }
 import ./reserves { stream_bands, water_point_square }
@@ -19,7 +21,7 @@ pub type Layout {
   pub readonly allotment: Allotment,
 }
   // Parcels are judged by the roads that are paved, and by what they were measured against.
-  claim identical(@site.stretches, @pavings.flat_map(paving => paving.stretches()))
+  claim identical(@site.stretches, @pavings.flat_map(stretches_of))
   claim @allotment.network == @site.network and @allotment.standards == @site.standards
   // Each is measured from the land that the ground has under its id, whether or not it counts.
   claim every plot in @allotment.plots {
@@ -61,7 +63,7 @@ pub fn lay_out(plan: Plan) -> Layout {
 
   field_land = Region.inside(plan.corners)
   pavings = pave(plan, field_land)
-  stretches = pavings.flat_map(paving => paving.stretches())
+  stretches = pavings.flat_map(stretches_of)
   site = Site { stretches, network: connect(stretches, plan), standards: plan.standards }
 
   var ground = set_aside(plan, field_land, pavings)

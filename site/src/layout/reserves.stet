@@ -5,7 +5,7 @@ import ../geometry/polygon { Polygon }
 import ../geometry/region { Region }
 import ../geometry/segment { chain }
 import ../plan/plan { Plan, Road, to_float }
-import ../roads/stretches { Paving }
+import ../roads/paving { Paving }
 
 // One band for each reach of the stream. They overlap at the bends.
 pub fn stream_bands(plan: Plan) -> List<Polygon> {

@@ -1,10 +1,11 @@
 import ../helpers { block, oblong, road }
 import ../plan/plan { Metres }
-import ../roads/stretches { connect, pave }
+import ../roads/joins { connect }
+import ../testing/readings { stretches_in }
 
 fn crossroads() -> Site {
   plan = oblong([road((0, 35), (100, 35)), road((50, 0), (50, 70))])
-  stretches = pave(plan, Region.inside(plan.corners)).flat_map(paving => paving.stretches())
+  stretches = stretches_in(plan)
   Site { stretches, network: connect(stretches, plan), standards: plan.standards }
 }
 

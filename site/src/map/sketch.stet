@@ -3,7 +3,7 @@ import ../geometry/point { Bounds, Point, point }
 import ../geometry/polygon { Polygon }
 import ../geometry/region { Region }
 import ../plan/plan { road_name }
-import ../roads/stretches { Paving }
+import ../roads/paving { Paving }
 import ../survey/beacons { Outline, Ring }
 import ./beacon_marks { Labels, Pegs, name_labels, room_for }
 import ./camera { Camera }

@@ -1,11 +1,11 @@
 import ../geometry/point { Point }
 import ../helpers { necked, oblong, points, road, strip }
 import ../plan/plan { Plan }
-import ./stretches { pave }
+import ../testing/readings { pavings_in }
 
 // Where each narrow part starts and ends along its paving, and its least width.
 fn narrows_in(plan: Plan) -> List<Text> {
-  pave(plan, Region.inside(plan.corners))
+  pavings_in(plan)
     .flat_map(paving => paving.narrows)
     .map(it => [it.start, it.end, it.width].map(x => (x.round_to(1) + 0.0).to_fixed(1)).join(" "))
 }

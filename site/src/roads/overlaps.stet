@@ -7,7 +7,7 @@ import ../geometry/segment { Segment }
 import ../plan/field { slack }
 import ../plan/plan { Plan }
 import ../plan/road_rules { steep }
-import ./stretches { Paving }
+import ./paving { Paving }
 
 // A centre line that's right on a kerb is on the paving, whichever way the arithmetic goes.
 const give = 1e-6

@@ -1,120 +1,11 @@
-import ../geometry/point { point }
 import ../helpers { oblong, points, road }
-import ../plan/plan { Road }
-
-fn stretches_of(plan: Plan) -> List<Stretch> {
-  pave(plan, Region.inside(plan.corners)).flat_map(paving => paving.stretches())
-}
-
-fn reached_in(plan: Plan) -> List<Bool> {
-  connect(stretches_of(plan), plan).routes.map(route => route is not none)
-}
-
-const main_road = road((0, 35), (60, 35))
-
-test "a road is cut off at the boundary" {
-  [stretch] = stretches_of(oblong([road((-20, 35), (150, 35))])) else panic("there's one")
-  expect stretch.line.length().is_near(100, 1e-6) and stretch.surface.area().is_near(1000, 1e-6)
-}
-
-test "a road that's outside the field, or has no length, is no road" {
-  expect stretches_of(oblong([road((0, -2), (90, -2)), road((9, 9), (9, 9))])).is_empty()
-}
-
-test "the first road has to reach the entrance" {
-  expect reached_in(oblong([main_road])) == [true]
-  expect reached_in(oblong([road((3, 35), (60, 35))])) == [false]
-  expect reached_in(oblong([road((0, 41), (60, 41))])) == [false]
-}
-
-test "a side road has to reach the surface of the road that it leaves" {
-  expect reached_in(oblong([main_road, road((30, 0), (30, 70))])) == [true, true]
-  expect reached_in(oblong([main_road, road((30, 40), (30, 70))])) == [true, true]
-  expect reached_in(oblong([main_road, road((30, 40.1), (30, 70))])) == [true, false]
-  expect reached_in(oblong([main_road, road((62, 35), (90, 35))])) == [true, false]
-}
-
-test "roads that only graze each other aren't joined" {
-  expect reached_in(oblong([main_road, road((59, 44), (90, 44))])) == [true, false]
-}
-
-test "a road that crosses a neighbour's land gives no way in to the far side" {
-  corners = points([(0, 0), (100, 0), (100, 70), (52, 70), (52, 20), (50, 20), (50, 70), (0, 70)])
-  plan = Plan { ..oblong([road((0, 35), (100, 35))]), corners }
-  expect reached_in(plan) == [true, false]
-  expect not stretches_of(plan)[0].surface.contains(point(53, 35))
-}
-
-test "a spike of the field that touches a road half way over a neighbour's land doesn't carry it" {
-  gap = points([(60, 70), (60, 20), (50, 34.98), (40, 20), (40, 70)])
-  corners = points([(0, 70), (0, 0), (100, 0), (100, 70)]) + gap
-  plan = Plan { ..oblong([road((0, 35), (100, 35))]), corners }
-  expect pave(plan, Region.inside(plan.corners)).map(it => it.line.length().round()) == [40, 40]
-}
-
-test "the outside of a bend is filled" {
-  stretches = stretches_of(oblong([main_road, road((60, 35), (60, 60))]))
-  expect stretches[0].surface.contains(point(64.9, 30.1))
-  expect not stretches[0].surface.contains(point(65.1, 35))
-}
-
-// A neighbour's land comes up to `north` from the south, between 49 m and 51 m east.
-fn notched(north: F64, roads: List<Road>) -> Plan {
-  notch = points([(49, 0), (49, north), (51, north), (51, 0)])
-  Plan { ..oblong(roads), corners: notch + points([(100, 0), (100, 70), (0, 70), (0, 0)]) }
-}
-
-const through_road = road((0, 35), (100, 35))
-
-test "a narrow part is no way through, whether or not the centre line stays in the field" {
-  expect reached_in(notched(30, [through_road])) == [true]
-  expect reached_in(notched(32, [through_road])) == [true, false]
-  expect reached_in(notched(36, [through_road])) == [true, false]
-}
-
-test "a side road doesn't bridge a narrow part, but a road that goes round it does" {
-  expect reached_in(notched(32, [through_road, road((50, 35), (50, 70))])) == [true, false, false]
-  expect reached_in(notched(32, [through_road, road((30, 39), (70, 39))])) == [true, true, true]
-  expect reached_in(notched(32, [through_road, road((20, 35), (80, 35), width: 6)]))
-    == [true, true, true]
-}
-
-test "a road is reached if it's narrow only where it lies on another" {
-  expect reached_in(oblong([main_road, road((4.5, 35), (14.5, 70))])) == [true, true]
-}
-
-test "two roads that end on either side of a neighbour's land aren't joined round it" {
-  roads = [road((0, 35), (49, 35), width: 9), road((51, 35), (100, 35), width: 9)]
-  expect reached_in(notched(36, roads)) == [true, false]
-  expect reached_in(notched(35, roads)) == [true, false]
-}
-
-test "an entrance on a strip that's paved past a road's end doesn't lead onto the road" {
-  corners = points([(0, 0), (50, 0), (50, 38), (100, 38), (100, 70), (0, 70)])
-  plan = Plan { ..oblong([road((0, 35), (50, 35), width: 9)]), corners }
-  expect reached_in(Plan { ..plan, entrance: point(50, 37) }) == [true]
-  expect reached_in(Plan { ..plan, entrance: point(57, 38) }) == [false]
-}
-
-test "an entrance on a further side that cuts a road off leads onto it, unless it's up a spike" {
-  for (next, is_open) in [((54.0, 41.0), true), ((50.0, 36.5), false)] {
-    corners = points([(0, 0), (50, 0), (50, 36), (54, 39), next, (50, 70), (0, 70)])
-    plan = Plan { ..oblong([road((0, 35), (50, 35), width: 9)]), corners }
-    expect reached_in(Plan { ..plan, entrance: point(53.2, 38.4) }) == [is_open]
-  }
-}
+import ../plan/plan { Plan }
+import ../testing/readings { stretches_in }
 
 test "a stub is measured up to every side that cuts it off" {
   corners = points([(0, 6), (6, 0), (70, 0), (70, 70), (0, 70)])
   for (north, leads_on) in [(12.5, false), (13.0, true)] {
-    stretches = stretches_of(Plan { ..oblong([road((6.5, 0), (6.5, north), width: 9)]), corners })
+    stretches = stretches_in(Plan { ..oblong([road((6.5, 0), (6.5, north), width: 9)]), corners })
     expect stretches[0].is_stub() == not leads_on
   }
-}
-
-test "a slit of a neighbour's land that's 4 cm wide, and square to a road, is no way through" {
-  corners = points([(0, 0), (100, 0), (100, 70), (60.11, 70), (60, 10), (60, 70), (0, 70)])
-  plan = Plan { ..oblong([through_road, road((80, 0), (80, 70))]), corners }
-  expect reached_in(plan) == [true, false, false]
-  expect stretches_of(plan)[1].surface.contains(point(70, 35))
 }

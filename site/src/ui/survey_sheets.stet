@@ -6,7 +6,7 @@ import ../layout/road_states { width_of }
 import ../map/sketch { Sketch, road_beside }
 import ../plan/datum { Datum }
 import ../plan/plan { road_name }
-import ../roads/stretches { Paving }
+import ../roads/paving { Paving }
 import ../survey/beacon_list { beacon_rows }
 import ../survey/beacons { Beacons, Outline, Ring }
 import ./whole_table { WholeTable, position_columns }

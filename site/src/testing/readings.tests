@@ -1,0 +1,14 @@
+// What the page makes of a plan, in forms that are easy to compare.
+import ../geometry/region { Region }
+import ../layout/layout { lay_out }
+import ../plan/plan { Plan }
+import ../roads/paving { Paving, pave }
+import ../roads/stretches { Stretch, stretches_of }
+
+pub fn pavings_in(plan: Plan) -> List<Paving> { pave(plan, Region.inside(plan.corners)) }
+pub fn stretches_in(plan: Plan) -> List<Stretch> { pavings_in(plan).flat_map(stretches_of) }
+
+// Whether each stretch can be reached from the entrance.
+pub fn reached_in(plan: Plan) -> List<Bool> {
+  lay_out(plan).site.network.routes.map(route => route is not none)
+}
