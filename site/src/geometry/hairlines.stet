@@ -1,16 +1,18 @@
 // Land that may be a millimetre wide, or less. A region's patches and sides can't follow that.
 import ./band { band }
 import ./polygon { Polygon, trimmed_line }
-import ./region { Region, are_joined, grouped, is_solid, outside_spans, touching }
+import ./region { Region, are_joined, grouped, outside_spans }
 import ./segment { Segment, segment }
+import ./thinness { is_solid, is_too_thin_to_join }
+import ./tolerances { touching }
 
 // Like its patches, but no part is left out, and one that's too thin to share an edge with the next
-// only has to touch it.
-pub fn pieces_of(land: Region) -> List<Region> {
-  grouped(land.parts, (a, b) => are_joined(a, b) or (is_thin(a) or is_thin(b)) and touch(a, b))
+// only has to touch it. It's slower, so use it only where a hairline matters, as it does in a tail.
+pub fn patches_with_hairlines(land: Region) -> List<Region> {
+  grouped(land.parts, (a, b) => {
+    are_joined(a, b) or (is_too_thin_to_join(a) or is_too_thin_to_join(b)) and touch(a, b)
+  })
 }
-
-fn is_thin(part: Polygon) -> Bool { part.area() < part.bounds.size().length() * touching }
 
 fn touch(a: Polygon, b: Polygon) -> Bool {
   if not a.bounds.is_within(touching, b.bounds) { return false }

@@ -1,11 +1,10 @@
 // A region's outline, as rings of corners in order.
 import ./point { Point }
 import ./polygon { signed_area }
-import ./region { Region, least_break, touching }
+import ./region { Region }
 import ./segment { Segment, ring, segment }
-
-// Distances that differ by less than this differ only by rounding.
-pub const noise = 1e-6
+import ./thinness { is_too_thin_to_ring }
+import ./tolerances { least_break, noise, touching }
 
 // The land is on its left, so a hole goes clockwise. One that's thin may have just two corners.
 pub data Loop { corners: List<Point>, is_hole: Bool }
@@ -14,9 +13,9 @@ pub data Loop { corners: List<Point>, is_hole: Bool }
 // is further than that from its ring.
 pub fn rings_of(land: Region, tolerance: F64) -> List<Loop> {
   loops = loops_of(land.outer_edges())
-  var rings = loops.filter(points => not is_hairline(points))
+  var rings = loops.filter(points => not is_too_thin_to_ring(points))
   for points in reverse loops {
-    if is_hairline(points) and not is_crack(points, land) { attach(edit rings, points) }
+    if is_too_thin_to_ring(points) and not is_crack(points, land) { attach(edit rings, points) }
   }
 
   rings.map(points => Loop {
@@ -25,13 +24,9 @@ pub fn rings_of(land: Region, tolerance: F64) -> List<Loop> {
   })
 }
 
-// A sliver of land is a loop by itself. So is a crack, where two parts don't quite meet.
-fn is_hairline(points: [Point]) -> Bool {
-  signed_area(points).abs() < ring(points).sum(side => side.length()) / 2.0 * touching
-}
-
-fn is_crack(hairline: [Point], land: Region) -> Bool {
-  side = ring(hairline).max_by(each => each.length()) else panic("a loop has sides")
+// A sliver of land is a thin loop by itself. So is a crack, where two parts don't quite meet.
+fn is_crack(thin_loop: [Point], land: Region) -> Bool {
+  side = ring(thin_loop).max_by(each => each.length()) else panic("a loop has sides")
   across = side.direction().turned_left() * touching
   land.contains(side.middle() + across) and land.contains(side.middle() - across)
 }

@@ -2,9 +2,7 @@
 // leaves just two more.
 import ./point { Bounds, Point }
 import ./segment { Segment, ring }
-
-// A corner this close to a cut counts as on it, so that rounding doesn't shave off splinters.
-const hair = 1e-5
+import ./tolerances { hair }
 
 // All the ground on one side of a straight line. `outward` has a length of 1.
 pub data HalfPlane { outward: Point, limit: F64 }

@@ -2,14 +2,8 @@
 import ./point { Bounds, Point, point }
 import ./polygon { HalfPlane, Polygon }
 import ./segment { Segment, ring, segment }
-
-// Two parts are taken to touch across a gap of two millimetres. They may overlap by much less, or
-// a thin part's own two sides would seem to touch each other.
-pub const touching = 0.002
-const overlapping = 0.0001
-
-// An outline's tiniest edges are dropped, so a break in it has to be longer than this.
-pub const least_break = 0.01
+import ./thinness { is_solid }
+import ./tolerances { least_break, overlapping, touching }
 
 pub data Region { parts: List<Polygon> = [] }
 
@@ -78,14 +72,10 @@ pub fn Region.minus(take self, parts: [Polygon]) -> Region {
   rest
 }
 
-// Cutting can leave a part that's too thin to have an inside and an outside edge.
-pub fn is_solid(part: Polygon) -> Bool {
-  part.area() > part.bounds.size().length() * touching / 4.0
-}
-
 pub fn Region.solid_parts(self) -> List<Polygon> { @parts.filter(is_solid) }
 
-// The separate pieces of land. Parts that only meet at a corner are separate.
+// The separate pieces of land. Parts that only meet at a corner are separate, and hairlines are
+// left out. That suits land that's to be used. To search land for faults, see hairlines.stet.
 pub fn Region.patches(self) -> List<Region> { grouped(@solid_parts(), are_joined) }
 
 // Gathers parts into pieces, each of which is one chain of links.

@@ -3,18 +3,18 @@ import ../geometry/footprint { Footprint }
 import ../geometry/polygon { Polygon }
 import ../geometry/region { Region }
 import ../geometry/segment { Segment }
+import ../geometry/tolerances { measuring_error }
 import ../plan/plan { Standards, to_float }
 import ../plan/road_rules { drive_width }
 import ../roads/stretches { Stretch }
-
-// A house that fits exactly would have nowhere to stand, without a millimetre to spare.
-const give = 0.001
 
 // Finds a place that keeps the setback on every side, and that can be driven to from a road. The
 // house is tried square to the road, and then square to the land's two longest sides.
 pub fn find_room(land: Region, road: Stretch, standards: Standards) -> Polygon? {
   (width, depth) = (to_float(standards.house_width), to_float(standards.house_depth))
-  margin = 2.0 * to_float(standards.setback) - give
+
+  // A house that fits exactly would otherwise have nowhere to stand.
+  margin = 2.0 * to_float(standards.setback) - measuring_error
   sides = land.sides().sorted_by(side => -side.length())
   reachable = drivable(land, sides, road)
   for direction in [road.line.direction()] + sides.first_items(2).map(side => side.direction()) {

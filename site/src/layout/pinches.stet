@@ -7,17 +7,9 @@ import ../geometry/band { band, lengthened }
 import ../geometry/polygon { HalfPlane, Polygon }
 import ../geometry/region { Region }
 import ../geometry/segment { Segment }
+import ../geometry/tolerances { corner_gap, kerf, play }
 
 pub const cart_width = 2
-
-// The cart is this much smaller, so that a way of just the right width leaves it a track.
-const give = 0.0001
-
-// Edges that are closer than this meet at a corner. No land is joined by so small a gap.
-const corner_gap = 0.00002
-
-// Land is parted by a cut of this width, which is too wide for the pieces to seem to touch.
-const kerf = 0.01
 
 // The land that's behind a gap, as seen from the largest piece in which the cart can stand.
 pub fn find_pockets(land: Region) -> List<Region> {
@@ -49,7 +41,7 @@ fn gaps_between(edges: [Segment]) -> List<Segment> {
     for other in edges[..i] {
       if (edge.to - edge.from).dot(other.to - other.from) >= 0.0 { continue }
       gap = edge.gap_to(other)
-      if corner_gap < gap.length() < F64(cart_width) - give { gaps.push(gap) }
+      if corner_gap < gap.length() < F64(cart_width) - play { gaps.push(gap) }
     }
   }
 
@@ -69,7 +61,7 @@ fn too_near(edge: Segment) -> List<HalfPlane> {
   (ahead, left) = (edge.direction(), edge.direction().turned_left())
   half_round = List.filled_by(9, i => {
     angle = F64(i) * pi / 8.0
-    (ahead * angle.sin() - left * angle.cos()) * (F64(cart_width) / 2.0 - give)
+    (ahead * angle.sin() - left * angle.cos()) * (F64(cart_width) / 2.0 - play)
   })
 
   Polygon(half_round.map(it => edge.to + it) + half_round.map(it => edge.from - it)).fences()

@@ -1,6 +1,7 @@
 // Sliding boundaries along a row until each slice has the agreed area.
 import ../geometry/polygon { HalfPlane, Polygon }
 import ../geometry/region { Region }
+import ../geometry/tolerances { measuring_error }
 import ./pinches { find_pockets }
 import ./rows { Row }
 import ./site { Site }
@@ -9,8 +10,13 @@ import ./tails { find_tails }
 // How far a boundary is slid on, in metres, when the slice that starts there wouldn't count.
 const nudge = 1.0
 
-// A slice is within this many square metres of the agreed area.
+// A boundary is slid until its slice is within this many square metres of the agreed area.
 const precision = 0.001
+
+// It can't always get that close, since a slice's area jumps as it gains a scrap or loses a
+// hairline. One that's out by more than this is given up. The factor isn't critical, so long as
+// this is well under the half a square metre at which a plot is the wrong size.
+const greatest_miss = 20.0 * precision
 
 // Sliding on to make up for an offcut can bring in another, but seldom more than once.
 const most_slides = 5
@@ -52,7 +58,7 @@ fn cut_slice(
     usable = (copy strip).minus(spare.parts)
     boundary = row.up_to(slide_to_area(row, usable, road, area))
     slice = on_road(usable.within([boundary]), road)
-    if not slice.area().is_near(area, 20.0 * precision) or not accepts(slice) { break }
+    if not slice.area().is_near(area, greatest_miss) or not accepts(slice) { break }
 
     // If sparing an offcut has cut off good land too, it's better to start further along.
     if not body.solid_parts().all(part => slice.contains(part.middle())) { break }
@@ -87,10 +93,12 @@ fn find_offcuts(slice: Region) -> List<Region> {
 // The land that an offcut would sweep over, if the boundary drew it on.
 fn lane_ahead(strip: Region, offcut: Region, boundary: HalfPlane) -> List<Polygon> {
   inland = boundary.outward.turned_left()
-  offcut.sides().filter(side => boundary.excess(side.middle()) > -0.001).flat_map(side => {
-    edges = [HalfPlane.up_to(side.to, inland), HalfPlane.up_to(side.from, -inland)]
-    strip.within(edges).without([boundary]).parts
-  })
+  offcut.sides()
+    .filter(side => boundary.excess(side.middle()) > -measuring_error)
+    .flat_map(side => {
+      edges = [HalfPlane.up_to(side.to, inland), HalfPlane.up_to(side.from, -inland)]
+      strip.within(edges).without([boundary]).parts
+    })
 }
 
 // Leaving out an offcut can part a strip. This drops the pieces that are too small for a slice.

@@ -3,19 +3,15 @@
 // Land is wide enough wherever a 2 m square can be laid on it. A piece that no square covers is
 // taken for a tail if it's 10 m round or more, as any that's over 5 m long is, however it bends.
 import ../geometry/footprint { Footprint }
-import ../geometry/hairlines { length_round, pieces_of }
+import ../geometry/hairlines { length_round, patches_with_hairlines }
 import ../geometry/point { Point }
-import ../geometry/region { Region, is_solid, touching }
+import ../geometry/region { Region }
 import ../geometry/segment { Segment }
+import ../geometry/thinness { is_solid }
+import ../geometry/tolerances { play, touching, waver }
 
 pub const tail_width = 2
 pub const tail_length = 5
-
-// The square is this much smaller, so that an arm of just the right width leaves it a track.
-const give = 0.0001
-
-// Lengths round an outline may be out by this much, since its tiniest edges are dropped.
-const waver = 0.005
 
 // A ribbon along a winding boundary has dozens of sides, and trying them all would hold up a drag.
 const most_headings = 4
@@ -37,9 +33,11 @@ pub fn find_tails(land: Region) -> List<Region> {
     if tried.any(other => (other.dot(heading) * other.cross(heading)).abs() < 1e-9) { continue }
     if not tails.any(tail => tail.meets(side)) { continue }
     tried.push(heading)
-    square = Footprint { heading, width: F64(tail_width) - give, depth: F64(tail_width) - give }
+    square = Footprint { heading, width: F64(tail_width) - play, depth: F64(tail_width) - play }
     places = square.places(solid, edges)
-    tails = tails.flat_map(tail => pieces_of(uncovered(tail, square, places))).filter(is_long)
+    tails = tails
+      .flat_map(tail => patches_with_hairlines(uncovered(tail, square, places)))
+      .filter(is_long)
   }
 
   tails

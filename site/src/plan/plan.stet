@@ -2,6 +2,7 @@
 import json { Json }
 import ../geometry/point { Point }
 import ../geometry/segment { Segment, segment }
+import ../geometry/tolerances { measuring_error }
 import ../rules/costs { Prices, Step }
 import ./datum { Datum }
 import ./field { Corners, Place }
@@ -16,7 +17,7 @@ pub fn to_float(length: Metres) -> F64 { F64(length.units) / 10.0 }
 
 // This rounds down to a tenth of a metre, after allowing a millimetre for the arithmetic.
 pub fn rounded_down(length: F64) -> Metres {
-  Metres.units(((length + 0.001) * 10.0).floor().to_int_clamped())
+  Metres.units(((length + measuring_error) * 10.0).floor().to_int_clamped())
 }
 
 pub type RoadWidth = Metres where 3 <= it <= 30, "Enter 3 to 30 metres."

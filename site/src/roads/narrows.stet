@@ -4,13 +4,11 @@ import ../geometry/point { point }
 import ../geometry/polygon { HalfPlane, trimmed_line }
 import ../geometry/region { Region }
 import ../geometry/segment { Segment, segment }
+import ../geometry/tolerances { measuring_error, noise }
 import ../plan/field
 import ../plan/plan { Plan, to_float }
 import ../plan/road_rules { allowance }
 import ./ends { End }
-
-// A millimetre, for the arithmetic.
-const give = 0.001
 
 // `start` and `end` are in metres along a road, and `width` is the least that it has between them.
 pub data Narrow { start: F64, end: F64, width: F64 }
@@ -31,13 +29,13 @@ pub fn find_narrows(
 ) -> List<Narrow> {
   bites = find_bites(plan, line, ends, extent, width, surface)
   marks = find_marks(bites, width)
-  least = width - allowance - give
+  least = width - allowance - measuring_error
   var narrows = List<Narrow>()
 
   // From one mark to the next, the width changes evenly.
   for i in 1..marks.size {
     (start, end) = (marks[i - 1], marks[i])
-    if end - start < 1e-6 { continue }
+    if end - start < noise { continue }
     (first, last) = lanes_between(bites, width, start, end).max_by(lane => lane.0 + lane.1)
       else panic("the field is on the inside of both kerbs")
     if min(first, last) >= least { continue }
@@ -58,12 +56,14 @@ fn find_marks(bites: [Bite], width: F64) -> List<F64> {
   var swaps = List<F64>()
   for i in 1..tips.size {
     (start, end) = (tips[i - 1], tips[i])
-    if end - start < 1e-6 { continue }
+    if end - start < noise { continue }
     lanes = lanes_between(bites, width, start, end)
     for lane in lanes {
       for other in lanes {
         (lead, lag) = (lane.0 - other.0, other.1 - lane.1)
-        if lead > give and lag > give { swaps.push(start + (end - start) * lead / (lead + lag)) }
+        if lead > measuring_error and lag > measuring_error {
+          swaps.push(start + (end - start) * lead / (lead + lag))
+        }
       }
     }
   }
@@ -72,7 +72,7 @@ fn find_marks(bites: [Bite], width: F64) -> List<F64> {
 }
 
 fn add_narrow(edit narrows: List<Narrow>, narrow: Narrow) {
-  if edit narrows.last() is some(last) and narrow.start - last.end < give {
+  if edit narrows.last() is some(last) and narrow.start - last.end < measuring_error {
     (last.end, last.width) = (narrow.end, min(last.width, narrow.width))
   } else {
     narrows.push(narrow)
@@ -102,7 +102,7 @@ fn find_bites(
 
     from = point(line.along(part.from), line.leftward(part.from))
     to = point(line.along(part.to), line.leftward(part.to))
-    is_scrap = max(from.y.abs(), to.y.abs()) > width / 2.0 - give
+    is_scrap = max(from.y.abs(), to.y.abs()) > width / 2.0 - measuring_error
       and part.length() < to_float(plan.standards.min_frontage)
     is_excused = ends.any(end => end.cutting_sides.has(side) or end.excuses(part, is_scrap))
     Bite { edge: segment(from, to), is_excused }

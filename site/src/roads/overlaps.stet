@@ -4,13 +4,11 @@ import ../geometry/footprint { Footprint }
 import ../geometry/polygon { trimmed_line }
 import ../geometry/region { outside_spans }
 import ../geometry/segment { Segment }
+import ../geometry/tolerances { noise }
 import ../plan/field { slack }
 import ../plan/plan { Plan }
 import ../plan/road_rules { steep }
 import ./paving { Paving }
-
-// A centre line that's right on a kerb is on the paving, whichever way the arithmetic goes.
-const give = 1e-6
 
 // The length of a paving's centre line that runs along no road with an earlier letter.
 pub fn new_metres(paving: Paving, pavings: [Paving], plan: Plan) -> F64 {
@@ -24,7 +22,9 @@ pub fn new_metres(paving: Paving, pavings: [Paving], plan: Plan) -> F64 {
 // metres along the line.
 fn spans_along(line: Segment, paving: Paving, plan: Plan) -> List<(F64, F64)> {
   if line.direction().cross(paving.line.direction()).abs() >= steep { return [] }
-  road = band(plan.roads[paving.road].centre_line(), paving.width + give)
+
+  // A centre line that's right on a kerb is on the paving, whichever way the arithmetic goes.
+  road = band(plan.roads[paving.road].centre_line(), paving.width + noise)
   on_road = trimmed_line(line, road.fences()) else return []
 
   // A road along a side may have its centre line just outside the field, and so off its surface.

@@ -5,6 +5,7 @@ import ../geometry/point { Point, point }
 import ../geometry/polygon { HalfPlane, Polygon }
 import ../geometry/region { Region, encloses }
 import ../geometry/segment { Segment, ring }
+import ../geometry/tolerances { measuring_error }
 import ../plan/field { nearest_on_boundary, slack }
 import ../plan/plan { Plan, to_float }
 import ../plan/road_rules { allowance, drive_width }
@@ -73,5 +74,5 @@ pub fn find_necks(plan: Plan) -> List<Neck> {
 
 // Whether a road of some width would have to be narrow, to get from one spot to another.
 pub fn Neck.bars(self, width: F64, from: Point, to: Point) -> Bool {
-  @width < width - allowance - 0.001 and encloses(@beyond, from) != encloses(@beyond, to)
+  @width < width - allowance - measuring_error and encloses(@beyond, from) != encloses(@beyond, to)
 }

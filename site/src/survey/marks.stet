@@ -1,7 +1,8 @@
 // Where the beacons stand, and the sides between them.
-import ../geometry/outline { noise, rings_of }
+import ../geometry/outline { rings_of }
 import ../geometry/point { Point, point }
 import ../geometry/region { Region }
+import ../geometry/tolerances { noise }
 
 // Corners share a beacon within this many metres, and a bend has to be further off straight.
 const tolerance = 0.02
