@@ -1,4 +1,4 @@
-// A cart is driven over the land that was given out, a pace at a time. This shares none of the
+// A vehicle is driven over the land that was given out, a pace at a time. This shares none of the
 // page's own measuring: it knows nothing of joins, patches or sides.
 import math { pi }
 import random
@@ -9,16 +9,17 @@ import ./geometry/region { Region, encloses }
 import ./geometry/segment { Segment, ring, segment }
 import ./helpers { oblong, points, rectangle, road }
 import ./layout/advice { warnings }
-import ./layout/layout { Layout, lay_out }
 import ./layout/draft { Draft }
+import ./layout/layout { Layout, lay_out }
 import ./odd_plans { varied_plan }
 import ./plan/field
 import ./plan/plan { Metres, Plan, Road, Standards, to_float }
 
 const pace = 0.25
 
-// The cart is round. It leaves two paces to spare in a gap of 2.9 m, so it's sure to find a track.
-const cart_radius = 1.2
+// The vehicle is round. It leaves two paces to spare in a gap of 2.9 m, so it's sure to find a
+// track.
+const vehicle_radius = 1.2
 
 data Slab { bounds: Bounds, fences: List<HalfPlane> }
 
@@ -35,9 +36,9 @@ fn is_on(slabs: [Slab], spot: Point) -> Bool {
 
 fn heading(turns: F64) -> Point { point((2.0 * pi * turns).cos(), (2.0 * pi * turns).sin()) }
 
-const wheels = List.filled_by(12, i => heading(F64(i) / 12.0) * cart_radius)
+const wheels = List.filled_by(12, i => heading(F64(i) / 12.0) * vehicle_radius)
 
-// Whether the cart can get from a spot to within two paces of a line. It heads straight there
+// Whether the vehicle can get from a spot to within two paces of a line. It heads straight there
 // while it can.
 fn can_drive(land: Region, start: Point, goal: Segment) -> Bool {
   slabs = slabs_of(land)
@@ -68,14 +69,14 @@ fn paved_at_entrance(plan: Plan, layout: Layout) -> F64 {
   })
 }
 
-// The first road has to be one that the cart can stand in the middle of.
+// The first road has to be one that the vehicle can stand in the middle of.
 fn check_ways_in(plan: Plan) {
   layout = lay_out(plan)
   (site, roads) = (layout.site, layout.ground.land_of(:road))
   for index, stretch in site.stretches {
     route = site.network.routes[index] else continue
     first = site.stretches[route[0]].line
-    expect paved_at_entrance(plan, layout) > 2.0 * cart_radius
+    expect paved_at_entrance(plan, layout) > 2.0 * vehicle_radius
     if route.size > 1 and first.length() > 10.0 {
       expect can_drive(roads, first.middle(), stretch.line)
     }
@@ -106,7 +107,7 @@ fn open_plan(roads: List<Road>) -> Plan {
   Plan { ..rectangle(point(0, 50), roads), standards: Standards { plot_area: 50_000 } }
 }
 
-test "a cart can drive to each road that's called connected, however loosely they meet" (
+test "a vehicle can drive to each road that's called connected, however loosely they meet" (
   seed: u32,
 ) {
   set_time_limit(120s)
@@ -116,7 +117,7 @@ test "a cart can drive to each road that's called connected, however loosely the
   check_ways_in(open_plan([first, second, branch(edit rng, second)]))
 }
 
-test "a cart can drive to each road that's called connected, in any field" (
+test "a vehicle can drive to each road that's called connected, in any field" (
   seed: u32,
   is_on_grid: Bool,
 ) {
@@ -138,7 +139,7 @@ test "a road that starts on another's centre line is joined, at any angle and wi
   expect lay_out(plan).site.network.reaches(1)
 }
 
-test "a cart can get in at an entrance that's called connected" (seed: u32) {
+test "a vehicle can get in at an entrance that's called connected" (seed: u32) {
   var rng = random.new(seed)
   (ahead, width) = (heading(rng.float() / 4.0), any_width(edit rng))
   corner = point(40, -0.1 * rng.float())
@@ -149,7 +150,7 @@ test "a cart can get in at an entrance that's called connected" (seed: u32) {
   })
 }
 
-test "the water point has a way in if a cart can get to it, or if it's all beside the road" (
+test "the water point has a way in if a vehicle can get to it, or if it's all beside the road" (
   seed: u32,
 ) {
   var rng = random.new(seed)
@@ -187,7 +188,7 @@ test "a road is on the ground on both sides of a slit, and doesn't lead across i
   expect layout.site.network.routes[1..].all(route => route is none)
 }
 
-// The cart starts where the house would stand, and the smallest house is 4 m square.
+// The vehicle starts where the house would stand, and the smallest house is 4 m square.
 fn check_drives(plan: Plan) {
   layout = lay_out(plan)
   for plot in layout.allotment.plots {
@@ -199,7 +200,7 @@ fn check_drives(plan: Plan) {
   }
 }
 
-test "a cart can drive from each house to the kerb of its road" (seed: u32, is_on_grid: Bool) {
+test "a vehicle can drive from each house to the kerb of its road" (seed: u32, is_on_grid: Bool) {
   set_time_limit(120s)
   check_drives(varied_plan(seed, is_on_grid) else return)
 }

@@ -29,12 +29,13 @@ pub fn find_room(land: Region, road: Stretch, standards: Standards) -> Polygon? 
   none
 }
 
-// Everywhere that the middle of a cart can get to from the road, without leaving the land.
+// Everywhere that a drive could lead from the road. A square as wide as the drive is slid over the
+// land, and these are the places for its middle.
 fn drivable(land: Region, sides: [Segment], road: Stretch) -> Region {
-  // The cart is a centimetre narrower, so that a drive of just the right width leaves it a track.
+  // It's a centimetre narrower, so that a drive of just the right width leaves it a solid track.
   size = F64(drive_width) - 0.01
-  cart = Footprint { heading: road.line.direction(), width: size, depth: size }
-  patches = cart.places(Region { parts: land.solid_parts() }, sides).patches()
+  square = Footprint { heading: road.line.direction(), width: size, depth: size }
+  patches = square.places(Region { parts: land.solid_parts() }, sides).patches()
   from_road = patches.filter(patch => {
     patch.corners().any(corner => road.surface.distance_to(corner) < size / 2.0 + 0.01)
   })

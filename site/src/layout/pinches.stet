@@ -51,13 +51,13 @@ fn gaps_between(edges: [Segment]) -> List<Segment> {
 // Whether the cart's middle can be on a piece of land, without the cart crossing any of the edges.
 fn holds_cart(piece: Region, edges: [Segment]) -> Bool {
   var places = piece
-  for edge in edges { places = places.without(too_near(edge)) }
+  for edge in edges { places = places.without(surely_too_near(edge)) }
   not places.parts.is_empty()
 }
 
 // Fences in the places from which the cart would overlap an edge. Round the edge's ends they're up
 // to 2 cm too far in, so that no place where it can stand is missed.
-fn too_near(edge: Segment) -> List<HalfPlane> {
+fn surely_too_near(edge: Segment) -> List<HalfPlane> {
   (ahead, left) = (edge.direction(), edge.direction().turned_left())
   half_round = List.filled_by(9, i => {
     angle = F64(i) * pi / 8.0

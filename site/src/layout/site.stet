@@ -69,21 +69,28 @@ pub fn Site.measure(self, id: Int, land: Region, area: Size) -> Parcel {
   claim result.id == id and identical(result.land, land) and result.area == area
   claim is_measured(result, self)
 
-  Parcel {
-    ..@parcel(id, land, area),
-    has_tail: not find_tails(land).is_empty(),
-    is_pinched: not find_pockets(land).is_empty(),
-  }
+  has_tail = not find_tails(land).is_empty()
+  is_pinched = not find_pockets(land).is_empty()
+  @measure_rest(id, land, area, has_tail, is_pinched)
 }
 
 // Whether some land would count, given that it has the right area, no tail and no pinch.
 pub fn Site.would_count(self, land: Region) -> Bool {
-  parcel = @parcel(0, land, @standards.plot_area * square_metre)
+  area = @standards.plot_area * square_metre
+  parcel = @measure_rest(0, land, area, has_tail: false, is_pinched: false)
   judge(parcel, @network, @standards) is :counts(_, _)
 }
 
-// This doesn't look for a tail or a pinch.
-fn Site.parcel(self, id: Int, land: Region, area: Size) -> Parcel {
+// Measures the frontages and looks for the house. Tails and pinches are slow to find, so the caller
+// says whether there are any.
+fn Site.measure_rest(
+  self,
+  id: Int,
+  land: Region,
+  area: Size,
+  has_tail: Bool,
+  is_pinched: Bool,
+) -> Parcel {
   frontages = @frontages(land)
   front = frontages.max_by(frontage => (@network.reaches(frontage.stretch), frontage.length))
   house = if front is some(found) {
@@ -92,5 +99,5 @@ fn Site.parcel(self, id: Int, land: Region, area: Size) -> Parcel {
     none
   }
 
-  Parcel { id, land, area, frontages, house, has_tail: false, is_pinched: false }
+  Parcel { id, land, area, frontages, house, has_tail, is_pinched }
 }

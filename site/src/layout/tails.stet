@@ -19,8 +19,8 @@ const most_headings = 4
 // The square is tried along the sides that a thin piece lies against, starting with the longest.
 pub fn find_tails(land: Region) -> List<Region> {
   sides = land.sides().sorted_by(side => -side.length())
-  is_plain =
-    land.parts.all(is_solid) and not sides.any(side => sides.any(other => may_pinch(side, other)))
+  is_plain = land.parts.all(is_solid)
+    and not sides.any(side => sides.any(other => may_make_tail(side, other)))
   if is_plain { return [] }
   solid = Region { parts: land.solid_parts() }
 
@@ -44,7 +44,7 @@ pub fn find_tails(land: Region) -> List<Region> {
 }
 
 // Whether two sides could keep a square out of more than a blunt corner. In most plots none could.
-fn may_pinch(side: Segment, other: Segment) -> Bool {
+fn may_make_tail(side: Segment, other: Segment) -> Bool {
   facing = -side.direction().dot(other.direction())
   is_corner = min(side.to.distance_to(other.from), other.to.distance_to(side.from)) < waver
   facing > (if is_corner { 0.7 } else { 0.0 })

@@ -101,7 +101,7 @@ fn has_room_to_turn(stretch: Stretch, other: Stretch, necks: [Neck]) -> Bool {
   (here, there) = (stretch.line.middle(), other.line.middle())
   if necks.any(neck => neck.bars(min(stretch.width, other.width), here, there)) { return false }
 
-  // Most roads run so far onto each other that a cart can stand on both, which is quick to see.
+  // Most roads run so far onto each other that a vehicle can stand on both, which is quick to see.
   meeting = stretch.line.gap_to(other.line)
   if can_stand(other.surface, meeting.from, other.line.direction()) { return true }
   if can_stand(stretch.surface, meeting.to, stretch.line.direction()) { return true }

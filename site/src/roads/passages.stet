@@ -10,44 +10,45 @@ import ../plan/field { nearest_on_boundary, slack }
 import ../plan/plan { Plan, to_float }
 import ../plan/road_rules { allowance, drive_width }
 
-// A cart is round, and needs as much room as a drive has, less what a road is let off.
-const cart_width = F64(drive_width) - allowance
+// A vehicle is round, and needs as much room as a drive has, less what a road is let off.
+const vehicle_width = F64(drive_width) - allowance
 
-// Whether the cart fits on some land, with its middle at a spot.
+// Whether the vehicle fits on some land, with its middle at a spot.
 pub fn can_stand(land: Region, spot: Point, heading: Point) -> Bool {
-  square = Polygon.rectangle(spot, heading, cart_width, cart_width)
+  square = Polygon.rectangle(spot, heading, vehicle_width, vehicle_width)
   land.within(square.fences()).area().is_near(square.area(), 1e-6)
 }
 
-// Whether the cart's middle can get from one line to another, without the cart leaving some land.
+// Whether the vehicle's middle can get from one line to another, while all of it keeps on some
+// land.
 pub fn can_pass(land: Region, from: Segment, to: Segment) -> Bool {
   var places = Region { parts: land.solid_parts() }
-  for side in land.sides() { places = places.without(too_near(side)) }
+  for side in land.sides() { places = places.without(maybe_too_near(side)) }
   places.patches().any(patch => patch.meets(from) and patch.meets(to))
 }
 
-// Fences in the places from which the cart would overlap a side. Round the side's ends, they're up
-// to 3 cm too far out.
-fn too_near(side: Segment) -> List<HalfPlane> {
+// Fences in the places from which the vehicle would overlap a side. Round the side's ends, they're
+// up to 3 cm too far out, so that no way is found where there's none.
+fn maybe_too_near(side: Segment) -> List<HalfPlane> {
   (ahead, left) = (side.direction(), side.direction().turned_left())
   List.filled_by(16, i => {
     angle = F64(i) * pi / 8.0
     outward = ahead * angle.cos() + left * angle.sin()
-    limit = max(outward.dot(side.from), outward.dot(side.to)) + cart_width / 2.0
+    limit = max(outward.dot(side.from), outward.dot(side.to)) + vehicle_width / 2.0
     HalfPlane { outward, limit }
   })
 }
 
-// Whether enough of the boundary is paved, beside the entrance, for the cart to get in.
+// Whether enough of the boundary is paved, beside the entrance, for the vehicle to get in.
 pub fn has_gateway(plan: Plan, surface: Region) -> Bool {
-  around = Polygon.rectangle(plan.gate(), point(1, 0), 2.0 * cart_width, 2.0 * cart_width)
+  around = Polygon.rectangle(plan.gate(), point(1, 0), 2.0 * vehicle_width, 2.0 * vehicle_width)
   paved = surface.within(around.fences()).outer_edges().filter(edge => {
     [edge.from, edge.middle(), edge.to].all(
       spot => nearest_on_boundary(plan.corners, spot).distance_to(spot) < slack
     )
   })
 
-  paved.sum(edge => edge.length()) > cart_width - slack
+  paved.sum(edge => edge.length()) > vehicle_width - slack
 }
 
 // A place where two sides come close. The line across it parts the field in two, and `beyond` is
