@@ -1,5 +1,5 @@
 import test_tabs { css, open_tab, role }
-import ./page_helpers { drag, enter, open_plan, plots_drawn, simple_plan, text_of }
+import ./testing/page_steps { drag, enter, open_plan, plots_drawn, simple_plan, text_of }
 
 test "the page opens on a field that's already divided" with test_tabs {
   tab = open_tab("/")

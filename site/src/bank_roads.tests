@@ -1,12 +1,13 @@
 // Roads that are built on the stream's banks. Unless a test says otherwise, each bank is 10 m wide.
-import ./helpers { high_street, points, road }
 import ./layout/advice { warnings }
 import ./layout/draft { Draft }
 import ./layout/layout { lay_out }
 import ./layout/reserves { bank_under }
-import ./odd_plans { varied_plan }
 import ./plan/plan { Plan, Road }
 import ./plan/sample { sample_plan }
+import ./testing/generated_plans { varied_plan }
+import ./testing/plans { high_street, road }
+import ./testing/shapes { points }
 
 fn with_stream(stream: [(F64, F64)], others: List<Road> = []) -> Draft {
   Draft(Plan { ..high_street(50, others: others), stream: points(stream) })
@@ -63,20 +64,20 @@ test "each crossing adds to what's allowed, but a bend under the road is one cro
 }
 
 test "each road is measured by itself, though they share land or a culvert" {
-  again = road((0, 50), (100, 50), width: 9)
+  again = road((0, 50), (100, 50))
   expect bank_warnings(with_stream([(-5, 60), (155, 60)], others: [again]))
     == [takes("A", "675"), takes("B", "450")]
   expect bank_warnings(with_stream([(75, -5), (75, 105)], others: [again])) == []
 
   // Road B's crossing does nothing for Road A.
-  across = road((70, 50), (70, 100), width: 9)
+  across = road((70, 50), (70, 100))
   expect bank_warnings(with_stream([(-5, 60), (155, 60)], others: [across])) == [takes("A", "675")]
 }
 
 test "a road that's cut off is warned of too, but only for what's in the field" {
   plan = Plan {
     ..high_street(50),
-    roads: [road((-50, 2), (100, 2), width: 9)],
+    roads: [road((-50, 2), (100, 2))],
     stream: points([(-60, 0), (155, 0)]),
   }
 

@@ -4,11 +4,12 @@ import random
 import ./geometry/point { Point, point }
 import ./geometry/region { encloses }
 import ./geometry/segment { Segment, chain, ring, segment }
-import ./helpers { points, priced_street, rectangle, road }
 import ./layout/draft { Draft }
-import ./odd_plans { varied_plan }
 import ./plan/plan { Metres, Plan, Road, to_float }
 import ./rules/costs { Quantities }
+import ./testing/generated_plans { varied_plan }
+import ./testing/plans { priced_street, rectangle, road, wide_road }
+import ./testing/shapes { points }
 
 const pace = 0.02
 
@@ -171,7 +172,7 @@ test "a road needs the same culverts if it's drawn in two parts, which meet or o
 
 // Road A runs 100 m east from the entrance, and Road B is another. Both are 9 m wide.
 fn metres_with(from: (F64, F64), to: (F64, F64)) -> Int {
-  roads = [road((0, 50), (100, 50), width: 9), road(from, to, width: 9)]
+  roads = [road((0, 50), (100, 50)), road(from, to)]
   Draft(rectangle(point(0, 50), roads)).quantities.road_metres
 }
 
@@ -182,7 +183,7 @@ test "a road that's drawn over another is paid for once" {
 
 test "a road that's drawn half a metre off another adds no metres, but has its own culvert" {
   stream = points([(75, -5), (75, 105)])
-  doubled = priced_street(others: [road((0, 50.5), (150, 50.5), width: 9)])
+  doubled = priced_street(others: [road((0, 50.5), (150, 50.5))])
   (two, one) = (Draft(Plan { ..doubled, stream }), Draft(Plan { ..priced_street(), stream }))
   expect two.quantities == Quantities { road_metres: 150, culverts: 2, plots: 20 }
   expect two.bill.total == 10_020_000
@@ -205,23 +206,25 @@ test "a junction at 30° or more is charged in full" {
 }
 
 test "metres that are on two earlier roads are let off once" {
-  roads = [road((0, 50), (80, 50)), road((40, 52), (120, 52)), road((20, 51), (150, 51))]
+  roads = [
+    wide_road((0, 50), (80, 50)), wide_road((40, 52), (120, 52)), wide_road((20, 51), (150, 51)),
+  ]
   expect Draft(rectangle(point(0, 50), roads)).quantities.road_metres == 150
 }
 
 test "a road that's outside the field has no paving to run on" {
-  roads = [road((0, -2), (150, -2)), road((0, 2), (150, 2))]
+  roads = [wide_road((0, -2), (150, -2)), wide_road((0, 2), (150, 2))]
   expect Draft(rectangle(point(0, 2), roads)).quantities.road_metres == 150
 }
 
 test "a road that's just outside a side, and is drawn twice, is paid for once" {
-  along = road((0, -0.04), (150, -0.04))
+  along = wide_road((0, -0.04), (150, -0.04))
   expect Draft(rectangle(point(0, 2), [along, along])).quantities.road_metres == 150
 }
 
 test "roads that fan out from one another are charged for just their new metres" (seed: u32) {
   set_time_limit(120s)
-  var rng = random.new(seed), roads: List<Road> = [road((0, 50), (100, 50))]
+  var rng = random.new(seed), roads: List<Road> = [wide_road((0, 50), (100, 50))]
   for i in 1..4 {
     trunk = roads[rng.below(i)].centre_line()
     (ahead, left) = (trunk.direction(), trunk.direction().turned_left())
@@ -255,6 +258,6 @@ test "drawing any road again, whole or in part and either way round, adds no met
 
 // The first road drifts 9 cm off the side, so none of it is paved. The second keeps within 5 cm.
 test "a road is charged for if it's drawn along one that was never paved" {
-  roads = [road((0, 0), (150, -0.09)), road((0, 0), (50, -0.03))]
+  roads = [wide_road((0, 0), (150, -0.09)), wide_road((0, 0), (50, -0.03))]
   expect Draft(rectangle(point(0, 2), roads)).quantities.road_metres == 50
 }

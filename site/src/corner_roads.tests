@@ -3,11 +3,12 @@ import random
 import ./editing/grips { drag }
 import ./geometry/point { Point, point }
 import ./geometry/segment { segment }
-import ./helpers { points, road }
 import ./layout/draft { Draft }
 import ./layout/road_states { Reach, reach_of }
 import ./plan/plan { Metres, Plan, Road }
 import ./plan/sample { sample_plan }
+import ./testing/plans { road }
+import ./testing/shapes { points }
 
 // Each drag is between two corners, which are numbered from 1. Things snap from 2.5 m away.
 fn with_drags(take plan: Plan, drags: [(Int, Int)]) -> Plan {
@@ -130,14 +131,14 @@ fn apart() -> Plan {
   Plan {
     corners: points([(0, 0), (150, 0), (150, 50), (75, 50), (75, 120), (0, 120)]),
     entrance: point(110, 50),
-    roads: [road((150, 45.5), (75, 45.5), width: 9), road((70.5, 50), (70.5, 120), width: 9)],
+    roads: [road((150, 45.5), (75, 45.5)), road((70.5, 50), (70.5, 120))],
   }
 }
 
 test "nothing is lengthened by the arrow keys, or with Alt held" {
   var plan = apart()
   drag(edit plan, :whole(:road(1)), point(0, 0), point(0, -1), 0)
-  expect plan.roads == [apart().roads[0], road((70.5, 49), (70.5, 119), width: 9)]
+  expect plan.roads == [apart().roads[0], road((70.5, 49), (70.5, 119))]
 }
 
 test "no road is lengthened where the field has no room for them to join" {

@@ -7,13 +7,14 @@ import ./geometry/point { Bounds, Point, point }
 import ./geometry/polygon { HalfPlane }
 import ./geometry/region { Region, encloses }
 import ./geometry/segment { Segment, ring, segment }
-import ./helpers { oblong, points, rectangle, road }
 import ./layout/advice { warnings }
 import ./layout/draft { Draft }
 import ./layout/layout { Layout, lay_out }
-import ./odd_plans { varied_plan }
 import ./plan/field
 import ./plan/plan { Metres, Plan, Road, Standards, to_float }
+import ./testing/generated_plans { varied_plan }
+import ./testing/plans { oblong, rectangle, road, wide_road }
+import ./testing/shapes { points }
 
 const pace = 0.25
 
@@ -157,7 +158,7 @@ test "the water point has a way in if a vehicle can get to it, or if it's all be
   size = 1 + rng.below(20)
   beside_road = min(0.1 + 4.0 * rng.float(), F64(size))
   plan = Plan {
-    ..oblong([road((0, 35), (50, 35))]),
+    ..oblong([wide_road((0, 35), (50, 35))]),
     water_point: point(50.0 - beside_road + F64(size) / 2.0, 40.0 + F64(size) / 2.0),
     water_point_size: Metres.units(10 * size),
   }
@@ -177,7 +178,7 @@ test "a road is on the ground on both sides of a slit, and doesn't lead across i
     + points([(west, 100), (0, 100)])
   north = [50.0, 50.0, 45.0 + 10.0 * rng.float()][rng.below(3)]
   through = road((0, 50), (150, north), width: any_width(edit rng))
-  layout = lay_out(Plan { ..open_plan([through, road((140, 20), (140, 80))]), corners })
+  layout = lay_out(Plan { ..open_plan([through, wide_road((140, 20), (140, 80))]), corners })
   slabs = slabs_of(layout.ground.land_of(:road))
   for metres in 1..150 {
     spot = through.centre_line().point_at(F64(metres))

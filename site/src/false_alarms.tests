@@ -3,11 +3,11 @@
 import ./geometry/band { lengthened }
 import ./geometry/region { encloses }
 import ./geometry/segment { Segment, chain, ring, segment }
-import ./odd_plans { varied_plan }
 import ./plan/field
 import ./plan/plan { Plan, to_float }
 import ./roads/narrows { Narrow }
 import ./roads/paving { Paving }
+import ./testing/generated_plans { varied_plan }
 import ./testing/readings { pavings_in }
 
 // Whether a line heads out of the field by a side. It isn't enough to graze an inner corner.

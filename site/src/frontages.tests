@@ -5,14 +5,15 @@ import ./geometry/band { lengthened }
 import ./geometry/point { Point, point }
 import ./geometry/region { encloses }
 import ./geometry/segment { Segment, ring, segment }
-import ./helpers { high_street, points, road, round_the_water_point }
 import ./layout/draft { Draft }
 import ./layout/schedule { schedule }
-import ./odd_plans { varied_plan }
 import ./plan/plan { Metres, Plan, Standards, road_name, to_float }
 import ./plan/sample { sample_plan }
 import ./road_widths { width_at }
 import ./rules/allotment { Parcel }
+import ./testing/generated_plans { varied_plan }
+import ./testing/plans { high_street, road, round_the_water_point }
+import ./testing/shapes { points }
 
 const pace = 0.25
 

@@ -5,14 +5,15 @@ import ./geometry/point { Point, point }
 import ./geometry/polygon { Polygon }
 import ./geometry/region { Region }
 import ./geometry/segment { ring }
-import ./helpers { priced_street, rectangle, road, taped_tail }
 import ./layout/draft { Draft }
 import ./plan/plan { Plan, Road }
 import ./survey/beacons { Beacons }
+import ./testing/plans { priced_street, rectangle, road }
+import ./testing/tail_tape { taped_tail }
 
 // Road A runs from the entrance to a joint, and Road B on from there.
 fn two_roads(entrance_north: F64, joint: (F64, F64), end: (F64, F64)) -> Draft {
-  roads = [road((0, entrance_north), joint, width: 9), road(joint, end, width: 9)]
+  roads = [road((0, entrance_north), joint), road(joint, end)]
   Draft(Plan { ..priced_street(), entrance: point(0, entrance_north), roads })
 }
 

@@ -2,9 +2,11 @@
 import math { pi }
 import random
 import ./geometry/point { point }
-import ./helpers { can_get_round, high_street, points, road }
 import ./layout/draft { Draft }
 import ./plan/plan { Plan, Road }
+import ./testing/cart { can_get_round }
+import ./testing/plans { high_street, road }
+import ./testing/shapes { points }
 
 fn check_none_is_pinched(draft: Draft) {
   for plot in draft.plots() {
@@ -13,13 +15,13 @@ fn check_none_is_pinched(draft: Draft) {
 }
 
 test "no plot is pinched round the end of a slanting road" {
-  draft = Draft(high_street(50, others: [road((70, 50), (105, 80), width: 9)]))
+  draft = Draft(high_street(50, others: [road((70, 50), (105, 80))]))
   check_none_is_pinched(draft)
   expect draft.plots().size >= 21 and draft.quantities.road_metres == 196
 }
 
 test "nor is one that has its frontage on the slanting road" {
-  draft = Draft(high_street(30, others: [road((65, 30), (105, 60), width: 9)]))
+  draft = Draft(high_street(30, others: [road((65, 30), (105, 60))]))
   check_none_is_pinched(draft)
   expect draft.plots().size >= 17
 }
@@ -54,7 +56,7 @@ test "a row that's all but parted keeps each plot that either part has the land 
   draft = Draft(Plan {
     corners: points([(0, -9), (end, -9), (end, 35)]) + wedge + points([(0, 35)]),
     entrance: point(0, -4.5),
-    roads: [road((0, -4.5), (end, -4.5), width: 9)],
+    roads: [road((0, -4.5), (end, -4.5))],
   })
 
   check_none_is_pinched(draft)

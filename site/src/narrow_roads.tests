@@ -2,13 +2,14 @@
 import math { pi }
 import random
 import ./geometry/point { point }
-import ./helpers { necked, points, road, strip }
 import ./layout/draft { Draft }
 import ./plan/field
 import ./plan/plan { Plan, Road }
 import ./plan/sample { sample_plan }
 import ./roads/joins { connect }
+import ./testing/plans { necked, road, strip }
 import ./testing/readings { reached_in, stretches_in }
+import ./testing/shapes { points }
 
 // The plots that count, the square metres of road, and the metres of it that are paid for.
 fn outcome(plan: Plan) -> (Int, Int, Int) {
@@ -36,7 +37,7 @@ test "a side that a road meets at 45° may cut it off at a slant" {
   plan = Plan {
     corners: points([(0, 0), (150, 0), (150, 100), (0, 100)]),
     entrance: point(20, 0),
-    roads: [road((20, 0), (120, 100), width: 9)],
+    roads: [road((20, 0), (120, 100))],
   }
 
   expect outcome(plan) == (18, 1273, 141)
@@ -99,7 +100,7 @@ test "two roads that meet at the tip of a corner don't lead through a gap of 6.7
     (0, 100),
   ])
 
-  roads = [road((0, 50), (65, 50), width: 9), road((65, 50), (110, 80), width: 9)]
+  roads = [road((0, 50), (65, 50)), road((65, 50), (110, 80))]
   check_far_side_is_cut_off(Plan { corners, entrance: point(0, 50), roads })
 }
 
@@ -133,7 +134,7 @@ test "a wide road may lead onto a lane that fits through a gap" {
     (0, 100),
   ])
 
-  roads = [road((0, 50), (58, 50), width: 9), road((58, 50), (130, 50), width: 6)]
+  roads = [road((0, 50), (58, 50)), road((58, 50), (130, 50), width: 6)]
   plan = Plan { corners, entrance: point(0, 50), roads }
   expect reached_in(plan) == [true, true]
 }

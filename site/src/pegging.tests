@@ -5,9 +5,9 @@ import ./geometry/polygon { signed_area }
 import ./geometry/region { Region, encloses }
 import ./geometry/segment { Segment, ring }
 import ./layout/draft { Draft }
-import ./odd_plans { odd_plan, varied_plan }
 import ./plan/plan { Metres, Plan, Road, Standards }
 import ./survey/beacons { Beacons, Outline, Ring }
+import ./testing/generated_plans { odd_plan, varied_plan }
 
 fn places(pegged: Ring) -> List<Point> { pegged.corners.map(beacon => beacon.mark.place()) }
 

@@ -1,20 +1,22 @@
 // Plots that would have had a ribbon for a tail.
 import random
 import ./geometry/point { Bounds, point }
-import ./helpers { points, rectangle, road, taped_tail }
 import ./layout/draft { Draft }
 import ./plan/plan { Plan }
 import ./rules/allotment { Plot }
+import ./testing/plans { rectangle, road }
+import ./testing/shapes { points }
+import ./testing/tail_tape { taped_tail }
 
 fn crossroads() -> Plan {
-  rectangle(point(0, 40), [road((0, 40), (150, 40), width: 9), road((70, 0), (70, 100), width: 9)])
+  rectangle(point(0, 40), [road((0, 40), (150, 40)), road((70, 0), (70, 100))])
 }
 
 fn horseshoe() -> Plan {
   rectangle(point(75, 0), [
-    road((0, 4.5), (150, 4.5), width: 9),
-    road((4.5, 0), (4.5, 100), width: 9),
-    road((0, 95.5), (150, 95.5), width: 9),
+    road((0, 4.5), (150, 4.5)),
+    road((4.5, 0), (4.5, 100)),
+    road((0, 95.5), (150, 95.5)),
   ])
 }
 
@@ -54,7 +56,7 @@ fn row_with_back(back: [(F64, F64)]) -> Draft {
   Draft(Plan {
     corners: points([(0, -9), (east, -9)]) + points(back).reversed(),
     entrance: point(0, -4.5),
-    roads: [road((0, -4.5), (east, -4.5), width: 9)],
+    roads: [road((0, -4.5), (east, -4.5))],
   })
 }
 
@@ -109,14 +111,14 @@ fn street_plan(seed: u32, is_square: Bool) -> Plan {
   (east, north) = (100.0 + F64(rng.below(80)), 70.0 + F64(rng.below(60)))
   leans = List.filled_by(6, _ => if is_square { 0.0 } else { rng.float() * 16.0 - 8.0 })
   entrance = point(0, 10.0 + F64(rng.below(50)))
-  var roads = [road((0, entrance.y), (east, entrance.y + leans[2]), width: 9)].list()
+  var roads = [road((0, entrance.y), (east, entrance.y + leans[2]))].list()
   for i in 0..=rng.below(3) {
     across = 5.0 + F64(rng.below(90))
     roads.push(
       if i == 1 {
-        road((0, across), (east, across + leans[3 + i]), width: 9)
+        road((0, across), (east, across + leans[3 + i]))
       } else {
-        road((across, 0), (across + leans[3 + i], north), width: 9)
+        road((across, 0), (across + leans[3 + i], north))
       }
     )
   }

@@ -3,23 +3,20 @@ import math { pi }
 import random
 import ./geometry/point { Point, point }
 import ./geometry/segment { chain, segment }
-import ./helpers { points, rectangle, road }
 import ./layout/advice { warnings, width_words }
 import ./layout/draft { Draft }
 import ./plan/plan { Plan, Road }
 import ./roads/joins { connect }
 import ./roads/stretches { stretches_of }
+import ./testing/plans { rectangle, road }
 import ./testing/readings { pavings_in }
+import ./testing/shapes { points }
 
 const plain_width = "Road A is 9.0 m wide."
 
 // A field with one road, which starts at the entrance.
 fn one_road(corners: [(F64, F64)], from: (F64, F64), to: (F64, F64)) -> Draft {
-  Draft(Plan {
-    corners: points(corners),
-    entrance: point(from.0, from.1),
-    roads: [road(from, to, width: 9)],
-  })
+  Draft(Plan { corners: points(corners), entrance: point(from.0, from.1), roads: [road(from, to)] })
 }
 
 const yard = [(0.0, 0.0), (150.0, 0.0), (150.0, 100.0), (0.0, 100.0)]
@@ -54,7 +51,7 @@ test "a lane that's narrower than the road is still no way in" {
 
 test "a road that starts a few centimetres outside the field is only cut off" {
   start = each(-0.04, -0.05, -0.06, -0.09, -0.1)
-  draft = Draft(rectangle(point(75, 0), [road((75, start), (95, 90), width: 9)]))
+  draft = Draft(rectangle(point(75, 0), [road((75, start), (95, 90))]))
   expect outcome(draft) == (13, plain_width) and warnings(draft) == []
 }
 

@@ -6,9 +6,9 @@ import ./geometry/segment { Segment, chain, ring, segment }
 import ./layout/advice { warnings }
 import ./layout/draft { Draft }
 import ./layout/layout { Layout }
-import ./odd_plans { varied_plan }
 import ./plan/field
 import ./plan/plan { Plan, Road, road_name, to_float }
+import ./testing/generated_plans { varied_plan }
 
 // Whether a spot is beyond a side that a road meets at 30° or more, close to where it meets it.
 fn is_cut_off_at_a_slant(plan: Plan, road: Road, spot: Point) -> Bool {

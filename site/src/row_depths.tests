@@ -1,11 +1,11 @@
 // The greatest depth is a limit, and rows are shallower where plots would otherwise be too narrow.
 import random
 import ./geometry/point { Bounds }
-import ./helpers { high_street, priced_street }
 import ./layout/draft { Draft }
 import ./plan/plan { Length, Metres, Plan, Standards, to_float }
 import ./plan/sample { sample_plan }
 import ./survey/beacons { Beacons }
+import ./testing/plans { high_street, priced_street }
 
 fn street_with(min_frontage: Length, max_depth: Length) -> Draft {
   Draft(Plan { ..priced_street(), standards: Standards { min_frontage, max_depth } })

@@ -1,18 +1,19 @@
 // Ways in that are pinched where one thing meets another, though no road is narrow.
 import ./geometry/point { point }
-import ./helpers { oblong, points, rectangle, road }
 import ./layout/advice { warnings }
 import ./layout/draft { Draft }
 import ./plan/plan { Metres, Plan, Road }
+import ./testing/plans { oblong, rectangle, road, through_road, wide_road }
 import ./testing/readings { reached_in }
+import ./testing/shapes { points }
 
 // The first road is 10 m wide, and runs from the entrance to (60, 35).
 fn beyond_the_first(roads: List<Road>) -> Plan {
-  rectangle(point(0, 35), [road((0, 35), (60, 35))] + roads)
+  rectangle(point(0, 35), [wide_road((0, 35), (60, 35))] + roads)
 }
 
 test "two roads that touch at a single point aren't joined" {
-  plan = beyond_the_first([road((60, 40), (110, 90))])
+  plan = beyond_the_first([wide_road((60, 40), (110, 90))])
   expect reached_in(plan) == [true, false]
   expect warnings(Draft(plan))[0] == "Road B isn't connected to the entrance."
 }
@@ -35,21 +36,22 @@ test "3 m is enough where two roads meet on the boundary" {
 
 test "a road that's a metre long is no link from one side to the other" {
   link = road((70, 34.5), (70, 35.5), width: 30)
-  expect reached_in(beyond_the_first([link, road((80, 35), (150, 35))])) == [true, false, false]
+  expect reached_in(beyond_the_first([link, wide_road((80, 35), (150, 35))]))
+    == [true, false, false]
 }
 
 test "an entrance that just the corner of a road touches isn't connected" {
-  expect reached_in(rectangle(point(23.54, 0), [road((20, 3.5), (110, 93.5))])) == [false]
+  expect reached_in(rectangle(point(23.54, 0), [wide_road((20, 3.5), (110, 93.5))])) == [false]
 }
 
 test "an entrance at an inner corner that just touches a kerb isn't connected" {
   corners = points([(0, 0), (40, 0), (50, 30), (60, 0), (100, 0), (100, 70), (0, 70)])
-  plan = Plan { corners, entrance: point(50, 30), roads: [road((0, 35), (100, 35))] }
+  plan = Plan { corners, entrance: point(50, 30), roads: [through_road] }
   expect reached_in(plan) == [false]
 }
 
 test "a water point that has 20 cm of a road has no way in" {
-  plan = Plan { ..oblong([road((0, 35), (50, 35))]), water_point: point(55.8, 46) }
+  plan = Plan { ..oblong([wide_road((0, 35), (50, 35))]), water_point: point(55.8, 46) }
   expect warnings(Draft(plan))
     .has("The water point has no way in. Move it beside a connected road.")
 }

@@ -1,18 +1,19 @@
 import ../geometry/point { point }
 import ../geometry/segment { segment }
-import ../helpers { oblong, points, road }
+import ../testing/plans { oblong, wide_road }
+import ../testing/shapes { points }
 
 test "a road that ends at the entrance follows it, and other roads stay" {
-  var plan = oblong([road((60, 35), (0, 35)), road((0, 10), (60, 10))])
+  var plan = oblong([wide_road((60, 35), (0, 35)), wide_road((0, 10), (60, 10))])
   move_gate(edit plan, point(-8, 50))
   expect plan.gate() == point(0, 50)
-  expect plan.roads == [road((60, 35), (0, 50)), road((0, 10), (60, 10))]
+  expect plan.roads == [wide_road((60, 35), (0, 50)), wide_road((0, 10), (60, 10))]
 }
 
 test "the entrance and its road stay on a side that moves" {
-  var plan = oblong([road((0, 35), (60, 35))])
+  var plan = oblong([wide_road((0, 35), (60, 35))])
   set_corners(edit plan, points([(-20, 0), (100, 0), (100, 70), (-20, 70)]))
-  expect plan.gate() == point(-20, 35) and plan.roads == [road((-20, 35), (60, 35))]
+  expect plan.gate() == point(-20, 35) and plan.roads == [wide_road((-20, 35), (60, 35))]
 }
 
 test "a change that would spoil the field is refused" {
@@ -43,7 +44,7 @@ test "a stream goes when it's down to one point" {
 }
 
 test "a road that was saved too short doesn't stop a corner or the entrance from moving" {
-  var plan = oblong([road((0, 35), (0, 35))])
+  var plan = oblong([wide_road((0, 35), (0, 35))])
   move_corner(edit plan, 2, point(110, 70))
   move_gate(edit plan, point(0, 40))
   expect plan.corners[2] == point(110, 70) and plan.gate() == point(0, 40)

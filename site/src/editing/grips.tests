@@ -1,9 +1,10 @@
 import ../geometry/point { point }
-import ../helpers { oblong, points, road }
+import ../testing/plans { oblong, road, through_road, wide_road }
+import ../testing/shapes { points }
 
 fn busy_plan() -> Plan {
   Plan {
-    ..oblong([road((0, 35), (80, 35)), road((40, 35), (40, 60))]),
+    ..oblong([wide_road((0, 35), (80, 35)), wide_road((40, 35), (40, 60))]),
     stream: points([(90, -10), (90, 30)]),
     water_point: point(20, 15),
   }
@@ -25,12 +26,12 @@ expect grip_on(90, 10) == :new_stream_point(1) and grip_on(24, 15) == :whole(:wa
 expect grip_on(70, 55) is none
 
 test "a side road slides along the road that it leaves" {
-  expect dragged((40, 48), (55, 49)).roads[1] == road((55, 35), (55, 60))
+  expect dragged((40, 48), (55, 49)).roads[1] == wide_road((55, 35), (55, 60))
 }
 
 test "the road from the entrance swings about it, unless its own end is pulled away" {
-  expect dragged((60, 35), (60, 20)).roads[0] == road((0, 35), (80, 20))
-  expect dragged((0, 35), (15, 20)).roads[0] == road((15, 20), (80, 35))
+  expect dragged((60, 35), (60, 20)).roads[0] == wide_road((0, 35), (80, 20))
+  expect dragged((0, 35), (15, 20)).roads[0] == wide_road((15, 20), (80, 35))
 }
 
 test "the middle of a side or a reach is pulled out into a new point" {
@@ -42,20 +43,20 @@ test "the middle of a side or a reach is pulled out into a new point" {
 test "both ends of a new road snap" {
   var plan = busy_plan()
   drag(edit plan, :new_road, point(60, 34), point(60.5, 1), 0.2)
-  expect plan.roads[2] == road((60, 35), (60, 0), width: 9)
+  expect plan.roads[2] == road((60, 35), (60, 0))
 }
 
 test "the entrance can't be dragged to the far end of its own road" {
-  var plan = oblong([road((0, 35), (100, 35))])
+  var plan = oblong([through_road])
   expect drag(edit plan, :whole(:gate), point(0, 35), point(100, 35), 0.3) fails edits.Refusal {
     reason: "A road has to be at least 5 m long.",
   }
 
-  expect plan == oblong([road((0, 35), (100, 35))])
+  expect plan == oblong([through_road])
 }
 
 test "no drags leave a road that's under 5 m long" (drags: [(u8, u8, i8, i8); 12]) {
-  var plan = oblong([road((0, 35), (100, 35)), road((20, 0), (0, 35))])
+  var plan = oblong([through_road, wide_road((20, 0), (0, 35))])
   for (which, target, east, north) in drags {
     marks = handles(plan, 0.3) + [Handle { grip: :whole(:gate), spot: plan.gate() }]
     held = marks[marks.size - 1 - Int(which) % marks.size]

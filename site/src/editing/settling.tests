@@ -1,9 +1,10 @@
 import math { pi }
 import ../geometry/point { point }
-import ../helpers { necked, points, road, strip }
 import ../layout/advice { warnings }
 import ../layout/draft { Draft }
 import ../plan/plan { Plan, Road }
+import ../testing/plans { necked, road, strip }
+import ../testing/shapes { points }
 import ./grips { Grip, drag }
 
 // A pixel is a quarter of a metre, so things snap from 2.5 m away.
@@ -25,20 +26,20 @@ fn road_warnings(plan: Plan) -> List<Text> {
   warnings(Draft(plan)).filter(warning => warning.lower_ascii().contains("road"))
 }
 
-const along_south = road((0, 4.5), (200, 4.5), width: 9)
+const along_south = road((0, 4.5), (200, 4.5))
 
 test "a road that's drawn on a side, over it or close to it settles inside" {
   for north in [0.0, -3.0, 3.0, 6.5] {
     expect drawn(with_roads([]), (0, north), (200, north)) == along_south
   }
 
-  expect drawn(with_roads([]), (150, 40), (20, 39)) == road((150, 35.5), (20, 35.5), width: 9)
+  expect drawn(with_roads([]), (150, 40), (20, 39)) == road((150, 35.5), (20, 35.5))
 }
 
 test "a road that's clear of the side, leaves it, or has no room beside it stays where it's drawn" {
-  expect drawn(with_roads([]), (0, 7.5), (200, 7.5)) == road((0, 7.5), (200, 7.5), width: 9)
-  expect drawn(with_roads([]), (20, 0), (180, 20)) == road((20, 0), (180, 20), width: 9)
-  expect drawn(with_roads([]), (20, 0), (20, 6)) == road((20, 0), (20, 6), width: 9)
+  expect drawn(with_roads([]), (0, 7.5), (200, 7.5)) == road((0, 7.5), (200, 7.5))
+  expect drawn(with_roads([]), (20, 0), (180, 20)) == road((20, 0), (180, 20))
+  expect drawn(with_roads([]), (20, 0), (20, 6)) == road((20, 0), (20, 6))
   expect drawn(Plan { ..necked(), roads: [] }, (0, 50), (150, 50)) == necked().roads[0]
 }
 
@@ -53,25 +54,24 @@ test "a road settles by its own width, whether it's dragged whole or by an end" 
 }
 
 test "a road that's swung about the entrance onto a side settles, and still serves it" {
-  plan =
-    dragged(with_roads([road((100, 0), (190, 30), width: 9)]), :whole(:road(0)), (0, 30), (0, 0))
-  expect plan.roads == [road((99.98, 4.5), (190, 4.5), width: 9)] and road_warnings(plan) == []
+  plan = dragged(with_roads([road((100, 0), (190, 30))]), :whole(:road(0)), (0, 30), (0, 0))
+  expect plan.roads == [road((99.98, 4.5), (190, 4.5))] and road_warnings(plan) == []
 }
 
 test "nothing settles without snapping" {
   plan = dragged(with_roads([]), :new_road, (0, 1), (200, 1), pixel: 0)
-  expect plan.roads == [road((0, 1), (200, 1), width: 9)]
+  expect plan.roads == [road((0, 1), (200, 1))]
 }
 
 test "a road that settles keeps to the road that it started on" {
-  plan = with_roads([road((100, 0), (130, 30), width: 9)])
-  expect drawn(plan, (101, 1), (20, 0)) == road((104.5, 4.5), (20, 4.5), width: 9)
+  plan = with_roads([road((100, 0), (130, 30))])
+  expect drawn(plan, (101, 1), (20, 0)) == road((104.5, 4.5), (20, 4.5))
 }
 
 test "the strip has 13 plots when it's turned" {
   corners = points([(0, 0), (160, 120), (136, 152), (-24, 32)])
   plan = dragged(Plan { corners, entrance: point(80, 60) }, :new_road, (0, 0), (160, 120))
-  expect plan.roads == [road((-2.7, 3.6), (157.3, 123.6), width: 9)]
+  expect plan.roads == [road((-2.7, 3.6), (157.3, 123.6))]
   expect Draft(plan).plots().size == 13 and road_warnings(plan) == []
 }
 
@@ -137,7 +137,7 @@ test "a road that's drawn along a side ends where it was let go" {
 test "a road that's let go just past a slight outward corner isn't narrow there" {
   corners = points([(0, 0), (80, 0), (160, 30), (160, 80), (0, 80)])
   plan = dragged(Plan { corners, entrance: point(40, 0) }, :new_road, (0, 0), (81, 0.2))
-  expect plan.roads == [road((0, 4.5), (80, 4.5), width: 9)] and road_warnings(plan) == []
+  expect plan.roads == [road((0, 4.5), (80, 4.5))] and road_warnings(plan) == []
 }
 
 test "a road that's drawn to a corner at a slant isn't stopped where it crosses the side" {

@@ -1,9 +1,10 @@
 import random
-import ../helpers { oblong, points, road }
 import ../plan/plan { Road }
+import ../testing/plans { oblong, wide_road }
+import ../testing/shapes { points }
 
 // Road A runs east from the entrance. Anything within 4 m is caught.
-fn magnets() -> Magnets { Magnets(oblong([road((0, 35), (60, 35))]), none, 4) }
+fn magnets() -> Magnets { Magnets(oblong([wide_road((0, 35), (60, 35))]), none, 4) }
 
 expect magnets().catch_spot(point(2, 37)) == point(0, 35)
 expect magnets().catch_spot(point(58, 36)) == point(60, 35)
@@ -12,7 +13,7 @@ expect magnets().catch_spot(point(30, 67)) == point(30, 70)
 expect magnets().catch_spot(point(30, 40)) is none
 
 test "a road isn't caught by itself" {
-  expect Magnets(oblong([road((0, 35), (60, 35))]), 0, 4).catch_spot(point(30, 38)) is none
+  expect Magnets(oblong([wide_road((0, 35), (60, 35))]), 0, 4).catch_spot(point(30, 38)) is none
 }
 
 test "a road that's nearly square is squared, and still meets the line it's near" {

@@ -1,5 +1,5 @@
 import math { pi }
-import ../helpers { block, points }
+import ../testing/shapes { block, points }
 import ./point { point }
 import ./polygon { signed_area }
 import ./segment { ring }

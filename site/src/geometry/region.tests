@@ -1,4 +1,4 @@
-import ../helpers { block, points }
+import ../testing/shapes { block, points }
 
 // A U that's 30 m wide and 20 m tall, with a notch of 10 m by 15 m in its top.
 const u_corners = [

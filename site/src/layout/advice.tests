@@ -1,9 +1,8 @@
 import ../geometry/point { point }
-import ../helpers { necked, oblong, points, road, strip }
 import ../plan/plan { Plan }
 import ../plan/sample { sample_plan }
-
-const through_road = road((0, 35), (100, 35))
+import ../testing/plans { necked, oblong, road, strip, through_road, wide_road }
+import ../testing/shapes { points }
 
 fn warnings_for(plan: Plan) -> List<Text> { warnings(Draft(plan)) }
 
@@ -16,11 +15,14 @@ expect warnings_for(oblong([through_road])) == []
 expect warnings_for(oblong([]))
   == ["There are no roads in the field yet. Draw one from the entrance."]
 
-expect warnings_for(oblong([road((6, 35), (100, 35))]))
+expect warnings_for(oblong([wide_road((6, 35), (100, 35))]))
   == ["No road reaches the entrance.", "12 plots don't count: no way in."]
 
-expect warnings_for(oblong([through_road, road((95, 50), (95, 70)), road((0, -9), (50, -9))]))
-  == ["Road B isn't connected to the entrance.", "Road C is outside the field."]
+expect warnings_for(oblong([
+  through_road,
+  wide_road((95, 50), (95, 70)),
+  wide_road((0, -9), (50, -9)),
+])) == ["Road B isn't connected to the entrance.", "Road C is outside the field."]
 
 expect with_water_at(94, 46) == [] and with_water_at(94, 42) == []
 expect with_water_at(94, 60) == ["The water point has no way in. Move it beside a connected road."]
@@ -52,7 +54,7 @@ test "beyond a neck, neither the plots nor the water point have a way in" {
 }
 
 test "a water point has no way in from a narrow part, though the road is connected" {
-  roads = [road((0, 20), (200, 0), width: 9)]
+  roads = [road((0, 20), (200, 0))]
   plan = Plan { ..strip(road_north: 20), roads }
   expect warnings_for(Plan { ..plan, water_point: point(100, 20) })
     == [narrow_warning("A", "4.5"), "1 plot doesn't count: too little frontage."]
@@ -68,7 +70,10 @@ test "slicing stops at its limit, and says so" {
   draft = Draft(Plan {
     corners: points([(0, 0), (5000, 0), (5000, 200), (0, 200)]),
     entrance: point(0, 40),
-    roads: [road((0, 40), (5000, 40)), road((9, 40), (9, 140)), road((0, 140), (5000, 140))],
+    roads: [
+      wide_road((0, 40), (5000, 40)), wide_road((9, 40), (9, 140)),
+      wide_road((0, 140), (5000, 140)),
+    ],
   })
 
   expect draft.plots().size == 1000

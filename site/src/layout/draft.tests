@@ -1,9 +1,10 @@
-import ../helpers { oblong, points, road }
 import ../rules/costs { Prices }
+import ../testing/plans { oblong, through_road, wide_road }
+import ../testing/shapes { points }
 
 test "only the road that's in the field is paid for, and only by plots that count" {
   plan = Plan {
-    ..oblong([road((-50, 35), (150, 35))]),
+    ..oblong([wide_road((-50, 35), (150, 35))]),
     prices: Prices { land: 1_000_000, road_per_metre: 50, fees_per_plot: 100 },
   }
 
@@ -15,7 +16,7 @@ test "only the road that's in the field is paid for, and only by plots that coun
 }
 
 test "each place where a road crosses the stream has one culvert" {
-  plan = oblong([road((0, 35), (100, 35))])
+  plan = oblong([through_road])
   bend_on_road = points([(20, 0), (30, 35), (20, 70)])
   there_and_back = points([(20, 0), (30, 60), (60, 0)])
   expect Draft(Plan { ..plan, stream: bend_on_road }).quantities.culverts == 1
@@ -23,7 +24,7 @@ test "each place where a road crosses the stream has one culvert" {
 }
 
 test "a bend of the stream that's under a road has one culvert, at every centimetre along it" {
-  plan = oblong([road((0, 35), (10, 35))])
+  plan = oblong([wide_road((0, 35), (10, 35))])
   miscounted = List.filled_by(999, i => F64(i + 1) / 100.0).filter(east => {
     stream = points([(60, 0), (east, 35), (20, 70)])
     Draft(Plan { ..plan, stream }).quantities.culverts != 1
@@ -33,6 +34,6 @@ test "a bend of the stream that's under a road has one culvert, at every centime
 }
 
 test "two roads that meet over the stream share a culvert" {
-  plan = oblong([road((0, 35), (50, 35)), road((50, 35), (100, 45))])
+  plan = oblong([wide_road((0, 35), (50, 35)), wide_road((50, 35), (100, 45))])
   expect Draft(Plan { ..plan, stream: points([(50, 0), (50, 70)]) }).quantities.culverts == 1
 }

@@ -1,6 +1,6 @@
-import ../helpers { oblong, road }
-import ../odd_plans { varied_plan }
 import ../plan/plan { Members }
+import ../testing/generated_plans { varied_plan }
+import ../testing/plans { oblong, through_road }
 
 fn best_for(plan: Plan) -> PlotArea? {
   var search = Search(plan)
@@ -10,7 +10,7 @@ fn best_for(plan: Plan) -> PlotArea? {
 
 // Each side of this road has 3,000 m², and a plot needs at least 11 m of it for a house.
 fn search_for(members: Members) -> PlotArea? {
-  best_for(Plan { ..oblong([road((0, 35), (100, 35))]), members })
+  best_for(Plan { ..oblong([through_road]), members })
 }
 
 expect search_for(12) == 500 and search_for(14) == 425
@@ -44,5 +44,5 @@ test "a fitted area gives everyone a plot, and is no smaller than one that did a
 
   // This area all but fills each side of a plain road.
   plot_area = 3000 / (1 + Int(seed) % 9) - Int(spare) % 8
-  check_fit(Plan { ..oblong([road((0, 35), (100, 35))]), standards: Standards { plot_area } })
+  check_fit(Plan { ..oblong([through_road]), standards: Standards { plot_area } })
 }

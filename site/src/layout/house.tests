@@ -1,6 +1,6 @@
 import ../geometry/point { point }
 import ../geometry/segment { segment }
-import ../helpers { block, points }
+import ../testing/shapes { block, points }
 
 // A road runs along the south of each piece of land.
 fn house_on(land: Region) -> Polygon? {

@@ -1,10 +1,9 @@
 import ../geometry/point { Bounds, point }
-import ../helpers { oblong, points, road }
 import ../plan/plan { Standards }
 import ../rules/allotment { Fault }
 import ../rules/ground { square_metre }
-
-const through_road = road((0, 35), (100, 35))
+import ../testing/plans { oblong, through_road, wide_road }
+import ../testing/shapes { points }
 
 // Each plot's west, south, east and north edges, to the nearest metre.
 fn edges_of(layout: Layout) -> List<Text> {
@@ -29,13 +28,14 @@ test "one road has a row on each side, numbered up one and back down the other" 
 }
 
 test "boundaries slide to keep the area when the road moves" {
-  edges = edges_of(lay_out(Plan { ..oblong([road((0, 40), (100, 40))]), entrance: point(0, 40) }))
+  edges =
+    edges_of(lay_out(Plan { ..oblong([wide_road((0, 40), (100, 40))]), entrance: point(0, 40) }))
   expect edges.size == 5 + 7
   expect [edges[0], edges[5]] == ["0 45 18 70", "87 0 100 35"]
 }
 
 test "roads that face each other share the block between them" {
-  roads = [road((5, 0), (5, 70)), road((0, 5), (100, 5)), road((0, 65), (100, 65))]
+  roads = [wide_road((5, 0), (5, 70)), wide_road((0, 5), (100, 5)), wide_road((0, 65), (100, 65))]
   edges = edges_of(lay_out(oblong(roads)))
   expect edges.size == 10 and edges.has("10 10 28 35") and edges.has("10 35 28 60")
 }
@@ -75,11 +75,11 @@ test "a field with no roads is all left over" {
 }
 
 test "plots in facing rows of different lengths have no notches" {
-  roads = [road((5, 0), (5, 70)), road((0, 5), (100, 5)), road((0, 65), (90, 65))]
+  roads = [wide_road((5, 0), (5, 70)), wide_road((0, 5), (100, 5)), wide_road((0, 65), (90, 65))]
   expect lay_out(oblong(roads)).allotment.plots.all(plot => plot.parcel.land.sides().size == 4)
 }
 
 test "the two sides of a bend don't take land from each other" {
-  layout = lay_out(oblong([road((0, 35), (70, 35)), road((70, 35), (100, 47))]))
+  layout = lay_out(oblong([wide_road((0, 35), (70, 35)), wide_road((70, 35), (100, 47))]))
   expect layout.allotment.plots.first_items(4).all(plot => plot.parcel.land.sides().size == 4)
 }

@@ -1,6 +1,7 @@
 import random
 import ../geometry/point { point }
-import ../helpers { block, can_get_round, points }
+import ../testing/cart { can_get_round }
+import ../testing/shapes { block, points }
 
 fn turned(corners: [(F64, F64)], degrees: F64) -> Region {
   east = point((degrees * pi / 180.0).cos(), (degrees * pi / 180.0).sin())

@@ -1,4 +1,5 @@
-import ../helpers { oblong, points, road }
+import ../testing/plans { oblong, through_road, wide_road }
+import ../testing/shapes { points }
 
 test "the bank is kept on both sides of the stream, and round its bends" {
   bands = stream_bands(Plan { ..oblong([]), stream: points([(0, 20), (50, 20), (50, 70)]) })
@@ -12,7 +13,7 @@ test "the bank is kept on both sides of the stream, and round its bends" {
 }
 
 test "the water point is square to the nearest road" {
-  roads = [road((0, 60), (100, 60)), road((0, 0), (40, 30))]
+  roads = [wide_road((0, 60), (100, 60)), wide_road((0, 0), (40, 30))]
   square = water_point_square(Plan { ..oblong(roads), water_point: point(40, 10) })
     else panic("there's a water point")
   expect square.area().is_near(144, 1e-6)
@@ -21,7 +22,7 @@ test "the water point is square to the nearest road" {
 
 test "a water point that's on a road, or nearly beside it, settles against the kerb" {
   for (north, settled) in [(36.0, 46.0), (48.9, 46.0), (49.1, 49.1), (22.0, 24.0)] {
-    plan = Plan { ..oblong([road((0, 35), (100, 35))]), water_point: point(50, north) }
+    plan = Plan { ..oblong([through_road]), water_point: point(50, north) }
     expect (water_point_square(plan)?.middle().y else 0.0).is_near(settled, 1e-9)
   }
 }

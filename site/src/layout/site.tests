@@ -1,10 +1,11 @@
-import ../helpers { block, oblong, road }
 import ../plan/plan { Metres }
 import ../roads/joins { connect }
+import ../testing/plans { oblong, through_road, wide_road }
 import ../testing/readings { stretches_in }
+import ../testing/shapes { block }
 
 fn crossroads() -> Site {
-  plan = oblong([road((0, 35), (100, 35)), road((50, 0), (50, 70))])
+  plan = oblong([through_road, wide_road((50, 0), (50, 70))])
   stretches = stretches_in(plan)
   Site { stretches, network: connect(stretches, plan), standards: plan.standards }
 }

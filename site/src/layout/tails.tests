@@ -1,7 +1,7 @@
 import math { pi }
 import ../geometry/point { point }
 import ../geometry/polygon { Polygon }
-import ../helpers { points }
+import ../testing/shapes { points }
 
 // The area of each tail, to a tenth of a square metre, once the land has been turned some degrees.
 fn tails_of(corners: [(F64, F64)], degrees: F64 = 0) -> List<F64> {

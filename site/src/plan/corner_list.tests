@@ -1,4 +1,4 @@
-import ../helpers { points }
+import ../testing/shapes { points }
 
 fn problem_with(text: Str, notation: Notation = :east_north) -> Text {
   _ = read_corners(text, notation) catch unreadable { return unreadable.reason }

@@ -1,7 +1,8 @@
 import ../geometry/point { Point }
-import ../helpers { necked, oblong, points, road, strip }
 import ../plan/plan { Plan }
+import ../testing/plans { necked, oblong, road, strip }
 import ../testing/readings { pavings_in }
+import ../testing/shapes { points }
 
 // Where each narrow part starts and ends along its paving, and its least width.
 fn narrows_in(plan: Plan) -> List<Text> {
@@ -11,7 +12,7 @@ fn narrows_in(plan: Plan) -> List<Text> {
 }
 
 fn on(corners: List<Point>, from: (F64, F64), to: (F64, F64)) -> List<Text> {
-  narrows_in(Plan { ..oblong([road(from, to, width: 9)]), corners })
+  narrows_in(Plan { ..oblong([road(from, to)]), corners })
 }
 
 const yard = points([(0, 0), (200, 0), (200, 100), (0, 100)])

@@ -19,8 +19,7 @@ pub fn can_stand(land: Region, spot: Point, heading: Point) -> Bool {
   land.within(square.fences()).area().is_near(square.area(), 1e-6)
 }
 
-// Whether the vehicle's middle can get from one line to another, while all of it keeps on some
-// land.
+// Whether the vehicle's middle can get from one line to another, with all of it on some land.
 pub fn can_pass(land: Region, from: Segment, to: Segment) -> Bool {
   var places = Region { parts: land.solid_parts() }
   for side in land.sides() { places = places.without(maybe_too_near(side)) }

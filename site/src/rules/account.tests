@@ -1,4 +1,4 @@
-import ../helpers { block }
+import ../testing/shapes { block }
 
 test "each use has its own land, and a parcel that doesn't count isn't with the plots" {
   var ground = Ground(block(0, 0, 100, 10))

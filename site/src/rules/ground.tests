@@ -1,4 +1,4 @@
-import ../helpers { block }
+import ../testing/shapes { block }
 
 fn triangle() -> Ground {
   Ground(Region.inside([point(0, 0), point(40, 0), point(0, 40)]))

@@ -1,9 +1,9 @@
 import ../geometry/point { point }
-import ../helpers { high_street, with_an_island }
 import ../layout/draft { Draft }
 import ../plan/corner_list { read_corners }
 import ../plan/datum { Notation }
 import ../plan/plan { Plan }
+import ../testing/plans { high_street, with_an_island }
 
 fn lines(plan: Plan) -> List<Text> {
   text = beacon_csv(Beacons(Draft(plan)), plan.datum)

@@ -1,8 +1,8 @@
 import ../geometry/point { point }
 import ../geometry/polygon { signed_area }
-import ../helpers { high_street, road, slanting, with_an_island }
 import ../plan/plan { Plan }
 import ../plan/sample { sample_plan }
+import ../testing/plans { high_street, road, slanting, with_an_island }
 
 fn names(outline: Outline) -> Text {
   outline.rings

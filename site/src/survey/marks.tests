@@ -1,4 +1,4 @@
-import ../helpers { block, points }
+import ../testing/shapes { block, points }
 
 const origin = Mark { north: 0, east: 0 }
 

@@ -1,11 +1,11 @@
 import json
 import test_tabs { css, role, wait }
 import ../geometry/point { point }
-import ../helpers { road }
-import ../page_helpers {
+import ../plan/plan { Plan }
+import ../testing/page_steps {
   click_at, drag, enter, open_plan, plots_drawn, point_at, saved_plan, simple_plan, start_drag,
 }
-import ../plan/plan { Plan }
+import ../testing/plans { wide_road }
 
 with test_tabs
 
@@ -69,7 +69,7 @@ test "help opens and closes" {
 
 test "a tab that was asleep doesn't wipe out what another tab did meanwhile" {
   tab = open_plan(simple_plan())
-  theirs = Plan { ..simple_plan(), roads: [road((0, 35), (60, 35))] }
+  theirs = Plan { ..simple_plan(), roads: [wide_road((0, 35), (60, 35))] }
   tab.hide()
   tab.store(:local, "plan", json.encode(theirs), is_heard: false)
   tab.show()

@@ -1,7 +1,7 @@
 // The committee gets its positions back as it entered them.
 import test_tabs { BrowserTab, css, role }
-import ../helpers { high_street }
-import ../page_helpers { enter, make_field, open_plan, rows_of, text_of }
+import ../testing/page_steps { enter, make_field, open_plan, rows_of, text_of }
+import ../testing/plans { high_street }
 
 with test_tabs
 

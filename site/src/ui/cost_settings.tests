@@ -1,7 +1,7 @@
 import test_tabs { BrowserTab, role }
-import ../helpers { priced_street }
-import ../page_helpers { open_plan, text_of }
 import ../plan/plan { Members, Plan }
+import ../testing/page_steps { open_plan, text_of }
+import ../testing/plans { priced_street }
 
 with test_tabs
 

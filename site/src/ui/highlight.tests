@@ -1,6 +1,6 @@
 // Whether a picked plot's labels can be read, going by where the browser really draws them.
 import test_tabs { BoundingBox, BrowserTab, css, open_blank_tab, wait }
-import ../page_helpers { text_of }
+import ../testing/page_steps { text_of }
 
 with test_tabs
 

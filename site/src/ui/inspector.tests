@@ -1,13 +1,15 @@
 import json
 import test_tabs { css }
-import ../helpers { high_street, rectangle, road, slanting }
-import ../page_helpers { click_at, edges_of, enter, open_plan, saved_plan, simple_plan, text_of }
 import ../plan/plan { Standards }
+import ../testing/page_steps {
+  click_at, edges_of, enter, open_plan, saved_plan, simple_plan, text_of,
+}
+import ../testing/plans { high_street, rectangle, road, slanting, wide_road }
 
 with test_tabs
 
 test "a plot shows its measurements, its share and its way in" {
-  roads = [road((5, 0), (5, 70)), road((0, 5), (100, 5)), road((0, 65), (100, 65))]
+  roads = [wide_road((5, 0), (5, 70)), wide_road((0, 5), (100, 5)), wide_road((0, 65), (100, 65))]
   tab = open_plan(Plan { ..simple_plan(), roads })
   click_at(tab, (19, 22))
   expect text_of(tab, ".inspector h2") == "Plot 1"
@@ -40,7 +42,7 @@ test "a plot that fails says by how much" {
 }
 
 test "a plot shows the frontage and the sides that it has without its ribbon" {
-  roads = [road((0, 40), (150, 40), width: 9), road((70, 0), (70, 100), width: 9)]
+  roads = [road((0, 40), (150, 40)), road((70, 0), (70, 100))]
   tab = open_plan(rectangle(point(0, 40), roads))
   click_at(tab, (45, 86))
   expect text_of(tab, ".inspector h2") == "Plot 21"

@@ -2,9 +2,9 @@
 import test_tabs { BrowserTab, css, role }
 import ../editing/grips { Grip, Handle, drag, handles }
 import ../geometry/point { point }
-import ../helpers { points }
-import ../page_helpers { enter, open_plan, saved_plan, simple_plan, text_of }
 import ../plan/plan { Plan, Standards }
+import ../testing/page_steps { enter, open_plan, saved_plan, simple_plan, text_of }
+import ../testing/shapes { points }
 
 with test_tabs
 

@@ -1,8 +1,8 @@
 // Undo at the end of a long sitting.
 import test_tabs { BrowserTab, css, role }
-import ../helpers { high_street }
-import ../page_helpers { enter, make_field, open_plan, plots_drawn, saved_plan }
 import ../plan/plan { Plan }
+import ../testing/page_steps { enter, make_field, open_plan, plots_drawn, saved_plan }
+import ../testing/plans { high_street }
 
 with test_tabs
 

@@ -1,12 +1,13 @@
 import json
 import test_tabs { css }
 import ../geometry/point { point }
-import ../helpers { points, road, strip }
-import ../page_helpers {
+import ../plan/plan { Plan }
+import ../testing/page_steps {
   click_at, drag, edges_of, open_plan, plots_drawn, point_at, rejects_drawn, saved_plan, enter,
   simple_plan, start_drag, text_of,
 }
-import ../plan/plan { Plan }
+import ../testing/plans { road, strip }
+import ../testing/shapes { points }
 
 with test_tabs
 
@@ -140,7 +141,7 @@ test "a road that's drawn along a new field's side settles inside it" {
   tab.click("Road")
   drag(tab, (0, 0), (200, 0))
   expect saved_plan(tab).entrance == point(100, 0)
-  expect saved_plan(tab).roads == [road((0, 4.5), (200, 4.5), width: 9)]
+  expect saved_plan(tab).roads == [road((0, 4.5), (200, 4.5))]
   expect plots_drawn(tab) == 13 and text_of(tab, "aside .land-use dd").contains("1,800 m²")
   expect text_of(tab, "#map .road-name") == "Road A" and text_of(tab, "aside .warnings li") == ""
 }
@@ -175,5 +176,5 @@ test "a road doesn't settle if Alt is held, or if it's typed or nudged into plac
   expect text_of(tab, "aside .warnings li").starts_with("Road A has 6.5 m of its 9.0 m")
   click_at(tab, (60, 2))
   tab.press("up")
-  expect saved_plan(tab).roads == [road((0, 2), (200, 3), width: 9)]
+  expect saved_plan(tab).roads == [road((0, 2), (200, 3))]
 }

@@ -1,8 +1,8 @@
 import json
 import test_tabs { BrowserTab, css, open_tab }
-import ../page_helpers { click_at, enter, open_plan, plots_drawn, saved_plan, simple_plan }
 import ../plan/plan { Plan }
 import ../plan/sample { sample_plan }
+import ../testing/page_steps { click_at, enter, open_plan, plots_drawn, saved_plan, simple_plan }
 
 with test_tabs
 

@@ -1,11 +1,11 @@
 import test_tabs { css, role }
-import ../helpers { priced_street, road }
-import ../page_helpers { open_plan, rows_of, text_of }
+import ../testing/page_steps { open_plan, rows_of, text_of }
+import ../testing/plans { priced_street, road }
 
 with test_tabs
 
 test "the list, the draft and the surveyor's sheets agree on which roads have their width" {
-  others = [road((0, 98), (150, 98), width: 9), road((0, -20), (150, -20), width: 9)]
+  others = [road((0, 98), (150, 98)), road((0, -20), (150, -20))]
   tab = open_plan(priced_street(others: others))
   expect text_of(tab, "aside .headline .figure") == "22 for 20 members | KSh 465,273"
   tab.click(role(:tab, "Roads"))
@@ -29,7 +29,7 @@ test "the list, the draft and the surveyor's sheets agree on which roads have th
 
 test "the roads are named from A to ZZ, and no more can be added" {
   set_time_limit(120s)
-  tab = open_plan(priced_street(others: List.filled(51, road((0, 50), (150, 50), width: 9))))
+  tab = open_plan(priced_street(others: List.filled(51, road((0, 50), (150, 50)))))
   expect text_of(tab, "aside .headline .figure") == "22 for 20 members | KSh 446,182"
   tab.click(role(:tab, "Roads"))
   letters = "A B C D E F G H I J K L M N O P Q R S T U V W X Y Z".words().list()

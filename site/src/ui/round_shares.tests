@@ -2,11 +2,11 @@
 import json
 import test_tabs { BrowserTab, css, open_tab, role }
 import ../geometry/point { point }
-import ../helpers { high_street, priced_street }
-import ../page_helpers {
+import ../plan/plan { Plan }
+import ../testing/page_steps {
   click_at, enter, make_field, open_plan, plots_drawn, saved_plan, start_drag, text_of,
 }
-import ../plan/plan { Plan }
+import ../testing/plans { high_street, priced_street }
 
 with test_tabs
 

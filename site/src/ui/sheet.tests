@@ -1,8 +1,13 @@
 import test_tabs { BrowserTab, css, open_blank_tab, wait }
 import ../geometry/point { point }
-import ../helpers { high_street, points, rectangle, road, round_the_water_point, strip }
-import ../page_helpers { click_at, drag, edges_of, open_plan, saved_plan, simple_plan, text_of }
 import ../plan/plan { Plan }
+import ../testing/page_steps {
+  click_at, drag, edges_of, open_plan, saved_plan, simple_plan, text_of,
+}
+import ../testing/plans {
+  high_street, rectangle, road, round_the_water_point, strip, through_road, wide_road,
+}
+import ../testing/shapes { points }
 
 with test_tabs
 
@@ -63,7 +68,7 @@ test "the plot list downloads for a spreadsheet" {
 }
 
 test "a draft with no plots says why" {
-  tab = open_plan(Plan { ..simple_plan(), roads: [road((6, 35), (100, 35))] })
+  tab = open_plan(Plan { ..simple_plan(), roads: [wide_road((6, 35), (100, 35))] })
   tab.click("See the draft")
   expect tab.is_visible("No plot counts yet.") and tab.is_visible("No road reaches the entrance.")
 }
@@ -79,7 +84,7 @@ test "the keys can't change the plan while the draft hides the map" {
 
 test "every row of a long list is printed" {
   corners = points([(0, 0), (1500, 0), (1500, 70), (0, 70)])
-  tab = open_plan(Plan { ..simple_plan(), corners, roads: [road((0, 35), (1500, 35))] })
+  tab = open_plan(Plan { ..simple_plan(), corners, roads: [wide_road((0, 35), (1500, 35))] })
   tab.set_printing(true)
   expect tab.texts(css(".plots td:nth-child(1)")) == List.filled_by(200, i => "{i + 1}")
 }
@@ -110,7 +115,7 @@ test "the page and the draft warn of a road along the stream" {
 }
 
 test "the draft gives a plain width only for a road that has it" {
-  roads = [road((0, 35), (100, 35)), road((98, 35), (98, 70)), road((0, -2), (100, -2))]
+  roads = [through_road, wide_road((98, 35), (98, 70)), wide_road((0, -2), (100, -2))]
   tab = open_plan(Plan { ..simple_plan(), roads })
   tab.click("See the draft")
   expect tab.texts(css(".assumptions li"))[2..] == [
@@ -121,7 +126,7 @@ test "the draft gives a plain width only for a road that has it" {
 }
 
 test "a road that's only cut off beside a corner has no warning, and its plain width" {
-  tab = open_plan(rectangle(point(48, 0), [road((48, 0), (158, 110), width: 9)]))
+  tab = open_plan(rectangle(point(48, 0), [road((48, 0), (158, 110))]))
   expect tab.count(css("#map .plot")) == 16 and tab.count(css("aside .warnings li")) == 0
   tab.click("See the draft")
   expect tab.texts(css(".assumptions li"))[2..] == ["Road A is 9.0 m wide."]

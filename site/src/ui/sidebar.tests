@@ -1,7 +1,10 @@
 import test_tabs { role, wait }
-import ../helpers { high_street, points, road }
-import ../page_helpers { edges_of, enter, open_plan, plots_drawn, saved_plan, simple_plan, text_of }
 import ../plan/plan { Plan, Standards }
+import ../testing/page_steps {
+  edges_of, enter, open_plan, plots_drawn, saved_plan, simple_plan, text_of,
+}
+import ../testing/plans { high_street, road, through_road, wide_road }
+import ../testing/shapes { points }
 
 with test_tabs
 
@@ -85,7 +88,7 @@ test "the reserves take the sizes that are typed" {
 test "the roads are listed with their lengths in the field" {
   tab = open_plan(Plan {
     ..simple_plan(),
-    roads: [road((-20, 35), (100, 35)), road((9, 50), (9, 62), width: 6)],
+    roads: [wide_road((-20, 35), (100, 35)), road((9, 50), (9, 62), width: 6)],
   })
 
   tab.click(role(:tab, "Roads"))
@@ -94,10 +97,7 @@ test "the roads are listed with their lengths in the field" {
 }
 
 test "a narrow road is listed and drawn with the width that it has" {
-  tab = open_plan(Plan {
-    ..simple_plan(),
-    roads: [road((0, 35), (100, 35)), road((98, 35), (98, 70))],
-  })
+  tab = open_plan(Plan { ..simple_plan(), roads: [through_road, wide_road((98, 35), (98, 70))] })
 
   tab.click(role(:tab, "Roads"))
   expect text_of(tab, "aside td").ends_with("Road B | 35.0 m | 7.0 of 10.0 m | Narrow")
@@ -111,8 +111,7 @@ test "roads can be added, picked and moved with no pointer" {
   tab.click("Add a road")
   tab.click("Add a road")
   tab.press("right")
-  expect saved_plan(tab).roads
-    == [road((0, 35), (60, 35), width: 9), road((31, 35), (31, 95), width: 9)]
+  expect saved_plan(tab).roads == [road((0, 35), (60, 35)), road((31, 35), (31, 95))]
   tab.click(role(:button, "Road A"))
   expect text_of(tab, ".inspector h2").starts_with("Road A")
 }

@@ -1,8 +1,8 @@
 import test_tabs { css }
 import ../geometry/point { point }
-import ../helpers { points }
-import ../page_helpers { drag, open_plan, simple_plan, text_of }
 import ../plan/plan { Plan }
+import ../testing/page_steps { drag, open_plan, simple_plan, text_of }
+import ../testing/shapes { points }
 
 with test_tabs
 

@@ -1,12 +1,12 @@
 import json
 import test_tabs { BrowserTab, css, role }
 import ../geometry/point { point }
-import ../helpers { high_street, priced_street, road, vast, with_an_island }
-import ../page_helpers {
-  drag, edges_of, enter, make_field, open_plan, rows_of, simple_plan, text_of,
-}
 import ../plan/plan { Plan, Standards }
 import ../plan/sample { sample_plan }
+import ../testing/page_steps {
+  drag, edges_of, enter, make_field, open_plan, rows_of, simple_plan, text_of,
+}
+import ../testing/plans { high_street, priced_street, road, vast, wide_road, with_an_island }
 
 with test_tabs
 
@@ -46,7 +46,9 @@ test "the sheets have the same beacons as the list" {
 }
 
 test "a road's ends are as drawn, and its width is plain only if it has it" {
-  roads = [road((0, 35), (120, 35)), road((98, 35), (98, 70)), road((0, -2), (100, -2))]
+  roads = [
+    wide_road((0, 35), (120, 35)), wide_road((98, 35), (98, 70)), wide_road((0, -2), (100, -2)),
+  ]
   expect rows_of(open_sheets(Plan { ..simple_plan(), roads }), ".centre-lines", 4) == [
     "Road A start 0.00 35.00 10.0 m",
     "Road A end 120.00 35.00",

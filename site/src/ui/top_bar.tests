@@ -1,5 +1,5 @@
 import test_tabs { css }
-import ../page_helpers { drag, open_plan, plots_drawn, saved_plan, simple_plan, text_of }
+import ../testing/page_steps { drag, open_plan, plots_drawn, saved_plan, simple_plan, text_of }
 
 with test_tabs
 

@@ -1,16 +1,16 @@
 // Steps that the page's tests share. Places on the map are in metres east and north.
 import json
 import test_tabs { BrowserTab, css, open_blank_tab }
-import ./geometry/point { Bounds, point }
-import ./helpers { oblong, road }
-import ./plan/plan { Plan }
-import ./rules/costs { Prices }
+import ../geometry/point { Bounds, point }
+import ../plan/plan { Plan }
+import ../rules/costs { Prices }
+import ./plans { oblong, through_road }
 
 // One road, 10 m wide, runs through the middle of 100 m by 70 m. It has six plots on each side,
 // each 15 m by 30 m.
 pub fn simple_plan() -> Plan {
   Plan {
-    ..oblong([road((0, 35), (100, 35))]),
+    ..oblong([through_road]),
     name: "Tumaini",
     members: 14,
     prices: Prices {

@@ -1,9 +1,9 @@
 // Generated plans, with fields and roads of every kind.
 import math { pi }
 import random
-import ./geometry/point { Point, point }
-import ./plan/field
-import ./plan/plan { Metres, Plan, Road, Standards }
+import ../geometry/point { Point, point }
+import ../plan/field
+import ../plan/plan { Metres, Plan, Road, Standards }
 
 // A star of up to 11 corners. On a coarse grid, roads often meet, overlap or lie along a side.
 pub fn odd_plan(seed: u32, is_on_grid: Bool) -> Plan? {
