@@ -7,6 +7,7 @@ import ./plan/plan { Plan, Road }
 import ./plan/sample { sample_plan }
 import ./testing/generated_plans { varied_plan }
 import ./testing/plans { high_street, road }
+import ./testing/readings { area_used }
 import ./testing/shapes { points }
 
 fn with_stream(stream: [(F64, F64)], others: List<Road> = []) -> Draft {
@@ -22,7 +23,7 @@ fn takes(letter: Str, area: Str) -> Text { "Road {letter} takes {area} m² of th
 test "a road beside the stream is warned of, and keeps its land, its plots and its cost" {
   draft = with_stream([(-5, 60), (155, 60)])
   expect warnings(draft) == ["Road A takes 675 m² of the stream bank."]
-  expect draft.plots().size == 11 and draft.account.entries[1].area == 1350
+  expect draft.plots().size == 11 and area_used(draft, :roads) == 1350
   expect draft.quantities.road_metres == 150 and draft.quantities.culverts == 0
 }
 

@@ -7,7 +7,7 @@ import ./geometry/segment { Segment, chain, ring, segment }
 import ./layout/draft { Draft }
 import ./plan/plan { Metres, Plan, Road, to_float }
 import ./rules/costs { Quantities }
-import ./testing/generated_plans { varied_plan }
+import ./testing/generated_plans { known_varied_plan, varied_plan }
 import ./testing/plans { priced_street, rectangle, road, wide_road }
 import ./testing/shapes { points }
 
@@ -142,11 +142,11 @@ test "what's charged for is the new road that's in the field, and its crossings 
 }
 
 test "a stream that runs right along a road doesn't cross it on the way" {
-  check_charges(varied_plan(4957, true) else panic("that's a field"))
+  check_charges(known_varied_plan(4957, is_on_grid: true))
 }
 
 test "a road that drifts off a side isn't charged for, just because it ends beside the next" {
-  check_charges(varied_plan(8269, true) else panic("that's a field"))
+  check_charges(known_varied_plan(8269, is_on_grid: true))
 }
 
 test "a road needs the same culverts if it's drawn in two parts, which meet or overlap" (

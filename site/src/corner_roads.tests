@@ -8,7 +8,7 @@ import ./layout/road_states { Reach, reach_of }
 import ./plan/plan { Metres, Plan, Road }
 import ./plan/sample { sample_plan }
 import ./testing/plans { road }
-import ./testing/shapes { points }
+import ./testing/shapes { heading_at, points }
 
 // Each drag is between two corners, which are numbered from 1. Things snap from 2.5 m away.
 fn with_drags(take plan: Plan, drags: [(Int, Int)]) -> Plan {
@@ -60,7 +60,7 @@ fn cornered_field(edit rng: random.Rng, degrees: F64) -> List<Point> {
     + List.filled_by(4, i => (far, spread + (degrees - 2.0 * spread) * F64(i) / 3.0))
   polar.map(((metres, angle)) => {
     turn = (bearing + way * angle).to_radians()
-    (point(turn.cos(), turn.sin()) * metres).to_centimetre()
+    (heading_at(turn) * metres).to_centimetre()
   })
 }
 

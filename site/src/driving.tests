@@ -12,9 +12,9 @@ import ./layout/draft { Draft }
 import ./layout/layout { Layout, lay_out }
 import ./plan/field
 import ./plan/plan { Metres, Plan, Road, Standards, to_float }
-import ./testing/generated_plans { varied_plan }
+import ./testing/generated_plans { known_varied_plan, varied_plan }
 import ./testing/plans { oblong, rectangle, road, wide_road }
-import ./testing/shapes { points }
+import ./testing/shapes { heading_at, points }
 
 const pace = 0.25
 
@@ -35,7 +35,7 @@ fn is_on(slabs: [Slab], spot: Point) -> Bool {
   })
 }
 
-fn heading(turns: F64) -> Point { point((2.0 * pi * turns).cos(), (2.0 * pi * turns).sin()) }
+fn heading(turns: F64) -> Point { heading_at(2.0 * pi * turns) }
 
 const wheels = List.filled_by(12, i => heading(F64(i) / 12.0) * vehicle_radius)
 
@@ -207,5 +207,5 @@ test "a vehicle can drive from each house to the kerb of its road" (seed: u32, i
 }
 
 test "a plot that fronts the tip of a road, where the boundary cuts it off, has a drive to it" {
-  check_drives(varied_plan(2_191_411_231, false) else panic("that's a field"))
+  check_drives(known_varied_plan(2_191_411_231))
 }

@@ -7,7 +7,7 @@ import ./plan/field
 import ./plan/plan { Plan, to_float }
 import ./roads/narrows { Narrow }
 import ./roads/paving { Paving }
-import ./testing/generated_plans { varied_plan }
+import ./testing/generated_plans { known_varied_plan, varied_plan }
 import ./testing/readings { pavings_in }
 
 // Whether a line heads out of the field by a side. It isn't enough to graze an inner corner.
@@ -98,13 +98,13 @@ test "a road is narrow wherever it's said to be, and as narrow as it's said to b
 }
 
 test "a tip that's beside one side of an inner corner doesn't hide the other" {
-  check_narrows(varied_plan(19_748, true) else panic("that's a field"))
+  check_narrows(known_varied_plan(19_748, is_on_grid: true))
 }
 
 test "a road that grazes an inner corner is narrow there" {
-  check_narrows(varied_plan(each(2048, 4_055_364_169), true) else panic("that's a field"))
+  check_narrows(known_varied_plan(each(2048, 4_055_364_169), is_on_grid: true))
 }
 
 test "a road that only touches an outer corner is outside the field, and not narrow" {
-  check_narrows(varied_plan(42_892, true) else panic("that's a field"))
+  check_narrows(known_varied_plan(42_892, is_on_grid: true))
 }

@@ -6,7 +6,7 @@ import ./layout/draft { Draft }
 import ./plan/plan { Plan, Road }
 import ./testing/cart { can_get_round }
 import ./testing/plans { high_street, road }
-import ./testing/shapes { points }
+import ./testing/shapes { heading_at, points }
 
 fn check_none_is_pinched(draft: Draft) {
   for plot in draft.plots() {
@@ -30,7 +30,7 @@ test "nor is one that has its frontage on the slanting road" {
 fn slanting_plan(seed: u32) -> Plan {
   var rng = random.new(seed)
   (from, angle) = (point(F64(30 + rng.below(90)), F64(25 + rng.below(50))), 2.0 * pi * rng.float())
-  to = (from + point(angle.cos(), angle.sin()) * (15.0 + 40.0 * rng.float())).to_centimetre()
+  to = (from + heading_at(angle) * (15.0 + 40.0 * rng.float())).to_centimetre()
   well = point(F64(rng.below(150)), from.y + F64(rng.below(70) - 35))
   Plan {
     ..high_street(from.y, others: [Road { from, to }]),

@@ -8,13 +8,13 @@ import ./plan/plan { Plan, Road }
 import ./plan/sample { sample_plan }
 import ./roads/joins { connect }
 import ./testing/plans { necked, road, strip }
-import ./testing/readings { reached_in, stretches_in }
-import ./testing/shapes { points }
+import ./testing/readings { area_used, reached_in, stretches_in }
+import ./testing/shapes { heading_at, points }
 
 // The plots that count, the square metres of road, and the metres of it that are paid for.
 fn outcome(plan: Plan) -> (Int, Int, Int) {
   draft = Draft(plan)
-  (draft.plots().size, draft.account.entries[1].area, draft.quantities.road_metres)
+  (draft.plots().size, area_used(draft, :roads), draft.quantities.road_metres)
 }
 
 test "a road that's partly over the boundary keeps its land and its cost, but serves no plot" {
@@ -109,7 +109,7 @@ test "two roads that meet at the tip of a corner don't lead through a gap of 6.7
 fn tipped_plan(seed: u32) -> Plan? {
   var rng = random.new(seed)
   (tip, angle) = (point(65, 50), pi * (0.1 + 0.8 * rng.float()))
-  other_tip = tip + point(angle.cos(), angle.sin()) * (1.0 + 7.5 * rng.float())
+  other_tip = tip + heading_at(angle) * (1.0 + 7.5 * rng.float())
   (south, north) = (45.0 + 30.0 * rng.float(), 45.0 + 30.0 * rng.float())
   corners = points([(0, 0), (south, 0)])
     + [tip]

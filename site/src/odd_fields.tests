@@ -10,7 +10,8 @@ import ./road_widths { check_road_widths }
 import ./rules/allotment { Parcel }
 import ./rules/ground { square_metre }
 import ./testing/cart { can_get_round }
-import ./testing/generated_plans { odd_plan, varied_plan }
+import ./testing/generated_plans { known_odd_plan, odd_plan, varied_plan }
+import ./testing/readings { area_used }
 import ./testing/tail_tape { taped_tail }
 
 fn check_areas(plan: Plan, layout: Layout) {
@@ -25,7 +26,7 @@ fn check_areas(plan: Plan, layout: Layout) {
 
 // No plot is listed twice, or the plots' line in the account would fall short of their number.
 fn check_account(draft: Draft) {
-  expect draft.account.entries[0].area == draft.plots().size * draft.plan.standards.plot_area
+  expect area_used(draft, :plots) == draft.plots().size * draft.plan.standards.plot_area
   expect draft.rejects().all(reject => reject.fault != :wrong_size and not reject.parcel.has_tail)
   expect draft.rejects().all(reject => not reject.parcel.is_pinched)
 }
@@ -97,7 +98,7 @@ test "any drags leave a plan that's divided by the rules" (
   is_narrow: Bool,
 ) {
   set_time_limit(120s)
-  var plan = odd_plan(if is_narrow { 3 } else { 1 }, false) else panic("that's a field")
+  var plan = known_odd_plan(if is_narrow { 3 } else { 1 })
   for (which, east, north) in drags {
     handles = grips.handles(plan, 0.3)
     handle = handles[Int(which) % handles.size]
@@ -111,15 +112,15 @@ test "any drags leave a plan that's divided by the rules" (
 }
 
 test "a slice that had scraps to leave out still keeps its house inside" {
-  check_layout(odd_plan(8, false) else panic("that's a field"))
+  check_layout(known_odd_plan(8))
 }
 
 test "frontage is measured in full where two roads' edges are all but in line" {
-  check_layout(odd_plan(15925, false) else panic("that's a field"))
+  check_layout(known_odd_plan(15925))
 }
 
 test "a sliver along a side that's not quite straight doesn't make a tail of a corner" {
-  check_layout(odd_plan(2800, false) else panic("that's a field"))
+  check_layout(known_odd_plan(2800))
 }
 
 test "the odd fields have plenty of plots to check" {

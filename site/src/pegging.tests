@@ -7,7 +7,7 @@ import ./geometry/segment { Segment, ring }
 import ./layout/draft { Draft }
 import ./plan/plan { Metres, Plan, Road, Standards }
 import ./survey/beacons { Beacons, Outline, Ring }
-import ./testing/generated_plans { odd_plan, varied_plan }
+import ./testing/generated_plans { known_odd_plan, odd_plan, varied_plan }
 
 fn places(pegged: Ring) -> List<Point> { pegged.corners.map(beacon => beacon.mark.place()) }
 
@@ -141,7 +141,7 @@ test "a plot beside a sliver that's under a millimetre wide can be pegged out" {
 }
 
 test "a speck of the water point gets no beacon" {
-  plan = odd_plan(7677, false) else panic("that's a field")
+  plan = known_odd_plan(7677)
   check_beacons(plan)
   expect Beacons(Draft(plan)).water_point.rings.is_empty()
 }

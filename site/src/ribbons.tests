@@ -5,7 +5,8 @@ import ./layout/draft { Draft }
 import ./plan/plan { Plan }
 import ./rules/allotment { Plot }
 import ./testing/plans { rectangle, road }
-import ./testing/shapes { points }
+import ./testing/readings { area_used }
+import ./testing/shapes { edges_of, points }
 import ./testing/tail_tape { taped_tail }
 
 fn crossroads() -> Plan {
@@ -26,17 +27,15 @@ fn check_no_tails(draft: Draft) {
   }
 }
 
-// A plot's west, south, east and north edges, and how many sides it has.
+// A plot's edges, and how many sides it has.
 fn shape_of(plot: Plot) -> Text {
-  bounds = Bounds.around(plot.parcel.land.corners())
-  edges = [bounds.low.x, bounds.low.y, bounds.high.x, bounds.high.y].map(x => x.abs().to_fixed(1))
-  "{edges.join(" ")}, {plot.parcel.land.sides().size} sides"
+  "{edges_of(plot.parcel.land.corners())}, {plot.parcel.land.sides().size} sides"
 }
 
 test "the ribbon between a plot and a crossing road is left over" {
   draft = Draft(crossroads())
   expect draft.parcel_at(point(65, 60)) is none
-  expect draft.plots().size >= 22 and draft.account.entries[1].area == 2169
+  expect draft.plots().size >= 22 and area_used(draft, :roads) == 2169
   expect shape_of(draft.plots()[20]) == "30.5 79.5 65.5 92.4, 4 sides"
   expect draft.plots().all(plot => plot.parcel.land.area().is_near(450, 0.05))
   check_no_tails(draft)
@@ -46,7 +45,7 @@ test "no ribbon runs behind the neighbours' plots" {
   draft = Draft(horseshoe())
   expect draft.parcel_at(point(40, 55.8)) is none
   expect draft.plots().size >= 21
-  expect shape_of(draft.plots()[10]) == "9.0 54.8 21.4 91.0, 4 sides"
+  expect shape_of(draft.plots()[10]) == "9 54.8 21.4 91, 4 sides"
   check_no_tails(draft)
 }
 
@@ -68,22 +67,22 @@ fn shapes_in(back: [(F64, F64)]) -> List<Text> {
 
 test "the next plot takes a ribbon that lies against it" {
   expect shapes_in([(0, 20), (21.5, 20), (21.5, 35), (40, 35)])
-    == ["0.0 0.0 22.5 20.0, 4 sides", "21.5 0.0 34.9 35.0, 6 sides"]
+    == ["0 0 22.5 20, 4 sides", "21.5 0 34.9 35, 6 sides"]
 }
 
 test "a plot keeps an arm that's wide enough" {
-  expect shapes_in([(0, 2), (15, 2), (15, 35), (30, 35)]) == ["0.0 0.0 27.0 35.0, 6 sides"]
-  expect shapes_in([(0, 1.9), (15, 1.9), (15, 35), (30, 35)]) == ["15.0 0.0 27.9 35.0, 4 sides"]
+  expect shapes_in([(0, 2), (15, 2), (15, 35), (30, 35)]) == ["0 0 27 35, 6 sides"]
+  expect shapes_in([(0, 1.9), (15, 1.9), (15, 35), (30, 35)]) == ["15 0 27.9 35, 4 sides"]
 }
 
 // That's at 15 m measured square to the road, and at 14.9 m measured square to the back.
 test "a taper is cut off where it's 2 m wide" {
-  expect shapes_in([(0, 0.5), (30, 3.5), (30, 35), (45, 35)]) == ["14.9 0.0 41.7 35.0, 7 sides"]
+  expect shapes_in([(0, 0.5), (30, 3.5), (30, 35), (45, 35)]) == ["14.9 0 41.7 35, 7 sides"]
 }
 
 test "a plot doesn't reach over a thin strip for more land" {
   expect shapes_in([(0, 20), (5, 20), (5, 1), (12, 1), (12, 35), (26, 35)])
-    == ["12.0 0.0 24.9 35.0, 4 sides"]
+    == ["12 0 24.9 35, 4 sides"]
 }
 
 test "there's no plot where only a ribbon would make up its area, or its frontage" {

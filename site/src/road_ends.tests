@@ -9,8 +9,8 @@ import ./plan/plan { Plan, Road }
 import ./roads/joins { connect }
 import ./roads/stretches { stretches_of }
 import ./testing/plans { rectangle, road }
-import ./testing/readings { pavings_in }
-import ./testing/shapes { points }
+import ./testing/readings { area_used, pavings_in }
+import ./testing/shapes { heading_at, points, turned }
 
 const plain_width = "Road A is 9.0 m wide."
 
@@ -25,12 +25,12 @@ fn outcome(draft: Draft) -> (Int, Text) { (draft.plots().size, width_words(draft
 
 test "a road goes straight in beside a slight bend in the boundary" {
   draft = one_road([(0, 3), (75, 0), (150, 3), (150, 100), (0, 100)], (73, 0.08), (73, 100))
-  expect outcome(draft) == (14, plain_width) and draft.account.entries[1].area == 899
+  expect outcome(draft) == (14, plain_width) and area_used(draft, :roads) == 899
 }
 
 test "a road starts beside a corner, and both its sides cut it off" {
   draft = one_road(yard, (2, 0), (100, 80))
-  expect outcome(draft) == (15, plain_width) and draft.account.entries[1].area == 1128
+  expect outcome(draft) == (15, plain_width) and area_used(draft, :roads) == 1128
 }
 
 test "a road leaves beside a corner" {
@@ -74,16 +74,12 @@ fn jagged_front(edit rng: random.Rng, hand: F64, reach: F64) -> List<Point> {
 // may then be turned, and drawn the other way round.
 fn fronted_plan(edit rng: random.Rng, front: [Point], entrance: Point) -> Plan {
   angle = rng.float() * 2.0 * pi
-  east = point(angle.cos(), angle.sin())
-  places = (front + points([(20, 70), (-20, 70)]) + [entrance]).map(
-    spot => east * spot.x + east.turned_left() * spot.y
-  )
-  corners = places[..places.size - 1]
-  (near, far) =
-    (east.turned_left() * [0.0, 0.8, -2.0, -15.0][rng.below(4)], east.turned_left() * 60.0)
+  corners = turned(front + points([(20, 70), (-20, 70)]), angle)
+  north = heading_at(angle).turned_left()
+  (near, far) = (north * [0.0, 0.8, -2.0, -15.0][rng.below(4)], north * 60.0)
   Plan {
-    corners: if rng.below(2) == 0 { corners.list() } else { corners.reversed() },
-    entrance: places[places.size - 1],
+    corners: if rng.below(2) == 0 { corners } else { corners.reversed() },
+    entrance: turned([entrance], angle)[0],
     roads: [
       if rng.below(2) == 0 { Road { from: near, to: far } } else { Road { from: far, to: near } },
     ],
@@ -100,7 +96,7 @@ fn survey(plan: Plan) -> (F64, Bool) {
 
 test "a road ends at a side from every centimetre, between 1 m short of it and 1 m past it" {
   angle = each(30.0, 45.0, 77.0, 90.0, 150.0) * pi / 180.0
-  (gate, inward) = (point(75, 0), point(angle.cos(), angle.sin()))
+  (gate, inward) = (point(75, 0), heading_at(angle))
   var missed = List<Int>()
   for centimetres in -100..=100 {
     (near, far) = (gate + inward * (F64(centimetres) / 100.0), gate + inward * 60.0)

@@ -4,7 +4,7 @@ import ../layout/advice { warnings }
 import ../layout/draft { Draft }
 import ../plan/plan { Plan, Road }
 import ../testing/plans { necked, road, strip }
-import ../testing/shapes { points }
+import ../testing/shapes { points, turned }
 import ./grips { Grip, drag }
 
 // A pixel is a quarter of a metre, so things snap from 2.5 m away.
@@ -75,14 +75,15 @@ test "the strip has 13 plots when it's turned" {
   expect Draft(plan).plots().size == 13 and road_warnings(plan) == []
 }
 
-// A field with four sides that leans by `lean`, is turned to any bearing, and may go clockwise.
+// A field that's turned to any bearing, and then kept to the centimetre.
+fn on_bearing(corners: [(F64, F64)], bearing: u16) -> List<Point> {
+  turned(points(corners), F64(bearing) / 65_536.0 * 2.0 * pi).map(spot => spot.to_centimetre())
+}
+
+// A field with four sides that leans by `lean`, and may go clockwise.
 fn leaning_field(bearing: u16, lean: i8, is_clockwise: Bool) -> List<Point> {
-  angle = F64(bearing) / 65_536.0 * 2.0 * pi
-  east = point(angle.cos(), angle.sin())
-  north = east.turned_left() * (if is_clockwise { -1.0 } else { 1.0 })
-  over = F64(lean) / 2.0
-  points([(0, 0), (150, 0), (150.0 + over, 50), (over, 50)])
-    .map(spot => (east * spot.x + north * spot.y).to_centimetre())
+  (over, north) = (F64(lean) / 2.0, if is_clockwise { -50.0 } else { 50.0 })
+  on_bearing([(0, 0), (150, 0), (150.0 + over, north), (over, north)], bearing)
 }
 
 test "a road along any side is whole, and serves an entrance anywhere on its edge" (
@@ -116,10 +117,7 @@ test "roads that are drawn round the boundary, corner to corner, are whole and j
 }
 
 test "a road that's carried on round an inner corner joins the last" (bearing: u16, north: u8) {
-  angle = F64(bearing) / 65_536.0 * 2.0 * pi
-  east = point(angle.cos(), angle.sin())
-  corners = points([(0, 0), (80, 0), (160, -F64(north) / 2.0), (160, 60), (0, 60)])
-    .map(spot => (east * spot.x + east.turned_left() * spot.y).to_centimetre())
+  corners = on_bearing([(0, 0), (80, 0), (160, -F64(north) / 2.0), (160, 60), (0, 60)], bearing)
   var plan = Plan { corners, entrance: (corners[1] / 2.0).to_centimetre() }
   drag(edit plan, :new_road, corners[0], corners[1], 0.25)
   last_end = plan.roads[0].to

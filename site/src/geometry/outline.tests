@@ -1,5 +1,5 @@
 import math { pi }
-import ../testing/shapes { block, points }
+import ../testing/shapes { block, heading_at, points }
 import ./point { point }
 import ./polygon { signed_area }
 import ./segment { ring }
@@ -36,7 +36,7 @@ test "a bend is a corner once it's over 2 cm off straight" {
 test "a curve keeps enough corners, though each of its bends is slight" {
   curve = List.filled_by(90, i => {
     angle = F64(i) * pi / 360.0
-    point(angle.cos(), angle.sin()) * 100.0
+    heading_at(angle) * 100.0
   })
 
   [traced] = rings_of(Region.inside(curve + [point(0, 0)]), 0.02) else panic("it's in one piece")

@@ -1,5 +1,5 @@
 import ../plan/plan { Members }
-import ../testing/generated_plans { varied_plan }
+import ../testing/generated_plans { known_varied_plan, varied_plan }
 import ../testing/plans { oblong, through_road }
 
 fn best_for(plan: Plan) -> PlotArea? {
@@ -19,7 +19,7 @@ expect search_for(1000) is none
 
 test "fitting doesn't shrink plots that every member has already" {
   for (seed, members, area) in [(1278, 9, 592), (646, 7, 549)] {
-    field = varied_plan(u32(seed), false) else panic("that's a field")
+    field = known_varied_plan(u32(seed))
     plan = Plan { ..field, members }
     expect plan.standards.plot_area == area and lay_out(plan).allotment.plots.size == members
     expect (best_for(plan) else 100) >= area

@@ -1,25 +1,19 @@
-import ../geometry/point { Bounds, point }
+import ../geometry/point { point }
 import ../plan/plan { Standards }
 import ../rules/allotment { Fault }
 import ../rules/ground { square_metre }
 import ../testing/plans { oblong, through_road, wide_road }
-import ../testing/shapes { points }
+import ../testing/shapes { edges_of, points }
 
-// Each plot's west, south, east and north edges, to the nearest metre.
-fn edges_of(layout: Layout) -> List<Text> {
-  layout.allotment.plots.map(plot => {
-    bounds = Bounds.around(plot.parcel.land.corners())
-    [bounds.low.x, bounds.low.y, bounds.high.x, bounds.high.y]
-      .map(x => x.abs().to_fixed(0))
-      .join(" ")
-  })
+fn plot_edges(layout: Layout) -> List<Text> {
+  layout.allotment.plots.map(plot => edges_of(plot.parcel.land.corners()))
 }
 
 fn faults_of(layout: Layout) -> List<Fault> { layout.allotment.rejects.map(reject => reject.fault) }
 
 test "one road has a row on each side, numbered up one and back down the other" {
   layout = lay_out(oblong([through_road]))
-  edges = edges_of(layout)
+  edges = plot_edges(layout)
   expect edges.size == 12 and faults_of(layout).is_empty()
   expect [edges[0], edges[5], edges[6], edges[11]]
     == ["0 40 15 70", "75 40 90 70", "85 0 100 30", "10 0 25 30"]
@@ -29,20 +23,20 @@ test "one road has a row on each side, numbered up one and back down the other" 
 
 test "boundaries slide to keep the area when the road moves" {
   edges =
-    edges_of(lay_out(Plan { ..oblong([wide_road((0, 40), (100, 40))]), entrance: point(0, 40) }))
+    plot_edges(lay_out(Plan { ..oblong([wide_road((0, 40), (100, 40))]), entrance: point(0, 40) }))
   expect edges.size == 5 + 7
-  expect [edges[0], edges[5]] == ["0 45 18 70", "87 0 100 35"]
+  expect [edges[0], edges[5]] == ["0 45 18 70", "87.1 0 100 35"]
 }
 
 test "roads that face each other share the block between them" {
   roads = [wide_road((5, 0), (5, 70)), wide_road((0, 5), (100, 5)), wide_road((0, 65), (100, 65))]
-  edges = edges_of(lay_out(oblong(roads)))
+  edges = plot_edges(lay_out(oblong(roads)))
   expect edges.size == 10 and edges.has("10 10 28 35") and edges.has("10 35 28 60")
 }
 
 test "no plot counts on a road that doesn't reach the entrance" {
   layout = lay_out(Plan { ..oblong([through_road]), entrance: point(0, 60) })
-  expect edges_of(layout).is_empty() and faults_of(layout) == List.filled(12, Fault.no_way_in)
+  expect plot_edges(layout).is_empty() and faults_of(layout) == List.filled(12, Fault.no_way_in)
 }
 
 test "plots that can't meet the standards are shown with their faults" {
@@ -52,8 +46,8 @@ test "plots that can't meet the standards are shown with their faults" {
     standards: Standards { house_width: 28, house_depth: 28 },
   })
 
-  expect edges_of(wide).is_empty() and faults_of(wide) == List.filled(12, Fault.short_frontage)
-  expect edges_of(grand).is_empty() and faults_of(grand) == List.filled(12, Fault.no_room)
+  expect plot_edges(wide).is_empty() and faults_of(wide) == List.filled(12, Fault.short_frontage)
+  expect plot_edges(grand).is_empty() and faults_of(grand) == List.filled(12, Fault.no_room)
 }
 
 test "the stream's banks and the water point are kept out of the plots" {
@@ -67,7 +61,7 @@ test "the stream's banks and the water point are kept out of the plots" {
   expect layout.ground.area_of(:stream_bank) == 20 * 60 * square_metre
   expect layout.ground.area_of(:water_point) == 144 * square_metre
   expect layout.ground.area_of(:road) == 1000 * square_metre
-  expect edges_of(layout).size == 8
+  expect plot_edges(layout).size == 8
 }
 
 test "a field with no roads is all left over" {

@@ -1,16 +1,11 @@
 import random
-import ../geometry/point { point }
 import ../testing/cart { can_get_round }
-import ../testing/shapes { block, points }
-
-fn turned(corners: [(F64, F64)], degrees: F64) -> Region {
-  east = point((degrees * pi / 180.0).cos(), (degrees * pi / 180.0).sin())
-  Region.inside(points(corners).map(spot => east * spot.x + east.turned_left() * spot.y))
-}
+import ../testing/shapes { block, heading_at, points, turned }
 
 // The area of each pocket, to a square metre, once the land has been turned some degrees.
 fn pockets_of(corners: [(F64, F64)], degrees: u8) -> List<F64> {
-  find_pockets(turned(corners, F64(degrees))).map(pocket => pocket.area().round()).sorted()
+  land = Region.inside(turned(points(corners), F64(degrees).to_radians()))
+  find_pockets(land).map(pocket => pocket.area().round()).sorted()
 }
 
 // A plot of 15 m by 30 m, and a passage 1 m long from its east side to a square room.
@@ -83,7 +78,7 @@ fn jagged(seed: u32) -> Region {
   count = 5 + rng.below(10)
   Region.inside(List.filled_by(count, i => {
     angle = (F64(i) + rng.float() * 0.8) * 2.0 * pi / F64(count)
-    point(angle.cos(), angle.sin()) * (0.3 + rng.float() * [2.0, 14.0, 14.0][rng.below(3)])
+    heading_at(angle) * (0.3 + rng.float() * [2.0, 14.0, 14.0][rng.below(3)])
   }))
 }
 

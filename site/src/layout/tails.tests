@@ -1,13 +1,11 @@
 import math { pi }
-import ../geometry/point { point }
 import ../geometry/polygon { Polygon }
-import ../testing/shapes { points }
+import ../testing/shapes { points, turned }
 
 // The area of each tail, to a tenth of a square metre, once the land has been turned some degrees.
 fn tails_of(corners: [(F64, F64)], degrees: F64 = 0) -> List<F64> {
-  east = point((degrees * pi / 180.0).cos(), (degrees * pi / 180.0).sin())
-  turned = points(corners).map(spot => east * spot.x + east.turned_left() * spot.y)
-  find_tails(Region.inside(turned)).map(tail => tail.area().round_to(1)).sorted()
+  land = Region.inside(turned(points(corners), degrees.to_radians()))
+  find_tails(land).map(tail => tail.area().round_to(1)).sorted()
 }
 
 // A plot of 15 m by 30 m, and some more land that leaves its east side at the south end.
@@ -82,10 +80,8 @@ test "each tail is found, and the land between them is kept" {
 
 // The tails of a plot of 15 m by 30 m, with some more convex parts, once it's been turned.
 fn tails_with(parts: [List<(F64, F64)>], degrees: u8) -> List<Region> {
-  east = point(F64(degrees).to_radians().cos(), F64(degrees).to_radians().sin())
-  all = [box(0, 0, 15, 30)] + parts
-  turned = all.map(part => points(part).map(spot => east * spot.x + east.turned_left() * spot.y))
-  find_tails(Region { parts: turned.map(corners => Polygon(corners)) })
+  (all, angle) = ([box(0, 0, 15, 30)] + parts, F64(degrees).to_radians())
+  find_tails(Region { parts: all.map(part => Polygon(turned(points(part), angle))) })
 }
 
 fn box(west: F64, south: F64, east: F64, north: F64) -> List<(F64, F64)> {

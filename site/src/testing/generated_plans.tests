@@ -4,6 +4,7 @@ import random
 import ../geometry/point { Point, point }
 import ../plan/field
 import ../plan/plan { Metres, Plan, Road, Standards }
+import ./shapes { heading_at }
 
 // A star of up to 11 corners. On a coarse grid, roads often meet, overlap or lie along a side.
 pub fn odd_plan(seed: u32, is_on_grid: Bool) -> Plan? {
@@ -12,7 +13,7 @@ pub fn odd_plan(seed: u32, is_on_grid: Bool) -> Plan? {
   count = 3 + rng.below(9)
   corners = List.filled_by(count, i => {
     angle = (F64(i) + rng.float() * 0.8) * 2.0 * pi / F64(count)
-    rounded(point(angle.cos(), angle.sin()) * (30.0 + rng.float() * 90.0), step)
+    rounded(heading_at(angle) * (30.0 + rng.float() * 90.0), step)
   })
 
   spots =
@@ -66,6 +67,15 @@ pub fn varied_plan(seed: u32, is_on_grid: Bool) -> Plan? {
       setback: metres_between(edit rng, 0, 3),
     },
   }
+}
+
+// These two are for a seed that's known to give a field, as one that once found a fault does.
+pub fn known_odd_plan(seed: u32) -> Plan {
+  odd_plan(seed, false) else panic("seed {seed} gives no field")
+}
+
+pub fn known_varied_plan(seed: u32, is_on_grid: Bool = false) -> Plan {
+  varied_plan(seed, is_on_grid) else panic("seed {seed} gives no field")
 }
 
 fn off_by_a_little(edit rng: random.Rng, spot: Point) -> Point {

@@ -1,10 +1,11 @@
 // Steps that the page's tests share. Places on the map are in metres east and north.
 import json
 import test_tabs { BrowserTab, css, open_blank_tab }
-import ../geometry/point { Bounds, point }
+import ../geometry/point { point }
 import ../plan/plan { Plan }
 import ../rules/costs { Prices }
 import ./plans { oblong, through_road }
+import ./shapes { edges_of }
 
 // One road, 10 m wide, runs through the middle of 100 m by 70 m. It has six plots on each side,
 // each 15 m by 30 m.
@@ -52,16 +53,15 @@ pub fn click_at(tab: BrowserTab, spot: (F64, F64)) { drag(tab, spot, spot) }
 pub fn plots_drawn(tab: BrowserTab) -> Int { tab.count(css("#map .plot")) }
 pub fn rejects_drawn(tab: BrowserTab) -> Int { tab.count(css("#map .reject")) }
 
-// The west, south, east and north edges of a path that's drawn, to a tenth of a metre.
-pub fn edges_of(tab: BrowserTab, selector: Str) -> Text {
+// The edges of a path that's drawn.
+pub fn edges_drawn(tab: BrowserTab, selector: Str) -> Text {
   path = tab.attribute(css(selector), "d") else panic("that's not a path")
   corners = path.replace("M", " ").replace("Z", " ").words().list().map(pair => {
     (east, south) = pair.cut(',')
     point(east.to_float() else 0.0, 0.0 - (south?.to_float() else 0.0))
   })
 
-  box = Bounds.around(corners)
-  [box.low.x, box.low.y, box.high.x, box.high.y].map(edge => "{edge.round_to(1) + 0.0}").join(" ")
+  edges_of(corners)
 }
 
 pub fn text_of(tab: BrowserTab, selector: Str) -> Text { tab.texts(css(selector)).join(" | ") }

@@ -1,9 +1,11 @@
 // What the page makes of a plan, in forms that are easy to compare.
 import ../geometry/region { Region }
+import ../layout/draft { Draft }
 import ../layout/layout { lay_out }
 import ../plan/plan { Plan }
 import ../roads/paving { Paving, pave }
 import ../roads/stretches { Stretch, stretches_of }
+import ../rules/account { Use }
 
 pub fn pavings_in(plan: Plan) -> List<Paving> { pave(plan, Region.inside(plan.corners)) }
 pub fn stretches_in(plan: Plan) -> List<Stretch> { pavings_in(plan).flat_map(stretches_of) }
@@ -11,4 +13,10 @@ pub fn stretches_in(plan: Plan) -> List<Stretch> { pavings_in(plan).flat_map(str
 // Whether each stretch can be reached from the entrance.
 pub fn reached_in(plan: Plan) -> List<Bool> {
   lay_out(plan).site.network.routes.map(route => route is not none)
+}
+
+// The square metres on one line of the land account.
+pub fn area_used(draft: Draft, use: Use) -> Int {
+  entry = draft.account.entries.first_where(it => it.use == use) else panic("each use has a line")
+  entry.area
 }

@@ -1,9 +1,7 @@
 import json
 import test_tabs { css }
 import ../plan/plan { Standards }
-import ../testing/page_steps {
-  click_at, edges_of, enter, open_plan, saved_plan, simple_plan, text_of,
-}
+import ../testing/page_steps { click_at, edges_drawn, enter, open_plan, saved_plan, simple_plan, text_of }
 import ../testing/plans { high_street, rectangle, road, slanting, wide_road }
 
 with test_tabs
@@ -69,7 +67,7 @@ test "a road's width and ends can be typed, within their limits" {
   enter(tab, "End east", "80")
   enter(tab, "End east", "2")
   enter(tab, "Width (m)", "0")
-  expect edges_of(tab, "#map .roads .fill") == "0 32 80 38"
+  expect edges_drawn(tab, "#map .roads .fill") == "0 32 80 38"
   expect tab.is_visible("A road has to be at least 5 m long.") and tab.value("End east") == "80"
   tab.click("Remove")
   expect saved_plan(tab).roads.is_empty()

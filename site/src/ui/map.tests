@@ -3,7 +3,7 @@ import test_tabs { css }
 import ../geometry/point { point }
 import ../plan/plan { Plan }
 import ../testing/page_steps {
-  click_at, drag, edges_of, open_plan, plots_drawn, point_at, rejects_drawn, saved_plan, enter,
+  click_at, drag, edges_drawn, enter, open_plan, plots_drawn, point_at, rejects_drawn, saved_plan,
   simple_plan, start_drag, text_of,
 }
 import ../testing/plans { road, strip }
@@ -14,10 +14,10 @@ with test_tabs
 test "plots, houses and roads are drawn where they are" {
   tab = open_plan(simple_plan())
   expect tab.texts(css("#map .plot text")) == List.filled_by(12, i => "{i + 1}")
-  expect edges_of(tab, "#map [data-number='2'] .fill") == "15 40 30 70"
-  expect edges_of(tab, "#map [data-number='2'] .house") == "18.5 50 26.5 60"
-  expect edges_of(tab, "#map [data-number='7'] .edge") == "85 0 100 30"
-  expect edges_of(tab, "#map .roads .fill") == "0 30 100 40"
+  expect edges_drawn(tab, "#map [data-number='2'] .fill") == "15 40 30 70"
+  expect edges_drawn(tab, "#map [data-number='2'] .house") == "18.5 50 26.5 60"
+  expect edges_drawn(tab, "#map [data-number='7'] .edge") == "85 0 100 30"
+  expect edges_drawn(tab, "#map .roads .fill") == "0 30 100 40"
   expect tab.texts(css("#map .side-length")) == ["100.0 m", "70.0 m", "100.0 m"]
 }
 
@@ -83,7 +83,7 @@ test "the tools add a road, a stream and a water point" {
   tab = open_plan(simple_plan())
   tab.click("Road")
   drag(tab, (50, 35.5), (50.2, 69.5))
-  expect edges_of(tab, "#map .roads .fill") == "0 30 100 70"
+  expect edges_drawn(tab, "#map .roads .fill") == "0 30 100 70"
   tab.click("Stream")
   drag(tab, (85, -3), (85, 20))
   expect saved_plan(tab).stream.size == 2
@@ -116,10 +116,10 @@ test "the stream, its banks and the water point are drawn where they are" {
     water_point: point(90, 47),
   })
 
-  expect edges_of(tab, "#map .stream") == "50 -5 50 75"
-  expect edges_of(tab, "#map .stream-bank .fill") == "40 0 60 70"
-  expect edges_of(tab, "#map .water-point .fill") == "84 40 96 52"
-  expect edges_of(tab, "#map .boundary") == "0 0 100 70"
+  expect edges_drawn(tab, "#map .stream") == "50 -5 50 75"
+  expect edges_drawn(tab, "#map .stream-bank .fill") == "40 0 60 70"
+  expect edges_drawn(tab, "#map .water-point .fill") == "84 40 96 52"
+  expect edges_drawn(tab, "#map .boundary") == "0 0 100 70"
 }
 
 test "holding Alt stops a road from snapping" {

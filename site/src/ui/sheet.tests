@@ -2,7 +2,7 @@ import test_tabs { BrowserTab, css, open_blank_tab, wait }
 import ../geometry/point { point }
 import ../plan/plan { Plan }
 import ../testing/page_steps {
-  click_at, drag, edges_of, open_plan, saved_plan, simple_plan, text_of,
+  click_at, drag, edges_drawn, open_plan, saved_plan, simple_plan, text_of,
 }
 import ../testing/plans {
   high_street, rectangle, road, round_the_water_point, strip, through_road, wide_road,
@@ -15,7 +15,7 @@ test "the draft has the numbered plan, and each plot's share of the total" {
   tab = open_plan(simple_plan())
   tab.click("See the draft")
   expect text_of(tab, ".sheet h2 small") == "Tumaini"
-  expect edges_of(tab, ".sheet [data-number='12'] .fill") == "10 0 25 30"
+  expect edges_drawn(tab, ".sheet [data-number='12'] .fill") == "10 0 25 30"
   expect text_of(tab, ".sheet .bill .total dd") == "KSh 1,006,205"
   expect tab.texts(css(".plots td:nth-child(1)")) == List.filled_by(12, i => "{i + 1}")
   expect tab.texts(css(".plots td:nth-child(5)"))
@@ -95,7 +95,7 @@ test "a saved road along the boundary stays there, and the page and the draft ca
   tab = open_plan(strip(road_north: 0))
   tab.reload()
   expect saved_plan(tab) == strip(road_north: 0)
-    and edges_of(tab, "#map .roads .fill") == "0 0 200 4.5"
+    and edges_drawn(tab, "#map .roads .fill") == "0 0 200 4.5"
   expect tab.texts(css("aside .warnings li")) == [
     "{half_width} A narrow part gives no frontage and no way through.",
     "No road reaches the entrance at its full width.",

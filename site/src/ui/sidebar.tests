@@ -1,8 +1,6 @@
 import test_tabs { role, wait }
 import ../plan/plan { Plan, Standards }
-import ../testing/page_steps {
-  edges_of, enter, open_plan, plots_drawn, saved_plan, simple_plan, text_of,
-}
+import ../testing/page_steps { edges_drawn, enter, open_plan, plots_drawn, saved_plan, simple_plan, text_of }
 import ../testing/plans { high_street, road, through_road, wide_road }
 import ../testing/shapes { points }
 
@@ -27,7 +25,7 @@ test "each standard is saved as itself, and the plots are cut to it" {
   }
 
   expect text_of(tab, "aside .plot-count") == "10 for 9 members"
-  expect edges_of(tab, "#map [data-number='1'] .fill") == "0 40 20 65"
+  expect edges_drawn(tab, "#map [data-number='1'] .fill") == "0 40 20 65"
 }
 
 test "the Plots tab gives the rows' depth whenever that's less than the greatest" {
@@ -101,7 +99,7 @@ test "a narrow road is listed and drawn with the width that it has" {
 
   tab.click(role(:tab, "Roads"))
   expect text_of(tab, "aside td").ends_with("Road B | 35.0 m | 7.0 of 10.0 m | Narrow")
-  expect edges_of(tab, "#map .narrow") == "93 40 100 70"
+  expect edges_drawn(tab, "#map .narrow") == "93 40 100 70"
 }
 
 test "roads can be added, picked and moved with no pointer" {

@@ -3,9 +3,7 @@ import test_tabs { BrowserTab, css, role }
 import ../geometry/point { point }
 import ../plan/plan { Plan, Standards }
 import ../plan/sample { sample_plan }
-import ../testing/page_steps {
-  drag, edges_of, enter, make_field, open_plan, rows_of, simple_plan, text_of,
-}
+import ../testing/page_steps { drag, edges_drawn, enter, make_field, open_plan, rows_of, simple_plan, text_of }
 import ../testing/plans { high_street, priced_street, road, vast, wide_road, with_an_island }
 
 with test_tabs
@@ -104,7 +102,7 @@ test "each plot has a sketch and its sides, and then the water point has" {
   expect text_of(tab, "{sketch_of("Plot 2")} .label") == "B5 | B6 | B7 | B8 | B9 | B10 | Road A"
   expect tab.attribute(css("{sketch_of("Plot 2")} .sides"), "d")
     == "M26,-54.5 26,-66.5 21.86,-66.5 21.86,-89.5 36.13,-89.5 36.13,-54.5Z"
-  expect edges_of(tab, "{sketch_of("Plot 2")} .paving").ends_with("54.5")
+  expect edges_drawn(tab, "{sketch_of("Plot 2")} .paving").ends_with("54.5")
   expect rows_of(tab, from_last(22), 4) == [
     "B1 B2 35.00 m 0°00′",
     "B2 B3 12.86 m 90°00′",
@@ -117,7 +115,7 @@ test "each plot has a sketch and its sides, and then the water point has" {
 
 test "a water point's land moves to the kerb, though its position reads as it was entered" {
   tab = open_plan(Plan { ..priced_street(), water_point: point(40, 59.4), water_point_size: 4 })
-  expect edges_of(tab, "#map .water-point .fill") == "38 54.5 42 58.5"
+  expect edges_drawn(tab, "#map .water-point .fill") == "38 54.5 42 58.5"
   expect text_of(tab, "aside .plot-count") == "22 for 20 members"
   expect tab.count(css("aside .warnings li")) == 0
   tab.click(role(:tab, "Field"))
