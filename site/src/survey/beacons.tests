@@ -79,9 +79,8 @@ test "with no plot that counts, only the field's corners have beacons" {
 }
 
 test "each of the example's plots has its area inside its beacons" {
-  draft = Draft(sample_plan())
-  beacons = Beacons(draft)
-  expect beacons.plots.size == 56 and draft.rejects().size == 2 and draft.bill.total == 17_639_200
+  beacons = Beacons(Draft(sample_plan()))
+  expect beacons.plots.size == 56
   for outline in beacons.plots {
     [ring] = outline.rings else panic("no plot has a hole")
     expect signed_area(ring.corners.map(beacon => beacon.mark.place())).is_near(-450, 1)

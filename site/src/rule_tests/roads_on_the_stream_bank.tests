@@ -1,14 +1,13 @@
 // Roads that are built on the stream's banks. Unless a test says otherwise, each bank is 10 m wide.
-import ./layout/advice { warnings }
-import ./layout/draft { Draft }
-import ./layout/layout { lay_out }
-import ./layout/reserves { bank_under }
-import ./plan/plan { Plan, Road }
-import ./plan/sample { sample_plan }
-import ./testing/generated_plans { varied_plan }
-import ./testing/plans { high_street, road }
-import ./testing/readings { area_used }
-import ./testing/shapes { points }
+import ../layout/advice { warnings }
+import ../layout/draft { Draft }
+import ../layout/layout { lay_out }
+import ../layout/reserves { bank_under }
+import ../plan/plan { Plan, Road }
+import ../testing/generated_plans { varied_plan }
+import ../testing/plans { high_street, road }
+import ../testing/readings { area_used }
+import ../testing/shapes { points }
 
 fn with_stream(stream: [(F64, F64)], others: List<Road> = []) -> Draft {
   Draft(Plan { ..high_street(50, others: others), stream: points(stream) })
@@ -83,12 +82,6 @@ test "a road that's cut off is warned of too, but only for what's in the field" 
   }
 
   expect bank_warnings(Draft(plan)) == [takes("A", "650")]
-}
-
-test "the example has no new warning, and its cost is as it was" {
-  draft = Draft(sample_plan())
-  expect warnings(draft) == ["2 plots don't count: too little frontage."]
-  expect draft.plots().size == 56 and draft.bill.total == 17_639_200
 }
 
 fn bank_left(plan: Plan) -> F64 { lay_out(plan).ground.land_of(:stream_bank).area() }

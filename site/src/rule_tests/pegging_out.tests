@@ -1,13 +1,13 @@
 // Pegging out each plot from its listed beacons, on generated plans.
 import random
-import ./geometry/point { Bounds, Point, point }
-import ./geometry/polygon { signed_area }
-import ./geometry/region { Region, encloses }
-import ./geometry/segment { Segment, ring }
-import ./layout/draft { Draft }
-import ./plan/plan { Metres, Plan, Road, Standards }
-import ./survey/beacons { Beacons, Outline, Ring }
-import ./testing/generated_plans { known_odd_plan, odd_plan, varied_plan }
+import ../geometry/point { Bounds, Point, point }
+import ../geometry/polygon { signed_area }
+import ../geometry/region { Region, encloses }
+import ../geometry/segment { Segment, ring }
+import ../layout/draft { Draft }
+import ../plan/plan { Metres, Plan, Road, Standards }
+import ../survey/beacons { Beacons, Outline, Ring }
+import ../testing/generated_plans { known_odd_plan, odd_plan, varied_plan }
 
 fn places(pegged: Ring) -> List<Point> { pegged.corners.map(beacon => beacon.mark.place()) }
 

@@ -1,14 +1,14 @@
 // Roads that are drawn along two sides to the corner that they share.
 import random
-import ./editing/grips { drag }
-import ./geometry/point { Point, point }
-import ./geometry/segment { segment }
-import ./layout/draft { Draft }
-import ./layout/road_states { Reach, reach_of }
-import ./plan/plan { Metres, Plan, Road }
-import ./plan/sample { sample_plan }
-import ./testing/plans { road }
-import ./testing/shapes { heading_at, points }
+import ../editing/grips { drag }
+import ../geometry/point { Point, point }
+import ../geometry/segment { segment }
+import ../layout/draft { Draft }
+import ../layout/road_states { Reach, reach_of }
+import ../plan/plan { Metres, Plan, Road }
+import ../plan/sample { sample_plan }
+import ../testing/plans { road }
+import ../testing/shapes { heading_at, points }
 
 // Each drag is between two corners, which are numbered from 1. Things snap from 2.5 m away.
 fn with_drags(take plan: Plan, drags: [(Int, Int)]) -> Plan {

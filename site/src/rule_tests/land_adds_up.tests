@@ -1,18 +1,18 @@
 // The rules, checked on the shapes that are drawn, for fields and roads of every kind.
-import ./editing/grips
-import ./geometry/point { point }
-import ./geometry/polygon { signed_area }
-import ./geometry/region { encloses }
-import ./layout/draft { Draft }
-import ./layout/layout { Layout, lay_out }
-import ./plan/plan { Plan, to_float }
-import ./road_widths { check_road_widths }
-import ./rules/allotment { Parcel }
-import ./rules/ground { square_metre }
-import ./testing/cart { can_get_round }
-import ./testing/generated_plans { known_odd_plan, odd_plan, varied_plan }
-import ./testing/readings { area_used }
-import ./testing/tail_tape { taped_tail }
+import ../editing/grips
+import ../geometry/point { point }
+import ../geometry/polygon { signed_area }
+import ../geometry/region { encloses }
+import ../layout/draft { Draft }
+import ../layout/layout { Layout, lay_out }
+import ../plan/plan { Plan, to_float }
+import ../road_widths { check_road_widths }
+import ../rules/allotment { Parcel }
+import ../rules/ground { square_metre }
+import ../testing/cart { can_get_round }
+import ../testing/generated_plans { known_odd_plan, odd_plan, varied_plan }
+import ../testing/readings { area_used }
+import ../testing/tail_tape { taped_tail }
 
 fn check_areas(plan: Plan, layout: Layout) {
   pieces = layout.ground.pieces.filter(piece => piece.owner != :outside)

@@ -1,12 +1,12 @@
 // Plots that would have been in two halves, with a gap between them that no cart gets through.
 import math { pi }
 import random
-import ./geometry/point { point }
-import ./layout/draft { Draft }
-import ./plan/plan { Plan, Road }
-import ./testing/cart { can_get_round }
-import ./testing/plans { high_street, road }
-import ./testing/shapes { heading_at, points }
+import ../geometry/point { point }
+import ../layout/draft { Draft }
+import ../plan/plan { Plan, Road }
+import ../testing/cart { can_get_round }
+import ../testing/plans { high_street, road }
+import ../testing/shapes { heading_at, points }
 
 fn check_none_is_pinched(draft: Draft) {
   for plot in draft.plots() {

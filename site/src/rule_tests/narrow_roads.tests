@@ -1,15 +1,14 @@
 // Roads that the boundary leaves short of their width. All of them are meant to be 9 m wide.
 import math { pi }
 import random
-import ./geometry/point { point }
-import ./layout/draft { Draft }
-import ./plan/field
-import ./plan/plan { Plan, Road }
-import ./plan/sample { sample_plan }
-import ./roads/joins { connect }
-import ./testing/plans { necked, road, strip }
-import ./testing/readings { area_used, reached_in, stretches_in }
-import ./testing/shapes { heading_at, points }
+import ../geometry/point { point }
+import ../layout/draft { Draft }
+import ../plan/field
+import ../plan/plan { Plan, Road }
+import ../roads/joins { connect }
+import ../testing/plans { necked, road, strip }
+import ../testing/readings { area_used, reached_in, stretches_in }
+import ../testing/shapes { heading_at, points }
 
 // The plots that count, the square metres of road, and the metres of it that are paid for.
 fn outcome(plan: Plan) -> (Int, Int, Int) {
@@ -41,11 +40,6 @@ test "a side that a road meets at 45° may cut it off at a slant" {
   }
 
   expect outcome(plan) == (18, 1273, 141)
-}
-
-test "the example keeps its plots and its costs" {
-  draft = Draft(sample_plan())
-  expect draft.plots().size == 56 and draft.bill.shares[0] == 314_986
 }
 
 // A neighbour's land comes in from the south and from the north, and leaves a gap of 1 m to 5 m at

@@ -1,15 +1,15 @@
 // The metres of road and the culverts that are charged for, counted again from the plan.
 import math { pi }
 import random
-import ./geometry/point { Point, point }
-import ./geometry/region { encloses }
-import ./geometry/segment { Segment, chain, ring, segment }
-import ./layout/draft { Draft }
-import ./plan/plan { Metres, Plan, Road, to_float }
-import ./rules/costs { Quantities }
-import ./testing/generated_plans { known_varied_plan, varied_plan }
-import ./testing/plans { priced_street, rectangle, road, wide_road }
-import ./testing/shapes { points }
+import ../geometry/point { Point, point }
+import ../geometry/region { encloses }
+import ../geometry/segment { Segment, chain, ring, segment }
+import ../layout/draft { Draft }
+import ../plan/plan { Metres, Plan, Road, to_float }
+import ../rules/costs { Quantities }
+import ../testing/generated_plans { known_varied_plan, varied_plan }
+import ../testing/plans { priced_street, rectangle, road, wide_road }
+import ../testing/shapes { points }
 
 const pace = 0.02
 

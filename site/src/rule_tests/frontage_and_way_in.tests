@@ -1,19 +1,19 @@
 // Each plot's frontage and way in, paced out from the plan. This shares none of the page's own
 // measuring: it knows nothing of pavings, stretches, joins, patches or contact.
 import random
-import ./geometry/band { lengthened }
-import ./geometry/point { Point, point }
-import ./geometry/region { encloses }
-import ./geometry/segment { Segment, ring, segment }
-import ./layout/draft { Draft }
-import ./layout/schedule { schedule }
-import ./plan/plan { Metres, Plan, Standards, road_name, to_float }
-import ./plan/sample { sample_plan }
-import ./road_widths { width_at }
-import ./rules/allotment { Parcel }
-import ./testing/generated_plans { varied_plan }
-import ./testing/plans { high_street, road, round_the_water_point }
-import ./testing/shapes { points }
+import ../geometry/band { lengthened }
+import ../geometry/point { Point, point }
+import ../geometry/region { encloses }
+import ../geometry/segment { Segment, ring, segment }
+import ../layout/draft { Draft }
+import ../layout/schedule { schedule }
+import ../plan/plan { Metres, Plan, Standards, road_name, to_float }
+import ../plan/sample { sample_plan }
+import ../road_widths { width_at }
+import ../rules/allotment { Parcel }
+import ../testing/generated_plans { varied_plan }
+import ../testing/plans { high_street, road, round_the_water_point }
+import ../testing/shapes { points }
 
 const pace = 0.25
 

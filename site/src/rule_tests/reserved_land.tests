@@ -1,13 +1,13 @@
 // The stream bank and the water point, checked from the plan and not from the shapes cut for them.
 import random
-import ./geometry/point { Point, point }
-import ./geometry/region { encloses }
-import ./geometry/segment { Segment, chain, ring, segment }
-import ./layout/layout { lay_out }
-import ./plan/plan { Plan, to_float }
-import ./plan/sample { sample_plan }
-import ./rules/ground { Piece }
-import ./testing/generated_plans { varied_plan }
+import ../geometry/point { Point, point }
+import ../geometry/region { encloses }
+import ../geometry/segment { Segment, chain, ring, segment }
+import ../layout/layout { lay_out }
+import ../plan/plan { Plan, to_float }
+import ../plan/sample { sample_plan }
+import ../rules/ground { Piece }
+import ../testing/generated_plans { varied_plan }
 
 fn clearance(outline: [Point], line: Segment) -> F64 {
   if encloses(outline, line.from) { return 0.0 }

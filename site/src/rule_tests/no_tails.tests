@@ -1,13 +1,13 @@
 // Plots that would have had a ribbon for a tail.
 import random
-import ./geometry/point { Bounds, point }
-import ./layout/draft { Draft }
-import ./plan/plan { Plan }
-import ./rules/allotment { Plot }
-import ./testing/plans { rectangle, road }
-import ./testing/readings { area_used }
-import ./testing/shapes { edges_of, points }
-import ./testing/tail_tape { taped_tail }
+import ../geometry/point { Bounds, point }
+import ../layout/draft { Draft }
+import ../plan/plan { Plan }
+import ../rules/allotment { Plot }
+import ../testing/plans { rectangle, road }
+import ../testing/readings { area_used }
+import ../testing/shapes { edges_of, points }
+import ../testing/tail_tape { taped_tail }
 
 fn crossroads() -> Plan {
   rectangle(point(0, 40), [road((0, 40), (150, 40)), road((70, 0), (70, 100))])

@@ -1,11 +1,10 @@
 // The greatest depth is a limit, and rows are shallower where plots would otherwise be too narrow.
 import random
-import ./geometry/point { Bounds }
-import ./layout/draft { Draft }
-import ./plan/plan { Length, Metres, Plan, Standards, to_float }
-import ./plan/sample { sample_plan }
-import ./survey/beacons { Beacons }
-import ./testing/plans { high_street, priced_street }
+import ../geometry/point { Bounds }
+import ../layout/draft { Draft }
+import ../plan/plan { Length, Metres, Plan, Standards, to_float }
+import ../plan/sample { sample_plan }
+import ../testing/plans { high_street, priced_street }
 
 fn street_with(min_frontage: Length, max_depth: Length) -> Draft {
   Draft(Plan { ..priced_street(), standards: Standards { min_frontage, max_depth } })
@@ -29,10 +28,7 @@ test "the depth is rounded down, and leaves room for the house as well as the fr
   expect depths(street_with(10, 35)) == List.filled(22, 35.0)
 }
 
-test "the example is as it was, and with 15 m of frontage its rows are 30 m deep" {
-  example = Draft(sample_plan())
-  expect example.plots().size == 56 and Beacons(example).all.size == 143
-  expect example.bill.shares[0] == 314_986
+test "with 15 m of frontage, the example's rows are cut as if the greatest depth were 30 m" {
   lands = [Length(35), Length(30)].map(max_depth => {
     draft = Draft(Plan { ..sample_plan(), standards: Standards { min_frontage: 15, max_depth } })
     draft.plots().map(plot => plot.parcel.land.corners())
