@@ -8,7 +8,7 @@ import ./layout/draft { Draft }
 import ./layout/layout { Layout }
 import ./plan/field
 import ./plan/plan { Plan, Road, road_name, to_float }
-import ./testing/generated_plans { varied_plan }
+import ./testing/generated_plans { Draw, awkward_plans, plans_of_each_kind, varied_plan }
 
 // Whether a spot is beyond a side that a road meets at 30° or more, close to where it meets it.
 fn is_cut_off_at_a_slant(plan: Plan, road: Road, spot: Point) -> Bool {
@@ -101,7 +101,7 @@ fn check_stated_widths(draft: Draft) {
   }
 }
 
-pub fn check_road_widths(draft: Draft) {
+fn check_road_widths(draft: Draft) {
   check_width_of_ways_in(draft.plan, draft.layout)
   check_stated_widths(draft)
 }
@@ -112,4 +112,15 @@ test "roads of any width have what's said of them, wherever they end" (
 ) {
   set_time_limit(120s)
   check_road_widths(Draft(varied_plan(seed, is_on_grid) else return))
+}
+
+test "roads have the width that's said, in any field, by any standards and after any drags" (
+  draw: Draw,
+) {
+  set_time_limit(120s)
+  for plan in plans_of_each_kind(draw) { check_road_widths(Draft(plan)) }
+}
+
+test "roads have the width that's said, in the awkward plans" {
+  for plan in awkward_plans() { check_road_widths(Draft(plan)) }
 }

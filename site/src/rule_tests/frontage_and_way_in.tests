@@ -1,5 +1,6 @@
-// Each plot's frontage and way in, paced out from the plan. This shares none of the page's own
-// measuring: it knows nothing of pavings, stretches, joins, patches or contact.
+// A plot counts only if it has enough frontage on a road that's connected to the entrance. Both are
+// paced out from the plan, by code that knows nothing of pavings, stretches, joins or contact. The
+// last two tests go by the land that the roads were given.
 import random
 import ../geometry/band { lengthened }
 import ../geometry/point { Point, point }
@@ -11,7 +12,7 @@ import ../plan/plan { Metres, Plan, Standards, road_name, to_float }
 import ../plan/sample { sample_plan }
 import ../road_widths { width_at }
 import ../rules/allotment { Parcel }
-import ../testing/generated_plans { varied_plan }
+import ../testing/generated_plans { Draw, awkward_plans, plans_of_each_kind, varied_plan }
 import ../testing/plans { high_street, road, round_the_water_point }
 import ../testing/shapes { points }
 
@@ -221,4 +222,26 @@ test "frontage on either side of the water point isn't added up" {
   expect Draft(round_the_water_point(10)).plots().is_empty()
   expect Draft(round_the_water_point(10)).rejects().map(reject => reject.fault) == [:short_frontage]
   expect schedule(Draft(round_the_water_point(6))).map(listing => listing.frontage) == [7.0]
+}
+
+// This goes by the land that the roads were given, and knows nothing of stretches or routes.
+fn check_plots_lie_on_road_land(draft: Draft) {
+  (plan, layout) = (draft.plan, draft.layout)
+  from_gate = layout.ground.land_of(:road).patches().filter(patch => patch.contains(plan.gate()))
+  for plot in layout.allotment.plots {
+    frontage = from_gate.sum(patch => plot.parcel.land.contact_with(patch))
+    expect frontage > to_float(plan.standards.min_frontage) - 0.01
+    expect frontage > to_float(plot.frontage.length) - 0.01
+  }
+}
+
+test "each plot is beside the entrance's roads, in any field, by any standards and after any drags" (
+  draw: Draw,
+) {
+  set_time_limit(120s)
+  for plan in plans_of_each_kind(draw) { check_plots_lie_on_road_land(Draft(plan)) }
+}
+
+test "each plot is beside the entrance's roads, in the awkward plans" {
+  for plan in awkward_plans() { check_plots_lie_on_road_land(Draft(plan)) }
 }

@@ -1,11 +1,13 @@
-// Plots that would have been in two halves, with a gap between them that no cart gets through.
+// Every plot that counts is one piece, with no gap in it that a cart can't get through.
 import math { pi }
 import random
 import ../geometry/point { point }
 import ../layout/draft { Draft }
 import ../plan/plan { Plan, Road }
 import ../testing/cart { can_get_round }
+import ../testing/generated_plans { Draw, awkward_plans, plans_of_each_kind }
 import ../testing/plans { high_street, road }
+import ../testing/readings { housed_parcels }
 import ../testing/shapes { heading_at, points }
 
 fn check_none_is_pinched(draft: Draft) {
@@ -66,4 +68,21 @@ test "a row that's all but parted keeps each plot that either part has the land 
 
 test "leaving out a pocket leaves no crumb in a plot" {
   check_none_is_pinched(Draft(slanting_plan(each(2792, 103_340, 302_358))))
+}
+
+// The slicer leaves a pocket out, so not even a failed plot is pinched.
+fn check_no_parcel_is_pinched(draft: Draft) {
+  expect draft.rejects().all(reject => not reject.parcel.is_pinched)
+  for parcel in housed_parcels(draft) {
+    expect can_get_round(parcel.land) and parcel.land.patches().size == 1
+  }
+}
+
+test "no plot is pinched, in any field, by any standards and after any drags" (draw: Draw) {
+  set_time_limit(120s)
+  for plan in plans_of_each_kind(draw) { check_no_parcel_is_pinched(Draft(plan)) }
+}
+
+test "no plot is pinched, in the awkward plans" {
+  for plan in awkward_plans() { check_no_parcel_is_pinched(Draft(plan)) }
 }

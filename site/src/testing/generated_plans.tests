@@ -1,6 +1,7 @@
 // Generated plans, with fields and roads of every kind.
 import math { pi }
 import random
+import ../editing/grips
 import ../geometry/point { Point, point }
 import ../plan/field
 import ../plan/plan { Metres, Plan, Road, Standards }
@@ -85,4 +86,36 @@ fn off_by_a_little(edit rng: random.Rng, spot: Point) -> Point {
 
 fn metres_between(edit rng: random.Rng, least: Int, most: Int) -> Metres {
   Metres.units(10 * least + rng.below(10 * (most - least) + 1))
+}
+
+// What a test draws at random, to get a plan of each kind.
+pub data Draw { seed: u32, is_on_grid: Bool, drags: [(u8, i8, i8); 4], is_narrow: Bool }
+
+// An odd plan and a varied one, if the seed gives a field, and one that's been dragged about.
+pub fn plans_of_each_kind(draw: Draw) -> List<Plan> {
+  seeded = [odd_plan(draw.seed, draw.is_on_grid), varied_plan(draw.seed, draw.is_on_grid)]
+  seeded.filter_map(plan => plan) + [dragged_plan(draw)]
+}
+
+fn dragged_plan(draw: Draw) -> Plan {
+  var plan = known_odd_plan(if draw.is_narrow { 3 } else { 1 })
+  for (which, east, north) in draw.drags {
+    handles = grips.handles(plan, 0.3)
+    handle = handles[Int(which) % handles.size]
+    var moved = copy plan
+    to = handle.spot + point(F64(east), F64(north))
+    grips.drag(edit moved, handle.grip, handle.spot, to, 0.3) catch _ { continue }
+    plan = moved
+  }
+
+  plan
+}
+
+// Each of these once broke a rule.
+pub fn awkward_plans() -> List<Plan> {
+  [
+    known_odd_plan(8),  // A slice has scraps to leave out, and has to keep its house inside.
+    known_odd_plan(15_925),  // Two roads' edges are all but in line, along a frontage.
+    known_odd_plan(2800),  // A sliver along a side mustn't make a tail of a corner.
+  ]
 }

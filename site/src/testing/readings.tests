@@ -6,6 +6,7 @@ import ../plan/plan { Plan }
 import ../roads/paving { Paving, pave }
 import ../roads/stretches { Stretch, stretches_of }
 import ../rules/account { Use }
+import ../rules/allotment { Parcel }
 
 pub fn pavings_in(plan: Plan) -> List<Paving> { pave(plan, Region.inside(plan.corners)) }
 pub fn stretches_in(plan: Plan) -> List<Stretch> { pavings_in(plan).flat_map(stretches_of) }
@@ -19,4 +20,10 @@ pub fn reached_in(plan: Plan) -> List<Bool> {
 pub fn area_used(draft: Draft, use: Use) -> Int {
   entry = draft.account.entries.first_where(it => it.use == use) else panic("each use has a line")
   entry.area
+}
+
+// The plots that count, and the failed plots that have room for a house.
+pub fn housed_parcels(draft: Draft) -> List<Parcel> {
+  draft.plots().map(plot => plot.parcel)
+    + draft.rejects().map(reject => reject.parcel).filter(parcel => parcel.house is not none)
 }
