@@ -10,9 +10,9 @@ import ../layout/draft { Draft }
 import ../layout/schedule { schedule }
 import ../plan/plan { Metres, Plan, Standards, road_name, to_float }
 import ../plan/sample { sample_plan }
-import ../road_widths { width_at }
 import ../rules/allotment { Parcel }
 import ../testing/generated_plans { Draw, awkward_plans, plans_of_each_kind, varied_plan }
+import ../testing/generous_road_tape { generous_width_at }
 import ../testing/plans { high_street, road, round_the_water_point }
 import ../testing/shapes { points }
 
@@ -50,7 +50,7 @@ fn possible_runs(plan: Plan) -> List<Run> {
     width = to_float(each.width)
     parts = paced(each.centre_line(), spot => {
       (encloses(plan.corners, spot) or to_boundary(plan, spot) < 0.05)
-        and width_at(plan, each, spot) > width - 0.11
+        and generous_width_at(plan, each, spot) > width - 0.11
     })
 
     for line in parts.map(part => lengthened(part, pace, pace)) {
