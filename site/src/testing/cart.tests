@@ -1,4 +1,4 @@
-// A slow search for pinches, which shares nothing with layout/pinches.stet.
+// A slow search for pinches, to check layout/pinches.stet by. Keep the two apart.
 import ../geometry/point { Bounds, Point, point }
 import ../geometry/region { Region }
 import ../geometry/segment { Segment }

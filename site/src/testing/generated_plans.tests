@@ -114,8 +114,8 @@ fn dragged_plan(draw: Draw) -> Plan {
 // Each of these once broke a rule.
 pub fn awkward_plans() -> List<Plan> {
   [
-    known_odd_plan(8),  // A slice has scraps to leave out, and has to keep its house inside.
+    known_odd_plan(8),       // A slice has scraps to leave out, and has to keep its house inside.
     known_odd_plan(15_925),  // Two roads' edges are all but in line, along a frontage.
-    known_odd_plan(2800),  // A sliver along a side mustn't make a tail of a corner.
+    known_odd_plan(2800),    // A sliver along a side mustn't make a tail of a corner.
   ]
 }

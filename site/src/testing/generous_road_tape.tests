@@ -1,5 +1,5 @@
-// A tape for a road's width that gives the road the benefit of any doubt. A road that it finds narrow
-// surely is. strict_road_tape.tests errs the other way, so the two share nothing.
+// A tape for a road's width that gives the road the benefit of any doubt. A road that it finds
+// narrow surely is. strict_road_tape.tests errs the other way, so keep the two apart.
 import ../geometry/band { lengthened }
 import ../geometry/point { Point }
 import ../geometry/region { encloses }

@@ -1,5 +1,5 @@
-// A tape for a road's width that lets off only what the rule plainly does. A road that it finds whole
-// surely is. generous_road_tape.tests errs the other way, so the two share nothing.
+// A tape for a road's width that lets off only what the rule plainly does. A road that it finds
+// whole surely is. generous_road_tape.tests errs the other way, so keep the two apart.
 import ../geometry/band { lengthened }
 import ../geometry/region { encloses }
 import ../geometry/segment { Segment, chain, ring, segment }

@@ -1,4 +1,4 @@
-// A slow search for tails, which shares nothing with layout/tails.stet.
+// A slow search for tails, to check layout/tails.stet by. Keep the two apart.
 import ../geometry/region { Region }
 import ../geometry/segment { Segment, segment }
 

@@ -1,7 +1,9 @@
 import json
 import test_tabs { css }
 import ../plan/plan { Standards }
-import ../testing/page_steps { click_at, edges_drawn, enter, open_plan, saved_plan, simple_plan, text_of }
+import ../testing/page_steps {
+  click_at, edges_drawn, enter, open_plan, saved_plan, simple_plan, text_of,
+}
 import ../testing/plans { high_street, rectangle, road, slanting, wide_road }
 
 with test_tabs

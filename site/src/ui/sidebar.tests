@@ -1,6 +1,8 @@
 import test_tabs { role, wait }
 import ../plan/plan { Plan, Standards }
-import ../testing/page_steps { edges_drawn, enter, open_plan, plots_drawn, saved_plan, simple_plan, text_of }
+import ../testing/page_steps {
+  edges_drawn, enter, open_plan, plots_drawn, saved_plan, simple_plan, text_of,
+}
 import ../testing/plans { high_street, road, through_road, wide_road }
 import ../testing/shapes { points }
 

@@ -3,7 +3,9 @@ import test_tabs { BrowserTab, css, role }
 import ../geometry/point { point }
 import ../plan/plan { Plan, Standards }
 import ../plan/sample { sample_plan }
-import ../testing/page_steps { drag, edges_drawn, enter, make_field, open_plan, rows_of, simple_plan, text_of }
+import ../testing/page_steps {
+  drag, edges_drawn, enter, make_field, open_plan, rows_of, simple_plan, text_of,
+}
 import ../testing/plans { high_street, priced_street, road, vast, wide_road, with_an_island }
 
 with test_tabs
