@@ -28,7 +28,8 @@ arrow keys move what's picked, or else pan a map that's zoomed in.
 
 ## A worked example
 
-The page first opens on an example, and this uses that example's standards and prices.
+The page first opens on an example, and this uses that example's standards and prices. If you've
+changed them, start with **Go back to the example** in the **File** menu.
 
 1. Press **New field**. Leave the numbers as "Metres east, then north", enter these four lines, and
    press **Use these corners**.
@@ -46,9 +47,10 @@ The page first opens on an example, and this uses that example's standards and p
 
 ## What's proved, and what's only tested
 
-The sums are proved, and so is what the page decides from its measurements. No land is given out
-twice, and the land account adds up to the field. A plot counts exactly when its measurements meet
-the standards, and the shares add up to the total. No two beacons have the same name or place.
+The sums are proved, and so is what the page decides from its measurements. No piece of land is
+given out twice, and the land account adds up to the field. A plot counts exactly when its
+measurements meet the standards. If any plot counts, the shares add up to the total. No two beacons
+have the same name or place.
 
 The proofs don't show that a measurement is right, that any plot is found, or that the page never
 stops with an error. The measuring, the slicing, the dragging, the saving, and all that's drawn or
@@ -189,8 +191,8 @@ These are only tested, except where they say otherwise or a proof above covers t
 - They don't join if the field itself, between their middles, has a gap that's less than the
   narrower one's width. So two 9 m roads can't lead through a gap that's under 9 m.
 - Nor do they join by the outside of a bend that the boundary cuts, or by a strip that's paved past
-  an inner corner. A *stub* is a piece that the boundary cuts off, and that's whole for less than
-  its width. It leads on to no other road, unless it's at the entrance.
+  an inner corner. A *stub* is a piece that's cut off by the boundary or by a narrow part, and is
+  whole for less than its width. It leads on to no other road, unless it's at the entrance.
 
 ### Narrow roads
 
